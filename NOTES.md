@@ -1,0 +1,50 @@
+# Notes
+
+A *matter* is one question before the city, such as a rezoning. It has one speakers' list, and as many *hearings* as it takes.
+
+## Open questions
+The brief doesn't settle these. Each says what the app does today.
+
+- **Are minutes used once for each hearing, or once for each matter?** Once for each matter. Someone who was heard on the first evening can't register for the second.
+- **What happens to a gift when the spokesperson leaves or doesn't turn up?** It stays given, since only the donor may take it back. The donor is told on the page, and gets their own place back when they do.
+- **May minutes go to someone with another position?** No. Otherwise one side could fill another's turns.
+- **Is someone who missed their call "unheard"?** Yes. They're carried over like everyone else.
+- **Who counts as one resident?** One account, with a confirmed email address. The app can't tell that two accounts, or an account and a card at the desk, are one person. Clerks see home addresses and can remove a duplicate, but not once it has given its minutes away.
+
+## Rules that always hold
+
+### Who may do what
+- **Visitors** see every matter, its running order and its record. Names, positions and gifts of minutes are public.
+- **Residents** also register, withdraw, offer to be a spokesperson, and give or take back their own minutes.
+- **Clerks** also post matters, schedule, open and close hearings, record speeches, register people at the desk and remove people from a list. Nobody else can.
+- **Admins** are clerks who also give out roles.
+- Only clerks and the resident see a home address. Only clerks see email addresses.
+
+### Turns
+- No position gets two turns running while another has someone waiting, even across two hearings.
+- Within a position, those carried over go first, and those carried longest go first of all. Otherwise it's first come, first heard.
+- Everyone who is waiting is in the running order exactly once.
+- One person speaks at a time, and only starts while a hearing is open and has time left.
+- Closing a hearing drops nobody from the list.
+
+### Minutes
+- A resident is on a matter's list at most once, and their minutes are used only once.
+- Only that resident can give their minutes or take them back. Not even a clerk can.
+- Minutes can't be given, taken back or withdrawn while they're being spoken, or afterward.
+- A speech is allowed the speaker's own minutes and their donors', and no more.
+- Everyone who speaks on a matter gets the same minutes of their own.
+- A recorded speech and a closed hearing never change.
+
+## Other rules that people will notice
+- Turns go For, Against, Neutral, and round again, skipping a position that has nobody waiting. A newcomer can therefore go ahead of people who hold another position.
+- A gift is all of a resident's minutes. It goes to someone who has offered to be a spokesperson, up to the matter's limit on donors. Lowering that limit undoes no gift.
+- Minutes can't be passed on: someone who holds others' minutes can't give away their own.
+- A spokesperson speaks in their own place, even if a donor's was earlier. Minutes that a speech leaves unused are gone.
+- Withdrawing gives up a place and erases the home address. To change position, withdraw and register again. Earlier gifts don't follow.
+- Registration stays open during and between hearings, until a clerk concludes the matter.
+- Someone registered at the desk has no account, so they can't give their minutes. They can be a spokesperson. The desk refuses a name that's already on the list.
+- A clerk can only call the person who is next. If they aren't there, they're passed over until they or a clerk say that they're back, or the hearing closes. They keep their place.
+- A clerk can cancel a speech that hasn't been recorded, as when the timer was started by mistake. It then uses no minutes and no turn.
+- A hearing can't be scheduled in the past. It can be opened early or late, its length runs from when it's opened, and a clerk can extend it, up to 12 hours in all. It never closes by itself.
+- Estimates assume that each speaker uses all their minutes, with 30 seconds between speakers. Someone who would start after time is up is "unlikely to be reached". Someone who would start in time but finish late is "borderline", and gets their full minutes if they're called.
+- Times are shown in the reader's own time zone.
