@@ -1,6 +1,9 @@
 // These tests break each rule in `State.rules` on purpose. The mutations never do, so nothing else
 // would notice if a rule were weakened or removed.
 import ../share/details { Details }
+import ../share/stages { Plan }
+
+const plan = Plan { starts: Moment.epoch(), place: "City Hall", minutes: 30 }
 
 // Returns the rule that stops `user_id` from making this edit, or "" if none does.
 fn broken_rule(before: State, user_id: Str, make_edit: fn(edit State)) -> Text {
@@ -23,4 +26,11 @@ test "only a clerk can post a matter" {
   expect broken_rule(State {}, "clerk", db => db.matters.put(1, matter)) == ""
   expect broken_rule(State {}, "ann", db => db.matters.put(1, matter))
     == "only a clerk runs a hearing"
+}
+
+test "a closed hearing can't be removed" {
+  var before = State {}
+  before.closed_hearings.put((1, 1), ClosedHearing { plan, closed: plan.ends() })
+  expect broken_rule(before, "clerk", db => db.closed_hearings.remove((1, 1)))
+    == "the record never changes"
 }

@@ -1,0 +1,44 @@
+// What the scenes share: a clerk, and a matter that they've posted.
+import calls { ExportCall, Seen }
+import time
+import server/scenarios { TestClient, anonymous }
+import ../share/details { Details }
+import ../share/stages { Length, Plan }
+import ./account { signed_in }
+import ./hearings { Sitting }
+import ./matters
+
+pub data Chamber { clerk: TestClient, id: Int }
+
+// Each resident has 3 minutes, and a spokesperson may have 2 donors.
+pub fn Chamber.new() -> Chamber {
+  clerk = signed_in("admin")
+  id = clerk.send(Server.matters.post(Details { title: "Mill Street", max_donors: 2 }))
+  Chamber { clerk, id }
+}
+
+// Scenes start at 9:00 on the same day.
+pub fn tonight(minutes: Length = 30) -> Plan {
+  starts = time.parse("2027-03-01T19:00:00Z") else panic("that's a valid time")
+  Plan { starts, place: "City Hall", minutes }
+}
+
+// Returns what the person is told, or "" if the call is accepted.
+pub fn refusal<T: Owned>(client: TestClient, call: ExportCall<T>) -> Text {
+  _ = client.send(call) catch error { return error.message }
+  ""
+}
+
+pub fn Chamber.sitting(self) -> Sitting { anonymous().send(Server.matters.one(@id)).sitting }
+pub fn Chamber.seen(self) -> Seen<Sitting> { Seen.of(@sitting()) }
+
+pub fn Chamber.schedule(self, minutes: Length = 30) {
+  @clerk.send(Server.hearings.schedule(@seen(), tonight(minutes)))
+}
+
+pub fn Chamber.open(self, minutes: Length = 30) {
+  @schedule()
+  @clerk.send(Server.hearings.open(@seen(), minutes))
+}
+
+pub fn Chamber.close(self) { @clerk.send(Server.hearings.close(@seen())) }

@@ -1,0 +1,78 @@
+import server/scenarios { wait }
+import ./account { joined }
+import ./chamber { Chamber, refusal, tonight }
+import ./main { play }
+
+with scenarios
+
+test "a hearing that's opened late runs for the length that the clerk sets, from then" {
+  play(() => {
+    chamber = Chamber()
+    chamber.schedule(30)
+    wait(11h)
+    chamber.clerk.send(Server.hearings.open(chamber.seen(), 45))
+    expect chamber.sitting().stage is :in_session(plan)
+      and (plan.ends() - tonight().starts) / 1m == 105
+    chamber.close()
+    expect chamber.sitting() == Sitting { matter_id: chamber.id, hearing: 2, stage: :unscheduled }
+  })
+}
+
+test "a hearing can't be scheduled for a time that has passed" {
+  play(() => {
+    chamber = Chamber()
+    wait(11h)
+    expect refusal(chamber.clerk, Server.hearings.schedule(chamber.seen(), tonight()))
+      == "That time has already passed."
+  })
+}
+
+test "a step that's out of order is refused, with the reason" {
+  play(() => {
+    chamber = Chamber()
+    (clerk, unscheduled) = (chamber.clerk, chamber.seen())
+    expect refusal(clerk, Server.hearings.open(unscheduled, 30))
+      == "Only a scheduled hearing can be opened."
+    expect refusal(clerk, Server.hearings.close(unscheduled)) == "The hearing isn't open."
+    expect refusal(clerk, Server.hearings.extend(unscheduled, 5)) == "The hearing isn't open."
+
+    chamber.open(30)
+    opened = chamber.seen()
+    expect refusal(clerk, Server.hearings.conclude(opened)) == "Close the open hearing first."
+    expect refusal(clerk, Server.hearings.schedule(opened, tonight()))
+      == "Close the open hearing first."
+    expect refusal(clerk, Server.hearings.extend(opened, 691))
+      == "A hearing can't last more than 12 hours."
+  })
+}
+
+test "a screen that's out of date can't extend a hearing again, or close the next one" {
+  play(() => {
+    chamber = Chamber()
+    chamber.open(30)
+    stale = chamber.seen()
+    changed = "This hearing has just been changed. Check it, and try again."
+    chamber.clerk.send(Server.hearings.extend(stale, 15))
+    expect refusal(chamber.clerk, Server.hearings.extend(stale, 15)) == changed
+    expect chamber.sitting().stage.plan()?.minutes == 45
+
+    chamber.close()
+    chamber.open(30)
+    expect refusal(chamber.clerk, Server.hearings.close(stale)) == changed
+  })
+}
+
+test "a resident can't run a hearing" {
+  play(() => {
+    (seen, ann) = (Chamber().seen(), joined("ann"))
+    for call in [
+      Server.hearings.schedule(seen, tonight()),
+      Server.hearings.open(seen, 30),
+      Server.hearings.extend(seen, 5),
+      Server.hearings.close(seen),
+      Server.hearings.conclude(seen),
+    ] {
+      expect ann.send(call) fails e and e.kind is :forbidden
+    }
+  })
+}
