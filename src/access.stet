@@ -2,8 +2,9 @@
 // test the user themselves. An export that's only for clerks says so by taking `Staff`.
 import calls
 import server/backend { User }
+import server/private_rows { Private }
 import ./roles { Role }
-import ./rows { Matter }
+import ./rows { Entry, Matter }
 import ./state { State }
 
 pub fn is_clerk(user: User) -> Bool { user.role >= Role.clerk.rank() }
@@ -11,4 +12,28 @@ pub fn is_clerk(user: User) -> Bool { user.role >= Role.clerk.rank() }
 // Every matter is public.
 pub fn matter(db: State, id: Int) -> Matter {
   db.matters.get(id) else fail calls.not_found("There's no such matter.")
+}
+
+pub fn own_ticket(db: State, user: User, matter_id: Int) -> Int? {
+  db.entries.find(it => it.resident, (user.id, matter_id))?.0
+}
+
+// Returns the entry if it's the user's own, or if they're a clerk.
+pub fn managed_entry(db: State, user: User, ticket: Int) -> Entry {
+  entry = db.entries.get(ticket) else fail calls.not_found("That registration has been withdrawn.")
+  if entry.resident_id != user.id and not is_clerk(user) {
+    fail calls.forbidden("That isn't your registration.")
+  }
+
+  entry
+}
+
+// Returns none unless the row is the user's own, or they're a clerk.
+pub fn private_row<T>(user: User, stored: Private<T>) -> read T? {
+  from stored
+
+  claim if result is not none { stored.owner == user.id or user.role >= Role.clerk.rank() }
+
+  if stored.owner != user.id and not is_clerk(user) { return none }
+  stored.read(private_rows.read_as(stored.owner))
 }

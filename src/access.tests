@@ -2,8 +2,10 @@ import server/access_test { Customer }
 import server/scenarios { anonymous }
 import server/two_worlds
 import ./account { joined, signed_in }
+import ./chamber { Chamber }
 import ./main { play }
 import ./people { invited }
+import ./registration
 
 // This fails if a user can see or change what's another's, or use what's only for staff. It finds
 // each export by itself, so keep it when you replace the example. If the app is meant to share
@@ -15,6 +17,7 @@ test "each route keeps users apart" with scenarios {
     :shared("/_calls/reset/*"),
     :shared("/_calls/matters/list"),
     :shared("/_calls/matters/one"),
+    :shared("/_calls/board/show"),
   ])
 }
 
@@ -30,6 +33,20 @@ test "only staff can tell what a member's email address is" with scenarios {
       outsiders: [bo, anonymous()],
       () => admin.post_call(Server.people.invite("Ann", "ann@example.com", :resident)),
       () => admin.post_call(Server.people.invite("Ann", "amy@example.com", :resident)),
+    )
+  })
+}
+
+test "only clerks and the resident can tell where they live" with scenarios {
+  set_time_limit(5m)
+  two_worlds.run(play, worlds => {
+    chamber = Chamber()
+    (ann, bo) = (joined("ann"), chamber.resident("bo", :oppose))
+    _ = worlds.secretly_either(
+      owner: ann,
+      outsiders: [bo.client, anonymous()],
+      () => ann.post_call(Server.registration.register(chamber.id, :oppose, "4 Heron Way")),
+      () => ann.post_call(Server.registration.register(chamber.id, :oppose, "19 Otter Lane")),
     )
   })
 }
@@ -50,7 +67,10 @@ fn set_up_users(name: Str) -> Customer {
   Customer {
     people: [user],
     staff: [copy admin, copy clerk],  // They may see every user's data.
-    staff_only: ["/_calls/people/*", "/_calls/matters/post", "/_calls/hearings/*"],
+    staff_only: [
+      "/_calls/people/*", "/_calls/matters/post", "/_calls/hearings/*",
+      "/_calls/registration/everyone", "/_calls/registration/register_at_desk",
+    ],
     refused: [(signed_out, "/_calls/account/my_name"), (clerk, only_for_admins)],
     leavers: [(leaver, admin.new_call(Server.people.set_disabled(leaver_id, true)))],
   }

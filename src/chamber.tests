@@ -3,8 +3,12 @@ import calls { ExportCall, Seen }
 import time
 import server/scenarios { TestClient, anonymous }
 import ../share/details { Details }
+import ../share/positions { Position }
 import ../share/stages { Length, Plan }
-import ./account { signed_in }
+import ./account { joined, signed_in }
+import ./board { Board }
+import ./registration { Registration }
+import ./rows { UserName }
 import ./hearings { Sitting }
 import ./matters
 
@@ -42,3 +46,23 @@ pub fn Chamber.open(self, minutes: Length = 30) {
 }
 
 pub fn Chamber.close(self) { @clerk.send(Server.hearings.close(@seen())) }
+
+pub fn Chamber.board(self) -> Board { anonymous().send(Server.board.show(@id)) }
+pub fn Chamber.order(self) -> List<Text> { @board().order.map(speaker => copy speaker.name) }
+
+// Returns their ticket.
+pub fn Chamber.at_desk(self, name: UserName, position: Position) -> Int {
+  @clerk.send(Server.registration.register_at_desk(@id, name, position, "2 Desk Row"))
+}
+
+pub data Resident { client: TestClient, matter_id: Int, ticket: Int }
+
+pub fn Chamber.resident(self, name: Str, position: Position) -> Resident {
+  client = joined(name)
+  ticket = client.send(Server.registration.register(@id, position, "1 Elm Street"))
+  Resident { client, matter_id: @id, ticket }
+}
+
+pub fn Resident.registration(self) -> Registration {
+  @client.send(Server.registration.mine(@matter_id)) else panic("they aren't registered")
+}

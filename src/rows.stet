@@ -1,12 +1,39 @@
 // The rows that the server saves. state.stet puts them in tables.
+import server/store
 import ../share/details { Details }
+import ../share/positions { Position }
 import ../share/stages { Plan, Stage }
 
 pub type UserName = Text
   where not it.is_blank() and it.char_count() <= 100, "Enter a name of up to 100 characters."
+
+pub type Address = Text
+  where not it.is_blank() and it.char_count() <= 200, "Enter an address of up to 200 characters."
 
 // One question before the city. It has one speakers' list, however many hearings that takes.
 // `hearing` is the number of the one that's open, or else of the next.
 pub data Matter { details: Details, hearing: Int = 1, stage: Stage = :unscheduled }
 
 pub data ClosedHearing { plan: Plan, closed: Moment }
+
+// One person's place on a matter's list. It's saved under their ticket.
+pub data Entry {
+  matter_id: Int,
+  resident_id: Text?,  // This is none for someone who registered at the desk.
+  name: UserName,
+  position: Position,
+  first_hearing: Int,
+}
+
+// Carrying people over takes no edit, so it can't miss anyone: the matter just moves on to its next
+// hearing.
+pub fn Entry.is_carried_over(self, matter: Matter) -> Bool { @first_hearing < matter.hearing }
+
+pub data EntryIndexes { matter: store.Index<Int>, resident: store.Index<(Text, Int)> }
+
+pub EntryIndexes is store.Indexes<Int, Entry> {
+  fn add_keys(edit self, _ticket: Int, entry: Entry) {
+    @matter.add(entry.matter_id)
+    if entry.resident_id is some(id) { @resident.add_unique((id, entry.matter_id)) }
+  }
+}

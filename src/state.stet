@@ -1,10 +1,12 @@
 // What the server saves, and the rules that it follows. Rows are held in memory, and each change is
 // synced to a log on disk before the reply is sent.
 import server/members
+import server/private_rows { Private }
 import server/saved_state
 import server/store
 import ./roles { Role }
-import ./rows { ClosedHearing, Matter, UserName }
+import ./rows { Address, ClosedHearing, Entry, EntryIndexes, Matter, UserName }
+import ./safeguards
 
 pub type State {
   // By user id. Show these to others, and not email addresses.
@@ -12,6 +14,11 @@ pub type State {
   pub matters: store.Table<Int, Matter> = store.Table(),  // numbered from 1
   // By the matter and the hearing's number.
   pub closed_hearings: store.Table<(Int, Int), ClosedHearing> = store.Table(),
+
+  // Each registration takes the next ticket, which is its key in the tables below.
+  pub last_ticket: Int = 0,
+  pub entries: store.Table<Int, Entry, store.InMemory, EntryIndexes> = store.Table(),
+  pub addresses: store.Table<Int, Private<Address>> = store.Table(),
 }
 
 pub State is store.Tables
@@ -34,24 +41,43 @@ pub State is saved_state.Stored {
   keeps_jobs = true
   staff_role = Role.clerk.rank()  // The lowest rank for an export that takes `Staff`.
 
-  // This runs after every change, whichever mutation, job or sign-up made it. If a rule is broken,
-  // nothing is saved. To add a rule, copy one of these, and test it in state.tests.
+  // This runs after every change, and if a rule is broken, nothing is saved. `proved require` also
+  // has `stet prove` show that no mutation can break that rule.
   fn rules(before: State, after: State, edit tx: saved_state.Tx) {
-    // A new table won't compile until it's listed here. Give it a rule, or write `name: _`.
-    State { names, matters, closed_hearings } = after
+    // A new table won't compile until it's listed here, which is the time to give it a rule.
+    State { names, matters: _, closed_hearings: _, last_ticket: _, entries: _, addresses } = after
     is_clerk = tx.role >= Role.clerk.rank()
 
     only_own_name = names.all_changes(before.names, (member_id, _, _) => member_id == tx.user_id)
     tx.guard_rule("only a clerk can set someone else's name", only_own_name or is_clerk)
 
-    clerks_only = is_clerk
-      or (matters.all_changes(before.matters, (_, _, _) => false)
-        and closed_hearings.all_changes(before.closed_hearings, (_, _, _) => false))
-    kept_clerks_only = tx.keeps_rule("only a clerk runs a hearing", clerks_only)
-    proved require kept_clerks_only
+    only_own_address = addresses.all_old_rows(before.addresses, row => row.owner == tx.user_id)
+    tx.guard_rule("only a clerk can erase someone else's address", only_own_address or is_clerk)
 
-    record_is_final = closed_hearings.all_old_rows(before.closed_hearings, _ => false)
-    kept_record = tx.keeps_rule("the record never changes", record_is_final)
+    kept_clerks = tx.keeps_rule(
+      "only a clerk runs a hearing",
+      is_clerk or safeguards.proceedings_are_untouched(before, after),
+    )
+    proved require kept_clerks
+
+    kept_record =
+      tx.keeps_rule("the record never changes", safeguards.record_is_final(before, after))
     proved require kept_record
+
+    kept_owners = tx.keeps_rule(
+      "residents only change their own entries",
+      is_clerk or safeguards.only_own_entries_change(before, after, tx.user_id),
+    )
+    proved require kept_owners
+
+    kept_places =
+      tx.keeps_rule("nobody's place is forged", safeguards.places_are_genuine(before, after))
+    proved require kept_places
+
+    kept_list = tx.keeps_rule(
+      "closing a hearing drops nobody",
+      safeguards.closing_keeps_the_list(before, after),
+    )
+    proved require kept_list
   }
 }

@@ -1,9 +1,31 @@
 // These tests break each rule in `State.rules` on purpose. The mutations never do, so nothing else
 // would notice if a rule were weakened or removed.
 import ../share/details { Details }
+import ../share/positions { Position }
 import ../share/stages { Plan }
 
 const plan = Plan { starts: Moment.epoch(), place: "City Hall", minutes: 30 }
+
+// These are their tickets.
+const ann = 1
+const bo = 2
+const cy = 3
+
+fn entry(name: UserName, position: Position, first_hearing: Int = 2) -> Entry {
+  Entry { matter_id: 1, resident_id: name, name, position, first_hearing }
+}
+
+// The second hearing is open. Ann and Bo are against, and Bo was carried over. Cy is for.
+fn second_hearing() -> State {
+  var db = State {}
+  details = Details { title: "Mill Street" }
+  db.matters.put(1, Matter { details, hearing: 2, stage: :in_session(plan) })
+  db.entries.put(ann, entry("ann", :oppose))
+  db.entries.put(bo, entry("bo", :oppose, first_hearing: 1))
+  db.entries.put(cy, entry("cy", :support))
+  db.addresses.put(ann, Private<Address>("ann", "1 Elm Street"))
+  db
+}
 
 // Returns the rule that stops `user_id` from making this edit, or "" if none does.
 fn broken_rule(before: State, user_id: Str, make_edit: fn(edit State)) -> Text {
@@ -33,4 +55,33 @@ test "a closed hearing can't be removed" {
   before.closed_hearings.put((1, 1), ClosedHearing { plan, closed: plan.ends() })
   expect broken_rule(before, "clerk", db => db.closed_hearings.remove((1, 1)))
     == "the record never changes"
+}
+
+test "a resident can't touch someone else's entry or address" {
+  before = second_hearing()
+  expect broken_rule(before, each("ann", "clerk"), db => db.entries.remove(ann)) == ""
+  rule = "residents only change their own entries"
+  expect broken_rule(before, "bo", db => db.entries.remove(ann)) == rule
+  expect broken_rule(before, "bo", db => db.entries.put(4, entry("di", :neutral))) == rule
+  expect broken_rule(before, "bo", db => db.addresses.remove(ann))
+    == "only a clerk can erase someone else's address"
+}
+
+test "nobody can pass as carried over, or take their place to another position" {
+  (ticket, forged) = each(
+    (4, entry("di", :oppose, first_hearing: 1)),
+    (ann, entry("ann", :oppose, first_hearing: 1)),
+    (ann, entry("ann", :neutral)),
+  )
+  expect broken_rule(second_hearing(), "clerk", db => db.entries.put(ticket, forged))
+    == "nobody's place is forged"
+}
+
+test "closing a hearing drops nobody" {
+  broken = broken_rule(second_hearing(), "clerk", db => {
+    _ = db.matters.update(1, matter => { matter.hearing = 3 })
+    db.entries.remove(ann)
+  })
+
+  expect broken == "closing a hearing drops nobody"
 }

@@ -1,0 +1,116 @@
+// Getting on a matter's list, and off it again.
+import calls
+import unicode
+import server/backend { Staff, User }
+import server/private_rows { Private }
+import ../share/positions { Position }
+import ./access
+import ./account { UserName }
+import ./rows { Entry }
+import ./state { State }
+
+pub type Address = rows.Address
+
+// An entry as its resident and the clerks see it.
+pub data Registration {
+  key ticket: Int,
+  name: Text,
+  address: Text,
+  position: Position,
+  is_carried_over: Bool,
+  is_from_desk: Bool,
+}
+
+export query mine(user: User?, db: State, matter_id: Int) -> Registration? by anyone {
+  resident = try user
+  describe(db, resident, try access.own_ticket(db, resident, matter_id))
+}
+
+export query everyone(clerk: Staff, db: State, matter_id: Int) -> List<Registration> {
+  user = User.of_staff(clerk)
+  db.entries
+    .all_with_key(it => it.matter, matter_id)
+    .keys()
+    .map(ticket => describe(db, user, ticket))
+}
+
+// Returns their ticket.
+export mutation register(
+  user: User,
+  edit db: State,
+  matter_id: Int,
+  position: Position,
+  address: Address,
+) -> Int {
+  if access.own_ticket(db, user, matter_id) is not none {
+    fail calls.invalid("You've already registered on this matter.")
+  }
+
+  name = db.names.get(user.id) else panic("joining saves a name")
+  add_entry(edit db, matter_id, user.id, name, position, address)
+}
+
+// For someone who comes to the desk without an account.
+export mutation register_at_desk(
+  _: Staff,
+  edit db: State,
+  matter_id: Int,
+  name: UserName,
+  position: Position,
+  address: Address,
+) -> Int {
+  name_key = unicode.name_key(name)
+  listed = db.entries.all_with_key(it => it.matter, matter_id).values()
+  if listed.any(entry => unicode.name_key(entry.name) == name_key) {
+    fail calls.invalid(
+      "That name is on the list. If this is someone else, add an initial.",
+      field: "name",
+    )
+  }
+
+  add_entry(edit db, matter_id, none, name, position, address)
+}
+
+export mutation withdraw(user: User, edit db: State, ticket: Int) {
+  _ = access.managed_entry(db, user, ticket)
+  db.entries.remove(ticket)
+  db.addresses.remove(ticket)
+}
+
+fn add_entry(
+  edit db: State,
+  matter_id: Int,
+  resident_id: Text?,
+  name: UserName,
+  position: Position,
+  address: Address,
+) -> Int {
+  matter = access.matter(db, matter_id)
+  if matter.stage is :concluded { fail calls.invalid("This matter has been concluded.") }
+
+  db.last_ticket += 1
+  ticket = db.last_ticket
+  db.addresses.insert(ticket, Private(resident_id else "", address))
+  db.entries.insert(ticket, Entry {
+    matter_id,
+    resident_id,
+    name,
+    position,
+    first_hearing: matter.hearing,
+  })
+
+  ticket
+}
+
+fn describe(db: State, user: User, ticket: Int) -> Registration {
+  entry = access.managed_entry(db, user, ticket)
+  stored = db.addresses.get(ticket) else panic("every entry has an address")
+  Registration {
+    ticket,
+    name: entry.name,
+    address: access.private_row(user, stored) else fail calls.not_found(),
+    position: entry.position,
+    is_carried_over: entry.is_carried_over(access.matter(db, entry.matter_id)),
+    is_from_desk: entry.resident_id is none,
+  }
+}
