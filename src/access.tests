@@ -18,6 +18,7 @@ test "each route keeps users apart" with scenarios {
     :shared("/_calls/matters/list"),
     :shared("/_calls/matters/one"),
     :shared("/_calls/board/show"),
+    :shared_input("POST /_calls/registration/register", "matter_id"),  // A matter is nobody's own.
   ])
 }
 
@@ -64,11 +65,17 @@ fn set_up_users(name: Str) -> Customer {
   expect signed_out.post("/_calls/sign_out", "").status() == 204
   ((clerk, _), (leaver, leaver_id)) =
     (invited("clerk-{name}", :clerk), invited("left-{name}", :clerk))
+  chamber = Chamber()
+  chamber.open()
+  _ = chamber.at_desk("First speaker", :support)
+  chamber.hear_next()
+  _ = user.send(Server.registration.register(chamber.id, :oppose, "{name} cottage"))
+  _ = Chamber()  // This leaves a matter that they can still register on.
   Customer {
     people: [user],
     staff: [copy admin, copy clerk],  // They may see every user's data.
     staff_only: [
-      "/_calls/people/*", "/_calls/matters/post", "/_calls/hearings/*",
+      "/_calls/people/*", "/_calls/matters/post", "/_calls/hearings/*", "/_calls/podium/*",
       "/_calls/registration/everyone", "/_calls/registration/register_at_desk",
     ],
     refused: [(signed_out, "/_calls/account/my_name"), (clerk, only_for_admins)],

@@ -14,12 +14,20 @@ pub data Speaker {
   minutes: Int,
 }
 
-pub data Board { order: List<Speaker> }
+pub data Podium { speaker: Speaker, started: Moment }
+pub data Board { podium: Podium?, order: List<Speaker>, passed_over: List<Speaker> }
 
 export query show(db: State, matter_id: Int) -> Board by anyone {
   matter = access.matter(db, matter_id)
-  order = rotation.running_order(lineup.waiting(db, matter_id), none)
-  Board { order: order.map(candidate => speaker(db, matter, candidate.ticket)) }
+  order = rotation.running_order(lineup.waiting(db, matter_id), lineup.last_position(db, matter_id))
+  missed = lineup.entries(db, matter_id).filter(((_, entry)) => entry.is_passed_over(matter))
+  Board {
+    podium: lineup.at_podium(db, matter_id).map(((ticket, speech)) => {
+      Podium { speaker: speaker(db, matter, ticket), started: speech.started }
+    }),
+    order: order.map(candidate => speaker(db, matter, candidate.ticket)),
+    passed_over: missed.map(((ticket, _)) => speaker(db, matter, ticket)),
+  }
 }
 
 fn speaker(db: State, matter: Matter, ticket: Int) -> Speaker {

@@ -11,6 +11,7 @@ import ./registration { Registration }
 import ./rows { UserName }
 import ./hearings { Sitting }
 import ./matters
+import ./podium
 
 pub data Chamber { clerk: TestClient, id: Int }
 
@@ -53,6 +54,18 @@ pub fn Chamber.order(self) -> List<Text> { @board().order.map(speaker => copy sp
 // Returns their ticket.
 pub fn Chamber.at_desk(self, name: UserName, position: Position) -> Int {
   @clerk.send(Server.registration.register_at_desk(@id, name, position, "2 Desk Row"))
+}
+
+pub fn Chamber.start_next(self) { @clerk.send(Server.podium.start(@board().order[0].ticket)) }
+
+pub fn Chamber.record(self) {
+  current = @board().podium else panic("nobody is speaking")
+  @clerk.send(Server.podium.record(current.speaker.ticket, current.started))
+}
+
+pub fn Chamber.hear_next(self) {
+  @start_next()
+  @record()
 }
 
 pub data Resident { client: TestClient, matter_id: Int, ticket: Int }

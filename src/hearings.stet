@@ -4,6 +4,7 @@ import calls { Seen }
 import server/backend { Now, Staff }
 import ../share/stages { Length, Plan, Stage }
 import ./access
+import ./lineup
 import ./rows { ClosedHearing, Matter }
 import ./state { State }
 
@@ -41,6 +42,7 @@ export mutation extend(_: Staff, edit db: State, seen: Seen<Sitting>, extra: Len
 
 export mutation close(_: Staff, edit db: State, now: Now, seen: Seen<Sitting>) {
   (id, matter) = (seen.value.matter_id, unchanged_matter(db, seen))
+  check_podium_is_free(db, id)
   closed = ClosedHearing { plan: open_plan(matter), closed: now }
   db.closed_hearings.insert((id, matter.hearing), closed)
   db.matters.put(id, Matter { ..matter, hearing: matter.hearing + 1, stage: :unscheduled })
@@ -55,6 +57,12 @@ export mutation conclude(_: Staff, edit db: State, seen: Seen<Sitting>) {
 pub fn open_plan(matter: Matter) -> Plan {
   :in_session(plan) = matter.stage else fail calls.invalid("The hearing isn't open.")
   plan
+}
+
+pub fn check_podium_is_free(db: State, matter_id: Int) {
+  if lineup.at_podium(db, matter_id) is not none {
+    fail calls.invalid("Someone is speaking. Record their speech first.")
+  }
 }
 
 fn unchanged_matter(db: State, seen: Seen<Sitting>) -> Matter {

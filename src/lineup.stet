@@ -1,10 +1,44 @@
-// Reads from the store who is waiting on a matter.
+// Reads from the store who is waiting on a matter, and who has spoken.
+import ../share/positions { Position }
 import ./rotation { Candidate }
+import ./rows { Entry, Matter, Speech }
 import ./state { State }
 
+// What has become of someone's minutes.
+pub type Standing = waiting | passed_over | speaking | heard
+
+pub fn standing(db: State, matter: Matter, ticket: Int, entry: Entry) -> Standing {
+  if db.speeches.get(ticket) is some(speech) {
+    return if speech.ended is none { :speaking } else { :heard }
+  }
+
+  if entry.is_passed_over(matter) { :passed_over } else { :waiting }
+}
+
+// Returns those who could be called to the podium.
 pub fn waiting(db: State, matter_id: Int) -> List<Candidate> {
-  entries = db.entries.all_with_key(it => it.matter, matter_id).to_list()
-  entries.map(((ticket, entry)) => {
-    Candidate { ticket, position: entry.position, first_hearing: entry.first_hearing }
+  matter = db.matters.get(matter_id) else return []
+  entries(db, matter_id).filter_map(((ticket, entry)) => {
+    if standing(db, matter, ticket, entry) is not :waiting { return none }
+    some(candidate(ticket, entry))
   })
+}
+
+pub fn candidate(ticket: Int, entry: Entry) -> Candidate {
+  Candidate { ticket, position: entry.position, first_hearing: entry.first_hearing }
+}
+
+// Returns everyone on the list, with their tickets, in the order that they registered.
+pub fn entries(db: State, matter_id: Int) -> List<(Int, Entry)> {
+  db.entries.all_with_key(it => it.matter, matter_id).to_list()
+}
+
+pub fn at_podium(db: State, matter_id: Int) -> (Int, Speech)? {
+  db.speeches.find(it => it.podium, matter_id)
+}
+
+// Returns the position of the latest speech, which may be under way or from an earlier hearing.
+pub fn last_position(db: State, matter_id: Int) -> Position? {
+  speeches = db.speeches.all_with_key(it => it.matter, matter_id).values()
+  speeches.max_by(speech => speech.turn)?.position
 }

@@ -6,6 +6,7 @@ import server/private_rows { Private }
 import ../share/positions { Position }
 import ./access
 import ./account { UserName }
+import ./lineup { Standing }
 import ./rows { Entry }
 import ./state { State }
 
@@ -17,6 +18,7 @@ pub data Registration {
   name: Text,
   address: Text,
   position: Position,
+  standing: Standing,
   is_carried_over: Bool,
   is_from_desk: Bool,
 }
@@ -73,8 +75,15 @@ export mutation register_at_desk(
 
 export mutation withdraw(user: User, edit db: State, ticket: Int) {
   _ = access.managed_entry(db, user, ticket)
+  if db.speeches.has(ticket) { fail calls.invalid("Those minutes have already been used.") }
   db.entries.remove(ticket)
   db.addresses.remove(ticket)
+}
+
+// Puts someone who missed their call back in the running order.
+export mutation check_in(user: User, edit db: State, ticket: Int) {
+  entry = access.managed_entry(db, user, ticket)
+  db.entries.put(ticket, Entry { ..entry, missed_hearing: none })
 }
 
 fn add_entry(
@@ -104,13 +113,15 @@ fn add_entry(
 
 fn describe(db: State, user: User, ticket: Int) -> Registration {
   entry = access.managed_entry(db, user, ticket)
+  matter = access.matter(db, entry.matter_id)
   stored = db.addresses.get(ticket) else panic("every entry has an address")
   Registration {
     ticket,
     name: entry.name,
     address: access.private_row(user, stored) else fail calls.not_found(),
     position: entry.position,
-    is_carried_over: entry.is_carried_over(access.matter(db, entry.matter_id)),
+    standing: lineup.standing(db, matter, ticket, entry),
+    is_carried_over: entry.is_carried_over(matter),
     is_from_desk: entry.resident_id is none,
   }
 }

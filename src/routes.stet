@@ -7,6 +7,7 @@ import ./board
 import ./hearings
 import ./matters
 import ./people
+import ./podium
 import ./registration
 import ./reset
 import ./state { database }
@@ -25,6 +26,7 @@ pub fn add(edit router: backend.Router) {
   hearings.add_routes(edit router)
   matters.add_routes(edit router)
   people.add_routes(edit router)
+  podium.add_routes(edit router)
   registration.add_routes(edit router)
   reset.add_routes(edit router)
   backend.add_sign_out(edit router, database)

@@ -23,11 +23,14 @@ pub data Entry {
   name: UserName,
   position: Position,
   first_hearing: Int,
+  missed_hearing: Int? = none,  // The hearing at which they were called and weren't there.
 }
 
 // Carrying people over takes no edit, so it can't miss anyone: the matter just moves on to its next
 // hearing.
 pub fn Entry.is_carried_over(self, matter: Matter) -> Bool { @first_hearing < matter.hearing }
+
+pub fn Entry.is_passed_over(self, matter: Matter) -> Bool { @missed_hearing == matter.hearing }
 
 pub data EntryIndexes { matter: store.Index<Int>, resident: store.Index<(Text, Int)> }
 
@@ -35,5 +38,28 @@ pub EntryIndexes is store.Indexes<Int, Entry> {
   fn add_keys(edit self, _ticket: Int, entry: Entry) {
     @matter.add(entry.matter_id)
     if entry.resident_id is some(id) { @resident.add_unique((id, entry.matter_id)) }
+  }
+}
+
+// A speech is saved under its speaker's ticket, so nobody can have two. `turn` counts a matter's
+// speeches from 1, and `ended` is none while the speaker is at the podium.
+pub data Speech {
+  matter_id: Int,
+  hearing: Int,
+  turn: Int,
+  position: Position,
+  minutes: Int,
+  started: Moment,
+  ended: Moment? = none,
+}
+
+pub data SpeechIndexes { matter: store.Index<Int>, podium: store.Index<Int> }
+
+pub SpeechIndexes is store.Indexes<Int, Speech> {
+  fn add_keys(edit self, _ticket: Int, speech: Speech) {
+    @matter.add(speech.matter_id)
+
+    // Since this key is unique, the store itself refuses a second speaker at the same time.
+    if speech.ended is none { @podium.add_unique(speech.matter_id) }
   }
 }

@@ -1,13 +1,16 @@
 // The conditions behind `State.rules`. Each compares the data before a change with the data after.
+import ./lineup
 import ./state { State }
 
 pub fn proceedings_are_untouched(before: State, after: State) -> Bool {
   after.matters.all_changes(before.matters, (_, _, _) => false)
     and after.closed_hearings.all_changes(before.closed_hearings, (_, _, _) => false)
+    and after.speeches.all_changes(before.speeches, (_, _, _) => false)
 }
 
 pub fn record_is_final(before: State, after: State) -> Bool {
   after.closed_hearings.all_old_rows(before.closed_hearings, _ => false)
+    and after.speeches.all_old_rows(before.speeches, speech => speech.ended is none)
 }
 
 // ## The list
@@ -36,5 +39,33 @@ pub fn places_are_genuine(before: State, after: State) -> Bool {
 pub fn closing_keeps_the_list(before: State, after: State) -> Bool {
   after.entries.all_old_rows(before.entries, entry => {
     after.matters.get(entry.matter_id)?.hearing == before.matters.get(entry.matter_id)?.hearing
+  })
+}
+
+// ## Turns
+
+pub fn speeches_start_in_time(before: State, after: State, now: Moment) -> Bool {
+  after.speeches.all_new_values(
+    before.speeches,
+    speech => speech.matter_id,
+    matter_id => {
+      before.matters.get(matter_id)?.stage is some(:in_session(plan)) and now < plan.ends()
+    },
+  )
+}
+
+// This is the brief's rule, written without reference to the rotation that's meant to keep it.
+pub fn turns_are_fair(before: State, after: State) -> Bool {
+  after.speeches.all_changes(before.speeches, (ticket, old_speech, new_speech) => {
+    (none, some(speech)) = (old_speech, new_speech) else return true
+    speaker = before.entries.get(ticket) else return false
+    is_repeat = lineup.last_position(before, speaker.matter_id) == speaker.position
+    speech.position == speaker.position and lineup.waiting(before, speaker.matter_id).all(other => {
+      if other.position == speaker.position {
+        speaker.first_hearing <= other.first_hearing
+      } else {
+        not is_repeat
+      }
+    })
   })
 }

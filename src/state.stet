@@ -5,7 +5,9 @@ import server/private_rows { Private }
 import server/saved_state
 import server/store
 import ./roles { Role }
-import ./rows { Address, ClosedHearing, Entry, EntryIndexes, Matter, UserName }
+import ./rows {
+  Address, ClosedHearing, Entry, EntryIndexes, Matter, Speech, SpeechIndexes, UserName,
+}
 import ./safeguards
 
 pub type State {
@@ -19,6 +21,7 @@ pub type State {
   pub last_ticket: Int = 0,
   pub entries: store.Table<Int, Entry, store.InMemory, EntryIndexes> = store.Table(),
   pub addresses: store.Table<Int, Private<Address>> = store.Table(),
+  pub speeches: store.Table<Int, Speech, store.InMemory, SpeechIndexes> = store.Table(),
 }
 
 pub State is store.Tables
@@ -45,7 +48,16 @@ pub State is saved_state.Stored {
   // has `stet prove` show that no mutation can break that rule.
   fn rules(before: State, after: State, edit tx: saved_state.Tx) {
     // A new table won't compile until it's listed here, which is the time to give it a rule.
-    State { names, matters: _, closed_hearings: _, last_ticket: _, entries: _, addresses } = after
+    State {
+      names,
+      matters: _,
+      closed_hearings: _,
+      last_ticket: _,
+      entries: _,
+      addresses,
+      speeches: _,
+    } = after
+
     is_clerk = tx.role >= Role.clerk.rank()
 
     only_own_name = names.all_changes(before.names, (member_id, _, _) => member_id == tx.user_id)
@@ -79,5 +91,15 @@ pub State is saved_state.Stored {
       safeguards.closing_keeps_the_list(before, after),
     )
     proved require kept_list
+
+    kept_hours = tx.keeps_rule(
+      "a speech only starts while a hearing has time left",
+      safeguards.speeches_start_in_time(before, after, tx.now),
+    )
+    proved require kept_hours
+
+    kept_turns =
+      tx.keeps_rule("nobody speaks out of turn", safeguards.turns_are_fair(before, after))
+    proved require kept_turns
   }
 }

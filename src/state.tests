@@ -2,7 +2,7 @@
 // would notice if a rule were weakened or removed.
 import ../share/details { Details }
 import ../share/positions { Position }
-import ../share/stages { Plan }
+import ../share/stages { Plan, Stage }
 
 const plan = Plan { starts: Moment.epoch(), place: "City Hall", minutes: 30 }
 
@@ -24,6 +24,16 @@ fn second_hearing() -> State {
   db.entries.put(bo, entry("bo", :oppose, first_hearing: 1))
   db.entries.put(cy, entry("cy", :support))
   db.addresses.put(ann, Private<Address>("ann", "1 Elm Street"))
+  db
+}
+
+fn speech(position: Position, turn: Int = 1, ended: Moment? = none) -> Speech {
+  Speech { matter_id: 1, hearing: 2, turn, position, minutes: 3, started: Moment.epoch(), ended }
+}
+
+fn after_bo_has_spoken() -> State {
+  var db = second_hearing()
+  db.speeches.put(bo, speech(:oppose, ended: Moment.epoch()))
   db
 }
 
@@ -84,4 +94,35 @@ test "closing a hearing drops nobody" {
   })
 
   expect broken == "closing a hearing drops nobody"
+}
+
+test "a recorded speech can't be removed, and a resident can't start one" {
+  expect broken_rule(after_bo_has_spoken(), "clerk", db => db.speeches.remove(bo))
+    == "the record never changes"
+  expect broken_rule(second_hearing(), "bo", db => db.speeches.put(bo, speech(:oppose)))
+    == "only a clerk runs a hearing"
+}
+
+test "nobody speaks before someone of their position who was carried over" {
+  before = second_hearing()
+  expect broken_rule(before, "clerk", db => db.speeches.put(bo, speech(:oppose))) == ""
+  expect broken_rule(before, "clerk", db => db.speeches.put(ann, speech(:oppose)))
+    == "nobody speaks out of turn"
+}
+
+test "a position only gets two turns running if no other has someone waiting" {
+  var before = after_bo_has_spoken()
+  again = speech(:oppose, turn: 2)
+  expect broken_rule(before, "clerk", db => db.speeches.put(ann, again))
+    == "nobody speaks out of turn"
+  before.entries.remove(cy)
+  expect broken_rule(before, "clerk", db => db.speeches.put(ann, again)) == ""
+}
+
+test "no speech starts before a hearing is open, or once its time is up" {
+  var before = second_hearing()
+  stage = each(Stage.scheduled(plan), Stage.in_session(Plan { ..plan, starts: plan.starts - 30m }))
+  _ = before.matters.update(1, matter => { matter.stage = stage })
+  expect broken_rule(before, "clerk", db => db.speeches.put(bo, speech(:oppose)))
+    == "a speech only starts while a hearing has time left"
 }

@@ -1,0 +1,66 @@
+// How a clerk calls speakers, and records their speeches.
+import calls
+import server/backend { Staff, Tx }
+import ./access
+import ./hearings
+import ./lineup
+import ./rotation
+import ./rows { Entry, Speech }
+import ./state { State }
+
+export mutation start(_: Staff, edit db: State, edit tx: Tx, ticket: Int) {
+  entry = next_speaker(db, ticket)
+  matter = access.matter(db, entry.matter_id)
+  if tx.now >= hearings.open_plan(matter).ends() {
+    fail calls.invalid("The hearing's time is up. Extend it or close it.")
+  }
+
+  db.speeches.insert(ticket, Speech {
+    matter_id: entry.matter_id,
+    hearing: matter.hearing,
+    turn: db.speeches.count_by(it => it.matter, entry.matter_id) + 1,
+    position: entry.position,
+    minutes: matter.details.minutes_each,
+    started: tx.now,
+  })
+}
+
+export mutation pass_over(_: Staff, edit db: State, ticket: Int) {
+  entry = next_speaker(db, ticket)
+  matter = access.matter(db, entry.matter_id)
+  _ = hearings.open_plan(matter)
+  db.entries.put(ticket, Entry { ..entry, missed_hearing: matter.hearing })
+}
+
+export mutation record(_: Staff, edit db: State, edit tx: Tx, ticket: Int, started: Moment) {
+  speech = speech_under_way(db, ticket, started)
+
+  // A machine's clock can be set back, but a speech can't end before it began.
+  db.speeches.put(ticket, Speech { ..speech, ended: max(tx.now, speech.started) })
+}
+
+// For a timer that was started by mistake.
+export mutation cancel(_: Staff, edit db: State, ticket: Int, started: Moment) {
+  _ = speech_under_way(db, ticket, started)
+  db.speeches.remove(ticket)
+}
+
+// The clerk names whom they're calling, so a screen that's behind can't start someone else's time.
+fn next_speaker(db: State, ticket: Int) -> Entry {
+  entry = db.entries.get(ticket) else fail calls.invalid("That person has left the list.")
+  hearings.check_podium_is_free(db, entry.matter_id)
+  waiting = lineup.waiting(db, entry.matter_id)
+  next = rotation.next_up(waiting, lineup.last_position(db, entry.matter_id))
+  if next is some(index) and waiting[index] == lineup.candidate(ticket, entry) { return entry }
+  fail calls.invalid("It isn't {entry.name}'s turn. The running order may have changed.")
+}
+
+// `started` tells this speech from an earlier start of the same person's that was canceled.
+fn speech_under_way(db: State, ticket: Int, started: Moment) -> Speech {
+  if db.speeches.get(ticket) is some(speech) and speech.started == started {
+    if speech.ended is not none { fail calls.invalid("That speech has already been recorded.") }
+    return speech
+  }
+
+  fail calls.invalid("That speech was canceled.")
+}
