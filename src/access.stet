@@ -28,6 +28,18 @@ pub fn managed_entry(db: State, user: User, ticket: Int) -> Entry {
   entry
 }
 
+// Returns the entry only if it's the user's own. Being a clerk doesn't help.
+pub fn own_entry(db: State, user: User, ticket: Int) -> Entry {
+  entry = db.entries.get(ticket) else fail calls.not_found("That registration has been withdrawn.")
+  if entry.resident_id != user.id {
+    fail calls.forbidden(
+      "Only the resident whose minutes they are can give them or take them back."
+    )
+  }
+
+  entry
+}
+
 // Returns none unless the row is the user's own, or they're a clerk.
 pub fn private_row<T>(user: User, stored: Private<T>) -> read T? {
   from stored

@@ -3,6 +3,7 @@ import server/scenarios { anonymous }
 import server/two_worlds
 import ./account { joined, signed_in }
 import ./chamber { Chamber }
+import ./gifts
 import ./main { play }
 import ./people { invited }
 import ./registration
@@ -69,7 +70,11 @@ fn set_up_users(name: Str) -> Customer {
   chamber.open()
   _ = chamber.at_desk("First speaker", :support)
   chamber.hear_next()
-  _ = user.send(Server.registration.register(chamber.id, :oppose, "{name} cottage"))
+  ticket = user.send(Server.registration.register(chamber.id, :oppose, "{name} cottage"))
+  spokesperson = chamber.at_desk("A spokesperson", :oppose)
+  admin.send(Server.gifts.set_spokesperson(spokesperson, true))
+  user.send(Server.gifts.give(ticket, spokesperson))
+  user.send(Server.gifts.take_back(ticket, spokesperson))
   _ = Chamber()  // This leaves a matter that they can still register on.
   Customer {
     people: [user],

@@ -11,6 +11,8 @@ pub data Speaker {
   name: Text,
   position: Position,
   is_carried_over: Bool,
+  donors: List<Text>,
+  has_room: Bool,  // Whether they're a spokesperson who can take another gift.
   minutes: Int,
 }
 
@@ -37,6 +39,8 @@ fn speaker(db: State, matter: Matter, ticket: Int) -> Speaker {
     name: entry.name,
     position: entry.position,
     is_carried_over: entry.is_carried_over(matter),
-    minutes: matter.details.minutes_each,
+    donors: lineup.donor_names(db, ticket),
+    has_room: entry.is_spokesperson and lineup.donor_count(db, ticket) < matter.details.max_donors,
+    minutes: lineup.pooled_minutes(db, matter, ticket),
   }
 }

@@ -9,6 +9,7 @@ import ./account { joined, signed_in }
 import ./board { Board }
 import ./registration { Registration }
 import ./rows { UserName }
+import ./gifts
 import ./hearings { Sitting }
 import ./matters
 import ./podium
@@ -74,6 +75,21 @@ pub fn Chamber.resident(self, name: Str, position: Position) -> Resident {
   client = joined(name)
   ticket = client.send(Server.registration.register(@id, position, "1 Elm Street"))
   Resident { client, matter_id: @id, ticket }
+}
+
+pub fn Chamber.spokesperson(self, name: Str, position: Position) -> Resident {
+  resident = @resident(name, position)
+  resident.client.send(Server.gifts.set_spokesperson(resident.ticket, true))
+  resident
+}
+
+// These return what the resident is told, or "" if it's done.
+pub fn Resident.give(self, to: Resident) -> Text {
+  refusal(@client, Server.gifts.give(@ticket, to.ticket))
+}
+
+pub fn Resident.take_back(self, holder: Resident) -> Text {
+  refusal(@client, Server.gifts.take_back(@ticket, holder.ticket))
 }
 
 pub fn Resident.registration(self) -> Registration {

@@ -4,22 +4,28 @@ import ./rotation { Candidate }
 import ./rows { Entry, Matter, Speech }
 import ./state { State }
 
-// What has become of someone's minutes.
-pub type Standing = waiting | passed_over | speaking | heard
+// What has become of someone's minutes. A donor's go the way of their spokesperson's, and are
+// stranded if that person has left the list.
+pub type Standing = waiting | passed_over | speaking | heard | stranded
 
 pub fn standing(db: State, matter: Matter, ticket: Int, entry: Entry) -> Standing {
-  if db.speeches.get(ticket) is some(speech) {
+  voice = entry.voice(ticket)
+  if db.speeches.get(voice) is some(speech) {
     return if speech.ended is none { :speaking } else { :heard }
   }
 
-  if entry.is_passed_over(matter) { :passed_over } else { :waiting }
+  speaker = db.entries.get(voice) else return :stranded
+  if speaker.is_passed_over(matter) { :passed_over } else { :waiting }
 }
 
 // Returns those who could be called to the podium.
 pub fn waiting(db: State, matter_id: Int) -> List<Candidate> {
   matter = db.matters.get(matter_id) else return []
   entries(db, matter_id).filter_map(((ticket, entry)) => {
-    if standing(db, matter, ticket, entry) is not :waiting { return none }
+    if entry.given_to is not none or standing(db, matter, ticket, entry) is not :waiting {
+      return none
+    }
+
     some(candidate(ticket, entry))
   })
 }
@@ -31,6 +37,16 @@ pub fn candidate(ticket: Int, entry: Entry) -> Candidate {
 // Returns everyone on the list, with their tickets, in the order that they registered.
 pub fn entries(db: State, matter_id: Int) -> List<(Int, Entry)> {
   db.entries.all_with_key(it => it.matter, matter_id).to_list()
+}
+
+pub fn donor_count(db: State, ticket: Int) -> Int { db.entries.count_by(it => it.given_to, ticket) }
+
+pub fn donor_names(db: State, ticket: Int) -> List<Text> {
+  db.entries.all_with_key(it => it.given_to, ticket).map(row => Text(row.value().name))
+}
+
+pub fn pooled_minutes(db: State, matter: Matter, ticket: Int) -> Int {
+  matter.details.minutes_each * (1 + donor_count(db, ticket))
 }
 
 pub fn at_podium(db: State, matter_id: Int) -> (Int, Speech)? {

@@ -20,7 +20,7 @@ export mutation start(_: Staff, edit db: State, edit tx: Tx, ticket: Int) {
     hearing: matter.hearing,
     turn: db.speeches.count_by(it => it.matter, entry.matter_id) + 1,
     position: entry.position,
-    minutes: matter.details.minutes_each,
+    minutes: lineup.pooled_minutes(db, matter, ticket),
     started: tx.now,
   })
 }

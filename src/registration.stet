@@ -6,11 +6,15 @@ import server/private_rows { Private }
 import ../share/positions { Position }
 import ./access
 import ./account { UserName }
+import ./gifts
 import ./lineup { Standing }
 import ./rows { Entry }
 import ./state { State }
 
 pub type Address = rows.Address
+
+// Whom someone has given their minutes to. There's no name once that person has left the list.
+pub data Gift { ticket: Int, name: Text? }
 
 // An entry as its resident and the clerks see it.
 pub data Registration {
@@ -21,6 +25,9 @@ pub data Registration {
   standing: Standing,
   is_carried_over: Bool,
   is_from_desk: Bool,
+  is_spokesperson: Bool,
+  donors: List<Text>,
+  gift: Gift?,
 }
 
 export query mine(user: User?, db: State, matter_id: Int) -> Registration? by anyone {
@@ -74,8 +81,14 @@ export mutation register_at_desk(
 }
 
 export mutation withdraw(user: User, edit db: State, ticket: Int) {
-  _ = access.managed_entry(db, user, ticket)
-  if db.speeches.has(ticket) { fail calls.invalid("Those minutes have already been used.") }
+  entry = access.managed_entry(db, user, ticket)
+  gifts.check_unspoken(db, entry.voice(ticket))
+  if entry.given_to is not none {
+    fail calls.invalid(
+      "Those minutes have been given away. Their owner has to take them back first."
+    )
+  }
+
   db.entries.remove(ticket)
   db.addresses.remove(ticket)
 }
@@ -123,5 +136,8 @@ fn describe(db: State, user: User, ticket: Int) -> Registration {
     standing: lineup.standing(db, matter, ticket, entry),
     is_carried_over: entry.is_carried_over(matter),
     is_from_desk: entry.resident_id is none,
+    is_spokesperson: entry.is_spokesperson,
+    donors: lineup.donor_names(db, ticket),
+    gift: entry.given_to.map(to => Gift { ticket: to, name: db.entries.get(to)?.name }),
   }
 }

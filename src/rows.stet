@@ -23,8 +23,13 @@ pub data Entry {
   name: UserName,
   position: Position,
   first_hearing: Int,
-  missed_hearing: Int? = none,  // The hearing at which they were called and weren't there.
+  is_spokesperson: Bool = false,  // Whether others may give them minutes.
+  given_to: Int? = none,          // The ticket of the spokesperson who has their minutes.
+  missed_hearing: Int? = none,    // The hearing at which they were called and weren't there.
 }
+
+// Returns the ticket of the only speech that can use the minutes of the entry under `ticket`.
+pub fn Entry.voice(self, ticket: Int) -> Int { @given_to else ticket }
 
 // Carrying people over takes no edit, so it can't miss anyone: the matter just moves on to its next
 // hearing.
@@ -32,12 +37,17 @@ pub fn Entry.is_carried_over(self, matter: Matter) -> Bool { @first_hearing < ma
 
 pub fn Entry.is_passed_over(self, matter: Matter) -> Bool { @missed_hearing == matter.hearing }
 
-pub data EntryIndexes { matter: store.Index<Int>, resident: store.Index<(Text, Int)> }
+pub data EntryIndexes {
+  matter: store.Index<Int>,
+  resident: store.Index<(Text, Int)>,
+  given_to: store.Index<Int>,
+}
 
 pub EntryIndexes is store.Indexes<Int, Entry> {
   fn add_keys(edit self, _ticket: Int, entry: Entry) {
     @matter.add(entry.matter_id)
     if entry.resident_id is some(id) { @resident.add_unique((id, entry.matter_id)) }
+    if entry.given_to is some(ticket) { @given_to.add(ticket) }
   }
 }
 

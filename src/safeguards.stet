@@ -69,3 +69,47 @@ pub fn turns_are_fair(before: State, after: State) -> Bool {
     })
   })
 }
+
+// ## Minutes
+// An entry's minutes belong to one ticket at a time, and a ticket has at most one speech. So if
+// they can't move to or from a speech that has begun, they're used only once.
+
+pub fn only_owners_move_minutes(before: State, after: State, user_id: Str) -> Bool {
+  after.entries.all_changes(before.entries, (_, old_entry, new_entry) => {
+    old_entry?.given_to == new_entry?.given_to or old_entry?.resident_id == user_id
+  })
+}
+
+pub fn spoken_minutes_stay(before: State, after: State) -> Bool {
+  after.entries.all_changes(before.entries, (ticket, old_entry, new_entry) => {
+    was = old_entry else return true
+    holder = was.given_to else ticket
+    entry = new_entry else return not before.speeches.has(holder)
+    new_holder = entry.given_to else ticket
+    new_holder == holder or not (before.speeches.has(holder) or after.speeches.has(new_holder))
+  })
+}
+
+pub fn gifts_go_to_allies(before: State, after: State) -> Bool {
+  after.entries.all_changes(before.entries, (_, old_entry, new_entry) => {
+    donor = new_entry else return true
+    to = donor.given_to else return true
+    if old_entry?.given_to == to { return true }
+    after.entries.get(to) is some(receiver)
+      and receiver.is_spokesperson
+      and receiver.given_to is none
+      and receiver.matter_id == donor.matter_id
+      and receiver.position == donor.position
+  })
+}
+
+pub fn speeches_get_their_minutes(before: State, after: State) -> Bool {
+  after.speeches.all_changes(before.speeches, (ticket, old_speech, new_speech) => {
+    speech = new_speech else return true
+    if old_speech is some(was) { return was.minutes == speech.minutes }
+    speaker = after.entries.get(ticket) else return false
+    matter = after.matters.get(speaker.matter_id) else return false
+    residents = 1 + after.entries.count_by(it => it.given_to, ticket)
+    speaker.given_to is none and speech.minutes == matter.details.minutes_each * residents
+  })
+}

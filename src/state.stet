@@ -101,5 +101,29 @@ pub State is saved_state.Stored {
     kept_turns =
       tx.keeps_rule("nobody speaks out of turn", safeguards.turns_are_fair(before, after))
     proved require kept_turns
+
+    kept_donors = tx.keeps_rule(
+      "only their owner gives minutes or takes them back",
+      safeguards.only_owners_move_minutes(before, after, tx.user_id),
+    )
+    proved require kept_donors
+
+    kept_spoken = tx.keeps_rule(
+      "minutes don't move once a speech has begun",
+      safeguards.spoken_minutes_stay(before, after),
+    )
+    proved require kept_spoken
+
+    kept_gifts = tx.keeps_rule(
+      "minutes go to a spokesperson of the same position",
+      safeguards.gifts_go_to_allies(before, after),
+    )
+    proved require kept_gifts
+
+    kept_pools = tx.keeps_rule(
+      "a speech gets just the minutes that its speaker holds",
+      safeguards.speeches_get_their_minutes(before, after),
+    )
+    proved require kept_pools
   }
 }

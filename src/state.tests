@@ -12,7 +12,7 @@ const bo = 2
 const cy = 3
 
 fn entry(name: UserName, position: Position, first_hearing: Int = 2) -> Entry {
-  Entry { matter_id: 1, resident_id: name, name, position, first_hearing }
+  Entry { matter_id: 1, resident_id: name, name, position, first_hearing, is_spokesperson: true }
 }
 
 // The second hearing is open. Ann and Bo are against, and Bo was carried over. Cy is for.
@@ -35,6 +35,10 @@ fn after_bo_has_spoken() -> State {
   var db = second_hearing()
   db.speeches.put(bo, speech(:oppose, ended: Moment.epoch()))
   db
+}
+
+fn give(edit db: State, ticket: Int, to: Int?) {
+  _ = db.entries.update(ticket, donor => { donor.given_to = to })
 }
 
 // Returns the rule that stops `user_id` from making this edit, or "" if none does.
@@ -125,4 +129,46 @@ test "no speech starts before a hearing is open, or once its time is up" {
   _ = before.matters.update(1, matter => { matter.stage = stage })
   expect broken_rule(before, "clerk", db => db.speeches.put(bo, speech(:oppose)))
     == "a speech only starts while a hearing has time left"
+}
+
+test "not even a clerk can give a resident's minutes, or take them back" {
+  var before = second_hearing()
+  rule = "only their owner gives minutes or takes them back"
+  expect broken_rule(before, "ann", db => give(edit db, ann, bo)) == ""
+  expect broken_rule(before, "clerk", db => give(edit db, ann, bo)) == rule
+
+  give(edit before, ann, bo)
+  expect broken_rule(before, "ann", db => give(edit db, ann, none)) == ""
+  expect broken_rule(before, "clerk", db => give(edit db, ann, none)) == rule
+  expect broken_rule(before, "clerk", db => db.entries.remove(ann)) == rule
+}
+
+test "minutes can't move to or from a speech that has begun" {
+  var before = after_bo_has_spoken()
+  rule = "minutes don't move once a speech has begun"
+  expect broken_rule(before, "ann", db => give(edit db, ann, bo)) == rule
+  expect broken_rule(before, "bo", db => give(edit db, bo, ann)) == rule
+  expect broken_rule(before, "bo", db => db.entries.remove(bo)) == rule
+
+  give(edit before, ann, bo)
+  expect broken_rule(before, "ann", db => give(edit db, ann, none)) == rule
+  expect broken_rule(before, "ann", db => db.entries.remove(ann)) == rule
+}
+
+test "minutes can't go to another position, to their own owner, or to nobody" {
+  to = each(cy, ann, 99)
+  expect broken_rule(second_hearing(), "ann", db => give(edit db, ann, to))
+    == "minutes go to a spokesperson of the same position"
+}
+
+test "a donor can't speak too, and their spokesperson gets exactly both shares" {
+  var before = second_hearing()
+  give(edit before, bo, ann)
+  rule = "a speech gets just the minutes that its speaker holds"
+  expect broken_rule(before, "clerk", db => db.speeches.put(bo, speech(:oppose))) == rule
+
+  minutes = each(3, 6, 9)
+  broken =
+    broken_rule(before, "clerk", db => db.speeches.put(ann, Speech { ..speech(:oppose), minutes }))
+  expect broken == if minutes == 6 { "" } else { rule }
 }

@@ -1,0 +1,74 @@
+// Giving minutes to a spokesperson, and taking them back. A donor stays on the list, so their place
+// is still there if they change their mind.
+import calls
+import server/backend { User }
+import ./access
+import ./lineup
+import ./rows { Entry }
+import ./state { State }
+
+// Switching this off stops new gifts, and leaves those that have been made.
+export mutation set_spokesperson(user: User, edit db: State, ticket: Int, is_spokesperson: Bool) {
+  entry = access.managed_entry(db, user, ticket)
+  check_unspoken(db, entry.voice(ticket))
+  db.entries.put(ticket, Entry { ..entry, is_spokesperson })
+}
+
+export mutation give(user: User, edit db: State, ticket: Int, spokesperson: Int) {
+  donor = access.own_entry(db, user, ticket)
+  check_unspoken(db, donor.voice(ticket))
+  if donor.given_to is not none {
+    fail calls.invalid("You've already given your minutes away.")
+  }
+
+  if spokesperson == ticket {
+    fail calls.invalid("You can't give your minutes to yourself.")
+  }
+
+  if lineup.donor_count(db, ticket) > 0 {
+    fail calls.invalid("Others have given you their minutes, so you can't give yours away.")
+  }
+
+  check_can_receive(db, spokesperson, donor)
+  db.entries.put(ticket, Entry { ..donor, given_to: spokesperson })
+}
+
+// Naming the spokesperson stops a screen that's behind from undoing a later gift to someone else.
+export mutation take_back(user: User, edit db: State, ticket: Int, spokesperson: Int) {
+  donor = access.own_entry(db, user, ticket)
+  check_unspoken(db, ticket)
+  if donor.given_to != spokesperson { fail calls.invalid("They don't have your minutes.") }
+  check_unspoken(db, spokesperson)
+  db.entries.put(ticket, Entry { ..donor, given_to: none })
+}
+
+pub fn check_unspoken(db: State, ticket: Int) {
+  speech = db.speeches.get(ticket) else return
+  if speech.ended is none {
+    fail calls.invalid("Those minutes are being spoken right now.")
+  }
+
+  fail calls.invalid("Those minutes have already been used.")
+}
+
+fn check_can_receive(db: State, ticket: Int, donor: Entry) {
+  matter = access.matter(db, donor.matter_id)
+  if matter.stage is :concluded { fail calls.invalid("This matter has been concluded.") }
+
+  receiver = db.entries.get(ticket) else fail calls.invalid("That person has left the list.")
+  if receiver.matter_id != donor.matter_id or receiver.position != donor.position {
+    fail calls.invalid("Choose someone who shares your position on this matter.")
+  }
+
+  if db.speeches.has(ticket) {
+    fail calls.invalid("{receiver.name} has already been called.")
+  }
+
+  if not receiver.is_spokesperson or receiver.given_to is not none {
+    fail calls.invalid("{receiver.name} isn't taking other people's minutes.")
+  }
+
+  if lineup.donor_count(db, ticket) >= matter.details.max_donors {
+    fail calls.invalid("{receiver.name} already has as many donors as are allowed.")
+  }
+}

@@ -1,0 +1,94 @@
+import server/scenarios
+import ./chamber { Chamber, refusal }
+import ./main { play }
+import ./registration
+
+with scenarios
+
+fn minutes(chamber: Chamber) -> List<Text> {
+  chamber.board().order.map(speaker => "{speaker.name} {speaker.minutes}")
+}
+
+test "minutes are pooled up to the limit, and taking them back restores the donor's place" {
+  play(() => {
+    chamber = Chamber()
+    (ann, bo) = (chamber.resident("ann", :oppose), chamber.resident("bo", :oppose))
+    (cy, di) = (chamber.resident("cy", :oppose), chamber.spokesperson("di", :oppose))
+    expect ann.give(di) == "" and bo.give(di) == ""
+    expect cy.give(di) == "di already has as many donors as are allowed."
+    expect minutes(chamber) == ["cy 3", "di 9"]
+
+    expect ann.take_back(di) == ""
+    expect ann.take_back(di) == "They don't have your minutes."
+    expect minutes(chamber) == ["ann 3", "cy 3", "di 6"]
+  })
+}
+
+test "minutes only go once, to a willing ally, and aren't passed on" {
+  play(() => {
+    chamber = Chamber()
+    (ann, bo) = (chamber.spokesperson("ann", :oppose), chamber.spokesperson("bo", :oppose))
+    (cy, di) = (chamber.spokesperson("cy", :oppose), chamber.resident("di", :oppose))
+    not_an_ally = "Choose someone who shares your position on this matter."
+    expect ann.give(chamber.spokesperson("ed", :support)) == not_an_ally
+    expect ann.give(Chamber().spokesperson("flo", :oppose)) == not_an_ally
+    expect ann.give(ann) == "You can't give your minutes to yourself."
+    expect ann.give(di) == "di isn't taking other people's minutes."
+
+    expect ann.give(bo) == ""
+    expect ann.give(cy) == "You've already given your minutes away."
+    expect di.give(ann) == "ann isn't taking other people's minutes."
+    expect bo.give(cy) == "Others have given you their minutes, so you can't give yours away."
+  })
+}
+
+test "neither the spokesperson nor a clerk can move a resident's minutes" {
+  play(() => {
+    chamber = Chamber()
+    (ann, bo) = (chamber.resident("ann", :oppose), chamber.spokesperson("bo", :oppose))
+    other = if each(true, false) { copy bo.client } else { copy chamber.clerk }
+    expect other.send(Server.gifts.give(ann.ticket, bo.ticket)) fails e and e.kind is :forbidden
+    expect ann.give(bo) == ""
+    expect other.send(Server.gifts.take_back(ann.ticket, bo.ticket)) fails e
+      and e.kind is :forbidden
+    expect refusal(chamber.clerk, Server.registration.withdraw(ann.ticket))
+      .contains("take them back first")
+  })
+}
+
+test "once the speech begins, its minutes are fixed for good" {
+  play(() => {
+    chamber = Chamber()
+    (ann, bo) = (chamber.resident("ann", :oppose), chamber.spokesperson("bo", :oppose))
+    cy = chamber.spokesperson("cy", :oppose)
+    expect ann.give(bo) == ""
+    chamber.open()
+    chamber.start_next()
+    expect ann.take_back(bo) == "Those minutes are being spoken right now."
+    expect cy.give(bo) == "bo has already been called."
+
+    chamber.record()
+    chamber.close()
+    used = "Those minutes have already been used."
+    expect ann.take_back(bo) == used and ann.give(cy) == used and bo.give(cy) == used
+    expect refusal(ann.client, Server.registration.withdraw(ann.ticket)) == used
+    expect minutes(chamber) == ["cy 3"]
+  })
+}
+
+test "a gift is carried over, and waits for its donor if the spokesperson leaves" {
+  play(() => {
+    chamber = Chamber()
+    (ann, bo) = (chamber.resident("ann", :oppose), chamber.spokesperson("bo", :oppose))
+    expect ann.give(bo) == ""
+    chamber.open()
+    chamber.close()
+    expect minutes(chamber) == ["bo 6"]
+
+    bo.client.send(Server.registration.withdraw(bo.ticket))
+    _ = bo.client.send(Server.registration.register(chamber.id, :support, "1 Elm Street"))
+    expect minutes(chamber) == ["bo 3"] and ann.registration().standing is :stranded
+    expect ann.take_back(bo) == ""
+    expect minutes(chamber) == ["bo 3", "ann 3"] and ann.registration().is_carried_over
+  })
+}
