@@ -10,6 +10,23 @@
 .masthead h1 { font-size: clamp(1.6rem, 4vw, 2.25rem); line-height: 1.15; overflow-wrap: anywhere }
 .masthead p { max-width: 46rem; overflow-wrap: anywhere }
 
+/* Each position has one color everywhere, and is always named beside it. */
+.side-support { --side: light-dark(#0b7a66, #4fd1b5) }
+.side-oppose { --side: light-dark(#b4480f, #f79a5e) }
+.side-neutral { --side: light-dark(#5d5a9c, #aeabf0) }
+.position { display: inline-flex; align-items: center; gap: .4em; color: var(--side); font-weight: 600 }
+.position::before { content: ""; width: .6em; height: .6em; border-radius: 50%; background: var(--side) }
+
+/* A matter */
+.facts { display: flex; flex-wrap: wrap; align-items: center; gap: .4rem 1.1rem; color: var(--muted-foreground) }
+.facts > span { display: inline-flex; align-items: center; gap: .4rem }
+.speaker { display: flex; flex-wrap: wrap; align-items: center; gap: .1rem .5rem; white-space: normal; overflow-wrap: anywhere }
+.speaker small { flex-basis: 100%; color: var(--muted-foreground); font-weight: 400 }
+.numbered { display: flex; align-items: baseline; gap: .6rem }
+.place { min-width: 1.4em; color: var(--muted-foreground); font-variant-numeric: tabular-nums }
+tr:has(.outlook-unlikely) { --row-background: var(--muted) }
+.outlook-likely { color: var(--muted-foreground) }
+
 /* Forms */
 .hint { display: block; margin-top: .25rem; color: var(--muted-foreground) }
 .field-pair { display: grid; gap: 1rem; grid-template-columns: repeat(auto-fit, minmax(13rem, 1fr)) }

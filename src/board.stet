@@ -1,4 +1,5 @@
 // The public running order. It's worked out from the list at each call, and never saved.
+import server/backend { Now }
 import ../share/positions { Position }
 import ./access
 import ./lineup
@@ -31,6 +32,9 @@ export query show(db: State, matter_id: Int) -> Board by anyone {
     passed_over: missed.map(((ticket, _)) => speaker(db, matter, ticket)),
   }
 }
+
+// Pages set their clocks by this, so that every screen in the room shows the same countdown.
+export query time(now: Now) -> Moment by anyone { now }
 
 fn speaker(db: State, matter: Matter, ticket: Int) -> Speaker {
   entry = db.entries.get(ticket) else panic("every speaker is on the list")

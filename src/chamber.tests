@@ -1,5 +1,6 @@
 // What the scenes share: a clerk, and a matter that they've posted.
 import calls { ExportCall, Seen }
+import test_tabs { BrowserTab, css }
 import time
 import server/scenarios { TestClient, anonymous }
 import ../share/details { Details }
@@ -94,4 +95,16 @@ pub fn Resident.take_back(self, holder: Resident) -> Text {
 
 pub fn Resident.registration(self) -> Registration {
   @client.send(Server.registration.mine(@matter_id)) else panic("they aren't registered")
+}
+
+// ## Pages
+
+// Opens one of the matter's screens, such as "/desk", or else its running order.
+pub fn Chamber.tab(self, client: TestClient, screen: Str = "") -> BrowserTab {
+  client.open_tab("/matters/{@id}{screen}")
+}
+
+// Returns the text of each match, with plain spaces where a time of day has narrow ones.
+pub fn shown(tab: BrowserTab, selector: Str) -> List<Text> {
+  tab.texts(css(selector)).map(text => text.replace("\u{202f}", " "))
 }

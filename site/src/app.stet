@@ -6,6 +6,7 @@ import ./layout { NarrowLayout }
 import ./account_screen
 import ./home_screen
 import ./matter_forms
+import ./order_screen
 import ./people_screen
 import ./reset_screens
 import ./sign_in { SignInForm }

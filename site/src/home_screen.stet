@@ -25,7 +25,7 @@ view HomeScreen() at "/" in Shell {
 
 view NoticeCard(notice: Notice) {
   <article class="card stack notice">
-    <h3>{notice.details.title}</h3>
+    <h3><a href="/matters/{notice.id}">{notice.details.title}</a></h3>
     <p class="muted">{notice.details.summary}</p>
   </article>
 }

@@ -1,0 +1,55 @@
+// Small pieces that several screens show in the same way.
+import icons { Icon }
+import locale
+import ../../share/positions { Position }
+import ../../src/board { Speaker }
+import ../../src/hearings { Sitting }
+import ./timetable { Outlook }
+
+pub view PositionLabel(position: Position) {
+  <span class="position side-{position.name}">{position.label}</span>
+}
+
+pub view OutlookLabel(outlook: Outlook) {
+  <span
+    class="outlook outlook-{outlook.name}"
+    class.badge={outlook is not :likely}
+    class.warning={outlook is :borderline}
+    class.danger={outlook is :unlikely}
+  >
+    {outlook.label}
+  </span>
+}
+
+pub view SpeakerName(speaker: Speaker) {
+  <div class="speaker">
+    <strong>{speaker.name}</strong>
+    if speaker.is_carried_over { <span class="badge primary">"Carried over"</span> }
+    if not speaker.donors.is_empty() {
+      <small>"With minutes from {locale.list(speaker.donors)}"</small>
+    }
+  </div>
+}
+
+// Says which hearing is open or next, and when and where that is.
+pub view HearingFacts(sitting: Sitting) {
+  <p class="facts">
+    match sitting.stage {
+      :unscheduled => {
+        <span class="badge">"Hearing {sitting.hearing}"</span>
+        <span><Icon name={icons.calendar}/>"Date to be announced"</span>
+      }
+      :scheduled(plan) => {
+        <span class="badge primary">"Hearing {sitting.hearing}"</span>
+        <span><Icon name={icons.calendar}/>{locale.date_time(plan.starts)}</span>
+        <span><Icon name={icons.hourglass}/>{plan.minutes.with_noun("minute", "minutes")}</span>
+      }
+      :in_session(plan) => {
+        <span class="badge success">"Hearing {sitting.hearing} is in session"</span>
+        <span><Icon name={icons.hourglass}/>"Until {locale.moment_time(plan.ends())}"</span>
+      }
+      :concluded => <span class="badge">"Concluded"</span>
+    }
+    if sitting.stage.plan() is some(plan) { <span><Icon name={icons.map_pin}/>{plan.place}</span> }
+  </p>
+}

@@ -1,0 +1,45 @@
+// A matter's main screen, which shows anyone who will speak and when.
+import ../../src/board { Speaker }
+import ../../src/matters
+import ./clock
+import ./labels { PositionLabel, SpeakerName }
+import ./layout { Shell }
+import ./matter_page { MatterPage }
+import ./order_table { OrderTable }
+import ./turns
+
+view OrderScreen(id: Int) at "/matters/{id}" in Shell {
+  live notice = await Server.matters.one(id)
+  live shown = await Server.board.show(id)
+  live stage = @notice.sitting.stage
+  live order = turns.of(@shown, @stage, clock.now)
+
+  <MatterPage notice={@notice}>
+    if @stage is :concluded {
+      <h2>"Left unheard"</h2>
+    } else {
+      <hgroup>
+        <h2>"Running order"</h2>
+        <p>"Positions take turns. Anyone who isn't reached is carried over to the next hearing."</p>
+      </hgroup>
+    }
+    if @order.is_empty() {
+      <p class="empty">"Nobody is waiting to speak."</p>
+    } else {
+      <OrderTable order={@order}/>
+    }
+    if not @shown.passed_over.is_empty() { <PassedOver speakers={@shown.passed_over}/> }
+  </MatterPage>
+}
+
+view PassedOver(speakers: List<Speaker>) {
+  <hgroup>
+    <h2>"Missed their call"</h2>
+    <p>"They get their place back when they return, or at the next hearing."</p>
+  </hgroup>
+  <ul class="list passed-over">
+    for speaker in speakers {
+      <li><SpeakerName speaker={speaker}/><PositionLabel position={speaker.position}/></li>
+    }
+  </ul>
+}

@@ -1,0 +1,91 @@
+// What a visitor reads on a matter's main screen. Every figure here was worked out by hand.
+import test_tabs
+import server/scenarios { anonymous, wait }
+import ./chamber { Chamber, shown }
+import ./main { play }
+import ./podium
+
+with scenarios, test_tabs
+
+// The order is Cy (3 minutes), bo (6, with ann's), Flo, Di and Ed.
+pub fn crowded() -> Chamber {
+  chamber = Chamber()
+  (ann, bo) = (chamber.resident("ann", :oppose), chamber.spokesperson("bo", :oppose))
+  expect ann.give(bo) == ""
+  _ = (chamber.at_desk("Cy", :support), chamber.at_desk("Di", :support))
+  _ = (chamber.at_desk("Ed", :oppose), chamber.at_desk("Flo", :neutral))
+  chamber
+}
+
+test "a visitor sees the order, the estimated times, and who is unlikely to be reached" {
+  play(() => {
+    chamber = crowded()
+    chamber.schedule(12)
+    tab = chamber.tab(anonymous())
+    expect shown(tab, ".facts > span")
+      == ["Hearing 1", "Mar 1, 2027, 7:00 PM", "12 minutes", "City Hall"]
+    expect shown(tab, ".order .place") == ["1", "2", "3", "4", "5"]
+    expect shown(tab, ".order strong") == ["Cy", "bo", "Flo", "Di", "Ed"]
+    expect shown(tab, ".order .position") == ["For", "Against", "Neutral", "For", "Against"]
+    expect shown(tab, ".order .minutes") == ["3", "6", "3", "3", "3"]
+    expect shown(tab, ".order time") == ["7:00 PM", "7:03 PM", "7:10 PM", "7:13 PM", "7:17 PM"]
+    expect shown(tab, ".order .outlook")
+      == ["Likely", "Likely", "Borderline", "Unlikely to be reached", "Unlikely to be reached"]
+
+    tab.type("Find a name", "ann")
+    wait(1s)
+    expect shown(tab, ".order .place") == ["2"] and tab.is_visible("With minutes from ann")
+  })
+}
+
+test "the estimates wait for the speaker, and slip when they run over" {
+  play(() => {
+    chamber = crowded()
+    chamber.open(12)
+    chamber.start_next()
+    tab = chamber.tab(anonymous())
+    wait(2m)
+    expect shown(tab, ".order time") == ["9:03 AM", "9:10 AM", "9:13 AM", "9:17 AM"]
+    wait(190s)
+    expect shown(tab, ".order time") == ["9:05 AM", "9:12 AM", "9:15 AM", "9:19 AM"]
+    expect shown(tab, ".order .outlook")[..2] == ["Likely", "Unlikely to be reached"]
+  })
+}
+
+test "a hearing that's late in opening is estimated from now, at its full length" {
+  play(() => {
+    chamber = crowded()
+    chamber.schedule(12)
+    wait(11h)
+    tab = chamber.tab(anonymous())
+    expect shown(tab, ".order time")[..2] == ["8:00 PM", "8:03 PM"]
+    expect shown(tab, ".order .outlook")[..3] == ["Likely", "Likely", "Borderline"]
+  })
+}
+
+test "an open page follows the hearing, and shows who is carried over at its close" {
+  play(() => {
+    chamber = crowded()
+    chamber.open()
+    tab = chamber.tab(anonymous())
+    chamber.hear_next()
+    chamber.clerk.send(Server.podium.pass_over(chamber.board().order[0].ticket))
+    wait(2s)
+    expect shown(tab, ".order strong") == ["Ed", "Flo", "Di"]
+      and shown(tab, ".passed-over strong") == ["bo"]
+
+    chamber.close()
+    _ = chamber.at_desk("Gil", :neutral)
+    wait(2s)
+    expect shown(tab, ".order strong") == ["bo", "Flo", "Di", "Ed", "Gil"]
+    expect shown(tab, ".order .speaker .badge").size == 4
+    expect tab.is_visible("Date to be announced") and shown(tab, ".order .outlook").is_empty()
+  })
+}
+
+test "an empty list and a wrong address each say so" {
+  play(() => {
+    expect Chamber().tab(anonymous()).is_visible("Nobody is waiting to speak.")
+    expect anonymous().open_tab("/matters/9").is_visible("There's no such matter.")
+  })
+}
