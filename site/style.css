@@ -27,6 +27,26 @@
 tr:has(.outlook-unlikely) { --row-background: var(--muted) }
 .outlook-likely { color: var(--muted-foreground) }
 
+/* The podium */
+.floor { display: flex; flex-wrap: wrap; align-items: center; justify-content: space-between; gap: .8em 1.5em }
+.floor progress { width: 100%; height: .5em; --primary: var(--side); accent-color: var(--side) }
+.introduction { display: grid; gap: .2em; flex: 1 1 12em }
+.introduction strong { font: 600 1.75em/1.15 var(--font-heading) }
+.caption { color: var(--muted-foreground); font-size: .8em; font-weight: 600; letter-spacing: .07em; text-transform: uppercase }
+.countdown { font-size: 3em; font-weight: 600; line-height: 1; font-variant-numeric: tabular-nums }
+.countdown small { font-size: .35em; font-weight: 400 }
+
+/* The forecast */
+.figures { display: flex; flex-wrap: wrap; gap: .75rem 2.5rem; margin: 0 }
+.figures dt { color: var(--muted-foreground); font-size: .875rem; font-weight: 400 }
+.figures dd { margin: 0; font-size: 1.6rem; font-weight: 600; font-variant-numeric: tabular-nums }
+.timeline { margin: 0 }
+.timeline svg { display: block; width: 100%; height: 44px; overflow: visible }
+.timeline rect { fill: var(--side) }
+.timeline .unreached { opacity: .28 }
+.timeline line { stroke: var(--foreground); stroke-width: 2 }
+.timeline figcaption { width: max-content; margin-top: .15rem; font-size: .8rem; font-weight: 600 }
+
 /* Forms */
 .hint { display: block; margin-top: .25rem; color: var(--muted-foreground) }
 .field-pair { display: grid; gap: 1rem; grid-template-columns: repeat(auto-fit, minmax(13rem, 1fr)) }

@@ -1,5 +1,5 @@
 // What a visitor reads on a matter's main screen. Every figure here was worked out by hand.
-import test_tabs
+import test_tabs { css }
 import server/scenarios { anonymous, wait }
 import ./chamber { Chamber, shown }
 import ./main { play }
@@ -35,6 +35,40 @@ test "a visitor sees the order, the estimated times, and who is unlikely to be r
     tab.type("Find a name", "ann")
     wait(1s)
     expect shown(tab, ".order .place") == ["2"] and tab.is_visible("With minutes from ann")
+  })
+}
+
+test "the forecast counts each outlook, and draws each speech to scale" {
+  play(() => {
+    chamber = crowded()
+    chamber.schedule(14)
+    tab = chamber.tab(anonymous())
+    expect shown(tab, ".forecast dt")
+      == ["Waiting", "Likely", "Borderline", "Unlikely to be reached"]
+    expect shown(tab, ".forecast dd") == ["5", "3", "1", "1"]
+
+    // The whole list takes 20 minutes, and bo's 6 begin after 3½.
+    bo = css(".timeline rect:nth-of-type(2)")
+    expect tab.attribute(bo, "x") == "17.5%" and tab.attribute(bo, "width") == "30%"
+    expect tab.attribute(css(".timeline line"), "x1") == "70%"
+    expect tab.count(css(".timeline .unreached")) == 1
+    expect shown(tab, "figcaption") == ["Time is up at 7:14 PM"]
+  })
+}
+
+test "the countdown runs from a speaker's pooled minutes, and then counts their overrun" {
+  play(() => {
+    chamber = crowded()
+    chamber.open()
+    chamber.hear_next()
+    tab = chamber.tab(anonymous())
+    expect shown(tab, ".floor .caption, .floor strong") == ["Up next", "bo"]
+    chamber.start_next()
+    wait(55.7s)
+    expect shown(tab, ".floor .caption, .floor strong") == ["Now speaking", "bo"]
+    expect shown(tab, ".countdown") == ["5:05 left"]
+    wait(314s)
+    expect shown(tab, ".countdown.danger") == ["0:10 over"]
   })
 }
 

@@ -2,10 +2,12 @@
 import ../../src/board { Speaker }
 import ../../src/matters
 import ./clock
+import ./forecast { Forecast }
 import ./labels { PositionLabel, SpeakerName }
 import ./layout { Shell }
 import ./matter_page { MatterPage }
 import ./order_table { OrderTable }
+import ./podium_card { NowSpeaking, UpNext }
 import ./turns
 
 view OrderScreen(id: Int) at "/matters/{id}" in Shell {
@@ -15,6 +17,14 @@ view OrderScreen(id: Int) at "/matters/{id}" in Shell {
   live order = turns.of(@shown, @stage, clock.now)
 
   <MatterPage notice={@notice}>
+    if @shown.podium is some(podium) {
+      <div class="card"><NowSpeaking podium={podium}/></div>
+    } else if turns.next_to_call(@shown, @stage, clock.now) is some(speaker) {
+      <div class="card"><UpNext speaker={speaker}/></div>
+    }
+    if turns.expected_plan(@stage, clock.now) is some(plan) and not @order.is_empty() {
+      <Forecast order={@order} plan={plan}/>
+    }
     if @stage is :concluded {
       <h2>"Left unheard"</h2>
     } else {

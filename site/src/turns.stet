@@ -32,6 +32,11 @@ pub fn expected_plan(stage: Stage, now: Moment) -> Plan? {
   }
 }
 
+// Returns none unless a hearing is open and has time left.
+pub fn next_to_call(board: Board, stage: Stage, now: Moment) -> Speaker? {
+  if stage is :in_session(plan) and now < plan.ends() { board.order.first() } else { none }
+}
+
 pub fn time_runs_out(podium: Podium) -> Moment { podium.started + 1m * podium.speaker.minutes }
 
 pub fn Turn.time(self) -> Text {

@@ -1,0 +1,47 @@
+// Who has the floor, and how long they have left.
+import ../../src/board { Podium, Speaker }
+import ./clock
+import ./labels { PositionLabel, SpeakerName }
+import ./turns
+
+const warning_time = 30s
+
+pub view NowSpeaking(podium: Podium) {
+  live left = turns.time_runs_out(podium) - max(clock.now, podium.started)
+  live allowed = podium.speaker.minutes * 60
+
+  <div class="floor side-{podium.speaker.position.name}">
+    <Introduction caption="Now speaking" speaker={podium.speaker}/>
+    <p
+      role="timer"
+      class="countdown"
+      class.warning={0s <= @left <= warning_time}
+      class.danger={@left < 0s}
+    >
+      {minutes_and_seconds(@left.abs().round_up(1s))}
+      <small>
+        if @left < 0s { " over" } else { " left" }
+      </small>
+    </p>
+    <progress aria-label="Time used" max={@allowed} value={@allowed - @left.seconds()}></progress>
+  </div>
+}
+
+pub view UpNext(speaker: Speaker) {
+  <div class="floor"><Introduction caption="Up next" speaker={speaker}/></div>
+}
+
+view Introduction(caption: Str, speaker: Speaker) {
+  <div class="introduction">
+    <p class="caption">{caption}</p>
+    <SpeakerName speaker={speaker}/>
+    <p>
+      <PositionLabel position={speaker.position}/>
+      " · {speaker.minutes.with_noun("minute", "minutes")}"
+    </p>
+  </div>
+}
+
+pub fn minutes_and_seconds(length: Duration) -> Text {
+  "{length.seconds() / 60}:{(length.seconds() % 60).zero_pad(2)}"
+}
