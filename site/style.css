@@ -27,6 +27,17 @@
 tr:has(.outlook-unlikely) { --row-background: var(--muted) }
 .outlook-likely { color: var(--muted-foreground) }
 
+tr:has(.you) { --row-background: color-mix(in srgb, var(--primary) 10%, var(--background)) }
+
+/* The aside comes first on a phone, and stands to the right on a wider screen. */
+.with-aside { display: grid; gap: 1.5rem; grid-template-columns: minmax(0, 1fr); align-items: start }
+.with-aside aside h3 { padding-top: 1rem; border-top: 1px solid var(--border) }
+aside .figures { column-gap: 1.5rem }
+@media (min-width: 64rem) {
+  .with-aside:has(> aside) { grid-template-columns: minmax(0, 1fr) 21rem }
+  .with-aside > aside { order: 1 }
+}
+
 /* The podium */
 .floor { display: flex; flex-wrap: wrap; align-items: center; justify-content: space-between; gap: .8em 1.5em }
 .floor progress { width: 100%; height: .5em; --primary: var(--side); accent-color: var(--side) }
@@ -48,6 +59,9 @@ tr:has(.outlook-unlikely) { --row-background: var(--muted) }
 .timeline figcaption { width: max-content; margin-top: .15rem; font-size: .8rem; font-weight: 600 }
 
 /* Forms */
+.position-choice { display: flex; flex-flow: row wrap; gap: .4rem }
+.position-choice label { flex: 1; gap: .4rem; padding: .55rem; border: 1px solid var(--border); border-radius: var(--radius); color: var(--side); font-weight: 600 }
+.position-choice label:has(:checked) { border-color: var(--side); background: color-mix(in srgb, var(--side) 10%, transparent) }
 .hint { display: block; margin-top: .25rem; color: var(--muted-foreground) }
 .field-pair { display: grid; gap: 1rem; grid-template-columns: repeat(auto-fit, minmax(13rem, 1fr)) }
 

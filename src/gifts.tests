@@ -1,5 +1,6 @@
+import test_tabs { wait }
 import server/scenarios
-import ./chamber { Chamber, refusal }
+import ./chamber { Chamber, refusal, shown }
 import ./main { play }
 import ./registration
 
@@ -90,5 +91,64 @@ test "a gift is carried over, and waits for its donor if the spokesperson leaves
     expect minutes(chamber) == ["bo 3"] and ann.registration().standing is :stranded
     expect ann.take_back(bo) == ""
     expect minutes(chamber) == ["bo 3", "ann 3"] and ann.registration().is_carried_over
+  })
+}
+
+// ## Through the page
+
+test "one resident offers to be a spokesperson, and another gives and takes back" with test_tabs {
+  play(() => {
+    chamber = Chamber()
+    _ = chamber.spokesperson("cy", :support)
+    ann = chamber.tab(chamber.resident("ann", :oppose).client)
+    bo = chamber.tab(chamber.resident("bo", :oppose).client)
+    expect shown(ann, ".spokespeople strong").is_empty()
+    bo.click("Let others give me their minutes")
+    wait(3s)
+    expect shown(ann, ".spokespeople strong") == ["bo"]
+      and shown(bo, ".spokespeople strong").is_empty()
+
+    ann.click("Give my minutes to bo")
+    wait(3s)
+    expect ann.is_visible("bo will speak for you.") and not ann.is_visible("Withdraw")
+    expect bo.is_visible("You also speak for ann.")
+    expect shown(ann, "aside dd") == ["2", "6"] and shown(bo, "aside dd") == ["2", "6"]
+
+    ann.click("Take back my minutes")
+    wait(3s)
+    expect shown(ann, "aside dd") == ["2", "3"] and shown(bo, "aside dd") == ["3", "3"]
+  })
+}
+
+test "a donor whose request arrives just after the speech begins is told so" with test_tabs {
+  play(() => {
+    chamber = Chamber()
+    (ann, bo) = (chamber.resident("ann", :oppose), chamber.spokesperson("bo", :oppose))
+    expect ann.give(bo) == ""
+    chamber.open()
+    tab = chamber.tab(ann.client)
+    tab.set_network(:late_request(2s))
+    tab.click("Take back my minutes")
+    chamber.start_next()
+    wait(5s)
+    expect tab.is_visible("Those minutes are being spoken right now.")
+    expect tab.is_visible("bo is speaking for you now.")
+      and not tab.is_visible("Take back my minutes")
+    expect chamber.board().podium?.speaker.minutes == 6
+  })
+}
+
+test "a donor is told when their spokesperson leaves" with test_tabs {
+  play(() => {
+    chamber = Chamber()
+    (ann, bo) = (chamber.resident("ann", :oppose), chamber.spokesperson("bo", :oppose))
+    expect ann.give(bo) == ""
+    bo.client.send(Server.registration.withdraw(bo.ticket))
+    tab = chamber.tab(ann.client)
+    expect tab.is_visible(
+      "Your spokesperson has left the list. Take your minutes back to use them."
+    )
+    tab.click("Take back my minutes")
+    expect chamber.order() == ["ann"]
   })
 }

@@ -1,5 +1,8 @@
-import server/scenarios { anonymous, kill, start, stored_rows }
-import ./chamber { Chamber, refusal }
+import test_tabs { open_tab, role }
+import server/scenarios { anonymous, kill, start, stored_rows, wait }
+import ./account { join_by_form }
+import ./chamber { Chamber, refusal, shown }
+import ./podium
 import ./hearings
 import ./main { play }
 
@@ -68,5 +71,46 @@ test "nobody can register on a concluded matter, until it's reopened" {
     expect refusal(chamber.clerk, registering) == "This matter has been concluded."
     chamber.schedule()
     expect refusal(chamber.clerk, registering) == ""
+  })
+}
+
+// ## Through the page
+
+test "a visitor joins, registers, sees their turn, and withdraws" with test_tabs {
+  play(() => {
+    chamber = Chamber()
+    _ = chamber.at_desk("bo", :support)
+    chamber.schedule(3)
+    tab = open_tab("/matters/1")
+    tab.click("Sign in to register")
+    join_by_form(tab, "ann")
+    tab.click(role(:radio, "Against"))
+    tab.type("Home address", " ")
+    tab.click("Register")
+    expect tab.is_visible("Enter an address of up to 200 characters.")
+    tab.type("Home address", "1 Elm Street")
+    tab.set_network(each(:ok, :lost_reply(1)))
+    tab.click("Register")
+    wait(20s)
+    expect shown(tab, "aside dd") == ["2", "3", "7:03 PM"]
+    expect shown(tab, "aside .outlook") == ["Unlikely to be reached"]
+    expect shown(tab, "tr:has(.you) strong, tr:has(.you) .position") == ["ann", "Against"]
+
+    tab.click("Withdraw")
+    tab.click("Leave the list")
+    expect tab.is_visible("Have your say") and chamber.order() == ["bo"]
+  })
+}
+
+test "a resident who missed their call says that they're back" with test_tabs {
+  play(() => {
+    chamber = Chamber()
+    ann = chamber.resident("ann", :oppose)
+    chamber.open()
+    chamber.clerk.send(Server.podium.pass_over(ann.ticket))
+    tab = chamber.tab(ann.client)
+    expect tab.is_visible("You missed your call, but you still have your place.")
+    tab.click("I'm here now")
+    expect chamber.order() == ["ann"]
   })
 }

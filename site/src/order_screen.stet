@@ -1,6 +1,9 @@
 // A matter's main screen, which shows anyone who will speak and when.
-import ../../src/board { Speaker }
+import ../../share/stages { Stage }
+import ../../src/account
+import ../../src/board { Board, Speaker }
 import ../../src/matters
+import ../../src/registration
 import ./clock
 import ./forecast { Forecast }
 import ./labels { PositionLabel, SpeakerName }
@@ -8,38 +11,59 @@ import ./layout { Shell }
 import ./matter_page { MatterPage }
 import ./order_table { OrderTable }
 import ./podium_card { NowSpeaking, UpNext }
-import ./turns
+import ./register_form { RegisterCard }
+import ./turns { Turn }
+import ./your_minutes { YourMinutes }
 
 view OrderScreen(id: Int) at "/matters/{id}" in Shell {
   live notice = await Server.matters.one(id)
   live shown = await Server.board.show(id)
+  live viewer = await Server.account.viewer()
+  live mine = await Server.registration.mine(id)
   live stage = @notice.sitting.stage
   live order = turns.of(@shown, @stage, clock.now)
 
   <MatterPage notice={@notice}>
-    if @shown.podium is some(podium) {
-      <div class="card"><NowSpeaking podium={podium}/></div>
-    } else if turns.next_to_call(@shown, @stage, clock.now) is some(speaker) {
-      <div class="card"><UpNext speaker={speaker}/></div>
-    }
-    if turns.expected_plan(@stage, clock.now) is some(plan) and not @order.is_empty() {
-      <Forecast order={@order} plan={plan}/>
-    }
-    if @stage is :concluded {
-      <h2>"Left unheard"</h2>
-    } else {
-      <hgroup>
-        <h2>"Running order"</h2>
-        <p>"Positions take turns. Anyone who isn't reached is carried over to the next hearing."</p>
-      </hgroup>
-    }
-    if @order.is_empty() {
-      <p class="empty">"Nobody is waiting to speak."</p>
-    } else {
-      <OrderTable order={@order}/>
-    }
-    if not @shown.passed_over.is_empty() { <PassedOver speakers={@shown.passed_over}/> }
+    <div class="with-aside">
+      if @mine is some(mine) {
+        <aside class="card stack">
+          <YourMinutes mine={mine} order={@order} is_concluded={@stage is :concluded}/>
+        </aside>
+      } else if @stage is not :concluded {
+        <aside class="card stack">
+          <RegisterCard notice={@notice} is_signed_in={@viewer is not none}/>
+        </aside>
+      }
+      <div class="stack">
+        <Proceedings shown={@shown} stage={@stage} order={@order} own_ticket={@mine?.ticket}/>
+      </div>
+    </div>
   </MatterPage>
+}
+
+view Proceedings(shown: Board, stage: Stage, order: List<Turn>, own_ticket: Int?) {
+  if shown.podium is some(podium) {
+    <div class="card"><NowSpeaking podium={podium}/></div>
+  } else if turns.next_to_call(shown, stage, clock.now) is some(speaker) {
+    <div class="card"><UpNext speaker={speaker}/></div>
+  }
+  if turns.expected_plan(stage, clock.now) is some(plan) and not order.is_empty() {
+    <Forecast order={order} plan={plan}/>
+  }
+  if stage is :concluded {
+    <h2>"Left unheard"</h2>
+  } else {
+    <hgroup>
+      <h2>"Running order"</h2>
+      <p>"Positions take turns. Anyone who isn't reached is carried over to the next hearing."</p>
+    </hgroup>
+  }
+  if order.is_empty() {
+    <p class="empty">"Nobody is waiting to speak."</p>
+  } else {
+    <OrderTable order={order} own_ticket={own_ticket}/>
+  }
+  if not shown.passed_over.is_empty() { <PassedOver speakers={shown.passed_over}/> }
 }
 
 view PassedOver(speakers: List<Speaker>) {

@@ -9,7 +9,7 @@ data Line { ticket: Int, number: Int, names: Text, minutes: Int }
 
 Line is fields.Fields
 
-pub view OrderTable(order: List<Turn>) {
+pub view OrderTable(order: List<Turn>, own_ticket: Int? = none) {
   live lines = order.map(turn => Line {
     ticket: turn.speaker.ticket,
     number: turn.number,
@@ -30,16 +30,21 @@ pub view OrderTable(order: List<Turn>) {
   <data_table.Search table={@table} label="Find a name"/>
   <data_table.Table table={@table} label="Running order" class="order">
     view cell(line, field) {
-      if order.get(line.number - 1) is some(turn) { <Cell turn={turn} field={field}/> }
+      if order.get(line.number - 1) is some(turn) {
+        <Cell turn={turn} field={field} is_own={own_ticket == line.ticket}/>
+      }
     }
   </data_table.Table>
   if order.size > 25 { <data_table.Footer table={@table}/> }
 }
 
-view Cell(turn: Turn, field: Str) {
+view Cell(turn: Turn, field: Str, is_own: Bool) {
   match field {
     "names" => <div class="numbered">
-      <span class="place">{turn.number}</span><SpeakerName speaker={turn.speaker}/>
+      <span class="place">{turn.number}</span>
+      <SpeakerName speaker={turn.speaker}/> if is_own {
+        <span class="badge success you">"You"</span>
+      }
     </div>
     "position" => <PositionLabel position={turn.speaker.position}/>
     "minutes" => <span class="minutes">{turn.speaker.minutes}</span>
