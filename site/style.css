@@ -20,6 +20,10 @@
 /* A matter */
 .facts { display: flex; flex-wrap: wrap; align-items: center; gap: .4rem 1.1rem; color: var(--muted-foreground) }
 .facts > span { display: inline-flex; align-items: center; gap: .4rem }
+.sections { display: flex; gap: 1.5rem; overflow-x: auto; box-shadow: inset 0 -1px var(--border) }
+.sections a { padding-block: .6rem; border-bottom: 2px solid transparent; color: var(--muted-foreground); font-weight: 600; text-decoration: none; white-space: nowrap }
+.sections a:hover { color: var(--foreground) }
+.sections a[aria-current] { border-color: var(--primary-text); color: var(--primary-text) }
 .speaker { display: flex; flex-wrap: wrap; align-items: center; gap: .1rem .5rem; white-space: normal; overflow-wrap: anywhere }
 .speaker small { flex-basis: 100%; color: var(--muted-foreground); font-weight: 400 }
 .numbered { display: flex; align-items: baseline; gap: .6rem }
@@ -32,6 +36,7 @@ tr:has(.you) { --row-background: color-mix(in srgb, var(--primary) 10%, var(--ba
 /* The aside comes first on a phone, and stands to the right on a wider screen. */
 .with-aside { display: grid; gap: 1.5rem; grid-template-columns: minmax(0, 1fr); align-items: start }
 .with-aside aside h3 { padding-top: 1rem; border-top: 1px solid var(--border) }
+.first { order: -1 }
 aside .figures { column-gap: 1.5rem }
 @media (min-width: 64rem) {
   .with-aside:has(> aside) { grid-template-columns: minmax(0, 1fr) 21rem }
@@ -44,6 +49,7 @@ aside .figures { column-gap: 1.5rem }
 .introduction { display: grid; gap: .2em; flex: 1 1 12em }
 .introduction strong { font: 600 1.75em/1.15 var(--font-heading) }
 .caption { color: var(--muted-foreground); font-size: .8em; font-weight: 600; letter-spacing: .07em; text-transform: uppercase }
+.podium-buttons button { min-height: 2.9rem; padding-inline: 1.1rem }
 .countdown { font-size: 3em; font-weight: 600; line-height: 1; font-variant-numeric: tabular-nums }
 .countdown small { font-size: .35em; font-weight: 400 }
 

@@ -1,4 +1,5 @@
 // What a visitor reads on a matter's main screen. Every figure here was worked out by hand.
+import calls { Seen }
 import test_tabs { css }
 import server/scenarios { anonymous, wait }
 import ./chamber { Chamber, shown }
@@ -103,7 +104,7 @@ test "an open page follows the hearing, and shows who is carried over at its clo
     chamber.open()
     tab = chamber.tab(anonymous())
     chamber.hear_next()
-    chamber.clerk.send(Server.podium.pass_over(chamber.board().order[0].ticket))
+    chamber.clerk.send(Server.podium.pass_over(Seen.of(chamber.board().order[0].ticket)))
     wait(2s)
     expect shown(tab, ".order strong") == ["Ed", "Flo", "Di"]
       and shown(tab, ".passed-over strong") == ["bo"]

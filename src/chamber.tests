@@ -58,7 +58,9 @@ pub fn Chamber.at_desk(self, name: UserName, position: Position) -> Int {
   @clerk.send(Server.registration.register_at_desk(@id, name, position, "2 Desk Row"))
 }
 
-pub fn Chamber.start_next(self) { @clerk.send(Server.podium.start(@board().order[0].ticket)) }
+pub fn Chamber.start_next(self) {
+  @clerk.send(Server.podium.start(Seen.of(@board().order[0].ticket)))
+}
 
 pub fn Chamber.record(self) {
   current = @board().podium else panic("nobody is speaking")

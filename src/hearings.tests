@@ -1,6 +1,8 @@
+import test_tabs
 import server/scenarios { wait }
-import ./account { joined }
-import ./chamber { Chamber, refusal, tonight }
+import ./account { joined, sign_in_by_form }
+import ./board { crowded }
+import ./chamber { Chamber, refusal, shown, tonight }
 import ./main { play }
 
 with scenarios
@@ -74,5 +76,50 @@ test "a resident can't run a hearing" {
     ] {
       expect ann.send(call) fails e and e.kind is :forbidden
     }
+  })
+}
+
+// ## Through the page
+
+test "a clerk schedules a hearing in their own time zone, but not in the past" with test_tabs {
+  play(() => {
+    chamber = Chamber()
+    desk = test_tabs.open_blank_tab()
+    desk.set_time_zone("America/Chicago")
+    desk.visit("/matters/1/desk")
+    sign_in_by_form(desk, "admin", "a-password")
+    desk.type("Starts", "2027-02-28T13:00")
+    desk.type("Place", "City Hall")
+    desk.type("Planned minutes", "45")
+    desk.click("Schedule")
+    expect desk.is_visible("That time has already passed.")
+    desk.type("Starts", "2027-03-01T13:00")
+    desk.click("Schedule")
+    expect chamber.sitting().stage == :scheduled(tonight(45))
+    expect desk.value("Length in minutes") == "45"
+  })
+}
+
+test "a clerk opens a hearing, runs out of time, extends it, and carries the rest over"
+    with test_tabs {
+  play(() => {
+    chamber = crowded()
+    chamber.schedule()
+    desk = chamber.tab(chamber.clerk, "/desk")
+    desk.type("Length in minutes", "1")
+    desk.click("Open the hearing")
+    chamber.hear_next()
+    wait(70.7s)  // The page's clock ticks twice a second, so this is safely in the 71st.
+    expect desk.screen().contains("Time is up.") and not desk.is_visible("Start their time")
+    desk.click("Add 5 minutes")
+    expect shown(desk, "aside dd") == ["4:50"] and desk.is_visible("Start their time")
+
+    desk.click("Close the hearing")
+    expect desk.is_visible("5 people will be carried over. This can't be undone.")
+    desk.click("Close it")
+    expect desk.is_visible("Schedule hearing 2")
+    desk.click("Conclude the matter")
+    desk.click("Conclude it")
+    expect chamber.sitting().stage is :concluded
   })
 }

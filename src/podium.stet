@@ -1,5 +1,5 @@
 // How a clerk calls speakers, and records their speeches.
-import calls
+import calls { Seen }
 import server/backend { Staff, Tx }
 import ./access
 import ./hearings
@@ -8,7 +8,8 @@ import ./rotation
 import ./rows { Entry, Speech }
 import ./state { State }
 
-export mutation start(_: Staff, edit db: State, edit tx: Tx, ticket: Int) {
+export mutation start(_: Staff, edit db: State, edit tx: Tx, called: Seen<Int>) {
+  ticket = called.value
   entry = next_speaker(db, ticket)
   matter = access.matter(db, entry.matter_id)
   if tx.now >= hearings.open_plan(matter).ends() {
@@ -25,7 +26,8 @@ export mutation start(_: Staff, edit db: State, edit tx: Tx, ticket: Int) {
   })
 }
 
-export mutation pass_over(_: Staff, edit db: State, ticket: Int) {
+export mutation pass_over(_: Staff, edit db: State, called: Seen<Int>) {
+  ticket = called.value
   entry = next_speaker(db, ticket)
   matter = access.matter(db, entry.matter_id)
   _ = hearings.open_plan(matter)

@@ -1,5 +1,8 @@
+import test_tabs
 import server/scenarios { wait }
-import ./chamber { Chamber, refusal }
+import ./account { joined }
+import ./board { crowded }
+import ./chamber { Chamber, refusal, shown }
 import ./main { play }
 import ./registration
 
@@ -10,20 +13,23 @@ test "only the next speaker can be called, one at a time, and the rotation outla
     chamber = Chamber()
     (ann, bo) = (chamber.at_desk("Ann", :support), chamber.at_desk("Bo", :support))
     cy = chamber.at_desk("Cy", :oppose)
-    expect refusal(chamber.clerk, Server.podium.start(ann)) == "The hearing isn't open."
+    expect refusal(chamber.clerk, Server.podium.start(Seen.of(ann))) == "The hearing isn't open."
     chamber.open()
     chamber.start_next()
     busy = "Someone is speaking. Record their speech first."
-    expect refusal(chamber.clerk, Server.podium.start(cy)) == busy
+    expect refusal(chamber.clerk, Server.podium.start(Seen.of(cy))) == busy
     expect refusal(chamber.clerk, Server.hearings.close(chamber.seen())) == busy
     chamber.record()
     chamber.close()
 
     chamber.open()
     expect chamber.order() == ["Cy", "Bo"]
-    expect refusal(chamber.clerk, Server.podium.start(bo)).starts_with("It isn't Bo's turn.")
-    expect refusal(chamber.clerk, Server.podium.pass_over(bo)).starts_with("It isn't Bo's turn.")
-    expect refusal(chamber.clerk, Server.podium.start(ann)).starts_with("It isn't Ann's turn.")
+    expect refusal(chamber.clerk, Server.podium.start(Seen.of(bo)))
+      .starts_with("It isn't Bo's turn.")
+    expect refusal(chamber.clerk, Server.podium.pass_over(Seen.of(bo)))
+      .starts_with("It isn't Bo's turn.")
+    expect refusal(chamber.clerk, Server.podium.start(Seen.of(ann)))
+      .starts_with("It isn't Ann's turn.")
   })
 }
 
@@ -35,10 +41,10 @@ test "a speech may finish after time is up, but the next needs an extension" {
     chamber.start_next()
     wait(3m)
     chamber.record()
-    expect refusal(chamber.clerk, Server.podium.start(bo))
+    expect refusal(chamber.clerk, Server.podium.start(Seen.of(bo)))
       == "The hearing's time is up. Extend it or close it."
     chamber.clerk.send(Server.hearings.extend(chamber.seen(), 5))
-    expect refusal(chamber.clerk, Server.podium.start(bo)) == ""
+    expect refusal(chamber.clerk, Server.podium.start(Seen.of(bo))) == ""
   })
 }
 
@@ -47,12 +53,12 @@ test "someone who misses their call has their place again when they're back, or 
     chamber = Chamber()
     (ann, _) = (chamber.resident("ann", :oppose), chamber.at_desk("bo", :oppose))
     chamber.open()
-    chamber.clerk.send(Server.podium.pass_over(ann.ticket))
+    chamber.clerk.send(Server.podium.pass_over(Seen.of(ann.ticket)))
     expect chamber.order() == ["bo"] and ann.registration().standing is :passed_over
     ann.client.send(Server.registration.check_in(ann.ticket))
     expect chamber.order() == ["ann", "bo"]
 
-    chamber.clerk.send(Server.podium.pass_over(ann.ticket))
+    chamber.clerk.send(Server.podium.pass_over(Seen.of(ann.ticket)))
     chamber.close()
     expect chamber.order() == ["ann", "bo"] and chamber.board().passed_over.is_empty()
   })
@@ -93,5 +99,63 @@ test "a canceled start uses no turn, and a late call can't touch the speech that
     chamber.record()
     expect refusal(chamber.clerk, Server.podium.cancel(ann, second))
       == "That speech has already been recorded."
+  })
+}
+
+// ## Through the page
+
+test "a clerk hears one speaker, passes over the next, and undoes a false start" with test_tabs {
+  play(() => {
+    chamber = crowded()
+    chamber.open()
+    desk = chamber.tab(chamber.clerk, "/desk")
+    desk.click("Start their time")
+    expect desk.is_disabled("Close the hearing")
+    wait(1m)
+    desk.set_network(each(:ok, :lost_reply(1)))
+    desk.click("End and record")
+    wait(20s)
+    expect shown(desk, ".floor .caption, .floor strong") == ["Up next", "bo"]
+    expect not desk.screen().contains("already been recorded")
+
+    for button in ["Not here", "Start their time", "Started by mistake", "Undo the start"] {
+      wait(2s)
+      desk.click(button)
+    }
+
+    expect chamber.order() == ["Ed", "Flo", "Di"] and chamber.board().podium is none
+  })
+}
+
+test "a clerk is stopped once if someone else has just become next" with test_tabs {
+  play(() => {
+    chamber = Chamber()
+    _ = chamber.at_desk("Ann", :oppose)
+    chamber.open()
+    desk = chamber.tab(chamber.clerk, "/desk")
+    _ = chamber.resident("bo", :support)
+    wait(3s)
+    desk.click("Start their time")
+    expect desk.screen().contains("has changed since") and chamber.board().podium is none
+    desk.click("Start their time")
+    expect chamber.board().podium?.speaker.name == "bo"
+  })
+}
+
+test "a resident gets neither the desk nor its calls" with test_tabs {
+  play(() => {
+    (chamber, mal) = (Chamber(), joined("mal"))
+    ann = chamber.at_desk("Ann", :oppose)
+    chamber.open()
+    expect not chamber.tab(mal).is_visible("Clerk's desk")
+    expect not chamber.tab(mal, "/desk").is_visible("Start their time")
+    for call in [
+      Server.podium.start(Seen.of(ann)),
+      Server.podium.pass_over(Seen.of(ann)),
+      Server.podium.record(ann, Moment.epoch()),
+      Server.podium.cancel(ann, Moment.epoch()),
+    ] {
+      expect mal.send(call) fails e and e.kind is :forbidden
+    }
   })
 }

@@ -1,3 +1,4 @@
+import calls { Seen }
 import test_tabs { open_tab, role }
 import server/scenarios { anonymous, kill, start, stored_rows, wait }
 import ./account { join_by_form }
@@ -107,7 +108,7 @@ test "a resident who missed their call says that they're back" with test_tabs {
     chamber = Chamber()
     ann = chamber.resident("ann", :oppose)
     chamber.open()
-    chamber.clerk.send(Server.podium.pass_over(ann.ticket))
+    chamber.clerk.send(Server.podium.pass_over(Seen.of(ann.ticket)))
     tab = chamber.tab(ann.client)
     expect tab.is_visible("You missed your call, but you still have your place.")
     tab.click("I'm here now")

@@ -4,6 +4,7 @@ import calls { CallError }
 import site
 import ./layout { NarrowLayout }
 import ./account_screen
+import ./desk_screen
 import ./home_screen
 import ./matter_forms
 import ./order_screen

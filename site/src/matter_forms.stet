@@ -21,8 +21,8 @@ view NewMatterScreen() at "/new" in NarrowLayout {
       edits={edit @draft}
       key={1}
       on.submit={
-        _ = await Server.matters.post(form)
-        router.push("/")
+        id = await Server.matters.post(form)
+        router.push("/matters/{id}/desk")
       }
     >
       <DetailsFields details={edit @draft}/>

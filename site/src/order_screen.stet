@@ -23,7 +23,7 @@ view OrderScreen(id: Int) at "/matters/{id}" in Shell {
   live stage = @notice.sitting.stage
   live order = turns.of(@shown, @stage, clock.now)
 
-  <MatterPage notice={@notice}>
+  <MatterPage notice={@notice} is_clerk={@viewer?.is_clerk == true}>
     <div class="with-aside">
       if @mine is some(mine) {
         <aside class="card stack">

@@ -1,0 +1,96 @@
+// Where a clerk runs a hearing. For anyone else a query is refused, and they get the error page.
+import calls
+import icons { Icon }
+import widgets/dialog
+import ../../src/board { Podium, Speaker }
+import ../../src/matters
+import ../../src/podium
+import ../../src/registration
+import ./clock
+import ./forecast { Forecast }
+import ./hearing_controls { HearingControls }
+import ./layout { Shell }
+import ./matter_page { MatterPage }
+import ./order_table { OrderTable }
+import ./podium_card { NowSpeaking, UpNext }
+import ./turns
+
+view DeskScreen(id: Int) at "/matters/{id}/desk" in Shell {
+  live everyone = await Server.registration.everyone(id)
+  live notice = await Server.matters.one(id)
+  live shown = await Server.board.show(id)
+  live stage = @notice.sitting.stage
+  live order = turns.of(@shown, @stage, clock.now)
+
+  <MatterPage notice={@notice} is_clerk>
+    <div class="with-aside desk">
+      <div class="stack">
+        if @shown.podium is some(current) {
+          <SpeechControls current={current} key={current.speaker.ticket}/>
+        } else if turns.next_to_call(@shown, @stage, clock.now) is some(speaker) {
+          <CallControls speaker={speaker}/>
+        } else if @stage is :in_session(_) and not @order.is_empty() {
+          <p class="alert warning">
+            "Time is up. Extend the hearing, or close it to carry the rest over."
+          </p>
+        }
+        if @order.is_empty() {
+          <p class="empty">"Nobody is waiting to speak."</p>
+        } else {
+          if turns.expected_plan(@stage, clock.now) is some(plan) {
+            <Forecast order={@order} plan={plan}/>
+          }
+          <OrderTable order={@order}/>
+        }
+      </div>
+      <aside class="card stack" class.first={@stage is not :in_session(_)}>
+        <HearingControls
+          sitting={@notice.sitting}
+          unheard={@everyone.count(it => it.standing is not :heard)}
+          is_podium_busy={@shown.podium is not none}
+        />
+      </aside>
+    </div>
+  </MatterPage>
+}
+
+// If the order changes under the clerk's hand, their next press is stopped once, so that they
+// notice.
+view CallControls(speaker: Speaker) {
+  live decision = calls.deciding_on(speaker.ticket)
+
+  <div class="card stack">
+    <UpNext speaker={speaker}/>
+    <div class="row podium-buttons">
+      <button class="primary" on.click={await Server.podium.start(@decision.seen)}>
+        <Icon name={icons.play}/>"Start their time"
+      </button>
+      <button on.click={await Server.podium.pass_over(@decision.seen)}>"Not here"</button>
+    </div>
+  </div>
+}
+
+// "Record" is at the other end from "Start", so that a double click can't use up someone's minutes.
+view SpeechControls(current: Podium) {
+  <div class="card stack">
+    <NowSpeaking podium={current}/>
+    <div class="row podium-buttons">
+      <button
+        on.click={
+          detail = "{current.speaker.name} goes back on the list, with all their minutes."
+          if await dialog.confirm("Undo this start?", detail: detail, accept: "Undo the start") {
+            await Server.podium.cancel(current.speaker.ticket, current.started)
+          }
+        }
+      >
+        "Started by mistake"
+      </button>
+      <button
+        class="primary end"
+        on.click={await Server.podium.record(current.speaker.ticket, current.started)}
+      >
+        <Icon name={icons.square}/>"End and record"
+      </button>
+    </div>
+  </div>
+}
