@@ -2,6 +2,7 @@ import calls { Seen }
 import test_tabs { open_tab, role }
 import server/scenarios { anonymous, kill, start, stored_rows, wait }
 import ./account { join_by_form }
+import ./board { crowded }
 import ./chamber { Chamber, refusal, shown }
 import ./podium
 import ./hearings
@@ -113,5 +114,33 @@ test "a resident who missed their call says that they're back" with test_tabs {
     expect tab.is_visible("You missed your call, but you still have your place.")
     tab.click("I'm here now")
     expect chamber.order() == ["ann"]
+  })
+}
+
+test "a clerk reads everyone's status, adds someone, checks one in and removes one" with test_tabs {
+  play(() => {
+    chamber = crowded()
+    chamber.open()
+    chamber.hear_next()
+    chamber.clerk.send(Server.podium.pass_over(Seen.of(chamber.board().order[0].ticket)))
+    tab = chamber.tab(chamber.clerk, "/registrations")
+    tab.type("Their name", "Gil")
+    tab.click(role(:radio, "Neutral"))
+    tab.type("Their home address", "7 Quay Road")
+    tab.click("Add to the list")
+    expect shown(tab, ".roster strong") == ["ann", "bo", "Cy", "Di", "Ed", "Flo", "Gil"]
+    expect shown(tab, ".roster .standing")[..4]
+      == ["Gave minutes (bo)", "Missed their call", "Heard", "Waiting"]
+    expect shown(tab, ".roster .speaker small")[5..] == ["2 Desk Row", "7 Quay Road"]
+    expect not tab.is_visible("Actions for ann") and not tab.is_visible("Actions for Cy")
+
+    tab.click("Actions for bo")
+    tab.click("They're back")
+    tab.click("Actions for Gil")
+    tab.click("Make a spokesperson")
+    tab.click("Actions for Flo")
+    tab.click("Remove from the list")
+    tab.click("Remove them")
+    expect chamber.order() == ["bo", "Gil", "Di", "Ed"] and chamber.board().order[1].has_room
   })
 }

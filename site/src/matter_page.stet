@@ -3,6 +3,12 @@ import router
 import ../../src/matters { Notice }
 import ./labels { HearingFacts }
 
+// Each name is the last part of that screen's address.
+table Section   | label: Str      | is_for_clerks: Bool {
+  desk          | "Clerk's desk"  | true
+  registrations | "Registrations" | true
+}
+
 pub view MatterPage(notice: Notice, is_clerk: Bool, children: view()) {
   live screen = router.segments().get(2) else ""
 
@@ -17,9 +23,12 @@ pub view MatterPage(notice: Notice, is_clerk: Bool, children: view()) {
       <a href="/matters/{notice.id}" aria-current={if @screen == "" { "page" }}>
         "Speakers"
       </a>
-      if is_clerk {
-        <a href="/matters/{notice.id}/desk" aria-current={if @screen == "desk" { "page" }}>
-          "Clerk's desk"
+      for section in Section.all if is_clerk or not section.is_for_clerks {
+        <a
+          href="/matters/{notice.id}/{section.name}"
+          aria-current={if @screen == section.name { "page" }}
+        >
+          {section.label}
         </a>
       }
     </nav>
