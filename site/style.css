@@ -68,6 +68,7 @@ aside .figures { column-gap: 1.5rem }
 .position-choice { display: flex; flex-flow: row wrap; gap: .4rem }
 .position-choice label { flex: 1; gap: .4rem; padding: .55rem; border: 1px solid var(--border); border-radius: var(--radius); color: var(--side); font-weight: 600 }
 .position-choice label:has(:checked) { border-color: var(--side); background: color-mix(in srgb, var(--side) 10%, transparent) }
+.settings { max-width: 42rem }
 .hint { display: block; margin-top: .25rem; color: var(--muted-foreground) }
 .field-pair { display: grid; gap: 1rem; grid-template-columns: repeat(auto-fit, minmax(13rem, 1fr)) }
 

@@ -80,8 +80,8 @@ fn set_up_users(name: Str) -> Customer {
     people: [user],
     staff: [copy admin, copy clerk],  // They may see every user's data.
     staff_only: [
-      "/_calls/people/*", "/_calls/matters/post", "/_calls/hearings/*", "/_calls/podium/*",
-      "/_calls/registration/everyone", "/_calls/registration/register_at_desk",
+      "/_calls/people/*", "/_calls/matters/post", "/_calls/matters/update", "/_calls/hearings/*",
+      "/_calls/podium/*", "/_calls/registration/everyone", "/_calls/registration/register_at_desk",
     ],
     refused: [(signed_out, "/_calls/account/my_name"), (clerk, only_for_admins)],
     leavers: [(leaver, admin.new_call(Server.people.set_disabled(leaver_id, true)))],

@@ -1,6 +1,7 @@
 import test_tabs { css, open_tab }
 import server/scenarios { anonymous }
 import ./account { join_by_form, joined, signed_in }
+import ./board { crowded }
 import ./main { play }
 
 with scenarios
@@ -36,5 +37,30 @@ test "nobody but a clerk can post a matter" {
     posting = Server.matters.post(Details { title: "Mill Street" })
     expect joined("ann").send(posting) fails e and e.kind is :forbidden
     expect anonymous().send(posting) fails e and e.kind is :signed_out
+  })
+}
+
+test "a clerk can shorten everyone's time, but only until someone has spoken" with test_tabs {
+  play(() => {
+    chamber = crowded()
+    tab = chamber.tab(chamber.clerk, "/settings")
+    tab.type("Minutes for each resident", "2")
+    tab.click("Save")
+    expect chamber.board().order.map(speaker => speaker.minutes) == [2, 4, 2, 2, 2]
+
+    chamber.open()
+    chamber.hear_next()
+    tab.type("Minutes for each resident", "1")
+    tab.click("Save")
+    expect tab.is_visible("Someone has already spoken, so everyone else gets the same minutes.")
+  })
+}
+
+test "a resident can't edit a matter" {
+  play(() => {
+    details = Details { title: "Mill Street" }
+    id = signed_in("admin").send(Server.matters.post(details))
+    change = Edit.of(details, Details { ..details, minutes_each: 15 })
+    expect joined("ann").send(Server.matters.update(id, change)) fails e and e.kind is :forbidden
   })
 }

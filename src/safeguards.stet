@@ -113,3 +113,11 @@ pub fn speeches_get_their_minutes(before: State, after: State) -> Bool {
     speaker.given_to is none and speech.minutes == matter.details.minutes_each * residents
   })
 }
+
+pub fn minutes_stay_equal(before: State, after: State) -> Bool {
+  after.matters.all_changes(before.matters, (id, old_matter, new_matter) => {
+    was = old_matter else return true
+    new_matter?.details.minutes_each == was.details.minutes_each
+      or before.speeches.count_by(it => it.matter, id) == 0
+  })
+}

@@ -125,5 +125,9 @@ pub State is saved_state.Stored {
       safeguards.speeches_get_their_minutes(before, after),
     )
     proved require kept_pools
+
+    kept_equal =
+      tx.keeps_rule("everyone gets the same minutes", safeguards.minutes_stay_equal(before, after))
+    proved require kept_equal
   }
 }

@@ -172,3 +172,13 @@ test "a donor can't speak too, and their spokesperson gets exactly both shares" 
     broken_rule(before, "clerk", db => db.speeches.put(ann, Speech { ..speech(:oppose), minutes }))
   expect broken == if minutes == 6 { "" } else { rule }
 }
+
+test "the minutes for each resident are fixed once someone has spoken" {
+  has_begun = each(false, true)
+  before = if has_begun { after_bo_has_spoken() } else { second_hearing() }
+  broken = broken_rule(before, "clerk", db => {
+    _ = db.matters.update(1, matter => { matter.details.minutes_each = 2 })
+  })
+
+  expect broken == if has_begun { "everyone gets the same minutes" } else { "" }
+}

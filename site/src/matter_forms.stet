@@ -1,10 +1,12 @@
 // The forms in which a clerk describes a matter.
 import editing { Draft }
 import router
+import widgets/toasts
 import ../../share/details { Details }
 import ../../src/account
 import ../../src/matters
-import ./layout { Field, NarrowLayout }
+import ./layout { Field, NarrowLayout, Shell }
+import ./matter_page { MatterPage }
 
 view NewMatterScreen() at "/new" in NarrowLayout {
   live viewer = await Server.account.viewer()
@@ -31,6 +33,32 @@ view NewMatterScreen() at "/new" in NarrowLayout {
   } else {
     <p class="alert">"Only a clerk can post a matter."</p>
   }
+}
+
+view SettingsScreen(id: Int) at "/matters/{id}/settings" in Shell {
+  live viewer = await Server.account.viewer()
+  live notice = await Server.matters.one(id)
+  live is_clerk = @viewer?.is_clerk == true
+  var draft = Draft.of(@notice.details)
+
+  <MatterPage notice={@notice} is_clerk={@is_clerk}>
+    if @is_clerk {
+      <form
+        class="card settings"
+        edits={edit @draft}
+        key={id}
+        on.submit={
+          await Server.matters.update(id, form)
+          toasts.show("Your changes are saved.", kind: :success)
+        }
+      >
+        <DetailsFields details={edit @draft}/>
+        <footer><button class="primary">"Save"</button></footer>
+      </form>
+    } else {
+      <p class="alert">"Only a clerk can change a matter."</p>
+    }
+  </MatterPage>
 }
 
 view DetailsFields(edit details: Draft<Details>) {

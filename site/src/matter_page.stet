@@ -7,6 +7,7 @@ import ./labels { HearingFacts }
 table Section   | label: Str      | is_for_clerks: Bool {
   desk          | "Clerk's desk"  | true
   registrations | "Registrations" | true
+  settings      | "Settings"      | true
 }
 
 pub view MatterPage(notice: Notice, is_clerk: Bool, children: view()) {
