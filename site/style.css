@@ -45,7 +45,10 @@ aside .figures { column-gap: 1.5rem }
 
 /* The podium */
 .floor { display: flex; flex-wrap: wrap; align-items: center; justify-content: space-between; gap: .8em 1.5em }
-.floor progress { width: 100%; height: .5em; --primary: var(--side); accent-color: var(--side) }
+progress { display: block; width: 100%; height: .45em }
+progress::-webkit-progress-value { height: 100%; background: var(--side) }
+progress::-webkit-progress-bar { height: 100% }
+progress::-moz-progress-bar { background: var(--side) }
 .introduction { display: grid; gap: .2em; flex: 1 1 12em }
 .introduction strong { font: 600 1.75em/1.15 var(--font-heading) }
 .caption { color: var(--muted-foreground); font-size: .8em; font-weight: 600; letter-spacing: .07em; text-transform: uppercase }
@@ -63,6 +66,12 @@ aside .figures { column-gap: 1.5rem }
 .timeline .unreached { opacity: .28 }
 .timeline line { stroke: var(--foreground); stroke-width: 2 }
 .timeline figcaption { width: max-content; margin-top: .15rem; font-size: .8rem; font-weight: 600 }
+
+/* The record */
+.shares { display: grid; gap: 1.25rem 2rem; grid-template-columns: repeat(auto-fit, minmax(12rem, 1fr)) }
+.shares > div { display: grid; gap: .3rem }
+.shares strong { font-size: 1.9rem; line-height: 1.1; font-variant-numeric: tabular-nums }
+.hearing { margin-top: 2rem }
 
 /* Forms */
 .position-choice { display: flex; flex-flow: row wrap; gap: .4rem }

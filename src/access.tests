@@ -19,6 +19,7 @@ test "each route keeps users apart" with scenarios {
     :shared("/_calls/matters/list"),
     :shared("/_calls/matters/one"),
     :shared("/_calls/board/show"),
+    :shared("/_calls/record/show"),
     :shared_input("POST /_calls/registration/register", "matter_id"),  // A matter is nobody's own.
   ])
 }

@@ -9,6 +9,7 @@ import ./hearings
 import ./matters
 import ./people
 import ./podium
+import ./record
 import ./registration
 import ./reset
 import ./state { database }
@@ -29,6 +30,7 @@ pub fn add(edit router: backend.Router) {
   matters.add_routes(edit router)
   people.add_routes(edit router)
   podium.add_routes(edit router)
+  record.add_routes(edit router)
   registration.add_routes(edit router)
   reset.add_routes(edit router)
   backend.add_sign_out(edit router, database)

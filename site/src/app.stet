@@ -9,6 +9,7 @@ import ./home_screen
 import ./matter_forms
 import ./order_screen
 import ./people_screen
+import ./record_screen
 import ./registrations_screen
 import ./reset_screens
 import ./sign_in { SignInForm }

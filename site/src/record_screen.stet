@@ -1,0 +1,139 @@
+// Every speech so far, and how the time has been shared among the positions.
+import browser
+import fields
+import icons { Icon }
+import locale
+import extra/data_table
+import ../../share/positions { Position }
+import ../../src/account
+import ../../src/matters
+import ../../src/record { Held, Spoken }
+import ./labels { PositionLabel }
+import ./layout { Shell }
+import ./matter_page { MatterPage }
+import ./podium_card { minutes_and_seconds }
+import ./record_sheet
+
+view RecordScreen(id: Int) at "/matters/{id}/record" in Shell {
+  live viewer = await Server.account.viewer()
+  live notice = await Server.matters.one(id)
+  live heard = await Server.record.show(id)
+
+  fn download() {
+    Files.download(File([record_sheet.text(@heard.speeches)], "matter-{id}-record.csv"))
+  }
+
+  <MatterPage notice={@notice} is_clerk={@viewer?.is_clerk == true}>
+    if @heard.speeches.is_empty() {
+      <p class="empty">"Speeches will be listed here as they end."</p>
+    } else {
+      <div class="card stack">
+        <div class="row">
+          <h2>"Time heard"</h2>
+          <button class="end" on.click={download()}>
+            <Icon name={icons.download}/>"Download the record"
+          </button>
+        </div>
+        <div class="shares">
+          for position in Position.all { <Share position={position} speeches={@heard.speeches}/> }
+        </div>
+      </div>
+    }
+    for hearing in @heard.hearings.reversed() {
+      <HearingRecord
+        hearing={hearing}
+        speeches={@heard.speeches.filter(it => it.hearing == hearing.number)}
+      />
+    }
+  </MatterPage>
+}
+
+view Share(position: Position, speeches: List<Spoken>) {
+  live own = speeches.filter(speech => speech.position == position)
+  live residents = @own.sum(speech => 1 + speech.donors.size)
+
+  <div class="side-{position.name}">
+    <PositionLabel position={position}/>
+    <strong>{minutes_and_seconds(1s * seconds(@own))}</strong>
+    <progress
+      aria-label="Share of time: {position.label}"
+      max={max(1, seconds(speeches))}
+      value={seconds(@own)}
+    ></progress>
+    <small class="muted">
+      "{@own.size.with_noun("speech", "speeches")}, for {@residents.with_noun("resident", "residents")}"
+    </small>
+  </div>
+}
+
+fn seconds(speeches: [Spoken]) -> Int { speeches.sum(speech => speech.length.seconds()) }
+
+view HearingRecord(hearing: Held, speeches: List<Spoken>) {
+  <div class="stack hearing">
+    <hgroup>
+      <h2>"Hearing {hearing.number}"</h2>
+      <p>
+        "{hearing.plan.place}, {locale.date_time(hearing.plan.starts)}"
+        if hearing.closed is some(closed) {
+          " to {locale.moment_time(closed)}"
+        } else {
+          ", still in session"
+        }
+      </p>
+    </hgroup>
+    if not speeches.is_empty() {
+      <SpeechTable speeches={speeches} label="Speeches at hearing {hearing.number}"/>
+    }
+  </div>
+}
+
+data Line {
+  turn: Int,
+  name: Text,
+  donors: Text,
+  position: Position,
+  started: Text,
+  allowed: Text,
+  spoken: Text,
+}
+
+Line is fields.Fields
+
+view SpeechTable(speeches: List<Spoken>, label: Str) {
+  live lines = speeches.map(speech => Line {
+    turn: speech.turn,
+    name: speech.name,
+    donors: locale.list(speech.donors),
+    position: speech.position,
+    started: locale.moment_time(speech.started),
+    allowed: minutes_and_seconds(1m * speech.minutes),
+    spoken: minutes_and_seconds(speech.length),
+  })
+
+  // The widths line up one hearing's columns with the next one's.
+  live columns = [
+    data_table.column("name", "Speaker", sortable: false),
+    data_table.column("position", "Position", sortable: false, width: 140),
+    data_table.column("started", "Started", sortable: false, width: 120),
+    data_table.column("allowed", "Allowed", sortable: false, width: 110, numeric: true),
+    data_table.column("spoken", "Spoken", sortable: false, width: 110, numeric: true),
+  ]
+
+  live table = data_table.table(@lines, line => "{line.turn}", @columns)
+
+  <data_table.Table table={@table} label={label}>
+    view cell(line, field) {
+      match field {
+        "name" => {
+          <div class="speaker">
+            <strong>{line.name}</strong>
+            if not line.donors.is_empty() { <small>"With minutes from {line.donors}"</small> }
+          </div>
+        }
+        "position" => <PositionLabel position={line.position}/>
+        else => <span class="figure">{@table.cell_text(line, field)}</span>
+      }
+    }
+  </data_table.Table>
+  if speeches.size > 25 { <data_table.Footer table={@table}/> }
+}

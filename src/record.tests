@@ -1,0 +1,69 @@
+import test_tabs { role }
+import server/scenarios { anonymous, kill, start, wait }
+import ./board { crowded }
+import ./chamber { Chamber, shown }
+import ./main { play }
+
+with scenarios, test_tabs
+
+fn speak(chamber: Chamber, length: Duration) {
+  chamber.start_next()
+  wait(length)
+  chamber.record()
+}
+
+// Cy and bo speak at the first hearing, and Flo and Di at the second, where Ed is still speaking.
+fn two_hearings() -> Chamber {
+  chamber = crowded()
+  chamber.open()
+  speak(chamber, 190s)
+  speak(chamber, 305s)
+  chamber.close()
+  chamber.open()
+  speak(chamber, 40s)
+  speak(chamber, 100s)
+  chamber.start_next()
+  chamber
+}
+
+test "the record lists each hearing's finished speeches, and adds up each position's time" {
+  play(() => {
+    tab = two_hearings().tab(anonymous(), "/record")
+    expect shown(tab, ".shares strong") == ["4:50", "5:05", "0:40"]
+    expect shown(tab, ".shares small")
+      == ["2 speeches, for 2 residents", "1 speech, for 2 residents", "1 speech, for 1 resident"]
+    bar = role(:progressbar, "Share of time: For")
+    expect tab.attribute(bar, "value") == "290" and tab.attribute(bar, "max") == "635"
+    expect shown(tab, ".hearing h2, .hearing strong")
+      == ["Hearing 2", "Flo", "Di", "Hearing 1", "Cy", "bo"]
+    expect shown(tab, ".hearing hgroup p")[1] == "City Hall, Mar 1, 2027, 9:00 AM to 9:08 AM"
+    expect shown(tab, ".hearing .figure")[6..]
+      == ["9:00 AM", "3:00", "3:10", "9:03 AM", "6:00", "5:05"]
+  })
+}
+
+test "the download has a row for each speech" {
+  play(() => {
+    tab = two_hearings().tab(anonymous(), "/record")
+    tab.click("Download the record")
+    sheet = tab.downloads()[0].text()
+    expect sheet.lines().size == 5
+    expect sheet.lines()[2].replace("\u{202f}", " ")
+      == `1,"Mar 1, 2027, 9:03 AM",bo,Against,ann,6,305`
+  })
+}
+
+test "a speech's timer runs on through a restart" {
+  play(() => {
+    chamber = crowded()
+    chamber.open()
+    chamber.start_next()
+    expect chamber.tab(anonymous(), "/record")
+      .is_visible("Speeches will be listed here as they end.")
+    kill()
+    wait(2m)
+    start([])
+    chamber.record()
+    expect anonymous().send(Server.record.show(chamber.id)).speeches[0].length / 1m == 2
+  })
+}
