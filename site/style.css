@@ -73,6 +73,27 @@ progress::-moz-progress-bar { background: var(--side) }
 .shares strong { font-size: 1.9rem; line-height: 1.1; font-variant-numeric: tabular-nums }
 .hearing { margin-top: 2rem }
 
+/* The room display, whose text grows with the screen. */
+.display {
+  display: grid; gap: 1.5em 3em; align-items: center; min-height: 100dvh; padding: 1.6em 2.2em;
+  background: #0e1a2c; color: var(--foreground); font-size: max(1rem, min(1.6vw, 2.8vh));
+}
+.display h1 { font-size: 1.9em; line-height: 1.15 }
+.display h1 a { color: inherit; text-decoration: none }
+.display .badge, .display .speaker small { font-size: .85em; line-height: 1.5 }
+.display .facts svg { width: 1em; height: 1em }
+.display .introduction { flex-basis: 100% }
+.display .introduction strong, .interval { font: 600 3.2em/1.15 var(--font-heading) }
+.display .countdown { font-size: min(8em, 22vw) }
+.coming-up ol { margin: .4em 0; padding: 0; list-style: none }
+.coming-up li { display: grid; grid-template-columns: 1fr auto; gap: 0 1em; margin: 0; padding: .55em 0; border-top: 1px solid #ffffff26 }
+.coming-up strong { font-size: 1.2em; overflow-wrap: anywhere }
+.coming-up time, .coming-up .outlook { justify-self: end }
+@media (min-width: 50rem) {
+  .display { grid-template: auto 1fr / 3fr 2fr }
+  .display-title { grid-column: 1 / -1 }
+}
+
 /* Forms */
 .position-choice { display: flex; flex-flow: row wrap; gap: .4rem }
 .position-choice label { flex: 1; gap: .4rem; padding: .55rem; border: 1px solid var(--border); border-radius: var(--radius); color: var(--side); font-weight: 600 }

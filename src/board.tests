@@ -124,3 +124,22 @@ test "an empty list and a wrong address each say so" {
     expect anonymous().open_tab("/matters/9").is_visible("There's no such matter.")
   })
 }
+
+test "the room display shows the speaker and the next five, with nobody signed in" {
+  play(() => {
+    chamber = crowded()
+    _ = (chamber.at_desk("Gil", :oppose), chamber.at_desk("Hal", :oppose))
+    chamber.schedule()
+    tab = chamber.tab(anonymous(), "/display")
+    expect tab.is_visible("The hearing hasn't opened yet.") and tab.is_visible("and 2 more")
+
+    chamber.open(1)
+    chamber.start_next()
+    wait(70s)
+    expect shown(tab, ".floor strong") == ["Cy"]
+    expect shown(tab, ".coming-up strong") == ["bo", "Flo", "Di", "Ed", "Gil"]
+    chamber.record()
+    wait(2s)
+    expect tab.is_visible("Time is up.")
+  })
+}

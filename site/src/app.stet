@@ -5,6 +5,7 @@ import site
 import ./layout { NarrowLayout }
 import ./account_screen
 import ./desk_screen
+import ./display_screen
 import ./home_screen
 import ./matter_forms
 import ./order_screen

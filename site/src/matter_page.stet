@@ -6,6 +6,7 @@ import ./labels { HearingFacts }
 // Each name is the last part of that screen's address.
 table Section   | label: Str      | is_for_clerks: Bool {
   record        | "Record"        | false
+  display       | "Room display"  | false
   desk          | "Clerk's desk"  | true
   registrations | "Registrations" | true
   settings      | "Settings"      | true
