@@ -17,6 +17,19 @@
 .position { display: inline-flex; align-items: center; gap: .4em; color: var(--side); font-weight: 600 }
 .position::before { content: ""; width: .6em; height: .6em; border-radius: 50%; background: var(--side) }
 
+/* The list of matters */
+.notice { position: relative; --gap: .7rem; overflow-wrap: anywhere }
+.notice:hover { border-color: var(--primary-text) }
+.notice h2 { font: 600 1.4rem/1.2 var(--font-heading) }
+.notice h2 a { color: var(--primary-text); text-decoration: none }
+.notice h2 a::after { content: ""; position: absolute; inset: 0 }
+.turnout { padding-top: .7rem; border-top: 1px solid var(--border) }
+.turnout b { color: var(--foreground) }
+.how { padding: 1.5rem; border-radius: var(--radius); background: #16335c; color: #fff }
+.how h2 { display: flex; align-items: center; gap: .6rem; color: inherit; font: 600 1.2rem/1.3 var(--font-heading) }
+.how p { margin: .4rem 0 0; color: #d3def0 }
+.how p + h2 { margin-top: 1.5rem }
+
 /* A matter */
 .facts { display: flex; flex-wrap: wrap; align-items: center; gap: .4rem 1.1rem; color: var(--muted-foreground) }
 .facts > span { display: inline-flex; align-items: center; gap: .4rem }

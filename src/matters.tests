@@ -2,6 +2,7 @@ import test_tabs { css, open_tab }
 import server/scenarios { anonymous }
 import ./account { join_by_form, joined, signed_in }
 import ./board { crowded }
+import ./chamber { Chamber, shown }
 import ./main { play }
 
 with scenarios
@@ -17,7 +18,7 @@ test "a clerk posts a matter, and a visitor sees it arrive" with test_tabs {
     expect clerk.is_visible("Choose from 1 to 15 minutes.")
     clerk.type("Minutes for each resident", "2")
     clerk.click("Post")
-    expect test_tabs.becomes_true(3s, () => visitor.texts(css(".notice h3")) == ["Mill Street"])
+    expect test_tabs.becomes_true(3s, () => visitor.texts(css(".notice h2")) == ["Mill Street"])
   })
 }
 
@@ -62,5 +63,20 @@ test "a resident can't edit a matter" {
     id = signed_in("admin").send(Server.matters.post(details))
     change = Edit.of(details, Details { ..details, minutes_each: 15 })
     expect joined("ann").send(Server.matters.update(id, change)) fails e and e.kind is :forbidden
+  })
+}
+
+test "the first screen puts an open hearing first, and counts donors in the turnout"
+    with test_tabs {
+  play(() => {
+    chamber = crowded()
+    _ = chamber.clerk.send(Server.matters.post(Details { title: "Harbor Avenue" }))
+    chamber.open()
+    chamber.hear_next()
+    chamber.hear_next()
+    chamber.start_next()
+    tab = signed_in("ann").open_tab("/")
+    expect shown(tab, ".notice .row > *") == ["Mill Street", "You're registered", "Harbor Avenue"]
+    expect shown(tab, ".turnout b") == ["2", "3", "1"] and tab.is_visible("3 of 6 heard")
   })
 }

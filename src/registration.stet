@@ -35,6 +35,12 @@ export query mine(user: User?, db: State, matter_id: Int) -> Registration? by an
   describe(db, resident, try access.own_ticket(db, resident, matter_id))
 }
 
+// Returns the ids of the matters that the user has registered on.
+export query my_matters(user: User?, db: State) -> List<Int> by anyone {
+  resident = user else return []
+  db.matters.all().keys().filter(id => access.own_ticket(db, resident, id) is not none)
+}
+
 export query everyone(clerk: Staff, db: State, matter_id: Int) -> List<Registration> {
   user = User.of_staff(clerk)
   db.entries
