@@ -10,15 +10,18 @@
 .masthead h1 { font-size: clamp(1.6rem, 4vw, 2.25rem); line-height: 1.15; overflow-wrap: anywhere }
 .masthead p { max-width: 46rem; overflow-wrap: anywhere }
 
+p.empty { border: 1px dashed var(--border); border-radius: var(--radius) }
+
 /* Each position has one color everywhere, and is always named beside it. */
 .side-support { --side: light-dark(#0b7a66, #4fd1b5) }
 .side-oppose { --side: light-dark(#b4480f, #f79a5e) }
 .side-neutral { --side: light-dark(#5d5a9c, #aeabf0) }
-.position { display: inline-flex; align-items: center; gap: .4em; color: var(--side); font-weight: 600 }
+.position { display: inline-flex; align-items: baseline; gap: .4em; color: var(--side); font-weight: 600 }
 .position::before { content: ""; width: .6em; height: .6em; border-radius: 50%; background: var(--side) }
 
 /* The list of matters */
 .notice { position: relative; --gap: .7rem; overflow-wrap: anywhere }
+.notice > p { max-width: none; margin: 0 }
 .notice:hover { border-color: var(--primary-text) }
 .notice h2 { font: 600 1.4rem/1.2 var(--font-heading) }
 .notice h2 a { color: var(--primary-text); text-decoration: none }
@@ -33,7 +36,7 @@
 /* A matter */
 .facts { display: flex; flex-wrap: wrap; align-items: center; gap: .4rem 1.1rem; color: var(--muted-foreground) }
 .facts > span { display: inline-flex; align-items: center; gap: .4rem }
-.sections { display: flex; gap: 1.5rem; overflow-x: auto; box-shadow: inset 0 -1px var(--border) }
+.sections { display: flex; flex-wrap: wrap; gap: 0 1.5rem; box-shadow: inset 0 -1px var(--border) }
 .sections a { padding-block: .6rem; border-bottom: 2px solid transparent; color: var(--muted-foreground); font-weight: 600; text-decoration: none; white-space: nowrap }
 .sections a:hover { color: var(--foreground) }
 .sections a[aria-current] { border-color: var(--primary-text); color: var(--primary-text) }
@@ -46,14 +49,23 @@ tr:has(.outlook-unlikely) { --row-background: var(--muted) }
 
 tr:has(.you) { --row-background: color-mix(in srgb, var(--primary) 10%, var(--background)) }
 
-/* The aside comes first on a phone, and stands to the right on a wider screen. */
+/* On a phone, each speaker takes two lines in place of five columns. */
+@media (max-width: 40rem) {
+  .order table, .order tbody { display: block }
+  .order thead { display: none }
+  .order tr { display: flex; flex-wrap: wrap; align-items: center; gap: .2rem .7rem; height: auto; padding: .6rem .5rem; border-bottom: 1px solid var(--border); background: var(--row-background) }
+  .order tr > * { height: auto; padding: 0; border: 0; background: none; box-shadow: none; font-size: .9rem }
+  .order tr > :first-child { flex-basis: 100%; max-width: none; font-size: 1rem }
+  .order .minutes::after { content: " min" }
+}
+
+/* The aside keeps its place in the column on a phone, and stands to the right on a wider screen. */
 .with-aside { display: grid; gap: 1.5rem; grid-template-columns: minmax(0, 1fr); align-items: start }
 .with-aside aside h3 { padding-top: 1rem; border-top: 1px solid var(--border) }
-.first { order: -1 }
 aside .figures { column-gap: 1.5rem }
 @media (min-width: 64rem) {
-  .with-aside:has(> aside) { grid-template-columns: minmax(0, 1fr) 21rem }
-  .with-aside > aside { order: 1 }
+  .with-aside:has(> aside) { grid-template-columns: minmax(0, 1fr) 21rem; grid-template-rows: auto 1fr }
+  .with-aside > aside { grid-area: 1 / 2 / span 2 }
 }
 
 /* The podium */
@@ -73,8 +85,9 @@ progress::-moz-progress-bar { background: var(--side) }
 .figures { display: flex; flex-wrap: wrap; gap: .75rem 2.5rem; margin: 0 }
 .figures dt { color: var(--muted-foreground); font-size: .875rem; font-weight: 400 }
 .figures dd { margin: 0; font-size: 1.6rem; font-weight: 600; font-variant-numeric: tabular-nums }
+.forecast .figures { flex-wrap: nowrap; align-items: end; column-gap: clamp(1rem, 4vw, 2.5rem) }
 .timeline { margin: 0 }
-.timeline svg { display: block; width: 100%; height: 44px; overflow: visible }
+.timeline svg { display: block; width: 100%; height: 44px; overflow: visible; background: linear-gradient(var(--border), var(--border)) 0 19px / 100% 2px no-repeat }
 .timeline rect { fill: var(--side) }
 .timeline .unreached { opacity: .28 }
 .timeline line { stroke: var(--foreground); stroke-width: 2 }
@@ -95,7 +108,7 @@ progress::-moz-progress-bar { background: var(--side) }
 .display h1 a { color: inherit; text-decoration: none }
 .display .badge, .display .speaker small { font-size: .85em; line-height: 1.5 }
 .display .facts svg { width: 1em; height: 1em }
-.display .introduction { flex-basis: 100% }
+.display .floor { display: grid; grid-template-columns: minmax(0, 1fr) }
 .display .introduction strong, .interval { font: 600 3.2em/1.15 var(--font-heading) }
 .display .countdown { font-size: min(8em, 22vw) }
 .coming-up ol { margin: .4em 0; padding: 0; list-style: none }
@@ -109,7 +122,7 @@ progress::-moz-progress-bar { background: var(--side) }
 
 /* Forms */
 .position-choice { display: flex; flex-flow: row wrap; gap: .4rem }
-.position-choice label { flex: 1; gap: .4rem; padding: .55rem; border: 1px solid var(--border); border-radius: var(--radius); color: var(--side); font-weight: 600 }
+.position-choice label { flex: auto; gap: .4rem; padding: .55rem; border: 1px solid var(--border); border-radius: var(--radius); color: var(--side); font-weight: 600 }
 .position-choice label:has(:checked) { border-color: var(--side); background: color-mix(in srgb, var(--side) 10%, transparent) }
 .settings { max-width: 42rem }
 .hint { display: block; margin-top: .25rem; color: var(--muted-foreground) }

@@ -124,6 +124,8 @@ test "a clerk hears one speaker, passes over the next, and undoes a false start"
     }
 
     expect chamber.order() == ["Ed", "Flo", "Di"] and chamber.board().podium is none
+    desk.click("bo is back")
+    expect chamber.order() == ["bo", "Flo", "Di", "Ed"]
   })
 }
 

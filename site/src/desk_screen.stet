@@ -23,33 +23,34 @@ view DeskScreen(id: Int) at "/matters/{id}/desk" in Shell {
   live order = turns.of(@shown, @stage, clock.now)
 
   <MatterPage notice={@notice} is_clerk>
-    <div class="with-aside desk">
-      <div class="stack">
-        if @shown.podium is some(current) {
-          <SpeechControls current={current} key={current.speaker.ticket}/>
-        } else if turns.next_to_call(@shown, @stage, clock.now) is some(speaker) {
-          <CallControls speaker={speaker}/>
-        } else if @stage is :in_session(_) and not @order.is_empty() {
-          <p class="alert warning">
-            "Time is up. Extend the hearing, or close it to carry the rest over."
-          </p>
-        }
-        if @order.is_empty() {
-          <p class="empty">"Nobody is waiting to speak."</p>
-        } else {
-          if turns.expected_plan(@stage, clock.now) is some(plan) {
-            <Forecast order={@order} plan={plan}/>
-          }
-          <OrderTable order={@order}/>
-        }
-      </div>
-      <aside class="card stack" class.first={@stage is not :in_session(_)}>
+    <div class="with-aside">
+      if @shown.podium is some(current) {
+        <SpeechControls current={current} key={current.speaker.ticket}/>
+      } else if turns.next_to_call(@shown, @stage, clock.now) is some(speaker) {
+        <CallControls speaker={speaker}/>
+      } else if @stage is :in_session(_) and not @order.is_empty() {
+        <p class="alert warning">
+          "Time is up. Extend the hearing, or close it to carry the rest over."
+        </p>
+      }
+      <aside class="card stack">
         <HearingControls
           sitting={@notice.sitting}
           unheard={@everyone.count(it => it.standing is not :heard)}
           is_podium_busy={@shown.podium is not none}
         />
+        if not @shown.passed_over.is_empty() { <Latecomers speakers={@shown.passed_over}/> }
       </aside>
+      if @order.is_empty() {
+        <p class="empty">"Nobody is waiting to speak."</p>
+      } else {
+        <div class="stack">
+          if turns.expected_plan(@stage, clock.now) is some(plan) {
+            <Forecast order={@order} plan={plan}/>
+          }
+          <OrderTable order={@order}/>
+        </div>
+      }
     </div>
   </MatterPage>
 }
@@ -89,8 +90,25 @@ view SpeechControls(current: Podium) {
         class="primary end"
         on.click={await Server.podium.record(current.speaker.ticket, current.started)}
       >
-        <Icon name={icons.square}/>"End and record"
+        <Icon name={icons.check}/>"End and record"
       </button>
     </div>
   </div>
+}
+
+view Latecomers(speakers: List<Speaker>) {
+  <h3>"Missed their call"</h3>
+  <ul class="list">
+    for speaker in speakers {
+      <li>
+        <div>{speaker.name}</div>
+        <button
+          aria-label="{speaker.name} is back"
+          on.click={await Server.registration.check_in(speaker.ticket)}
+        >
+          "Is back"
+        </button>
+      </li>
+    }
+  </ul>
 }

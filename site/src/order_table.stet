@@ -28,7 +28,7 @@ pub view OrderTable(order: List<Turn>, own_ticket: Int? = none) {
   live table = data_table.table(@lines, line => "{line.ticket}", @columns)
 
   <data_table.Search table={@table} label="Find a name"/>
-  <data_table.Table table={@table} label="Running order" class="order">
+  <data_table.Table table={@table} label="Running order" cards={false} class="order">
     view cell(line, field) {
       if order.get(line.number - 1) is some(turn) {
         <Cell turn={turn} field={field} is_own={own_ticket == line.ticket}/>

@@ -29,7 +29,7 @@ view RecordScreen(id: Int) at "/matters/{id}/record" in Shell {
     } else {
       <div class="card stack">
         <div class="row">
-          <h2>"Time heard"</h2>
+          <h2>"Minutes heard"</h2>
           <button class="end" on.click={download()}>
             <Icon name={icons.download}/>"Download the record"
           </button>
@@ -81,7 +81,9 @@ view HearingRecord(hearing: Held, speeches: List<Spoken>) {
         }
       </p>
     </hgroup>
-    if not speeches.is_empty() {
+    if speeches.is_empty() {
+      <p class="empty">"No speeches have been recorded."</p>
+    } else {
       <SpeechTable speeches={speeches} label="Speeches at hearing {hearing.number}"/>
     }
   </div>

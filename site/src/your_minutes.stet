@@ -115,7 +115,7 @@ view Spokespeople(mine: Registration, order: List<Turn>) {
             aria-label="Give my minutes to {turn.speaker.name}"
             on.click={await Server.gifts.give(mine.ticket, turn.speaker.ticket)}
           >
-            "Give"
+            "Give minutes"
           </button>
         </li>
       }
@@ -137,7 +137,6 @@ view Withdraw(mine: Registration) {
   }
 
   <button
-    class="ghost"
     on.click={
       if await dialog.confirm(
         "Leave the list?",
