@@ -1,0 +1,163 @@
+// Plays generated evenings against the server and against a plain model with paper cards. They have
+// to agree on what's allowed, and on the running order after every step.
+import calls { Seen }
+import server/scenarios
+import ./chamber { Chamber, Resident, refusal }
+import ./gifts
+import ./main { play }
+import ./podium
+import ./registration
+
+type Person = Int where 0 <= it < 6
+
+type Step =
+  | register_again(Person, Position)
+  | give(Person, Person)
+  | take_back(Person)
+  | check_in(Person)
+  | start_or_record
+  | pass_over
+  | next_hearing
+
+data Card {
+  person: Int,
+  ticket: Int,
+  position: Position,
+  holder: Int,
+  is_missing: Bool = false,
+  is_used: Bool = false,
+}
+
+// The cards are in the order that they were handed in.
+data Evening {
+  chamber: Chamber,
+  residents: List<Resident> = [],
+  cards: List<Card> = [],
+  side_to_speak: Int = 0,
+  is_podium_busy: Bool = false,
+}
+
+test "the server agrees with a plain model" (steps: [Step; 24]) with scenarios {
+  set_time_limit(10m)
+  play(() => {
+    var evening = Evening { chamber: Chamber() }
+    positions: [Position] = [:oppose, :oppose, :support, :oppose, :neutral, :oppose]
+    for person, position in positions {
+      resident = evening.chamber.spokesperson("resident-{person}", position)
+      evening.cards.push(Card {
+        person,
+        ticket: resident.ticket,
+        position,
+        holder: resident.ticket,
+      })
+
+      evening.residents.push(resident)
+    }
+
+    evening.chamber.open()
+    for step in steps {
+      evening.take_step(step)
+      expect evening.chamber.board().order.map(it => (it.ticket, it.minutes))
+        == evening.order().map(card => (card.ticket, 3 * evening.held_by(card)))
+    }
+  })
+}
+
+fn Evening.take_step(edit self, step: Step) {
+  match step {
+    :register_again(person, position) => @register_again(person, position)
+    :give(person, to) => @give(person, to)
+    :take_back(person) => @take_back(person)
+    :check_in(person) => @check_in(person)
+    :start_or_record => @start_or_record()
+    :pass_over => if not @is_podium_busy { @pass_over() }
+    :next_hearing => if not @is_podium_busy { @next_hearing() }
+  }
+}
+
+fn Evening.order(self) -> List<Card> {
+  var left = @cards.filter(it => it.holder == it.ticket and not it.is_used and not it.is_missing)
+  var order = List<Card>(), side = @side_to_speak
+  while not left.is_empty() {
+    if left.find_where(card => Int(card.position) == side % 3) is some(at) {
+      order.push(left.remove(at))
+    }
+
+    side += 1
+  }
+
+  order
+}
+
+fn Evening.held_by(self, speaker: Card) -> Int { @cards.count(it => it.holder == speaker.ticket) }
+
+fn Evening.place_of(self, person: Int) -> Int {
+  @cards.find_where(card => card.person == person) else panic("everyone has a card")
+}
+
+fn Evening.card(self, person: Int) -> Card { @cards[@place_of(person)] }
+
+fn Evening.register_again(edit self, person: Person, position: Position) {
+  (card, client) = (@card(person), copy @residents[person].client)
+  is_allowed = card.holder == card.ticket and not card.is_used
+  expect (refusal(client, Server.registration.withdraw(card.ticket)) == "") == is_allowed
+  if not is_allowed { return }
+
+  ticket = client.send(Server.registration.register(@chamber.id, position, "1 Elm Street"))
+  client.send(Server.gifts.set_spokesperson(ticket, true))
+  @residents[person].ticket = ticket
+  @cards.retain(other => other.person != person)
+  @cards.push(Card { person, ticket, position, holder: ticket })
+}
+
+fn Evening.give(edit self, person: Person, to: Person) {
+  (donor, receiver) = (@card(person), @card(to))
+  is_allowed = person != to
+    and donor.position == receiver.position
+    and [donor, receiver].all(card => card.holder == card.ticket and not card.is_used)
+    and @held_by(donor) == 1
+    and @held_by(receiver) < 3
+
+  expect (@residents[person].give(@residents[to]) == "") == is_allowed
+  if is_allowed { @cards[@place_of(person)].holder = receiver.ticket }
+}
+
+fn Evening.take_back(edit self, person: Person) {
+  card = @card(person)
+  is_allowed = card.holder != card.ticket and not card.is_used
+  told = refusal(@residents[person].client, Server.gifts.take_back(card.ticket, card.holder))
+  expect (told == "") == is_allowed
+  if is_allowed { @cards[@place_of(person)].holder = card.ticket }
+}
+
+fn Evening.check_in(edit self, person: Person) {
+  @residents[person].client.send(Server.registration.check_in(@card(person).ticket))
+  @cards[@place_of(person)].is_missing = false
+}
+
+fn Evening.start_or_record(edit self) {
+  if @is_podium_busy {
+    @chamber.record()
+    @is_podium_busy = false
+  } else if @order().first() is some(next) {
+    @chamber.start_next()
+    for edit card in @cards {
+      if card.holder == next.ticket { card.is_used = true }
+    }
+
+    (@side_to_speak, @is_podium_busy) = (Int(next.position) + 1, true)
+  }
+}
+
+fn Evening.pass_over(edit self) {
+  order = @order()
+  next = order.first() else return
+  @chamber.clerk.send(Server.podium.pass_over(Seen.of(next.ticket)))
+  @cards[@place_of(next.person)].is_missing = true
+}
+
+fn Evening.next_hearing(edit self) {
+  @chamber.close()
+  @chamber.open()
+  for edit card in @cards { card.is_missing = false }
+}
