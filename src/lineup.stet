@@ -20,6 +20,23 @@ pub fn standing(db: State, matter: Matter, ticket: Int, entry: Entry) -> Standin
 
 // Returns those who could be called to the podium.
 pub fn waiting(db: State, matter_id: Int) -> List<Candidate> {
+  // Nobody is forgotten: whoever still holds their minutes, and hasn't missed their call at this
+  // hearing, is waiting.
+  claim every ticket: Int {
+    if db.matters.row(matter_id) is some(current)
+        and db.entries.row(ticket) is some(listed)
+        and listed.matter_id == matter_id
+        and listed.given_to is none
+        and listed.missed_hearing != current.hearing
+        and db.speeches.row(ticket) is none {
+      result.has(Candidate {
+        ticket,
+        position: listed.position,
+        first_hearing: listed.first_hearing,
+      })
+    }
+  }
+
   matter = db.matters.get(matter_id) else return []
   entries(db, matter_id).filter_map(((ticket, entry)) => {
     if entry.given_to is not none or standing(db, matter, ticket, entry) is not :waiting {
