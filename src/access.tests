@@ -1,3 +1,4 @@
+import calls { Seen }
 import server/access_test { Customer }
 import server/scenarios { anonymous }
 import server/two_worlds
@@ -6,6 +7,7 @@ import ./chamber { Chamber }
 import ./gifts
 import ./main { play }
 import ./people { invited }
+import ./podium
 import ./registration
 
 // This fails if a user can see or change what's another's, or use what's only for staff. It finds
@@ -69,7 +71,9 @@ fn set_up_users(name: Str) -> Customer {
     (invited("clerk-{name}", :clerk), invited("left-{name}", :clerk))
   chamber = Chamber()
   chamber.open()
-  _ = chamber.at_desk("First speaker", :support)
+  first = chamber.at_desk("First speaker", :support)
+  admin.send(Server.podium.pass_over(Seen.of(first)))
+  admin.send(Server.registration.check_in(first))
   chamber.hear_next()
   ticket = user.send(Server.registration.register(chamber.id, :oppose, "{name} cottage"))
   spokesperson = chamber.at_desk("A spokesperson", :oppose)

@@ -1,8 +1,10 @@
 // What a visitor reads on a matter's main screen. Every figure here was worked out by hand.
 import calls { Seen }
 import test_tabs { css }
+import time
 import server/scenarios { anonymous, wait }
-import ./chamber { Chamber, shown }
+import ./chamber { Chamber, shown, tonight }
+import ./hearings
 import ./main { play }
 import ./podium
 
@@ -95,6 +97,19 @@ test "a hearing that's late in opening is estimated from now, at its full length
     tab = chamber.tab(anonymous())
     expect shown(tab, ".order time")[..2] == ["8:00 PM", "8:03 PM"]
     expect shown(tab, ".order .outlook")[..3] == ["Likely", "Likely", "Borderline"]
+  })
+}
+
+test "estimates run past midnight, even on the last day that a date can name" {
+  play(() => {
+    chamber = crowded()
+    var plan = tonight(12)
+    plan.starts =
+      time.parse(each("2027-03-01T23:55:00Z", "9999-12-31T23:55:00Z")) else panic("it's valid")
+    chamber.clerk.send(Server.hearings.schedule(chamber.seen(), plan))
+    tab = chamber.tab(anonymous())
+    expect shown(tab, ".order time")[..3] == ["11:55 PM", "11:58 PM", "12:05 AM"]
+    expect shown(tab, ".forecast dd") == ["5", "2", "1", "2"]
   })
 }
 

@@ -10,7 +10,7 @@ import ./main { play }
 import ./people { invited }
 import ./podium
 import ./registration
-import ../share/positions
+import ../share/positions { Position }
 
 with scenarios
 
@@ -80,7 +80,7 @@ test "one clerk starts a speech as another closes the hearing, and only one succ
 test "a resident who registers from three devices is listed once" {
   play(() => simulate(only: [], () => {
     (chamber, ann) = (Chamber(), joined("ann"))
-    _ = at_once(positions.Position.all.map(position => {
+    _ = at_once(Position.all.map(position => {
       ann.new_call(Server.registration.register(chamber.id, position, "1 Elm Street"))
     }))
 
