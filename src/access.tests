@@ -75,8 +75,8 @@ fn set_up_users(name: Str) -> Customer {
   admin.send(Server.podium.pass_over(Seen.of(first)))
   admin.send(Server.registration.check_in(first))
   chamber.hear_next()
-  ticket = user.send(Server.registration.register(chamber.id, :oppose, "{name} cottage"))
   spokesperson = chamber.at_desk("A spokesperson", :oppose)
+  ticket = user.send(Server.registration.register(chamber.id, :oppose, "{name} cottage"))
   admin.send(Server.gifts.set_spokesperson(spokesperson, true))
   user.send(Server.gifts.give(ticket, spokesperson))
   user.send(Server.gifts.take_back(ticket, spokesperson))

@@ -2,7 +2,7 @@
 import calls { Seen }
 import test_tabs { css }
 import time
-import server/scenarios { anonymous, wait }
+import server/scenarios { anonymous, move_clock, wait }
 import ./chamber { Chamber, shown, tonight }
 import ./hearings
 import ./main { play }
@@ -72,6 +72,18 @@ test "the countdown runs from a speaker's pooled minutes, and then counts their 
     expect shown(tab, ".countdown") == ["5:05 left"]
     wait(314s)
     expect shown(tab, ".countdown.danger") == ["0:10 over"]
+  })
+}
+
+test "the countdown goes by the server's clock when the device's is wrong" {
+  play(() => {
+    chamber = crowded()
+    move_clock(each(10m, -10m))
+    chamber.open()
+    chamber.start_next()
+    tab = chamber.tab(anonymous())
+    wait(20.7s)
+    expect shown(tab, ".countdown") == ["2:40 left"]
   })
 }
 

@@ -152,3 +152,16 @@ test "a donor is told when their spokesperson leaves" with test_tabs {
     expect chamber.order() == ["ann"]
   })
 }
+
+test "a spokesperson who has all the donors that are allowed isn't offered" with test_tabs {
+  play(() => {
+    chamber = Chamber()
+    ann = chamber.spokesperson("ann", :oppose)
+    expect chamber.resident("bo", :oppose).give(ann) == ""
+    tab = chamber.tab(chamber.resident("cy", :oppose).client)
+    expect shown(tab, ".spokespeople strong") == ["ann"]
+    expect chamber.resident("di", :oppose).give(ann) == ""
+    wait(3s)
+    expect shown(tab, ".spokespeople strong").is_empty()
+  })
+}

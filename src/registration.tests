@@ -144,3 +144,16 @@ test "a clerk reads everyone's status, adds someone, checks one in and removes o
     expect chamber.order() == ["bo", "Gil", "Di", "Ed"] and chamber.board().order[1].has_room
   })
 }
+
+test "a concluded matter tells those left unheard, and takes no more gifts" with test_tabs {
+  play(() => {
+    chamber = Chamber()
+    (ann, bo) = (chamber.resident("ann", :oppose), chamber.spokesperson("bo", :oppose))
+    chamber.clerk.send(Server.hearings.conclude(chamber.seen()))
+    tab = chamber.tab(ann.client)
+    expect tab.is_visible("This matter was concluded before your turn came.")
+    expect tab.is_visible("Left unheard") and not tab.is_visible("Give my minutes to bo")
+    expect ann.give(bo) == "This matter has been concluded."
+    expect not chamber.tab(anonymous()).is_visible("Sign in to register")
+  })
+}
