@@ -80,7 +80,11 @@ fn set_up_users(name: Str) -> Customer {
   admin.send(Server.gifts.set_spokesperson(spokesperson, true))
   user.send(Server.gifts.give(ticket, spokesperson))
   user.send(Server.gifts.take_back(ticket, spokesperson))
-  _ = Chamber()  // This leaves a matter that they can still register on.
+
+  // This leaves a matter that they can still register on, and a second speaker who can be called.
+  other = Chamber()
+  other.open()
+  _ = other.at_desk("Only speaker", :support)
   Customer {
     people: [user],
     staff: [copy admin, copy clerk],  // They may see every user's data.
