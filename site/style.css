@@ -110,7 +110,7 @@ progress::-moz-progress-bar { background: var(--side) }
 .display .facts svg { width: 1em; height: 1em }
 .display .floor { display: grid; grid-template-columns: minmax(0, 1fr) }
 .display .introduction strong, .interval { font: 600 3.2em/1.15 var(--font-heading) }
-.display .countdown { font-size: min(8em, 22vw) }
+.display .countdown { margin: 0; font-size: min(8em, 22vw) }
 .coming-up ol { margin: .4em 0; padding: 0; list-style: none }
 .coming-up li { display: grid; grid-template-columns: 1fr auto; gap: 0 1em; margin: 0; padding: .55em 0; border-top: 1px solid #ffffff26 }
 .coming-up strong { font-size: 1.2em; overflow-wrap: anywhere }
