@@ -104,7 +104,7 @@ test "a visitor joins, registers, sees their turn, and withdraws" with test_tabs
   })
 }
 
-test "a resident who missed their call says that they're back" with test_tabs {
+test "a resident who missed their call says that they're back, and is carried over" with test_tabs {
   play(() => {
     chamber = Chamber()
     ann = chamber.resident("ann", :oppose)
@@ -113,7 +113,10 @@ test "a resident who missed their call says that they're back" with test_tabs {
     tab = chamber.tab(ann.client)
     expect tab.is_visible("You missed your call, but you still have your place.")
     tab.click("I'm here now")
-    expect chamber.order() == ["ann"]
+    expect chamber.order() == ["ann"] and tab.is_visible("You're on the list.")
+    chamber.close()
+    wait(2s)
+    expect tab.is_visible("You were carried over, and have kept your place.")
   })
 }
 

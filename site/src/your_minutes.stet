@@ -43,6 +43,7 @@ fn needs_attention(mine: Registration) -> Bool { mine.standing is :passed_over |
 fn explanation(mine: Registration) -> Text {
   match (mine.standing, mine.gift?.name) {
     (:stranded, _) => "Your spokesperson has left the list. Take your minutes back to use them."
+    (:waiting, none) if mine.is_carried_over => "You were carried over, and have kept your place."
     (:waiting, none) => "You're on the list."
     (:waiting, some(name)) => "{name} will speak for you."
     (:passed_over, none) => "You missed your call, but you still have your place."
