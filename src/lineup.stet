@@ -37,6 +37,23 @@ pub fn waiting(db: State, matter_id: Int) -> List<Candidate> {
     }
   }
 
+  // Nobody else is, so that leaves out donors and those who have been heard.
+  claim every person in result {
+    db.matters.row(matter_id) is some(current)
+      and db.entries.row(person.ticket) is some(listed)
+      and listed.matter_id == matter_id
+      and listed.given_to is none
+      and listed.missed_hearing != current.hearing
+      and db.speeches.row(person.ticket) is none
+      and person.position == listed.position
+      and person.first_hearing == listed.first_hearing
+  }
+
+  // Nobody is listed twice.
+  claim every i in 0..result.size {
+    every j in 0..i { result[j].ticket != result[i].ticket }
+  }
+
   matter = db.matters.get(matter_id) else return []
   entries(db, matter_id).filter_map(((ticket, entry)) => {
     if entry.given_to is not none or standing(db, matter, ticket, entry) is not :waiting {
