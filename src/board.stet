@@ -23,13 +23,12 @@ pub data Board { podium: Podium?, order: List<Speaker>, passed_over: List<Speake
 export query show(db: State, matter_id: Int) -> Board by anyone {
   matter = access.matter(db, matter_id)
   order = rotation.running_order(lineup.waiting(db, matter_id), lineup.last_position(db, matter_id))
-  missed = lineup.entries(db, matter_id).filter(((_, entry)) => entry.is_passed_over(matter))
   Board {
     podium: lineup.at_podium(db, matter_id).map(((ticket, speech)) => {
       Podium { speaker: speaker(db, matter, ticket), started: speech.started }
     }),
     order: order.map(candidate => speaker(db, matter, candidate.ticket)),
-    passed_over: missed.map(((ticket, _)) => speaker(db, matter, ticket)),
+    passed_over: lineup.passed_over(db, matter_id).map(ticket => speaker(db, matter, ticket)),
   }
 }
 

@@ -64,6 +64,33 @@ pub fn waiting(db: State, matter_id: Int) -> List<Candidate> {
   })
 }
 
+// Returns the tickets of those who would be waiting, if they hadn't missed their call.
+pub fn passed_over(db: State, matter_id: Int) -> List<Int> {
+  claim every ticket: Int {
+    if has_missed_call(db, matter_id, ticket) { result.has(ticket) }
+  }
+
+  claim every ticket in result { has_missed_call(db, matter_id, ticket) }
+
+  matter = db.matters.get(matter_id) else return []
+  entries(db, matter_id).filter_map(((ticket, entry)) => {
+    if entry.given_to is not none or standing(db, matter, ticket, entry) is not :passed_over {
+      return none
+    }
+
+    some(ticket)
+  })
+}
+
+pub spec fn has_missed_call(db: State, matter_id: Int, ticket: Int) -> Bool {
+  db.matters.row(matter_id) is some(current)
+    and db.entries.row(ticket) is some(listed)
+    and listed.matter_id == matter_id
+    and listed.given_to is none
+    and listed.missed_hearing == current.hearing
+    and db.speeches.row(ticket) is none
+}
+
 pub fn candidate(ticket: Int, entry: Entry) -> Candidate {
   Candidate { ticket, position: entry.position, first_hearing: entry.first_hearing }
 }

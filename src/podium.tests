@@ -64,6 +64,21 @@ test "someone who misses their call has their place again when they're back, or 
   })
 }
 
+test "someone who misses their call and then gives their minutes away is only listed as a donor" {
+  play(() => {
+    chamber = Chamber()
+    (ann, bo) = (chamber.resident("ann", :oppose), chamber.spokesperson("bo", :oppose))
+    chamber.open()
+    chamber.clerk.send(Server.podium.pass_over(Seen.of(ann.ticket)))
+    expect ann.give(bo) == ""
+    expect chamber.board().order.map(it => (it.ticket, it.minutes)) == [(bo.ticket, 6)]
+    expect chamber.board().passed_over.is_empty()
+
+    expect ann.take_back(bo) == ""
+    expect chamber.board().passed_over.map(it => (it.ticket, it.minutes)) == [(ann.ticket, 3)]
+  })
+}
+
 test "someone who has spoken can't get new minutes by withdrawing, or at the next hearing" {
   play(() => {
     chamber = Chamber()
