@@ -114,8 +114,21 @@ pub fn at_podium(db: State, matter_id: Int) -> (Int, Speech)? {
   db.speeches.find(it => it.podium, matter_id)
 }
 
-// Returns the position of the latest speech, which may be under way or from an earlier hearing.
+// Returns the speech with the highest turn, which may be under way or from an earlier hearing.
+pub fn latest_speech(db: State, matter_id: Int) -> Speech? {
+  claim every ticket: Int {
+    if db.speeches.row(ticket) is some(speech) and speech.matter_id == matter_id {
+      result is some(latest) and speech.turn <= latest.turn
+    }
+  }
+
+  claim if result is some(latest) {
+    latest.matter_id == matter_id and any ticket: Int { db.speeches.row(ticket) == latest }
+  }
+
+  db.speeches.all_with_key(it => it.matter, matter_id).values().max_by(speech => speech.turn)
+}
+
 pub fn last_position(db: State, matter_id: Int) -> Position? {
-  speeches = db.speeches.all_with_key(it => it.matter, matter_id).values()
-  speeches.max_by(speech => speech.turn)?.position
+  latest_speech(db, matter_id)?.position
 }

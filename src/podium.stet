@@ -19,7 +19,7 @@ export mutation start(_: Staff, edit db: State, edit tx: Tx, called: Seen<Int>) 
   db.speeches.insert(ticket, Speech {
     matter_id: entry.matter_id,
     hearing: matter.hearing,
-    turn: db.speeches.count_by(it => it.matter, entry.matter_id) + 1,
+    turn: (lineup.latest_speech(db, entry.matter_id)?.turn else 0) + 1,
     position: entry.position,
     minutes: lineup.pooled_minutes(db, matter, ticket),
     started: tx.now,

@@ -1,5 +1,6 @@
 // The conditions behind `State.rules`. Each compares the data before a change with the data after.
 import ./lineup
+import ./rows { Speech }
 import ./state { State }
 
 pub fn proceedings_are_untouched(before: State, after: State) -> Bool {
@@ -54,20 +55,46 @@ pub fn speeches_start_in_time(before: State, after: State, now: Moment) -> Bool 
   )
 }
 
-// This is the brief's rule, written without reference to the rotation that's meant to keep it.
-pub fn turns_are_fair(before: State, after: State) -> Bool {
+// A new speech is filed under its speaker's matter and position, as the next turn of the hearing
+// that's open. After that, the only edit is to end it.
+pub fn speeches_are_genuine(before: State, after: State, now: Moment) -> Bool {
   after.speeches.all_changes(before.speeches, (ticket, old_speech, new_speech) => {
-    (none, some(speech)) = (old_speech, new_speech) else return true
+    speech = new_speech else return true
+    if old_speech is some(was) {
+      return speech == Speech { ..was, ended: max(now, was.started) }
+    }
+
     speaker = before.entries.get(ticket) else return false
-    is_repeat = lineup.last_position(before, speaker.matter_id) == speaker.position
-    speech.position == speaker.position and lineup.waiting(before, speaker.matter_id).all(other => {
+    speech.matter_id == speaker.matter_id
+      and speech.position == speaker.position
+      and before.matters.get(speaker.matter_id)?.hearing == speech.hearing
+      and speech.turn == (lineup.latest_speech(before, speaker.matter_id)?.turn else 0) + 1
+      and speech.started == now
+      and speech.ended is none
+  })
+}
+
+pub fn turns_are_fair(before: State, after: State) -> Bool {
+  after.speeches.all_changes(before.speeches, (ticket, old_speech, _) => {
+    old_speech is not none or may_be_called(before, ticket)
+  })
+}
+
+// This is the brief's rule, written without reference to the rotation that's meant to keep it. The
+// claims on `waiting` and `latest_speech` say exactly which rows those find.
+fn may_be_called(db: State, ticket: Int) -> Bool {
+  speaker = db.entries.get(ticket) else return false
+  waiting = lineup.waiting(db, speaker.matter_id)
+  is_repeat = lineup.latest_speech(db, speaker.matter_id)?.position == speaker.position
+  db.speeches.count_by(it => it.podium, speaker.matter_id) == 0
+    and waiting.any(person => person.ticket == ticket)
+    and waiting.all(other => {
       if other.position == speaker.position {
-        speaker.first_hearing <= other.first_hearing
+        (speaker.first_hearing, ticket) <= (other.first_hearing, other.ticket)
       } else {
         not is_repeat
       }
     })
-  })
 }
 
 // ## Minutes

@@ -97,10 +97,6 @@ pub State is saved_state.Stored {
     )
     proved require kept_hours
 
-    kept_turns =
-      tx.keeps_rule("nobody speaks out of turn", safeguards.turns_are_fair(before, after))
-    proved require kept_turns
-
     kept_donors = tx.keeps_rule(
       "only their owner gives minutes or takes them back",
       safeguards.only_owners_move_minutes(before, after, tx.user_id),
@@ -128,5 +124,13 @@ pub State is saved_state.Stored {
     kept_equal =
       tx.keeps_rule("everyone gets the same minutes", safeguards.minutes_stay_equal(before, after))
     proved require kept_equal
+
+    kept_speeches =
+      tx.keeps_rule("no speech is forged", safeguards.speeches_are_genuine(before, after, tx.now))
+    proved require kept_speeches
+
+    kept_turns =
+      tx.keeps_rule("nobody speaks out of turn", safeguards.turns_are_fair(before, after))
+    proved require kept_turns
   }
 }

@@ -123,6 +123,72 @@ test "a position only gets two turns running if no other has someone waiting" {
   expect broken_rule(before, "clerk", db => db.speeches.put(ann, again)) == ""
 }
 
+test "within a position and a hearing, whoever registered first is heard first" {
+  var before = second_hearing()
+  before.entries.put(bo, entry("bo", :oppose))
+  expect broken_rule(before, "clerk", db => db.speeches.put(ann, speech(:oppose))) == ""
+  expect broken_rule(before, "clerk", db => db.speeches.put(bo, speech(:oppose)))
+    == "nobody speaks out of turn"
+}
+
+test "the last position is that of the highest turn on this matter, at whichever hearing" {
+  var before = second_hearing()
+  before.entries.put(4, entry("di", :support))
+  before.speeches.put(cy, Speech { ..speech(:support, ended: Moment.epoch()), hearing: 1 })
+  before.speeches.put(bo, Speech { ..speech(:oppose, turn: 2, ended: Moment.epoch()), hearing: 1 })
+  before.speeches.put(5, Speech { ..speech(:support, turn: 9), matter_id: 2 })
+  expect broken_rule(before, "clerk", db => db.speeches.put(4, speech(:support, turn: 3))) == ""
+  expect broken_rule(before, "clerk", db => db.speeches.put(ann, speech(:oppose, turn: 3)))
+    == "nobody speaks out of turn"
+}
+
+test "nobody starts while another is speaking, or while they're passed over" {
+  var before = after_bo_has_spoken()
+  next = speech(:support, turn: 2)
+  expect broken_rule(before, "clerk", db => db.speeches.put(cy, next)) == ""
+  if each(true, false) {
+    before.speeches.put(bo, speech(:oppose))
+  } else {
+    before.entries.put(cy, Entry { ..entry("cy", :support), missed_hearing: 2 })
+  }
+
+  expect broken_rule(before, "clerk", db => db.speeches.put(cy, next))
+    == "nobody speaks out of turn"
+}
+
+// Each of these differs from Bo's genuine speech in one field.
+fn forged_speeches() -> List<Speech> {
+  genuine = speech(:oppose)
+  [
+    Speech { ..genuine, matter_id: 2 },
+    Speech { ..genuine, hearing: 1 },
+    Speech { ..genuine, turn: 0 },
+    Speech { ..genuine, turn: 2 },
+    Speech { ..genuine, position: :support },
+    Speech { ..genuine, started: genuine.started - 1m },
+    Speech { ..genuine, ended: genuine.started + 1m },
+  ]
+}
+
+test "a speech can't be filed wrongly, or altered while it's under way" {
+  var before = second_hearing()
+  details = Details { title: "Quarry Road" }
+  before.matters.put(2, Matter { details, hearing: 2, stage: :in_session(plan) })
+  if each(false, true) { before.speeches.put(bo, speech(:oppose)) }
+  for forged in forged_speeches() {
+    expect broken_rule(before, "clerk", db => db.speeches.put(bo, forged)) == "no speech is forged"
+  }
+}
+
+test "recording a speech sets its end, and nothing else" {
+  var before = second_hearing()
+  before.speeches.put(bo, speech(:oppose))
+  position = each(Position.oppose, Position.support)
+  recorded = speech(position, ended: Moment.epoch())
+  expect broken_rule(before, "clerk", db => db.speeches.put(bo, recorded))
+    == if position is :oppose { "" } else { "no speech is forged" }
+}
+
 test "no speech starts before a hearing is open, or once its time is up" {
   var before = second_hearing()
   stage = each(Stage.scheduled(plan), Stage.in_session(Plan { ..plan, starts: plan.starts - 30m }))
