@@ -25,16 +25,55 @@ pub fn only_own_entries_change(before: State, after: State, user_id: Str) -> Boo
     )
 }
 
-// A new entry is for the current hearing, and nothing that decides its place is ever edited.
+// A new entry is for the current hearing. Nothing that decides its place is ever edited, and nor is
+// its name, which the record shows.
 pub fn places_are_genuine(before: State, after: State) -> Bool {
   after.entries.all_changes(before.entries, (_, old_entry, new_entry) => {
     entry = new_entry else return true
     was = old_entry else return before.matters.get(entry.matter_id)?.hearing == entry.first_hearing
     was.matter_id == entry.matter_id
       and was.resident_id == entry.resident_id
+      and was.name == entry.name
       and was.position == entry.position
       and was.first_hearing == entry.first_hearing
   })
+}
+
+pub fn tickets_count_up(before: State, after: State) -> Bool {
+  before.last_ticket <= after.last_ticket
+    and after.entries.all_changes(before.entries, (ticket, old_entry, _) => {
+      old_entry is not none or before.last_ticket < ticket
+    })
+}
+
+pub fn tickets_were_issued(before: State, after: State) -> Bool {
+  after.entries.all_changes(before.entries, (ticket, _, new_entry) => {
+    entry = new_entry else return true
+    ticket <= after.last_ticket and (entry.given_to else ticket) <= after.last_ticket
+  })
+}
+
+// This says the same of every row, and not just of those that a change touches.
+pub spec fn all_tickets_were_issued(db: State) -> Bool {
+  every ticket: Int {
+    if db.entries.row(ticket) is some(entry) {
+      ticket <= db.last_ticket and (entry.given_to else ticket) <= db.last_ticket
+    }
+  }
+}
+
+// This is the harm that tickets prevent. A newcomer goes behind everyone on the list, and doesn't
+// inherit the gifts that were made to someone who left.
+pub spec fn newcomers_go_last(before: State, after: State) -> Bool {
+  every newcomer: Int {
+    every ticket: Int {
+      if before.entries.row(newcomer) is none
+          and after.entries.row(newcomer) is not none
+          and before.entries.row(ticket) is some(entry) {
+        ticket < newcomer and entry.given_to != newcomer
+      }
+    }
+  }
 }
 
 pub fn closing_keeps_the_list(before: State, after: State) -> Bool {

@@ -85,6 +85,14 @@ pub State is saved_state.Stored {
       tx.keeps_rule("nobody's place is forged", safeguards.places_are_genuine(before, after))
     proved require kept_places
 
+    kept_tickets = tx.keeps_rule("tickets count up", safeguards.tickets_count_up(before, after))
+    proved require kept_tickets
+    if not tx.skips_proof {
+      proved require if safeguards.all_tickets_were_issued(before) {
+        safeguards.newcomers_go_last(before, after)
+      }
+    }
+
     kept_list = tx.keeps_rule(
       "closing a hearing drops nobody",
       safeguards.closing_keeps_the_list(before, after),
@@ -133,4 +141,14 @@ pub State is saved_state.Stored {
       tx.keeps_rule("nobody speaks out of turn", safeguards.turns_are_fair(before, after))
     proved require kept_turns
   }
+
+  // This runs after every change too, and a new release runs it on all the rows before it starts.
+  fn invariants(before: State, after: State, edit checks: saved_state.Checks) {
+    checks.guard_rule("every ticket has been issued", safeguards.tickets_were_issued(before, after))
+    proved require if safeguards.all_tickets_were_issued(before) and checks.have_passed() {
+      safeguards.all_tickets_were_issued(after)
+    }
+  }
 }
+
+pub proof fn new_state_is_valid() { claim safeguards.all_tickets_were_issued(State {}) }

@@ -17,7 +17,7 @@ fn entry(name: UserName, position: Position, first_hearing: Int = 2) -> Entry {
 
 // The second hearing is open. Ann and Bo are against, and Bo was carried over. Cy is for.
 fn second_hearing() -> State {
-  var db = State {}
+  var db = State { last_ticket: 3 }
   details = Details { title: "Mill Street" }
   db.matters.put(1, Matter { details, hearing: 2, stage: :in_session(plan) })
   db.entries.put(ann, entry("ann", :oppose))
@@ -81,14 +81,40 @@ test "a resident can't touch someone else's entry or address" {
     == "only a clerk can erase someone else's address"
 }
 
-test "nobody can pass as carried over, or take their place to another position" {
+test "nobody can pass as carried over, or take their place to another position or name" {
   (ticket, forged) = each(
     (4, entry("di", :oppose, first_hearing: 1)),
     (ann, entry("ann", :oppose, first_hearing: 1)),
     (ann, entry("ann", :neutral)),
+    (ann, Entry { ..entry("ann", :oppose), name: "di" }),
   )
   expect broken_rule(second_hearing(), "clerk", db => db.entries.put(ticket, forged))
     == "nobody's place is forged"
+}
+
+test "a newcomer can't take the ticket of a spokesperson who left" {
+  var before = second_hearing()
+  give(edit before, bo, ann)
+  before.entries.remove(ann)
+  before.addresses.remove(ann)
+  ticket = each(0, ann, 4)
+  broken = broken_rule(before, "di", db => {
+    db.last_ticket = 4
+    db.entries.put(ticket, entry("di", :oppose))
+    db.addresses.put(ticket, Private<Address>("di", "4 Elm Street"))
+  })
+
+  expect broken == if ticket == 4 { "" } else { "tickets count up" }
+}
+
+test "the ticket counter can't be wound back, or left behind" {
+  expect broken_rule(second_hearing(), "clerk", db => { db.last_ticket = 2 }) == "tickets count up"
+  broken = broken_rule(second_hearing(), "di", db => {
+    db.entries.put(4, entry("di", :oppose))
+    db.addresses.put(4, Private<Address>("di", "4 Elm Street"))
+  })
+
+  expect broken == "every ticket has been issued"
 }
 
 test "closing a hearing drops nobody" {
