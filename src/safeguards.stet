@@ -14,6 +14,39 @@ pub fn record_is_final(before: State, after: State) -> Bool {
     and after.speeches.all_old_rows(before.speeches, speech => speech.ended is none)
 }
 
+// ## Hearings
+
+// Being carried over rests on a matter's hearing number. It starts at 1, and goes up by one exactly
+// when a session ends, which needs a free podium and puts that hearing on the record.
+pub fn hearings_count_up(before: State, after: State) -> Bool {
+  after.matters.all_changes(before.matters, (id, old_matter, new_matter) => {
+    matter = new_matter else return false
+    was = old_matter else return matter.hearing == 1
+    if was.stage is :in_session(plan) and matter.stage is not :in_session(_) {
+      matter.hearing == was.hearing + 1
+        and after.speeches.count_by(it => it.podium, id) == 0
+        and after.closed_hearings.get((id, was.hearing))?.plan == plan
+    } else {
+      matter.hearing == was.hearing
+    }
+  })
+}
+
+pub fn only_closes_are_recorded(before: State, after: State) -> Bool {
+  after.closed_hearings.all_changes(before.closed_hearings, ((id, number), _, _) => {
+    before.matters.get(id)?.hearing == number and after.matters.get(id)?.hearing != number
+  })
+}
+
+// The rule that a speech starts in time relies on this one.
+pub fn sessions_run_from_opening(before: State, after: State, now: Moment) -> Bool {
+  after.matters.all_changes(before.matters, (_, old_matter, new_matter) => {
+    some(:in_session(plan)) = new_matter?.stage else return true
+    some(:in_session(was)) = old_matter?.stage else return plan.starts == now
+    plan.starts == was.starts and plan.minutes >= was.minutes
+  })
+}
+
 // ## The list
 
 pub fn only_own_entries_change(before: State, after: State, user_id: Str) -> Bool {

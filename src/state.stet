@@ -99,6 +99,24 @@ pub State is saved_state.Stored {
     )
     proved require kept_list
 
+    kept_numbers = tx.keeps_rule(
+      "a hearing's number only goes up at its close",
+      safeguards.hearings_count_up(before, after),
+    )
+    proved require kept_numbers
+
+    kept_closes = tx.keeps_rule(
+      "a hearing is only recorded as it closes",
+      safeguards.only_closes_are_recorded(before, after),
+    )
+    proved require kept_closes
+
+    kept_sessions = tx.keeps_rule(
+      "a hearing runs from its opening, and is never shortened",
+      safeguards.sessions_run_from_opening(before, after, tx.now),
+    )
+    proved require kept_sessions
+
     kept_hours = tx.keeps_rule(
       "a speech only starts while a hearing has time left",
       safeguards.speeches_start_in_time(before, after, tx.now),
