@@ -202,6 +202,25 @@ pub fn gifts_go_to_allies(before: State, after: State) -> Bool {
   })
 }
 
+// Only a new gift is tested, since lowering the limit undoes none.
+pub fn donors_are_limited(before: State, after: State) -> Bool {
+  after.entries.all_changes(before.entries, (_, old_entry, new_entry) => {
+    donor = new_entry else return true
+    to = donor.given_to else return true
+    if old_entry?.given_to == to { return true }
+    after.matters.get(donor.matter_id) is some(matter)
+      and after.entries.count_by(it => it.given_to, to) <= matter.details.max_donors
+  })
+}
+
+// A chain could also form by a gift to a donor, which `gifts_go_to_allies` rules out.
+pub fn minutes_are_not_passed_on(before: State, after: State) -> Bool {
+  after.entries.all_changes(before.entries, (ticket, old_entry, new_entry) => {
+    to = new_entry?.given_to else return true
+    old_entry?.given_to == to or after.entries.count_by(it => it.given_to, ticket) == 0
+  })
+}
+
 pub fn speeches_get_their_minutes(before: State, after: State) -> Bool {
   after.speeches.all_changes(before.speeches, (ticket, old_speech, new_speech) => {
     speech = new_speech else return true

@@ -141,6 +141,16 @@ pub State is saved_state.Stored {
     )
     proved require kept_gifts
 
+    kept_limit = tx.keeps_rule(
+      "no gift takes a spokesperson over the limit on donors",
+      safeguards.donors_are_limited(before, after),
+    )
+    proved require kept_limit
+
+    kept_holders =
+      tx.keeps_rule("minutes aren't passed on", safeguards.minutes_are_not_passed_on(before, after))
+    proved require kept_holders
+
     kept_pools = tx.keeps_rule(
       "a speech gets just the minutes that its speaker holds",
       safeguards.speeches_get_their_minutes(before, after),

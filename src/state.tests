@@ -1,6 +1,6 @@
 // These tests break each rule in `State.rules` on purpose. The mutations never do, so nothing else
 // would notice if a rule were weakened or removed.
-import ../share/details { Details }
+import ../share/details { Details, DonorLimit }
 import ../share/positions { Position }
 import ../share/stages { Plan, Stage }
 
@@ -318,6 +318,29 @@ test "minutes can't move to or from a speech that has begun" {
 test "minutes can't go to another position, to their own owner, or to nobody" {
   to = each(cy, ann, 99)
   expect broken_rule(second_hearing(), "ann", db => give(edit db, ann, to))
+    == "minutes go to a spokesperson of the same position"
+}
+
+test "a gift can reach the limit on donors but not pass it, and a lower limit undoes none" {
+  var before = second_hearing()
+  before.entries.put(cy, entry("cy", :oppose))
+  give(edit before, cy, bo)
+  max_donors: DonorLimit = each(1, 2)
+  _ = before.matters.update(1, matter => { matter.details.max_donors = max_donors })
+  expect broken_rule(before, "ann", db => give(edit db, ann, bo))
+    == if max_donors == 2 { "" } else { "no gift takes a spokesperson over the limit on donors" }
+
+  give(edit before, ann, bo)
+  edited = Entry { ..entry("ann", :oppose), given_to: bo, is_spokesperson: false }
+  expect broken_rule(before, "ann", db => db.entries.put(ann, edited)) == ""
+}
+
+test "a chain of gifts can't be made from either end" {
+  var before = second_hearing()
+  before.entries.put(cy, entry("cy", :oppose))
+  give(edit before, ann, bo)
+  expect broken_rule(before, "bo", db => give(edit db, bo, cy)) == "minutes aren't passed on"
+  expect broken_rule(before, "cy", db => give(edit db, cy, ann))
     == "minutes go to a spokesperson of the same position"
 }
 
