@@ -152,6 +152,20 @@ pub fn turns_are_fair(before: State, after: State) -> Bool {
   })
 }
 
+// Someone who is passed over stops counting as waiting, so that would be a way round the turns.
+pub fn only_the_called_are_passed_over(before: State, after: State, is_clerk: Bool) -> Bool {
+  after.entries.all_changes(before.entries, (ticket, old_entry, new_entry) => {
+    entry = new_entry else return true
+    missed = entry.missed_hearing else return true
+    if old_entry?.missed_hearing == missed { return true }
+    matter = before.matters.get(entry.matter_id) else return false
+    is_clerk
+      and matter.stage is :in_session(_)
+      and missed == matter.hearing
+      and may_be_called(before, ticket)
+  })
+}
+
 // This is the brief's rule, written without reference to the rotation that's meant to keep it. The
 // claims on `waiting` and `latest_speech` say exactly which rows those find.
 fn may_be_called(db: State, ticket: Int) -> Bool {

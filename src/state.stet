@@ -168,6 +168,12 @@ pub State is saved_state.Stored {
     kept_turns =
       tx.keeps_rule("nobody speaks out of turn", safeguards.turns_are_fair(before, after))
     proved require kept_turns
+
+    kept_calls = tx.keeps_rule(
+      "nobody is passed over without being called",
+      safeguards.only_the_called_are_passed_over(before, after, is_clerk),
+    )
+    proved require kept_calls
   }
 
   // This runs after every change too, and a new release runs it on all the rows before it starts.

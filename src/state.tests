@@ -250,6 +250,22 @@ test "nobody starts while another is speaking, or while they're passed over" {
     == "nobody speaks out of turn"
 }
 
+fn pass_over(edit db: State, ticket: Int, hearing: Int = 2) {
+  _ = db.entries.update(ticket, missing => { missing.missed_hearing = hearing })
+}
+
+test "only a clerk passes someone over, in their turn, at the hearing that's open" {
+  var before = second_hearing()
+  rule = "nobody is passed over without being called"
+  expect broken_rule(before, "clerk", db => pass_over(edit db, bo)) == ""
+  expect broken_rule(before, "bo", db => pass_over(edit db, bo)) == rule
+  expect broken_rule(before, "clerk", db => pass_over(edit db, ann)) == rule
+  expect broken_rule(before, "clerk", db => pass_over(edit db, bo, hearing: 3)) == rule
+
+  _ = before.matters.update(1, matter => { matter.stage = :scheduled(plan) })
+  expect broken_rule(before, "clerk", db => pass_over(edit db, bo)) == rule
+}
+
 // Each of these differs from Bo's genuine speech in one field.
 fn forged_speeches() -> List<Speech> {
   genuine = speech(:oppose)
