@@ -72,6 +72,22 @@ pub fn places_are_genuine(before: State, after: State) -> Bool {
   })
 }
 
+pub fn residents_register_once(before: State, after: State) -> Bool {
+  after.entries.all_changes(before.entries, (_, old_entry, new_entry) => {
+    (none, some(entry)) = (old_entry, new_entry) else return true
+    id = entry.resident_id else return true
+    after.entries.count_by(it => it.resident, (id, entry.matter_id)) == 1
+  })
+}
+
+pub fn concluded_lists_are_shut(before: State, after: State) -> Bool {
+  after.entries.all_changes(before.entries, (_, old_entry, new_entry) => {
+    entry = new_entry else return true
+    if before.matters.get(entry.matter_id)?.stage is not some(:concluded) { return true }
+    old_entry is some(was) and (entry.given_to is none or entry.given_to == was.given_to)
+  })
+}
+
 pub fn tickets_count_up(before: State, after: State) -> Bool {
   before.last_ticket <= after.last_ticket
     and after.entries.all_changes(before.entries, (ticket, old_entry, _) => {

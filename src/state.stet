@@ -85,6 +85,18 @@ pub State is saved_state.Stored {
       tx.keeps_rule("nobody's place is forged", safeguards.places_are_genuine(before, after))
     proved require kept_places
 
+    kept_once = tx.keeps_rule(
+      "a resident is on a list only once",
+      safeguards.residents_register_once(before, after),
+    )
+    proved require kept_once
+
+    kept_concluded = tx.keeps_rule(
+      "a concluded matter takes no registration or gift",
+      safeguards.concluded_lists_are_shut(before, after),
+    )
+    proved require kept_concluded
+
     kept_tickets = tx.keeps_rule("tickets count up", safeguards.tickets_count_up(before, after))
     proved require kept_tickets
     if not tx.skips_proof {

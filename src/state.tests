@@ -41,6 +41,12 @@ fn give(edit db: State, ticket: Int, to: Int?) {
   _ = db.entries.update(ticket, donor => { donor.given_to = to })
 }
 
+fn register(edit db: State, name: UserName, ticket: Int = 4) {
+  db.last_ticket = 4
+  db.entries.put(ticket, entry(name, :oppose))
+  db.addresses.put(ticket, Private<Address>(name, "4 Elm Street"))
+}
+
 // Returns the rule that stops `user_id` from making this edit, or "" if none does.
 fn broken_rule(before: State, user_id: Str, make_edit: fn(edit State)) -> Text {
   role = if user_id == "clerk" { Role.clerk } else { Role.resident }
@@ -92,29 +98,36 @@ test "nobody can pass as carried over, or take their place to another position o
     == "nobody's place is forged"
 }
 
+test "a resident can't get a second share of minutes by registering with another position" {
+  expect broken_rule(second_hearing(), "cy", db => register(edit db, "cy"))
+    == "a resident is on a list only once"
+}
+
+test "on a concluded matter nobody registers or gives, but a gift can still be taken back" {
+  var before = second_hearing()
+  _ = before.matters.update(1, matter => { matter.stage = :concluded })
+  rule = "a concluded matter takes no registration or gift"
+  expect broken_rule(before, "di", db => register(edit db, "di")) == rule
+  expect broken_rule(before, "ann", db => give(edit db, ann, bo)) == rule
+
+  give(edit before, ann, bo)
+  expect broken_rule(before, "ann", db => give(edit db, ann, none)) == ""
+}
+
 test "a newcomer can't take the ticket of a spokesperson who left" {
   var before = second_hearing()
   give(edit before, bo, ann)
   before.entries.remove(ann)
   before.addresses.remove(ann)
   ticket = each(0, ann, 4)
-  broken = broken_rule(before, "di", db => {
-    db.last_ticket = 4
-    db.entries.put(ticket, entry("di", :oppose))
-    db.addresses.put(ticket, Private<Address>("di", "4 Elm Street"))
-  })
-
-  expect broken == if ticket == 4 { "" } else { "tickets count up" }
+  expect broken_rule(before, "di", db => register(edit db, "di", ticket: ticket))
+    == if ticket == 4 { "" } else { "tickets count up" }
 }
 
 test "the ticket counter can't be wound back, or left behind" {
   expect broken_rule(second_hearing(), "clerk", db => { db.last_ticket = 2 }) == "tickets count up"
-  broken = broken_rule(second_hearing(), "di", db => {
-    db.entries.put(4, entry("di", :oppose))
-    db.addresses.put(4, Private<Address>("di", "4 Elm Street"))
-  })
-
-  expect broken == "every ticket has been issued"
+  expect broken_rule(second_hearing(), "di", db => register(edit db, "di", ticket: 5))
+    == "every ticket has been issued"
 }
 
 fn close(edit db: State, next_hearing: Int = 3) {
