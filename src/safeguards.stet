@@ -125,6 +125,22 @@ pub spec fn newcomers_go_last(before: State, after: State) -> Bool {
   }
 }
 
+// An address comes and goes with its entry. Its owner, who may read it, is that entry's resident.
+pub fn addresses_follow_entries(before: State, after: State) -> Bool {
+  after.entries.all_changes(before.entries, (ticket, old_entry, new_entry) => {
+    (old_entry is none) == (new_entry is none) or address_matches(after, ticket)
+  })
+    and after.addresses.all_changes(
+      before.addresses,
+      (ticket, _, _) => address_matches(after, ticket),
+    )
+}
+
+fn address_matches(db: State, ticket: Int) -> Bool {
+  entry = db.entries.get(ticket) else return not db.addresses.has(ticket)
+  db.addresses.get(ticket) is some(address) and address.owner == (entry.resident_id else "")
+}
+
 pub fn closing_keeps_the_list(before: State, after: State) -> Bool {
   after.entries.all_old_rows(before.entries, entry => {
     after.matters.get(entry.matter_id)?.hearing == before.matters.get(entry.matter_id)?.hearing

@@ -111,6 +111,12 @@ pub State is saved_state.Stored {
     )
     proved require kept_list
 
+    kept_addresses = tx.keeps_rule(
+      "an address is kept for its entry's resident, and only while they're listed",
+      safeguards.addresses_follow_entries(before, after),
+    )
+    proved require kept_addresses
+
     kept_numbers = tx.keeps_rule(
       "a hearing's number only goes up at its close",
       safeguards.hearings_count_up(before, after),

@@ -47,6 +47,11 @@ fn register(edit db: State, name: UserName, ticket: Int = 4) {
   db.addresses.put(ticket, Private<Address>(name, "4 Elm Street"))
 }
 
+fn withdraw(edit db: State, ticket: Int) {
+  db.entries.remove(ticket)
+  db.addresses.remove(ticket)
+}
+
 // Returns the rule that stops `user_id` from making this edit, or "" if none does.
 fn broken_rule(before: State, user_id: Str, make_edit: fn(edit State)) -> Text {
   role = if user_id == "clerk" { Role.clerk } else { Role.resident }
@@ -79,12 +84,21 @@ test "a closed hearing can't be removed" {
 
 test "a resident can't touch someone else's entry or address" {
   before = second_hearing()
-  expect broken_rule(before, each("ann", "clerk"), db => db.entries.remove(ann)) == ""
+  expect broken_rule(before, each("ann", "clerk"), db => withdraw(edit db, ann)) == ""
   rule = "residents only change their own entries"
   expect broken_rule(before, "bo", db => db.entries.remove(ann)) == rule
   expect broken_rule(before, "bo", db => db.entries.put(4, entry("di", :neutral))) == rule
   expect broken_rule(before, "bo", db => db.addresses.remove(ann))
     == "only a clerk can erase someone else's address"
+}
+
+test "an address can't outlive its entry, go missing, or be saved for another reader" {
+  before = second_hearing()
+  rule = "an address is kept for its entry's resident, and only while they're listed"
+  expect broken_rule(before, "ann", db => db.entries.remove(ann)) == rule
+  expect broken_rule(before, "ann", db => db.addresses.remove(ann)) == rule
+  for_bo = Private<Address>("bo", "1 Elm Street")
+  expect broken_rule(before, "clerk", db => db.addresses.put(ann, for_bo)) == rule
 }
 
 test "nobody can pass as carried over, or take their place to another position or name" {
@@ -117,8 +131,7 @@ test "on a concluded matter nobody registers or gives, but a gift can still be t
 test "a newcomer can't take the ticket of a spokesperson who left" {
   var before = second_hearing()
   give(edit before, bo, ann)
-  before.entries.remove(ann)
-  before.addresses.remove(ann)
+  withdraw(edit before, ann)
   ticket = each(0, ann, 4)
   expect broken_rule(before, "di", db => register(edit db, "di", ticket: ticket))
     == if ticket == 4 { "" } else { "tickets count up" }
@@ -329,7 +342,7 @@ test "not even a clerk can give a resident's minutes, or take them back" {
   give(edit before, ann, bo)
   expect broken_rule(before, "ann", db => give(edit db, ann, none)) == ""
   expect broken_rule(before, "clerk", db => give(edit db, ann, none)) == rule
-  expect broken_rule(before, "clerk", db => db.entries.remove(ann)) == rule
+  expect broken_rule(before, "clerk", db => withdraw(edit db, ann)) == rule
 }
 
 test "minutes can't move to or from a speech that has begun" {
@@ -341,7 +354,7 @@ test "minutes can't move to or from a speech that has begun" {
 
   give(edit before, ann, bo)
   expect broken_rule(before, "ann", db => give(edit db, ann, none)) == rule
-  expect broken_rule(before, "ann", db => db.entries.remove(ann)) == rule
+  expect broken_rule(before, "ann", db => withdraw(edit db, ann)) == rule
 }
 
 test "minutes can't go to another position, to their own owner, or to nobody" {
