@@ -15,10 +15,20 @@ pub data Slot { starts: Moment, ends: Moment, outlook: Outlook }
 pub fn estimate(minutes: [u16], first: Moment, deadline: Moment) -> List<Slot> {
   claim result.size == minutes.size
 
+  // Each speech lasts its speaker's minutes, and the next starts half a minute later.
+  claim if result.size > 0 { result[0].starts == first }
+  claim every i in 0..result.size { result[i].ends == result[i].starts + 1m * Int(minutes[i]) }
+  claim every i in 1..result.size { result[i].starts == result[i - 1].ends + 30s }
+
+  // No two people are told to speak at once.
+  claim every i in 0..result.size {
+    every j in 0..i { result[j].ends <= result[i].starts }
+  }
+
   // Nobody is told to expect a turn that doesn't fit, or to give up on one that could start in
   // time.
   claim every slot in result {
-    if slot.outlook is :likely { slot.ends <= deadline }
+    (slot.outlook is :likely) == (slot.starts < deadline and slot.ends <= deadline)
   }
 
   claim every slot in result { (slot.outlook is :unlikely) == (slot.starts >= deadline) }

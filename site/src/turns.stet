@@ -8,6 +8,37 @@ import ./timetable { Slot }
 pub data Turn { number: Int, speaker: Speaker, slot: Slot? }
 
 pub fn of(board: Board, stage: Stage, now: Moment) -> List<Turn> {
+  // The page keeps the server's order, and has times exactly when a hearing is planned or open.
+  claim result.size == board.order.size
+  claim every i in 0..result.size {
+    result[i].number == i + 1
+      and result[i].speaker == board.order[i]
+      and (result[i].slot is none) == (stage is :unscheduled | :concluded)
+  }
+
+  // Each slot is as long as its own speaker's minutes, and follows the one before.
+  claim every turn in result {
+    if turn.slot is some(slot) { slot.ends == slot.starts + 1m * turn.speaker.minutes }
+  }
+
+  claim every i in 0..result.size {
+    if result[i].slot is some(slot) {
+      if i == 0 {
+        slot.starts == first_start(board, stage, now)
+      } else {
+        result[i - 1].slot is some(previous) and slot.starts == previous.ends + 30s
+      }
+    }
+  }
+
+  // The marks go by the end of this hearing.
+  claim every turn in result {
+    if turn.slot is some(slot) {
+      (slot.outlook is :unlikely) == (slot.starts >= time_is_up(stage, now))
+        and (slot.outlook is :borderline) == (slot.starts < time_is_up(stage, now) < slot.ends)
+    }
+  }
+
   slots = match expected_plan(stage, now) {
     some(plan) => {
       minutes = board.order.map(speaker => u16(speaker.minutes))
@@ -46,4 +77,19 @@ pub fn Turn.time(self) -> Text {
 fn podium_is_free(podium: Podium?, earliest: Moment) -> Moment {
   current = podium else return earliest
   max(earliest, time_runs_out(current)) + timetable.changeover
+}
+
+// The first person waits for the hearing to start, and for anyone at the podium to use their time.
+spec fn first_start(board: Board, stage: Stage, now: Moment) -> Moment {
+  opens = if stage is :scheduled(plan) | :in_session(plan) { max(now, plan.starts) } else { now }
+  podium = board.podium else return opens
+  max(opens, podium.started + 1m * podium.speaker.minutes) + 30s
+}
+
+spec fn time_is_up(stage: Stage, now: Moment) -> Moment {
+  match stage {
+    :scheduled(plan) => max(now, plan.starts) + 1m * plan.minutes
+    :in_session(plan) => plan.starts + 1m * plan.minutes
+    else => now
+  }
 }
