@@ -21,6 +21,21 @@ pub data Podium { speaker: Speaker, started: Moment }
 pub data Board { podium: Podium?, order: List<Speaker>, passed_over: List<Speaker> }
 
 export query show(db: State, matter_id: Int) -> Board by anyone {
+  claim succeeds == (db.matters.row(matter_id) is not none)
+  claim if succeeds { lists_just_those_waiting(db, matter_id, result.order) }
+  claim if succeeds {
+    takes_fair_turns(db, lineup.last_position(db, matter_id), result.order)
+  }
+
+  claim if succeeds {
+    every shown in result.order { matches_entry(db, shown) }
+  }
+
+  // Nobody's minutes are shown in two places.
+  claim if succeeds {
+    every shown in result.passed_over { lineup.has_missed_call(db, matter_id, shown.ticket) }
+  }
+
   matter = access.matter(db, matter_id)
   order = rotation.running_order(lineup.waiting(db, matter_id), lineup.last_position(db, matter_id))
   Board {
@@ -46,4 +61,47 @@ fn speaker(db: State, matter: Matter, ticket: Int) -> Speaker {
     has_room: entry.is_spokesperson and lineup.donor_count(db, ticket) < matter.details.max_donors,
     minutes: lineup.pooled_minutes(db, matter, ticket),
   }
+}
+
+// ## What's proved of the reply
+
+spec fn lists_just_those_waiting(db: State, matter_id: Int, order: [Speaker]) -> Bool {
+  has_everyone = every ticket: Int {
+    if lineup.is_waiting(db, matter_id, ticket) {
+      any shown in order { shown.ticket == ticket }
+    }
+  }
+
+  has_nobody_else = every shown in order { lineup.is_waiting(db, matter_id, shown.ticket) }
+  has_no_repeat = every i in 0..order.size {
+    every j in 0..i { order[j].ticket != order[i].ticket }
+  }
+
+  has_everyone and has_nobody_else and has_no_repeat
+}
+
+spec fn takes_fair_turns(db: State, last: Position?, order: [Speaker]) -> Bool {
+  every i in 0..order.size {
+    every j in i..order.size {
+      if order[i].position == order[j].position {
+        db.entries.row(order[i].ticket) is some(sooner)
+          and db.entries.row(order[j].ticket) is some(later)
+          and (sooner.first_hearing, order[i].ticket) <= (later.first_hearing, order[j].ticket)
+      } else if i == 0 {
+        last != order[i].position
+      } else {
+        order[i - 1].position != order[i].position
+      }
+    }
+  }
+}
+
+spec fn matches_entry(db: State, shown: Speaker) -> Bool {
+  entry = db.entries.row(shown.ticket) else return false
+  matter = db.matters.row(entry.matter_id) else return false
+  donors = db.entries.count_by(it => it.given_to, shown.ticket)
+  shown.name == entry.name
+    and shown.position == entry.position
+    and shown.is_carried_over == (entry.first_hearing < matter.hearing)
+    and shown.minutes == matter.details.minutes_each * (1 + donors)
 }

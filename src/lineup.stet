@@ -20,31 +20,17 @@ pub fn standing(db: State, matter: Matter, ticket: Int, entry: Entry) -> Standin
 
 // Returns those who could be called to the podium.
 pub fn waiting(db: State, matter_id: Int) -> List<Candidate> {
-  // Nobody is forgotten: whoever still holds their minutes, and hasn't missed their call at this
-  // hearing, is waiting.
+  // Nobody is forgotten.
   claim every ticket: Int {
-    if db.matters.row(matter_id) is some(current)
-        and db.entries.row(ticket) is some(listed)
-        and listed.matter_id == matter_id
-        and listed.given_to is none
-        and listed.missed_hearing != current.hearing
-        and db.speeches.row(ticket) is none {
-      result.has(Candidate {
-        ticket,
-        position: listed.position,
-        first_hearing: listed.first_hearing,
-      })
+    if is_waiting(db, matter_id, ticket) {
+      any person in result { person.ticket == ticket }
     }
   }
 
-  // Nobody else is, so that leaves out donors and those who have been heard.
+  // Nobody else is listed, so that leaves out donors and those who have been heard.
   claim every person in result {
-    db.matters.row(matter_id) is some(current)
+    is_waiting(db, matter_id, person.ticket)
       and db.entries.row(person.ticket) is some(listed)
-      and listed.matter_id == matter_id
-      and listed.given_to is none
-      and listed.missed_hearing != current.hearing
-      and db.speeches.row(person.ticket) is none
       and person.position == listed.position
       and person.first_hearing == listed.first_hearing
   }
@@ -62,6 +48,16 @@ pub fn waiting(db: State, matter_id: Int) -> List<Candidate> {
 
     some(candidate(ticket, entry))
   })
+}
+
+// Whoever still holds their minutes, and hasn't missed their call at this hearing, is waiting.
+pub spec fn is_waiting(db: State, matter_id: Int, ticket: Int) -> Bool {
+  db.matters.row(matter_id) is some(current)
+    and db.entries.row(ticket) is some(listed)
+    and listed.matter_id == matter_id
+    and listed.given_to is none
+    and listed.missed_hearing != current.hearing
+    and db.speeches.row(ticket) is none
 }
 
 // Returns the tickets of those who would be waiting, if they hadn't missed their call.
@@ -97,6 +93,12 @@ pub fn candidate(ticket: Int, entry: Entry) -> Candidate {
 
 // Returns everyone on the list, with their tickets, in the order that they registered.
 pub fn entries(db: State, matter_id: Int) -> List<(Int, Entry)> {
+  claim every ticket: Int {
+    if db.entries.row(ticket) is some(listed) and listed.matter_id == matter_id {
+      any row in result { row.0 == ticket and identical(row.1, listed) }
+    }
+  }
+
   db.entries.all_with_key(it => it.matter, matter_id).to_list()
 }
 
