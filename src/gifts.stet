@@ -15,6 +15,10 @@ export mutation set_spokesperson(user: User, edit db: State, ticket: Int, is_spo
 }
 
 export mutation give(user: User, edit db: State, ticket: Int, spokesperson: Int) {
+  // A server that refused every gift would keep `State.rules` too.
+  claim succeeds == is_fair_gift(old db, user.id, ticket, spokesperson)
+  claim if succeeds { db.entries.row(ticket)?.given_to == spokesperson }
+
   donor = access.own_entry(db, user, ticket)
   check_unspoken(db, donor.voice(ticket))
   if donor.given_to is not none {
@@ -35,6 +39,18 @@ export mutation give(user: User, edit db: State, ticket: Int, spokesperson: Int)
 
 // Naming the spokesperson stops a screen that's behind from undoing a later gift to someone else.
 export mutation take_back(user: User, edit db: State, ticket: Int, spokesperson: Int) {
+  // Until they're spoken, nothing stops a resident from getting their minutes back.
+  claim succeeds
+    == (old db.entries.row(ticket) is some(entry)
+      and entry.resident_id == user.id
+      and entry.given_to == spokesperson
+      and old db.speeches.row(ticket) is none
+      and old db.speeches.row(spokesperson) is none)
+
+  claim if succeeds {
+    db.entries.row(ticket) is some(entry) and entry.given_to is none
+  }
+
   donor = access.own_entry(db, user, ticket)
   check_unspoken(db, ticket)
   if donor.given_to != spokesperson { fail calls.invalid("They don't have your minutes.") }
@@ -71,4 +87,23 @@ fn check_can_receive(db: State, ticket: Int, donor: Entry) {
   if lineup.donor_count(db, ticket) >= matter.details.max_donors {
     fail calls.invalid("{receiver.name} already has as many donors as are allowed.")
   }
+}
+
+spec fn is_fair_gift(db: State, user_id: Str, from: Int, to: Int) -> Bool {
+  (some(donor), some(receiver)) = (db.entries.row(from), db.entries.row(to)) else return false
+  matter = db.matters.row(donor.matter_id) else return false
+  are_allies =
+    from != to and donor.matter_id == receiver.matter_id and donor.position == receiver.position
+  both_hold_minutes = donor.given_to is none
+    and receiver.given_to is none
+    and db.speeches.row(from) is none
+    and db.speeches.row(to) is none
+
+  donor.resident_id == user_id
+    and are_allies
+    and both_hold_minutes
+    and receiver.is_spokesperson
+    and matter.stage is not :concluded
+    and db.entries.count_by(it => it.given_to, from) == 0
+    and db.entries.count_by(it => it.given_to, to) < matter.details.max_donors
 }
