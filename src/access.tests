@@ -1,14 +1,15 @@
 import calls { Seen }
 import server/access_test { Customer }
-import server/scenarios { anonymous }
+import server/scenarios { Reply, TestClient, anonymous, as_user, checkpoint }
 import server/two_worlds
-import ./account { joined, signed_in }
+import ./account { UserName, joined, mailed_code, signed_in }
 import ./chamber { Chamber }
 import ./gifts
 import ./main { play }
 import ./people { invited }
 import ./podium
 import ./registration
+import ./reset
 
 // This fails if a user can see or change what's another's, or use what's only for staff. It finds
 // each export by itself, so keep it when you replace the example. If the app is meant to share
@@ -39,21 +40,89 @@ test "only staff can tell what a member's email address is" with scenarios {
       () => admin.post_call(Server.people.invite("Ann", "ann@example.com", :resident)),
       () => admin.post_call(Server.people.invite("Ann", "amy@example.com", :resident)),
     )
+
+    chamber = Chamber()
+    _ = chamber.at_desk("Cy", :support)
+    interfere_with_a_speech(chamber, [bo, anonymous()])
+  })
+}
+
+test "taking part in a hearing doesn't give away a resident's email address" with scenarios {
+  set_time_limit(5m)
+  two_worlds.run(play, worlds => {
+    (chamber, (bo, _)) = (Chamber(), invited("bo"))
+    _ = worlds.secretly_either(
+      owner: chamber.clerk,
+      outsiders: [bo, anonymous()],
+      () => register_ann(chamber, mailbox: "ann"),
+      () => register_ann(chamber, mailbox: "amy"),
+    )
+
+    give_to_first_speaker(chamber, bo)
+    interfere_with_a_speech(chamber, [bo, anonymous()])
   })
 }
 
 test "only clerks and the resident can tell where they live" with scenarios {
   set_time_limit(5m)
+  has_spoken = each(false, true)  // The running order and the record show different people.
   two_worlds.run(play, worlds => {
     chamber = Chamber()
-    (ann, bo) = (joined("ann"), chamber.resident("bo", :oppose))
+    (ann, (bo, _)) = (joined("ann"), invited("bo"))
     _ = worlds.secretly_either(
       owner: ann,
-      outsiders: [bo.client, anonymous()],
+      outsiders: [bo, anonymous()],
       () => ann.post_call(Server.registration.register(chamber.id, :oppose, "4 Heron Way")),
       () => ann.post_call(Server.registration.register(chamber.id, :oppose, "19 Otter Lane")),
     )
+
+    give_to_first_speaker(chamber, bo)
+    if has_spoken { interfere_with_a_speech(chamber, [bo, anonymous()]) }
+    for i, outsider in [bo, anonymous()] { accept_invitation(outsider, "guest-{i}") }
   })
+}
+
+fn accept_invitation(browser: TestClient, mailbox: Str, name: UserName = "Guest") {
+  since = checkpoint()
+  signed_in("admin").send(Server.people.invite(name, "{mailbox}@example.com", :resident))
+  browser.send(Server.reset.set_password(mailed_code(mailbox, since), "a-password"))
+}
+
+fn register_ann(chamber: Chamber, mailbox: Str) -> Reply {
+  accept_invitation(anonymous(), mailbox, name: "Ann")
+  ann = signed_in(mailbox)
+  reply = ann.post_call(Server.registration.register(chamber.id, :oppose, "4 Heron Way"))
+
+  // The outsiders repeat the scene's requests, so they'd otherwise sign in as her.
+  ann.send(Server.account.change_password("a-password", "her-own-password"))
+  reply
+}
+
+// A donor is told more about their spokesperson than other residents are.
+fn give_to_first_speaker(chamber: Chamber, donor: TestClient) {
+  spokesperson = chamber.board().order[0].ticket
+  chamber.clerk.send(Server.gifts.set_spokesperson(spokesperson, true))
+  ticket = donor.send(Server.registration.register(chamber.id, :oppose, "1 Elm Street"))
+  donor.send(Server.gifts.give(ticket, spokesperson))
+}
+
+// The outsiders try each of the podium's calls, just when it would work for a clerk.
+fn interfere_with_a_speech(chamber: Chamber, outsiders: [TestClient]) {
+  chamber.open()
+  ticket = chamber.board().order[0].ticket
+  for outsider in outsiders {
+    expect outsider.send(Server.podium.pass_over(Seen.of(ticket))) fails _
+    expect outsider.send(Server.podium.start(Seen.of(ticket))) fails _
+  }
+
+  chamber.start_next()
+  started = chamber.board().podium?.started else panic("someone is speaking")
+  for outsider in outsiders {
+    expect outsider.send(Server.podium.cancel(ticket, started)) fails _
+    expect outsider.send(Server.podium.record(ticket, started)) fails _
+  }
+
+  chamber.record()
 }
 
 // List what a lower role may use after `except`, so that a route that's added later is refused too.
@@ -76,6 +145,8 @@ fn set_up_users(name: Str) -> Customer {
   admin.send(Server.registration.check_in(first))
   chamber.hear_next()
   spokesperson = chamber.at_desk("A spokesperson", :oppose)
+  undecided = user.send(Server.registration.register(chamber.id, :neutral, "{name} cottage"))
+  user.send(Server.registration.withdraw(undecided))
   ticket = user.send(Server.registration.register(chamber.id, :oppose, "{name} cottage"))
   admin.send(Server.gifts.set_spokesperson(spokesperson, true))
   user.send(Server.gifts.give(ticket, spokesperson))
