@@ -1,4 +1,5 @@
-// Several people act at the same moment. Each simulation tries many orders of arrival.
+// Several people act at the same moment. The store makes one change at a time, so each race is run
+// in every order that its calls could arrive in, and also with the calls overlapping.
 import calls { Seen }
 import tasks
 import server/scenarios { Call }
@@ -16,13 +17,28 @@ with scenarios
 
 // Returns whether each call was accepted. A refusal has to be an ordinary one, and not a crash.
 fn at_once(requests: [Call]) -> List<Bool> {
-  statuses = tasks.map_index(requests.size, i => requests[i].send().status())
+  statuses = if each(true, false) {
+    in_every_order(requests)
+  } else {
+    simulate(only: [], () => tasks.map_index(requests.size, i => requests[i].send().status()))
+  }
+
   expect statuses.all(status => status is 200 | 400)
   statuses.map(status => status == 200)
 }
 
+fn in_every_order(requests: [Call]) -> List<Int> {
+  var statuses = List.filled(requests.size, 0), unsent = List.filled_by(requests.size, i => i)
+  while not unsent.is_empty() {
+    next = unsent.remove(each(0..unsent.size))
+    statuses[next] = requests[next].send().status()
+  }
+
+  statuses
+}
+
 test "four donors race for a spokesperson's two places" {
-  play(() => simulate(only: [], () => {
+  play(() => {
     chamber = Chamber()
     ann = chamber.spokesperson("ann", :oppose)
     donors = ["bo", "cy", "di", "ed"].map(name => chamber.resident(name, :oppose))
@@ -30,24 +46,26 @@ test "four donors race for a spokesperson's two places" {
       at_once(donors.map(it => it.client.new_call(Server.gifts.give(it.ticket, ann.ticket))))
     expect accepted.count(it => it) == 2
     expect chamber.board().order.map(speaker => speaker.minutes) == [9, 3, 3]
-  }))
+  })
 }
 
 test "two residents give to each other, and one of them is left to speak" {
-  play(() => simulate(only: [], () => {
+  play(() => {
     chamber = Chamber()
     (ann, bo) = (chamber.spokesperson("ann", :oppose), chamber.spokesperson("bo", :oppose))
-    _ = at_once([
+    accepted = at_once([
       ann.client.new_call(Server.gifts.give(ann.ticket, bo.ticket)),
       bo.client.new_call(Server.gifts.give(bo.ticket, ann.ticket)),
     ])
 
-    expect chamber.board().order.map(speaker => speaker.minutes) == [6]
-  }))
+    expect accepted[0] != accepted[1]
+    expect chamber.board().order.map(speaker => (speaker.ticket, speaker.minutes))
+      == [(if accepted[0] { bo.ticket } else { ann.ticket }, 6)]
+  })
 }
 
 test "minutes that are taken back as the speech starts end up in exactly one place" {
-  play(() => simulate(only: [], () => {
+  play(() => {
     chamber = Chamber()
     (ann, bo) = (chamber.spokesperson("ann", :oppose), chamber.resident("bo", :oppose))
     expect bo.give(ann) == ""
@@ -59,11 +77,11 @@ test "minutes that are taken back as the speech starts end up in exactly one pla
 
     outcome = (chamber.board().podium?.speaker.minutes else 0, chamber.order().join(","))
     expect outcome == if accepted[0] { (3, "bo") } else { (6, "") }
-  }))
+  })
 }
 
 test "one clerk starts a speech as another closes the hearing, and only one succeeds" {
-  play(() => simulate(only: [], () => {
+  play(() => {
     (chamber, (deputy, _)) = (Chamber(), invited("deputy", :clerk))
     ann = chamber.at_desk("Ann", :oppose)
     chamber.open()
@@ -74,16 +92,81 @@ test "one clerk starts a speech as another closes the hearing, and only one succ
 
     expect accepted[0] != accepted[1]
     expect chamber.order().is_empty() == accepted[0]
-  }))
+  })
 }
 
 test "a resident who registers from three devices is listed once" {
-  play(() => simulate(only: [], () => {
+  play(() => {
     (chamber, ann) = (Chamber(), joined("ann"))
-    _ = at_once(Position.all.map(position => {
+    accepted = at_once(Position.all.map(position => {
       ann.new_call(Server.registration.register(chamber.id, position, "1 Elm Street"))
     }))
 
     expect chamber.order() == ["ann"]
-  }))
+    expect accepted == Position.all.map(position => position == chamber.board().order[0].position)
+  })
+}
+
+test "a donor who gives to two spokespeople at once only pays one" {
+  play(() => {
+    chamber = Chamber()
+    (ann, bo) = (chamber.spokesperson("ann", :oppose), chamber.spokesperson("bo", :oppose))
+    cy = chamber.resident("cy", :oppose)
+    accepted = at_once(
+      [ann.ticket, bo.ticket].map(to => cy.client.new_call(Server.gifts.give(cy.ticket, to)))
+    )
+    expect accepted[0] != accepted[1]
+    expect chamber.board().order.map(speaker => speaker.minutes)
+      == if accepted[0] { [6, 3] } else { [3, 6] }
+  })
+}
+
+test "of two calls to the podium, a pass and a withdrawal, only those that agree succeed" {
+  play(() => {
+    (chamber, (deputy, _)) = (Chamber(), invited("deputy", :clerk))
+    ann = chamber.resident("ann", :oppose)
+    chamber.open()
+    [started, also_started, passed, withdrew] = at_once([
+      chamber.clerk.new_call(Server.podium.start(Seen.of(ann.ticket))),
+      deputy.new_call(Server.podium.start(Seen.of(ann.ticket))),
+      deputy.new_call(Server.podium.pass_over(Seen.of(ann.ticket))),
+      ann.client.new_call(Server.registration.withdraw(ann.ticket)),
+    ]) else panic("each call has an answer")
+
+    expect [started, also_started, withdrew].count(it => it) == 1
+    expect withdrew or not passed
+    expect (chamber.board().podium is none) == withdrew
+  })
+}
+
+test "a speech that's recorded as it's canceled is either heard or still to come" {
+  play(() => {
+    (chamber, (deputy, _)) = (Chamber(), invited("deputy", :clerk))
+    ann = chamber.resident("ann", :oppose)
+    chamber.open()
+    chamber.start_next()
+    started = chamber.board().podium?.started else panic("Ann is speaking")
+    accepted = at_once([
+      chamber.clerk.new_call(Server.podium.record(ann.ticket, started)),
+      deputy.new_call(Server.podium.cancel(ann.ticket, started)),
+    ])
+
+    expect accepted[0] != accepted[1]
+    expect ann.registration().standing == if accepted[0] { :heard } else { :waiting }
+  })
+}
+
+test "two who register as the hearing closes are both listed, in the order of their tickets" {
+  play(() => {
+    (chamber, ann, bo) = (Chamber(), joined("ann"), joined("bo"))
+    chamber.open()
+    accepted = at_once([
+      ann.new_call(Server.registration.register(chamber.id, :oppose, "1 Elm Street")),
+      bo.new_call(Server.registration.register(chamber.id, :oppose, "2 Elm Street")),
+      chamber.clerk.new_call(Server.hearings.close(chamber.seen())),
+    ])
+
+    expect accepted == [true, true, true]
+    expect chamber.board().order.map(speaker => speaker.ticket) == [1, 2]
+  })
 }
