@@ -1,11 +1,12 @@
 // Plays generated evenings against the server and against a plain model with paper cards. They have
-// to agree on what's allowed, and on the running order after every step.
+// to agree on what's allowed, and on the board and the record after every step.
 import calls { Seen }
 import server/scenarios
 import ./chamber { Chamber, Resident, refusal }
 import ./gifts
 import ./main { play }
 import ./podium
+import ./record
 import ./registration
 
 type Person = Int where 0 <= it < 6
@@ -16,6 +17,7 @@ type Step =
   | take_back(Person)
   | check_in(Person)
   | start_or_record
+  | cancel
   | pass_over
   | next_hearing
 
@@ -26,14 +28,18 @@ data Card {
   holder: Int,
   is_missing: Bool = false,
   is_used: Bool = false,
+  is_carried_over: Bool = false,
 }
+
+data Called { card: Card, hearing: Int, minutes: Int }
 
 // The cards are in the order that they were handed in.
 data Evening {
   chamber: Chamber,
   residents: List<Resident> = [],
   cards: List<Card> = [],
-  side_to_speak: Int = 0,
+  hearing: Int = 1,
+  called: List<Called> = [],
   is_podium_busy: Bool = false,
 }
 
@@ -43,7 +49,7 @@ test "the server agrees with a plain model" (steps: [Step; 24]) with scenarios {
     var evening = Evening { chamber: Chamber() }
     positions: [Position] = [:oppose, :oppose, :support, :oppose, :neutral, :oppose]
     for person, position in positions {
-      resident = evening.chamber.spokesperson("resident-{person}", position)
+      resident = evening.chamber.spokesperson(name_of(person), position)
       evening.cards.push(Card {
         person,
         ticket: resident.ticket,
@@ -57,11 +63,32 @@ test "the server agrees with a plain model" (steps: [Step; 24]) with scenarios {
     evening.chamber.open()
     for step in steps {
       evening.take_step(step)
-      expect evening.chamber.board().order.map(it => (it.ticket, it.minutes))
-        == evening.order().map(card => (card.ticket, 3 * evening.held_by(card)))
+      evening.compare()
     }
   })
 }
+
+fn Evening.compare(self) {
+  board = @chamber.board()
+  expect board.order.map(it => (it.ticket, it.minutes, it.is_carried_over))
+    == @order().map(card => (card.ticket, 3 * @held_by(card), card.is_carried_over))
+  expect board.passed_over.map(it => it.ticket)
+    == @cards
+      .filter(card => card.is_missing and card.holder == card.ticket)
+      .map(card => card.ticket)
+
+  var heard = copy @called
+  speaking = if @is_podium_busy { heard.pop() } else { none }
+  expect board.podium.map(it => (it.speaker.ticket, it.speaker.minutes))
+    == speaking.map(it => (it.card.ticket, it.minutes))
+
+  speeches = @chamber.clerk.send(Server.record.show(@chamber.id)).speeches
+  expect speeches.map(it => it.turn) == List.filled_by(heard.size, i => i + 1)
+  expect speeches.map(it => (copy it.name, it.position, it.hearing, it.minutes))
+    == heard.map(it => (name_of(it.card.person), it.card.position, it.hearing, it.minutes))
+}
+
+fn name_of(person: Int) -> Text { "resident-{person}" }
 
 fn Evening.take_step(edit self, step: Step) {
   match step {
@@ -70,6 +97,7 @@ fn Evening.take_step(edit self, step: Step) {
     :take_back(person) => @take_back(person)
     :check_in(person) => @check_in(person)
     :start_or_record => @start_or_record()
+    :cancel => if @is_podium_busy { @cancel() }
     :pass_over => if not @is_podium_busy { @pass_over() }
     :next_hearing => if not @is_podium_busy { @next_hearing() }
   }
@@ -77,7 +105,8 @@ fn Evening.take_step(edit self, step: Step) {
 
 fn Evening.order(self) -> List<Card> {
   var left = @cards.filter(it => it.holder == it.ticket and not it.is_used and not it.is_missing)
-  var order = List<Card>(), side = @side_to_speak
+  var order = List<Card>()
+  var side: Int = if @called.last() is some(last) { Int(last.card.position) + 1 } else { 0 }
   while not left.is_empty() {
     if left.find_where(card => Int(card.position) == side % 3) is some(at) {
       order.push(left.remove(at))
@@ -145,8 +174,20 @@ fn Evening.start_or_record(edit self) {
       if card.holder == next.ticket { card.is_used = true }
     }
 
-    (@side_to_speak, @is_podium_busy) = (Int(next.position) + 1, true)
+    @called.push(Called { card: next, hearing: @hearing, minutes: 3 * @held_by(next) })
+    @is_podium_busy = true
   }
+}
+
+fn Evening.cancel(edit self) {
+  current = @chamber.board().podium else panic("someone is speaking")
+  @chamber.clerk.send(Server.podium.cancel(current.speaker.ticket, current.started))
+  canceled = @called.pop() else panic("someone was called")
+  for edit card in @cards {
+    if card.holder == canceled.card.ticket { card.is_used = false }
+  }
+
+  @is_podium_busy = false
 }
 
 fn Evening.pass_over(edit self) {
@@ -159,5 +200,6 @@ fn Evening.pass_over(edit self) {
 fn Evening.next_hearing(edit self) {
   @chamber.close()
   @chamber.open()
-  for edit card in @cards { card.is_missing = false }
+  @hearing += 1
+  for edit card in @cards { (card.is_missing, card.is_carried_over) = (false, true) }
 }
