@@ -9,6 +9,7 @@ import urllib.request
 import uuid
 
 SPEAKERS = 3000
+CALLED = 90
 POSITIONS = ["support", "oppose", "neutral"]
 URL = os.environ["URL"]
 ADMIN = {"ADMIN_EMAIL": "admin@example.com", "ADMIN_PASSWORD": "a-long-password"}
@@ -50,6 +51,29 @@ def check_a_crowd():
     order = [speaker["name"] for speaker in call("board/show", matter_id=matter)["order"]]
     print(f"The order of {len(order)} speakers took {time.monotonic() - began:.3f} s.")
     assert order == [f"{position} {number}" for number in numbers for position in POSITIONS]
+    hold_a_hearing(matter, order)
+
+
+def hold_a_hearing(matter, order):
+    """The rules on turns read the whole list at each call, so they're run at this size too."""
+    plan = {"starts": "2999-01-01T19:00:00Z", "place": "City Hall", "minutes": 720}
+    call("hearings/schedule", seen=call("matters/one", id=matter)["sitting"], plan=plan)
+    call("hearings/open", seen=call("matters/one", id=matter)["sitting"], minutes=720)
+
+    began = time.monotonic()
+    speakers = call("board/show", matter_id=matter)["order"]
+    for speaker in speakers[:CALLED]:
+        call("podium/start", called=speaker["ticket"])
+        started = call("board/show", matter_id=matter)["podium"]["started"]
+        call("podium/record", ticket=speaker["ticket"], started=started)
+    call("podium/pass_over", called=speakers[CALLED]["ticket"])
+    print(f"Hearing {CALLED} of them took {time.monotonic() - began:.3f} s.")
+
+    call("hearings/close", seen=call("matters/one", id=matter)["sitting"])
+    heard = call("record/show", matter_id=matter)["speeches"]
+    left = call("board/show", matter_id=matter)["order"]
+    assert [speech["name"] for speech in heard] == order[:CALLED]
+    assert [speaker["name"] for speaker in left if speaker["is_carried_over"]] == order[CALLED:]
 
 
 server = subprocess.Popen([os.environ["PROGRAM"]], env=os.environ | ADMIN, stderr=subprocess.DEVNULL)
