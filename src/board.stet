@@ -24,7 +24,7 @@ export query show(db: State, matter_id: Int) -> Board by anyone {
   claim succeeds == (db.matters.row(matter_id) is not none)
   claim if succeeds { lists_just_those_waiting(db, matter_id, result.order) }
   claim if succeeds {
-    takes_fair_turns(db, lineup.last_position(db, matter_id), result.order)
+    takes_fair_turns(db, lineup.latest_speech(db, matter_id)?.position, result.order)
   }
 
   claim if succeeds {
