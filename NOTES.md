@@ -23,9 +23,10 @@ The brief doesn't settle these. Each says what the app does today.
 ### Turns
 - No position gets two turns running while another has someone waiting, even across two hearings.
 - Within a position, those carried over go first, and those carried longest go first of all. Otherwise it's first come, first heard.
-- Everyone who is waiting is in the running order exactly once.
+- Everyone who is waiting is in the running order exactly once, and nobody else is.
+- A newcomer never takes over the place or the gifts of someone who left.
 - One person speaks at a time, and only starts while a hearing is open and has time left.
-- Closing a hearing drops nobody from the list.
+- Only closing a hearing carries people over. It can't be done during a speech, and drops nobody from the list.
 
 ### Minutes
 - A resident is on a matter's list at most once, and their minutes are used only once.
@@ -43,7 +44,7 @@ The brief doesn't settle these. Each says what the app does today.
 - Withdrawing gives up a place and erases the home address. To change position, withdraw and register again. Earlier gifts don't follow.
 - Registration stays open during and between hearings, until a clerk concludes the matter.
 - Someone registered at the desk has no account, so they can't give their minutes. They can be a spokesperson. The desk refuses a name that's already on the list.
-- A clerk can only call the person who is next. If they aren't there, they're passed over until they or a clerk say that they're back, or the hearing closes. They keep their place.
+- A clerk can only call the person who is next. If they aren't there, they're passed over until they or a clerk say that they're back, or the hearing closes. They keep their place, but don't count as waiting meanwhile. They can still give their minutes away, and are then listed only as a donor.
 - A clerk can cancel a speech that hasn't been recorded, as when the timer was started by mistake. It then uses no minutes and no turn.
 - A hearing can't be scheduled in the past. It can be opened early or late, its length runs from when it's opened, and a clerk can extend it, up to 12 hours in all. It never closes by itself.
 - Estimates assume that each speaker uses all their minutes, with 30 seconds between speakers. Someone who would start after time is up is "unlikely to be reached". Someone who would start in time but finish late is "borderline", and gets their full minutes if they're called.

@@ -14,27 +14,51 @@ Open http://127.0.0.1:8081, sign in with those, and choose **Post a matter**. Re
 On the People screen, an admin makes someone a clerk, and clerks invite or disable residents. Any admin can demote or disable another.
 
 ## What's proved
-`stet prove --thorough` shows that no call to the server can break these, taking Stet's store on trust. They're also checked at every save.
-- Only the resident can give their minutes or take them back, and they only go to a spokesperson with the same position.
-- Minutes never move to or from a speech that has begun. A donor can't also speak, and a speech is allowed exactly its speaker's and its donors' minutes. So minutes are used only once.
-- No speech gives a position two turns running while another has someone waiting, or goes ahead of someone waiting in that position who has been carried over for longer. Everyone who holds their minutes and hasn't missed their call counts as waiting. Finding which position spoke last is only tested.
-- Nobody can pass as carried over, and closing a hearing drops nobody.
-- Only clerks change matters, hearings and speeches, and a resident only changes their own registration.
-- A speech only starts while a hearing has time left. Recorded speeches and closed hearings never change, and nor do the minutes for each resident once someone has spoken.
+`stet prove --thorough` proves all of this, for calls that don't panic. It takes Stet's store and sign-in on trust.
 
-These are proved of the functions that work them out. What's passed to them, and how their answers are drawn, is only tested.
-- The running order has everyone who is waiting exactly once, and keeps both rules about turns. A position with someone waiting never sits out three turns in a row.
-- Nobody is marked likely unless their estimated speech ends in time, and they're marked unlikely exactly when it wouldn't start in time.
-- A saved home address can only be opened through one function, which refuses all but its resident and the clerks.
+### Of every change
+No call to the server can break these, and they're also checked at every save. They're about changes, so they say nothing of rows that another release saved. The exception is tickets: a release won't start if a registration or a gift has one that hasn't been issued.
+
+**Minutes**
+- Only the resident can give their minutes or take them back, and they only go to a spokesperson with the same position.
+- No gift takes a spokesperson over the limit on donors, and minutes are never passed on.
+- An account is on a matter's list at most once. Minutes never move to or from a speech that has begun. A donor can't also speak, and a speech is allowed exactly its speaker's and its donors' minutes. So minutes are used only once, though a clerk who cancels a speech before it's recorded gives them back.
+- The minutes for each resident don't change once someone has spoken.
+
+**Turns**
+- Only someone who is waiting is called, and only while the podium is free. Those waiting are exactly those who hold their minutes, haven't spoken, and haven't missed their call at this hearing.
+- No speech has the same position as the one before it, even from an earlier hearing, while another position has someone waiting.
+- Within a position, whoever has been carried over for longest goes first, and then whoever registered first.
+- A clerk can only pass over someone whom those rules allow to be called, at the hearing that's open.
+- Nobody can pass as carried over. A newcomer's ticket comes after everyone else's, so they can't take over the place or the gifts of someone who left.
+
+**Hearings and the record**
+- Only clerks change matters, hearings and speeches, and a resident only changes their own registration.
+- A matter's hearing number starts at 1, and goes up by one exactly when an open hearing closes. A close needs a free podium, puts that hearing on the record, and drops nobody.
+- A hearing runs from when it's opened, and can then only be extended or closed. A speech only starts while it has time left.
+- A speech is saved with its speaker's matter and position, the open hearing, the next turn and the time. After that it can only be ended or canceled.
+- Recorded speeches, their speakers' names and closed hearings never change.
+- A concluded matter takes no registration or gift.
+- A home address is saved as its resident's, and erased when they leave the list.
+
+### Of particular calls
+- **Gifts.** A gift that the rules allow is always accepted, and goes to the person named. A donor can always take it back until the speech begins.
+- **The running order that the server sends** has everyone who is waiting exactly once, and nobody else. It keeps the rules above on who goes first, and has each person's true name, position, minutes and mark for being carried over. No donor is listed among those who missed their call. The rest of that reply is only tested: who's at the podium, the donors' names, and who has room for a gift.
+- **The rotation** never leaves a position with someone waiting out of three turns in a row. That's proved of the function that orders the list. That the podium calls whoever is first in that order is only tested.
+- **Estimates.** The first speaker starts once the hearing has begun and anyone at the podium has had their time. Each speech lasts its speaker's minutes, with 30 seconds between. Someone is marked unlikely exactly when they wouldn't start before the hearing's end, and borderline exactly when they'd start before it and finish after. The clock and the data that a screen passes in, and how it draws the answer, are only tested.
+- **A saved home address** can only be opened through one function, which refuses all but its resident and the clerks. That no copy of it gets out is only tested.
+
+## What's checked at run time
+These aren't proved, but a save that breaks one is refused: only a clerk can set someone else's name, or erase someone else's address.
 
 ## What's only tested
 `stet test --thorough --scripts` covers the rest:
-- That fair requests are accepted, by comparing the server with a plain model on generated evenings.
-- That a resident registers once on a matter, and one person speaks at a time. The store's unique indexes also enforce both.
-- The limit on donors, and that minutes aren't passed on.
-- That no reply gives away a home address or an email address.
-- The estimated times, countdowns, totals and lists on each screen, against answers that were worked out by hand.
-- People acting at once, screens that are out of date, lost replies, restarts, and a list of 3,000 on the built server.
+- That each rule for changes refuses a bad one, by breaking it on purpose.
+- That other fair requests are accepted, that turns go For, Against, Neutral, and that the record shows what happened. The server is compared with a plain model on generated evenings.
+- That no reply gives away a home address or an email address, even once its owner has taken a gift and spoken. This doesn't cover mail, or how long a reply takes.
+- The countdowns, totals and lists on each screen, against answers that were worked out by hand.
+- People acting at once. Each of nine races is run in every order of arrival, and in a sample of the ways that its calls can overlap.
+- Accounts and roles, screens that are out of date, lost replies, restarts, and a hearing with a list of 3,000 on the built server.
 
 ## Reading the code
 | Where | What |
