@@ -1,7 +1,7 @@
 import calls { Seen }
 import test_tabs { open_tab, role }
 import server/scenarios { anonymous, kill, start, stored_rows, wait }
-import ./account { join_by_form }
+import ./account { join_by_form, joined }
 import ./board { crowded }
 import ./chamber { Chamber, refusal, shown }
 import ./podium
@@ -37,6 +37,28 @@ test "a resident is on each matter's list once" {
 
     expect other.order().is_empty()
     expect refusal(ann, Server.registration.register(other.id, :neutral, "1 Elm Street")) == ""
+  })
+}
+
+test "someone who was heard on a card from the desk can't register again with an account" {
+  play(() => {
+    chamber = Chamber()
+    _ = chamber.at_desk("Ann", :oppose)
+    chamber.open()
+    chamber.hear_next()
+    expect refusal(joined("ann"), Server.registration.register(chamber.id, :oppose, "2 Desk Row"))
+      == "Someone with your name has registered at the desk. If that wasn't you, see a clerk."
+    expect chamber.order().is_empty()
+  })
+}
+
+test "the desk knows a name that's typed with other spaces or punctuation" {
+  play(() => {
+    chamber = Chamber()
+    _ = chamber.at_desk("Ann O'Neil", :oppose)
+    name: UserName = each("Ann  O'Neil", "Ann O’Neil")
+    again = Server.registration.register_at_desk(chamber.id, name, :oppose, "2 Desk Row")
+    expect refusal(chamber.clerk, again).starts_with("That name is on the list.")
   })
 }
 
