@@ -1,5 +1,6 @@
 // The conditions behind `State.rules`. Each compares the data before a change with the data after.
 import ./lineup
+import ./names
 import ./rows { Speech }
 import ./state { State }
 
@@ -77,6 +78,18 @@ pub fn residents_register_once(before: State, after: State) -> Bool {
     (none, some(entry)) = (old_entry, new_entry) else return true
     id = entry.resident_id else return true
     after.entries.count_by(it => it.resident, (id, entry.matter_id)) == 1
+  })
+}
+
+// Two accounts may share a name, or else anyone could keep an opponent off a list by taking theirs.
+pub fn desk_names_are_unique(before: State, after: State) -> Bool {
+  after.entries.all_changes(before.entries, (_, old_entry, new_entry) => {
+    (none, some(entry)) = (old_entry, new_entry) else return true
+    name_key = names.key_of(entry.name)
+    lineup.entries(before, entry.matter_id).all(((_, other)) => {
+      (entry.resident_id is not none and other.resident_id is not none)
+        or names.key_of(other.name) != name_key
+    })
   })
 }
 

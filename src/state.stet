@@ -91,6 +91,12 @@ pub State is saved_state.Stored {
     )
     proved require kept_once
 
+    kept_names = tx.keeps_rule(
+      "a card from the desk shares its name with nobody on its list",
+      safeguards.desk_names_are_unique(before, after),
+    )
+    proved require kept_names
+
     kept_concluded = tx.keeps_rule(
       "a concluded matter takes no registration or gift",
       safeguards.concluded_lists_are_shut(before, after),

@@ -117,6 +117,21 @@ test "a resident can't get a second share of minutes by registering with another
     == "a resident is on a list only once"
 }
 
+test "two entries on a list can only share a name if each has an account" {
+  (first_id, second_id) = (each(some("ann"), none), each(some("di"), none))
+  var before = second_hearing()
+  before.entries.put(ann, Entry { ..entry("ann", :oppose), resident_id: first_id })
+  broken = broken_rule(before, "clerk", db => {
+    db.last_ticket = 4
+    db.entries.put(4, Entry { ..entry("ANN", :support), resident_id: second_id })
+    db.addresses.put(4, Private<Address>(second_id else "", "4 Elm Street"))
+  })
+
+  both_have_accounts = first_id is not none and second_id is not none
+  rule = "a card from the desk shares its name with nobody on its list"
+  expect broken == if both_have_accounts { "" } else { rule }
+}
+
 test "on a concluded matter nobody registers or gives, but a gift can still be taken back" {
   var before = second_hearing()
   _ = before.matters.update(1, matter => { matter.stage = :concluded })
