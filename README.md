@@ -24,6 +24,7 @@ No call to the server can break these, and they're also checked at every save. T
 - No gift takes a spokesperson over the limit on donors, and minutes are never passed on.
 - An account is on a matter's list at most once. Minutes never move to or from a speech that has begun. A donor can't also speak, and a speech is allowed exactly its speaker's and its donors' minutes. So minutes are used only once, though a clerk who cancels a speech before it's recorded gives them back.
 - The minutes for each resident don't change once someone has spoken.
+- A card from the desk shares its name with nobody else on its list. Which spellings count as one name is only tested, and two accounts may share a name.
 
 **Turns**
 - Only someone who is waiting is called, and only while the podium is free. Those waiting are exactly those who hold their minutes, haven't spoken, and haven't missed their call at this hearing.

@@ -1,6 +1,5 @@
 // Getting on a matter's list, and off it again.
 import calls
-import unicode
 import server/backend { Staff, User }
 import server/private_rows { Private }
 import ../share/positions { Position }
@@ -8,6 +7,7 @@ import ./access
 import ./account { UserName }
 import ./gifts
 import ./lineup { Standing }
+import ./names
 import ./rows { Entry }
 import ./state { State }
 
@@ -62,6 +62,12 @@ export mutation register(
   }
 
   name = db.names.get(user.id) else panic("joining saves a name")
+  if namesakes(db, matter_id, name).any(entry => entry.resident_id is none) {
+    fail calls.invalid(
+      "Someone with your name has registered at the desk. If that wasn't you, see a clerk."
+    )
+  }
+
   add_entry(edit db, matter_id, user.id, name, position, address)
 }
 
@@ -74,9 +80,7 @@ export mutation register_at_desk(
   position: Position,
   address: Address,
 ) -> Int {
-  name_key = unicode.name_key(name)
-  listed = db.entries.all_with_key(it => it.matter, matter_id).values()
-  if listed.any(entry => unicode.name_key(entry.name) == name_key) {
+  if not namesakes(db, matter_id, name).is_empty() {
     fail calls.invalid(
       "That name is on the list. If this is someone else, add an initial.",
       field: "name",
@@ -103,6 +107,13 @@ export mutation withdraw(user: User, edit db: State, ticket: Int) {
 export mutation check_in(user: User, edit db: State, ticket: Int) {
   entry = access.managed_entry(db, user, ticket)
   db.entries.put(ticket, Entry { ..entry, missed_hearing: none })
+}
+
+fn namesakes(db: State, matter_id: Int, name: Str) -> List<Entry> {
+  name_key = names.key_of(name)
+  lineup.entries(db, matter_id).filter_map(((_, entry)) => {
+    if names.key_of(entry.name) == name_key { some(copy entry) } else { none }
+  })
 }
 
 fn add_entry(
