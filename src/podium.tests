@@ -48,6 +48,19 @@ test "a speech may finish after time is up, but the next needs an extension" {
   })
 }
 
+test "nobody misses their call once time is up, so an extension goes on with them" {
+  play(() => {
+    chamber = Chamber()
+    (ann, _) = (chamber.at_desk("Ann", :support), chamber.at_desk("Bo", :oppose))
+    chamber.open(2)
+    wait(2m)
+    expect refusal(chamber.clerk, Server.podium.pass_over(Seen.of(ann)))
+      == "The hearing's time is up. Extend it or close it."
+    chamber.clerk.send(Server.hearings.extend(chamber.seen(), 5))
+    expect chamber.order() == ["Ann", "Bo"]
+  })
+}
+
 test "someone who misses their call has their place again when they're back, or at the next hearing" {
   play(() => {
     chamber = Chamber()
