@@ -166,10 +166,12 @@ pub fn speeches_start_in_time(before: State, after: State, now: Moment) -> Bool 
   after.speeches.all_new_values(
     before.speeches,
     speech => speech.matter_id,
-    matter_id => {
-      before.matters.get(matter_id)?.stage is some(:in_session(plan)) and now < plan.ends()
-    },
+    matter_id => has_time_left(before, matter_id, now),
   )
+}
+
+fn has_time_left(db: State, matter_id: Int, now: Moment) -> Bool {
+  db.matters.get(matter_id)?.stage is some(:in_session(plan)) and now < plan.ends()
 }
 
 // A new speech is filed under its speaker's matter and position, as the next turn of the hearing
@@ -198,14 +200,14 @@ pub fn turns_are_fair(before: State, after: State) -> Bool {
 }
 
 // Someone who is passed over stops counting as waiting, so that would be a way round the turns.
-pub fn only_the_called_are_passed_over(before: State, after: State, is_clerk: Bool) -> Bool {
+pub fn only_the_called_are_passed_over(before: State, after: State, is_clerk: Bool, now: Moment) -> Bool {
   after.entries.all_changes(before.entries, (ticket, old_entry, new_entry) => {
     entry = new_entry else return true
     missed = entry.missed_hearing else return true
     if old_entry?.missed_hearing == missed { return true }
     matter = before.matters.get(entry.matter_id) else return false
     is_clerk
-      and matter.stage is :in_session(_)
+      and has_time_left(before, entry.matter_id, now)
       and missed == matter.hearing
       and may_be_called(before, ticket)
   })

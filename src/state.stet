@@ -195,7 +195,7 @@ pub State is saved_state.Stored {
 
     kept_calls = tx.keeps_rule(
       "nobody is passed over without being called",
-      safeguards.only_the_called_are_passed_over(before, after, is_clerk),
+      safeguards.only_the_called_are_passed_over(before, after, is_clerk, tx.now),
     )
     proved require kept_calls
   }

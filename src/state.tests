@@ -295,7 +295,7 @@ fn pass_over(edit db: State, ticket: Int, hearing: Int = 2) {
   _ = db.entries.update(ticket, missing => { missing.missed_hearing = hearing })
 }
 
-test "only a clerk passes someone over, in their turn, at the hearing that's open" {
+test "only a clerk passes someone over, in their turn, while the hearing has time left" {
   var before = second_hearing()
   rule = "nobody is passed over without being called"
   expect broken_rule(before, "clerk", db => pass_over(edit db, bo)) == ""
@@ -303,7 +303,8 @@ test "only a clerk passes someone over, in their turn, at the hearing that's ope
   expect broken_rule(before, "clerk", db => pass_over(edit db, ann)) == rule
   expect broken_rule(before, "clerk", db => pass_over(edit db, bo, hearing: 3)) == rule
 
-  _ = before.matters.update(1, matter => { matter.stage = :scheduled(plan) })
+  stage = each(Stage.scheduled(plan), Stage.in_session(Plan { ..plan, starts: plan.starts - 30m }))
+  _ = before.matters.update(1, matter => { matter.stage = stage })
   expect broken_rule(before, "clerk", db => pass_over(edit db, bo)) == rule
 }
 
