@@ -45,7 +45,7 @@ The brief doesn't settle these. Each says what the app does today.
 - Registration stays open during and between hearings, until a clerk concludes the matter.
 - Someone registered at the desk has no account, so they can't give their minutes. They can be a spokesperson.
 - The desk refuses a name that's already on the list, and an account can't register under the name on a card from the desk. Case, spacing and punctuation don't count. A clerk registers a true namesake at the desk, with an initial.
-- A clerk can only call the person who is next. If they aren't there, they're passed over until they or a clerk say that they're back, or the hearing closes. They keep their place, but don't count as waiting meanwhile. They can still give their minutes away, and are then listed only as a donor.
+- A clerk can only call the person who is next, and only while there's time left. If they aren't there, they're passed over until they or a clerk say that they're back, or the hearing closes. They keep their place, but don't count as waiting meanwhile. They can still give their minutes away, and are then listed only as a donor.
 - A clerk can cancel a speech that hasn't been recorded, as when the timer was started by mistake. It then uses no minutes and no turn.
 - A hearing can't be scheduled in the past. It can be opened early or late, its length runs from when it's opened, and a clerk can extend it, up to 12 hours in all. It never closes by itself.
 - Estimates assume that each speaker uses all their minutes, with 30 seconds between speakers. Someone who would start after time is up is "unlikely to be reached". Someone who would start in time but finish late is "borderline", and gets their full minutes if they're called.

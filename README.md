@@ -30,7 +30,7 @@ No call to the server can break these, and they're also checked at every save. T
 - Only someone who is waiting is called, and only while the podium is free. Those waiting are exactly those who hold their minutes, haven't spoken, and haven't missed their call at this hearing.
 - No speech has the same position as the one before it, even from an earlier hearing, while another position has someone waiting.
 - Within a position, whoever has been carried over for longest goes first, and then whoever registered first.
-- A clerk can only pass over someone whom those rules allow to be called, at the hearing that's open.
+- A clerk can only pass over someone whom those rules allow to be called, while a hearing is open and has time left.
 - Nobody can pass as carried over. A newcomer's ticket comes after everyone else's, so they can't take over the place or the gifts of someone who left.
 
 **Hearings and the record**

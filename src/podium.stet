@@ -5,17 +5,12 @@ import ./access
 import ./hearings
 import ./lineup
 import ./rotation
-import ./rows { Entry, Speech }
+import ./rows { Entry, Matter, Speech }
 import ./state { State }
 
 export mutation start(_: Staff, edit db: State, edit tx: Tx, called: Seen<Int>) {
   ticket = called.value
-  entry = next_speaker(db, ticket)
-  matter = access.matter(db, entry.matter_id)
-  if tx.now >= hearings.open_plan(matter).ends() {
-    fail calls.invalid("The hearing's time is up. Extend it or close it.")
-  }
-
+  (matter, entry) = call(db, ticket, tx.now)
   db.speeches.insert(ticket, Speech {
     matter_id: entry.matter_id,
     hearing: matter.hearing,
@@ -26,11 +21,9 @@ export mutation start(_: Staff, edit db: State, edit tx: Tx, called: Seen<Int>) 
   })
 }
 
-export mutation pass_over(_: Staff, edit db: State, called: Seen<Int>) {
+export mutation pass_over(_: Staff, edit db: State, edit tx: Tx, called: Seen<Int>) {
   ticket = called.value
-  entry = next_speaker(db, ticket)
-  matter = access.matter(db, entry.matter_id)
-  _ = hearings.open_plan(matter)
+  (matter, entry) = call(db, ticket, tx.now)
   db.entries.put(ticket, Entry { ..entry, missed_hearing: matter.hearing })
 }
 
@@ -48,12 +41,20 @@ export mutation cancel(_: Staff, edit db: State, ticket: Int, started: Moment) {
 }
 
 // The clerk names whom they're calling, so a screen that's behind can't start someone else's time.
-fn next_speaker(db: State, ticket: Int) -> Entry {
+fn call(db: State, ticket: Int, now: Moment) -> (Matter, Entry) {
   entry = db.entries.get(ticket) else fail calls.invalid("That person has left the list.")
   hearings.check_podium_is_free(db, entry.matter_id)
+  matter = access.matter(db, entry.matter_id)
+  if now >= hearings.open_plan(matter).ends() {
+    fail calls.invalid("The hearing's time is up. Extend it or close it.")
+  }
+
   waiting = lineup.waiting(db, entry.matter_id)
   next = rotation.next_up(waiting, lineup.last_position(db, entry.matter_id))
-  if next is some(index) and waiting[index] == lineup.candidate(ticket, entry) { return entry }
+  if next is some(index) and waiting[index] == lineup.candidate(ticket, entry) {
+    return (matter, entry)
+  }
+
   fail calls.invalid("It isn't {entry.name}'s turn. The running order may have changed.")
 }
 
