@@ -145,6 +145,24 @@ test "an open page follows the hearing, and shows who is carried over at its clo
   })
 }
 
+fn with_speakers(count: Int) -> Chamber {
+  chamber = Chamber()
+  for number in 1..=count { _ = chamber.at_desk("Speaker {number}", :oppose) }
+  chamber.open()
+  chamber
+}
+
+test "someone who reads ten rows at a time can still turn the page as the list shrinks" {
+  play(() => {
+    chamber = with_speakers(26)
+    tab = chamber.tab(anonymous())
+    tab.type(css("select"), "10")
+    chamber.hear_next()
+    wait(2s)
+    expect shown(tab, ".order strong").size == 10 and tab.is_visible("Next page")
+  })
+}
+
 test "an empty list and a wrong address each say so" {
   play(() => {
     expect Chamber().tab(anonymous()).is_visible("Nobody is waiting to speak.")
