@@ -1,6 +1,6 @@
 // What a visitor reads on a matter's main screen. Every figure here was worked out by hand.
 import calls { Seen }
-import test_tabs { css }
+import test_tabs { BrowserTab, css }
 import time
 import server/scenarios { anonymous, move_clock, wait }
 import ./chamber { Chamber, shown, tonight }
@@ -160,6 +160,34 @@ test "someone who reads ten rows at a time can still turn the page as the list s
     chamber.hear_next()
     wait(2s)
     expect shown(tab, ".order strong").size == 10 and tab.is_visible("Next page")
+  })
+}
+
+fn names_on_every_page(tab: BrowserTab) -> List<Text> {
+  while can_press(tab, "Previous page") { tab.click("Previous page") }
+  var names = shown(tab, ".order strong")
+  while can_press(tab, "Next page") {
+    tab.click("Next page")
+    names += shown(tab, ".order strong")
+  }
+
+  names
+}
+
+fn can_press(tab: BrowserTab, label: Str) -> Bool {
+  tab.is_visible(label) and not tab.is_disabled(label)
+}
+
+test "the whole running order can be read all evening, whatever the size of a page" {
+  play(() => {
+    chamber = with_speakers(31)
+    tab = chamber.tab(anonymous())
+    tab.type(css("select"), each("10", "25", "50", "100"))
+    for _ in 0..6 {
+      for _ in 0..5 { chamber.hear_next() }
+      wait(2s)
+      expect names_on_every_page(tab) == chamber.order()
+    }
   })
 }
 
