@@ -35,7 +35,7 @@ pub view OrderTable(order: List<Turn>, own_ticket: Int? = none) {
       }
     }
   </data_table.Table>
-  if order.size > 25 { <data_table.Footer table={@table}/> }
+  if order.size > 25 or @table.page_count > 1 { <data_table.Footer table={@table}/> }
 }
 
 view Cell(turn: Turn, field: Str, is_own: Bool) {
