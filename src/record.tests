@@ -42,6 +42,17 @@ test "the record lists each hearing's finished speeches, and adds up each positi
   })
 }
 
+test "a hearing that's closed the next day isn't recorded as lasting an hour" {
+  play(() => {
+    chamber = Chamber()
+    chamber.open()
+    wait(25h)
+    chamber.close()
+    expect shown(chamber.tab(anonymous(), "/record"), ".hearing hgroup p")
+      == ["City Hall, Mar 1, 2027, 9:00 AM to Mar 2, 2027, 10:00 AM"]
+  })
+}
+
 test "the download has a row for each speech" {
   play(() => {
     tab = two_hearings().tab(anonymous(), "/record")
