@@ -53,6 +53,27 @@ test "a hearing that's closed the next day isn't recorded as lasting an hour" {
   })
 }
 
+test "a hearing's end has a date on every screen, unless the reader would assume the right one" {
+  play(() => {
+    (left_open, until, closed) = each(
+      (14h, "9:30 AM", "11:00 PM"),
+      (16h, "Mar 1, 2027, 9:30 AM", "Mar 2, 2027, 1:00 AM"),
+      (48h, "Mar 1, 2027, 9:30 AM", "Mar 3, 2027, 9:00 AM"),
+    )
+
+    chamber = Chamber()
+    chamber.open()
+    wait(left_open)
+    for address in ["/", "/matters/1", "/matters/1/display", "/matters/1/record"] {
+      expect shown(anonymous().open_tab(address), ".facts > span")[1] == "Until {until}"
+    }
+
+    chamber.close()
+    expect shown(chamber.tab(anonymous(), "/record"), ".hearing hgroup p")
+      == ["City Hall, Mar 1, 2027, 9:00 AM to {closed}"]
+  })
+}
+
 test "the download has a row for each speech" {
   play(() => {
     tab = two_hearings().tab(anonymous(), "/record")
