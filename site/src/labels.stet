@@ -4,6 +4,7 @@ import locale
 import ../../share/positions { Position }
 import ../../src/board { Speaker }
 import ../../src/hearings { Sitting }
+import ./clock
 import ./timetable { Outlook }
 
 pub view PositionLabel(position: Position) {
@@ -46,10 +47,19 @@ pub view HearingFacts(sitting: Sitting) {
       }
       :in_session(plan) => {
         <span class="badge success">"Hearing {sitting.hearing} is in session"</span>
-        <span><Icon name={icons.hourglass}/>"Until {locale.moment_time(plan.ends())}"</span>
+        <span><Icon name={icons.hourglass}/>"Until {time_as_of(plan.ends(), clock.now)}"</span>
       }
       :concluded => <span class="badge">"Concluded"</span>
     }
     if sitting.stage.plan() is some(plan) { <span><Icon name={icons.map_pin}/>{plan.place}</span> }
   </p>
+}
+
+// Adds the date if it isn't that of `today`.
+pub fn time_as_of(moment: Moment, today: Moment) -> Text {
+  if locale.local_date(moment) == locale.local_date(today) {
+    locale.moment_time(moment)
+  } else {
+    locale.date_time(moment)
+  }
 }

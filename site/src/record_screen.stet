@@ -8,7 +8,7 @@ import ../../share/positions { Position }
 import ../../src/account
 import ../../src/matters
 import ../../src/record { Held, Spoken }
-import ./labels { PositionLabel }
+import ./labels { PositionLabel, time_as_of }
 import ./layout { Shell }
 import ./matter_page { MatterPage }
 import ./podium_card { minutes_and_seconds }
@@ -75,7 +75,7 @@ view HearingRecord(hearing: Held, speeches: List<Spoken>) {
       <p>
         "{hearing.plan.place}, {locale.date_time(hearing.plan.starts)}"
         if hearing.closed is some(closed) {
-          " to {locale.moment_time(closed)}"
+          " to {time_as_of(closed, hearing.plan.starts)}"
         } else {
           ", still in session"
         }
