@@ -123,3 +123,16 @@ test "a clerk opens a hearing, runs out of time, extends it, and carries the res
     expect chamber.sitting().stage is :concluded
   })
 }
+
+test "a clerk who is told that nobody is unheard doesn't conclude on a newcomer" with test_tabs {
+  play(() => {
+    chamber = Chamber()
+    desk = chamber.tab(chamber.clerk, "/desk")
+    desk.click("Conclude the matter")
+    _ = chamber.resident("ann", :oppose)
+    wait(2s)
+    expect desk.is_visible("Registration will close, with 0 people unheard.")
+    desk.click("Conclude it")
+    expect chamber.sitting().stage is :unscheduled
+  })
+}
