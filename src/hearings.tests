@@ -4,6 +4,7 @@ import ./account { joined, sign_in_by_form }
 import ./board { crowded }
 import ./chamber { Chamber, refusal, shown, tonight }
 import ./main { play }
+import ./registration
 
 with scenarios
 
@@ -134,5 +135,39 @@ test "a clerk who is told that nobody is unheard doesn't conclude on a newcomer"
     expect desk.is_visible("Registration will close, with 0 people unheard.")
     desk.click("Conclude it")
     expect chamber.sitting().stage is :unscheduled
+  })
+}
+
+type Meanwhile = nothing | gift_taken_back | card_added | card_removed | hearing_scheduled
+
+test "a matter is only concluded if what the clerk agreed to is still true" with test_tabs {
+  play(() => {
+    chamber = Chamber()
+    (ann, bo) = (chamber.resident("ann", :oppose), chamber.spokesperson("bo", :oppose))
+    cy = chamber.at_desk("Cy", :support)
+    expect ann.give(bo) == ""
+    desk = chamber.tab(chamber.clerk, "/desk")
+    desk.click("Conclude the matter")
+    expect desk.is_visible("Registration will close, with 3 people unheard.")
+
+    // The change comes either while the clerk decides, or while their answer is on its way.
+    has_answered = each(false, true)
+    if has_answered {
+      desk.set_network(:late_request(5s))
+      desk.click("Conclude it")
+    }
+
+    meanwhile = Meanwhile.all[each(0..Meanwhile.all.size)]
+    match meanwhile {
+      :nothing => {}
+      :gift_taken_back => expect ann.take_back(bo) == ""
+      :card_added => _ = chamber.at_desk("Di", :neutral)
+      :card_removed => chamber.clerk.send(Server.registration.withdraw(cy))
+      :hearing_scheduled => chamber.schedule()
+    }
+
+    wait(10s)
+    if not has_answered { desk.click("Conclude it") }
+    expect (chamber.sitting().stage is :concluded) == (meanwhile is :nothing | :gift_taken_back)
   })
 }
