@@ -48,10 +48,17 @@ export mutation close(_: Staff, edit db: State, now: Now, seen: Seen<Sitting>) {
   db.matters.put(id, Matter { ..matter, hearing: matter.hearing + 1, stage: :unscheduled })
 }
 
-export mutation conclude(_: Staff, edit db: State, seen: Seen<Sitting>) {
-  matter = unchanged_matter(db, seen)
+// `unheard` is how many people the clerk has agreed to leave unheard.
+export mutation conclude(_: Staff, edit db: State, seen: Seen<Sitting>, unheard: Int) {
+  (id, matter) = (seen.value.matter_id, unchanged_matter(db, seen))
   if matter.stage is :in_session(_) { fail calls.invalid("Close the open hearing first.") }
-  db.matters.put(seen.value.matter_id, Matter { ..matter, stage: :concluded })
+  standings =
+    lineup.entries(db, id).map(((ticket, entry)) => lineup.standing(db, matter, ticket, entry))
+  if standings.count(standing => standing is not :heard) != unheard {
+    fail calls.invalid("The list has just changed. Check it, and try again.")
+  }
+
+  db.matters.put(id, Matter { ..matter, stage: :concluded })
 }
 
 pub fn open_plan(matter: Matter) -> Plan {

@@ -41,7 +41,7 @@ test "a step that's out of order is refused, with the reason" {
 
     chamber.open(30)
     opened = chamber.seen()
-    expect refusal(clerk, Server.hearings.conclude(opened)) == "Close the open hearing first."
+    expect refusal(clerk, Server.hearings.conclude(opened, 0)) == "Close the open hearing first."
     expect refusal(clerk, Server.hearings.schedule(opened, tonight()))
       == "Close the open hearing first."
     expect refusal(clerk, Server.hearings.extend(opened, 691))
@@ -73,7 +73,7 @@ test "a resident can't run a hearing" {
       Server.hearings.open(seen, 30),
       Server.hearings.extend(seen, 5),
       Server.hearings.close(seen),
-      Server.hearings.conclude(seen),
+      Server.hearings.conclude(seen, 0),
     ] {
       expect ann.send(call) fails e and e.kind is :forbidden
     }
@@ -167,7 +167,9 @@ test "a matter is only concluded if what the clerk agreed to is still true" with
     }
 
     wait(10s)
-    if not has_answered { desk.click("Conclude it") }
+    is_still_asking = not has_answered and meanwhile is not :hearing_scheduled
+    expect desk.is_visible("Conclude it") == is_still_asking
+    if is_still_asking { desk.click("Conclude it") }
     expect (chamber.sitting().stage is :concluded) == (meanwhile is :nothing | :gift_taken_back)
   })
 }

@@ -90,7 +90,7 @@ test "only the resident or a clerk can take them off the list" {
 test "nobody can register on a concluded matter, until it's reopened" {
   play(() => {
     chamber = Chamber()
-    chamber.clerk.send(Server.hearings.conclude(chamber.seen()))
+    chamber.clerk.send(Server.hearings.conclude(chamber.seen(), 0))
     registering = Server.registration.register(chamber.id, :neutral, "1 Elm Street")
     expect refusal(chamber.clerk, registering) == "This matter has been concluded."
     chamber.schedule()
@@ -174,7 +174,7 @@ test "a concluded matter tells those left unheard, and takes no more gifts" with
   play(() => {
     chamber = Chamber()
     (ann, bo) = (chamber.resident("ann", :oppose), chamber.spokesperson("bo", :oppose))
-    chamber.clerk.send(Server.hearings.conclude(chamber.seen()))
+    chamber.clerk.send(Server.hearings.conclude(chamber.seen(), 2))
     tab = chamber.tab(ann.client)
     expect tab.is_visible("This matter was concluded before your turn came.")
     expect tab.is_visible("Left unheard") and not tab.is_visible("Give my minutes to bo")

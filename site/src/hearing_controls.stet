@@ -109,14 +109,15 @@ view ConcludeButton(sitting: Sitting, unheard: Int) {
 
   <button
     on.click={
-      detail = "Registration will close, with {unheard.with_noun("person", "people")} unheard."
+      told = unheard  // The list may change while they decide.
+      detail = "Registration will close, with {told.with_noun("person", "people")} unheard."
       if await dialog.confirm(
         "Hold no more hearings?",
         detail: detail,
         accept: "Conclude it",
         is_destructive: unheard > 0,
       ) {
-        await Server.hearings.conclude(@decision.seen)
+        await Server.hearings.conclude(@decision.seen, told)
       }
     }
   >
