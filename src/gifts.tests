@@ -1,6 +1,7 @@
 import test_tabs { wait }
-import server/scenarios
+import server/scenarios { anonymous }
 import ./chamber { Chamber, refusal, shown }
+import ./hearings
 import ./main { play }
 import ./registration
 
@@ -150,6 +151,17 @@ test "a donor is told when their spokesperson leaves" with test_tabs {
     )
     tab.click("Take back my minutes")
     expect chamber.order() == ["ann"]
+  })
+}
+
+test "a donor whose spokesperson left is still listed among those left unheard" with test_tabs {
+  play(() => {
+    chamber = Chamber()
+    (ann, bo) = (chamber.resident("ann", :oppose), chamber.spokesperson("bo", :oppose))
+    expect ann.give(bo) == ""
+    bo.client.send(Server.registration.withdraw(bo.ticket))
+    chamber.clerk.send(Server.hearings.conclude(chamber.seen(), 1))
+    expect chamber.tab(anonymous()).is_visible("ann")
   })
 }
 
