@@ -1,8 +1,10 @@
+import calls { Seen }
 import test_tabs { wait }
 import server/scenarios { anonymous }
 import ./chamber { Chamber, refusal, shown }
 import ./hearings
 import ./main { play }
+import ./podium
 import ./registration
 
 with scenarios
@@ -163,6 +165,36 @@ test "a donor whose spokesperson left is still listed among those left unheard" 
     chamber.clerk.send(Server.hearings.conclude(chamber.seen(), 1))
     expect chamber.tab(anonymous()).is_visible("ann")
   })
+}
+
+type Fate = stays | misses_call | withdraws | is_removed | changes_sides
+
+test "whatever becomes of a spokesperson, visitors find their donor in one place" with test_tabs {
+  play(() => {
+    chamber = Chamber()
+    (zed, bo) = (chamber.resident("zed", :oppose), chamber.spokesperson("bo", :oppose))
+    expect zed.give(bo) == ""
+    chamber.open()
+    leaving = Server.registration.withdraw(bo.ticket)
+    match Fate.all[each(0..Fate.all.size)] {
+      :stays => {}
+      :misses_call => chamber.clerk.send(Server.podium.pass_over(Seen.of(bo.ticket)))
+      :withdraws => bo.client.send(leaving)
+      :is_removed => chamber.clerk.send(leaving)
+      :changes_sides => {
+        bo.client.send(leaving)
+        _ = bo.client.send(Server.registration.register(chamber.id, :support, "1 Elm Street"))
+      }
+    }
+
+    expect times_named(chamber, "zed") == 1
+    chamber.close()
+    expect times_named(chamber, "zed") == 1
+  })
+}
+
+fn times_named(chamber: Chamber, name: Str) -> Int {
+  shown(chamber.tab(anonymous()), ".order .speaker, .list .speaker").count(it => it.contains(name))
 }
 
 test "a spokesperson who has all the donors that are allowed isn't offered" with test_tabs {
