@@ -6,7 +6,7 @@ A *matter* is one question before the city, such as a rezoning. It has one speak
 The brief doesn't settle these. Each says what the app does today.
 
 - **Are minutes used once for each hearing, or once for each matter?** Once for each matter. Someone who was heard on the first evening can't register for the second.
-- **What happens to a gift when the spokesperson leaves or doesn't turn up?** It stays given, since only the donor may take it back. The donor is told on the page, and gets their own place back when they do.
+- **What happens to a gift when the spokesperson leaves or doesn't turn up?** It stays given, since only the donor may take it back. The donor is told on the page, and gets their own place back when they do. Until then they're listed, but don't count as waiting.
 - **May minutes go to someone with another position?** No. Otherwise one side could fill another's turns.
 - **Is someone who missed their call "unheard"?** Yes. They're carried over like everyone else.
 - **Who counts as one resident?** One account, with a confirmed email address. The app can't tell that two accounts, or an account and a card at the desk, are one person. Clerks see home addresses and can remove a duplicate, but not once it has given its minutes away.

@@ -18,7 +18,13 @@ pub data Speaker {
 }
 
 pub data Podium { speaker: Speaker, started: Moment }
-pub data Board { podium: Podium?, order: List<Speaker>, passed_over: List<Speaker> }
+
+pub data Board {
+  podium: Podium?,
+  order: List<Speaker>,
+  passed_over: List<Speaker>,
+  stranded: List<Speaker>,
+}
 
 export query show(db: State, matter_id: Int) -> Board by anyone {
   claim succeeds == (db.matters.row(matter_id) is not none)
@@ -44,6 +50,7 @@ export query show(db: State, matter_id: Int) -> Board by anyone {
     }),
     order: order.map(candidate => speaker(db, matter, candidate.ticket)),
     passed_over: lineup.passed_over(db, matter_id).map(ticket => speaker(db, matter, ticket)),
+    stranded: lineup.stranded(db, matter_id).map(ticket => speaker(db, matter, ticket)),
   }
 }
 

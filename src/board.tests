@@ -134,7 +134,7 @@ test "an open page follows the hearing, and shows who is carried over at its clo
     chamber.clerk.send(Server.podium.pass_over(Seen.of(chamber.board().order[0].ticket)))
     wait(2s)
     expect shown(tab, ".order strong") == ["Ed", "Flo", "Di"]
-      and shown(tab, ".passed-over strong") == ["bo"]
+      and shown(tab, ".out-of-line strong") == ["bo"]
 
     chamber.close()
     _ = chamber.at_desk("Gil", :neutral)

@@ -87,6 +87,26 @@ pub spec fn has_missed_call(db: State, matter_id: Int, ticket: Int) -> Bool {
     and db.speeches.row(ticket) is none
 }
 
+// Returns the tickets of the donors whose spokesperson has left the list.
+pub fn stranded(db: State, matter_id: Int) -> List<Int> {
+  claim every ticket: Int {
+    if is_stranded(db, matter_id, ticket) { result.has(ticket) }
+  }
+
+  claim every ticket in result { is_stranded(db, matter_id, ticket) }
+
+  entries(db, matter_id).filter_map(((ticket, entry)) => {
+    if db.entries.has(try entry.given_to) { none } else { some(ticket) }
+  })
+}
+
+spec fn is_stranded(db: State, matter_id: Int, ticket: Int) -> Bool {
+  db.entries.row(ticket) is some(listed)
+    and listed.matter_id == matter_id
+    and listed.given_to is some(to)
+    and db.entries.row(to) is none
+}
+
 pub fn candidate(ticket: Int, entry: Entry) -> Candidate {
   Candidate { ticket, position: entry.position, first_hearing: entry.first_hearing }
 }

@@ -76,6 +76,8 @@ fn Evening.compare(self) {
     == @cards
       .filter(card => card.is_missing and card.holder == card.ticket)
       .map(card => card.ticket)
+  expect board.stranded.map(it => it.ticket)
+    == @cards.filter(card => @cards.all(it => it.ticket != card.holder)).map(card => card.ticket)
 
   var heard = copy @called
   speaking = if @is_podium_busy { heard.pop() } else { none }

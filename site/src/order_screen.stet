@@ -63,15 +63,20 @@ view Proceedings(shown: Board, stage: Stage, order: List<Turn>, own_ticket: Int?
   } else {
     <OrderTable order={order} own_ticket={own_ticket}/>
   }
-  if not shown.passed_over.is_empty() { <PassedOver speakers={shown.passed_over}/> }
+  <OutOfLine heading="Missed their call" speakers={shown.passed_over}>
+    "They get their place back when they return, or at the next hearing."
+  </OutOfLine>
+  <OutOfLine heading="Their spokesperson left" speakers={shown.stranded}>
+    "They haven't been heard, and keep their place if they take their minutes back."
+  </OutOfLine>
 }
 
-view PassedOver(speakers: List<Speaker>) {
-  <hgroup>
-    <h2>"Missed their call"</h2>
-    <p>"They get their place back when they return, or at the next hearing."</p>
-  </hgroup>
-  <ul class="list passed-over">
+// Lists people who are unheard, but aren't in the running order.
+view OutOfLine(heading: Str, speakers: List<Speaker>, children: view()) {
+  if speakers.is_empty() { return }
+
+  <hgroup><h2>{heading}</h2><p>children()</p></hgroup>
+  <ul class="list out-of-line">
     for speaker in speakers {
       <li><SpeakerName speaker={speaker}/><PositionLabel position={speaker.position}/></li>
     }
