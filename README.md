@@ -44,8 +44,9 @@ No call to the server can break these, and they're also checked at every save. T
 
 ### Of particular calls
 - **Gifts.** A gift that the rules allow is always accepted, and goes to the person named. A donor can always take it back until the speech begins.
-- **The running order that the server sends** has everyone who is waiting exactly once, and nobody else. It keeps the rules above on who goes first, and has each person's true name, position, minutes and mark for being carried over. No donor is listed among those who missed their call. The rest of that reply is only tested: who's at the podium, the donors' names, and who has room for a gift.
-- **The rotation** never leaves a position with someone waiting out of three turns in a row. That's proved of the function that orders the list. That the podium calls whoever is first in that order is only tested.
+- **The running order that the server sends** has everyone who is waiting exactly once, and nobody else. It keeps the rules above on who goes first, and has each person's true name, position, minutes and mark for being carried over. No donor is listed among those who missed their call. The rest of that reply is only tested: who's at the podium, the donors' names, the list of those whose spokesperson left, and who has room for a gift.
+- **The rotation** never leaves a position with someone waiting out of three turns in a row. That's proved of the function that orders the list.
+- **The podium** accepts a start or a pass exactly when it's free, the hearing has time left, and that person is first in the running order. They're whoever has waited longest in the next position round, going For, Against, Neutral.
 - **Estimates.** The first speaker starts once the hearing has begun and anyone at the podium has had their time. Each speech lasts its speaker's minutes, with 30 seconds between. Someone is marked unlikely exactly when they wouldn't start before the hearing's end, and borderline exactly when they'd start before it and finish after. The clock and the data that a screen passes in, and how it draws the answer, are only tested.
 - **A saved home address** can only be opened through one function, which refuses all but its resident and the clerks. That no copy of it gets out is only tested.
 
@@ -55,7 +56,7 @@ These aren't proved, but a save that breaks one is refused: only a clerk can set
 ## What's only tested
 `stet test --thorough --scripts` covers the rest:
 - That each rule for changes refuses a bad one, by breaking it on purpose.
-- That other fair requests are accepted, that turns go For, Against, Neutral, and that the record shows what happened. The server is compared with a plain model on generated evenings.
+- That other fair requests are accepted, that the rest of the running order goes For, Against, Neutral, and that the record shows what happened. The server is compared with a plain model on generated evenings.
 - That no reply gives away a home address or an email address, even once its owner has taken a gift and spoken. This doesn't cover mail, or how long a reply takes.
 - The countdowns, totals and lists on each screen, against answers that were worked out by hand.
 - People acting at once. Each of nine races is run in every order of arrival, and in a sample of the ways that its calls can overlap.

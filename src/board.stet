@@ -33,6 +33,11 @@ export query show(db: State, matter_id: Int) -> Board by anyone {
     takes_fair_turns(db, lineup.latest_speech(db, matter_id)?.position, result.order)
   }
 
+  // The podium calls by the same rule.
+  claim if succeeds and result.order.size > 0 {
+    lineup.is_next(db, matter_id, result.order[0].ticket)
+  }
+
   claim if succeeds {
     every shown in result.order { matches_entry(db, shown) }
   }

@@ -60,6 +60,30 @@ pub spec fn is_waiting(db: State, matter_id: Int, ticket: Int) -> Bool {
     and db.speeches.row(ticket) is none
 }
 
+// Turns go round the positions from the last speaker's, to whoever has waited longest there.
+pub spec fn is_next(db: State, matter_id: Int, ticket: Int) -> Bool {
+  last = latest_speech(db, matter_id)?.position
+  speaker = db.entries.row(ticket) else return false
+  is_waiting(db, matter_id, ticket) and every other: Int {
+    if is_waiting(db, matter_id, other) and db.entries.row(other) is some(rival) {
+      (steps_round(last, speaker.position), speaker.first_hearing, ticket)
+        <= (steps_round(last, rival.position), rival.first_hearing, other)
+    }
+  }
+}
+
+spec fn steps_round(last: Position?, position: Position) -> Int {
+  if position == follower(last) { 0 } else if position == follower(follower(last)) { 1 } else { 2 }
+}
+
+spec fn follower(last: Position?) -> Position {
+  match last {
+    some(:support) => :oppose
+    some(:oppose) => :neutral
+    else => :support
+  }
+}
+
 // Returns the tickets of those who would be waiting, if they hadn't missed their call.
 pub fn passed_over(db: State, matter_id: Int) -> List<Int> {
   claim every ticket: Int {

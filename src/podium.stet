@@ -9,6 +9,9 @@ import ./rows { Entry, Matter, Speech }
 import ./state { State }
 
 export mutation start(_: Staff, edit db: State, edit tx: Tx, called: Seen<Int>) {
+  claim succeeds == is_due(old db, called.value, tx.now)
+  claim if succeeds { db.speeches.row(called.value) is not none }
+
   ticket = called.value
   (matter, entry) = call(db, ticket, tx.now)
   db.speeches.insert(ticket, Speech {
@@ -22,6 +25,8 @@ export mutation start(_: Staff, edit db: State, edit tx: Tx, called: Seen<Int>) 
 }
 
 export mutation pass_over(_: Staff, edit db: State, edit tx: Tx, called: Seen<Int>) {
+  claim succeeds == is_due(old db, called.value, tx.now)
+
   ticket = called.value
   (matter, entry) = call(db, ticket, tx.now)
   db.entries.put(ticket, Entry { ..entry, missed_hearing: matter.hearing })
@@ -66,4 +71,12 @@ fn speech_under_way(db: State, ticket: Int, started: Moment) -> Speech {
   }
 
   fail calls.invalid("That speech was canceled.")
+}
+
+spec fn is_due(db: State, ticket: Int, now: Moment) -> Bool {
+  matter_id = db.entries.row(ticket)?.matter_id else return false
+  db.matters.row(matter_id)?.stage is some(:in_session(plan))
+    and now < plan.starts + 1m * plan.minutes
+    and db.speeches.count_by(it => it.podium, matter_id) == 0
+    and lineup.is_next(db, matter_id, ticket)
 }

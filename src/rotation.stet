@@ -26,6 +26,9 @@ pub fn running_order(waiting: [Candidate], last: Position?) -> List<Candidate> {
   // Everyone gets exactly one turn.
   claim is_permutation(result, waiting)
 
+  // It begins with whoever `next_up` chooses.
+  claim every other in waiting { not goes_before(other, result[0], last) }
+
   // A position only gets two turns running once nobody else is left.
   claim every i in 0..result.size {
     every j in i..result.size {

@@ -200,7 +200,12 @@ pub fn turns_are_fair(before: State, after: State) -> Bool {
 }
 
 // Someone who is passed over stops counting as waiting, so that would be a way round the turns.
-pub fn only_the_called_are_passed_over(before: State, after: State, is_clerk: Bool, now: Moment) -> Bool {
+pub fn only_the_called_are_passed_over(
+  before: State,
+  after: State,
+  is_clerk: Bool,
+  now: Moment,
+) -> Bool {
   after.entries.all_changes(before.entries, (ticket, old_entry, new_entry) => {
     entry = new_entry else return true
     missed = entry.missed_hearing else return true
