@@ -35,7 +35,7 @@ No call to the server can break these, and they're also checked at every save. T
 
 **Hearings and the record**
 - Only clerks change matters, hearings and speeches, and a resident only changes their own registration.
-- A matter's hearing number starts at 1, and goes up by one exactly when an open hearing closes. A close needs a free podium, puts that hearing on the record, and drops nobody.
+- A matter's hearing number starts at 1, and goes up by one exactly when an open hearing closes. A close needs a free podium, puts that hearing on the record, and drops nobody. Nor does any other change to a matter or a speech.
 - A hearing's time runs from when it's opened, and is never shortened. A speech only starts while it has time left.
 - A speech is saved with its speaker's matter and position, the open hearing, the next turn and the time. After that it can only be ended or canceled.
 - Recorded speeches, their speakers' names and closed hearings never change.

@@ -160,6 +160,12 @@ pub fn closing_keeps_the_list(before: State, after: State) -> Bool {
   })
 }
 
+// Carrying people over would be no use if the next hearing's opening could clear the list.
+pub fn proceedings_drop_nobody(before: State, after: State) -> Bool {
+  after.entries.all_changes(before.entries, (_, _, new_entry) => new_entry is not none)
+    or proceedings_are_untouched(before, after)
+}
+
 // ## Turns
 
 pub fn speeches_start_in_time(before: State, after: State, now: Moment) -> Bool {

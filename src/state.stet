@@ -117,6 +117,12 @@ pub State is saved_state.Stored {
     )
     proved require kept_list
 
+    kept_everyone = tx.keeps_rule(
+      "running a hearing drops nobody",
+      safeguards.proceedings_drop_nobody(before, after),
+    )
+    proved require kept_everyone
+
     kept_addresses = tx.keeps_rule(
       "an address is kept for its entry's resident, and only while they're listed",
       safeguards.addresses_follow_entries(before, after),

@@ -235,6 +235,18 @@ test "closing a hearing drops nobody" {
   expect broken == "closing a hearing drops nobody"
 }
 
+test "nobody is dropped as a hearing is scheduled or opened, or as a matter is concluded" {
+  var before = second_hearing()
+  _ = before.matters.update(1, matter => { matter.stage = :unscheduled })
+  stage = each(Stage.scheduled(plan), Stage.in_session(plan), Stage.concluded)
+  broken = broken_rule(before, "clerk", db => {
+    _ = db.matters.update(1, matter => { matter.stage = stage })
+    withdraw(edit db, bo)
+  })
+
+  expect broken == "running a hearing drops nobody"
+}
+
 test "a recorded speech can't be removed, and a resident can't start one" {
   expect broken_rule(after_bo_has_spoken(), "clerk", db => db.speeches.remove(bo))
     == "the record never changes"
