@@ -52,6 +52,14 @@ test "someone who was heard on a card from the desk can't register again with an
   })
 }
 
+test "nobody can keep a resident off the list by joining under their name" {
+  play(() => {
+    chamber = Chamber()
+    _ = (chamber.resident("ann-lee", :support), chamber.resident("ann.lee", :oppose))
+    expect chamber.order() == ["ann-lee", "ann.lee"]
+  })
+}
+
 test "the desk knows a name that's typed with other spaces or punctuation" {
   play(() => {
     chamber = Chamber()
