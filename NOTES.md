@@ -6,17 +6,22 @@ A *matter* is one question before the city, such as a rezoning. It has one speak
 The brief doesn't settle these. Each says what the app does today.
 
 - **Are minutes used once for each hearing, or once for each matter?** Once for each matter. Someone who was heard on the first evening can't register for the second.
-- **What happens to a gift when the spokesperson leaves or doesn't turn up?** It stays given, since only the donor may take it back. The donor is told on the page, and gets their own place back when they do. Until then they're listed, but don't count as waiting.
+- **What happens to a gift when the spokesperson leaves or doesn't turn up?** It stays given, since only the donor may take it back. The donor is told on the page, and gets their own place back when they do. Until then they're listed, but don't count as waiting. So an opponent could pose as a spokesperson, collect gifts and leave. The alternative is to return the minutes automatically.
 - **May minutes go to someone with another position?** No. Otherwise one side could fill another's turns.
 - **Is someone who missed their call "unheard"?** Yes. They're carried over like everyone else.
-- **Who counts as one resident?** One account, with a confirmed email address. The app can't tell that two accounts, or an account and a card at the desk, are one person. Clerks see home addresses and can remove a duplicate, but not once it has given its minutes away.
+- **Who counts as one resident?** One account, with a confirmed email address. Someone with two accounts gets two shares, even under one name and home address, and so does someone who gives the desk another name. Clerks see home addresses and can remove a duplicate, but not once it has given its minutes away, even if they disable it. The alternatives are to let a clerk strike out a donor, or approve each registration.
+- **May a clerk cancel a speech that has run its time?** Yes, until it's recorded, since the app can't tell a speech from a timer that was left running. Minutes that really were spoken can then be taken back or used again, and the record shows nothing. The alternative is to allow it only in the first half minute.
+- **May a position get two turns running when the other's only speaker is marked "Not here"?** Yes. The app takes the clerk's word, and the record doesn't show missed calls. The alternative is to record them.
+- **May someone who missed their call put themselves back?** Yes, from anywhere and any number of times. They may be next again at once, so they can hold up the list until a clerk starts their time or removes them. The alternative is that only a clerk checks people in.
+- **May a clerk make someone with an account a spokesperson?** Yes, without asking them. After one gift, which they can't refuse, that person can't give their own minutes away. The alternative is to allow it only for cards from the desk.
+- **May a matter be reworded once people have taken sides?** Yes, and their positions and speeches are then shown under the new title. The alternative is to fix the wording at the first registration.
 
 ## Rules that always hold
 
 ### Who may do what
 - **Visitors** see every matter, its running order and its record. Names, positions and gifts of minutes are public.
 - **Residents** also register, withdraw, offer to be a spokesperson, and give or take back their own minutes.
-- **Clerks** also post matters, schedule, open and close hearings, record speeches, register people at the desk and remove people from a list. Nobody else can.
+- **Clerks** also post matters, schedule, open and close hearings, record speeches, register people at the desk, check them in, make them spokespeople and remove them from a list. Nobody else can.
 - **Admins** are clerks who also give out roles.
 - Only clerks and the resident see a home address. Only clerks see email addresses.
 

@@ -68,6 +68,7 @@ These aren't proved, but a save that breaks one is refused: only a clerk can set
 | src/rows.stet, state.stet, safeguards.stet | What's saved, and the rules that every change has to pass |
 | src/rotation.stet, lineup.stet | The order of turns, and who is waiting for one |
 | src/access.stet | Who may see and do what |
+| src/names.stet | Which spellings count as one name |
 | src/matters, hearings, registration, gifts, podium, board and record.stet | What the page calls |
 | site/src/ | The page, from app.stet. The estimates are in timetable.stet and turns.stet |
 | share/ | The types that both sides use |
