@@ -5,16 +5,11 @@ A *matter* is one question before the city, such as a rezoning. It has one speak
 ## Open questions
 The brief doesn't settle these. Each says what the app does today.
 
-- **Are minutes used once for each hearing, or once for each matter?** Once for each matter. Someone who was heard on the first evening can't register for the second.
-- **What happens to a gift when the spokesperson leaves or doesn't turn up?** It stays given, since only the donor may take it back. The donor is told on the page, and gets their own place back when they do. Until then they're listed, but don't count as waiting. So an opponent could pose as a spokesperson, collect gifts and leave. The alternative is to return the minutes automatically.
-- **May minutes go to someone with another position?** No. Otherwise one side could fill another's turns.
-- **Is someone who missed their call "unheard"?** Yes. They're carried over like everyone else.
 - **Who counts as one resident?** One account, with a confirmed email address. Someone with two accounts gets two shares, even under one name and home address, and so does someone who gives the desk another name. Clerks see home addresses and can remove a duplicate, but not once it has given its minutes away, even if they disable it. The alternatives are to let a clerk strike out a donor, or approve each registration.
 - **May a clerk cancel a speech that has run its time?** Yes, until it's recorded, since the app can't tell a speech from a timer that was left running. Minutes that really were spoken can then be taken back or used again, and the record shows nothing. The alternative is to allow it only in the first half minute.
 - **May a position get two turns running when the other's only speaker is marked "Not here"?** Yes. The app takes the clerk's word, and the record doesn't show missed calls. The alternative is to record them.
 - **May someone who missed their call put themselves back?** Yes, from anywhere and any number of times. They may be next again at once, so they can hold up the list until a clerk starts their time or removes them. The alternative is that only a clerk checks people in.
 - **May a clerk make someone with an account a spokesperson?** Yes, without asking them. After one gift, which they can't refuse, that person can't give their own minutes away. The alternative is to allow it only for cards from the desk.
-- **May a matter be reworded once people have taken sides?** Yes, and their positions and speeches are then shown under the new title. The alternative is to fix the wording at the first registration.
 
 ## Rules that always hold
 
@@ -34,8 +29,9 @@ The brief doesn't settle these. Each says what the app does today.
 - Only closing a hearing carries people over. It can't be done during a speech, and drops nobody from the list.
 
 ### Minutes
-- A resident is on a matter's list at most once, and their minutes are used only once.
+- A resident is on a matter's list at most once, and their minutes are used only once on that matter, however many hearings it takes.
 - Only that resident can give their minutes or take them back. Not even a clerk can.
+- Minutes only go to someone with the same position.
 - Minutes can't be given, taken back or withdrawn while they're being spoken, or afterward.
 - A speech is allowed the speaker's own minutes and their donors', and no more.
 - Everyone who speaks on a matter gets the same minutes of their own.
@@ -45,15 +41,18 @@ The brief doesn't settle these. Each says what the app does today.
 - Turns go For, Against, Neutral, and round again, skipping a position that has nobody waiting. A newcomer can therefore go ahead of people who hold another position.
 - A gift is all of a resident's minutes. It goes to someone who has offered to be a spokesperson, up to the matter's limit on donors. Lowering that limit undoes no gift.
 - Minutes can't be passed on: someone who holds others' minutes can't give away their own.
+- A gift stays given if its spokesperson leaves or doesn't turn up. The donor is told on the page, and gets their own place back when they take it back. Until then they're listed, but don't count as waiting.
 - A spokesperson speaks in their own place, even if a donor's was earlier. Minutes that a speech leaves unused are gone.
 - Withdrawing gives up a place and erases the home address. To change position, withdraw and register again. Earlier gifts don't follow.
 - Registration stays open during and between hearings, until a clerk concludes the matter.
 - Someone registered at the desk has no account, so they can't give their minutes. They can be a spokesperson.
 - The desk refuses a name that's already on the list, and an account can't register under the name on a card from the desk. Case, spacing and punctuation don't count. A clerk registers a true namesake at the desk, with an initial.
 - A clerk can only call the person who is next, and only while there's time left. If they aren't there, they're passed over until they or a clerk say that they're back, or the hearing closes. They keep their place, but don't count as waiting meanwhile. They can still give their minutes away, and are then listed only as a donor.
+- Someone who missed their call is unheard, and is carried over like everyone else.
 - A clerk can cancel a speech that hasn't been recorded, as when the timer was started by mistake. It then uses no minutes and no turn.
 - A hearing can't be scheduled in the past. It can be opened early or late, its length runs from when it's opened, and a clerk can extend it, up to 12 hours in all. It never closes by itself.
 - Estimates assume that each speaker uses all their minutes, with 30 seconds between speakers. Someone who would start after time is up is "unlikely to be reached". Someone who would start in time but finish late is "borderline", and gets their full minutes if they're called.
 - A resident is listed under the name that they joined with, which can't be changed.
+- A matter can be reworded after people have taken sides. Their positions and speeches are then shown under the new title.
 - Concluding a matter stops registration and gifts, and leaves those still waiting unheard. It's refused if their number has changed since the clerk was asked to confirm. Scheduling another hearing reopens the list as it was.
 - Times are shown in the reader's own time zone.
