@@ -67,6 +67,12 @@ pub fn Chamber.record(self) {
   @clerk.send(Server.podium.record(current.speaker.ticket, current.started))
 }
 
+// Returns what the clerk is told, or "" if it's done.
+pub fn Chamber.undo_start(self) -> Text {
+  current = @board().podium else panic("nobody is speaking")
+  refusal(@clerk, Server.podium.cancel(current.speaker.ticket, current.started))
+}
+
 pub fn Chamber.hear_next(self) {
   @start_next()
   @record()

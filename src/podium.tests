@@ -130,6 +130,19 @@ test "a canceled start uses no turn, and a late call can't touch the speech that
   })
 }
 
+test "a speech that has run its time can't be undone, so its donor can't have their minutes again" {
+  play(() => {
+    chamber = Chamber()
+    (ann, bo) = (chamber.spokesperson("ann", :oppose), chamber.resident("bo", :oppose))
+    expect bo.give(ann) == ""
+    chamber.open()
+    chamber.start_next()
+    wait(362s)
+    expect chamber.undo_start() == "That speech has run for 30 seconds, so it can only be recorded."
+    expect bo.take_back(ann) == "Those minutes are being spoken right now."
+  })
+}
+
 // ## Through the page
 
 test "a clerk hears one speaker, passes over the next, and undoes a false start" with test_tabs {
