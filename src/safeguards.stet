@@ -261,6 +261,14 @@ pub fn spoken_minutes_stay(before: State, after: State) -> Bool {
   })
 }
 
+// The rule above lets minutes move again if their speech is removed, and this one limits that.
+pub fn only_false_starts_are_undone(before: State, after: State, now: Moment) -> Bool {
+  after.speeches.all_changes(before.speeches, (_, old_speech, new_speech) => {
+    (some(was), none) = (old_speech, new_speech) else return true
+    now - was.started < 30s
+  })
+}
+
 pub fn gifts_go_to_allies(before: State, after: State) -> Bool {
   after.entries.all_changes(before.entries, (_, old_entry, new_entry) => {
     donor = new_entry else return true

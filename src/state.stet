@@ -165,6 +165,12 @@ pub State is saved_state.Stored {
     )
     proved require kept_spoken
 
+    kept_used = tx.keeps_rule(
+      "a speech that has run 30 seconds is never undone",
+      safeguards.only_false_starts_are_undone(before, after, tx.now),
+    )
+    proved require kept_used
+
     kept_gifts = tx.keeps_rule(
       "minutes go to a spokesperson of the same position",
       safeguards.gifts_go_to_allies(before, after),

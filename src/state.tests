@@ -385,6 +385,14 @@ test "minutes can't move to or from a speech that has begun" {
   expect broken_rule(before, "ann", db => withdraw(edit db, ann)) == rule
 }
 
+test "a speech can be removed until it has run for exactly 30 seconds" {
+  var before = second_hearing()
+  run = each(0s, 29_999ms, 30s, 3h)
+  before.speeches.put(bo, Speech { ..speech(:oppose), started: Moment.epoch() - run })
+  expect broken_rule(before, "clerk", db => db.speeches.remove(bo))
+    == if run < 30s { "" } else { "a speech that has run 30 seconds is never undone" }
+}
+
 test "minutes can't go to another position, to their own owner, or to nobody" {
   to = each(cy, ann, 99)
   expect broken_rule(second_hearing(), "ann", db => give(edit db, ann, to))
