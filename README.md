@@ -2,6 +2,8 @@
 
 A speakers' list for city hearings. Residents register as for, against or neutral, and may give their minutes to a spokesperson. Anyone can follow the running order live, with estimated times and a mark on those who are unlikely to be reached. A clerk opens each hearing, times the speeches and closes it, which carries everyone unheard into the next. There's also a display for the chamber's projector, and a public record to download.
 
+A clerk can undo a start only while less than 30 seconds have passed, by the server's clock. After that the speech can only be recorded.
+
 [SPEC.md](SPEC.md) is the brief, and [NOTES.md](NOTES.md) has the rules and the open questions.
 
 ## Starting it
@@ -22,7 +24,7 @@ No call to the server can break these, and they're also checked at every save. T
 **Minutes**
 - Only the resident can give their minutes or take them back, and they only go to a spokesperson with the same position.
 - No gift takes a spokesperson over the limit on donors, and minutes are never passed on.
-- An account is on a matter's list at most once. Minutes never move to or from a speech that has begun. A donor can't also speak, and a speech is allowed exactly its speaker's and its donors' minutes. So minutes are used only once, though a clerk who cancels a speech before it's recorded gives them back.
+- An account is on a matter's list at most once. Minutes never move to or from a speech that has begun. A donor can't also speak, and a speech is allowed exactly its speaker's and its donors' minutes. A start can only be undone in its first 30 seconds, so after that its minutes are used for good.
 - The minutes for each resident don't change once someone has spoken.
 - A card from the desk shares its name with nobody else on its list. Which spellings count as one name is only tested, and two accounts may share a name.
 
@@ -47,6 +49,7 @@ No call to the server can break these, and they're also checked at every save. T
 - **The running order that the server sends** has everyone who is waiting exactly once, and nobody else. It keeps the rules above on who goes first, and has each person's true name, position, minutes and mark for being carried over. No donor is listed among those who missed their call. The rest of that reply is only tested: who's at the podium, the donors' names, the list of those whose spokesperson left, and who has room for a gift.
 - **The rotation** never leaves a position with someone waiting out of three turns in a row. That's proved of the function that orders the list.
 - **The podium** accepts a start or a pass exactly when it's free, the hearing has time left, and that person is first in the running order. They're whoever has waited longest in the next position round, going For, Against, Neutral.
+- **An undo** is accepted exactly when that speech is under way, and has run for less than 30 seconds.
 - **Estimates.** The first speaker starts once the hearing has begun and anyone at the podium has had their time. Each speech lasts its speaker's minutes, with 30 seconds between. Someone is marked unlikely exactly when they wouldn't start before the hearing's end, and borderline exactly when they'd start before it and finish after. The clock and the data that a screen passes in, and how it draws the answer, are only tested.
 - **A saved home address** can only be opened through one function, which refuses all but its resident and the clerks. That no copy of it gets out is only tested.
 

@@ -1,7 +1,7 @@
 // Plays generated evenings against the server and against a plain model with paper cards. They have
 // to agree on what's allowed, and on the board and the record after every step.
 import calls { Seen }
-import server/scenarios
+import server/scenarios { wait }
 import ./chamber { Chamber, Resident, refusal }
 import ./gifts
 import ./main { play }
@@ -18,6 +18,7 @@ type Step =
   | check_in(Person)
   | start_or_record
   | cancel
+  | cancel_late
   | pass_over
   | next_hearing
 
@@ -100,6 +101,7 @@ fn Evening.take_step(edit self, step: Step) {
     :check_in(person) => @check_in(person)
     :start_or_record => @start_or_record()
     :cancel => if @is_podium_busy { @cancel() }
+    :cancel_late => if @is_podium_busy { @cancel_late() }
     :pass_over => if not @is_podium_busy { @pass_over() }
     :next_hearing => if not @is_podium_busy { @next_hearing() }
   }
@@ -190,6 +192,13 @@ fn Evening.cancel(edit self) {
   }
 
   @is_podium_busy = false
+}
+
+// The speech is then recorded, so that every other is only seconds old when it's canceled.
+fn Evening.cancel_late(edit self) {
+  wait(30s)
+  expect @chamber.undo_start() != ""
+  @start_or_record()
 }
 
 fn Evening.pass_over(edit self) {

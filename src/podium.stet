@@ -1,6 +1,7 @@
 // How a clerk calls speakers, and records their speeches.
 import calls { Seen }
 import server/backend { Staff, Tx }
+import ../share/false_starts
 import ./access
 import ./hearings
 import ./lineup
@@ -40,8 +41,18 @@ export mutation record(_: Staff, edit db: State, edit tx: Tx, ticket: Int, start
 }
 
 // For a timer that was started by mistake.
-export mutation cancel(_: Staff, edit db: State, ticket: Int, started: Moment) {
+export mutation cancel(_: Staff, edit db: State, edit tx: Tx, ticket: Int, started: Moment) {
+  claim succeeds
+    == (old db.speeches.row(ticket) is some(speech)
+      and speech.started == started
+      and speech.ended is none
+      and tx.now - started < 30s)
+
   _ = speech_under_way(db, ticket, started)
+  if not false_starts.can_be_undone(started, tx.now) {
+    fail calls.invalid("That speech has run for 30 seconds, so it can only be recorded.")
+  }
+
   db.speeches.remove(ticket)
 }
 

@@ -1,9 +1,10 @@
 import test_tabs
-import server/scenarios { wait }
+import server/scenarios { anonymous, wait }
 import ./account { joined }
 import ./board { crowded }
 import ./chamber { Chamber, refusal, shown }
 import ./main { play }
+import ./record
 import ./registration
 
 with scenarios
@@ -143,6 +144,33 @@ test "a speech that has run its time can't be undone, so its donor can't have th
   })
 }
 
+fn wait_until_speech_has_run(chamber: Chamber, length: Duration) {
+  started = chamber.board().podium?.started else panic("nobody is speaking")
+  wait(started + length - anonymous().send(Server.board.time()))
+}
+
+test "a start is undone at 29 seconds, but at 30 it can only be recorded" {
+  play(() => {
+    chamber = Chamber()
+    chamber.open()
+    (ann, bo) = (chamber.spokesperson("ann", :oppose), chamber.resident("bo", :oppose))
+    expect bo.give(ann) == ""
+    chamber.start_next()
+    wait_until_speech_has_run(chamber, 29s)
+    expect chamber.undo_start() == ""
+    expect chamber.board().order.map(it => (it.ticket, it.minutes)) == [(ann.ticket, 6)]
+
+    chamber.start_next()
+    wait_until_speech_has_run(chamber, 30s)
+    expect chamber.undo_start() == "That speech has run for 30 seconds, so it can only be recorded."
+    expect bo.take_back(ann) == "Those minutes are being spoken right now."
+    wait_until_speech_has_run(chamber, 40s)
+    chamber.record()
+    speeches = anonymous().send(Server.record.show(chamber.id)).speeches
+    expect speeches.map(it => (it.minutes, it.length.seconds())) == [(6, 40)]
+  })
+}
+
 // ## Through the page
 
 test "a clerk hears one speaker, passes over the next, and undoes a false start" with test_tabs {
@@ -167,6 +195,24 @@ test "a clerk hears one speaker, passes over the next, and undoes a false start"
     expect chamber.order() == ["Ed", "Flo", "Di"] and chamber.board().podium is none
     desk.click("bo is back")
     expect chamber.order() == ["bo", "Flo", "Di", "Ed"]
+  })
+}
+
+test "the desk stops offering an undo at 30 seconds, and an open question can't get round that"
+    with test_tabs {
+  play(() => {
+    chamber = crowded()
+    chamber.open()
+    desk = chamber.tab(chamber.clerk, "/desk")
+    desk.click("Start their time")
+    wait_until_speech_has_run(chamber, 28s)
+    desk.click("Started by mistake")
+    wait_until_speech_has_run(chamber, 30s)
+    desk.click("Undo the start")
+    wait(1s)
+    expect desk.screen().contains("That speech has run for 30 seconds")
+    expect not desk.is_visible("Started by mistake") and desk.is_visible("End and record")
+    expect chamber.board().podium?.speaker.name == "Cy"
   })
 }
 

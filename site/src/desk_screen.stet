@@ -2,6 +2,7 @@
 import calls
 import icons { Icon }
 import widgets/dialog
+import ../../share/false_starts
 import ../../src/board { Podium, Speaker }
 import ../../src/matters
 import ../../src/podium
@@ -76,16 +77,18 @@ view SpeechControls(current: Podium) {
   <div class="card stack">
     <NowSpeaking podium={current}/>
     <div class="row podium-buttons">
-      <button
-        on.click={
-          detail = "{current.speaker.name} goes back on the list, with all their minutes."
-          if await dialog.confirm("Undo this start?", detail: detail, accept: "Undo the start") {
-            await Server.podium.cancel(current.speaker.ticket, current.started)
+      if false_starts.can_be_undone(current.started, clock.now) {
+        <button
+          on.click={
+            detail = "{current.speaker.name} goes back on the list, with all their minutes."
+            if await dialog.confirm("Undo this start?", detail: detail, accept: "Undo the start") {
+              await Server.podium.cancel(current.speaker.ticket, current.started)
+            }
           }
-        }
-      >
-        "Started by mistake"
-      </button>
+        >
+          "Started by mistake"
+        </button>
+      }
       <button
         class="primary end"
         on.click={await Server.podium.record(current.speaker.ticket, current.started)}
