@@ -62,6 +62,10 @@ pub fn Chamber.start_next(self) {
   @clerk.send(Server.podium.start(Seen.of(@board().order[0].ticket)))
 }
 
+pub fn Chamber.pass_over_next(self) {
+  @clerk.send(Server.podium.pass_over(Seen.of(@board().order[0].ticket)))
+}
+
 pub fn Chamber.record(self) {
   current = @board().podium else panic("nobody is speaking")
   @clerk.send(Server.podium.record(current.speaker.ticket, current.started))
@@ -115,4 +119,11 @@ pub fn Chamber.tab(self, client: TestClient, screen: Str = "") -> BrowserTab {
 // Returns the text of each match, with plain spaces where a time of day has narrow ones.
 pub fn shown(tab: BrowserTab, selector: Str) -> List<Text> {
   tab.texts(css(selector)).map(text => text.replace("\u{202f}", " "))
+}
+
+// Returns the rows of the record as a visitor downloads it, without the headings.
+pub fn Chamber.download(self) -> List<Text> {
+  tab = @tab(anonymous(), "/record")
+  tab.click("Download the record")
+  tab.downloads()[0].text().lines()[1..].map(line => line.replace("\u{202f}", " "))
 }

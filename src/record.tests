@@ -3,6 +3,7 @@ import server/scenarios { anonymous, kill, start, wait }
 import ./board { crowded }
 import ./chamber { Chamber, shown }
 import ./main { play }
+import ./registration
 
 with scenarios, test_tabs
 
@@ -82,6 +83,32 @@ test "the download has a row for each speech" {
     expect sheet.lines().size == 5
     expect sheet.lines()[2].replace("\u{202f}", " ")
       == `1,"Mar 1, 2027, 9:03 AM",bo,Against,ann,6,305`
+  })
+}
+
+test "a missed call explains two turns running, even after that person has withdrawn" {
+  play(() => {
+    chamber = Chamber()
+    chamber.open()
+    _ = chamber.resident("Ann", :support)
+    (bo, _) = (chamber.resident("Bo", :oppose), chamber.resident("Cy", :support))
+    speak(chamber, 70s)
+    chamber.pass_over_next()
+    wait(1m)
+    speak(chamber, 20s)
+    bo.client.send(Server.registration.withdraw(bo.ticket))
+
+    tab = chamber.tab(anonymous(), "/record")
+    expect shown(tab, ".hearing strong") == ["Ann", "Bo", "Cy"]
+    expect shown(tab, ".hearing tbody tr:has(.badge) :is(strong, .badge, .position, .figure)")
+      == ["Bo", "Not here", "Against", "9:01 AM", "", ""]
+    expect shown(tab, ".shares strong") == ["1:30", "0:00", "0:00"]
+    expect shown(tab, ".shares small")[1] == "0 speeches, for 0 residents"
+    expect chamber.download() == [
+      `1,"Mar 1, 2027, 9:00 AM",Ann,For,,3,70,Spoke`,
+      `1,"Mar 1, 2027, 9:01 AM",Bo,Against,,,,Not here`,
+      `1,"Mar 1, 2027, 9:02 AM",Cy,For,,3,20,Spoke`,
+    ]
   })
 }
 
