@@ -73,3 +73,7 @@ pub SpeechIndexes is store.Indexes<Int, Speech> {
     if speech.ended is none { @podium.add_unique(speech.matter_id) }
   }
 }
+
+// A missed call, as the public record keeps it. It has its own copy of the name and the position,
+// since it outlasts the entry.
+pub data Incident { ticket: Int, name: UserName, position: Position, hearing: Int, at: Moment }

@@ -1,7 +1,7 @@
 // The conditions behind `State.rules`. Each compares the data before a change with the data after.
 import ./lineup
 import ./names
-import ./rows { Speech }
+import ./rows { Incident, Speech }
 import ./state { State }
 
 pub fn proceedings_are_untouched(before: State, after: State) -> Bool {
@@ -12,6 +12,7 @@ pub fn proceedings_are_untouched(before: State, after: State) -> Bool {
 
 pub fn record_is_final(before: State, after: State) -> Bool {
   after.closed_hearings.all_old_rows(before.closed_hearings, _ => false)
+    and after.incidents.all_old_rows(before.incidents, _ => false)
     and after.speeches.all_old_rows(before.speeches, speech => speech.ended is none)
 }
 
@@ -239,6 +240,40 @@ fn may_be_called(db: State, ticket: Int) -> Bool {
         not is_repeat
       }
     })
+}
+
+// ## Incidents
+
+pub fn missed_calls_are_recorded(before: State, after: State) -> Bool {
+  after.entries.all_changes(before.entries, (ticket, old_entry, new_entry) => {
+    entry = new_entry else return true
+    if entry.missed_hearing is none or entry.missed_hearing == old_entry?.missed_hearing {
+      return true
+    }
+
+    new_incident(before, after, entry.matter_id)?.ticket == ticket
+  })
+}
+
+// An incident takes its matter's next number, and says just what happened in this change.
+pub fn incidents_are_genuine(before: State, after: State, now: Moment) -> Bool {
+  after.incidents.all_changes(before.incidents, ((matter_id, number), _, new_row) => {
+    incident = new_row else return false
+    entry = before.entries.get(incident.ticket) else return false
+    matter = before.matters.get(matter_id) else return false
+    number == before.incidents.count_under(matter_id) + 1
+      and entry.matter_id == matter_id
+      and incident.name == entry.name
+      and incident.position == entry.position
+      and incident.hearing == matter.hearing
+      and incident.at == now
+      and entry.missed_hearing != matter.hearing
+      and after.entries.get(incident.ticket)?.missed_hearing == matter.hearing
+  })
+}
+
+fn new_incident(before: State, after: State, matter_id: Int) -> Incident? {
+  after.incidents.get((matter_id, before.incidents.count_under(matter_id) + 1))
 }
 
 // ## Minutes

@@ -6,7 +6,7 @@ import server/saved_state
 import server/store
 import ./roles { Role }
 import ./rows {
-  Address, ClosedHearing, Entry, EntryIndexes, Matter, Speech, SpeechIndexes, UserName,
+  Address, ClosedHearing, Entry, EntryIndexes, Incident, Matter, Speech, SpeechIndexes, UserName,
 }
 import ./safeguards
 
@@ -16,6 +16,8 @@ pub type State {
   pub matters: store.Table<Int, Matter> = store.Table(),  // numbered from 1
   // By the matter and the hearing's number.
   pub closed_hearings: store.Table<(Int, Int), ClosedHearing> = store.Table(),
+  // By the matter and a number, which counts that matter's incidents from 1.
+  pub incidents: store.Table<(Int, Int), Incident> = store.Table(),
 
   // Each registration takes the next ticket, which is its key in the tables below.
   pub last_ticket: Int = 0,
@@ -51,6 +53,7 @@ pub State is saved_state.Stored {
       names,
       matters: _,
       closed_hearings: _,
+      incidents: _,
       last_ticket: _,
       entries: _,
       addresses,
@@ -210,6 +213,18 @@ pub State is saved_state.Stored {
       safeguards.only_the_called_are_passed_over(before, after, is_clerk, tx.now),
     )
     proved require kept_calls
+
+    kept_missed = tx.keeps_rule(
+      "every missed call is on the record",
+      safeguards.missed_calls_are_recorded(before, after),
+    )
+    proved require kept_missed
+
+    kept_incidents = tx.keeps_rule(
+      "no incident is forged",
+      safeguards.incidents_are_genuine(before, after, tx.now),
+    )
+    proved require kept_incidents
   }
 
   // This runs after every change too, and a new release runs it on all the rows before it starts.

@@ -303,7 +303,13 @@ test "nobody starts while another is speaking, or while they're passed over" {
     == "nobody speaks out of turn"
 }
 
+fn missed_call(db: State, ticket: Int) -> Incident {
+  listed = db.entries.get(ticket) else panic("they're on the list")
+  Incident { ticket, name: listed.name, position: listed.position, hearing: 2, at: Moment.epoch() }
+}
+
 fn pass_over(edit db: State, ticket: Int, hearing: Int = 2) {
+  db.incidents.put((1, db.incidents.size() + 1), missed_call(db, ticket))
   _ = db.entries.update(ticket, missing => { missing.missed_hearing = hearing })
 }
 
@@ -318,6 +324,41 @@ test "only a clerk passes someone over, in their turn, while the hearing has tim
   stage = each(Stage.scheduled(plan), Stage.in_session(Plan { ..plan, starts: plan.starts - 30m }))
   _ = before.matters.update(1, matter => { matter.stage = stage })
   expect broken_rule(before, "clerk", db => pass_over(edit db, bo)) == rule
+}
+
+test "a missed call can't be left off the record, or changed once it's there" {
+  var before = second_hearing()
+  unrecorded = broken_rule(before, "clerk", db => {
+    pass_over(edit db, bo)
+    db.incidents.remove((1, 1))
+  })
+
+  expect unrecorded == "every missed call is on the record"
+  pass_over(edit before, bo)
+  rule = "the record never changes"
+  expect broken_rule(before, "clerk", db => db.incidents.remove((1, 1))) == rule
+  expect broken_rule(before, "clerk", db => db.incidents.put((1, 1), missed_call(db, ann))) == rule
+}
+
+test "a missed call can't be made up, or recorded wrongly" {
+  before = second_hearing()
+  (genuine, rule) = (missed_call(before, bo), "no incident is forged")
+  expect broken_rule(before, each("ann", "clerk"), db => db.incidents.put((1, 1), genuine)) == rule
+  for (key, forged) in [
+    ((1, 1), Incident { ..genuine, name: "ann" }),
+    ((1, 1), Incident { ..genuine, position: :support }),
+    ((1, 1), Incident { ..genuine, hearing: 1 }),
+    ((1, 1), Incident { ..genuine, at: genuine.at - 1m }),
+    ((1, 2), copy genuine),
+    ((2, 1), copy genuine),
+  ] {
+    broken = broken_rule(before, "clerk", db => {
+      pass_over(edit db, bo)
+      db.incidents.put(key, forged)
+    })
+
+    expect broken == rule
+  }
 }
 
 // Each of these differs from Bo's genuine speech in one field.
