@@ -6,7 +6,6 @@ A *matter* is one question before the city, such as a rezoning. It has one speak
 The brief doesn't settle these. Each says what the app does today.
 
 - **Who counts as one resident?** One account, with a confirmed email address. Someone with two accounts gets two shares, even under one name and home address, and so does someone who gives the desk another name. Clerks see home addresses and can remove a duplicate, but not once it has given its minutes away, even if they disable it. The alternatives are to let a clerk strike out a donor, or approve each registration.
-- **May a position get two turns running when the other's only speaker is marked "Not here"?** Yes. The app takes the clerk's word, and the record doesn't show missed calls. The alternative is to record them.
 - **May someone who missed their call put themselves back?** Yes, from anywhere and any number of times. They may be next again at once, so they can hold up the list until a clerk starts their time or removes them. The alternative is that only a clerk checks people in.
 - **May a clerk make someone with an account a spokesperson?** Yes, without asking them. After one gift, which they can't refuse, that person can't give their own minutes away. The alternative is to allow it only for cards from the desk.
 
@@ -35,7 +34,10 @@ The brief doesn't settle these. Each says what the app does today.
 - Once a speech has run 30 seconds, by the server's clock, its minutes are used for good.
 - A speech is allowed the speaker's own minutes and their donors', and no more.
 - Everyone who speaks on a matter gets the same minutes of their own.
+
+### The record
 - A recorded speech and a closed hearing never change.
+- Every missed call is on the record, and never changes.
 
 ## Other rules that people will notice
 - Turns go For, Against, Neutral, and round again, skipping a position that has nobody waiting. A newcomer can therefore go ahead of people who hold another position.
@@ -49,6 +51,8 @@ The brief doesn't settle these. Each says what the app does today.
 - The desk refuses a name that's already on the list, and an account can't register under the name on a card from the desk. Case, spacing and punctuation don't count. A clerk registers a true namesake at the desk, with an initial.
 - A clerk can only call the person who is next, and only while there's time left. If they aren't there, they're passed over until they or a clerk say that they're back, or the hearing closes. They keep their place, but don't count as waiting meanwhile. They can still give their minutes away, and are then listed only as a donor.
 - Someone who missed their call is unheard, and is carried over like everyone else.
+- The record shows each missed call in its place among that hearing's speeches, even if the person returns or leaves. It counts as no speech or minutes. Calls that were missed before the app recorded them don't appear.
+- The download has the record's rows in the order that they happened, with a speech placed by its start. Its last column, "Event", says what each row is, and cells that don't apply are empty. It's offered once there's any row.
 - A start that's undone uses no minutes and no turn, and isn't on the record.
 - A hearing can't be scheduled in the past. It can be opened early or late, its length runs from when it's opened, and a clerk can extend it, up to 12 hours in all. It never closes by itself.
 - Estimates assume that each speaker uses all their minutes, with 30 seconds between speakers. Someone who would start after time is up is "unlikely to be reached". Someone who would start in time but finish late is "borderline", and gets their full minutes if they're called.

@@ -14,6 +14,7 @@ import ./gifts
 import ./hearings { Sitting }
 import ./matters
 import ./podium
+import ./record { Row, Spoken }
 
 pub data Chamber { clerk: TestClient, id: Int }
 
@@ -52,6 +53,12 @@ pub fn Chamber.close(self) { @clerk.send(Server.hearings.close(@seen())) }
 
 pub fn Chamber.board(self) -> Board { anonymous().send(Server.board.show(@id)) }
 pub fn Chamber.order(self) -> List<Text> { @board().order.map(speaker => copy speaker.name) }
+
+pub fn Chamber.rows(self) -> List<Row> { anonymous().send(Server.record.show(@id)).rows }
+
+pub fn Chamber.speeches(self) -> List<Spoken> {
+  @rows().filter_map(row => if row.event is :spoke(speech) { some(copy speech) } else { none })
+}
 
 // Returns their ticket.
 pub fn Chamber.at_desk(self, name: UserName, position: Position) -> Int {

@@ -34,6 +34,9 @@ data Card {
 
 data Called { card: Card, hearing: Int, minutes: Int }
 
+// A line in the clerk's book, which is written as things happen.
+data Noted { name: Text, position: Position, hearing: Int, event: Text }
+
 // The cards are in the order that they were handed in.
 data Evening {
   chamber: Chamber,
@@ -41,6 +44,7 @@ data Evening {
   cards: List<Card> = [],
   hearing: Int = 1,
   called: List<Called> = [],
+  book: List<Noted> = [],
   is_podium_busy: Bool = false,
 }
 
@@ -85,10 +89,27 @@ fn Evening.compare(self) {
   expect board.podium.map(it => (it.speaker.ticket, it.speaker.minutes))
     == speaking.map(it => (it.card.ticket, it.minutes))
 
-  speeches = @chamber.clerk.send(Server.record.show(@chamber.id)).speeches
-  expect speeches.map(it => it.turn) == List.filled_by(heard.size, i => i + 1)
-  expect speeches.map(it => (copy it.name, it.position, it.hearing, it.minutes))
-    == heard.map(it => (name_of(it.card.person), it.card.position, it.hearing, it.minutes))
+  expect @chamber.speeches().map(it => (it.turn, it.minutes))
+    == List.filled_by(heard.size, i => (Int(i) + 1, heard[i].minutes))
+  expect @chamber.rows().map(as_noted) == @book.filter(line => line.event != "speaking")
+}
+
+fn as_noted(row: record.Row) -> Noted {
+  event: Text = match row.event {
+    :spoke(_) => "spoke"
+    :not_here => "not here"
+  }
+
+  Noted { name: row.name, position: row.position, hearing: row.hearing, event }
+}
+
+fn Evening.note(edit self, card: Card, event: Str) {
+  @book.push(Noted {
+    name: name_of(card.person),
+    position: card.position,
+    hearing: @hearing,
+    event,
+  })
 }
 
 fn name_of(person: Int) -> Text { "resident-{person}" }
@@ -171,6 +192,10 @@ fn Evening.check_in(edit self, person: Person) {
 fn Evening.start_or_record(edit self) {
   if @is_podium_busy {
     @chamber.record()
+    for edit line in @book {
+      if line.event == "speaking" { line.event = "spoke" }
+    }
+
     @is_podium_busy = false
   } else if @order().first() is some(next) {
     @chamber.start_next()
@@ -179,6 +204,7 @@ fn Evening.start_or_record(edit self) {
     }
 
     @called.push(Called { card: next, hearing: @hearing, minutes: 3 * @held_by(next) })
+    @note(next, "speaking")
     @is_podium_busy = true
   }
 }
@@ -191,6 +217,7 @@ fn Evening.cancel(edit self) {
     if card.holder == canceled.card.ticket { card.is_used = false }
   }
 
+  @book.retain(line => line.event != "speaking")
   @is_podium_busy = false
 }
 
@@ -206,6 +233,7 @@ fn Evening.pass_over(edit self) {
   next = order.first() else return
   @chamber.clerk.send(Server.podium.pass_over(Seen.of(next.ticket)))
   @cards[@place_of(next.person)].is_missing = true
+  @note(next, "not here")
 }
 
 fn Evening.next_hearing(edit self) {

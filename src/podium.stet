@@ -6,7 +6,7 @@ import ./access
 import ./hearings
 import ./lineup
 import ./rotation
-import ./rows { Entry, Matter, Speech }
+import ./rows { Entry, Incident, Matter, Speech }
 import ./state { State }
 
 export mutation start(_: Staff, edit db: State, edit tx: Tx, called: Seen<Int>) {
@@ -22,6 +22,7 @@ export mutation start(_: Staff, edit db: State, edit tx: Tx, called: Seen<Int>) 
     position: entry.position,
     minutes: lineup.pooled_minutes(db, matter, ticket),
     started: tx.now,
+    incidents_before: db.incidents.count_under(entry.matter_id),
   })
 }
 
@@ -31,6 +32,13 @@ export mutation pass_over(_: Staff, edit db: State, edit tx: Tx, called: Seen<In
   ticket = called.value
   (matter, entry) = call(db, ticket, tx.now)
   db.entries.put(ticket, Entry { ..entry, missed_hearing: matter.hearing })
+  db.add_incident(entry.matter_id, Incident {
+    ticket,
+    name: entry.name,
+    position: entry.position,
+    hearing: matter.hearing,
+    at: tx.now,
+  })
 }
 
 export mutation record(_: Staff, edit db: State, edit tx: Tx, ticket: Int, started: Moment) {

@@ -4,7 +4,6 @@ import ./account { joined }
 import ./board { crowded }
 import ./chamber { Chamber, refusal, shown }
 import ./main { play }
-import ./record
 import ./registration
 
 with scenarios
@@ -166,8 +165,7 @@ test "a start is undone at 29 seconds, but at 30 it can only be recorded" {
     expect bo.take_back(ann) == "Those minutes are being spoken right now."
     wait_until_speech_has_run(chamber, 40s)
     chamber.record()
-    speeches = anonymous().send(Server.record.show(chamber.id)).speeches
-    expect speeches.map(it => (it.minutes, it.length.seconds())) == [(6, 40)]
+    expect chamber.speeches().map(it => (it.minutes, it.length.seconds())) == [(6, 40)]
   })
 }
 

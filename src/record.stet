@@ -1,29 +1,27 @@
-// The public record of what has been heard on a matter.
+// The public record of what has happened on a matter.
 import time
 import ../share/positions { Position }
 import ../share/stages { Plan }
 import ./access
 import ./lineup
+import ./rows { Incident }
 import ./state { State }
 
-pub data Spoken {
-  key turn: Int,
-  hearing: Int,
-  name: Text,
-  position: Position,
-  donors: List<Text>,
-  minutes: Int,
-  started: Moment,
-  length: time.Seconds,
-}
+pub data Spoken { turn: Int, donors: List<Text>, minutes: Int, length: time.Seconds }
+
+pub type Event = spoke(Spoken) | not_here
+
+// For a speech, `at` is when it started.
+pub data Row { hearing: Int, at: Moment, name: Text, position: Position, event: Event }
 
 // `closed` is none for the hearing that's in session.
 pub data Held { key number: Int, plan: Plan, closed: Moment? }
 
-pub data Record { hearings: List<Held>, speeches: List<Spoken> }
+// The rows are in the order that they happened.
+pub data Record { hearings: List<Held>, rows: List<Row> }
 
 export query show(db: State, matter_id: Int) -> Record by anyone {
-  Record { hearings: held(db, matter_id), speeches: spoken(db, matter_id) }
+  Record { hearings: held(db, matter_id), rows: in_order(db, matter_id) }
 }
 
 fn held(db: State, matter_id: Int) -> List<Held> {
@@ -39,22 +37,45 @@ fn held(db: State, matter_id: Int) -> List<Held> {
   hearings
 }
 
-fn spoken(db: State, matter_id: Int) -> List<Spoken> {
-  var speeches = List<Spoken>()
+// Each speech follows the incidents that there were when it began.
+fn in_order(db: State, matter_id: Int) -> List<Row> {
+  var placed = db.incidents.all()
+    .under(matter_id)
+    .to_list()
+    .map((((_, number), incident)) => { ((number, 0), incident_row(incident)) })
+
   for (ticket, entry) in lineup.entries(db, matter_id) {
     speech = db.speeches.get(ticket) else continue
     ended = speech.ended else continue
-    speeches.push(Spoken {
-      turn: speech.turn,
-      hearing: speech.hearing,
-      name: entry.name,
-      position: speech.position,
-      donors: lineup.donor_names(db, ticket),
-      minutes: speech.minutes,
-      started: speech.started,
-      length: (ended - speech.started).round_down(1s),  // so that the figures on a page add up
-    })
+    placed.push(
+      (
+        (speech.incidents_before, speech.turn),
+        Row {
+          hearing: speech.hearing,
+          at: speech.started,
+          name: entry.name,
+          position: speech.position,
+          event: :spoke(Spoken {
+            turn: speech.turn,
+            donors: lineup.donor_names(db, ticket),
+            minutes: speech.minutes,
+            // so that the figures on a page add up
+            length: (ended - speech.started).round_down(1s),
+          }),
+        },
+      )
+    )
   }
 
-  speeches.sorted_by(speech => speech.turn)
+  placed.sorted_by(((place, _)) => place).map(((_, row)) => copy row)
+}
+
+fn incident_row(incident: Incident) -> Row {
+  Row {
+    hearing: incident.hearing,
+    at: incident.at,
+    name: incident.name,
+    position: incident.position,
+    event: :not_here,
+  }
 }

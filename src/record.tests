@@ -1,5 +1,5 @@
 import test_tabs { role }
-import server/scenarios { anonymous, kill, start, wait }
+import server/scenarios { anonymous, kill, move_clock, start, wait }
 import ./board { crowded }
 import ./chamber { Chamber, shown }
 import ./main { play }
@@ -81,8 +81,9 @@ test "the download has a row for each speech" {
     tab.click("Download the record")
     sheet = tab.downloads()[0].text()
     expect sheet.lines().size == 5
+    expect sheet.lines()[0].ends_with(",Donors,Minutes allowed,Seconds spoken,Event")
     expect sheet.lines()[2].replace("\u{202f}", " ")
-      == `1,"Mar 1, 2027, 9:03 AM",bo,Against,ann,6,305`
+      == `1,"Mar 1, 2027, 9:03 AM",bo,Against,ann,6,305,Spoke`
   })
 }
 
@@ -112,6 +113,23 @@ test "a missed call explains two turns running, even after that person has withd
   })
 }
 
+test "a missed call alone can be downloaded, and keeps its place if the clock is set back" {
+  play(() => {
+    chamber = Chamber()
+    chamber.open()
+    (ann, _) = (chamber.at_desk("Ann", :support), chamber.at_desk("Bo", :oppose))
+    chamber.pass_over_next()
+    expect chamber.download() == [`1,"Mar 1, 2027, 9:00 AM",Ann,For,,,,Not here`]
+
+    move_clock(-5m)
+    chamber.hear_next()
+    chamber.clerk.send(Server.registration.check_in(ann))
+    move_clock(-5m)
+    chamber.pass_over_next()
+    expect chamber.rows().map(row => copy row.name) == ["Ann", "Bo", "Ann"]
+  })
+}
+
 test "a speech's timer runs on through a restart" {
   play(() => {
     chamber = crowded()
@@ -123,6 +141,6 @@ test "a speech's timer runs on through a restart" {
     wait(2m)
     start([])
     chamber.record()
-    expect anonymous().send(Server.record.show(chamber.id)).speeches[0].length / 1m == 2
+    expect chamber.speeches()[0].length / 1m == 2
   })
 }

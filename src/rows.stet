@@ -61,6 +61,9 @@ pub data Speech {
   minutes: Int,
   started: Moment,
   ended: Moment? = none,
+  // How many incidents its matter had when it began. Times can't give that order, since they can
+  // tie, and a clock can be set back.
+  incidents_before: Int = 0,
 }
 
 pub data SpeechIndexes { matter: store.Index<Int>, podium: store.Index<Int> }

@@ -28,6 +28,10 @@ pub type State {
 
 pub State is store.Tables
 
+pub fn State.add_incident(edit self, matter_id: Int, take incident: Incident) {
+  @incidents.insert((matter_id, @incidents.count_under(matter_id) + 1), incident)
+}
+
 pub const database = saved_state.Database<State>.new()
 
 // Users sign in with an email address that they've shown is theirs. Their session is in a cookie.

@@ -369,6 +369,7 @@ fn forged_speeches() -> List<Speech> {
     Speech { ..genuine, hearing: 1 },
     Speech { ..genuine, turn: 0 },
     Speech { ..genuine, turn: 2 },
+    Speech { ..genuine, incidents_before: 1 },
     Speech { ..genuine, position: :support },
     Speech { ..genuine, started: genuine.started - 1m },
     Speech { ..genuine, ended: genuine.started + 1m },

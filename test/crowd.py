@@ -70,9 +70,10 @@ def hold_a_hearing(matter, order):
     print(f"Hearing {CALLED} of them took {time.monotonic() - began:.3f} s.")
 
     call("hearings/close", seen=call("matters/one", id=matter)["sitting"])
-    heard = call("record/show", matter_id=matter)["speeches"]
+    rows = call("record/show", matter_id=matter)["rows"]
     left = call("board/show", matter_id=matter)["order"]
-    assert [speech["name"] for speech in heard] == order[:CALLED]
+    assert [row["name"] for row in rows] == order[: CALLED + 1]
+    assert [row["event"] == "not_here" for row in rows] == [False] * CALLED + [True]
     assert [speaker["name"] for speaker in left if speaker["is_carried_over"]] == order[CALLED:]
 
 

@@ -1,4 +1,4 @@
-// Every speech so far, and how the time has been shared among the positions.
+// Every speech and missed call so far, and how the time has been shared among the positions.
 import browser
 import fields
 import icons { Icon }
@@ -7,7 +7,7 @@ import extra/data_table
 import ../../share/positions { Position }
 import ../../src/account
 import ../../src/matters
-import ../../src/record { Held, Spoken }
+import ../../src/record { Held, Row, Spoken }
 import ./labels { PositionLabel, time_as_of }
 import ./layout { Shell }
 import ./matter_page { MatterPage }
@@ -20,11 +20,11 @@ view RecordScreen(id: Int) at "/matters/{id}/record" in Shell {
   live heard = await Server.record.show(id)
 
   fn download() {
-    Files.download(File([record_sheet.text(@heard.speeches)], "matter-{id}-record.csv"))
+    Files.download(File([record_sheet.text(@heard.rows)], "matter-{id}-record.csv"))
   }
 
   <MatterPage notice={@notice} is_clerk={@viewer?.is_clerk == true}>
-    if @heard.speeches.is_empty() {
+    if @heard.rows.is_empty() {
       <p class="empty">"Speeches will be listed here as they end."</p>
     } else {
       <div class="card stack">
@@ -35,21 +35,21 @@ view RecordScreen(id: Int) at "/matters/{id}/record" in Shell {
           </button>
         </div>
         <div class="shares">
-          for position in Position.all { <Share position={position} speeches={@heard.speeches}/> }
+          for position in Position.all { <Share position={position} rows={@heard.rows}/> }
         </div>
       </div>
     }
     for hearing in @heard.hearings.reversed() {
       <HearingRecord
         hearing={hearing}
-        speeches={@heard.speeches.filter(it => it.hearing == hearing.number)}
+        rows={@heard.rows.filter(it => it.hearing == hearing.number)}
       />
     }
   </MatterPage>
 }
 
-view Share(position: Position, speeches: List<Spoken>) {
-  live own = speeches.filter(speech => speech.position == position)
+view Share(position: Position, rows: List<Row>) {
+  live own = rows.filter(row => row.position == position).filter_map(speech_in)
   live residents = @own.sum(speech => 1 + speech.donors.size)
 
   <div class="side-{position.name}">
@@ -57,7 +57,7 @@ view Share(position: Position, speeches: List<Spoken>) {
     <strong>{minutes_and_seconds(1s * seconds(@own))}</strong>
     <progress
       aria-label="Share of time: {position.label}"
-      max={max(1, seconds(speeches))}
+      max={max(1, seconds(rows.filter_map(speech_in)))}
       value={seconds(@own)}
     ></progress>
     <small class="muted">
@@ -66,9 +66,13 @@ view Share(position: Position, speeches: List<Spoken>) {
   </div>
 }
 
+fn speech_in(row: Row) -> Spoken? {
+  if row.event is :spoke(speech) { copy speech } else { none }
+}
+
 fn seconds(speeches: [Spoken]) -> Int { speeches.sum(speech => speech.length.seconds()) }
 
-view HearingRecord(hearing: Held, speeches: List<Spoken>) {
+view HearingRecord(hearing: Held, rows: List<Row>) {
   <div class="stack hearing">
     <hgroup>
       <h2>"Hearing {hearing.number}"</h2>
@@ -81,17 +85,18 @@ view HearingRecord(hearing: Held, speeches: List<Spoken>) {
         }
       </p>
     </hgroup>
-    if speeches.is_empty() {
+    if rows.is_empty() {
       <p class="empty">"No speeches have been recorded."</p>
     } else {
-      <SpeechTable speeches={speeches} label="Speeches at hearing {hearing.number}"/>
+      <SpeechTable rows={rows} label="Speeches at hearing {hearing.number}"/>
     }
   </div>
 }
 
 data Line {
-  turn: Int,
+  number: Int,
   name: Text,
+  is_missed_call: Bool,
   donors: Text,
   position: Position,
   started: Text,
@@ -101,16 +106,22 @@ data Line {
 
 Line is fields.Fields
 
-view SpeechTable(speeches: List<Spoken>, label: Str) {
-  live lines = speeches.map(speech => Line {
-    turn: speech.turn,
-    name: speech.name,
-    donors: locale.list(speech.donors),
-    position: speech.position,
-    started: locale.moment_time(speech.started),
-    allowed: minutes_and_seconds(1m * speech.minutes),
-    spoken: minutes_and_seconds(speech.length),
-  })
+fn line_of(number: Int, row: Row) -> Line {
+  speech = speech_in(row)
+  Line {
+    number,
+    name: row.name,
+    is_missed_call: row.event is :not_here,
+    donors: speech.map(it => locale.list(it.donors)) else "",
+    position: row.position,
+    started: locale.moment_time(row.at),
+    allowed: speech.map(it => minutes_and_seconds(1m * it.minutes)) else "",
+    spoken: speech.map(it => minutes_and_seconds(it.length)) else "",
+  }
+}
+
+view SpeechTable(rows: List<Row>, label: Str) {
+  live lines = List.filled_by(rows.size, i => line_of(i, rows[i]))
 
   // The widths line up one hearing's columns with the next one's.
   live columns = [
@@ -121,7 +132,7 @@ view SpeechTable(speeches: List<Spoken>, label: Str) {
     data_table.column("spoken", "Spoken", sortable: false, width: 110, numeric: true),
   ]
 
-  live table = data_table.table(@lines, line => "{line.turn}", @columns)
+  live table = data_table.table(@lines, line => "{line.number}", @columns)
 
   <data_table.Table table={@table} label={label}>
     view cell(line, field) {
@@ -129,6 +140,7 @@ view SpeechTable(speeches: List<Spoken>, label: Str) {
         "name" => {
           <div class="speaker">
             <strong>{line.name}</strong>
+            if line.is_missed_call { <span class="badge warning">"Not here"</span> }
             if not line.donors.is_empty() { <small>"With minutes from {line.donors}"</small> }
           </div>
         }
@@ -137,5 +149,5 @@ view SpeechTable(speeches: List<Spoken>, label: Str) {
       }
     }
   </data_table.Table>
-  if speeches.size > 25 { <data_table.Footer table={@table}/> }
+  if rows.size > 25 { <data_table.Footer table={@table}/> }
 }

@@ -1,23 +1,23 @@
 // The record as a spreadsheet, for the clerk's minutes or a reporter.
 import csv
 import locale
-import ../../src/record { Spoken }
+import ../../src/record { Row }
 
-pub fn text(speeches: [Spoken]) -> Text {
+pub fn text(rows: [Row]) -> Text {
   var sheet = csv.Writer.for_people(',', [:general, :general, :words, :words, :words])
   sheet.write_row([
     "Hearing", "Started", "Speaker", "Position", "Donors", "Minutes allowed", "Seconds spoken",
+    "Event",
   ])
-  for speech in speeches {
-    sheet.write_row([
-      "{speech.hearing}",
-      locale.date_time(speech.started),
-      speech.name,
-      speech.position.label,
-      speech.donors.join("; "),
-      "{speech.minutes}",
-      "{speech.length.seconds()}",
-    ])
+  for row in rows {
+    common: List<Text> = ["{row.hearing}", locale.date_time(row.at), row.name, row.position.label]
+    rest: List<Text> = match row.event {
+      :spoke(speech) =>
+        [speech.donors.join("; "), "{speech.minutes}", "{speech.length.seconds()}", "Spoke"]
+      :not_here => ["", "", "", "Not here"]
+    }
+
+    sheet.write_row(common + rest)
   }
 
   "\u{feff}{sheet.take_text()}"  // Without that mark, Excel garbles accented names.
