@@ -112,6 +112,8 @@ pub fn Resident.take_back(self, holder: Resident) -> Text {
   refusal(@client, Server.gifts.take_back(@ticket, holder.ticket))
 }
 
+pub fn Resident.check_in(self) -> Text { refusal(@client, Server.registration.check_in(@ticket)) }
+
 pub fn Resident.registration(self) -> Registration {
   @client.send(Server.registration.mine(@matter_id)) else panic("they aren't registered")
 }

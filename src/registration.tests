@@ -106,6 +106,29 @@ test "nobody can register on a concluded matter, until it's reopened" {
   })
 }
 
+test "after a second missed call only a clerk can check someone in, until the next hearing" {
+  play(() => {
+    chamber = Chamber()
+    chamber.open()
+    bo = chamber.resident("Bo", :oppose)
+    chamber.pass_over_next()
+    expect bo.check_in() == ""
+    chamber.pass_over_next()
+    see_a_clerk = "You've missed your call more than once, so only a clerk can check you in."
+    expect bo.check_in() == see_a_clerk
+    chamber.clerk.send(Server.registration.check_in(bo.ticket))
+    chamber.pass_over_next()
+    expect bo.check_in() == see_a_clerk
+
+    chamber.close()
+    chamber.open()
+    chamber.pass_over_next()
+    expect bo.check_in() == "" and chamber.order() == ["Bo"]
+    expect chamber.rows().all(row => row.event is :not_here)
+    expect chamber.rows().map(row => row.hearing) == [1, 1, 1, 2]
+  })
+}
+
 // ## Through the page
 
 test "a visitor joins, registers, sees their turn, and withdraws" with test_tabs {
