@@ -80,3 +80,11 @@ pub SpeechIndexes is store.Indexes<Int, Speech> {
 // A missed call, as the public record keeps it. It has its own copy of the name and the position,
 // since it outlasts the entry.
 pub data Incident { ticket: Int, name: UserName, position: Position, hearing: Int, at: Moment }
+
+pub data IncidentIndexes { missed: store.Index<(Int, Int)> }  // by the ticket and the hearing
+
+pub IncidentIndexes is store.Indexes<(Int, Int), Incident> {
+  fn add_keys(edit self, _key: (Int, Int), incident: Incident) {
+    @missed.add((incident.ticket, incident.hearing))
+  }
+}

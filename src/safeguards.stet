@@ -226,6 +226,17 @@ pub fn only_the_called_are_passed_over(
   })
 }
 
+// Whoever is checked in may be next again at once, so they could hold up the list.
+pub fn only_first_absences_end(before: State, after: State) -> Bool {
+  after.entries.all_changes(before.entries, (ticket, old_entry, new_entry) => {
+    (some(was), some(entry)) = (old_entry, new_entry) else return true
+    missed = was.missed_hearing else return true
+    entry.missed_hearing == missed
+      or before.matters.get(was.matter_id)?.hearing != missed
+      or before.incidents.count_by(it => it.missed, (ticket, missed)) <= 1
+  })
+}
+
 // This is the brief's rule, written without reference to the rotation that's meant to keep it. The
 // claims on `waiting` and `latest_speech` say exactly which rows those find.
 fn may_be_called(db: State, ticket: Int) -> Bool {

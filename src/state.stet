@@ -6,7 +6,8 @@ import server/saved_state
 import server/store
 import ./roles { Role }
 import ./rows {
-  Address, ClosedHearing, Entry, EntryIndexes, Incident, Matter, Speech, SpeechIndexes, UserName,
+  Address, ClosedHearing, Entry, EntryIndexes, Incident, IncidentIndexes, Matter, Speech,
+  SpeechIndexes, UserName,
 }
 import ./safeguards
 
@@ -17,7 +18,7 @@ pub type State {
   // By the matter and the hearing's number.
   pub closed_hearings: store.Table<(Int, Int), ClosedHearing> = store.Table(),
   // By the matter and a number, which counts that matter's incidents from 1.
-  pub incidents: store.Table<(Int, Int), Incident> = store.Table(),
+  pub incidents: store.Table<(Int, Int), Incident, store.InMemory, IncidentIndexes> = store.Table(),
 
   // Each registration takes the next ticket, which is its key in the tables below.
   pub last_ticket: Int = 0,
@@ -217,6 +218,12 @@ pub State is saved_state.Stored {
       safeguards.only_the_called_are_passed_over(before, after, is_clerk, tx.now),
     )
     proved require kept_calls
+
+    kept_returns = tx.keeps_rule(
+      "after a second missed call, only a clerk checks someone in",
+      is_clerk or safeguards.only_first_absences_end(before, after),
+    )
+    proved require kept_returns
 
     kept_missed = tx.keeps_rule(
       "every missed call is on the record",

@@ -326,6 +326,20 @@ test "only a clerk passes someone over, in their turn, while the hearing has tim
   expect broken_rule(before, "clerk", db => pass_over(edit db, bo)) == rule
 }
 
+test "a resident can't undo their second missed call of a hearing, but a clerk can" {
+  var before = second_hearing()
+  before.incidents.put((1, 1), Incident { ..missed_call(before, bo), hearing: 1 })
+  pass_over(edit before, ann)
+  (times, user_id) = (each(1, 2, 3), each("bo", "clerk"))
+  for _ in 0..times { pass_over(edit before, bo) }
+  broken = broken_rule(before, user_id, db => {
+    _ = db.entries.update(bo, back => { back.missed_hearing = none })
+  })
+
+  rule = "after a second missed call, only a clerk checks someone in"
+  expect broken == if times == 1 or user_id == "clerk" { "" } else { rule }
+}
+
 test "a missed call can't be left off the record, or changed once it's there" {
   var before = second_hearing()
   unrecorded = broken_rule(before, "clerk", db => {
