@@ -6,7 +6,6 @@ A *matter* is one question before the city, such as a rezoning. It has one speak
 The brief doesn't settle these. Each says what the app does today.
 
 - **Who counts as one resident?** One account, with a confirmed email address. Someone with two accounts gets two shares, even under one name and home address, and so does someone who gives the desk another name. Clerks see home addresses and can remove a duplicate, but not once it has given its minutes away, even if they disable it. The alternatives are to let a clerk strike out a donor, or approve each registration.
-- **May someone who missed their call put themselves back?** Yes, from anywhere and any number of times. They may be next again at once, so they can hold up the list until a clerk starts their time or removes them. The alternative is that only a clerk checks people in.
 - **May a clerk make someone with an account a spokesperson?** Yes, without asking them. After one gift, which they can't refuse, that person can't give their own minutes away. The alternative is to allow it only for cards from the desk.
 
 ## Rules that always hold
@@ -23,6 +22,7 @@ The brief doesn't settle these. Each says what the app does today.
 - Within a position, those carried over go first, and those carried longest go first of all. Otherwise it's first come, first heard.
 - Everyone who is waiting is in the running order exactly once, and nobody else is.
 - A newcomer never takes over the place or the gifts of someone who left.
+- A resident can check themselves in only after their first missed call of a hearing. After a second, only a clerk can. Each hearing, and each new registration, starts afresh.
 - One person speaks at a time, and only starts while a hearing is open and has time left.
 - Only closing a hearing carries people over. It can't be done during a speech, and drops nobody from the list.
 
@@ -49,9 +49,9 @@ The brief doesn't settle these. Each says what the app does today.
 - Registration stays open during and between hearings, until a clerk concludes the matter.
 - Someone registered at the desk has no account, so they can't give their minutes. They can be a spokesperson.
 - The desk refuses a name that's already on the list, and an account can't register under the name on a card from the desk. Case, spacing and punctuation don't count. A clerk registers a true namesake at the desk, with an initial.
-- A clerk can only call the person who is next, and only while there's time left. If they aren't there, they're passed over until they or a clerk say that they're back, or the hearing closes. They keep their place, but don't count as waiting meanwhile. They can still give their minutes away, and are then listed only as a donor.
+- A clerk can only call the person who is next, and only while there's time left. If they aren't there, they're passed over until they're checked in, or the hearing closes. They keep their place, but don't count as waiting meanwhile. They can still give their minutes away, and are then listed only as a donor.
 - Someone who missed their call is unheard, and is carried over like everyone else.
-- The record shows each missed call in its place among that hearing's speeches, even if the person returns or leaves. It counts as no speech or minutes. Calls that were missed before the app recorded them don't appear.
+- The record shows each missed call in its place among that hearing's speeches, even if the person returns or leaves. It counts as no speech or minutes. Calls that were missed before the app recorded them don't appear, or count against checking in.
 - The download has the record's rows in the order that they happened, with a speech placed by its start. Its last column, "Event", says what each row is, and cells that don't apply are empty. It's offered once there's any row.
 - A start that's undone uses no minutes and no turn, and isn't on the record.
 - A hearing can't be scheduled in the past. It can be opened early or late, its length runs from when it's opened, and a clerk can extend it, up to 12 hours in all. It never closes by itself.

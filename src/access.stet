@@ -40,6 +40,14 @@ pub fn own_entry(db: State, user: User, ticket: Int) -> Entry {
   entry
 }
 
+// Given an entry that the user manages, says whether they can put it back in the running order.
+pub fn may_check_in(db: State, user: User, ticket: Int, entry: Entry) -> Bool {
+  current = matter(db, entry.matter_id)
+  is_clerk(user)
+    or not entry.is_passed_over(current)
+    or db.incidents.count_by(it => it.missed, (ticket, current.hearing)) < 2
+}
+
 // Returns none unless the row is the user's own, or they're a clerk.
 pub fn private_row<T>(user: User, stored: Private<T>) -> read T? {
   from stored

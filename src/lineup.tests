@@ -16,6 +16,8 @@ type Step =
   | give(Person, Person)
   | take_back(Person)
   | check_in(Person)
+  | everyone_checks_in
+  | clerk_checks_in(Person)
   | start_or_record
   | cancel
   | cancel_late
@@ -28,6 +30,7 @@ data Card {
   position: Position,
   holder: Int,
   is_missing: Bool = false,
+  calls_missed: Int = 0,
   is_used: Bool = false,
   is_carried_over: Bool = false,
 }
@@ -120,6 +123,8 @@ fn Evening.take_step(edit self, step: Step) {
     :give(person, to) => @give(person, to)
     :take_back(person) => @take_back(person)
     :check_in(person) => @check_in(person)
+    :everyone_checks_in => for person in 0..6 { @check_in(person) }
+    :clerk_checks_in(person) => @clerk_checks_in(person)
     :start_or_record => @start_or_record()
     :cancel => if @is_podium_busy { @cancel() }
     :cancel_late => if @is_podium_busy { @cancel_late() }
@@ -185,7 +190,14 @@ fn Evening.take_back(edit self, person: Person) {
 }
 
 fn Evening.check_in(edit self, person: Person) {
-  @residents[person].client.send(Server.registration.check_in(@card(person).ticket))
+  card = @card(person)
+  is_allowed = not card.is_missing or card.calls_missed == 1
+  expect (@residents[person].check_in() == "") == is_allowed
+  if is_allowed { @cards[@place_of(person)].is_missing = false }
+}
+
+fn Evening.clerk_checks_in(edit self, person: Person) {
+  @chamber.clerk.send(Server.registration.check_in(@card(person).ticket))
   @cards[@place_of(person)].is_missing = false
 }
 
@@ -233,6 +245,7 @@ fn Evening.pass_over(edit self) {
   next = order.first() else return
   @chamber.clerk.send(Server.podium.pass_over(Seen.of(next.ticket)))
   @cards[@place_of(next.person)].is_missing = true
+  @cards[@place_of(next.person)].calls_missed += 1
   @note(next, "not here")
 }
 
@@ -240,5 +253,7 @@ fn Evening.next_hearing(edit self) {
   @chamber.close()
   @chamber.open()
   @hearing += 1
-  for edit card in @cards { (card.is_missing, card.is_carried_over) = (false, true) }
+  for edit card in @cards {
+    (card.is_missing, card.calls_missed, card.is_carried_over) = (false, 0, true)
+  }
 }

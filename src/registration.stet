@@ -28,6 +28,7 @@ pub data Registration {
   is_spokesperson: Bool,
   donors: List<Text>,
   gift: Gift?,
+  may_check_in: Bool,
 }
 
 export query mine(user: User?, db: State, matter_id: Int) -> Registration? by anyone {
@@ -106,6 +107,10 @@ export mutation withdraw(user: User, edit db: State, ticket: Int) {
 // Puts someone who missed their call back in the running order.
 export mutation check_in(user: User, edit db: State, ticket: Int) {
   entry = access.managed_entry(db, user, ticket)
+  if not access.may_check_in(db, user, ticket, entry) {
+    fail calls.invalid("You've missed your call more than once, so only a clerk can check you in.")
+  }
+
   db.entries.put(ticket, Entry { ..entry, missed_hearing: none })
 }
 
@@ -156,5 +161,6 @@ fn describe(db: State, user: User, ticket: Int) -> Registration {
     is_spokesperson: entry.is_spokesperson,
     donors: lineup.donor_names(db, ticket),
     gift: entry.given_to.map(to => Gift { ticket: to, name: db.entries.get(to)?.name }),
+    may_check_in: access.may_check_in(db, user, ticket, entry),
   }
 }

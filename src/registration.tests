@@ -173,6 +173,31 @@ test "a resident who missed their call says that they're back, and is carried ov
   })
 }
 
+test "a resident who missed two calls is told to see a clerk, or can start again" with test_tabs {
+  play(() => {
+    chamber = Chamber()
+    chamber.open()
+    tab = chamber.tab(chamber.resident("ann", :oppose).client)
+    for _ in 0..2 {
+      chamber.pass_over_next()
+      wait(3s)
+      tab.click("I'm here now")
+      chamber.pass_over_next()
+      wait(3s)
+      expect tab.is_visible(
+        "You've missed your call more than once, so only a clerk can check you in."
+      )
+      expect not tab.is_visible("I'm here now")
+
+      tab.click("Withdraw")
+      tab.click("Leave the list")
+      tab.click(role(:radio, "Against"))
+      tab.type("Home address", "1 Elm Street")
+      tab.click("Register")
+    }
+  })
+}
+
 test "a clerk reads everyone's status, adds someone, checks one in and removes one" with test_tabs {
   play(() => {
     chamber = crowded()

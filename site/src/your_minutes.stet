@@ -21,7 +21,7 @@ pub view YourMinutes(mine: Registration, order: List<Turn>, is_concluded: Bool) 
     if order.first_where(turn => turn.speaker.ticket == voice) is some(turn) {
       <YourTurn turn={turn}/>
     }
-    if mine.gift is none and mine.standing is :passed_over {
+    if mine.gift is none and mine.standing is :passed_over and mine.may_check_in {
       <button class="primary" on.click={await Server.registration.check_in(mine.ticket)}>
         "I'm here now"
       </button>
@@ -46,6 +46,8 @@ fn explanation(mine: Registration) -> Text {
     (:waiting, none) if mine.is_carried_over => "You were carried over, and have kept your place."
     (:waiting, none) => "You're on the list."
     (:waiting, some(name)) => "{name} will speak for you."
+    (:passed_over, none) if not mine.may_check_in =>
+      "You've missed your call more than once, so only a clerk can check you in."
     (:passed_over, none) => "You missed your call, but you still have your place."
     (:passed_over, some(name)) =>
       "{name} missed their call. You can wait, or take your minutes back."
