@@ -1,0 +1,1 @@
+// Striking out a registration that repeats another.

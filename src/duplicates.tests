@@ -1,0 +1,40 @@
+import test_tabs { BrowserTab, role }
+import server/scenarios { anonymous, stored_rows, wait }
+import ./chamber { Chamber, Resident, shown }
+import ./main { play }
+import ./registration
+
+with scenarios
+
+// Bo has a second account, Robert.
+data Trio { chamber: Chamber, ann: Resident, bo: Resident, robert: Resident }
+
+fn trio() -> Trio {
+  chamber = Chamber()
+  chamber.open()
+  (ann, bo) = (chamber.spokesperson("Ann", :oppose), chamber.resident("Bo", :oppose))
+  Trio { chamber, ann, bo, robert: chamber.spokesperson("Robert", :oppose) }
+}
+
+fn minutes(chamber: Chamber) -> List<Text> {
+  chamber.board().order.map(speaker => "{speaker.name} {speaker.minutes}")
+}
+
+// ## Through the page
+
+fn strike_out_robert(tab: BrowserTab) {
+  tab.click("Actions for Robert")
+  tab.click("Strike out as a duplicate")
+  tab.type("Which registration does it repeat?", "bo")
+  tab.click(role(:option, "Bo, 1 Elm Street (Against, ticket 2)"))
+  tab.click("Strike it out")
+}
+
+test "a clerk strikes out a duplicate that has given its minutes away" with test_tabs {
+  play(() => {
+    Trio { chamber, ann, bo: _, robert } = trio()
+    expect robert.give(ann) == "" and minutes(chamber) == ["Ann 6", "Bo 3"]
+    strike_out_robert(chamber.tab(chamber.clerk, "/registrations"))
+    expect minutes(chamber) == ["Ann 3", "Bo 3"]
+  })
+}
