@@ -5,7 +5,6 @@ A *matter* is one question before the city, such as a rezoning. It has one speak
 ## Open questions
 The brief doesn't settle these. Each says what the app does today.
 
-- **Who counts as one resident?** One account, with a confirmed email address. Someone with two accounts gets two shares, even under one name and home address, and so does someone who gives the desk another name. Clerks see home addresses and can remove a duplicate, but not once it has given its minutes away, even if they disable it. The alternatives are to let a clerk strike out a donor, or approve each registration.
 - **May a clerk make someone with an account a spokesperson?** Yes, without asking them. After one gift, which they can't refuse, that person can't give their own minutes away. The alternative is to allow it only for cards from the desk.
 
 ## Rules that always hold
@@ -13,7 +12,7 @@ The brief doesn't settle these. Each says what the app does today.
 ### Who may do what
 - **Visitors** see every matter, its running order and its record. Names, positions and gifts of minutes are public.
 - **Residents** also register, withdraw, offer to be a spokesperson, and give or take back their own minutes.
-- **Clerks** also post matters, schedule, open and close hearings, record speeches, register people at the desk, check them in, make them spokespeople and remove them from a list. Nobody else can.
+- **Clerks** also post matters, schedule, open and close hearings, record speeches, register people at the desk, check them in, make them spokespeople, remove them from a list and strike out duplicates. Nobody else can.
 - **Admins** are clerks who also give out roles.
 - Only clerks and the resident see a home address. Only clerks see email addresses.
 
@@ -29,15 +28,16 @@ The brief doesn't settle these. Each says what the app does today.
 ### Minutes
 - A resident is on a matter's list at most once, and their minutes are used only once on that matter, however many hearings it takes.
 - Only that resident can give their minutes or take them back. Not even a clerk can.
+- A gift leaves a spokesperson who is on the list only if its donor takes it back, or a clerk strikes the donor out on the public record.
 - Minutes only go to someone with the same position.
-- Minutes can't be given, taken back or withdrawn while they're being spoken, or afterward.
+- Minutes can't be given, taken back, withdrawn or struck out while they're being spoken, or afterward.
 - Once a speech has run 30 seconds, by the server's clock, its minutes are used for good.
 - A speech is allowed the speaker's own minutes and their donors', and no more.
 - Everyone who speaks on a matter gets the same minutes of their own.
 
 ### The record
 - A recorded speech and a closed hearing never change.
-- Every missed call is on the record, and never changes.
+- Every missed call and strike is on the record, and never changes.
 
 ## Other rules that people will notice
 - Turns go For, Against, Neutral, and round again, skipping a position that has nobody waiting. A newcomer can therefore go ahead of people who hold another position.
@@ -49,6 +49,8 @@ The brief doesn't settle these. Each says what the app does today.
 - Registration stays open during and between hearings, until a clerk concludes the matter.
 - Someone registered at the desk has no account, so they can't give their minutes. They can be a spokesperson.
 - The desk refuses a name that's already on the list, and an account can't register under the name on a card from the desk. Case, spacing and punctuation don't count. A clerk registers a true namesake at the desk, with an initial.
+- One account, with a confirmed email address, or one card from the desk counts as one resident, until a clerk strikes it out as a duplicate. The clerk names another registration on the same matter that it repeats, and confirms. That can be done at any stage of the matter, and can't be undone.
+- A registration that's struck out leaves the list, and its address is erased. Its minutes go to nobody, even if they were given away, and any gifts that it held stay given. That account can't register on the matter again, and its page says why, and to see a clerk.
 - A clerk can only call the person who is next, and only while there's time left. If they aren't there, they're passed over until they're checked in, or the hearing closes. They keep their place, but don't count as waiting meanwhile. They can still give their minutes away, and are then listed only as a donor.
 - Someone who missed their call is unheard, and is carried over like everyone else.
 - The record shows each missed call in its place among that hearing's speeches, even if the person returns or leaves. It counts as no speech or minutes. Calls that were missed before the app recorded them don't appear, or count against checking in.

@@ -18,6 +18,10 @@ pub fn own_ticket(db: State, user: User, matter_id: Int) -> Int? {
   db.entries.find(it => it.resident, (user.id, matter_id))?.0
 }
 
+pub fn was_struck_out(db: State, user: User, matter_id: Int) -> Bool {
+  db.incidents.count_by(it => it.struck, (user.id, matter_id)) > 0
+}
+
 // Returns the entry if it's the user's own, or if they're a clerk.
 pub fn managed_entry(db: State, user: User, ticket: Int) -> Entry {
   entry = db.entries.get(ticket) else fail calls.not_found("That registration has been withdrawn.")

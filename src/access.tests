@@ -4,6 +4,7 @@ import server/scenarios { Reply, TestClient, anonymous, as_user, checkpoint }
 import server/two_worlds
 import ./account { UserName, joined, mailed_code, signed_in }
 import ./chamber { Chamber }
+import ./duplicates
 import ./gifts
 import ./main { play }
 import ./people { invited }
@@ -65,7 +66,9 @@ test "taking part in a hearing doesn't give away a resident's email address" wit
 
 test "only clerks and the resident can tell where they live" with scenarios {
   set_time_limit(5m)
-  has_spoken = each(false, true)  // The running order and the record show different people.
+
+  // The order and the record show each differently.
+  fate = each("waits", "speaks", "is struck out")
   two_worlds.run(play, worlds => {
     chamber = Chamber()
     (ann, (bo, _)) = (joined("ann"), invited("bo"))
@@ -77,7 +80,9 @@ test "only clerks and the resident can tell where they live" with scenarios {
     )
 
     give_to_first_speaker(chamber, bo)
-    if has_spoken { interfere_with_a_speech(chamber, [bo, anonymous()]) }
+    _ = ann.send(Server.registration.mine(chamber.id))  // A strike erases the address.
+    if fate == "is struck out" { strike_out_first_speaker(chamber) }
+    if fate != "waits" { interfere_with_a_speech(chamber, [bo, anonymous()]) }
     for i, outsider in [bo, anonymous()] { accept_invitation(outsider, "guest-{i}") }
   })
 }
@@ -106,13 +111,20 @@ fn give_to_first_speaker(chamber: Chamber, donor: TestClient) {
   donor.send(Server.gifts.give(ticket, spokesperson))
 }
 
-// The outsiders try each of the podium's calls, just when it would work for a clerk.
+fn strike_out_first_speaker(chamber: Chamber) {
+  duplicate = chamber.board().order[0].ticket
+  chamber.clerk.send(Server.duplicates.strike_out(duplicate, chamber.at_desk("Cy", :oppose)))
+}
+
+// The outsiders try each of the podium's calls and a strike, just when it would work for a clerk.
 fn interfere_with_a_speech(chamber: Chamber, outsiders: [TestClient]) {
   chamber.open()
   ticket = chamber.board().order[0].ticket
+  original = chamber.at_desk("Di", :neutral)
   for outsider in outsiders {
     expect outsider.send(Server.podium.pass_over(Seen.of(ticket))) fails _
     expect outsider.send(Server.podium.start(Seen.of(ticket))) fails _
+    expect outsider.send(Server.duplicates.strike_out(ticket, original)) fails _
   }
 
   chamber.start_next()
@@ -152,6 +164,10 @@ fn set_up_users(name: Str) -> Customer {
   user.send(Server.gifts.give(ticket, spokesperson))
   user.send(Server.gifts.take_back(ticket, spokesperson))
 
+  repeated = Chamber()
+  duplicate = user.send(Server.registration.register(repeated.id, :oppose, "{name} cottage"))
+  admin.send(Server.duplicates.strike_out(duplicate, repeated.at_desk("An original", :oppose)))
+
   // This leaves a matter that they can still register on, and a second speaker who can be called.
   other = Chamber()
   other.open()
@@ -161,7 +177,8 @@ fn set_up_users(name: Str) -> Customer {
     staff: [copy admin, copy clerk],  // They may see every user's data.
     staff_only: [
       "/_calls/people/*", "/_calls/matters/post", "/_calls/matters/update", "/_calls/hearings/*",
-      "/_calls/podium/*", "/_calls/registration/everyone", "/_calls/registration/register_at_desk",
+      "/_calls/podium/*", "/_calls/duplicates/strike_out", "/_calls/registration/everyone",
+      "/_calls/registration/register_at_desk",
     ],
     refused: [(signed_out, "/_calls/account/my_name"), (clerk, only_for_admins)],
     leavers: [(leaver, admin.new_call(Server.people.set_disabled(leaver_id, true)))],

@@ -10,6 +10,7 @@ import ./account { joined, signed_in }
 import ./board { Board }
 import ./registration { Registration }
 import ./rows { UserName }
+import ./duplicates
 import ./gifts
 import ./hearings { Sitting }
 import ./matters
@@ -113,6 +114,11 @@ pub fn Resident.take_back(self, holder: Resident) -> Text {
 }
 
 pub fn Resident.check_in(self) -> Text { refusal(@client, Server.registration.check_in(@ticket)) }
+
+// Returns what the clerk is told, or "" if it's done.
+pub fn Chamber.strike_out(self, duplicate: Resident, original: Resident) -> Text {
+  refusal(@clerk, Server.duplicates.strike_out(duplicate.ticket, original.ticket))
+}
 
 pub fn Resident.registration(self) -> Registration {
   @client.send(Server.registration.mine(@matter_id)) else panic("they aren't registered")

@@ -1,8 +1,9 @@
 import test_tabs { BrowserTab, role }
-import server/scenarios { anonymous, stored_rows, wait }
-import ./chamber { Chamber, Resident, shown }
+import server/scenarios { anonymous, kill, start, stored_rows, wait }
+import ./chamber { Chamber, Resident, refusal, shown }
 import ./gifts
 import ./main { play }
+import ./record { Struck }
 import ./registration
 
 with scenarios
@@ -19,6 +20,62 @@ fn trio() -> Trio {
 
 fn minutes(chamber: Chamber) -> List<Text> {
   chamber.board().order.map(speaker => "{speaker.name} {speaker.minutes}")
+}
+
+test "a struck account's gift goes to nobody, and it stays off that list after a restart" {
+  play(() => {
+    Trio { chamber, ann, bo, robert } = trio()
+    expect robert.give(ann) == ""
+    expect chamber.strike_out(robert, bo) == ""
+    kill()
+    start([])
+    expect minutes(chamber) == ["Ann 3", "Bo 3"] and stored_rows("addresses").size == 2
+    expect chamber.rows().map(row => (copy row.name, copy row.event))
+      == [("Robert", :struck_out(Struck { repeated: "Bo", spokesperson: "Ann" }))]
+
+    expect refusal(
+      robert.client,
+      Server.registration.register(chamber.id, :neutral, "1 Elm Street"),
+    ) == "Your registration on this matter was struck out as a duplicate. See a clerk."
+    expect refusal(
+      robert.client,
+      Server.registration.register(Chamber().id, :oppose, "1 Elm Street"),
+    ) == ""
+  })
+}
+
+test "a strike needs a clerk, another registration on the matter, and unspoken minutes" {
+  play(() => {
+    Trio { chamber, ann, bo, robert } = trio()
+    expect robert.give(ann) == ""
+    expect ann.client.send(Server.duplicates.strike_out(robert.ticket, bo.ticket)) fails e
+      and e.kind is :forbidden
+    for original in [copy robert, Chamber().resident("Cy", :oppose)] {
+      expect chamber.strike_out(robert, original) == "Choose another registration on this matter."
+    }
+
+    chamber.start_next()
+    for person in [copy robert, copy ann] {
+      expect chamber.strike_out(person, bo) == "Those minutes are being spoken right now."
+    }
+
+    expect chamber.rows().is_empty()
+    chamber.record()
+    for person in [copy robert, copy ann] {
+      expect chamber.strike_out(person, bo) == "Those minutes have already been used."
+    }
+
+    expect chamber.rows().size == 1 and chamber.speeches()[0].donors == ["Robert"]
+  })
+}
+
+test "the gifts that a struck spokesperson held stay given, until they're taken back" {
+  play(() => {
+    Trio { chamber, ann, bo, robert } = trio()
+    expect ann.give(robert) == "" and chamber.strike_out(robert, bo) == ""
+    expect minutes(chamber) == ["Bo 3"] and ann.registration().standing is :stranded
+    expect ann.take_back(robert) == "" and minutes(chamber) == ["Ann 3", "Bo 3"]
+  })
 }
 
 // ## Through the page

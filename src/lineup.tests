@@ -22,10 +22,12 @@ type Step =
   | cancel
   | cancel_late
   | pass_over
+  | strike_out(Person, Person)
   | next_hearing
 
 data Card {
   person: Int,
+  name: Text,
   ticket: Int,
   position: Position,
   holder: Int,
@@ -38,7 +40,7 @@ data Card {
 data Called { card: Card, hearing: Int, minutes: Int }
 
 // A line in the clerk's book, which is written as things happen.
-data Noted { name: Text, position: Position, hearing: Int, event: Text }
+data Noted { name: Text, position: Position, hearing: Int?, event: Text }
 
 // The cards are in the order that they were handed in.
 data Evening {
@@ -57,9 +59,11 @@ test "the server agrees with a plain model" (steps: [Step; 24]) with scenarios {
     var evening = Evening { chamber: Chamber() }
     positions: [Position] = [:oppose, :oppose, :support, :oppose, :neutral, :oppose]
     for person, position in positions {
-      resident = evening.chamber.spokesperson(name_of(person), position)
+      name: Text = "resident-{person}"
+      resident = evening.chamber.spokesperson(name, position)
       evening.cards.push(Card {
         person,
+        name,
         ticket: resident.ticket,
         position,
         holder: resident.ticket,
@@ -101,21 +105,15 @@ fn as_noted(row: record.Row) -> Noted {
   event: Text = match row.event {
     :spoke(_) => "spoke"
     :not_here => "not here"
+    :struck_out(strike) => "repeats {strike.repeated}, from {strike.spokesperson else "nobody"}"
   }
 
   Noted { name: row.name, position: row.position, hearing: row.hearing, event }
 }
 
 fn Evening.note(edit self, card: Card, event: Str) {
-  @book.push(Noted {
-    name: name_of(card.person),
-    position: card.position,
-    hearing: @hearing,
-    event,
-  })
+  @book.push(Noted { name: card.name, position: card.position, hearing: @hearing, event })
 }
-
-fn name_of(person: Int) -> Text { "resident-{person}" }
 
 fn Evening.take_step(edit self, step: Step) {
   match step {
@@ -129,6 +127,7 @@ fn Evening.take_step(edit self, step: Step) {
     :cancel => if @is_podium_busy { @cancel() }
     :cancel_late => if @is_podium_busy { @cancel_late() }
     :pass_over => if not @is_podium_busy { @pass_over() }
+    :strike_out(person, original) => @strike_out(person, original)
     :next_hearing => if not @is_podium_busy { @next_hearing() }
   }
 }
@@ -166,7 +165,7 @@ fn Evening.register_again(edit self, person: Person, position: Position) {
   client.send(Server.gifts.set_spokesperson(ticket, true))
   @residents[person].ticket = ticket
   @cards.retain(other => other.person != person)
-  @cards.push(Card { person, ticket, position, holder: ticket })
+  @cards.push(Card { person, name: card.name, ticket, position, holder: ticket })
 }
 
 fn Evening.give(edit self, person: Person, to: Person) {
@@ -247,6 +246,26 @@ fn Evening.pass_over(edit self) {
   @cards[@place_of(next.person)].is_missing = true
   @cards[@place_of(next.person)].calls_missed += 1
   @note(next, "not here")
+}
+
+// A new account then takes that person's seat, so that every later step still has someone to play
+// it.
+fn Evening.strike_out(edit self, person: Person, original: Person) {
+  card = @card(person)
+  is_allowed = person != original and not card.is_used
+  expect (@chamber.strike_out(@residents[person], @residents[original]) == "") == is_allowed
+  if not is_allowed { return }
+
+  holder = @cards.first_where(it => it.ticket == card.holder and it.person != person)
+  @note(card, "repeats {@card(original).name}, from {holder?.name else "nobody"}")
+  registering = Server.registration.register(@chamber.id, card.position, "1 Elm Street")
+  expect refusal(@residents[person].client, registering) != ""
+
+  name: Text = "successor-{card.ticket}"
+  @residents[person] = @chamber.spokesperson(name, card.position)
+  ticket = @residents[person].ticket
+  @cards.retain(other => other.person != person)
+  @cards.push(Card { person, name, ticket, position: card.position, holder: ticket })
 }
 
 fn Evening.next_hearing(edit self) {

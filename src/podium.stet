@@ -38,6 +38,7 @@ export mutation pass_over(_: Staff, edit db: State, edit tx: Tx, called: Seen<In
     position: entry.position,
     hearing: matter.hearing,
     at: tx.now,
+    kind: :missed_call,
   })
 }
 

@@ -5,6 +5,7 @@ import tasks
 import server/scenarios { Call }
 import ./account { joined }
 import ./chamber { Chamber }
+import ./duplicates
 import ./gifts
 import ./hearings
 import ./main { play }
@@ -168,5 +169,36 @@ test "two who register as the hearing closes are both listed, in the order of th
 
     expect accepted == [true, true, true]
     expect chamber.board().order.map(speaker => speaker.ticket) == [1, 2]
+  })
+}
+
+test "a gift that's struck out as the speech starts is either spoken or on the record as lost" {
+  play(() => {
+    (chamber, (deputy, _)) = (Chamber(), invited("deputy", :clerk))
+    (ann, bo) = (chamber.spokesperson("ann", :oppose), chamber.resident("bo", :oppose))
+    expect bo.give(ann) == ""
+    chamber.open()
+    [struck, started] = at_once([
+      deputy.new_call(Server.duplicates.strike_out(bo.ticket, ann.ticket)),
+      chamber.clerk.new_call(Server.podium.start(Seen.of(ann.ticket))),
+    ]) else panic("each call has an answer")
+
+    expect started
+    expect (chamber.board().podium?.speaker.minutes else 0, chamber.rows().size)
+      == if struck { (3, 1) } else { (6, 0) }
+  })
+}
+
+test "two clerks strike out each of a pair as the other's duplicate, and one of them is left" {
+  play(() => {
+    (chamber, (deputy, _)) = (Chamber(), invited("deputy", :clerk))
+    (bo, robert) = (chamber.at_desk("Bo", :oppose), chamber.at_desk("Robert", :oppose))
+    accepted = at_once([
+      deputy.new_call(Server.duplicates.strike_out(bo, robert)),
+      chamber.clerk.new_call(Server.duplicates.strike_out(robert, bo)),
+    ])
+
+    expect accepted[0] != accepted[1] and chamber.rows().size == 1
+    expect chamber.order() == [if accepted[0] { "Robert" } else { "Bo" }]
   })
 }

@@ -9,10 +9,13 @@ import ./state { State }
 
 pub data Spoken { turn: Int, donors: List<Text>, minutes: Int, length: time.Seconds }
 
-pub type Event = spoke(Spoken) | not_here
+// `spokesperson` is whoever lost the duplicate's minutes.
+pub data Struck { repeated: Text, spokesperson: Text? }
 
-// For a speech, `at` is when it started.
-pub data Row { hearing: Int, at: Moment, name: Text, position: Position, event: Event }
+pub type Event = spoke(Spoken) | not_here | struck_out(Struck)
+
+// For a speech, `at` is when it started. `hearing` is none for a strike between hearings.
+pub data Row { hearing: Int?, at: Moment, name: Text, position: Position, event: Event }
 
 // `closed` is none for the hearing that's in session.
 pub data Held { key number: Int, plan: Plan, closed: Moment? }
@@ -76,6 +79,10 @@ fn incident_row(incident: Incident) -> Row {
     at: incident.at,
     name: incident.name,
     position: incident.position,
-    event: :not_here,
+    event: match incident.kind {
+      :missed_call => :not_here
+      :struck_out(strike) =>
+        :struck_out(Struck { repeated: strike.original_name, spokesperson: strike.spokesperson })
+    },
   }
 }

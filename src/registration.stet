@@ -62,6 +62,10 @@ export mutation register(
     fail calls.invalid("You've already registered on this matter.")
   }
 
+  if access.was_struck_out(db, user, matter_id) {
+    fail calls.invalid("Your registration on this matter was struck out as a duplicate. See a clerk.")
+  }
+
   name = db.names.get(user.id) else panic("joining saves a name")
   if namesakes(db, matter_id, name).any(entry => entry.resident_id is none) {
     fail calls.invalid(

@@ -125,7 +125,7 @@ test "after a second missed call only a clerk can check someone in, until the ne
     chamber.pass_over_next()
     expect bo.check_in() == "" and chamber.order() == ["Bo"]
     expect chamber.rows().all(row => row.event is :not_here)
-    expect chamber.rows().map(row => row.hearing) == [1, 1, 1, 2]
+    expect chamber.rows().map(row => row.hearing else 0) == [1, 1, 1, 2]
   })
 }
 

@@ -4,6 +4,7 @@ import server/http
 import ./account
 import ./account_mail
 import ./board
+import ./duplicates
 import ./gifts
 import ./hearings
 import ./matters
@@ -25,6 +26,7 @@ pub fn config() -> http.Config {
 pub fn add(edit router: backend.Router) {
   account.add_routes(edit router)
   board.add_routes(edit router)
+  duplicates.add_routes(edit router)
   gifts.add_routes(edit router)
   hearings.add_routes(edit router)
   matters.add_routes(edit router)

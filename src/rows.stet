@@ -77,14 +77,36 @@ pub SpeechIndexes is store.Indexes<Int, Speech> {
   }
 }
 
-// A missed call, as the public record keeps it. It has its own copy of the name and the position,
-// since it outlasts the entry.
-pub data Incident { ticket: Int, name: UserName, position: Position, hearing: Int, at: Moment }
+// A missed call or a strike, as the public record keeps it. It has its own copy of each name, since
+// it outlasts the entries. `hearing` is none if it happened between hearings.
+pub data Incident {
+  ticket: Int,
+  name: UserName,
+  position: Position,
+  hearing: Int?,
+  at: Moment,
+  kind: IncidentKind,
+}
 
-pub data IncidentIndexes { missed: store.Index<(Int, Int)> }  // by the ticket and the hearing
+pub type IncidentKind = missed_call | struck_out(Strike)
+
+pub data Strike {
+  resident_id: Text?,  // The account that was struck out, or none for a card from the desk.
+  original: Int,       // The ticket of the entry that it repeated.
+  original_name: UserName,
+  spokesperson: UserName?,  // Who lost its minutes, if anyone on the list had them.
+}
+
+pub data IncidentIndexes {
+  missed: store.Index<(Int, Int)>,   // by the ticket and the hearing
+  struck: store.Index<(Text, Int)>,  // by the account and the matter
+}
 
 pub IncidentIndexes is store.Indexes<(Int, Int), Incident> {
-  fn add_keys(edit self, _key: (Int, Int), incident: Incident) {
-    @missed.add((incident.ticket, incident.hearing))
+  fn add_keys(edit self, key: (Int, Int), incident: Incident) {
+    match incident.kind {
+      :missed_call => if incident.hearing is some(hearing) { @missed.add((incident.ticket, hearing)) }
+      :struck_out(strike) => if strike.resident_id is some(id) { @struck.add((id, key.0)) }
+    }
   }
 }

@@ -1,7 +1,7 @@
 // The conditions behind `State.rules`. Each compares the data before a change with the data after.
 import ./lineup
 import ./names
-import ./rows { Incident, Speech }
+import ./rows { Entry, Incident, Speech, Strike }
 import ./state { State }
 
 pub fn proceedings_are_untouched(before: State, after: State) -> Bool {
@@ -268,19 +268,43 @@ pub fn missed_calls_are_recorded(before: State, after: State) -> Bool {
 }
 
 // An incident takes its matter's next number, and says just what happened in this change.
-pub fn incidents_are_genuine(before: State, after: State, now: Moment) -> Bool {
+pub fn incidents_are_genuine(before: State, after: State, is_clerk: Bool, now: Moment) -> Bool {
   after.incidents.all_changes(before.incidents, ((matter_id, number), _, new_row) => {
     incident = new_row else return false
     entry = before.entries.get(incident.ticket) else return false
     matter = before.matters.get(matter_id) else return false
-    number == before.incidents.count_under(matter_id) + 1
+    open_hearing = if matter.stage is :in_session(_) { some(matter.hearing) } else { none }
+    has_happened = match incident.kind {
+      :missed_call => entry.missed_hearing != matter.hearing
+        and after.entries.get(incident.ticket)?.missed_hearing == matter.hearing
+      :struck_out(strike) => not after.entries.has(incident.ticket) and is_true_of(after, entry, strike)
+    }
+
+    is_clerk
+      and has_happened
+      and number == before.incidents.count_under(matter_id) + 1
       and entry.matter_id == matter_id
       and incident.name == entry.name
       and incident.position == entry.position
-      and incident.hearing == matter.hearing
+      and incident.hearing == open_hearing
       and incident.at == now
-      and entry.missed_hearing != matter.hearing
-      and after.entries.get(incident.ticket)?.missed_hearing == matter.hearing
+  })
+}
+
+fn is_true_of(after: State, struck: Entry, strike: Strike) -> Bool {
+  original = after.entries.get(strike.original) else return false
+  holder = if struck.given_to is some(to) { after.entries.get(to) } else { none }
+  original.matter_id == struck.matter_id
+    and strike.original_name == original.name
+    and strike.resident_id == struck.resident_id
+    and strike.spokesperson == holder?.name
+}
+
+pub fn struck_accounts_stay_off(before: State, after: State) -> Bool {
+  after.entries.all_changes(before.entries, (_, old_entry, new_entry) => {
+    (none, some(entry)) = (old_entry, new_entry) else return true
+    id = entry.resident_id else return true
+    after.incidents.count_by(it => it.struck, (id, entry.matter_id)) == 0
   })
 }
 
@@ -292,9 +316,13 @@ fn new_incident(before: State, after: State, matter_id: Int) -> Incident? {
 // An entry's minutes belong to one ticket at a time, and a ticket has at most one speech. So if
 // they can't move to or from a speech that has begun, they're used only once.
 
+// The one exception is a donor who is struck out on the record.
 pub fn only_owners_move_minutes(before: State, after: State, user_id: Str) -> Bool {
-  after.entries.all_changes(before.entries, (_, old_entry, new_entry) => {
-    old_entry?.given_to == new_entry?.given_to or old_entry?.resident_id == user_id
+  after.entries.all_changes(before.entries, (ticket, old_entry, new_entry) => {
+    if old_entry?.given_to == new_entry?.given_to or old_entry?.resident_id == user_id { return true }
+    (some(was), none) = (old_entry, new_entry) else return false
+    incident = new_incident(before, after, was.matter_id) else return false
+    incident.ticket == ticket and incident.kind is :struck_out(_)
   })
 }
 

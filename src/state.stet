@@ -233,9 +233,15 @@ pub State is saved_state.Stored {
 
     kept_incidents = tx.keeps_rule(
       "no incident is forged",
-      safeguards.incidents_are_genuine(before, after, tx.now),
+      safeguards.incidents_are_genuine(before, after, is_clerk, tx.now),
     )
     proved require kept_incidents
+
+    kept_struck = tx.keeps_rule(
+      "an account that's struck out stays off that list",
+      safeguards.struck_accounts_stay_off(before, after),
+    )
+    proved require kept_struck
   }
 
   // This runs after every change too, and a new release runs it on all the rows before it starts.

@@ -3,6 +3,7 @@
 import ../share/details { Details, DonorLimit }
 import ../share/positions { Position }
 import ../share/stages { Plan, Stage }
+import ./rows { Strike }
 
 const plan = Plan { starts: Moment.epoch(), place: "City Hall", minutes: 30 }
 
@@ -305,7 +306,14 @@ test "nobody starts while another is speaking, or while they're passed over" {
 
 fn missed_call(db: State, ticket: Int) -> Incident {
   listed = db.entries.get(ticket) else panic("they're on the list")
-  Incident { ticket, name: listed.name, position: listed.position, hearing: 2, at: Moment.epoch() }
+  Incident {
+    ticket,
+    name: listed.name,
+    position: listed.position,
+    hearing: 2,
+    at: Moment.epoch(),
+    kind: :missed_call,
+  }
 }
 
 fn pass_over(edit db: State, ticket: Int, hearing: Int = 2) {
@@ -427,6 +435,59 @@ test "not even a clerk can give a resident's minutes, or take them back" {
   expect broken_rule(before, "ann", db => give(edit db, ann, none)) == ""
   expect broken_rule(before, "clerk", db => give(edit db, ann, none)) == rule
   expect broken_rule(before, "clerk", db => withdraw(edit db, ann)) == rule
+}
+
+// Ann has given her minutes to Bo, and repeats Cy.
+const true_strike = Strike {
+  resident_id: "ann",
+  original: cy,
+  original_name: "cy",
+  spokesperson: "bo",
+}
+
+fn strike_ann(edit db: State, strike: Strike = true_strike) {
+  db.incidents.put((1, 1), Incident { ..missed_call(db, ann), kind: :struck_out(strike) })
+  withdraw(edit db, ann)
+}
+
+test "only a clerk strikes a donor out, before their minutes are spoken, and they stay off" {
+  var before = second_hearing()
+  give(edit before, ann, bo)
+  expect broken_rule(before, "clerk", db => strike_ann(edit db)) == ""
+  expect broken_rule(before, "ann", db => strike_ann(edit db)) == "no incident is forged"
+
+  var spoken = copy before
+  spoken.speeches.put(bo, speech(:oppose, ended: each(none, some(Moment.epoch()))))
+  expect broken_rule(spoken, "clerk", db => strike_ann(edit db))
+    == "minutes don't move once a speech has begun"
+
+  strike_ann(edit before)
+  expect broken_rule(before, "ann", db => register(edit db, "ann"))
+    == "an account that's struck out stays off that list"
+}
+
+test "a strike can't be recorded wrongly, or cover the loss of another's gift" {
+  var before = second_hearing()
+  give(edit before, ann, bo)
+  before.entries.put(0, Entry { ..entry("cy", :oppose), matter_id: 2 })
+  for forged in [
+    Strike { ..true_strike, resident_id: "bo" },
+    Strike { ..true_strike, original: ann, original_name: "ann" },
+    Strike { ..true_strike, original: 0 },
+    Strike { ..true_strike, original_name: "bo" },
+    Strike { ..true_strike, spokesperson: none },
+  ] {
+    expect broken_rule(before, "clerk", db => strike_ann(edit db, forged))
+      == "no incident is forged"
+  }
+
+  give(edit before, cy, bo)
+  broken = broken_rule(before, "clerk", db => {
+    strike_ann(edit db)
+    withdraw(edit db, cy)
+  })
+
+  expect broken == "only their owner gives minutes or takes them back"
 }
 
 test "minutes can't move to or from a speech that has begun" {

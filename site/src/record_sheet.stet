@@ -10,11 +10,13 @@ pub fn text(rows: [Row]) -> Text {
     "Event",
   ])
   for row in rows {
-    common: List<Text> = ["{row.hearing}", locale.date_time(row.at), row.name, row.position.label]
+    hearing = row.hearing.map(number => "{number}") else ""
+    common: List<Text> = [hearing, locale.date_time(row.at), row.name, row.position.label]
     rest: List<Text> = match row.event {
       :spoke(speech) =>
         [speech.donors.join("; "), "{speech.minutes}", "{speech.length.seconds()}", "Spoke"]
       :not_here => ["", "", "", "Not here"]
+      :struck_out(strike) => ["", "", "", "Struck out as a duplicate of {strike.repeated}"]
     }
 
     sheet.write_row(common + rest)
