@@ -54,7 +54,8 @@ The brief doesn't settle these. Each says what the app does today.
 - A clerk can only call the person who is next, and only while there's time left. If they aren't there, they're passed over until they're checked in, or the hearing closes. They keep their place, but don't count as waiting meanwhile. They can still give their minutes away, and are then listed only as a donor.
 - Someone who missed their call is unheard, and is carried over like everyone else.
 - The record shows each missed call in its place among that hearing's speeches, even if the person returns or leaves. It counts as no speech or minutes. Calls that were missed before the app recorded them don't appear, or count against checking in.
-- The download has the record's rows in the order that they happened, with a speech placed by its start. Its last column, "Event", says what each row is, and cells that don't apply are empty. It's offered once there's any row.
+- The record lists strikes below the hearings. Each has its time, name and position, whom it repeated, and any spokesperson on the list who lost its minutes.
+- The download has the record's rows in the order that they happened, with a speech placed by its start. Its last column, "Event", says what each row is, and cells that don't apply are empty, as "Hearing" is for a strike while none is open. It's offered once there's any row.
 - A start that's undone uses no minutes and no turn, and isn't on the record.
 - A hearing can't be scheduled in the past. It can be opened early or late, its length runs from when it's opened, and a clerk can extend it, up to 12 hours in all. It never closes by itself.
 - Estimates assume that each speaker uses all their minutes, with 30 seconds between speakers. Someone who would start after time is up is "unlikely to be reached". Someone who would start in time but finish late is "borderline", and gets their full minutes if they're called.

@@ -77,9 +77,9 @@ These aren't proved, but a save that breaks one is refused: only a clerk can set
 | share/ | The types that both sides use |
 | src/chamber.tests | The helpers that the tests share |
 
-The page uses Stet's look, data table, dialogs, menus, toasts and icons. It leaves out these parts:
+The page uses Stet's look, data table, dialogs, menus, combobox, toasts and icons. It leaves out these parts:
 - Tabs, since each of a matter's screens has its own address, so they're links.
-- The combobox, since only a few people offer to be a spokesperson, and a donor should see all their places at once.
+- The combobox for choosing a spokesperson, since only a few people offer, and a donor should see all their places at once.
 - Sortable lists, since nobody may reorder the speakers.
 - Shortcuts, since recording a speech can't be undone, and a stray key shouldn't do it.
 

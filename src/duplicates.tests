@@ -97,6 +97,64 @@ test "a clerk strikes out a duplicate that has given its minutes away" with test
   })
 }
 
+test "the record shows each strike, and the struck account's page says why" with test_tabs {
+  play(() => {
+    Trio { chamber, ann, bo, robert } = trio()
+    (cy, own_tab) = (chamber.resident("Cy", :support), chamber.tab(robert.client))
+    expect robert.give(ann) == "" and chamber.strike_out(robert, bo) == ""
+    wait(1m)
+    chamber.close()
+    expect chamber.strike_out(cy, bo) == ""
+    bo.client.send(Server.registration.withdraw(bo.ticket))
+
+    tab = chamber.tab(anonymous(), "/record")
+    expect shown(tab, ".strikes :is(strong, .position, small, .figure)") == [
+      "Robert",
+      "Against",
+      "A duplicate of Bo. Ann lost its minutes.",
+      "Mar 1, 2027, 9:00 AM",
+      "Cy",
+      "For",
+      "A duplicate of Bo.",
+      "Mar 1, 2027, 9:01 AM",
+    ]
+    expect shown(tab, ".hearing strong").is_empty()
+    expect chamber.download() == [
+      `1,"Mar 1, 2027, 9:00 AM",Robert,Against,,,,Struck out as a duplicate of Bo`,
+      `,"Mar 1, 2027, 9:01 AM",Cy,For,,,,Struck out as a duplicate of Bo`,
+    ]
+
+    told = shown(own_tab, "aside .standing").join("")
+    expect told.contains("struck out as a duplicate") and told.ends_with("see a clerk.")
+    expect not own_tab.is_visible("Register") and chamber.tab(bo.client).is_visible("Register")
+  })
+}
+
+test "a strike needs a choice, and is refused if the speech begins meanwhile" with test_tabs {
+  play(() => {
+    Trio { chamber, ann, bo: _, robert } = trio()
+    expect robert.give(ann) == ""
+    tab = chamber.tab(chamber.clerk, "/registrations")
+    tab.click("Actions for Robert")
+    tab.click("Strike out as a duplicate")
+    expect tab.is_visible("Ann loses those minutes.")
+    tab.type("Which registration does it repeat?", "elm")
+    expect shown(tab, "[role=option]").map(label => Text(label.cut(',').0)) == ["Ann", "Bo"]
+    tab.press("tab")
+    tab.click("Strike it out")
+    expect tab.is_visible("Choose one of the options.")
+
+    tab.type("Which registration does it repeat?", "Bo, 1 Elm Street (Against, ticket 2)")
+    tab.press("tab")
+    chamber.start_next()
+    wait(3s)
+    tab.click("Strike it out")
+    expect tab.is_visible("Those minutes are being spoken right now.")
+    tab.click("Cancel")
+    expect not tab.is_visible("Strike it out") and chamber.rows().is_empty()
+  })
+}
+
 type Use = kept | missed_call | given | given_to_original | stranded | pooled | carried_over
 
 test "whatever a duplicate has done with its unspoken minutes, a clerk can strike it out"

@@ -63,7 +63,9 @@ export mutation register(
   }
 
   if access.was_struck_out(db, user, matter_id) {
-    fail calls.invalid("Your registration on this matter was struck out as a duplicate. See a clerk.")
+    fail calls.invalid(
+      "Your registration on this matter was struck out as a duplicate. See a clerk."
+    )
   }
 
   name = db.names.get(user.id) else panic("joining saves a name")

@@ -213,7 +213,10 @@ test "a clerk reads everyone's status, adds someone, checks one in and removes o
     expect shown(tab, ".roster .standing")[..4]
       == ["Gave minutes (bo)", "Missed their call", "Heard", "Waiting"]
     expect shown(tab, ".roster .speaker small")[5..] == ["2 Desk Row", "7 Quay Road"]
-    expect not tab.is_visible("Actions for ann") and not tab.is_visible("Actions for Cy")
+    expect not tab.is_visible("Actions for Cy")
+    tab.click("Actions for ann")
+    expect shown(tab, "[role=menuitem]") == ["Strike out as a duplicate"]
+    tab.press("escape")
 
     tab.click("Actions for bo")
     tab.click("They're back")

@@ -2,6 +2,7 @@
 import ../../share/stages { Stage }
 import ../../src/account
 import ../../src/board { Board, Speaker }
+import ../../src/duplicates
 import ../../src/matters
 import ../../src/registration
 import ./clock
@@ -20,6 +21,7 @@ view OrderScreen(id: Int) at "/matters/{id}" in Shell {
   live shown = await Server.board.show(id)
   live viewer = await Server.account.viewer()
   live mine = await Server.registration.mine(id)
+  live was_struck_out = await Server.duplicates.was_struck_out(id)
   live stage = @notice.sitting.stage
   live order = turns.of(@shown, @stage, clock.now)
 
@@ -28,6 +30,14 @@ view OrderScreen(id: Int) at "/matters/{id}" in Shell {
       if @mine is some(mine) {
         <aside class="card stack">
           <YourMinutes mine={mine} order={@order} is_concluded={@stage is :concluded}/>
+        </aside>
+      } else if @was_struck_out {
+        <aside class="card stack">
+          <h2>"Your registration"</h2>
+          <p class="standing alert warning">
+            "It was struck out as a duplicate, so this account can't register on this matter again. "
+            "If that's a mistake, see a clerk."
+          </p>
         </aside>
       } else if @stage is not :concluded {
         <aside class="card stack">

@@ -1,4 +1,4 @@
-// Every speech and missed call so far, and how the time has been shared among the positions.
+// Every speech, missed call and strike, and how the time has been shared among the positions.
 import browser
 import fields
 import icons { Icon }
@@ -45,6 +45,7 @@ view RecordScreen(id: Int) at "/matters/{id}/record" in Shell {
         rows={@heard.rows.filter(it => it.hearing == hearing.number and it.event is not :struck_out(_))}
       />
     }
+    <Strikes rows={@heard.rows.filter(it => it.event is :struck_out(_))}/>
   </MatterPage>
 }
 
@@ -150,4 +151,27 @@ view SpeechTable(rows: List<Row>, label: Str) {
     }
   </data_table.Table>
   if rows.size > 25 { <data_table.Footer table={@table}/> }
+}
+
+// These have a list of their own, since a strike can come before or between hearings.
+view Strikes(rows: List<Row>) {
+  if rows.is_empty() { return }
+
+  <h2>"Struck out"</h2>
+  <ul class="list strikes">
+    for i, row in rows key i {
+      :struck_out(strike) = row.event else continue
+      <li>
+        <div class="speaker">
+          <strong>{row.name}</strong>
+          <PositionLabel position={row.position}/>
+          <small>
+            "A duplicate of {strike.repeated}."
+            if strike.spokesperson is some(name) { " {name} lost its minutes." }
+          </small>
+        </div>
+        <span class="figure">{locale.date_time(row.at)}</span>
+      </li>
+    }
+  </ul>
 }

@@ -12,6 +12,7 @@ import ./labels { PositionLabel }
 import ./layout { Field, Shell }
 import ./matter_page { MatterPage }
 import ./register_form { PositionChoice }
+import ./strike_dialog { StrikeDialog }
 
 view RegistrationsScreen(id: Int) at "/matters/{id}/registrations" in Shell {
   live everyone = await Server.registration.everyone(id)
@@ -54,6 +55,8 @@ data Line { ticket: Int, name: Text, address: Text, position: Text, status: Text
 Line is fields.Fields
 
 view Roster(everyone: List<Registration>) {
+  var striking: Int? = none  // the ticket that the dialog is open for
+
   live lines = everyone.map(it => Line {
     ticket: it.ticket,
     name: it.name,
@@ -75,11 +78,14 @@ view Roster(everyone: List<Registration>) {
     <DataTable table={@table} label="Registrations">
       view cell(line, field) {
         if everyone.first_where(it => it.ticket == line.ticket) is some(person) {
-          <Cell person={person} field={field}/>
+          <Cell person={person} field={field} on.strike={@striking = person.ticket}/>
         }
       }
     </DataTable>
   </div>
+  if everyone.first_where(it => it.ticket == @striking) is some(person) {
+    <StrikeDialog duplicate={person} everyone={everyone} on.close={@striking = none}/>
+  }
 }
 
 fn status(person: Registration) -> Str {
@@ -93,7 +99,7 @@ fn status(person: Registration) -> Str {
   }
 }
 
-view Cell(person: Registration, field: Str) {
+view Cell(person: Registration, field: Str, on.strike) {
   match field {
     "name" => {
       <div class="speaker">
@@ -112,13 +118,13 @@ view Cell(person: Registration, field: Str) {
         if person.gift?.name is some(name) { <span class="muted">" ({name})"</span> }
       </span>
     }
-    else => if person.gift is none and person.standing is :waiting | :passed_over {
-      <Actions person={person}/>
+    else => if person.standing is :waiting | :passed_over | :stranded {
+      <Actions person={person} on.strike={on.strike()}/>
     }
   }
 }
 
-view Actions(person: Registration) {
+view Actions(person: Registration, on.strike) {
   action remove() {
     skip if running
 
@@ -135,16 +141,19 @@ view Actions(person: Registration) {
 
   <menus.Menu class="ghost icon small" aria-label="Actions for {person.name}">
     view label() { <Icon name={icons.ellipsis}/> }
-    if person.standing is :passed_over {
-      <menus.MenuItem on.click={Server.registration.check_in(person.ticket)}>
-        "They're back"
+    if person.gift is none {
+      if person.standing is :passed_over {
+        <menus.MenuItem on.click={Server.registration.check_in(person.ticket)}>
+          "They're back"
+        </menus.MenuItem>
+      }
+      <menus.MenuItem
+        on.click={Server.gifts.set_spokesperson(person.ticket, not person.is_spokesperson)}
+      >
+        if person.is_spokesperson { "Stop new gifts" } else { "Make a spokesperson" }
       </menus.MenuItem>
+      <menus.MenuItem on.click={remove()}>"Remove from the list"</menus.MenuItem>
     }
-    <menus.MenuItem
-      on.click={Server.gifts.set_spokesperson(person.ticket, not person.is_spokesperson)}
-    >
-      if person.is_spokesperson { "Stop new gifts" } else { "Make a spokesperson" }
-    </menus.MenuItem>
-    <menus.MenuItem on.click={remove()}>"Remove from the list"</menus.MenuItem>
+    <menus.MenuItem on.click={on.strike()}>"Strike out as a duplicate"</menus.MenuItem>
   </menus.Menu>
 }
