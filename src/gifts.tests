@@ -97,6 +97,22 @@ test "a gift is carried over, and waits for its donor if the spokesperson leaves
   })
 }
 
+test "a clerk can make a spokesperson of a card from the desk, but can only stop an account's gifts" {
+  play(() => {
+    chamber = Chamber()
+    chamber.open()
+    (bo, dee) = (chamber.resident("Bo", :oppose), chamber.at_desk("Dee", :oppose))
+    not_theirs = "Only that resident can offer to be a spokesperson."
+    expect refusal(chamber.clerk, Server.gifts.set_spokesperson(dee, true)) == ""
+    expect refusal(chamber.clerk, Server.gifts.set_spokesperson(bo.ticket, true)) == not_theirs
+
+    bo.client.send(Server.gifts.set_spokesperson(bo.ticket, true))
+    expect refusal(chamber.clerk, Server.gifts.set_spokesperson(bo.ticket, false)) == ""
+    expect refusal(chamber.clerk, Server.gifts.set_spokesperson(bo.ticket, true)) == not_theirs
+    expect chamber.board().order.map(speaker => speaker.has_room) == [false, true]
+  })
+}
+
 // ## Through the page
 
 test "one resident offers to be a spokesperson, and another gives and takes back" with test_tabs {
