@@ -357,6 +357,16 @@ pub fn gifts_go_to_allies(before: State, after: State) -> Bool {
   })
 }
 
+// One gift stops a spokesperson from giving their own minutes, so nobody is made one unasked. A
+// card from the desk can't give its minutes anyway.
+pub fn only_owners_offer(before: State, after: State, user_id: Str) -> Bool {
+  after.entries.all_changes(before.entries, (_, old_entry, new_entry) => {
+    entry = new_entry else return true
+    is_new_offer = entry.is_spokesperson and old_entry?.is_spokesperson != true
+    not is_new_offer or entry.resident_id is none or entry.resident_id == user_id
+  })
+}
+
 // Only a new gift is tested, since lowering the limit undoes none.
 pub fn donors_are_limited(before: State, after: State) -> Bool {
   after.entries.all_changes(before.entries, (_, old_entry, new_entry) => {

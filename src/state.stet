@@ -242,6 +242,12 @@ pub State is saved_state.Stored {
       safeguards.struck_accounts_stay_off(before, after),
     )
     proved require kept_struck
+
+    kept_offers = tx.keeps_rule(
+      "only a resident makes themselves a spokesperson",
+      safeguards.only_owners_offer(before, after, tx.user_id),
+    )
+    proved require kept_offers
   }
 
   // This runs after every change too, and a new release runs it on all the rows before it starts.

@@ -124,7 +124,12 @@ test "two entries on a list can only share a name if each has an account" {
   before.entries.put(ann, Entry { ..entry("ann", :oppose), resident_id: first_id })
   broken = broken_rule(before, "clerk", db => {
     db.last_ticket = 4
-    db.entries.put(4, Entry { ..entry("ANN", :support), resident_id: second_id })
+    db.entries.put(4, Entry {
+      ..entry("ANN", :support),
+      resident_id: second_id,
+      is_spokesperson: false,
+    })
+
     db.addresses.put(4, Private<Address>(second_id else "", "4 Elm Street"))
   })
 
@@ -528,6 +533,18 @@ test "a gift can reach the limit on donors but not pass it, and a lower limit un
   give(edit before, ann, bo)
   edited = Entry { ..entry("ann", :oppose), given_to: bo, is_spokesperson: false }
   expect broken_rule(before, "ann", db => db.entries.put(ann, edited)) == ""
+}
+
+test "a clerk can only switch on the offer of a card from the desk, but can switch off any" {
+  (resident_id, was_on) = (each(some("ann"), none), each(false, true))
+  var before = second_hearing()
+  before.entries.put(ann, Entry { ..entry("ann", :oppose), resident_id, is_spokesperson: was_on })
+  broken = broken_rule(before, "clerk", db => {
+    _ = db.entries.update(ann, listed => { listed.is_spokesperson = not was_on })
+  })
+
+  rule = "only a resident makes themselves a spokesperson"
+  expect broken == if was_on or resident_id is none { "" } else { rule }
 }
 
 test "a chain of gifts can't be made from either end" {
