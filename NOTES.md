@@ -5,15 +5,15 @@ A *matter* is one question before the city, such as a rezoning. It has one speak
 ## Open questions
 The brief doesn't settle these. Each says what the app does today.
 
-- **May a clerk make someone with an account a spokesperson?** Yes, without asking them. After one gift, which they can't refuse, that person can't give their own minutes away. The alternative is to allow it only for cards from the desk.
 
 ## Rules that always hold
 
 ### Who may do what
 - **Visitors** see every matter, its running order and its record. Names, positions and gifts of minutes are public.
 - **Residents** also register, withdraw, offer to be a spokesperson, and give or take back their own minutes.
-- **Clerks** also post matters, schedule, open and close hearings, record speeches, register people at the desk, check them in, make them spokespeople, remove them from a list and strike out duplicates. Nobody else can.
+- **Clerks** also post matters, schedule, open and close hearings, record speeches, register people at the desk, check them in, stop a spokesperson's new gifts, remove them from a list and strike out duplicates. Nobody else can.
 - **Admins** are clerks who also give out roles.
+- Only the resident can switch on their offer to be a spokesperson. A clerk can do so for a card from the desk.
 - Only clerks and the resident see a home address. Only clerks see email addresses.
 
 ### Turns

@@ -52,6 +52,11 @@ pub fn may_check_in(db: State, user: User, ticket: Int, entry: Entry) -> Bool {
     or db.incidents.count_by(it => it.missed, (ticket, current.hearing)) < 2
 }
 
+// Given an entry that the user manages, says whether they can make it a spokesperson.
+pub fn may_offer(user: User, entry: Entry) -> Bool {
+  entry.resident_id is none or entry.resident_id == user.id
+}
+
 // Returns none unless the row is the user's own, or they're a clerk.
 pub fn private_row<T>(user: User, stored: Private<T>) -> read T? {
   from stored

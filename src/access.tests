@@ -79,6 +79,7 @@ test "only clerks and the resident can tell where they live" with scenarios {
       () => ann.post_call(Server.registration.register(chamber.id, :oppose, "19 Otter Lane")),
     )
 
+    offer_first_speaker(chamber, ann)
     give_to_first_speaker(chamber, bo)
     _ = ann.send(Server.registration.mine(chamber.id))  // A strike erases the address.
     if fate == "is struck out" { strike_out_first_speaker(chamber) }
@@ -97,16 +98,20 @@ fn register_ann(chamber: Chamber, mailbox: Str) -> Reply {
   accept_invitation(anonymous(), mailbox, name: "Ann")
   ann = signed_in(mailbox)
   reply = ann.post_call(Server.registration.register(chamber.id, :oppose, "4 Heron Way"))
+  offer_first_speaker(chamber, ann)
 
   // The outsiders repeat the scene's requests, so they'd otherwise sign in as her.
   ann.send(Server.account.change_password("a-password", "her-own-password"))
   reply
 }
 
+fn offer_first_speaker(chamber: Chamber, owner: TestClient) {
+  owner.send(Server.gifts.set_spokesperson(chamber.board().order[0].ticket, true))
+}
+
 // A donor is told more about their spokesperson than other residents are.
 fn give_to_first_speaker(chamber: Chamber, donor: TestClient) {
   spokesperson = chamber.board().order[0].ticket
-  chamber.clerk.send(Server.gifts.set_spokesperson(spokesperson, true))
   ticket = donor.send(Server.registration.register(chamber.id, :oppose, "1 Elm Street"))
   donor.send(Server.gifts.give(ticket, spokesperson))
 }

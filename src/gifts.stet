@@ -11,6 +11,10 @@ import ./state { State }
 export mutation set_spokesperson(user: User, edit db: State, ticket: Int, is_spokesperson: Bool) {
   entry = access.managed_entry(db, user, ticket)
   check_unspoken(db, entry.voice(ticket))
+  if is_spokesperson and not access.may_offer(user, entry) {
+    fail calls.forbidden("Only that resident can offer to be a spokesperson.")
+  }
+
   db.entries.put(ticket, Entry { ..entry, is_spokesperson })
 }
 

@@ -139,6 +139,19 @@ test "one resident offers to be a spokesperson, and another gives and takes back
   })
 }
 
+test "a clerk's menu can stop a resident's new gifts, but doesn't offer to start them"
+    with test_tabs {
+  play(() => {
+    chamber = Chamber()
+    _ = chamber.spokesperson("bo", :oppose)
+    tab = chamber.tab(chamber.clerk, "/registrations")
+    tab.click("Actions for bo")
+    tab.click("Stop new gifts")
+    tab.click("Actions for bo")
+    expect shown(tab, "[role=menuitem]") == ["Remove from the list", "Strike out as a duplicate"]
+  })
+}
+
 test "a donor whose request arrives just after the speech begins is told so" with test_tabs {
   play(() => {
     chamber = Chamber()

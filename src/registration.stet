@@ -29,6 +29,7 @@ pub data Registration {
   donors: List<Text>,
   gift: Gift?,
   may_check_in: Bool,
+  may_offer: Bool,
 }
 
 export query mine(user: User?, db: State, matter_id: Int) -> Registration? by anyone {
@@ -168,5 +169,6 @@ fn describe(db: State, user: User, ticket: Int) -> Registration {
     donors: lineup.donor_names(db, ticket),
     gift: entry.given_to.map(to => Gift { ticket: to, name: db.entries.get(to)?.name }),
     may_check_in: access.may_check_in(db, user, ticket, entry),
+    may_offer: access.may_offer(user, entry),
   }
 }

@@ -147,11 +147,13 @@ view Actions(person: Registration, on.strike) {
           "They're back"
         </menus.MenuItem>
       }
-      <menus.MenuItem
-        on.click={Server.gifts.set_spokesperson(person.ticket, not person.is_spokesperson)}
-      >
-        if person.is_spokesperson { "Stop new gifts" } else { "Make a spokesperson" }
-      </menus.MenuItem>
+      if person.is_spokesperson or person.may_offer {
+        <menus.MenuItem
+          on.click={Server.gifts.set_spokesperson(person.ticket, not person.is_spokesperson)}
+        >
+          if person.is_spokesperson { "Stop new gifts" } else { "Make a spokesperson" }
+        </menus.MenuItem>
+      }
       <menus.MenuItem on.click={remove()}>"Remove from the list"</menus.MenuItem>
     }
     <menus.MenuItem on.click={on.strike()}>"Strike out as a duplicate"</menus.MenuItem>
