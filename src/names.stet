@@ -1,7 +1,30 @@
-// A card from the desk has no account, so only its name says whose it is.
+// Which names are accepted, and which count as the same.
 import unicode
 
-// Names have the same key if they differ only in case, spacing, punctuation or what can't be seen.
+// This isn't a `where` on UserName, since names that were saved without it still have to open.
+pub fn is_legible(name: Str) -> Bool {
+  var has_visible = false
+  for c in name.chars {
+    if is_control(c) { return false }
+    if (unicode.is_letter(c) or unicode.is_digit(c)) and not is_invisible(c) { has_visible = true }
+  }
+
+  has_visible
+}
+
+// The first range has Unicode's two line breaks, and then its direction embeddings and overrides.
+// The second has its isolates.
+fn is_control(c: Char) -> Bool {
+  unicode.category(c) is :control or c is '\u{2028}'..='\u{202e}' | '\u{2066}'..='\u{2069}'
+}
+
+// Unicode doesn't call the two blank hieroglyphs ignorable, but they're letters that show nothing.
+fn is_invisible(c: Char) -> Bool {
+  unicode.is_default_ignorable(c) or c is '\u{13441}' | '\u{13442}'
+}
+
+// A card from the desk has no account, so only its name says whose it is. Names have the same key
+// if they differ only in case, spacing, punctuation or what can't be seen.
 pub fn key_of(name: Str) -> Text {
   var letters = ""
   for c in name.chars {

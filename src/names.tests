@@ -33,3 +33,33 @@ test "a name in any script is accepted" with scenarios {
     expect answers(name) == ["", "", ""]
   })
 }
+
+test "no control character or change of direction can hide anywhere in a name" {
+  ranges = [(0, 0x1f), (0x7f, 0x9f), (0x2028, 0x2029), (0x202a, 0x202e), (0x2066, 0x2069)]
+  for (first, last) in ranges {
+    for code in first..=last {
+      c = Char.of(code) else panic("that's a character")
+      expect not is_legible("{c}Ann") and not is_legible("A{c}nn") and not is_legible("Ann{c}")
+    }
+  }
+}
+
+test "fillers, marks and signs aren't a name alone, but don't spoil one" {
+  filler = each(
+    "\u{115f}\u{1160}",
+    "\u{ffa0}",
+    "\u{13441}",
+    "\u{13442}",
+    "\u{2800}",
+    "\u{200b}",
+    "\u{200d}",
+    "\u{200f}",
+    "\u{301}",
+    "\u{202f}",
+    "- _",
+    "🙂",
+  )
+
+  expect not is_legible(filler)
+  for letter in ["A", "7", "٧", "र", "한", "ש", "𠮷"] { expect is_legible("{filler}{letter}") }
+}

@@ -94,6 +94,15 @@ pub fn desk_names_are_unique(before: State, after: State) -> Bool {
   })
 }
 
+// An account's entry takes the account's name, which may have been saved before this rule.
+pub fn new_names_are_legible(before: State, after: State) -> Bool {
+  after.names.all_new_values(before.names, name => copy name, name => names.is_legible(name))
+    and after.entries.all_changes(before.entries, (_, old_entry, new_entry) => {
+      (none, some(entry)) = (old_entry, new_entry) else return true
+      entry.resident_id is not none or names.is_legible(entry.name)
+    })
+}
+
 pub fn concluded_lists_are_shut(before: State, after: State) -> Bool {
   after.entries.all_changes(before.entries, (_, old_entry, new_entry) => {
     entry = new_entry else return true

@@ -73,6 +73,9 @@ pub State is saved_state.Stored {
     only_own_address = addresses.all_old_rows(before.addresses, row => row.owner == tx.user_id)
     tx.guard_rule("only a clerk can erase someone else's address", only_own_address or is_clerk)
 
+    are_legible = safeguards.new_names_are_legible(before, after)
+    tx.guard_rule("no new name is blank or disguised", are_legible)
+
     kept_clerks = tx.keeps_rule(
       "only a clerk runs a hearing",
       is_clerk or safeguards.proceedings_are_untouched(before, after),

@@ -69,6 +69,29 @@ test "only a clerk can set someone else's name" {
     == "only a clerk can set someone else's name"
 }
 
+test "a disguised name can't be saved, but an account that has one can still register" {
+  (name, rule): (UserName, Str) = ("\u{202e}eeL nnA", "no new name is blank or disguised")
+  var before = second_hearing()
+  expect broken_rule(before, "di", db => db.names.put("di", name)) == rule
+
+  before.names.put("di", name)
+  resident_id = each(some("di"), none)
+  broken = broken_rule(before, "clerk", db => {
+    db.last_ticket = 4
+    db.entries.put(4, Entry {
+      matter_id: 1,
+      resident_id,
+      name,
+      position: :oppose,
+      first_hearing: 2,
+    })
+
+    db.addresses.put(4, Private<Address>(resident_id else "", "4 Elm Street"))
+  })
+
+  expect broken == if resident_id is none { rule } else { "" }
+}
+
 test "only a clerk can post a matter" {
   matter = Matter { details: Details { title: "Mill Street" } }
   expect broken_rule(State {}, "clerk", db => db.matters.put(1, matter)) == ""
