@@ -1,5 +1,15 @@
 // Which names are accepted, and which count as the same.
+import calls
 import unicode
+
+pub fn check_legible(name: Str) {
+  if not is_legible(name) {
+    fail calls.invalid(
+      "Enter a name with a letter or digit, and no line breaks or hidden controls.",
+      field: "name",
+    )
+  }
+}
 
 // This isn't a `where` on UserName, since names that were saved without it still have to open.
 pub fn is_legible(name: Str) -> Bool {

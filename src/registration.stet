@@ -88,6 +88,7 @@ export mutation register_at_desk(
   position: Position,
   address: Address,
 ) -> Int {
+  names.check_legible(name)
   if not namesakes(db, matter_id, name).is_empty() {
     fail calls.invalid(
       "That name is on the list. If this is someone else, add an initial.",
