@@ -105,7 +105,9 @@ pub data IncidentIndexes {
 pub IncidentIndexes is store.Indexes<(Int, Int), Incident> {
   fn add_keys(edit self, key: (Int, Int), incident: Incident) {
     match incident.kind {
-      :missed_call => if incident.hearing is some(hearing) { @missed.add((incident.ticket, hearing)) }
+      :missed_call => if incident.hearing is some(hearing) {
+        @missed.add((incident.ticket, hearing))
+      }
       :struck_out(strike) => if strike.resident_id is some(id) { @struck.add((id, key.0)) }
     }
   }

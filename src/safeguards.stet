@@ -286,7 +286,8 @@ pub fn incidents_are_genuine(before: State, after: State, is_clerk: Bool, now: M
     has_happened = match incident.kind {
       :missed_call => entry.missed_hearing != matter.hearing
         and after.entries.get(incident.ticket)?.missed_hearing == matter.hearing
-      :struck_out(strike) => not after.entries.has(incident.ticket) and is_true_of(after, entry, strike)
+      :struck_out(strike) =>
+        not after.entries.has(incident.ticket) and is_true_of(before, after, entry, strike)
     }
 
     is_clerk
@@ -300,9 +301,9 @@ pub fn incidents_are_genuine(before: State, after: State, is_clerk: Bool, now: M
   })
 }
 
-fn is_true_of(after: State, struck: Entry, strike: Strike) -> Bool {
+fn is_true_of(before: State, after: State, struck: Entry, strike: Strike) -> Bool {
   original = after.entries.get(strike.original) else return false
-  holder = if struck.given_to is some(to) { after.entries.get(to) } else { none }
+  holder = if struck.given_to is some(to) { before.entries.get(to) } else { none }
   original.matter_id == struck.matter_id
     and strike.original_name == original.name
     and strike.resident_id == struck.resident_id
@@ -328,7 +329,10 @@ fn new_incident(before: State, after: State, matter_id: Int) -> Incident? {
 // The one exception is a donor who is struck out on the record.
 pub fn only_owners_move_minutes(before: State, after: State, user_id: Str) -> Bool {
   after.entries.all_changes(before.entries, (ticket, old_entry, new_entry) => {
-    if old_entry?.given_to == new_entry?.given_to or old_entry?.resident_id == user_id { return true }
+    if old_entry?.given_to == new_entry?.given_to or old_entry?.resident_id == user_id {
+      return true
+    }
+
     (some(was), none) = (old_entry, new_entry) else return false
     incident = new_incident(before, after, was.matter_id) else return false
     incident.ticket == ticket and incident.kind is :struck_out(_)

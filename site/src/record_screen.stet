@@ -42,7 +42,9 @@ view RecordScreen(id: Int) at "/matters/{id}/record" in Shell {
     for hearing in @heard.hearings.reversed() {
       <HearingRecord
         hearing={hearing}
-        rows={@heard.rows.filter(it => it.hearing == hearing.number and it.event is not :struck_out(_))}
+        rows={@heard.rows.filter(
+          it => it.hearing == hearing.number and it.event is not :struck_out(_)
+        )}
       />
     }
     <Strikes rows={@heard.rows.filter(it => it.event is :struck_out(_))}/>

@@ -13,8 +13,12 @@ pub fn text(rows: [Row]) -> Text {
     hearing = row.hearing.map(number => "{number}") else ""
     common: List<Text> = [hearing, locale.date_time(row.at), row.name, row.position.label]
     rest: List<Text> = match row.event {
-      :spoke(speech) =>
-        [speech.donors.join("; "), "{speech.minutes}", "{speech.length.seconds()}", "Spoke"]
+      :spoke(speech) => [
+        speech.donors.join("; "),
+        "{speech.minutes}",
+        "{speech.length.seconds()}",
+        "Spoke",
+      ]
       :not_here => ["", "", "", "Not here"]
       :struck_out(strike) => ["", "", "", "Struck out as a duplicate of {strike.repeated}"]
     }

@@ -12,7 +12,12 @@ pub view StrikeDialog(duplicate: Registration, everyone: List<Registration>, on.
     .map(option_for)
     .filter(option => text_search.contains(option.label, @search))
 
-  <dialog.AlertDialog aria-label="Strike out {duplicate.name}?" class="strike" on.close={on.close()}>
+  <dialog.AlertDialog
+    aria-label="Strike out {duplicate.name}?"
+    class="strike"
+    on.close={on.close()}
+  >
+    // allow(unchecked-edit): its one field starts empty, and replaces nothing.
     <form
       data-never-store=""
       on.submit={
