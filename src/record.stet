@@ -24,6 +24,15 @@ pub data Held { key number: Int, plan: Plan, closed: Moment? }
 pub data Record { hearings: List<Held>, rows: List<Row> }
 
 export query show(db: State, matter_id: Int) -> Record by anyone {
+  // No missed call or strike is left out.
+  claim if succeeds {
+    every number: Int {
+      if db.incidents.row((matter_id, number)) is some(incident) {
+        any row in result.rows { tells_of(row, incident) }
+      }
+    }
+  }
+
   Record { hearings: held(db, matter_id), rows: in_order(db, matter_id) }
 }
 
@@ -85,4 +94,19 @@ fn incident_row(incident: Incident) -> Row {
         :struck_out(Struck { repeated: strike.original_name, spokesperson: strike.spokesperson })
     },
   }
+}
+
+spec fn tells_of(row: Row, incident: Incident) -> Bool {
+  is_same_event = match (row.event, incident.kind) {
+    (:not_here, :missed_call) => true
+    (:struck_out(shown), :struck_out(strike)) =>
+      shown.repeated == strike.original_name and shown.spokesperson == strike.spokesperson
+    else => false
+  }
+
+  is_same_event
+    and row.hearing == incident.hearing
+    and row.at == incident.at
+    and row.name == incident.name
+    and row.position == incident.position
 }
