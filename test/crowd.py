@@ -10,6 +10,7 @@ import uuid
 
 SPEAKERS = 3000
 CALLED = 90
+STRUCK = 100
 POSITIONS = ["support", "oppose", "neutral"]
 URL = os.environ["URL"]
 ADMIN = {"ADMIN_EMAIL": "admin@example.com", "ADMIN_PASSWORD": "a-long-password"}
@@ -52,6 +53,7 @@ def check_a_crowd():
     print(f"The order of {len(order)} speakers took {time.monotonic() - began:.3f} s.")
     assert order == [f"{position} {number}" for number in numbers for position in POSITIONS]
     hold_a_hearing(matter, order)
+    strike_out_duplicates(matter)
 
 
 def hold_a_hearing(matter, order):
@@ -75,6 +77,17 @@ def hold_a_hearing(matter, order):
     assert [row["name"] for row in rows] == order[: CALLED + 1]
     assert [row["event"] == "not_here" for row in rows] == [False] * CALLED + [True]
     assert [speaker["name"] for speaker in left if speaker["is_carried_over"]] == order[CALLED:]
+
+
+def strike_out_duplicates(matter):
+    original, *duplicates = call("board/show", matter_id=matter)["order"][: STRUCK + 1]
+    began = time.monotonic()
+    for duplicate in duplicates:
+        call("duplicates/strike_out", ticket=duplicate["ticket"], original=original["ticket"])
+    rows = call("record/show", matter_id=matter)["rows"]
+    print(f"Striking out {STRUCK} of them took {time.monotonic() - began:.3f} s.")
+    assert [row["name"] for row in rows[CALLED + 1 :]] == [it["name"] for it in duplicates]
+    assert len(call("board/show", matter_id=matter)["order"]) == SPEAKERS - CALLED - STRUCK
 
 
 server = subprocess.Popen([os.environ["PROGRAM"]], env=os.environ | ADMIN, stderr=subprocess.DEVNULL)
