@@ -167,9 +167,10 @@ view Strikes(rows: List<Row>) {
         <div class="speaker">
           <strong>{row.name}</strong>
           <PositionLabel position={row.position}/>
+          // Without <bdi>, two names that are written right to left would change places.
           <small>
-            "A duplicate of {strike.repeated}."
-            if strike.spokesperson is some(name) { " {name} lost its minutes." }
+            "A duplicate of " <bdi>{strike.repeated}</bdi> "."
+            if strike.spokesperson is some(name) { " " <bdi>{name}</bdi> " lost its minutes." }
           </small>
         </div>
         <span class="figure">{locale.date_time(row.at)}</span>
