@@ -3,8 +3,11 @@
 A *matter* is one question before the city, such as a rezoning. It has one speakers' list, and as many *hearings* as it takes.
 
 ## Open questions
-The brief doesn't settle these. Each says what the app does today.
+Each says what the app does today.
 
+- **Should registering again clear someone's missed calls?** It does, since each new registration starts afresh. They go to the back of their position, but if nobody else holds it they can be next again at once, any number of times. Each missed call is on the record. The alternative is to count missed calls by the account.
+- **How is a mistaken strike put right?** It can't be undone. A clerk can register the person at the desk, where they go to the back and can't give their minutes. The alternative is a reinstatement that's on the record too.
+- **What of an account that already has a blank or disguised name?** It keeps the name and can still register, since names can't be changed. A clerk can disable it. The alternative is to have it choose a new name first.
 
 ## Rules that always hold
 
@@ -59,7 +62,7 @@ The brief doesn't settle these. Each says what the app does today.
 - A start that's undone uses no minutes and no turn, and isn't on the record.
 - A hearing can't be scheduled in the past. It can be opened early or late, its length runs from when it's opened, and a clerk can extend it, up to 12 hours in all. It never closes by itself.
 - Estimates assume that each speaker uses all their minutes, with 30 seconds between speakers. Someone who would start after time is up is "unlikely to be reached". Someone who would start in time but finish late is "borderline", and gets their full minutes if they're called.
-- Joining, inviting and the desk refuse a name that has no visible letter or digit, or has a control character, a line break, or a direction embedding, override or isolate. Any script will do. An account that already has such a name keeps it, and can still register.
+- Joining, inviting and the desk refuse a name that has no visible letter or digit, or has a control character, a line break, or a direction embedding, override or isolate. Any script will do.
 - A resident is listed under the name that they joined with, which can't be changed.
 - A matter can be reworded after people have taken sides. Their positions and speeches are then shown under the new title.
 - Concluding a matter stops registration and gifts, and leaves those still waiting unheard. It's refused if their number has changed since the clerk was asked to confirm. Scheduling another hearing reopens the list as it was.

@@ -1,6 +1,6 @@
 # Speaking Time
 
-A speakers' list for city hearings. Residents register as for, against or neutral, and may give their minutes to a spokesperson. Anyone can follow the running order live, with estimated times and a mark on those who are unlikely to be reached. A clerk opens each hearing, times the speeches and closes it, which carries everyone unheard into the next. There's also a display for the chamber's projector, and a public record to download.
+A speakers' list for city hearings. Residents register as for, against or neutral, and may give their minutes to a spokesperson. Anyone can follow the running order live, with estimated times and a mark on those who are unlikely to be reached. A clerk opens each hearing, times the speeches and closes it, which carries everyone unheard into the next. There's also a display for the chamber's projector, and a public record of speeches, missed calls and duplicates that were struck out, which anyone can download.
 
 A clerk can undo a start only while less than 30 seconds have passed, by the server's clock. After that the speech can only be recorded.
 
@@ -22,9 +22,10 @@ On the People screen, an admin makes someone a clerk, and clerks invite or disab
 No call to the server can break these, and they're also checked at every save. They're about changes, so they say nothing of rows that another release saved. The exception is tickets: a release won't start if a registration or a gift has one that hasn't been issued.
 
 **Minutes**
-- Only the resident can give their minutes or take them back, and they only go to a spokesperson with the same position.
+- Only the resident can give their minutes or take them back, and they only go to a spokesperson with the same position. The one other way that a gift ends is that a clerk strikes its donor out, on the record.
+- Only the resident can switch on their account's offer to be a spokesperson.
 - No gift takes a spokesperson over the limit on donors, and minutes are never passed on.
-- An account is on a matter's list at most once. Minutes never move to or from a speech that has begun. A donor can't also speak, and a speech is allowed exactly its speaker's and its donors' minutes. A start can only be undone in its first 30 seconds, so after that its minutes are used for good.
+- An account is on a matter's list at most once, and can't return to it after a strike. Minutes never move to or from a speech that has begun. A donor can't also speak, and a speech is allowed exactly its speaker's and its donors' minutes. A start can only be undone in its first 30 seconds, so after that its minutes are used for good.
 - The minutes for each resident don't change once someone has spoken.
 - A card from the desk shares its name with nobody else on its list. Which spellings count as one name is only tested, and two accounts may share a name.
 
@@ -33,6 +34,7 @@ No call to the server can break these, and they're also checked at every save. T
 - No speech has the same position as the one before it, even from an earlier hearing, while another position has someone waiting.
 - Within a position, whoever has been carried over for longest goes first, and then whoever registered first.
 - A clerk can only pass over someone whom those rules allow to be called, while a hearing is open and has time left.
+- Once the record has two missed calls for a registration at one hearing, only a clerk can check it in during that hearing.
 - Nobody can pass as carried over. A newcomer's ticket comes after everyone else's, so they can't take over the place or the gifts of someone who left.
 
 **Hearings and the record**
@@ -40,7 +42,8 @@ No call to the server can break these, and they're also checked at every save. T
 - A matter's hearing number starts at 1, and goes up by one exactly when an open hearing closes. A close needs a free podium, puts that hearing on the record, and drops nobody. Nor does any other change to a matter or a speech.
 - A hearing's time runs from when it's opened, and is never shortened. A speech only starts while it has time left.
 - A speech is saved with its speaker's matter and position, the open hearing, the next turn and the time. After that it can only be ended or canceled.
-- Recorded speeches, their speakers' names and closed hearings never change.
+- Nobody is passed over without that going on the record. A missed call or a strike is only saved as it happens, by a clerk, with the true names, position, hearing and time.
+- Recorded speeches, their speakers' names, missed calls, strikes and closed hearings never change.
 - A concluded matter takes no registration or gift.
 - A home address is saved as its resident's, and erased when they leave the list.
 
@@ -50,19 +53,21 @@ No call to the server can break these, and they're also checked at every save. T
 - **The rotation** never leaves a position with someone waiting out of three turns in a row. That's proved of the function that orders the list.
 - **The podium** accepts a start or a pass exactly when it's free, the hearing has time left, and that person is first in the running order. They're whoever has waited longest in the next position round, going For, Against, Neutral.
 - **An undo** is accepted exactly when that speech is under way, and has run for less than 30 seconds.
+- **A strike** is accepted exactly when it names another registration on the same matter, and the duplicate's minutes aren't being spoken and haven't been. It removes that registration and its address, and changes no other.
+- **The record that the server sends** has every missed call and strike that's saved, with its names, position, hearing and time. Its speeches, its order, and that it has nothing else are only tested.
 - **Estimates.** The first speaker starts once the hearing has begun and anyone at the podium has had their time. Each speech lasts its speaker's minutes, with 30 seconds between. Someone is marked unlikely exactly when they wouldn't start before the hearing's end, and borderline exactly when they'd start before it and finish after. The clock and the data that a screen passes in, and how it draws the answer, are only tested.
 - **A saved home address** can only be opened through one function, which refuses all but its resident and the clerks. That no copy of it gets out is only tested.
 
 ## What's checked at run time
-These aren't proved, but a save that breaks one is refused: only a clerk can set someone else's name, or erase someone else's address.
+These aren't proved, but a save that breaks one is refused: only a clerk can set someone else's name, or erase someone else's address, and no new account or card from the desk has a blank or disguised name. Which names count as that is only tested.
 
 ## What's only tested
 `stet test --thorough --scripts` covers the rest:
 - That each rule for changes refuses a bad one, by breaking it on purpose.
 - That other fair requests are accepted, that the rest of the running order goes For, Against, Neutral, and that the record shows what happened. The server is compared with a plain model on generated evenings.
 - That no reply gives away a home address or an email address, even once its owner has taken a gift and spoken. This doesn't cover mail, or how long a reply takes.
-- The countdowns, totals and lists on each screen, against answers that were worked out by hand.
-- People acting at once. Each of nine races is run in every order of arrival, and in a sample of the ways that its calls can overlap.
+- The countdowns, totals and lists on each screen, and the download, against answers that were worked out by hand.
+- People acting at once. Each of eleven races is run in every order of arrival, and in a sample of the ways that its calls can overlap.
 - Accounts and roles, screens that are out of date, lost replies, restarts, and a hearing with a list of 3,000 on the built server.
 
 ## Reading the code
@@ -71,10 +76,10 @@ These aren't proved, but a save that breaks one is refused: only a clerk can set
 | src/rows.stet, state.stet, safeguards.stet | What's saved, and the rules that every change has to pass |
 | src/rotation.stet, lineup.stet | The order of turns, and who is waiting for one |
 | src/access.stet | Who may see and do what |
-| src/names.stet | Which spellings count as one name |
-| src/matters, hearings, registration, gifts, podium, board and record.stet | What the page calls |
+| src/names.stet | Which names are accepted, and which spellings count as one |
+| src/matters, hearings, registration, gifts, duplicates, podium, board and record.stet | What the page calls |
 | site/src/ | The page, from app.stet. The estimates are in timetable.stet and turns.stet |
-| share/ | The types that both sides use |
+| share/ | The types that both sides use, and the limit on undoing a start |
 | src/chamber.tests | The helpers that the tests share |
 
 The page uses Stet's look, data table, dialogs, menus, combobox, toasts and icons. It leaves out these parts:
