@@ -125,6 +125,15 @@ pub fn tickets_were_issued(before: State, after: State) -> Bool {
   })
 }
 
+// A start is a change from no rows at all, and this walk lets the proof see each of them.
+pub fn stored_tickets_were_issued(db: State) -> Bool {
+  claim if result { all_tickets_were_issued(db) }
+
+  db.entries.all().to_list().all(((ticket, entry)) => {
+    ticket <= db.last_ticket and (entry.given_to else ticket) <= db.last_ticket
+  })
+}
+
 // This says the same of every row, and not just of those that a change touches.
 pub spec fn all_tickets_were_issued(db: State) -> Bool {
   every ticket: Int {

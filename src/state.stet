@@ -255,7 +255,10 @@ pub State is saved_state.Stored {
 
   // This runs after every change too, and a new release runs it on all the rows before it starts.
   fn invariants(before: State, after: State, edit checks: saved_state.Checks) {
-    checks.guard_rule("every ticket has been issued", safeguards.tickets_were_issued(before, after))
+    were_issued = safeguards.tickets_were_issued(before, after)
+      and (before.entries.size() > 0 or safeguards.stored_tickets_were_issued(after))
+
+    checks.guard_rule("every ticket has been issued", were_issued)
     proved require if safeguards.all_tickets_were_issued(before) and checks.have_passed() {
       safeguards.all_tickets_were_issued(after)
     }
