@@ -1,5 +1,6 @@
 import test_tabs { BrowserTab, role }
 import server/scenarios { anonymous, kill, start, stored_rows, wait }
+import ./account { joined }
 import ./chamber { Chamber, Resident, refusal, shown }
 import ./gifts
 import ./main { play }
@@ -152,6 +153,17 @@ test "a strike needs a choice, and is refused if the speech begins meanwhile" wi
     expect tab.is_visible("Those minutes are being spoken right now.")
     tab.click("Cancel")
     expect not tab.is_visible("Strike it out") and chamber.rows().is_empty()
+  })
+}
+
+test "a line break in an address doesn't stop a clerk from naming that registration"
+    with test_tabs {
+  play(() => {
+    chamber = Chamber()
+    _ = chamber.resident("Robert", :oppose)
+    _ = joined("Bo").send(Server.registration.register(chamber.id, :oppose, "1 Elm\r\nStreet"))
+    strike_out_robert(chamber.tab(chamber.clerk, "/registrations"))
+    expect chamber.order() == ["Bo"]
   })
 }
 
