@@ -5,16 +5,14 @@ A *matter* is one question before the city, such as a rezoning. It has one speak
 ## Open questions
 Each says what the app does today.
 
-- **Should registering again clear someone's missed calls?** It does, since each new registration starts afresh. They go to the back of their position, but if nobody else holds it they can be next again at once, any number of times. Each missed call is on the record. The alternative is to count missed calls by the account.
-- **How is a mistaken strike put right?** It can't be undone. A clerk can register the person at the desk, where they go to the back and can't give their minutes. The alternative is a reinstatement that's on the record too.
-- **What of an account that already has a blank or disguised name?** It keeps the name and can still register, since names can't be changed. A clerk can disable it. The alternative is to have it choose a new name first.
+- **Is a position's total rounded once, or speech by speech?** Speech by speech, so it's the sum of the figures on the page. It can be short by under a second for each speech. The alternative is to add the exact times and round once.
 
 ## Rules that always hold
 
 ### Who may do what
 - **Visitors** see every matter, its running order and its record. Names, positions and gifts of minutes are public.
 - **Residents** also register, withdraw, offer to be a spokesperson, and give or take back their own minutes.
-- **Clerks** also post matters, schedule, open and close hearings, record speeches, register people at the desk, check them in, stop a spokesperson's new gifts, remove them from a list and strike out duplicates. Nobody else can.
+- **Clerks** also post matters, schedule, open and close hearings, call and end recesses, pause, resume and record speeches, register people at the desk, check them in, stop a spokesperson's new gifts, remove them from a list and strike out duplicates. Nobody else can.
 - **Admins** are clerks who also give out roles.
 - Only the resident can switch on their offer to be a spokesperson. A clerk can do so for a card from the desk.
 - Only clerks and the resident see a home address. Only clerks see email addresses.
@@ -25,7 +23,7 @@ Each says what the app does today.
 - Everyone who is waiting is in the running order exactly once, and nobody else is.
 - A newcomer never takes over the place or the gifts of someone who left.
 - A resident can check themselves in only after their first missed call of a hearing. After a second, only a clerk can. Each hearing, and each new registration, starts afresh.
-- One person speaks at a time, and only starts while a hearing is open and has time left.
+- One person speaks at a time, and only starts while a hearing is open, has time left and isn't in recess.
 - Only closing a hearing carries people over. It can't be done during a speech, and drops nobody from the list.
 
 ### Minutes
@@ -34,13 +32,18 @@ Each says what the app does today.
 - A gift leaves a spokesperson who is on the list only if its donor takes it back, or a clerk strikes the donor out on the public record.
 - Minutes only go to someone with the same position.
 - Minutes can't be given, taken back, withdrawn or struck out while they're being spoken, or afterward.
-- Once a speech has run 30 seconds, by the server's clock, its minutes are used for good.
+- Once 30 seconds have passed since a speech started, by the server's clock and paused or not, its minutes are used for good.
 - A speech is allowed the speaker's own minutes and their donors', and no more.
 - Everyone who speaks on a matter gets the same minutes of their own.
 
+### Clocks
+- A speaker is charged for exactly the time that their clock ran. Time spoken and time paused make up the whole speech.
+- A recess neither adds to a hearing's time nor takes from it. During one, nobody is called and no speaker's clock runs.
+- A stopped clock stays stopped until a clerk acts, even through a restart.
+
 ### The record
 - A recorded speech and a closed hearing never change.
-- Every missed call and strike is on the record, and never changes.
+- Every missed call, strike and finished recess is on the record, and never changes. So is every recorded speech's paused time.
 
 ## Other rules that people will notice
 - Turns go For, Against, Neutral, and round again, skipping a position that has nobody waiting. A newcomer can therefore go ahead of people who hold another position.
@@ -49,20 +52,30 @@ Each says what the app does today.
 - A gift stays given if its spokesperson leaves or doesn't turn up. The donor is told on the page, and gets their own place back when they take it back. Until then they're listed, but don't count as waiting.
 - A spokesperson speaks in their own place, even if a donor's was earlier. Minutes that a speech leaves unused are gone.
 - Withdrawing gives up a place and erases the home address. To change position, withdraw and register again. Earlier gifts don't follow.
+- Registering again clears someone's missed calls, which stay on the record. They go to the back of their position, so if nobody else holds it they can be next again at once, any number of times.
 - Registration stays open during and between hearings, until a clerk concludes the matter.
 - Someone registered at the desk has no account, so they can't give their minutes. They can be a spokesperson.
 - The desk refuses a name that's already on the list, and an account can't register under the name on a card from the desk. Case, spacing and punctuation don't count. A clerk registers a true namesake at the desk, with an initial.
-- One account, with a confirmed email address, or one card from the desk counts as one resident, until a clerk strikes it out as a duplicate. The clerk names another registration on the same matter that it repeats, and confirms. That can be done at any stage of the matter, and can't be undone.
+- One account, with a confirmed email address, or one card from the desk counts as one resident, until a clerk strikes it out as a duplicate. The clerk names another registration on the same matter that it repeats, and confirms. That can be done at any stage of the matter, and can't be undone. After a mistaken strike, a clerk can register the person at the desk, where they go to the back and can't give their minutes.
 - A registration that's struck out leaves the list, and its address is erased. Its minutes go to nobody, even if they were given away, and any gifts that it held stay given. That account can't register on the matter again, and its page says why, and to see a clerk.
 - A clerk can only call the person who is next, and only while there's time left. If they aren't there, they're passed over until they're checked in, or the hearing closes. They keep their place, but don't count as waiting meanwhile. They can still give their minutes away, and are then listed only as a donor.
 - Someone who missed their call is unheard, and is carried over like everyone else.
+- A clerk can pause and resume the speech under way any number of times, even after the hearing's time is up. The hearing's clock runs on. The speaker keeps the podium, their minutes still count as being spoken, and the speech can be recorded.
+- A clerk can call a recess while a hearing is open and has time left, with an expected length of 1 to 120 minutes. A new length counts from when it's given. The recess lasts until a clerk resumes or closes the hearing, whose end moves later by just that long.
+- A recess pauses any speech, which stays paused until a clerk resumes it after the recess. Nobody is started or passed over meanwhile, and everything else works as usual. It's the same hearing afterward, with the same rotation and missed calls.
+- A request to pause, resume, or call or change a recess is refused, with its reason, if it's already been done or was meant for an earlier speech, pause, recess or hearing. So is a new length from a screen that hasn't shown the last one.
+- Pausing or resuming takes one press, and a double click neither reverses it nor records the speech.
+- The desk, the running order and the room display show "Clock paused" by a frozen countdown. In a recess, they and the list of hearings say "In recess, back about" the expected time, or "In recess, back shortly" once that has come.
+- If the server's clock is set back, no stretch of speaking, pause or recess counts as less than nothing.
+- The record's time spoken, and each position's total, leave out pauses. A speech that was paused shows for how long in all, including any part in a recess. A recess is a row once it ends, with its start and true length. Each of those is rounded down to whole seconds.
 - The record shows each missed call in its place among that hearing's speeches, even if the person returns or leaves. It counts as no speech or minutes. Calls that were missed before the app recorded them don't appear, or count against checking in.
 - The record lists strikes below the hearings. Each has its time, name and position, whom it repeated, and any spokesperson on the list who lost its minutes.
-- The download has the record's rows in the order that they happened, with a speech placed by its start. Its last column, "Event", says what each row is, and cells that don't apply are empty, as "Hearing" is for a strike while none is open. It's offered once there's any row.
+- The download has the record's rows in the order that they happened, with a speech or a recess placed by its start. "Event" says what each row is, and the last column, "Seconds stopped", is filled for speeches and recesses. It's 0 for a speech from before the app had pauses. Cells that don't apply are empty, as "Hearing" is for a strike while none is open. It's offered once there's any row.
 - A start that's undone uses no minutes and no turn, and isn't on the record.
-- A hearing can't be scheduled in the past. It can be opened early or late, its length runs from when it's opened, and a clerk can extend it, up to 12 hours in all. It never closes by itself.
+- A hearing can't be scheduled in the past. It can be opened early or late, its length runs from when it's opened, and a clerk can extend it, up to 12 hours in all, not counting recesses. It never closes by itself.
 - Estimates assume that each speaker uses all their minutes, with 30 seconds between speakers. Someone who would start after time is up is "unlikely to be reached". Someone who would start in time but finish late is "borderline", and gets their full minutes if they're called.
-- Joining, inviting and the desk refuse a name that has no visible letter or digit, or has a control character, a line break, or a direction embedding, override or isolate. Any script will do.
+- Estimates assume that a paused speaker resumes at once and uses what they have left. In a recess, they assume that the hearing resumes when expected, or now if that's later, with the time that it had left. Every time shown follows that, so a recess alone changes nobody's mark.
+- Joining, inviting and the desk refuse a name that has no visible letter or digit, or has a control character, a line break, or a direction embedding, override or isolate. Any script will do. An account that already has such a name keeps it and can still register, though a clerk can disable it.
 - A resident is listed under the name that they joined with, which can't be changed.
 - A matter can be reworded after people have taken sides. Their positions and speeches are then shown under the new title.
 - Concluding a matter stops registration and gifts, and leaves those still waiting unheard. It's refused if their number has changed since the clerk was asked to confirm. Scheduling another hearing reopens the list as it was.
