@@ -3,7 +3,7 @@ import server/access_test { Customer }
 import server/scenarios { Reply, TestClient, anonymous, as_user, checkpoint }
 import server/two_worlds
 import ./account { UserName, joined, mailed_code, signed_in }
-import ./chamber { Chamber }
+import ./chamber { Chamber, pausing, resuming }
 import ./duplicates
 import ./gifts
 import ./main { play }
@@ -137,8 +137,12 @@ fn interfere_with_a_speech(chamber: Chamber, outsiders: [TestClient]) {
   for outsider in outsiders {
     expect outsider.send(Server.podium.cancel(ticket, started)) fails _
     expect outsider.send(Server.podium.record(ticket, started)) fails _
+    expect outsider.send(pausing(chamber.speaking())) fails _
   }
 
+  chamber.pause()
+  for outsider in outsiders { expect outsider.send(resuming(chamber.speaking())) fails _ }
+  chamber.resume_speech()
   chamber.record()
 }
 

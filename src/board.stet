@@ -1,6 +1,7 @@
 // The public running order. It's worked out from the list at each call, and never saved.
 import server/backend { Now }
 import ../share/positions { Position }
+import ../share/timers { Timer }
 import ./access
 import ./lineup
 import ./rotation
@@ -17,7 +18,7 @@ pub data Speaker {
   minutes: Int,
 }
 
-pub data Podium { speaker: Speaker, started: Moment }
+pub data Podium { speaker: Speaker, started: Moment, timer: Timer }
 
 pub data Board {
   podium: Podium?,
@@ -51,7 +52,7 @@ export query show(db: State, matter_id: Int) -> Board by anyone {
   order = rotation.running_order(lineup.waiting(db, matter_id), lineup.last_position(db, matter_id))
   Board {
     podium: lineup.at_podium(db, matter_id).map(((ticket, speech)) => {
-      Podium { speaker: speaker(db, matter, ticket), started: speech.started }
+      Podium { speaker: speaker(db, matter, ticket), started: speech.started, timer: speech.timer }
     }),
     order: order.map(candidate => speaker(db, matter, candidate.ticket)),
     passed_over: lineup.passed_over(db, matter_id).map(ticket => speaker(db, matter, ticket)),

@@ -7,7 +7,7 @@ import ../share/details { Details }
 import ../share/positions { Position }
 import ../share/stages { Length, Plan }
 import ./account { joined, signed_in }
-import ./board { Board }
+import ./board { Board, Podium }
 import ./registration { Registration }
 import ./rows { UserName }
 import ./duplicates
@@ -74,14 +74,28 @@ pub fn Chamber.pass_over_next(self) {
   @clerk.send(Server.podium.pass_over(Seen.of(@board().order[0].ticket)))
 }
 
+pub fn Chamber.speaking(self) -> Podium { @board().podium else panic("nobody is speaking") }
+
+// These are the calls that a desk makes while it shows `current`.
+pub fn pausing(current: Podium) -> ExportCall<()> {
+  Server.podium.pause(current.speaker.ticket, current.started, current.timer.pauses)
+}
+
+pub fn resuming(current: Podium) -> ExportCall<()> {
+  Server.podium.resume(current.speaker.ticket, current.started, current.timer.pauses)
+}
+
+pub fn Chamber.pause(self) { @clerk.send(pausing(@speaking())) }
+pub fn Chamber.resume_speech(self) { @clerk.send(resuming(@speaking())) }
+
 pub fn Chamber.record(self) {
-  current = @board().podium else panic("nobody is speaking")
+  current = @speaking()
   @clerk.send(Server.podium.record(current.speaker.ticket, current.started))
 }
 
 // Returns what the clerk is told, or "" if it's done.
 pub fn Chamber.undo_start(self) -> Text {
-  current = @board().podium else panic("nobody is speaking")
+  current = @speaking()
   refusal(@clerk, Server.podium.cancel(current.speaker.ticket, current.started))
 }
 
@@ -102,6 +116,11 @@ pub fn Chamber.spokesperson(self, name: Str, position: Position) -> Resident {
   resident = @resident(name, position)
   resident.client.send(Server.gifts.set_spokesperson(resident.ticket, true))
   resident
+}
+
+// Ann (For), Bo (Against) and Cy (For) register in that order, and Ann takes gifts.
+pub fn Chamber.three_residents(self) -> (Resident, Resident, Resident) {
+  (@spokesperson("Ann", :support), @resident("Bo", :oppose), @resident("Cy", :support))
 }
 
 // These return what the resident is told, or "" if it's done.

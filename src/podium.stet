@@ -1,7 +1,8 @@
-// How a clerk calls speakers, and records their speeches.
+// How a clerk calls speakers, stops and restarts their clocks, and records their speeches.
 import calls { Seen }
 import server/backend { Staff, Tx }
 import ../share/false_starts
+import ../share/timers { Timer }
 import ./access
 import ./hearings
 import ./lineup
@@ -23,6 +24,7 @@ export mutation start(_: Staff, edit db: State, edit tx: Tx, called: Seen<Int>) 
     minutes: lineup.pooled_minutes(db, matter, ticket),
     started: tx.now,
     incidents_before: db.incidents.count_under(entry.matter_id),
+    timer: Timer {},
   })
 }
 
@@ -42,11 +44,44 @@ export mutation pass_over(_: Staff, edit db: State, edit tx: Tx, called: Seen<In
   })
 }
 
+// `pauses` is how many the clerk's screen knew of, so a press that's late can't undo a newer one.
+export mutation pause(
+  _: Staff,
+  edit db: State,
+  edit tx: Tx,
+  ticket: Int,
+  started: Moment,
+  pauses: Int,
+) {
+  speech = speech_under_way(db, ticket, started)
+  if speech.timer.is_paused { fail calls.invalid("That speech is already paused.") }
+  if speech.timer.pauses != pauses {
+    fail calls.invalid("That speech has just been paused and resumed. Check it, and try again.")
+  }
+
+  db.speeches.put(ticket, speech.paused(tx.now))
+}
+
+export mutation resume(
+  _: Staff,
+  edit db: State,
+  edit tx: Tx,
+  ticket: Int,
+  started: Moment,
+  pauses: Int,
+) {
+  speech = speech_under_way(db, ticket, started)
+  if not speech.timer.is_paused { fail calls.invalid("That speech has already been resumed.") }
+  if speech.timer.pauses != pauses {
+    fail calls.invalid("That pause is over, and the speech has been paused again.")
+  }
+
+  db.speeches.put(ticket, Speech { ..speech, timer: speech.timer.resumed(started, tx.now) })
+}
+
 export mutation record(_: Staff, edit db: State, edit tx: Tx, ticket: Int, started: Moment) {
   speech = speech_under_way(db, ticket, started)
-
-  // A machine's clock can be set back, but a speech can't end before it began.
-  db.speeches.put(ticket, Speech { ..speech, ended: max(tx.now, speech.started) })
+  db.speeches.put(ticket, Speech { ..speech, ended: speech.timer.step_time(started, tx.now) })
 }
 
 // For a timer that was started by mistake.

@@ -3,6 +3,7 @@ import server/store
 import ../share/details { Details }
 import ../share/positions { Position }
 import ../share/stages { Plan, Stage }
+import ../share/timers { Timer }
 
 pub type UserName = Text
   where not it.is_blank() and it.char_count() <= 100, "Enter a name of up to 100 characters."
@@ -64,6 +65,11 @@ pub data Speech {
   // How many incidents its matter had when it began. Times can't give that order, since they can
   // tie, and a clock can be set back.
   incidents_before: Int = 0,
+  timer: Timer = Timer {},
+}
+
+pub fn Speech.paused(self, now: Moment) -> Speech {
+  Speech { ..self, timer: @timer.paused(@started, now) }
 }
 
 pub data SpeechIndexes { matter: store.Index<Int>, podium: store.Index<Int> }

@@ -1,4 +1,5 @@
 // The conditions behind `State.rules`. Each compares the data before a change with the data after.
+import ../share/timers { Timer }
 import ./lineup
 import ./names
 import ./rows { Entry, Incident, Speech, Strike }
@@ -200,12 +201,13 @@ fn has_time_left(db: State, matter_id: Int, now: Moment) -> Bool {
 }
 
 // A new speech is filed under its speaker's matter and position, as the next turn of the hearing
-// that's open. After that, the only edit is to end it.
+// that's open. After that, the only edits are to work its timer and to end it.
 pub fn speeches_are_genuine(before: State, after: State, now: Moment) -> Bool {
   after.speeches.all_changes(before.speeches, (ticket, old_speech, new_speech) => {
     speech = new_speech else return true
     if old_speech is some(was) {
-      return speech == Speech { ..was, ended: max(now, was.started) }
+      ended = speech.ended.map(_ => max(now, last_switched(was)))
+      return speech == Speech { ..was, timer: speech.timer, ended }
     }
 
     speaker = before.entries.get(ticket) else return false
@@ -216,6 +218,7 @@ pub fn speeches_are_genuine(before: State, after: State, now: Moment) -> Bool {
       and speech.incidents_before == before.incidents.count_under(speaker.matter_id)
       and speech.started == now
       and speech.ended is none
+      and speech.timer == Timer {}
   })
 }
 
@@ -271,6 +274,27 @@ fn may_be_called(db: State, ticket: Int) -> Bool {
       }
     })
 }
+
+// ## Clocks
+
+// A timer is only switched at the present moment, and reads the same just before and just after.
+// So nothing adds to a speaker's time but the time that passes while it runs.
+pub fn speakers_are_charged_exactly(before: State, after: State, now: Moment) -> Bool {
+  after.speeches.all_changes(before.speeches, (_, old_speech, new_speech) => {
+    (some(was), some(speech)) = (old_speech, new_speech) else return true
+    if speech.timer == was.timer { return true }
+    at = max(now, last_switched(was))
+    run = if was.timer.is_paused { 0s } else { at - last_switched(was) }
+    speech.timer == Timer {
+      pauses: was.timer.pauses + (if was.timer.is_paused { 0 } else { 1 }),
+      is_paused: not was.timer.is_paused,
+      switched: at,
+      charged: was.timer.charged + run,
+    }
+  })
+}
+
+fn last_switched(speech: Speech) -> Moment { speech.timer.switched else speech.started }
 
 // ## Incidents
 

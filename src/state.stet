@@ -212,6 +212,12 @@ pub State is saved_state.Stored {
       tx.keeps_rule("no speech is forged", safeguards.speeches_are_genuine(before, after, tx.now))
     proved require kept_speeches
 
+    kept_timers = tx.keeps_rule(
+      "a speaker is charged for just the time that their clock ran",
+      safeguards.speakers_are_charged_exactly(before, after, tx.now),
+    )
+    proved require kept_timers
+
     kept_turns =
       tx.keeps_rule("nobody speaks out of turn", safeguards.turns_are_fair(before, after))
     proved require kept_turns

@@ -3,6 +3,7 @@
 import ../share/details { Details, DonorLimit }
 import ../share/positions { Position }
 import ../share/stages { Plan, Stage }
+import ../share/timers { Timer }
 import ./rows { Strike }
 
 const plan = Plan { starts: Moment.epoch(), place: "City Hall", minutes: 30 }
@@ -443,6 +444,55 @@ test "recording a speech sets its end, and nothing else" {
   recorded = speech(position, ended: Moment.epoch())
   expect broken_rule(before, "clerk", db => db.speeches.put(bo, recorded))
     == if position is :oppose { "" } else { "no speech is forged" }
+}
+
+const charge_rule = "a speaker is charged for just the time that their clock ran"
+
+// It started five minutes ago.
+fn timed(timer: Timer) -> Speech {
+  Speech { ..speech(:oppose), started: Moment.epoch() - 5m, timer }
+}
+
+test "a speech can't start with time on its clock" {
+  forged = Speech { ..speech(:oppose), timer: Timer { charged: 1m } }
+  expect broken_rule(second_hearing(), "clerk", db => db.speeches.put(bo, forged))
+    == "no speech is forged"
+}
+
+test "a pause or a resumption can't be backdated, or add to the time spoken or take from it" {
+  was_paused = each(false, true)
+  was = Timer { pauses: 1, is_paused: was_paused, switched: Moment.epoch() - 1m, charged: 2m }
+  genuine = if was_paused {
+    Timer { pauses: 1, switched: Moment.epoch(), charged: 2m }
+  } else {
+    Timer { pauses: 2, is_paused: true, switched: Moment.epoch(), charged: 3m }
+  }
+
+  var before = second_hearing()
+  before.speeches.put(bo, timed(was))
+  expect broken_rule(before, "clerk", db => db.speeches.put(bo, timed(genuine))) == ""
+  expect broken_rule(before, "bo", db => db.speeches.put(bo, timed(genuine)))
+    == "only a clerk runs a hearing"
+  for forged in [
+    Timer { ..genuine, charged: genuine.charged + 1ms },
+    Timer { ..genuine, charged: genuine.charged - 1ms },
+    Timer { ..genuine, switched: was.switched },
+    Timer { ..genuine, pauses: 0 },
+    Timer { ..genuine, is_paused: was_paused },
+    Timer {},
+  ] {
+    expect broken_rule(before, "clerk", db => db.speeches.put(bo, timed(forged))) == charge_rule
+  }
+}
+
+test "a recorded speech's clock can't be restarted" {
+  paused = Timer { pauses: 1, is_paused: true, switched: Moment.epoch(), charged: 2m }
+  recorded = Speech { ..timed(paused), ended: Moment.epoch() }
+  var before = second_hearing()
+  before.speeches.put(bo, recorded)
+  edited = Speech { ..recorded, timer: Timer { ..paused, is_paused: false } }
+  expect broken_rule(before, "clerk", db => db.speeches.put(bo, edited))
+    == "the record never changes"
 }
 
 test "no speech starts before a hearing is open, or once its time is up" {

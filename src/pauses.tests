@@ -1,0 +1,124 @@
+// Pausing a speaker. Each scene starts at 9:00, and each call in it takes a few milliseconds.
+import calls { Seen }
+import server/scenarios { anonymous, kill, start, wait }
+import ./chamber { Chamber, pausing, refusal, resuming }
+import ./hearings
+import ./main { play }
+import ./people { invited }
+import ./podium
+
+with scenarios
+
+// Ann has just started, and Bo and Cy are waiting.
+pub fn ann_speaking() -> Chamber {
+  chamber = Chamber()
+  _ = chamber.three_residents()
+  chamber.open()
+  chamber.start_next()
+  chamber
+}
+
+test "a paused speaker keeps the podium and the minutes, and can be recorded" {
+  play(() => {
+    chamber = Chamber()
+    (ann, bo, cy) = chamber.three_residents()
+    expect cy.give(ann) == ""
+    chamber.open()
+    chamber.start_next()
+    wait(5s)
+    chamber.pause()
+    wait(25s)
+    expect chamber.undo_start() == "That speech has run for 30 seconds, so it can only be recorded."
+    expect cy.take_back(ann) == "Those minutes are being spoken right now."
+    busy = "Someone is speaking. Record their speech first."
+    expect refusal(chamber.clerk, Server.podium.start(Seen.of(bo.ticket))) == busy
+    expect refusal(chamber.clerk, Server.hearings.close(chamber.seen())) == busy
+
+    wait(90s)
+    chamber.record()
+    chamber.start_next()
+    expect chamber.speaking().speaker.name == "Bo" and not chamber.speaking().timer.is_paused
+  })
+}
+
+test "a pause is refused with nobody at the podium, or if it was meant for an earlier speech" {
+  play(() => {
+    chamber = ann_speaking()
+    undone = chamber.speaking()
+    chamber.pause()
+    expect chamber.undo_start() == ""
+    expect refusal(chamber.clerk, pausing(undone)) == "That speech was canceled."
+    chamber.start_next()
+    expect refusal(chamber.clerk, pausing(undone)) == "That speech was canceled."
+
+    chamber.pause()
+    recorded = chamber.speaking()
+    chamber.record()
+    for call in [pausing(recorded), resuming(recorded)] {
+      expect refusal(chamber.clerk, call) == "That speech has already been recorded."
+    }
+  })
+}
+
+test "a speech can be paused and resumed after the hearing's time is up" {
+  play(() => {
+    chamber = Chamber()
+    _ = chamber.three_residents()
+    chamber.open()
+    wait(29m)
+    chamber.start_next()
+    wait(2m)
+    expect refusal(chamber.clerk, pausing(chamber.speaking())) == ""
+    expect refusal(chamber.clerk, resuming(chamber.speaking())) == ""
+  })
+}
+
+test "a second clerk whose screen is behind can't move a pause, or undo a later press" {
+  play(() => {
+    (deputy, _) = invited("deputy", :clerk)
+    chamber = ann_speaking()
+    running = chamber.speaking()
+    chamber.pause()
+    first_pause = chamber.speaking()
+    wait(10s)
+    expect refusal(deputy, pausing(running)) == "That speech is already paused."
+    expect chamber.speaking() == first_pause
+
+    chamber.resume_speech()
+    expect refusal(deputy, resuming(first_pause)) == "That speech has already been resumed."
+    expect refusal(deputy, pausing(running))
+      == "That speech has just been paused and resumed. Check it, and try again."
+
+    chamber.pause()
+    expect refusal(deputy, resuming(first_pause))
+      == "That pause is over, and the speech has been paused again."
+    expect chamber.speaking().timer.is_paused
+  })
+}
+
+test "neither the speaker nor a visitor can pause a speech or resume it" {
+  play(() => {
+    chamber = Chamber()
+    (ann, _, _) = chamber.three_residents()
+    chamber.open()
+    chamber.start_next()
+    is_paused = each(false, true)
+    if is_paused { chamber.pause() }
+    call = if is_paused { resuming(chamber.speaking()) } else { pausing(chamber.speaking()) }
+    expect ann.client.send(call) fails e and e.kind is :forbidden
+    expect anonymous().send(call) fails e and e.kind is :signed_out
+  })
+}
+
+test "a speech stays paused through a restart" {
+  play(() => {
+    chamber = ann_speaking()
+    wait(1m)
+    chamber.pause()
+    paused = chamber.speaking()
+    kill()
+    wait(2m)
+    start([])
+    expect chamber.speaking() == paused and paused.timer.charged.seconds() == 60
+  })
+}
