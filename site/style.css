@@ -78,6 +78,8 @@ progress::-moz-progress-bar { background: var(--side) }
 .introduction strong { font: 600 1.75em/1.15 var(--font-heading) }
 .caption { color: var(--muted-foreground); font-size: .8em; font-weight: 600; letter-spacing: .07em; text-transform: uppercase }
 .podium-buttons button { min-height: 2.9rem; padding-inline: 1.1rem }
+/* There's always room for "Clock paused", so that no button moves when it appears. */
+.clock { display: grid; grid-template-rows: auto 1.7em; align-items: center; justify-items: start }
 .countdown { font-size: 3em; font-weight: 600; line-height: 1; font-variant-numeric: tabular-nums }
 .countdown small { font-size: .35em; font-weight: 400 }
 
@@ -110,6 +112,8 @@ progress::-moz-progress-bar { background: var(--side) }
 .display .facts svg { width: 1em; height: 1em }
 .display .floor { display: grid; grid-template-columns: minmax(0, 1fr) }
 .display .introduction strong, .interval { font: 600 3.2em/1.15 var(--font-heading) }
+.display .clock { grid-template-rows: auto 3em }
+.display .clock .badge { font-size: 1.6em }
 .display .countdown { margin: 0; font-size: min(8em, 22vw) }
 .coming-up ol { margin: .4em 0; padding: 0; list-style: none }
 .coming-up li { display: grid; grid-template-columns: 1fr auto; gap: 0 1em; margin: 0; padding: .55em 0; border-top: 1px solid #ffffff26 }

@@ -1,7 +1,8 @@
 // Pausing a speaker. Each scene starts at 9:00, and each call in it takes a few milliseconds.
 import calls { Seen }
+import test_tabs
 import server/scenarios { anonymous, kill, start, wait }
-import ./chamber { Chamber, pausing, refusal, resuming }
+import ./chamber { Chamber, pausing, refusal, resuming, shown }
 import ./hearings
 import ./main { play }
 import ./people { invited }
@@ -120,5 +121,60 @@ test "a speech stays paused through a restart" {
     wait(2m)
     start([])
     expect chamber.speaking() == paused and paused.timer.charged.seconds() == 60
+  })
+}
+
+// ## Through the page
+
+test "each screen freezes the countdown, while the estimates slip and the hearing's clock runs"
+    with test_tabs {
+  play(() => {
+    chamber = ann_speaking()
+    wait(1m)
+    chamber.pause()
+    screen = each("/desk", "", "/display")
+    tab = chamber.tab(if screen == "/desk" { copy chamber.clerk } else { anonymous() }, screen)
+    wait(1m)
+    expect shown(tab, ".clock > *") == ["2:00 left", "Clock paused"]
+    expect shown(tab, "time") == ["9:04 AM", "9:08 AM"]
+    wait(1m)
+    expect shown(tab, ".clock > *") == ["2:00 left", "Clock paused"]
+    expect shown(tab, "time") == ["9:05 AM", "9:09 AM"]
+
+    chamber.resume_speech()
+    wait(40.7s)
+    expect shown(tab, ".clock > *") == ["1:20 left"]
+    expect shown(tab, "time") == ["9:05 AM", "9:09 AM"]
+    expect shown(tab, ".facts > span")[1] == "Until 9:30 AM"
+  })
+}
+
+test "one press pauses or resumes, and a double click does no more" with test_tabs {
+  play(() => {
+    chamber = ann_speaking()
+    desk = chamber.tab(chamber.clerk, "/desk")
+    wait(each(2s, 40s))  // The undo is on the desk, or it has gone.
+    is_double = each(false, true)
+    for label in ["Pause their time", "Resume their time", "Pause their time"] {
+      if is_double { desk.double_click(label) } else { desk.click(label) }
+      wait(2s)
+      expect chamber.speaking().timer.is_paused == label.starts_with("Pause")
+    }
+
+    expect chamber.speaking().timer.pauses == 2 and chamber.rows().is_empty()
+  })
+}
+
+test "a clerk whose pause arrives second is told that it's already paused" with test_tabs {
+  play(() => {
+    chamber = ann_speaking()
+    desk = chamber.tab(invited("deputy", :clerk).0, "/desk")
+    desk.set_network(:late_request(3s))
+    desk.click("Pause their time")
+    chamber.pause()
+    first_press = chamber.speaking()
+    wait(10s)
+    expect desk.screen().contains("That speech is already paused.")
+    expect chamber.speaking() == first_press
   })
 }

@@ -73,10 +73,12 @@ view CallControls(speaker: Speaker) {
 }
 
 // "Record" is at the other end from "Start", so that a double click can't use up someone's minutes.
+// "Pause" and "Resume" come first, so that they stay put when the undo goes.
 view SpeechControls(current: Podium) {
   <div class="card stack">
     <NowSpeaking podium={current}/>
     <div class="row podium-buttons">
+      <PauseButton current={current}/>
       if false_starts.can_be_undone(current.started, clock.now) {
         <button
           on.click={
@@ -97,6 +99,21 @@ view SpeechControls(current: Podium) {
       </button>
     </div>
   </div>
+}
+
+// The page drops the second half of a double click, which would otherwise land on the other button.
+view PauseButton(current: Podium) {
+  (ticket, pauses) = (current.speaker.ticket, current.timer.pauses)
+
+  if current.timer.is_paused {
+    <button on.click={await Server.podium.resume(ticket, current.started, pauses)}>
+      <Icon name={icons.play}/>"Resume their time"
+    </button>
+  } else {
+    <button on.click={await Server.podium.pause(ticket, current.started, pauses)}>
+      <Icon name={icons.pause}/>"Pause their time"
+    </button>
+  }
 }
 
 view Latecomers(speakers: List<Speaker>) {

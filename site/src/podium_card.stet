@@ -7,22 +7,25 @@ import ./turns
 const warning_time = 30s
 
 pub view NowSpeaking(podium: Podium) {
-  live left = turns.time_runs_out(podium) - max(clock.now, podium.started)
+  live left = turns.time_left(podium, clock.now)
   live allowed = podium.speaker.minutes * 60
 
   <div class="floor side-{podium.speaker.position.name}">
     <Introduction caption="Now speaking" speaker={podium.speaker}/>
-    <p
-      role="timer"
-      class="countdown"
-      class.warning={0s <= @left <= warning_time}
-      class.danger={@left < 0s}
-    >
-      {minutes_and_seconds(@left.abs().round_up(1s))}
-      <small>
-        if @left < 0s { " over" } else { " left" }
-      </small>
-    </p>
+    <div class="clock">
+      <p
+        role="timer"
+        class="countdown"
+        class.warning={0s <= @left <= warning_time}
+        class.danger={@left < 0s}
+      >
+        {minutes_and_seconds(@left.abs().round_up(1s))}
+        <small>
+          if @left < 0s { " over" } else { " left" }
+        </small>
+      </p>
+      if podium.timer.is_paused { <span class="badge warning">"Clock paused"</span> }
+    </div>
     <progress aria-label="Time used" max={@allowed} value={@allowed - @left.seconds()}></progress>
   </div>
 }

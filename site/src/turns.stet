@@ -68,22 +68,29 @@ pub fn next_to_call(board: Board, stage: Stage, now: Moment) -> Speaker? {
   if stage is :in_session(plan) and now < plan.ends() { board.order.first() } else { none }
 }
 
-pub fn time_runs_out(podium: Podium) -> Moment { podium.started + 1m * podium.speaker.minutes }
+// This is negative once the speaker has run over.
+pub fn time_left(podium: Podium, now: Moment) -> Duration {
+  1m * podium.speaker.minutes - podium.timer.time_spoken(podium.started, now)
+}
 
 pub fn Turn.time(self) -> Text {
   if @slot is some(slot) { locale.moment_time(slot.starts) } else { "–" }
 }
 
+// A speaker who is paused is expected to resume at `earliest`.
 fn podium_is_free(podium: Podium?, earliest: Moment) -> Moment {
   current = podium else return earliest
-  max(earliest, time_runs_out(current)) + timetable.changeover
+  from = current.timer.step_time(current.started, earliest)
+  from + max(0s, time_left(current, from)) + timetable.changeover
 }
 
 // The first person waits for the hearing to start, and for anyone at the podium to use their time.
 spec fn first_start(board: Board, stage: Stage, now: Moment) -> Moment {
   opens = if stage is :scheduled(plan) | :in_session(plan) { max(now, plan.starts) } else { now }
   podium = board.podium else return opens
-  max(opens, podium.started + 1m * podium.speaker.minutes) + 30s
+  switched = podium.timer.switched else podium.started
+  runs_from = if podium.timer.is_paused { max(opens, switched) } else { switched }
+  max(max(opens, switched), runs_from + (1m * podium.speaker.minutes - podium.timer.charged)) + 30s
 }
 
 spec fn time_is_up(stage: Stage, now: Moment) -> Moment {
