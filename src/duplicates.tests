@@ -121,8 +121,8 @@ test "the record shows each strike, and the struck account's page says why" with
     ]
     expect shown(tab, ".hearing strong").is_empty()
     expect chamber.download() == [
-      `1,"Mar 1, 2027, 9:00 AM",Robert,Against,,,,Struck out as a duplicate of Bo`,
-      `,"Mar 1, 2027, 9:01 AM",Cy,For,,,,Struck out as a duplicate of Bo`,
+      `1,"Mar 1, 2027, 9:00 AM",Robert,Against,,,,Struck out as a duplicate of Bo,`,
+      `,"Mar 1, 2027, 9:01 AM",Cy,For,,,,Struck out as a duplicate of Bo,`,
     ]
 
     told = shown(own_tab, "aside .standing").join("")

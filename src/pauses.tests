@@ -1,7 +1,7 @@
 // Pausing a speaker. Each scene starts at 9:00, and each call in it takes a few milliseconds.
 import calls { Seen }
 import test_tabs
-import server/scenarios { anonymous, kill, start, wait }
+import server/scenarios { anonymous, kill, move_clock, start, wait }
 import ./chamber { Chamber, pausing, refusal, resuming, shown }
 import ./hearings
 import ./main { play }
@@ -19,7 +19,7 @@ pub fn ann_speaking() -> Chamber {
   chamber
 }
 
-test "a paused speaker keeps the podium and the minutes, and can be recorded" {
+test "a paused speaker keeps the podium and the minutes, and can be recorded" with test_tabs {
   play(() => {
     chamber = Chamber()
     (ann, bo, cy) = chamber.three_residents()
@@ -37,6 +37,7 @@ test "a paused speaker keeps the podium and the minutes, and can be recorded" {
 
     wait(90s)
     chamber.record()
+    expect chamber.download() == [`1,"Mar 1, 2027, 9:00 AM",Ann,For,Cy,6,5,Spoke,115`]
     chamber.start_next()
     expect chamber.speaking().speaker.name == "Bo" and not chamber.speaking().timer.is_paused
   })
@@ -124,7 +125,59 @@ test "a speech stays paused through a restart" {
   })
 }
 
+test "a pause and a stretch of speaking count as nothing if the clock is set back during them" {
+  play(() => {
+    chamber = ann_speaking()
+    wait(1m)
+    chamber.pause()
+    move_clock(-5m)
+    chamber.resume_speech()
+    move_clock(-5m)
+    if each(false, true) { chamber.pause() }
+    chamber.record()
+    expect chamber.speeches().map(it => (it.length, it.paused)) == [(60s, some(0s))]
+  })
+}
+
+test "each total is rounded down, and not each pause" {
+  play(() => {
+    chamber = ann_speaking()
+    for _ in 0..3 {
+      wait(0.9s)
+      chamber.pause()
+      wait(0.6s)
+      chamber.resume_speech()
+    }
+
+    chamber.record()
+    expect chamber.speeches().map(it => (it.length, it.paused)) == [(2s, some(1s))]
+  })
+}
+
 // ## Through the page
+
+test "the record leaves both pauses out of the time spoken, and shows how long they took"
+    with test_tabs {
+  play(() => {
+    chamber = ann_speaking()
+    for length in [2m, 30s] {
+      wait(1m)
+      chamber.pause()
+      wait(length)
+      chamber.resume_speech()
+    }
+
+    wait(50s)
+    chamber.record()
+    chamber.hear_next()
+    tab = chamber.tab(anonymous(), "/record")
+    expect shown(tab, ".hearing :is(strong, small, .figure)")
+      == ["Ann", "Paused for 2:30", "9:00 AM", "3:00", "2:50", "Bo", "9:05 AM", "3:00", "0:00"]
+    expect shown(tab, ".shares strong") == ["2:50", "0:00", "0:00"]
+    expect shown(tab, ".facts > span")[1] == "Until 9:30 AM"
+    expect chamber.download()[0] == `1,"Mar 1, 2027, 9:00 AM",Ann,For,,3,170,Spoke,150`
+  })
+}
 
 test "each screen freezes the countdown, while the estimates slip and the hearing's clock runs"
     with test_tabs {

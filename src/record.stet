@@ -4,10 +4,17 @@ import ../share/positions { Position }
 import ../share/stages { Plan }
 import ./access
 import ./lineup
-import ./rows { Incident }
+import ./rows { Incident, Speech }
 import ./state { State }
 
-pub data Spoken { turn: Int, donors: List<Text>, minutes: Int, length: time.Seconds }
+// `length` leaves out the pauses, and `paused` is none if there weren't any.
+pub data Spoken {
+  turn: Int,
+  donors: List<Text>,
+  minutes: Int,
+  length: time.Seconds,
+  paused: time.Seconds?,
+}
 
 // `spokesperson` is whoever lost the duplicate's minutes.
 pub data Struck { repeated: Text, spokesperson: Text? }
@@ -67,19 +74,26 @@ fn in_order(db: State, matter_id: Int) -> List<Row> {
           at: speech.started,
           name: entry.name,
           position: speech.position,
-          event: :spoke(Spoken {
-            turn: speech.turn,
-            donors: lineup.donor_names(db, ticket),
-            minutes: speech.minutes,
-            // so that the figures on a page add up
-            length: (ended - speech.started).round_down(1s),
-          }),
+          event: :spoke(spoken(speech, ended, lineup.donor_names(db, ticket))),
         },
       )
     )
   }
 
   placed.sorted_by(((place, _)) => place).map(((_, row)) => copy row)
+}
+
+// The times are rounded here, so that the figures on a page add up.
+fn spoken(speech: Speech, ended: Moment, take donors: List<Text>) -> Spoken {
+  length = speech.timer.time_spoken(speech.started, ended)
+  paused = ended - speech.started - length
+  Spoken {
+    turn: speech.turn,
+    donors,
+    minutes: speech.minutes,
+    length: length.round_down(1s),
+    paused: if speech.timer.pauses > 0 { paused.round_down(1s) } else { none },
+  }
 }
 
 fn incident_row(incident: Incident) -> Row {

@@ -81,9 +81,10 @@ test "the download has a row for each speech" {
     tab.click("Download the record")
     sheet = tab.downloads()[0].text()
     expect sheet.lines().size == 5
-    expect sheet.lines()[0].ends_with(",Donors,Minutes allowed,Seconds spoken,Event")
+    expect sheet.lines()[0]
+      .ends_with(",Donors,Minutes allowed,Seconds spoken,Event,Seconds stopped")
     expect sheet.lines()[2].replace("\u{202f}", " ")
-      == `1,"Mar 1, 2027, 9:03 AM",bo,Against,ann,6,305,Spoke`
+      == `1,"Mar 1, 2027, 9:03 AM",bo,Against,ann,6,305,Spoke,0`
   })
 }
 
@@ -106,9 +107,9 @@ test "a missed call explains two turns running, even after that person has withd
     expect shown(tab, ".shares strong") == ["1:30", "0:00", "0:00"]
     expect shown(tab, ".shares small")[1] == "0 speeches, for 0 residents"
     expect chamber.download() == [
-      `1,"Mar 1, 2027, 9:00 AM",Ann,For,,3,70,Spoke`,
-      `1,"Mar 1, 2027, 9:01 AM",Bo,Against,,,,Not here`,
-      `1,"Mar 1, 2027, 9:02 AM",Cy,For,,3,20,Spoke`,
+      `1,"Mar 1, 2027, 9:00 AM",Ann,For,,3,70,Spoke,0`,
+      `1,"Mar 1, 2027, 9:01 AM",Bo,Against,,,,Not here,`,
+      `1,"Mar 1, 2027, 9:02 AM",Cy,For,,3,20,Spoke,0`,
     ]
   })
 }
@@ -119,7 +120,7 @@ test "a missed call alone can be downloaded, and keeps its place if the clock is
     chamber.open()
     (ann, _) = (chamber.at_desk("Ann", :support), chamber.at_desk("Bo", :oppose))
     chamber.pass_over_next()
-    expect chamber.download() == [`1,"Mar 1, 2027, 9:00 AM",Ann,For,,,,Not here`]
+    expect chamber.download() == [`1,"Mar 1, 2027, 9:00 AM",Ann,For,,,,Not here,`]
 
     move_clock(-5m)
     chamber.hear_next()

@@ -105,6 +105,7 @@ data Line {
   started: Text,
   allowed: Text,
   spoken: Text,
+  stopped: Text,
 }
 
 Line is fields.Fields
@@ -120,6 +121,7 @@ fn line_of(number: Int, row: Row) -> Line {
     started: locale.moment_time(row.at),
     allowed: speech.map(it => minutes_and_seconds(1m * it.minutes)) else "",
     spoken: speech.map(it => minutes_and_seconds(it.length)) else "",
+    stopped: speech?.paused.map(length => "Paused for {minutes_and_seconds(length)}") else "",
   }
 }
 
@@ -145,6 +147,7 @@ view SpeechTable(rows: List<Row>, label: Str) {
             <strong>{line.name}</strong>
             if line.is_missed_call { <span class="badge warning">"Not here"</span> }
             if not line.donors.is_empty() { <small>"With minutes from {line.donors}"</small> }
+            if not line.stopped.is_empty() { <small>{line.stopped}</small> }
           </div>
         }
         "position" => <PositionLabel position={line.position}/>

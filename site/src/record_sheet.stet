@@ -7,7 +7,7 @@ pub fn text(rows: [Row]) -> Text {
   var sheet = csv.Writer.for_people(',', [:general, :general, :words, :words, :words])
   sheet.write_row([
     "Hearing", "Started", "Speaker", "Position", "Donors", "Minutes allowed", "Seconds spoken",
-    "Event",
+    "Event", "Seconds stopped",
   ])
   for row in rows {
     hearing = row.hearing.map(number => "{number}") else ""
@@ -18,9 +18,10 @@ pub fn text(rows: [Row]) -> Text {
         "{speech.minutes}",
         "{speech.length.seconds()}",
         "Spoke",
+        "{(speech.paused else 0s).seconds()}",
       ]
-      :not_here => ["", "", "", "Not here"]
-      :struck_out(strike) => ["", "", "", "Struck out as a duplicate of {strike.repeated}"]
+      :not_here => ["", "", "", "Not here", ""]
+      :struck_out(strike) => ["", "", "", "Struck out as a duplicate of {strike.repeated}", ""]
     }
 
     sheet.write_row(common + rest)
