@@ -1,4 +1,5 @@
-// Where a matter stands, and the plan for its current hearing.
+// Where a matter stands, and the plan and the recesses of its current hearing.
+import time
 
 pub const max_hearing_minutes = 720
 
@@ -9,6 +10,7 @@ pub type Length = Int where 1 <= it <= max_hearing_minutes, "Choose from 1 to 72
 
 pub data Plan { starts: Moment, place: Place, minutes: Length = 90 }
 
+// This is the end if there's no recess.
 pub fn Plan.ends(self) -> Moment { @starts + 1m * @minutes }
 
 pub type Stage =
@@ -22,4 +24,22 @@ pub fn Stage.plan(self) -> Plan? {
     :scheduled(plan) | :in_session(plan) => plan
     else => none
   }
+}
+
+pub type RecessLength = Int where 1 <= it <= 120, "Choose from 1 to 120 minutes."
+
+// `incidents_before` places it on the record, as a speech's does.
+pub data Recess { started: Moment, expected_end: Moment, incidents_before: Int }
+
+// Those of the hearing that's open. They're kept out of its plan, so they don't count toward its 12
+// hours.
+pub data Recesses {
+  finished: Int = 0,
+  length: time.Seconds = 0s,  // How long the finished ones lasted in all.
+  current: Recess? = none,
+}
+
+// Returns what the hearing's clock shows, which is negative once time is up.
+pub fn Recesses.time_left(self, plan: Plan, now: Moment) -> Duration {
+  plan.ends() + @length - (@current?.started else now)
 }

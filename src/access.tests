@@ -11,6 +11,7 @@ import ./people { invited }
 import ./podium
 import ./registration
 import ./reset
+import ./hearings
 
 // This fails if a user can see or change what's another's, or use what's only for staff. It finds
 // each export by itself, so keep it when you replace the example. If the app is meant to share
@@ -121,7 +122,8 @@ fn strike_out_first_speaker(chamber: Chamber) {
   chamber.clerk.send(Server.duplicates.strike_out(duplicate, chamber.at_desk("Cy", :oppose)))
 }
 
-// The outsiders try each of the podium's calls and a strike, just when it would work for a clerk.
+// The outsiders try each call of the podium's and a recess's, and a strike, just when it would work
+// for a clerk.
 fn interfere_with_a_speech(chamber: Chamber, outsiders: [TestClient]) {
   chamber.open()
   ticket = chamber.board().order[0].ticket
@@ -140,9 +142,21 @@ fn interfere_with_a_speech(chamber: Chamber, outsiders: [TestClient]) {
     expect outsider.send(pausing(chamber.speaking())) fails _
   }
 
-  chamber.pause()
+  for outsider in outsiders {
+    expect outsider.send(Server.hearings.call_recess(chamber.recess_id(), 10)) fails _
+  }
+
+  chamber.call_recess()
+  for outsider in outsiders {
+    expect outsider.send(chamber.new_length(5)) fails _
+    expect outsider.send(Server.hearings.resume(chamber.recess_id())) fails _
+  }
+
+  chamber.clerk.send(chamber.new_length(5))
+  chamber.resume_hearing()
   for outsider in outsiders { expect outsider.send(resuming(chamber.speaking())) fails _ }
   chamber.resume_speech()
+  chamber.pause()
   chamber.record()
 }
 

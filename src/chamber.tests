@@ -5,14 +5,14 @@ import time
 import server/scenarios { TestClient, anonymous }
 import ../share/details { Details }
 import ../share/positions { Position }
-import ../share/stages { Length, Plan }
+import ../share/stages { Length, Plan, RecessLength, Recesses }
 import ./account { joined, signed_in }
 import ./board { Board, Podium }
 import ./registration { Registration }
 import ./rows { UserName }
 import ./duplicates
 import ./gifts
-import ./hearings { Sitting }
+import ./hearings { RecessId, Sitting }
 import ./matters
 import ./podium
 import ./record { Row, Spoken }
@@ -51,6 +51,25 @@ pub fn Chamber.open(self, minutes: Length = 30) {
 }
 
 pub fn Chamber.close(self) { @clerk.send(Server.hearings.close(@seen())) }
+
+pub fn Chamber.recesses(self) -> Recesses { anonymous().send(Server.matters.one(@id)).recesses }
+
+// Names the recess that's under way, or else the next.
+pub fn Chamber.recess_id(self) -> RecessId {
+  RecessId { matter_id: @id, hearing: @sitting().hearing, number: @recesses().finished + 1 }
+}
+
+pub fn Chamber.call_recess(self, minutes: RecessLength = 10) {
+  @clerk.send(Server.hearings.call_recess(@recess_id(), minutes))
+}
+
+// This is the call that a desk would make now, to give the recess a new length.
+pub fn Chamber.new_length(self, minutes: RecessLength) -> ExportCall<()> {
+  recess = @recesses().current else panic("there's no recess")
+  Server.hearings.set_recess_length(@recess_id(), recess.expected_end, minutes)
+}
+
+pub fn Chamber.resume_hearing(self) { @clerk.send(Server.hearings.resume(@recess_id())) }
 
 pub fn Chamber.board(self) -> Board { anonymous().send(Server.board.show(@id)) }
 pub fn Chamber.order(self) -> List<Text> { @board().order.map(speaker => copy speaker.name) }

@@ -2,13 +2,16 @@
 // a screen that's out of date can't close the wrong hearing, or extend one twice.
 import calls { Seen }
 import server/backend { Now, Staff }
-import ../share/stages { Length, Plan, Stage }
+import ../share/stages { Length, Plan, Recess, RecessLength, Recesses, Stage }
 import ./access
 import ./lineup
-import ./rows { ClosedHearing, Matter }
+import ./rows { ClosedHearing, FinishedRecess, Matter }
 import ./state { State }
 
 pub data Sitting { matter_id: Int, hearing: Int, stage: Stage }
+
+// The recess that's under way on a clerk's screen, or else the one that would come next.
+pub data RecessId { matter_id: Int, hearing: Int, number: Int }
 
 // This also moves a hearing that has a date already, and reopens a matter that was concluded.
 export mutation schedule(_: Staff, edit db: State, now: Now, seen: Seen<Sitting>, plan: Plan) {
@@ -45,7 +48,13 @@ export mutation close(_: Staff, edit db: State, now: Now, seen: Seen<Sitting>) {
   check_podium_is_free(db, id)
   closed = ClosedHearing { plan: open_plan(matter), closed: now }
   db.closed_hearings.insert((id, matter.hearing), closed)
-  db.matters.put(id, Matter { ..matter, hearing: matter.hearing + 1, stage: :unscheduled })
+  if matter.recesses.current is some(recess) { _ = record_recess(edit db, id, matter, recess, now) }
+  db.matters.put(id, Matter {
+    ..matter,
+    hearing: matter.hearing + 1,
+    stage: :unscheduled,
+    recesses: Recesses {},
+  })
 }
 
 // `unheard` is how many people the clerk has agreed to leave unheard.
@@ -61,7 +70,75 @@ export mutation conclude(_: Staff, edit db: State, seen: Seen<Sitting>, unheard:
   db.matters.put(id, Matter { ..matter, stage: :concluded })
 }
 
-pub fn open_plan(matter: Matter) -> Plan {
+export mutation call_recess(
+  _: Staff,
+  edit db: State,
+  now: Now,
+  which: RecessId,
+  minutes: RecessLength,
+) {
+  (id, matter) = (which.matter_id, matter_in_session(db, which))
+  if matter.recesses.current is not none { fail calls.invalid("The hearing is already in recess.") }
+  if which.number != matter.recesses.finished + 1 {
+    fail calls.invalid("A recess has just been held. Check the hearing, and try again.")
+  }
+
+  check_time_is_left(matter, now)
+  if lineup.at_podium(db, id) is some((ticket, speech)) {
+    db.speeches.put(ticket, speech.paused(now))
+  }
+
+  recess = Recess {
+    started: now,
+    expected_end: now + 1m * minutes,
+    incidents_before: db.incidents.count_under(id),
+  }
+
+  db.matters.put(id, Matter { ..matter, recesses: Recesses { ..matter.recesses, current: recess } })
+}
+
+// `shown_end` is when the clerk's screen expected the recess to end.
+export mutation set_recess_length(
+  _: Staff,
+  edit db: State,
+  now: Now,
+  which: RecessId,
+  shown_end: Moment,
+  minutes: RecessLength,
+) {
+  (matter, recess) = recess_under_way(db, which)
+  if recess.expected_end != shown_end {
+    fail calls.invalid("This recess has just been given a new length. Check it, and try again.")
+  }
+
+  current = Recess { ..recess, expected_end: now + 1m * minutes }
+  db.matters.put(which.matter_id, Matter {
+    ..matter,
+    recesses: Recesses { ..matter.recesses, current },
+  })
+}
+
+// Any speech stays paused.
+export mutation resume(_: Staff, edit db: State, now: Now, which: RecessId) {
+  (matter, recess) = recess_under_way(db, which)
+  lasted = record_recess(edit db, which.matter_id, matter, recess, now)
+  recesses = Recesses { finished: which.number, length: matter.recesses.length + lasted }
+  db.matters.put(which.matter_id, Matter { ..matter, recesses })
+}
+
+pub fn check_not_in_recess(matter: Matter) {
+  if matter.recesses.current is not none {
+    fail calls.invalid("The hearing is in recess. Resume it first.")
+  }
+}
+
+pub fn check_time_is_left(matter: Matter, now: Moment) {
+  if matter.recesses.time_left(open_plan(matter), now) <= 0s {
+    fail calls.invalid("The hearing's time is up. Extend it or close it.")
+  }
+}
+
+fn open_plan(matter: Matter) -> Plan {
   :in_session(plan) = matter.stage else fail calls.invalid("The hearing isn't open.")
   plan
 }
@@ -81,4 +158,30 @@ fn unchanged_matter(db: State, seen: Seen<Sitting>) -> Matter {
   )
 
   matter
+}
+
+fn matter_in_session(db: State, which: RecessId) -> Matter {
+  matter = access.matter(db, which.matter_id)
+  if which.hearing != matter.hearing { fail calls.invalid("That hearing has been closed.") }
+  _ = open_plan(matter)
+  matter
+}
+
+fn recess_under_way(db: State, which: RecessId) -> (Matter, Recess) {
+  matter = matter_in_session(db, which)
+  recess = matter.recesses.current else fail calls.invalid("The hearing has already resumed.")
+  if which.number != matter.recesses.finished + 1 {
+    fail calls.invalid("That recess is over, and another has been called.")
+  }
+
+  (matter, recess)
+}
+
+// Returns how long it lasted.
+fn record_recess(edit db: State, id: Int, matter: Matter, recess: Recess, now: Moment) -> Duration {
+  Recess { started, expected_end: _, incidents_before } = recess
+  ended = max(now, started)  // A machine's clock can be set back.
+  key = (id, matter.hearing, matter.recesses.finished + 1)
+  db.recesses.insert(key, FinishedRecess { started, ended, incidents_before })
+  ended - started
 }

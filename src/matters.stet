@@ -3,13 +3,14 @@ import calls { Edit }
 import server/backend { Staff }
 import ../share/details { Details }
 import ../share/positions { Position }
+import ../share/stages { Recesses }
 import ./access
 import ./hearings { Sitting }
 import ./lineup
 import ./rows { Matter }
 import ./state { State }
 
-pub data Notice { key id: Int, details: Details, sitting: Sitting }
+pub data Notice { key id: Int, details: Details, sitting: Sitting, recesses: Recesses }
 
 pub data Turnout { key position: Position, residents: Int }
 
@@ -48,8 +49,8 @@ export mutation update(_: Staff, edit db: State, id: Int, change: Edit<Details>)
 }
 
 fn notice(db: State, id: Int) -> Notice {
-  Matter { details, hearing, stage } = access.matter(db, id)
-  Notice { id, details, sitting: Sitting { matter_id: id, hearing, stage } }
+  Matter { details, hearing, stage, recesses } = access.matter(db, id)
+  Notice { id, details, sitting: Sitting { matter_id: id, hearing, stage }, recesses }
 }
 
 fn listing(db: State, id: Int) -> Listing {

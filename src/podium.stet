@@ -76,6 +76,7 @@ export mutation resume(
     fail calls.invalid("That pause is over, and the speech has been paused again.")
   }
 
+  hearings.check_not_in_recess(access.matter(db, speech.matter_id))
   db.speeches.put(ticket, Speech { ..speech, timer: speech.timer.resumed(started, tx.now) })
 }
 
@@ -105,9 +106,8 @@ fn call(db: State, ticket: Int, now: Moment) -> (Matter, Entry) {
   entry = db.entries.get(ticket) else fail calls.invalid("That person has left the list.")
   hearings.check_podium_is_free(db, entry.matter_id)
   matter = access.matter(db, entry.matter_id)
-  if now >= hearings.open_plan(matter).ends() {
-    fail calls.invalid("The hearing's time is up. Extend it or close it.")
-  }
+  hearings.check_not_in_recess(matter)
+  hearings.check_time_is_left(matter, now)
 
   waiting = lineup.waiting(db, entry.matter_id)
   next = rotation.next_up(waiting, lineup.last_position(db, entry.matter_id))
@@ -130,8 +130,10 @@ fn speech_under_way(db: State, ticket: Int, started: Moment) -> Speech {
 
 spec fn is_due(db: State, ticket: Int, now: Moment) -> Bool {
   matter_id = db.entries.row(ticket)?.matter_id else return false
-  db.matters.row(matter_id)?.stage is some(:in_session(plan))
-    and now < plan.starts + 1m * plan.minutes
+  matter = db.matters.row(matter_id) else return false
+  matter.stage is :in_session(plan)
+    and matter.recesses.current is none
+    and now < plan.starts + 1m * plan.minutes + matter.recesses.length
     and db.speeches.count_by(it => it.podium, matter_id) == 0
     and lineup.is_next(db, matter_id, ticket)
 }

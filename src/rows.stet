@@ -2,7 +2,7 @@
 import server/store
 import ../share/details { Details }
 import ../share/positions { Position }
-import ../share/stages { Plan, Stage }
+import ../share/stages { Plan, Recesses, Stage }
 import ../share/timers { Timer }
 
 pub type UserName = Text
@@ -13,9 +13,16 @@ pub type Address = Text
 
 // One question before the city. It has one speakers' list, however many hearings that takes.
 // `hearing` is the number of the one that's open, or else of the next.
-pub data Matter { details: Details, hearing: Int = 1, stage: Stage = :unscheduled }
+pub data Matter {
+  details: Details,
+  hearing: Int = 1,
+  stage: Stage = :unscheduled,
+  recesses: Recesses = Recesses {},
+}
 
 pub data ClosedHearing { plan: Plan, closed: Moment }
+
+pub data FinishedRecess { started: Moment, ended: Moment, incidents_before: Int }
 
 // One person's place on a matter's list. It's saved under their ticket.
 pub data Entry {

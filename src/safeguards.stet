@@ -1,18 +1,21 @@
 // The conditions behind `State.rules`. Each compares the data before a change with the data after.
+import ../share/stages { Recess, Recesses }
 import ../share/timers { Timer }
 import ./lineup
 import ./names
-import ./rows { Entry, Incident, Speech, Strike }
+import ./rows { Entry, FinishedRecess, Incident, Speech, Strike }
 import ./state { State }
 
 pub fn proceedings_are_untouched(before: State, after: State) -> Bool {
   after.matters.all_changes(before.matters, (_, _, _) => false)
     and after.closed_hearings.all_changes(before.closed_hearings, (_, _, _) => false)
+    and after.recesses.all_changes(before.recesses, (_, _, _) => false)
     and after.speeches.all_changes(before.speeches, (_, _, _) => false)
 }
 
 pub fn record_is_final(before: State, after: State) -> Bool {
   after.closed_hearings.all_old_rows(before.closed_hearings, _ => false)
+    and after.recesses.all_old_rows(before.recesses, _ => false)
     and after.incidents.all_old_rows(before.incidents, _ => false)
     and after.speeches.all_old_rows(before.speeches, speech => speech.ended is none)
 }
@@ -196,8 +199,12 @@ pub fn speeches_start_in_time(before: State, after: State, now: Moment) -> Bool 
   )
 }
 
+// Whether the hearing's clock is running, and hasn't run out.
 fn has_time_left(db: State, matter_id: Int, now: Moment) -> Bool {
-  db.matters.get(matter_id)?.stage is some(:in_session(plan)) and now < plan.ends()
+  matter = db.matters.get(matter_id) else return false
+  matter.stage is :in_session(plan)
+    and matter.recesses.current is none
+    and now < plan.ends() + matter.recesses.length
 }
 
 // A new speech is filed under its speaker's matter and position, as the next turn of the hearing
@@ -295,6 +302,70 @@ pub fn speakers_are_charged_exactly(before: State, after: State, now: Moment) ->
 }
 
 fn last_switched(speech: Speech) -> Moment { speech.timer.switched else speech.started }
+
+// A hearing's end only moves for a recess as that finishes, and by just as long as it lasted. Each
+// hearing starts with none.
+pub fn recesses_just_stop_the_clock(before: State, after: State, now: Moment) -> Bool {
+  after.matters.all_changes(before.matters, (id, old_matter, new_matter) => {
+    matter = new_matter else return true
+    if old_matter?.hearing != matter.hearing { return matter.recesses == Recesses {} }
+    was = old_matter?.recesses else return false
+    match (was.current, matter.recesses.current) {
+      (none, none) => matter.recesses == was
+      (none, some(recess)) => has_time_left(before, id, now)
+        and recess.started == now
+        and recess.incidents_before == before.incidents.count_under(id)
+        and matter.recesses == Recesses { ..was, current: recess }
+      (some(recess), some(revised)) => matter.recesses
+        == Recesses { ..was, current: Recess { ..recess, expected_end: revised.expected_end } }
+      (some(recess), none) => matter.recesses == Recesses {
+        finished: was.finished + 1,
+        length: was.length + max(0s, now - recess.started),
+      }
+    }
+  })
+}
+
+pub fn recesses_are_recorded(before: State, after: State, now: Moment) -> Bool {
+  has_each = after.matters.all_changes(before.matters, (id, old_matter, new_matter) => {
+    was = old_matter else return true
+    recess = was.recesses.current else return true
+    new_matter?.recesses.current is not none
+      or after.recesses.get((id, was.hearing, was.recesses.finished + 1)) == FinishedRecess {
+        started: recess.started,
+        ended: max(now, recess.started),
+        incidents_before: recess.incidents_before,
+      }
+  })
+
+  has_no_other = after.recesses.all_changes(before.recesses, ((id, hearing, number), _, _) => {
+    was = before.matters.get(id) else return false
+    was.recesses.current is not none
+      and not is_in_recess(after, id)
+      and hearing == was.hearing
+      and number == was.recesses.finished + 1
+  })
+
+  has_each and has_no_other
+}
+
+// A recess stops any clock that's running, and none is started until it's over.
+pub fn recesses_are_silent(before: State, after: State) -> Bool {
+  after.matters.all_changes(before.matters, (id, _, _) => {
+    is_new_recess = is_in_recess(after, id) and not is_in_recess(before, id)
+    not is_new_recess or lineup.at_podium(after, id)?.1.timer.is_paused != false
+  })
+    and after.speeches.all_changes(before.speeches, (_, _, new_speech) => {
+      speech = new_speech else return true
+      speech.ended is not none
+        or speech.timer.is_paused
+        or not is_in_recess(after, speech.matter_id)
+    })
+}
+
+fn is_in_recess(db: State, matter_id: Int) -> Bool {
+  db.matters.get(matter_id)?.recesses.current is not none
+}
 
 // ## Incidents
 

@@ -6,8 +6,8 @@ import server/saved_state
 import server/store
 import ./roles { Role }
 import ./rows {
-  Address, ClosedHearing, Entry, EntryIndexes, Incident, IncidentIndexes, Matter, Speech,
-  SpeechIndexes, UserName,
+  Address, ClosedHearing, Entry, EntryIndexes, FinishedRecess, Incident, IncidentIndexes, Matter,
+  Speech, SpeechIndexes, UserName,
 }
 import ./safeguards
 
@@ -17,6 +17,8 @@ pub type State {
   pub matters: store.Table<Int, Matter> = store.Table(),  // numbered from 1
   // By the matter and the hearing's number.
   pub closed_hearings: store.Table<(Int, Int), ClosedHearing> = store.Table(),
+  // By the matter, the hearing and a number, which counts that hearing's recesses from 1.
+  pub recesses: store.Table<(Int, Int, Int), FinishedRecess> = store.Table(),
   // By the matter and a number, which counts that matter's incidents from 1.
   pub incidents: store.Table<(Int, Int), Incident, store.InMemory, IncidentIndexes> = store.Table(),
 
@@ -58,6 +60,7 @@ pub State is saved_state.Stored {
       names,
       matters: _,
       closed_hearings: _,
+      recesses: _,
       incidents: _,
       last_ticket: _,
       entries: _,
@@ -158,6 +161,18 @@ pub State is saved_state.Stored {
     )
     proved require kept_sessions
 
+    kept_time = tx.keeps_rule(
+      "a recess neither adds to a hearing's time nor takes from it",
+      safeguards.recesses_just_stop_the_clock(before, after, tx.now),
+    )
+    proved require kept_time
+
+    kept_recesses = tx.keeps_rule(
+      "every finished recess is on the record, and no other",
+      safeguards.recesses_are_recorded(before, after, tx.now),
+    )
+    proved require kept_recesses
+
     kept_hours = tx.keeps_rule(
       "a speech only starts while a hearing has time left",
       safeguards.speeches_start_in_time(before, after, tx.now),
@@ -217,6 +232,12 @@ pub State is saved_state.Stored {
       safeguards.speakers_are_charged_exactly(before, after, tx.now),
     )
     proved require kept_timers
+
+    kept_silence = tx.keeps_rule(
+      "no speaker's clock runs in a recess",
+      safeguards.recesses_are_silent(before, after),
+    )
+    proved require kept_silence
 
     kept_turns =
       tx.keeps_rule("nobody speaks out of turn", safeguards.turns_are_fair(before, after))
