@@ -77,10 +77,12 @@ progress::-moz-progress-bar { background: var(--side) }
 .introduction { display: grid; gap: .2em; flex: 1 1 12em }
 .introduction strong { font: 600 1.75em/1.15 var(--font-heading) }
 .caption { color: var(--muted-foreground); font-size: .8em; font-weight: 600; letter-spacing: .07em; text-transform: uppercase }
-.podium-buttons button { min-height: 2.9rem; padding-inline: 1.1rem }
+.recess { margin: 0; font: 600 1.75em/1.15 var(--font-heading) }
+.notice .recess { font: inherit; font-weight: 600 }
+.podium-buttons button { min-width: 8em; min-height: 2.9rem; padding-inline: 1.1rem }
 /* There's always room for "Clock paused", so that no button moves when it appears. */
 .clock { display: grid; grid-template-rows: auto 1.7em; align-items: center; justify-items: start }
-.countdown { font-size: 3em; font-weight: 600; line-height: 1; font-variant-numeric: tabular-nums }
+.countdown { margin: 0; font-size: 3em; font-weight: 600; line-height: 1; font-variant-numeric: tabular-nums }
 .countdown small { font-size: .35em; font-weight: 400 }
 
 /* The forecast */
@@ -111,10 +113,11 @@ progress::-moz-progress-bar { background: var(--side) }
 .display .badge, .display .speaker small { font-size: .85em; line-height: 1.5 }
 .display .facts svg { width: 1em; height: 1em }
 .display .floor { display: grid; grid-template-columns: minmax(0, 1fr) }
-.display .introduction strong, .interval { font: 600 3.2em/1.15 var(--font-heading) }
-.display .clock { grid-template-rows: auto 3em }
+.display .introduction strong, .display .recess, .interval { font: 600 3.2em/1.15 var(--font-heading) }
+.display .recess:not(:last-child) { font-size: 2.2em }
+.display .clock { display: flex; flex-wrap: wrap; align-items: baseline; gap: .5em 1em }
 .display .clock .badge { font-size: 1.6em }
-.display .countdown { margin: 0; font-size: min(8em, 22vw) }
+.display .countdown { font-size: min(8em, 22vw) }
 .coming-up ol { margin: .4em 0; padding: 0; list-style: none }
 .coming-up li { display: grid; grid-template-columns: 1fr auto; gap: 0 1em; margin: 0; padding: .55em 0; border-top: 1px solid #ffffff26 }
 .coming-up strong { font-size: 1.2em; overflow-wrap: anywhere }

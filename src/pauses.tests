@@ -208,10 +208,10 @@ test "one press pauses or resumes, and a double click does no more" with test_ta
     desk = chamber.tab(chamber.clerk, "/desk")
     wait(each(2s, 40s))  // The undo is on the desk, or it has gone.
     is_double = each(false, true)
-    for label in ["Pause their time", "Resume their time", "Pause their time"] {
+    for label in ["Pause", "Resume", "Pause"] {
       if is_double { desk.double_click(label) } else { desk.click(label) }
       wait(2s)
-      expect chamber.speaking().timer.is_paused == label.starts_with("Pause")
+      expect chamber.speaking().timer.is_paused == (label == "Pause")
     }
 
     expect chamber.speaking().timer.pauses == 2 and chamber.rows().is_empty()
@@ -223,7 +223,7 @@ test "a clerk whose pause arrives second is told that it's already paused" with 
     chamber = ann_speaking()
     desk = chamber.tab(invited("deputy", :clerk).0, "/desk")
     desk.set_network(:late_request(3s))
-    desk.click("Pause their time")
+    desk.click("Pause")
     chamber.pause()
     first_press = chamber.speaking()
     wait(10s)

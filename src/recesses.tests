@@ -1,7 +1,8 @@
 // Recesses. Each scene starts at 9:00, and each call in it takes a few milliseconds.
 import calls { Seen }
+import test_tabs
 import server/scenarios { anonymous, kill, move_clock, start, wait }
-import ./chamber { Chamber, pausing, refusal, resuming }
+import ./chamber { Chamber, pausing, refusal, resuming, shown }
 import ./hearings
 import ./main { play }
 import ./pauses { ann_speaking }
@@ -14,6 +15,8 @@ with scenarios
 
 const in_recess = "The hearing is in recess. Resume it first."
 const time_is_up = "The hearing's time is up. Extend it or close it."
+
+fn until(chamber: Chamber) -> Text { shown(chamber.tab(anonymous()), ".facts > span")[1] }
 
 test "a recess that runs late gives the hearing back just the time that it had left" {
   play(() => {
@@ -70,7 +73,8 @@ test "a speech that's already paused is recorded in a recess, with both parts of
   })
 }
 
-test "in a recess nobody is called, the rest goes on, and it's the same hearing afterward" {
+test "in a recess nobody is called, the rest goes on, and it's the same hearing afterward"
+    with test_tabs {
   play(() => {
     chamber = Chamber()
     (_, bo, cy) = chamber.three_residents()
@@ -90,8 +94,7 @@ test "in a recess nobody is called, the rest goes on, and it's the same hearing 
     wait(10m)
     chamber.resume_hearing()
 
-    expect chamber.sitting().stage.plan()?.minutes == 35
-      and chamber.recesses().length.seconds() == 600
+    expect until(chamber) == "Until 9:45 AM"
     expect bo.check_in().contains("clerk")
     chamber.clerk.send(Server.registration.check_in(bo.ticket))
     expect chamber.board().order.map(it => (it.ticket, it.minutes, it.is_carried_over))
@@ -99,7 +102,7 @@ test "in a recess nobody is called, the rest goes on, and it's the same hearing 
   })
 }
 
-test "a recess doesn't count toward the 12 hours, or make room for an extension" {
+test "a recess doesn't count toward the 12 hours, or make room for an extension" with test_tabs {
   play(() => {
     chamber = Chamber()
     minutes = each(715, 720)
@@ -107,6 +110,7 @@ test "a recess doesn't count toward the 12 hours, or make room for an extension"
     chamber.call_recess(60)
     wait(1h)
     chamber.resume_hearing()
+    expect until(chamber) == if minutes == 715 { "Until 9:55 PM" } else { "Until 10:00 PM" }
     expect refusal(chamber.clerk, Server.hearings.extend(chamber.seen(), 5))
       == if minutes == 715 { "" } else { "A hearing can't last more than 12 hours." }
   })
@@ -203,5 +207,107 @@ test "a recess counts as nothing if the clock is set back to before it began" {
     move_clock(-5m)
     chamber.resume_hearing()
     expect chamber.recesses().length == 0s
+  })
+}
+
+// ## Through the page
+
+test "a clerk calls a recess, gives it a new length and ends it, and every screen follows"
+    with test_tabs {
+  set_time_limit(2m)
+  play(() => {
+    chamber = Chamber()
+    (_, _, cy) = chamber.three_residents()
+    _ = chamber.resident("Dee", :oppose)
+    chamber.open(10)
+    (desk, order) = (chamber.tab(chamber.clerk, "/desk"), chamber.tab(cy.client))
+    (display, home) = (chamber.tab(anonymous(), "/display"), anonymous().open_tab("/"))
+    wait(1m)
+    desk.type("Recess in minutes", "15")
+    desk.click("Call a recess")
+
+    for (meanwhile, back, times, ends) in [
+      ("it begins", "about 9:16 AM", "9:16 AM, 9:19 AM, 9:23 AM, 9:26 AM", "9:25 AM"),
+      ("it runs late", "shortly", "9:18 AM, 9:21 AM, 9:25 AM, 9:28 AM", "9:27 AM"),
+      ("it's given 5", "about 9:23 AM", "9:23 AM, 9:26 AM, 9:30 AM, 9:33 AM", "9:32 AM"),
+    ] {
+      if meanwhile == "it runs late" { wait(17m) }
+      if meanwhile == "it's given 5" {
+        desk.type("Minutes from now", "5")
+        desk.click("Give a new length")
+      }
+
+      wait(2s)
+      for tab in [desk, order, display, home] {
+        expect shown(tab, ".recess") == ["In recess, back {back}"] and not tab.is_visible("Up next")
+        expect shown(tab, ".facts > span")[..2]
+          == ["Hearing 1 is in recess", "Time is up at {ends}"]
+      }
+
+      for tab in [desk, order, display] { expect shown(tab, "time").join(", ") == times }
+      for tab in [desk, order] {
+        expect shown(tab, ".order .outlook")
+          == ["Likely", "Likely", "Borderline", "Unlikely to be reached"]
+        expect shown(tab, "figcaption") == ["Time is up at {ends}"]
+      }
+
+      expect shown(order, "aside dd")[2] == shown(order, "time")[2]
+      expect shown(desk, "aside dd") == ["9:00"] and not desk.is_visible("Start their time")
+    }
+
+    wait(144s)
+    desk.click("Resume the hearing")
+    wait(2s)
+    for tab in [desk, order, display] {
+      expect shown(tab, ".recess, .floor .caption, .floor strong") == ["Up next", "Ann"]
+    }
+
+    expect shown(home, ".facts > span")[..2] == ["Hearing 1 is in session", "Until 9:29 AM"]
+  })
+}
+
+test "the screens show both a recess and the speech that it paused" with test_tabs {
+  play(() => {
+    chamber = ann_speaking()
+    wait(1m)
+    chamber.call_recess(10)
+    desk = chamber.tab(chamber.clerk, "/desk")
+    tabs = [desk, chamber.tab(anonymous()), chamber.tab(anonymous(), "/display")]
+    for tab in tabs {
+      expect shown(tab, ".recess, .clock > *")
+        == ["In recess, back about 9:11 AM", "2:00 left", "Clock paused"]
+      expect shown(tab, "time") == ["9:13 AM", "9:17 AM"]
+    }
+
+    expect desk.is_disabled("Resume") and desk.is_enabled("End and record")
+    wait(10m)
+    desk.double_click("Resume the hearing")
+    wait(2s)
+    for tab in tabs {
+      expect shown(tab, ".recess, .clock > *") == ["2:00 left", "Clock paused"]
+    }
+
+    expect desk.is_enabled("Resume") and until(chamber) == "Until 9:40 AM"
+  })
+}
+
+test "a recess shows with nobody waiting, and the desk offers none once time is up" with test_tabs {
+  play(() => {
+    chamber = Chamber()
+    chamber.open(1)
+    desk = chamber.tab(chamber.clerk, "/desk")
+    desk.type("Recess in minutes", each("0", "121"))
+    desk.click("Call a recess")
+    expect desk.screen().contains("Choose from 1 to 120 minutes.")
+    desk.type("Recess in minutes", "120")
+    desk.click("Call a recess")
+    expect shown(chamber.tab(anonymous(), "/display"), ".recess, .interval")
+      == ["In recess, back about 11:00 AM"]
+
+    wait(2s)
+    desk.click("Resume the hearing")
+    expect desk.value("Recess in minutes") == ""
+    wait(61s)  // The page's clock only ticks twice a second.
+    expect not desk.is_visible("Call a recess")
   })
 }

@@ -10,6 +10,7 @@ import ../../src/registration
 import ./clock
 import ./forecast { Forecast }
 import ./hearing_controls { HearingControls }
+import ./labels { InRecess }
 import ./layout { Shell }
 import ./matter_page { MatterPage }
 import ./order_table { OrderTable }
@@ -21,13 +22,25 @@ view DeskScreen(id: Int) at "/matters/{id}/desk" in Shell {
   live notice = await Server.matters.one(id)
   live shown = await Server.board.show(id)
   live stage = @notice.sitting.stage
-  live order = turns.of(@shown, @stage, clock.now)
+  live recesses = @notice.recesses
+  live order = turns.of(@shown, @stage, @recesses, clock.now)
 
   <MatterPage notice={@notice} is_clerk>
     <div class="with-aside">
-      if @shown.podium is some(current) {
-        <SpeechControls current={current} key={current.speaker.ticket}/>
-      } else if turns.next_to_call(@shown, @stage, clock.now) is some(speaker) {
+      if @recesses.current is not none or @shown.podium is not none {
+        <div class="stack">
+          if @recesses.current is some(recess) {
+            <div class="card"><InRecess recess={recess}/></div>
+          }
+          if @shown.podium is some(current) {
+            <SpeechControls
+              current={current}
+              is_in_recess={@recesses.current is not none}
+              key={current.speaker.ticket}
+            />
+          }
+        </div>
+      } else if turns.next_to_call(@shown, @stage, @recesses, clock.now) is some(speaker) {
         <CallControls speaker={speaker}/>
       } else if @stage is :in_session(_) and not @order.is_empty() {
         <p class="alert warning">
@@ -37,6 +50,7 @@ view DeskScreen(id: Int) at "/matters/{id}/desk" in Shell {
       <aside class="card stack">
         <HearingControls
           sitting={@notice.sitting}
+          recesses={@recesses}
           unheard={@everyone.count(it => it.standing is not :heard)}
           is_podium_busy={@shown.podium is not none}
         />
@@ -46,8 +60,8 @@ view DeskScreen(id: Int) at "/matters/{id}/desk" in Shell {
         <p class="empty">"Nobody is waiting to speak."</p>
       } else {
         <div class="stack">
-          if turns.expected_plan(@stage, clock.now) is some(plan) {
-            <Forecast order={@order} plan={plan}/>
+          if turns.remainder(@stage, @recesses, clock.now) is some(rest) {
+            <Forecast order={@order} deadline={rest.ends}/>
           }
           <OrderTable order={@order}/>
         </div>
@@ -74,11 +88,11 @@ view CallControls(speaker: Speaker) {
 
 // "Record" is at the other end from "Start", so that a double click can't use up someone's minutes.
 // "Pause" and "Resume" come first, so that they stay put when the undo goes.
-view SpeechControls(current: Podium) {
+view SpeechControls(current: Podium, is_in_recess: Bool) {
   <div class="card stack">
     <NowSpeaking podium={current}/>
     <div class="row podium-buttons">
-      <PauseButton current={current}/>
+      <PauseButton current={current} is_in_recess={is_in_recess}/>
       if false_starts.can_be_undone(current.started, clock.now) {
         <button
           on.click={
@@ -102,16 +116,19 @@ view SpeechControls(current: Podium) {
 }
 
 // The page drops the second half of a double click, which would otherwise land on the other button.
-view PauseButton(current: Podium) {
+view PauseButton(current: Podium, is_in_recess: Bool) {
   (ticket, pauses) = (current.speaker.ticket, current.timer.pauses)
 
   if current.timer.is_paused {
-    <button on.click={await Server.podium.resume(ticket, current.started, pauses)}>
-      <Icon name={icons.play}/>"Resume their time"
+    <button
+      disabled={is_in_recess}
+      on.click={await Server.podium.resume(ticket, current.started, pauses)}
+    >
+      <Icon name={icons.play}/>"Resume"
     </button>
   } else {
     <button on.click={await Server.podium.pause(ticket, current.started, pauses)}>
-      <Icon name={icons.pause}/>"Pause their time"
+      <Icon name={icons.pause}/>"Pause"
     </button>
   }
 }

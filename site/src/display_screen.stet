@@ -3,7 +3,7 @@ import ../../share/stages { Stage }
 import ../../src/board
 import ../../src/matters
 import ./clock
-import ./labels { HearingFacts, OutlookLabel, PositionLabel }
+import ./labels { HearingFacts, InRecess, OutlookLabel, PositionLabel }
 import ./layout { Layout }
 import ./podium_card { NowSpeaking, UpNext }
 import ./turns { Turn }
@@ -14,17 +14,23 @@ view DisplayScreen(id: Int) at "/matters/{id}/display" in Layout {
   live notice = await Server.matters.one(id)
   live shown = await Server.board.show(id)
   live stage = @notice.sitting.stage
-  live order = turns.of(@shown, @stage, clock.now)
+  live recesses = @notice.recesses
+  live order = turns.of(@shown, @stage, @recesses, clock.now)
 
   <title>{@notice.details.title}</title>
   <main class="display dark">
     <div class="stack display-title">
       <h1><a href="/matters/{id}">{@notice.details.title}</a></h1>
-      <HearingFacts sitting={@notice.sitting}/>
+      <HearingFacts notice={@notice}/>
     </div>
-    if @shown.podium is some(podium) {
+    if @recesses.current is some(recess) {
+      <div class="stack">
+        <InRecess recess={recess}/>
+        if @shown.podium is some(podium) { <NowSpeaking podium={podium}/> }
+      </div>
+    } else if @shown.podium is some(podium) {
       <NowSpeaking podium={podium}/>
-    } else if turns.next_to_call(@shown, @stage, clock.now) is some(speaker) {
+    } else if turns.next_to_call(@shown, @stage, @recesses, clock.now) is some(speaker) {
       <UpNext speaker={speaker}/>
     } else {
       <p class="interval">{interval_message(@stage, has_speakers: not @order.is_empty())}</p>

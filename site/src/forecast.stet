@@ -1,10 +1,9 @@
 // How much of the list the hearing is expected to get through, in figures and as a bar.
 import locale
-import ../../share/stages { Plan }
 import ./timetable { Outlook }
 import ./turns { Turn }
 
-pub view Forecast(order: List<Turn>, plan: Plan) {
+pub view Forecast(order: List<Turn>, deadline: Moment) {
   <div class="card stack forecast">
     <dl class="figures">
       <div><dt>"Waiting"</dt><dd>{order.size}</dd></div>
@@ -14,7 +13,7 @@ pub view Forecast(order: List<Turn>, plan: Plan) {
         </div>
       }
     </dl>
-    <Timeline order={order} deadline={plan.ends()}/>
+    <Timeline order={order} deadline={deadline}/>
   </div>
 }
 

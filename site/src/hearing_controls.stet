@@ -1,13 +1,14 @@
-// The clerk's controls for scheduling, opening, extending and closing a hearing.
+// The clerk's controls for scheduling, opening, extending and closing a hearing, and for its
+// recesses.
 import calls
 import widgets/dialog
-import ../../share/stages { Plan }
-import ../../src/hearings { Sitting }
+import ../../share/stages { Plan, Recesses }
+import ../../src/hearings { RecessId, Sitting }
 import ./clock
 import ./layout { Field }
 import ./podium_card { minutes_and_seconds }
 
-pub view HearingControls(sitting: Sitting, unheard: Int, is_podium_busy: Bool) {
+pub view HearingControls(sitting: Sitting, recesses: Recesses, unheard: Int, is_podium_busy: Bool) {
   match sitting.stage {
     :unscheduled => {
       <h2>"Schedule hearing {sitting.hearing}"</h2>
@@ -27,6 +28,7 @@ pub view HearingControls(sitting: Sitting, unheard: Int, is_podium_busy: Bool) {
       <SessionControls
         sitting={sitting}
         plan={plan}
+        recesses={recesses}
         unheard={unheard}
         is_podium_busy={is_podium_busy}
       />
@@ -73,9 +75,15 @@ view OpenForm(sitting: Sitting, plan: Plan) {
   </form>
 }
 
-view SessionControls(sitting: Sitting, plan: Plan, unheard: Int, is_podium_busy: Bool) {
+view SessionControls(
+  sitting: Sitting,
+  plan: Plan,
+  recesses: Recesses,
+  unheard: Int,
+  is_podium_busy: Bool,
+) {
   live decision = calls.deciding_on(sitting)
-  live left = (plan.ends() - clock.now).clamp(0s, 1m * plan.minutes)
+  live left = recesses.time_left(plan, clock.now).clamp(0s, 1m * plan.minutes)
 
   <dl class="figures">
     <div><dt>"Time left"</dt><dd>{minutes_and_seconds(@left.round_up(1s))}</dd></div>
@@ -84,6 +92,7 @@ view SessionControls(sitting: Sitting, plan: Plan, unheard: Int, is_podium_busy:
     <button on.click={await Server.hearings.extend(@decision.seen, 5)}>"Add 5 minutes"</button>
     <button on.click={await Server.hearings.extend(@decision.seen, 15)}>"Add 15 minutes"</button>
   </div>
+  if @left > 0s { <RecessControls sitting={sitting} recesses={recesses}/> }
   <button
     disabled={is_podium_busy}
     on.click={
@@ -101,6 +110,41 @@ view SessionControls(sitting: Sitting, plan: Plan, unheard: Int, is_podium_busy:
   </button>
   if is_podium_busy {
     <small class="muted">"You can close it once this speech is recorded."</small>
+  }
+}
+
+// The length starts out blank, so a stray press after "Resume the hearing" can't call a recess.
+view RecessControls(sitting: Sitting, recesses: Recesses) {
+  which = RecessId {
+    matter_id: sitting.matter_id,
+    hearing: sitting.hearing,
+    number: recesses.finished + 1,
+  }
+
+  if recesses.current is some(recess) {
+    <button class="primary" on.click={await Server.hearings.resume(which)}>
+      "Resume the hearing"
+    </button>
+    <form
+      on.submit={
+        await Server.hearings.set_recess_length(which, recess.expected_end, form)
+        form.reset()
+      }
+    >
+      <Field label="Minutes from now" name="minutes" type="number" required/>
+      <button>"Give a new length"</button>
+    </form>
+  } else {
+    <form on.submit={await Server.hearings.call_recess(which, form)}>
+      <Field
+        label="Recess in minutes"
+        hint="The clock stops until you resume."
+        name="minutes"
+        type="number"
+        required
+      />
+      <button>"Call a recess"</button>
+    </form>
   }
 }
 

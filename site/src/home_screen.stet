@@ -3,7 +3,7 @@ import icons { Icon }
 import ../../src/account
 import ../../src/matters { Listing }
 import ../../src/registration
-import ./labels { HearingFacts, PositionLabel }
+import ./labels { HearingFacts, InRecess, PositionLabel }
 import ./layout { Shell }
 
 view HomeScreen() at "/" in Shell {
@@ -43,7 +43,8 @@ view ListingCard(listing: Listing, is_mine: Bool) {
       if is_mine { <span class="badge end">"You're registered"</span> }
     </div>
     if not @details.summary.is_blank() { <p>{@details.summary}</p> }
-    <HearingFacts sitting={listing.notice.sitting}/>
+    <HearingFacts notice={listing.notice}/>
+    if listing.notice.recesses.current is some(recess) { <InRecess recess={recess}/> }
     <p class="facts turnout">
       if @registered == 0 {
         <span>"Nobody has registered."</span>

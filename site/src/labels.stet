@@ -2,10 +2,12 @@
 import icons { Icon }
 import locale
 import ../../share/positions { Position }
+import ../../share/stages { Recess }
 import ../../src/board { Speaker }
-import ../../src/hearings { Sitting }
+import ../../src/matters { Notice }
 import ./clock
 import ./timetable { Outlook }
+import ./turns
 
 pub view PositionLabel(position: Position) {
   <span class="position side-{position.name}">{position.label}</span>
@@ -33,7 +35,9 @@ pub view SpeakerName(speaker: Speaker) {
 }
 
 // Says which hearing is open or next, and when and where that is.
-pub view HearingFacts(sitting: Sitting) {
+pub view HearingFacts(notice: Notice) {
+  (sitting, recesses) = (notice.sitting, notice.recesses)
+
   <p class="facts">
     match sitting.stage {
       :unscheduled => {
@@ -45,13 +49,31 @@ pub view HearingFacts(sitting: Sitting) {
         <span><Icon name={icons.calendar}/>{locale.date_time(plan.starts)}</span>
         <span><Icon name={icons.hourglass}/>{plan.minutes.with_noun("minute", "minutes")}</span>
       }
-      :in_session(plan) => {
-        <span class="badge success">"Hearing {sitting.hearing} is in session"</span>
-        <span><Icon name={icons.hourglass}/>"Until {time_as_of(plan.ends(), clock.now)}"</span>
+      :in_session(_) => {
+        rest = turns.remainder(sitting.stage, recesses, clock.now) else panic("it has a plan")
+        if recesses.current is none {
+          <span class="badge success">"Hearing {sitting.hearing} is in session"</span>
+          <span><Icon name={icons.hourglass}/>"Until {time_as_of(rest.ends, clock.now)}"</span>
+        } else {
+          <span class="badge warning">"Hearing {sitting.hearing} is in recess"</span>
+          <span>
+            <Icon name={icons.hourglass}/>"Time is up at {time_as_of(rest.ends, clock.now)}"
+          </span>
+        }
       }
       :concluded => <span class="badge">"Concluded"</span>
     }
     if sitting.stage.plan() is some(plan) { <span><Icon name={icons.map_pin}/>{plan.place}</span> }
+  </p>
+}
+
+pub view InRecess(recess: Recess) {
+  <p class="recess">
+    if clock.now < recess.expected_end {
+      "In recess, back about {locale.moment_time(recess.expected_end)}"
+    } else {
+      "In recess, back shortly"
+    }
   </p>
 }
 

@@ -20,7 +20,7 @@ pub view MatterPage(notice: Notice, is_clerk: Bool, children: view()) {
     <div class="stack masthead">
       <h1>{notice.details.title}</h1>
       if not notice.details.summary.is_blank() { <p>{notice.details.summary}</p> }
-      <HearingFacts sitting={notice.sitting}/>
+      <HearingFacts notice={notice}/>
     </div>
     <nav class="sections" aria-label="This matter">
       <a href="/matters/{notice.id}" aria-current={if @screen == "" { "page" }}>

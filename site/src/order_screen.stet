@@ -1,5 +1,5 @@
 // A matter's main screen, which shows anyone who will speak and when.
-import ../../share/stages { Stage }
+import ../../share/stages { Recesses, Stage }
 import ../../src/account
 import ../../src/board { Board, Speaker }
 import ../../src/duplicates
@@ -7,7 +7,7 @@ import ../../src/matters
 import ../../src/registration
 import ./clock
 import ./forecast { Forecast }
-import ./labels { PositionLabel, SpeakerName }
+import ./labels { InRecess, PositionLabel, SpeakerName }
 import ./layout { Shell }
 import ./matter_page { MatterPage }
 import ./order_table { OrderTable }
@@ -23,7 +23,7 @@ view OrderScreen(id: Int) at "/matters/{id}" in Shell {
   live mine = await Server.registration.mine(id)
   live was_struck_out = await Server.duplicates.was_struck_out(id)
   live stage = @notice.sitting.stage
-  live order = turns.of(@shown, @stage, clock.now)
+  live order = turns.of(@shown, @stage, @notice.recesses, clock.now)
 
   <MatterPage notice={@notice} is_clerk={@viewer?.is_clerk == true}>
     <div class="with-aside">
@@ -45,20 +45,33 @@ view OrderScreen(id: Int) at "/matters/{id}" in Shell {
         </aside>
       }
       <div class="stack">
-        <Proceedings shown={@shown} stage={@stage} order={@order} own_ticket={@mine?.ticket}/>
+        <Proceedings
+          shown={@shown}
+          stage={@stage}
+          recesses={@notice.recesses}
+          order={@order}
+          own_ticket={@mine?.ticket}
+        />
       </div>
     </div>
   </MatterPage>
 }
 
-view Proceedings(shown: Board, stage: Stage, order: List<Turn>, own_ticket: Int?) {
+view Proceedings(
+  shown: Board,
+  stage: Stage,
+  recesses: Recesses,
+  order: List<Turn>,
+  own_ticket: Int?,
+) {
+  if recesses.current is some(recess) { <div class="card"><InRecess recess={recess}/></div> }
   if shown.podium is some(podium) {
     <div class="card"><NowSpeaking podium={podium}/></div>
-  } else if turns.next_to_call(shown, stage, clock.now) is some(speaker) {
+  } else if turns.next_to_call(shown, stage, recesses, clock.now) is some(speaker) {
     <div class="card"><UpNext speaker={speaker}/></div>
   }
-  if turns.expected_plan(stage, clock.now) is some(plan) and not order.is_empty() {
-    <Forecast order={order} plan={plan}/>
+  if turns.remainder(stage, recesses, clock.now) is some(rest) and not order.is_empty() {
+    <Forecast order={order} deadline={rest.ends}/>
   }
   if stage is :concluded {
     <h2>"Left unheard"</h2>

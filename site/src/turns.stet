@@ -1,13 +1,16 @@
 // Joins the server's running order to the times that are estimated for it.
 import locale
-import ../../share/stages { Plan, Stage }
+import ../../share/stages { Recesses, Stage }
 import ../../src/board { Board, Podium, Speaker }
 import ./timetable { Slot }
 
 // `slot` is none while the next hearing has no date.
 pub data Turn { number: Int, speaker: Speaker, slot: Slot? }
 
-pub fn of(board: Board, stage: Stage, now: Moment) -> List<Turn> {
+// The part of a hearing that's still to come. It ends when time is up, even if that has passed.
+pub data Remainder { starts: Moment, ends: Moment }
+
+pub fn of(board: Board, stage: Stage, recesses: Recesses, now: Moment) -> List<Turn> {
   // The page keeps the server's order, and has times exactly when a hearing is planned or open.
   claim result.size == board.order.size
   claim every i in 0..result.size {
@@ -24,7 +27,7 @@ pub fn of(board: Board, stage: Stage, now: Moment) -> List<Turn> {
   claim every i in 0..result.size {
     if result[i].slot is some(slot) {
       if i == 0 {
-        slot.starts == first_start(board, stage, now)
+        slot.starts == first_start(board, stage, recesses, now)
       } else {
         result[i - 1].slot is some(previous) and slot.starts == previous.ends + 30s
       }
@@ -34,15 +37,16 @@ pub fn of(board: Board, stage: Stage, now: Moment) -> List<Turn> {
   // The marks go by the end of this hearing.
   claim every turn in result {
     if turn.slot is some(slot) {
-      (slot.outlook is :unlikely) == (slot.starts >= time_is_up(stage, now))
-        and (slot.outlook is :borderline) == (slot.starts < time_is_up(stage, now) < slot.ends)
+      (slot.outlook is :unlikely) == (slot.starts >= time_is_up(stage, recesses, now))
+        and (slot.outlook is :borderline)
+          == (slot.starts < time_is_up(stage, recesses, now) < slot.ends)
     }
   }
 
-  slots = match expected_plan(stage, now) {
-    some(plan) => {
+  slots = match remainder(stage, recesses, now) {
+    some(rest) => {
       minutes = board.order.map(speaker => u16(speaker.minutes))
-      timetable.estimate(minutes, podium_is_free(board.podium, max(now, plan.starts)), plan.ends())
+      timetable.estimate(minutes, podium_is_free(board.podium, rest.starts), rest.ends)
     }
     none => List<Slot>()
   }
@@ -54,18 +58,28 @@ pub fn of(board: Board, stage: Stage, now: Moment) -> List<Turn> {
   })
 }
 
-// A hearing that's late in opening is expected at any moment, and still gets its full length.
-pub fn expected_plan(stage: Stage, now: Moment) -> Plan? {
-  if stage is :scheduled(plan) {
-    Plan { ..plan, starts: max(now, plan.starts) }
-  } else {
-    stage.plan()
+// A hearing that's late in opening or resuming is expected at any moment, and loses no time by
+// that.
+pub fn remainder(stage: Stage, recesses: Recesses, now: Moment) -> Remainder? {
+  plan = try stage.plan()
+  starts = max(now, plan.starts)
+  if stage is :scheduled(_) {
+    return Remainder { starts, ends: starts + 1m * plan.minutes }
   }
+
+  recess = recesses.current else return Remainder { starts, ends: plan.ends() + recesses.length }
+  resumes = max(now, recess.expected_end)
+  Remainder { starts: resumes, ends: resumes + recesses.time_left(plan, now) }
 }
 
-// Returns none unless a hearing is open and has time left.
-pub fn next_to_call(board: Board, stage: Stage, now: Moment) -> Speaker? {
-  if stage is :in_session(plan) and now < plan.ends() { board.order.first() } else { none }
+// Returns none unless a hearing is open, has time left and isn't in recess.
+pub fn next_to_call(board: Board, stage: Stage, recesses: Recesses, now: Moment) -> Speaker? {
+  :in_session(plan) = stage else return none
+  if recesses.current is none and recesses.time_left(plan, now) > 0s {
+    board.order.first()
+  } else {
+    none
+  }
 }
 
 // This is negative once the speaker has run over.
@@ -84,19 +98,29 @@ fn podium_is_free(podium: Podium?, earliest: Moment) -> Moment {
   from + max(0s, time_left(current, from)) + timetable.changeover
 }
 
-// The first person waits for the hearing to start, and for anyone at the podium to use their time.
-spec fn first_start(board: Board, stage: Stage, now: Moment) -> Moment {
-  opens = if stage is :scheduled(plan) | :in_session(plan) { max(now, plan.starts) } else { now }
+// The first person waits for the hearing to start or resume, and for anyone at the podium to use
+// their time.
+spec fn first_start(board: Board, stage: Stage, recesses: Recesses, now: Moment) -> Moment {
+  opens = match (stage, recesses.current) {
+    (:in_session(_), some(recess)) => max(now, recess.expected_end)
+    (:scheduled(plan) | :in_session(plan), _) => max(now, plan.starts)
+    else => now
+  }
+
   podium = board.podium else return opens
   switched = podium.timer.switched else podium.started
   runs_from = if podium.timer.is_paused { max(opens, switched) } else { switched }
   max(max(opens, switched), runs_from + (1m * podium.speaker.minutes - podium.timer.charged)) + 30s
 }
 
-spec fn time_is_up(stage: Stage, now: Moment) -> Moment {
+spec fn time_is_up(stage: Stage, recesses: Recesses, now: Moment) -> Moment {
   match stage {
     :scheduled(plan) => max(now, plan.starts) + 1m * plan.minutes
-    :in_session(plan) => plan.starts + 1m * plan.minutes
+    :in_session(plan) => {
+      ends = plan.starts + 1m * plan.minutes + recesses.length
+      recess = recesses.current else return ends
+      max(now, recess.expected_end) + (ends - recess.started)
+    }
     else => now
   }
 }
