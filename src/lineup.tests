@@ -40,7 +40,7 @@ data Card {
 data Called { card: Card, hearing: Int, minutes: Int }
 
 // A line in the clerk's book, which is written as things happen.
-data Noted { name: Text, position: Position, hearing: Int?, event: Text }
+data Noted { name: Text?, position: Position?, hearing: Int?, event: Text }
 
 // The cards are in the order that they were handed in.
 data Evening {
@@ -105,6 +105,7 @@ fn as_noted(row: record.Row) -> Noted {
   event: Text = match row.event {
     :spoke(_) => "spoke"
     :not_here => "not here"
+    :recess(_) => "recess"
     :struck_out(strike) => "repeats {strike.repeated}, from {strike.spokesperson else "nobody"}"
   }
 

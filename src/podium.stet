@@ -24,6 +24,7 @@ export mutation start(_: Staff, edit db: State, edit tx: Tx, called: Seen<Int>) 
     minutes: lineup.pooled_minutes(db, matter, ticket),
     started: tx.now,
     incidents_before: db.incidents.count_under(entry.matter_id),
+    recesses_before: matter.recesses.finished,
     timer: Timer {},
   })
 }

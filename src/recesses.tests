@@ -10,6 +10,7 @@ import ./people { invited }
 import ./podium
 import ./registration
 import ./gifts
+import ./duplicates
 
 with scenarios
 
@@ -18,7 +19,8 @@ const time_is_up = "The hearing's time is up. Extend it or close it."
 
 fn until(chamber: Chamber) -> Text { shown(chamber.tab(anonymous()), ".facts > span")[1] }
 
-test "a recess that runs late gives the hearing back just the time that it had left" {
+test "a recess that runs late gives the hearing back just the time that it had left"
+    with test_tabs {
   play(() => {
     chamber = Chamber()
     (ann, _, _) = chamber.three_residents()
@@ -33,10 +35,14 @@ test "a recess that runs late gives the hearing back just the time that it had l
     wait(if is_late { 9m } else { 9m - 1s })  // It's now 9:29:30 or 9:29:29.
     expect refusal(chamber.clerk, Server.podium.start(Seen.of(ann.ticket)))
       == if is_late { time_is_up } else { "" }
+    expect shown(
+      chamber.tab(anonymous(), "/record"),
+      ".hearing :is(strong, small, .position, .figure)",
+    ) == ["Recess", "Lasted 19 minutes 30 seconds", "9:01 AM", "", ""]
   })
 }
 
-test "a recess pauses the speech, outlasts a restart, and leaves the speech paused" {
+test "a recess pauses the speech, outlasts a restart, and leaves the speech paused" with test_tabs {
   play(() => {
     chamber = ann_speaking()
     wait(1m)
@@ -55,7 +61,12 @@ test "a recess pauses the speech, outlasts a restart, and leaves the speech paus
     chamber.resume_speech()
     wait(2m)
     chamber.record()
-    expect chamber.speeches().map(it => (it.length, it.paused)) == [(180s, some(660s))]
+    expect chamber.download() == [
+      `1,"Mar 1, 2027, 9:00 AM",Ann,For,,3,180,Spoke,660`,
+      `1,"Mar 1, 2027, 9:01 AM",,,,,,Recess,600`,
+    ]
+
+    expect shown(chamber.tab(anonymous(), "/record"), ".shares strong") == ["3:00", "0:00", "0:00"]
   })
 }
 
@@ -69,7 +80,7 @@ test "a speech that's already paused is recorded in a recess, with both parts of
     wait(2m)
     chamber.record()
     expect chamber.speeches().map(it => (it.length, it.paused)) == [(20s, some(180s))]
-    expect chamber.recesses().current is not none
+    expect chamber.recesses().current is not none and chamber.rows().size == 1
   })
 }
 
@@ -206,11 +217,53 @@ test "a recess counts as nothing if the clock is set back to before it began" {
     chamber.call_recess()
     move_clock(-5m)
     chamber.resume_hearing()
-    expect chamber.recesses().length == 0s
+    expect chamber.recesses().length == 0s and chamber.rows()[0].event == :recess(0s)
+  })
+}
+
+test "a recess keeps its place on the record, even if a start is undone or the clock is set back" {
+  play(() => {
+    chamber = ann_speaking()
+    chamber.call_recess()
+    expect chamber.undo_start() == ""
+    chamber.resume_hearing()
+    move_clock(-5m)
+    chamber.hear_next()
+    chamber.call_recess()
+    bo = chamber.board().order[0].ticket
+    chamber.clerk.send(Server.duplicates.strike_out(chamber.at_desk("Robert", :oppose), bo))
+    chamber.close()
+    move_clock(-5m)
+    chamber.open()
+    chamber.hear_next()
+    chamber.call_recess()
+    chamber.resume_hearing()
+    chamber.hear_next()
+    expect chamber.rows().map(row => row.name else "recess")
+      == ["recess", "Ann", "recess", "Robert", "Bo", "recess", "Cy"]
   })
 }
 
 // ## Through the page
+
+test "closing a hearing ends its recess, and the next hearing starts afresh" with test_tabs {
+  play(() => {
+    chamber = Chamber()
+    _ = chamber.three_residents()
+    chamber.open()
+    wait(10m)
+    chamber.call_recess(5)
+    wait(15m)
+    chamber.close()
+    expect chamber.download() == [`1,"Mar 1, 2027, 9:10 AM",,,,,,Recess,900`]
+    expect chamber.board().order.map(it => it.is_carried_over) == [true, true, true]
+
+    chamber.open()
+    desk = chamber.tab(chamber.clerk, "/desk")
+    expect shown(desk, "aside dd") == ["30:00"] and until(chamber) == "Until 9:55 AM"
+    expect shown(desk, ".recess, .floor .caption") == ["Up next"]
+  })
+}
 
 test "a clerk calls a recess, gives it a new length and ends it, and every screen follows"
     with test_tabs {

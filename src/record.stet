@@ -4,7 +4,7 @@ import ../share/positions { Position }
 import ../share/stages { Plan }
 import ./access
 import ./lineup
-import ./rows { Incident, Speech }
+import ./rows { FinishedRecess, Incident, Speech }
 import ./state { State }
 
 // `length` leaves out the pauses, and `paused` is none if there weren't any.
@@ -19,10 +19,11 @@ pub data Spoken {
 // `spokesperson` is whoever lost the duplicate's minutes.
 pub data Struck { repeated: Text, spokesperson: Text? }
 
-pub type Event = spoke(Spoken) | not_here | struck_out(Struck)
+pub type Event = spoke(Spoken) | not_here | struck_out(Struck) | recess(time.Seconds)
 
-// For a speech, `at` is when it started. `hearing` is none for a strike between hearings.
-pub data Row { hearing: Int?, at: Moment, name: Text, position: Position, event: Event }
+// For a speech or a recess, `at` is when it started. `hearing` is none for a strike between
+// hearings, and only a recess has no name or position.
+pub data Row { hearing: Int?, at: Moment, name: Text?, position: Position?, event: Event }
 
 // `closed` is none for the hearing that's in session.
 pub data Held { key number: Int, plan: Plan, closed: Moment? }
@@ -56,19 +57,24 @@ fn held(db: State, matter_id: Int) -> List<Held> {
   hearings
 }
 
-// Each speech follows the incidents that there were when it began.
+// Each recess or speech follows the incidents that there were when it began, and a speech also
+// follows the recesses.
 fn in_order(db: State, matter_id: Int) -> List<Row> {
   var placed = db.incidents.all()
     .under(matter_id)
     .to_list()
-    .map((((_, number), incident)) => { ((number, 0), incident_row(incident)) })
+    .map((((_, number), incident)) => { ((number, 0, 0, 0), incident_row(incident)) })
+
+  placed += db.recesses.all().under(matter_id).to_list().map((((_, hearing, number), recess)) => {
+    ((recess.incidents_before, hearing, number, 0), recess_row(hearing, recess))
+  })
 
   for (ticket, entry) in lineup.entries(db, matter_id) {
     speech = db.speeches.get(ticket) else continue
     ended = speech.ended else continue
     placed.push(
       (
-        (speech.incidents_before, speech.turn),
+        (speech.incidents_before, speech.hearing, speech.recesses_before, speech.turn),
         Row {
           hearing: speech.hearing,
           at: speech.started,
@@ -94,6 +100,11 @@ fn spoken(speech: Speech, ended: Moment, take donors: List<Text>) -> Spoken {
     length: length.round_down(1s),
     paused: if speech.timer.pauses > 0 { paused.round_down(1s) } else { none },
   }
+}
+
+fn recess_row(hearing: Int, recess: FinishedRecess) -> Row {
+  length = (recess.ended - recess.started).round_down(1s)
+  Row { hearing, at: recess.started, name: none, position: none, event: :recess(length) }
 }
 
 fn incident_row(incident: Incident) -> Row {

@@ -127,7 +127,7 @@ test "a missed call alone can be downloaded, and keeps its place if the clock is
     chamber.clerk.send(Server.registration.check_in(ann))
     move_clock(-5m)
     chamber.pass_over_next()
-    expect chamber.rows().map(row => copy row.name) == ["Ann", "Bo", "Ann"]
+    expect chamber.rows().map(row => row.name else "") == ["Ann", "Bo", "Ann"]
   })
 }
 

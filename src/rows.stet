@@ -72,6 +72,7 @@ pub data Speech {
   // How many incidents its matter had when it began. Times can't give that order, since they can
   // tie, and a clock can be set back.
   incidents_before: Int = 0,
+  recesses_before: Int = 0,  // The same for its hearing's recesses.
   timer: Timer = Timer {},
 }
 

@@ -223,6 +223,7 @@ pub fn speeches_are_genuine(before: State, after: State, now: Moment) -> Bool {
       and before.matters.get(speaker.matter_id)?.hearing == speech.hearing
       and speech.turn == (lineup.latest_speech(before, speaker.matter_id)?.turn else 0) + 1
       and speech.incidents_before == before.incidents.count_under(speaker.matter_id)
+      and before.matters.get(speaker.matter_id)?.recesses.finished == speech.recesses_before
       and speech.started == now
       and speech.ended is none
       and speech.timer == Timer {}

@@ -421,6 +421,7 @@ fn forged_speeches() -> List<Speech> {
     Speech { ..genuine, turn: 0 },
     Speech { ..genuine, turn: 2 },
     Speech { ..genuine, incidents_before: 1 },
+    Speech { ..genuine, recesses_before: 1 },
     Speech { ..genuine, position: :support },
     Speech { ..genuine, started: genuine.started - 1m },
     Speech { ..genuine, ended: genuine.started + 1m },

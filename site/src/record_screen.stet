@@ -1,4 +1,5 @@
-// Every speech, missed call and strike, and how the time has been shared among the positions.
+// Every speech, missed call, recess and strike, and how the time has been shared among the
+// positions.
 import browser
 import fields
 import icons { Icon }
@@ -7,7 +8,7 @@ import extra/data_table
 import ../../share/positions { Position }
 import ../../src/account
 import ../../src/matters
-import ../../src/record { Held, Row, Spoken }
+import ../../src/record { Event, Held, Row, Spoken }
 import ./labels { PositionLabel, time_as_of }
 import ./layout { Shell }
 import ./matter_page { MatterPage }
@@ -101,7 +102,7 @@ data Line {
   name: Text,
   is_missed_call: Bool,
   donors: Text,
-  position: Position,
+  position: Position?,
   started: Text,
   allowed: Text,
   spoken: Text,
@@ -114,14 +115,26 @@ fn line_of(number: Int, row: Row) -> Line {
   speech = speech_in(row)
   Line {
     number,
-    name: row.name,
+    name: row.name else "Recess",
     is_missed_call: row.event is :not_here,
     donors: speech.map(it => locale.list(it.donors)) else "",
     position: row.position,
     started: locale.moment_time(row.at),
     allowed: speech.map(it => minutes_and_seconds(1m * it.minutes)) else "",
     spoken: speech.map(it => minutes_and_seconds(it.length)) else "",
-    stopped: speech?.paused.map(length => "Paused for {minutes_and_seconds(length)}") else "",
+    stopped: time_stopped(row.event),
+  }
+}
+
+fn time_stopped(event: Event) -> Text {
+  match event {
+    :spoke(speech) =>
+      speech.paused.map(length => "Paused for {minutes_and_seconds(length)}") else ""
+    :recess(length) => {
+      (minutes, rest) = (length.seconds() / 60, length.seconds() % 60)
+      "Lasted {minutes.with_noun("minute", "minutes")} {rest.with_noun("second", "seconds")}"
+    }
+    else => ""
   }
 }
 
@@ -150,7 +163,7 @@ view SpeechTable(rows: List<Row>, label: Str) {
             if not line.stopped.is_empty() { <small>{line.stopped}</small> }
           </div>
         }
-        "position" => <PositionLabel position={line.position}/>
+        "position" => if line.position is some(position) { <PositionLabel position={position}/> }
         else => <span class="figure">{@table.cell_text(line, field)}</span>
       }
     }
@@ -165,11 +178,12 @@ view Strikes(rows: List<Row>) {
   <h2>"Struck out"</h2>
   <ul class="list strikes">
     for i, row in rows key i {
-      :struck_out(strike) = row.event else continue
+      (:struck_out(strike), some(struck), some(position)) =
+        (row.event, row.name, row.position) else continue
       <li>
         <div class="speaker">
-          <strong>{row.name}</strong>
-          <PositionLabel position={row.position}/>
+          <strong>{struck}</strong>
+          <PositionLabel position={position}/>
           // Without <bdi>, two names that are written right to left would change places.
           <small>
             "A duplicate of " <bdi>{strike.repeated}</bdi> "."

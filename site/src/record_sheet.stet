@@ -11,7 +11,12 @@ pub fn text(rows: [Row]) -> Text {
   ])
   for row in rows {
     hearing = row.hearing.map(number => "{number}") else ""
-    common: List<Text> = [hearing, locale.date_time(row.at), row.name, row.position.label]
+    common: List<Text> = [
+      hearing,
+      locale.date_time(row.at),
+      row.name else "",
+      row.position?.label else "",
+    ]
     rest: List<Text> = match row.event {
       :spoke(speech) => [
         speech.donors.join("; "),
@@ -22,6 +27,7 @@ pub fn text(rows: [Row]) -> Text {
       ]
       :not_here => ["", "", "", "Not here", ""]
       :struck_out(strike) => ["", "", "", "Struck out as a duplicate of {strike.repeated}", ""]
+      :recess(length) => ["", "", "", "Recess", "{length.seconds()}"]
     }
 
     sheet.write_row(common + rest)
