@@ -1,13 +1,17 @@
 // Plays generated evenings against the server and against a plain model with paper cards. They have
 // to agree on what's allowed, and on the board and the record after every step.
 import calls { Seen }
-import server/scenarios { wait }
-import ./chamber { Chamber, Resident, refusal }
+import server/scenarios { anonymous, wait }
+import ./board
+import ./chamber { Chamber, Resident, refusal, resuming }
 import ./gifts
 import ./main { play }
 import ./podium
 import ./record
 import ./registration
+
+// The model's time goes in these, and all of an evening's calls take less than one.
+const tick = 30s
 
 type Person = Int where 0 <= it < 6
 
@@ -24,6 +28,9 @@ type Step =
   | pass_over
   | strike_out(Person, Person)
   | next_hearing
+  | pause_or_resume
+  | recess_or_resume
+  | time_passes
 
 data Card {
   person: Int,
@@ -40,7 +47,14 @@ data Card {
 data Called { card: Card, hearing: Int, minutes: Int }
 
 // A line in the clerk's book, which is written as things happen.
-data Noted { name: Text?, position: Position?, hearing: Int?, event: Text }
+data Noted {
+  name: Text?,
+  position: Position?,
+  hearing: Int?,
+  event: Text,
+  ticks_spoken: Int = 0,
+  ticks_stopped: Int = 0,
+}
 
 // The cards are in the order that they were handed in.
 data Evening {
@@ -51,9 +65,12 @@ data Evening {
   called: List<Called> = [],
   book: List<Noted> = [],
   is_podium_busy: Bool = false,
+  is_paused: Bool = false,
+  is_in_recess: Bool = false,
+  ticks_left: Int = 60,
 }
 
-test "the server agrees with a plain model" (steps: [Step; 24]) with scenarios {
+test "the server agrees with a plain model" (steps: [Step; 32]) with scenarios {
   set_time_limit(10m)
   play(() => {
     var evening = Evening { chamber: Chamber() }
@@ -98,7 +115,13 @@ fn Evening.compare(self) {
 
   expect @chamber.speeches().map(it => (it.turn, it.minutes))
     == List.filled_by(heard.size, i => (Int(i) + 1, heard[i].minutes))
-  expect @chamber.rows().map(as_noted) == @book.filter(line => line.event != "speaking")
+  expect @chamber.rows().map(as_noted)
+    == @book.filter(line => line.event is not "speaking" | "in recess")
+  expect (board.podium?.timer.is_paused else false) == @is_paused
+
+  plan = @chamber.sitting().stage.plan() else panic("a hearing is open")
+  left = @chamber.recesses().time_left(plan, anonymous().send(Server.board.time()))
+  expect left.round_up(tick) / tick == @ticks_left
 }
 
 fn as_noted(row: record.Row) -> Noted {
@@ -109,7 +132,20 @@ fn as_noted(row: record.Row) -> Noted {
     :struck_out(strike) => "repeats {strike.repeated}, from {strike.spokesperson else "nobody"}"
   }
 
-  Noted { name: row.name, position: row.position, hearing: row.hearing, event }
+  (spoken, stopped): (Duration, Duration) = match row.event {
+    :spoke(speech) => (speech.length, speech.paused else 0s)
+    :recess(length) => (0s, length)
+    else => (0s, 0s)
+  }
+
+  Noted {
+    name: row.name,
+    position: row.position,
+    hearing: row.hearing,
+    event,
+    ticks_spoken: spoken / tick,
+    ticks_stopped: stopped / tick,
+  }
 }
 
 fn Evening.note(edit self, card: Card, event: Str) {
@@ -130,6 +166,9 @@ fn Evening.take_step(edit self, step: Step) {
     :pass_over => if not @is_podium_busy { @pass_over() }
     :strike_out(person, original) => @strike_out(person, original)
     :next_hearing => if not @is_podium_busy { @next_hearing() }
+    :pause_or_resume => if @is_podium_busy { @pause_or_resume() }
+    :recess_or_resume => @recess_or_resume()
+    :time_passes => @time_passes()
   }
 }
 
@@ -208,9 +247,11 @@ fn Evening.start_or_record(edit self) {
       if line.event == "speaking" { line.event = "spoke" }
     }
 
-    @is_podium_busy = false
+    (@is_podium_busy, @is_paused) = (false, false)
   } else if @order().first() is some(next) {
-    @chamber.start_next()
+    expect (refusal(@chamber.clerk, Server.podium.start(Seen.of(next.ticket))) != "")
+      == @is_in_recess
+    if @is_in_recess { return }
     for edit card in @cards {
       if card.holder == next.ticket { card.is_used = true }
     }
@@ -222,20 +263,21 @@ fn Evening.start_or_record(edit self) {
 }
 
 fn Evening.cancel(edit self) {
-  current = @chamber.board().podium else panic("someone is speaking")
-  @chamber.clerk.send(Server.podium.cancel(current.speaker.ticket, current.started))
+  is_allowed = @book.any(it => it.event == "speaking" and it.ticks_spoken + it.ticks_stopped == 0)
+  expect (@chamber.undo_start() == "") == is_allowed
+  if not is_allowed { return }
+
   canceled = @called.pop() else panic("someone was called")
   for edit card in @cards {
     if card.holder == canceled.card.ticket { card.is_used = false }
   }
 
   @book.retain(line => line.event != "speaking")
-  @is_podium_busy = false
+  (@is_podium_busy, @is_paused) = (false, false)
 }
 
-// The speech is then recorded, so that every other is only seconds old when it's canceled.
 fn Evening.cancel_late(edit self) {
-  wait(30s)
+  @time_passes()
   expect @chamber.undo_start() != ""
   @start_or_record()
 }
@@ -243,7 +285,10 @@ fn Evening.cancel_late(edit self) {
 fn Evening.pass_over(edit self) {
   order = @order()
   next = order.first() else return
-  @chamber.clerk.send(Server.podium.pass_over(Seen.of(next.ticket)))
+  told = refusal(@chamber.clerk, Server.podium.pass_over(Seen.of(next.ticket)))
+  expect (told != "") == @is_in_recess
+  if @is_in_recess { return }
+
   @cards[@place_of(next.person)].is_missing = true
   @cards[@place_of(next.person)].calls_missed += 1
   @note(next, "not here")
@@ -272,8 +317,51 @@ fn Evening.strike_out(edit self, person: Person, original: Person) {
 fn Evening.next_hearing(edit self) {
   @chamber.close()
   @chamber.open()
+  @end_recess()
   @hearing += 1
+  @ticks_left = 60
   for edit card in @cards {
     (card.is_missing, card.calls_missed, card.is_carried_over) = (false, 0, true)
+  }
+}
+
+fn Evening.pause_or_resume(edit self) {
+  if @is_paused {
+    expect (refusal(@chamber.clerk, resuming(@chamber.speaking())) != "") == @is_in_recess
+    @is_paused = @is_in_recess
+  } else {
+    @chamber.pause()
+    @is_paused = true
+  }
+}
+
+fn Evening.recess_or_resume(edit self) {
+  if @is_in_recess {
+    @chamber.resume_hearing()
+    @end_recess()
+  } else {
+    @chamber.call_recess(1)
+    @book.push(Noted { name: none, position: none, hearing: @hearing, event: "in recess" })
+    (@is_in_recess, @is_paused) = (true, @is_podium_busy)
+  }
+}
+
+fn Evening.end_recess(edit self) {
+  for edit line in @book {
+    if line.event == "in recess" { line.event = "recess" }
+  }
+
+  @is_in_recess = false
+}
+
+fn Evening.time_passes(edit self) {
+  wait(tick)
+  if not @is_in_recess { @ticks_left -= 1 }
+  for edit line in @book {
+    if line.event == "speaking" and not @is_paused {
+      line.ticks_spoken += 1
+    } else if line.event is "speaking" | "in recess" {
+      line.ticks_stopped += 1
+    }
   }
 }

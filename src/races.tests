@@ -4,7 +4,7 @@ import calls { Seen }
 import tasks
 import server/scenarios { Call }
 import ./account { joined }
-import ./chamber { Chamber }
+import ./chamber { Chamber, pausing, resuming }
 import ./duplicates
 import ./gifts
 import ./hearings
@@ -200,5 +200,63 @@ test "two clerks strike out each of a pair as the other's duplicate, and one of 
 
     expect accepted[0] != accepted[1] and chamber.rows().size == 1
     expect chamber.order() == [if accepted[0] { "Robert" } else { "Bo" }]
+  })
+}
+
+test "of two clerks who press pause, one is refused, and the speech stays paused" {
+  play(() => {
+    (chamber, (deputy, _)) = (Chamber(), invited("deputy", :clerk))
+    _ = chamber.at_desk("Ann", :support)
+    chamber.open()
+    chamber.start_next()
+    call = pausing(chamber.speaking())
+    accepted = at_once([chamber.clerk.new_call(call), deputy.new_call(call)])
+    expect accepted[0] != accepted[1]
+    expect chamber.speaking().timer.is_paused and chamber.speaking().timer.pauses == 1
+  })
+}
+
+test "a speech that's started or resumed as a recess is called doesn't run in it" {
+  play(() => {
+    (chamber, (deputy, _)) = (Chamber(), invited("deputy", :clerk))
+    ann = chamber.at_desk("Ann", :support)
+    chamber.open()
+    has_started = each(false, true)
+    if has_started {
+      chamber.start_next()
+      chamber.pause()
+    }
+
+    call = if has_started {
+      resuming(chamber.speaking())
+    } else {
+      Server.podium.start(Seen.of(ann))
+    }
+
+    [ran, recessed] = at_once([
+      chamber.clerk.new_call(call),
+      deputy.new_call(Server.hearings.call_recess(chamber.recess_id(), 10)),
+    ]) else panic("each call has an answer")
+
+    expect recessed
+    expect chamber.board().podium?.timer.is_paused
+      == if ran or has_started { some(true) } else { none }
+  })
+}
+
+test "a recess that two clerks end as one closes the hearing is on the record once" {
+  play(() => {
+    (chamber, (deputy, _)) = (Chamber(), invited("deputy", :clerk))
+    chamber.open()
+    chamber.call_recess()
+    call = Server.hearings.resume(chamber.recess_id())
+    [resumed, also_resumed, closed] = at_once([
+      chamber.clerk.new_call(call),
+      deputy.new_call(call),
+      deputy.new_call(Server.hearings.close(chamber.seen())),
+    ]) else panic("each call has an answer")
+
+    expect closed and not (resumed and also_resumed)
+    expect chamber.rows().size == 1 and chamber.recesses().current is none
   })
 }

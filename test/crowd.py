@@ -11,6 +11,7 @@ import uuid
 SPEAKERS = 3000
 CALLED = 90
 STRUCK = 100
+STOPS = 200
 POSITIONS = ["support", "oppose", "neutral"]
 URL = os.environ["URL"]
 ADMIN = {"ADMIN_EMAIL": "admin@example.com", "ADMIN_PASSWORD": "a-long-password"}
@@ -54,14 +55,18 @@ def check_a_crowd():
     assert order == [f"{position} {number}" for number in numbers for position in POSITIONS]
     hold_a_hearing(matter, order)
     strike_out_duplicates(matter)
+    stop_the_clocks(matter)
 
 
-def hold_a_hearing(matter, order):
-    """The rules on turns read the whole list at each call, so they're run at this size too."""
+def open_a_hearing(matter):
     plan = {"starts": "2999-01-01T19:00:00Z", "place": "City Hall", "minutes": 720}
     call("hearings/schedule", seen=call("matters/one", id=matter)["sitting"], plan=plan)
     call("hearings/open", seen=call("matters/one", id=matter)["sitting"], minutes=720)
 
+
+def hold_a_hearing(matter, order):
+    """The rules on turns read the whole list at each call, so they're run at this size too."""
+    open_a_hearing(matter)
     began = time.monotonic()
     speakers = call("board/show", matter_id=matter)["order"]
     for speaker in speakers[:CALLED]:
@@ -88,6 +93,29 @@ def strike_out_duplicates(matter):
     print(f"Striking out {STRUCK} of them took {time.monotonic() - began:.3f} s.")
     assert [row["name"] for row in rows[CALLED + 1 :]] == [it["name"] for it in duplicates]
     assert len(call("board/show", matter_id=matter)["order"]) == SPEAKERS - CALLED - STRUCK
+
+
+def stop_the_clocks(matter):
+    """One speech is paused again and again, by the clerk and by a recess in turn."""
+    open_a_hearing(matter)
+    ticket = call("board/show", matter_id=matter)["order"][0]["ticket"]
+    call("podium/start", called=ticket)
+    speech = {"ticket": ticket, "started": call("board/show", matter_id=matter)["podium"]["started"]}
+
+    began = time.monotonic()
+    for number in range(1, STOPS + 1):
+        call("podium/pause", pauses=2 * number - 2, **speech)
+        call("podium/resume", pauses=2 * number - 1, **speech)
+        which = {"matter_id": matter, "hearing": 2, "number": number}
+        call("hearings/call_recess", which=which, minutes=120)
+        shown_end = call("matters/one", id=matter)["recesses"]["current"]["expected_end"]
+        call("hearings/set_recess_length", which=which, shown_end=shown_end, minutes=1)
+        call("hearings/resume", which=which)
+        call("podium/resume", pauses=2 * number, **speech)
+    call("podium/record", **speech)
+    rows = call("record/show", matter_id=matter)["rows"][CALLED + 1 + STRUCK :]
+    print(f"{STOPS} pauses and {STOPS} recesses took {time.monotonic() - began:.3f} s.")
+    assert [list(row["event"]) for row in rows] == [["spoke"]] + [["recess"]] * STOPS
 
 
 server = subprocess.Popen([os.environ["PROGRAM"]], env=os.environ | ADMIN, stderr=subprocess.DEVNULL)
