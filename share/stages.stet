@@ -43,3 +43,9 @@ pub data Recesses {
 pub fn Recesses.time_left(self, plan: Plan, now: Moment) -> Duration {
   plan.ends() + @length - (@current?.started else now)
 }
+
+// Sums of times are clamped some 18,000 years from now, so claims that they're exact are about the
+// 5,000 years from 1970.
+pub spec fn is_ordinary(moment: Moment) -> Bool {
+  0s <= moment - Moment.epoch() < 24h * 365 * 5_000
+}

@@ -34,3 +34,25 @@ pub fn Timer.resumed(self, started: Moment, now: Moment) -> Timer {
 
   Timer { ..self, is_paused: false, switched: @step_time(started, now) }
 }
+
+// Whether it could have come about by pausing and resuming a speech that started then.
+pub spec fn Timer.fits(self, started: Moment) -> Bool {
+  switched = @switched else return self == Timer {}
+  @pauses > 0 and started <= switched and 0s <= @charged <= switched - started
+}
+
+// Whatever the machine's clock does, a speaker is never charged for a pause, or for more than the
+// whole speech.
+pub proof fn charges_fairly(timer: Timer, started: Moment, now: Moment, later: Moment) {
+  require timer.fits(started) and timer.pauses < Int.max_value()
+
+  spec at = timer.step_time(started, now)
+  spec spoken = timer.time_spoken(started, now)
+  claim Timer {}.fits(started) and 0s <= spoken <= at - started
+  claim timer.paused(started, now).fits(started)
+  claim timer.paused(started, now).time_spoken(started, later) == spoken
+  claim if timer.is_paused {
+    resumed = timer.resumed(started, now)
+    resumed.fits(started) and resumed.time_spoken(started, later) == spoken + max(0s, later - at)
+  }
+}

@@ -2,7 +2,7 @@
 // a screen that's out of date can't close the wrong hearing, or extend one twice.
 import calls { Seen }
 import server/backend { Now, Staff }
-import ../share/stages { Length, Plan, Recess, RecessLength, Recesses, Stage }
+import ../share/stages { Length, Plan, Recess, RecessLength, Recesses, Stage, is_ordinary }
 import ./access
 import ./lineup
 import ./rows { ClosedHearing, FinishedRecess, Matter }
@@ -77,6 +77,14 @@ export mutation call_recess(
   which: RecessId,
   minutes: RecessLength,
 ) {
+  claim succeeds
+    == (is_as_shown(old db, which, is_in_recess: false)
+      and old db.matters.row(which.matter_id) is some(was)
+      and was.stage is :in_session(plan)
+      and now < plan.starts + 1m * plan.minutes + was.recesses.length)
+
+  claim if succeeds { expected_end(db, which) == now + 1m * minutes }
+
   (id, matter) = (which.matter_id, matter_in_session(db, which))
   if matter.recesses.current is not none { fail calls.invalid("The hearing is already in recess.") }
   if which.number != matter.recesses.finished + 1 {
@@ -106,6 +114,10 @@ export mutation set_recess_length(
   shown_end: Moment,
   minutes: RecessLength,
 ) {
+  claim succeeds
+    == (is_as_shown(old db, which, is_in_recess: true) and expected_end(old db, which) == shown_end)
+  claim if succeeds { expected_end(db, which) == now + 1m * minutes }
+
   (matter, recess) = recess_under_way(db, which)
   if recess.expected_end != shown_end {
     fail calls.invalid("This recess has just been given a new length. Check it, and try again.")
@@ -120,6 +132,25 @@ export mutation set_recess_length(
 
 // Any speech stays paused.
 export mutation resume(_: Staff, edit db: State, now: Now, which: RecessId) {
+  claim succeeds == is_as_shown(old db, which, is_in_recess: true)
+  claim if succeeds { expected_end(db, which) is none }
+  claim identical(db.speeches, old db.speeches) and identical(db.entries, old db.entries)
+
+  // The hearing has just the time that it had left when the recess began.
+  claim if succeeds
+      and old db.matters.row(which.matter_id) is some(was)
+      and was.stage is :in_session(plan)
+      and was.recesses.current is some(recess)
+      and is_ordinary(plan.starts)
+      and is_ordinary(plan.starts + was.recesses.length)
+      and is_ordinary(recess.started)
+      and is_ordinary(now)
+      and recess.started <= now {
+    db.matters.row(which.matter_id) is some(resumed)
+      and resumed.stage == was.stage
+      and resumed.recesses.time_left(plan, now) == was.recesses.time_left(plan, recess.started)
+  }
+
   (matter, recess) = recess_under_way(db, which)
   lasted = record_recess(edit db, which.matter_id, matter, recess, now)
   recesses = Recesses { finished: which.number, length: matter.recesses.length + lasted }
@@ -184,4 +215,16 @@ fn record_recess(edit db: State, id: Int, matter: Matter, recess: Recess, now: M
   key = (id, matter.hearing, matter.recesses.finished + 1)
   db.recesses.insert(key, FinishedRecess { started, ended, incidents_before })
   ended - started
+}
+
+spec fn is_as_shown(db: State, which: RecessId, is_in_recess: Bool) -> Bool {
+  db.matters.row(which.matter_id) is some(matter)
+    and matter.stage is :in_session(_)
+    and matter.hearing == which.hearing
+    and matter.recesses.finished + 1 == which.number
+    and (matter.recesses.current is not none) == is_in_recess
+}
+
+spec fn expected_end(db: State, which: RecessId) -> Moment? {
+  db.matters.row(which.matter_id)?.recesses.current?.expected_end
 }

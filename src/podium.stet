@@ -54,6 +54,9 @@ export mutation pause(
   started: Moment,
   pauses: Int,
 ) {
+  claim succeeds == is_as_shown(old db, ticket, started, pauses, is_paused: false)
+  claim if succeeds { db.speeches.row(ticket)?.timer.is_paused == true }
+
   speech = speech_under_way(db, ticket, started)
   if speech.timer.is_paused { fail calls.invalid("That speech is already paused.") }
   if speech.timer.pauses != pauses {
@@ -71,6 +74,14 @@ export mutation resume(
   started: Moment,
   pauses: Int,
 ) {
+  claim succeeds
+    == (is_as_shown(old db, ticket, started, pauses, is_paused: true)
+      and old db.speeches.row(ticket) is some(paused)
+      and old db.matters.row(paused.matter_id) is some(matter)
+      and matter.recesses.current is none)
+
+  claim if succeeds { db.speeches.row(ticket)?.timer.is_paused == false }
+
   speech = speech_under_way(db, ticket, started)
   if not speech.timer.is_paused { fail calls.invalid("That speech has already been resumed.") }
   if speech.timer.pauses != pauses {
@@ -137,4 +148,12 @@ spec fn is_due(db: State, ticket: Int, now: Moment) -> Bool {
     and now < plan.starts + 1m * plan.minutes + matter.recesses.length
     and db.speeches.count_by(it => it.podium, matter_id) == 0
     and lineup.is_next(db, matter_id, ticket)
+}
+
+spec fn is_as_shown(db: State, ticket: Int, started: Moment, pauses: Int, is_paused: Bool) -> Bool {
+  db.speeches.row(ticket) is some(speech)
+    and speech.started == started
+    and speech.ended is none
+    and speech.timer.pauses == pauses
+    and speech.timer.is_paused == is_paused
 }

@@ -41,6 +41,29 @@ export query show(db: State, matter_id: Int) -> Record by anyone {
     }
   }
 
+  // Nor is a finished recess.
+  claim if succeeds {
+    every hearing: Int {
+      every number: Int {
+        if db.recesses.row((matter_id, hearing, number)) is some(recess) {
+          any row in result.rows { tells_of_recess(row, hearing, recess) }
+        }
+      }
+    }
+  }
+
+  // Nor is a recorded speech, with its time spoken and its time paused.
+  claim if succeeds {
+    every ticket: Int {
+      if db.entries.row(ticket)?.matter_id == matter_id
+          and db.speeches.row(ticket) is some(speech)
+          and speech.ended is some(ended)
+          and speech.adds_up() {
+        any row in result.rows { tells_of_speech(row, speech, ended) }
+      }
+    }
+  }
+
   Record { hearings: held(db, matter_id), rows: in_order(db, matter_id) }
 }
 
@@ -69,28 +92,38 @@ fn in_order(db: State, matter_id: Int) -> List<Row> {
     ((recess.incidents_before, hearing, number, 0), recess_row(hearing, recess))
   })
 
-  for (ticket, entry) in lineup.entries(db, matter_id) {
-    speech = db.speeches.get(ticket) else continue
-    ended = speech.ended else continue
-    placed.push(
-      (
-        (speech.incidents_before, speech.hearing, speech.recesses_before, speech.turn),
-        Row {
-          hearing: speech.hearing,
-          at: speech.started,
-          name: entry.name,
-          position: speech.position,
-          event: :spoke(spoken(speech, ended, lineup.donor_names(db, ticket))),
-        },
-      )
-    )
+  placed += placed_speeches(db, matter_id)
+  placed.sorted_by(((place, _)) => place).map(((_, row)) => copy row)
+}
+
+fn placed_speeches(db: State, matter_id: Int) -> List<((Int, Int, Int, Int), Row)> {
+  claim every ticket: Int {
+    if db.entries.row(ticket)?.matter_id == matter_id
+        and db.speeches.row(ticket) is some(speech)
+        and speech.ended is some(ended)
+        and speech.adds_up() {
+      any placed in result { tells_of_speech(placed.1, speech, ended) }
+    }
   }
 
-  placed.sorted_by(((place, _)) => place).map(((_, row)) => copy row)
+  lineup.entries(db, matter_id).filter_map(((ticket, entry)) => {
+    speech = try db.speeches.get(ticket)
+    row = Row {
+      hearing: speech.hearing,
+      at: speech.started,
+      name: entry.name,
+      position: speech.position,
+      event: :spoke(spoken(speech, try speech.ended, lineup.donor_names(db, ticket))),
+    }
+
+    some(((speech.incidents_before, speech.hearing, speech.recesses_before, speech.turn), row))
+  })
 }
 
 // The times are rounded here, so that the figures on a page add up.
 fn spoken(speech: Speech, ended: Moment, take donors: List<Text>) -> Spoken {
+  claim if speech.ended == ended and speech.adds_up() { has_true_times(result, speech, ended) }
+
   length = speech.timer.time_spoken(speech.started, ended)
   paused = ended - speech.started - length
   Spoken {
@@ -134,4 +167,29 @@ spec fn tells_of(row: Row, incident: Incident) -> Bool {
     and row.at == incident.at
     and row.name == incident.name
     and row.position == incident.position
+}
+
+spec fn tells_of_recess(row: Row, hearing: Int, recess: FinishedRecess) -> Bool {
+  row.hearing == hearing
+    and row.at == recess.started
+    and row.event is :recess(length)
+    and length == (recess.ended - recess.started).round_down(1s)
+}
+
+spec fn tells_of_speech(row: Row, speech: Speech, ended: Moment) -> Bool {
+  row.at == speech.started and row.event is :spoke(shown) and has_true_times(shown, speech, ended)
+}
+
+// Time spoken and time paused make up the whole speech, and each is then rounded down.
+spec fn has_true_times(shown: Spoken, speech: Speech, ended: Moment) -> Bool {
+  last_stretch = if speech.timer.is_paused {
+    0s
+  } else {
+    ended - (speech.timer.switched else speech.started)
+  }
+
+  charged = speech.timer.charged + last_stretch
+  shown.turn == speech.turn
+    and shown.length == charged.round_down(1s)
+    and (shown.paused else 0s) == (ended - speech.started - charged).round_down(1s)
 }

@@ -80,6 +80,12 @@ pub fn Speech.paused(self, now: Moment) -> Speech {
   Speech { ..self, timer: @timer.paused(@started, now) }
 }
 
+// Whether the time that it's been charged lies within it.
+pub spec fn Speech.adds_up(self) -> Bool {
+  switched = @timer.switched else @started
+  @timer.fits(@started) and switched <= (@ended else switched)
+}
+
 pub data SpeechIndexes { matter: store.Index<Int>, podium: store.Index<Int> }
 
 pub SpeechIndexes is store.Indexes<Int, Speech> {

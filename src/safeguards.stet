@@ -302,6 +302,16 @@ pub fn speakers_are_charged_exactly(before: State, after: State, now: Moment) ->
   })
 }
 
+// This is the harm that the rule above prevents: a charge for more than the whole speech, or for
+// less than nothing.
+pub spec fn speeches_add_up(before: State, after: State) -> Bool {
+  every ticket: Int {
+    if after.speeches.row(ticket) is some(speech) {
+      speech.adds_up() or (before.speeches.row(ticket) is some(was) and not was.adds_up())
+    }
+  }
+}
+
 fn last_switched(speech: Speech) -> Moment { speech.timer.switched else speech.started }
 
 // A hearing's end only moves for a recess as that finishes, and by just as long as it lasted. Each

@@ -232,6 +232,9 @@ pub State is saved_state.Stored {
       safeguards.speakers_are_charged_exactly(before, after, tx.now),
     )
     proved require kept_timers
+    if not tx.skips_proof {
+      proved require safeguards.speeches_add_up(before, after)
+    }
 
     kept_silence = tx.keeps_rule(
       "no speaker's clock runs in a recess",

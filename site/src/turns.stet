@@ -1,6 +1,6 @@
 // Joins the server's running order to the times that are estimated for it.
 import locale
-import ../../share/stages { Recesses, Stage }
+import ../../share/stages { Plan, Recess, Recesses, Stage, is_ordinary }
 import ../../src/board { Board, Podium, Speaker }
 import ./timetable { Slot }
 
@@ -123,4 +123,42 @@ spec fn time_is_up(stage: Stage, recesses: Recesses, now: Moment) -> Moment {
     }
     else => now
   }
+}
+
+// However long a recess is expected to last, and however late it runs, the first speaker is as far
+// from the hearing's end as when it was called. So everyone keeps their mark.
+pub proof fn a_recess_changes_no_mark(
+  board: Board,
+  plan: Plan,
+  earlier: Recesses,
+  recess: Recess,
+  now: Moment,
+) {
+  require earlier.current is none and plan.starts <= recess.started
+  require is_ordinary(plan.starts)
+    and is_ordinary(recess.started)
+    and is_ordinary(recess.expected_end)
+    and is_ordinary(now)
+  require 0s <= earlier.length <= recess.started - plan.starts and recess.started <= now
+  require if board.podium is some(podium) {
+    podium.timer.fits(podium.started)
+      and podium.timer.pauses < Int.max_value()
+      and plan.starts <= podium.started
+      and (podium.timer.switched else podium.started) <= recess.started
+      and 0 <= podium.speaker.minutes <= u16.max_value()
+  }
+
+  spec stage = Stage.in_session(plan)
+  spec during = Recesses { ..earlier, current: recess }
+  spec stopped = Board {
+    ..board,
+    podium: board.podium.map(it => Podium {
+      ..it,
+      timer: it.timer.paused(it.started, recess.started),
+    }),
+  }
+
+  claim time_is_up(stage, during, now) - first_start(stopped, stage, during, now)
+    == time_is_up(stage, earlier, recess.started)
+      - first_start(board, stage, earlier, recess.started)
 }

@@ -1,6 +1,6 @@
 // The estimates to the second, which the screens only show to the minute.
 import ../../share/positions { Position }
-import ../../share/stages { Length, Plan, Recess }
+import ../../share/stages { Length }
 import ../../share/timers { Timer }
 import ./timetable { Outlook }
 
