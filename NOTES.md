@@ -65,7 +65,7 @@ Each says what the app does today.
 - A recess pauses any speech, which stays paused until a clerk resumes it after the recess. Nobody is started or passed over meanwhile, and everything else works as usual. It's the same hearing afterward, with the same rotation and missed calls.
 - A request to pause, resume, or call or change a recess is refused, with its reason, if it's already been done or was meant for an earlier speech, pause, recess or hearing. So is a new length from a screen that hasn't shown the last one.
 - Pausing or resuming takes one press, and a double click neither reverses it nor records the speech.
-- The desk, the running order and the room display show "Clock paused" by a frozen countdown. In a recess, they and the list of hearings say "In recess, back about" the expected time, or "In recess, back shortly" once that has come.
+- The desk, the running order and the room display show "Clock paused" by a frozen countdown. In a recess, they and the list of hearings say "In recess, back about" the expected time, or "In recess, back shortly" once that has come. A speech that the recess paused is shown too, and a matter's heading says when time is expected to be up.
 - If the server's clock is set back, no stretch of speaking, pause or recess counts as less than nothing.
 - The record's time spoken, and each position's total, leave out pauses. A speech that was paused shows for how long in all, including any part in a recess. A recess is a row once it ends, with its start and true length. Each of those is rounded down to whole seconds.
 - The record shows each missed call in its place among that hearing's speeches, even if the person returns or leaves. It counts as no speech or minutes. Calls that were missed before the app recorded them don't appear, or count against checking in.

@@ -1,8 +1,8 @@
 # Speaking Time
 
-A speakers' list for city hearings. Residents register as for, against or neutral, and may give their minutes to a spokesperson. Anyone can follow the running order live, with estimated times and a mark on those who are unlikely to be reached. A clerk opens each hearing, times the speeches and closes it, which carries everyone unheard into the next. There's also a display for the chamber's projector, and a public record of speeches, missed calls and duplicates that were struck out, which anyone can download.
+A speakers' list for city hearings. Residents register as for, against or neutral, and may give their minutes to a spokesperson. Anyone can follow the running order live, with estimated times and a mark on those who are unlikely to be reached. A clerk opens each hearing, times the speeches and closes it, which carries everyone unheard into the next. They can pause a speaker's clock for questions, and stop the hearing's for a recess. There's also a display for the chamber's projector, and a public record of speeches, recesses, missed calls and duplicates that were struck out, which anyone can download.
 
-A clerk can undo a start only while less than 30 seconds have passed, by the server's clock. After that the speech can only be recorded.
+A clerk can undo a start only while less than 30 seconds have passed, by the server's clock, paused or not. After that the speech stands, and has to be recorded.
 
 [SPEC.md](SPEC.md) is the brief, and [NOTES.md](NOTES.md) has the rules and the open questions.
 
@@ -33,17 +33,23 @@ No call to the server can break these, and they're also checked at every save. T
 - Only someone who is waiting is called, and only while the podium is free. Those waiting are exactly those who hold their minutes, haven't spoken, and haven't missed their call at this hearing.
 - No speech has the same position as the one before it, even from an earlier hearing, while another position has someone waiting.
 - Within a position, whoever has been carried over for longest goes first, and then whoever registered first.
-- A clerk can only pass over someone whom those rules allow to be called, while a hearing is open and has time left.
+- A clerk can only pass over someone whom those rules allow to be called, while a hearing is open, has time left and isn't in recess.
 - Once the record has two missed calls for a registration at one hearing, only a clerk can check it in during that hearing.
 - Nobody can pass as carried over. A newcomer's ticket comes after everyone else's, so they can't take over the place or the gifts of someone who left.
 
+**Clocks,** which go by the server's
+- A speaker's clock starts at nothing. A pause adds just the time since it was last started or resumed, and a resumption adds none. The time charged is never less than nothing, or more than the whole speech.
+- A recess only begins while a hearing is open and has time left, and its start never changes. As it finishes, the hearing's end moves by exactly as long as it lasted. Each hearing starts with no recess.
+- In a recess nobody is started or passed over, and no speaker's clock runs.
+
 **Hearings and the record**
-- Only clerks change matters, hearings and speeches, and a resident only changes their own registration.
+- Only clerks change matters, hearings, recesses and speeches, and a resident only changes their own registration.
 - A matter's hearing number starts at 1, and goes up by one exactly when an open hearing closes. A close needs a free podium, puts that hearing on the record, and drops nobody. Nor does any other change to a matter or a speech.
 - A hearing's time runs from when it's opened, and is never shortened. A speech only starts while it has time left.
-- A speech is saved with its speaker's matter and position, the open hearing, the next turn and the time. After that it can only be ended or canceled.
+- A speech is saved with its speaker's matter and position, the open hearing, the next turn and the time. After that it can only be paused, resumed, ended or canceled.
 - Nobody is passed over without that going on the record. A missed call or a strike is only saved as it happens, by a clerk, with the true names, position, hearing and time.
-- Recorded speeches, their speakers' names, missed calls, strikes and closed hearings never change.
+- A recess is saved for the record exactly when it finishes, even by a close, with its true start and end.
+- Recorded speeches, their speakers' names and time paused, finished recesses, missed calls, strikes and closed hearings never change.
 - A concluded matter takes no registration or gift.
 - A home address is saved as its resident's, and erased when they leave the list.
 
@@ -51,11 +57,13 @@ No call to the server can break these, and they're also checked at every save. T
 - **Gifts.** A gift that the rules allow is always accepted, and goes to the person named. A donor can always take it back until the speech begins.
 - **The running order that the server sends** has everyone who is waiting exactly once, and nobody else. It keeps the rules above on who goes first, and has each person's true name, position, minutes and mark for being carried over. No donor is listed among those who missed their call. The rest of that reply is only tested: who's at the podium, the donors' names, the list of those whose spokesperson left, and who has room for a gift.
 - **The rotation** never leaves a position with someone waiting out of three turns in a row. That's proved of the function that orders the list.
-- **The podium** accepts a start or a pass exactly when it's free, the hearing has time left, and that person is first in the running order. They're whoever has waited longest in the next position round, going For, Against, Neutral.
-- **An undo** is accepted exactly when that speech is under way, and has run for less than 30 seconds.
+- **The podium** accepts a start or a pass exactly when it's free, the hearing has time left and isn't in recess, and that person is first in the running order. They're whoever has waited longest in the next position round, going For, Against, Neutral.
+- **An undo** is accepted exactly when that speech is under way, and started less than 30 seconds ago.
+- **A pause or a resumption** is accepted exactly when it names the speech under way and its number of pauses, hasn't been done already, and wouldn't restart a clock in a recess. A paused clock reads the same at any later time, and runs on from there once it's resumed.
+- **A recess** can be called exactly when the request names the open hearing and its next recess, none is under way, and there's time left. It can be ended exactly when the request names the one under way, and given a new length if it also has the expected end right. Each length counts from when it's given. Resuming changes no speech or registration, and leaves just the time that was left, unless the server's clock was set back to before the recess. That, and the sentence below on a recess and the marks, are proved for the 5,000 years from 1970.
 - **A strike** is accepted exactly when it names another registration on the same matter, and the duplicate's minutes aren't being spoken and haven't been. It removes that registration and its address, and changes no other.
-- **The record that the server sends** has every missed call and strike that's saved, with its names, position, hearing and time. Its speeches, its order, and that it has nothing else are only tested.
-- **Estimates.** The first speaker starts once the hearing has begun and anyone at the podium has had their time. Each speech lasts its speaker's minutes, with 30 seconds between. Someone is marked unlikely exactly when they wouldn't start before the hearing's end, and borderline exactly when they'd start before it and finish after. The clock and the data that a screen passes in, and how it draws the answer, are only tested.
+- **The record that the server sends** has every missed call and strike that's saved, with its names, position, hearing and time, and every finished recess, with its hearing, start and length. It has each recorded speech of someone on the list, with its start, its time spoken, and the rest as its time paused, each rounded down. The rest of a speech's row, the order, and that it has nothing else are only tested.
+- **Estimates.** The first speaker starts once the hearing has begun or is expected back, and anyone at the podium has had the time that they have left. Each speech lasts its speaker's minutes, with 30 seconds between. Someone is marked unlikely exactly when they wouldn't start before the hearing's end, and borderline exactly when they'd start before it and finish after. Throughout a recess, the first speaker is as far from the hearing's end as when it was called, and the marks depend only on that and the list. The clock and the data that a screen passes in, and how it draws the answer, are only tested.
 - **A saved home address** can only be opened through one function, which refuses all but its resident and the clerks. That no copy of it gets out is only tested.
 
 ## What's checked at run time
@@ -67,8 +75,8 @@ These aren't proved, but a save that breaks one is refused: only a clerk can set
 - That other fair requests are accepted, that the rest of the running order goes For, Against, Neutral, and that the record shows what happened. The server is compared with a plain model on generated evenings.
 - That no reply gives away a home address or an email address, even once its owner has taken a gift and spoken. This doesn't cover mail, or how long a reply takes.
 - The countdowns, totals and lists on each screen, and the download, against answers that were worked out by hand.
-- People acting at once. Each of eleven races is run in every order of arrival, and in a sample of the ways that its calls can overlap.
-- Accounts and roles, screens that are out of date, lost replies, restarts, and a hearing with a list of 3,000 on the built server.
+- People acting at once. Each of fourteen races is run in every order of arrival, and in a sample of the ways that its calls can overlap.
+- Accounts and roles, screens that are out of date, the reason for each refusal, double clicks, lost replies, restarts, and a hearing with a list of 3,000 on the built server.
 
 ## Reading the code
 | Where | What |
@@ -77,9 +85,9 @@ These aren't proved, but a save that breaks one is refused: only a clerk can set
 | src/rotation.stet, lineup.stet | The order of turns, and who is waiting for one |
 | src/access.stet | Who may see and do what |
 | src/names.stet | Which names are accepted, and which spellings count as one |
-| src/matters, hearings, registration, gifts, duplicates, podium, board and record.stet | What the page calls |
+| src/matters, hearings, registration, gifts, duplicates, podium, board and record.stet | What the page calls. Pauses are in podium.stet, and recesses in hearings.stet |
 | site/src/ | The page, from app.stet. The estimates are in timetable.stet and turns.stet |
-| share/ | The types that both sides use, and the limit on undoing a start |
+| share/ | The types that both sides use, how a speaker's clock and a hearing's are read, and the limit on undoing a start |
 | src/chamber.tests | The helpers that the tests share |
 
 The page uses Stet's look, data table, dialogs, menus, combobox, toasts and icons. It leaves out these parts:
