@@ -5,21 +5,23 @@ A *matter* is one question before the city, such as a rezoning. It has one speak
 ## Open questions
 Each says what the app does today.
 
-- **Is a position's total rounded once, or speech by speech?** Speech by speech, so it's the sum of the figures on the page. It can be short by under a second for each speech. The alternative is to add the exact times and round once.
+- **What should a change of position do to a gift of minutes?** The ticket doesn't say, and minutes may only go to the same position, and only their donor may take them back. So the change is refused for a donor until they take their minutes back, and for a spokesperson until all their donors have. One donor can therefore hold a spokesperson to their position, unless they withdraw. The alternative is to hand the gifts back, which needs an exception to the rule on who takes them back.
 
 ## Rules that always hold
 
 ### Who may do what
 - **Visitors** see every matter, its running order and its record. Names, positions and gifts of minutes are public.
-- **Residents** also register, withdraw, offer to be a spokesperson, and give or take back their own minutes.
+- **Residents** also register, withdraw, change their position, offer to be a spokesperson, and give or take back their own minutes.
 - **Clerks** also post matters, schedule, open and close hearings, call and end recesses, pause, resume and record speeches, register people at the desk, check them in, stop a spokesperson's new gifts, remove them from a list and strike out duplicates. Nobody else can.
 - **Admins** are clerks who also give out roles.
 - Only the resident can switch on their offer to be a spokesperson. A clerk can do so for a card from the desk.
+- Only the resident can change the position of an account's registration. Not even a clerk can. A clerk can do so for a card from the desk.
 - Only clerks and the resident see a home address. Only clerks see email addresses.
 
 ### Turns
 - No position gets two turns running while another has someone waiting, even across two hearings.
 - Within a position, those carried over go first, and those carried longest go first of all. Otherwise it's first come, first heard.
+- A change of position never alters how long anyone counts as having waited.
 - Everyone who is waiting is in the running order exactly once, and nobody else is.
 - A newcomer never takes over the place or the gifts of someone who left.
 - A resident can check themselves in only after their first missed call of a hearing. After a second, only a clerk can. Each hearing, and each new registration, starts afresh.
@@ -30,7 +32,7 @@ Each says what the app does today.
 - A resident is on a matter's list at most once, and their minutes are used only once on that matter, however many hearings it takes.
 - Only that resident can give their minutes or take them back. Not even a clerk can.
 - A gift leaves a spokesperson who is on the list only if its donor takes it back, or a clerk strikes the donor out on the public record.
-- Minutes only go to someone with the same position.
+- Minutes only go to someone with the same position, and neither of the two can change position while that person holds them.
 - Minutes can't be given, taken back, withdrawn or struck out while they're being spoken, or afterward.
 - Once 30 seconds have passed since a speech started, by the server's clock and paused or not, its minutes are used for good.
 - A speech is allowed the speaker's own minutes and their donors', and no more.
@@ -44,6 +46,7 @@ Each says what the app does today.
 ### The record
 - A recorded speech and a closed hearing never change.
 - Every missed call, strike and finished recess is on the record, and never changes. So is every recorded speech's paused time.
+- A position's total is the sum of its speeches' rounded seconds, so it matches the figures on the page.
 
 ## Other rules that people will notice
 - Turns go For, Against, Neutral, and round again, skipping a position that has nobody waiting. A newcomer can therefore go ahead of people who hold another position.
@@ -51,7 +54,11 @@ Each says what the app does today.
 - Minutes can't be passed on: someone who holds others' minutes can't give away their own.
 - A gift stays given if its spokesperson leaves or doesn't turn up. The donor is told on the page, and gets their own place back when they take it back. Until then they're listed, but don't count as waiting.
 - A spokesperson speaks in their own place, even if a donor's was earlier. Minutes that a speech leaves unused are gone.
-- Withdrawing gives up a place and erases the home address. To change position, withdraw and register again. Earlier gifts don't follow.
+- Withdrawing gives up a place and erases the home address. Earlier gifts don't follow someone who registers again.
+- To change position, a resident picks one under "Your minutes" and confirms, as a clerk does on the Registrations screen for a card from the desk. They go among those who hold it as if they'd first registered with it, even ahead of people who are already there. They keep the rest: being carried over, their missed calls and any offer to be a spokesperson.
+- Position can be changed any number of times, before, during and between hearings, and in a recess. It's refused, with its reason, once that person's minutes are being spoken or have been, or while the matter is concluded. A donor whose spokesperson has left the list can change, and their minutes stay given.
+- Picking the position that's already held changes nothing and isn't an error, even when a change would be refused. If two screens pick different positions, the one that arrives last stands.
+- A change of position isn't a row on the record. A missed call keeps the position that was held then, and a later speech counts for the new one.
 - Registering again clears someone's missed calls, which stay on the record. They go to the back of their position, so if nobody else holds it they can be next again at once, any number of times.
 - Registration stays open during and between hearings, until a clerk concludes the matter.
 - Someone registered at the desk has no account, so they can't give their minutes. They can be a spokesperson.
@@ -78,5 +85,5 @@ Each says what the app does today.
 - Joining, inviting and the desk refuse a name that has no visible letter or digit, or has a control character, a line break, or a direction embedding, override or isolate. Any script will do. An account that already has such a name keeps it and can still register, though a clerk can disable it.
 - A resident is listed under the name that they joined with, which can't be changed.
 - A matter can be reworded after people have taken sides. Their positions and speeches are then shown under the new title.
-- Concluding a matter stops registration and gifts, and leaves those still waiting unheard. It's refused if their number has changed since the clerk was asked to confirm. Scheduling another hearing reopens the list as it was.
+- Concluding a matter stops registration, gifts and changes of position, and leaves those still waiting unheard. It's refused if their number has changed since the clerk was asked to confirm. Scheduling another hearing reopens the list as it was.
 - Times are shown in the reader's own time zone.
