@@ -57,6 +57,11 @@ pub fn may_offer(user: User, entry: Entry) -> Bool {
   entry.resident_id is none or entry.resident_id == user.id
 }
 
+// Given an entry that the user manages, says whether they can change its position.
+pub fn may_change_position(user: User, entry: Entry) -> Bool {
+  entry.resident_id is none or entry.resident_id == user.id
+}
+
 // Returns none unless the row is the user's own, or they're a clerk.
 pub fn private_row<T>(user: User, stored: Private<T>) -> read T? {
   from stored

@@ -181,6 +181,7 @@ fn set_up_users(name: Str) -> Customer {
   chamber.hear_next()
   spokesperson = chamber.at_desk("A spokesperson", :oppose)
   undecided = user.send(Server.registration.register(chamber.id, :neutral, "{name} cottage"))
+  user.send(Server.registration.change_position(undecided, :support))
   user.send(Server.registration.withdraw(undecided))
   ticket = user.send(Server.registration.register(chamber.id, :oppose, "{name} cottage"))
   admin.send(Server.gifts.set_spokesperson(spokesperson, true))

@@ -151,6 +151,10 @@ pub fn Resident.take_back(self, holder: Resident) -> Text {
   refusal(@client, Server.gifts.take_back(@ticket, holder.ticket))
 }
 
+pub fn Resident.change_to(self, position: Position) -> Text {
+  refusal(@client, Server.registration.change_position(@ticket, position))
+}
+
 pub fn Resident.check_in(self) -> Text { refusal(@client, Server.registration.check_in(@ticket)) }
 
 // Returns what the clerk is told, or "" if it's done.

@@ -71,6 +71,20 @@ pub fn check_unspoken(db: State, ticket: Int) {
   fail calls.invalid("Those minutes have already been used.")
 }
 
+// A gift holds both people to their position, since minutes only go to an ally, and only their donor
+// can take them back. It stops doing so if the spokesperson leaves the list.
+pub fn check_unpooled(db: State, ticket: Int, entry: Entry) {
+  if entry.given_to is some(to) and db.entries.get(to) is some(holder) {
+    fail calls.invalid("You've given your minutes to {holder.name}. Take them back first.")
+  }
+
+  if lineup.donor_count(db, ticket) > 0 {
+    fail calls.invalid(
+      "Others gave their minutes for this position. They have to take them back first."
+    )
+  }
+}
+
 fn check_can_receive(db: State, ticket: Int, donor: Entry) {
   matter = access.matter(db, donor.matter_id)
   if matter.stage is :concluded { fail calls.invalid("This matter has been concluded.") }

@@ -1,4 +1,4 @@
-// Getting on a matter's list, and off it again.
+// Getting on a matter's list, changing position there, and getting off it again.
 import calls
 import server/backend { Staff, User }
 import server/private_rows { Private }
@@ -110,6 +110,23 @@ export mutation withdraw(user: User, edit db: State, ticket: Int) {
 
   db.entries.remove(ticket)
   db.addresses.remove(ticket)
+}
+
+// A place rests on the ticket and the first hearing, so it goes with them to the new position.
+export mutation change_position(user: User, edit db: State, ticket: Int, position: Position) {
+  entry = access.managed_entry(db, user, ticket)
+  if not access.may_change_position(user, entry) {
+    fail calls.forbidden("Only that resident can change their position.")
+  }
+
+  if position == entry.position { return }
+  gifts.check_unspoken(db, entry.voice(ticket))
+  if access.matter(db, entry.matter_id).stage is :concluded {
+    fail calls.invalid("This matter has been concluded.")
+  }
+
+  gifts.check_unpooled(db, ticket, entry)
+  db.entries.put(ticket, Entry { ..entry, position })
 }
 
 // Puts someone who missed their call back in the running order.

@@ -65,7 +65,7 @@ pub fn only_own_entries_change(before: State, after: State, user_id: Str) -> Boo
 }
 
 // A new entry is for the current hearing. Nothing that decides its place is ever edited, and nor is
-// its name, which the record shows.
+// its name, which the record shows. A change of position edits nothing else.
 pub fn places_are_genuine(before: State, after: State) -> Bool {
   after.entries.all_changes(before.entries, (_, old_entry, new_entry) => {
     entry = new_entry else return true
@@ -73,8 +73,22 @@ pub fn places_are_genuine(before: State, after: State) -> Bool {
     was.matter_id == entry.matter_id
       and was.resident_id == entry.resident_id
       and was.name == entry.name
-      and was.position == entry.position
       and was.first_hearing == entry.first_hearing
+      and (was.position == entry.position or entry == Entry { ..was, position: entry.position })
+  })
+}
+
+pub fn only_owners_change_position(before: State, after: State, user_id: Str) -> Bool {
+  after.entries.all_changes(before.entries, (_, old_entry, new_entry) => {
+    (some(was), some(entry)) = (old_entry, new_entry) else return true
+    was.position == entry.position or was.resident_id is none or was.resident_id == user_id
+  })
+}
+
+pub fn speakers_keep_their_position(before: State, after: State) -> Bool {
+  after.entries.all_changes(before.entries, (ticket, old_entry, new_entry) => {
+    (some(was), some(entry)) = (old_entry, new_entry) else return true
+    was.position == entry.position or not after.speeches.has(entry.given_to else ticket)
   })
 }
 
@@ -111,7 +125,9 @@ pub fn concluded_lists_are_shut(before: State, after: State) -> Bool {
   after.entries.all_changes(before.entries, (_, old_entry, new_entry) => {
     entry = new_entry else return true
     if before.matters.get(entry.matter_id)?.stage is not some(:concluded) { return true }
-    old_entry is some(was) and (entry.given_to is none or entry.given_to == was.given_to)
+    old_entry is some(was)
+      and entry.position == was.position
+      and (entry.given_to is none or entry.given_to == was.given_to)
   })
 }
 
@@ -482,6 +498,16 @@ pub fn gifts_go_to_allies(before: State, after: State) -> Bool {
       and receiver.given_to is none
       and receiver.matter_id == donor.matter_id
       and receiver.position == donor.position
+  })
+}
+
+// The rule above only tests a gift as it's made.
+pub fn gifts_stay_with_allies(before: State, after: State) -> Bool {
+  after.entries.all_changes(before.entries, (ticket, old_entry, new_entry) => {
+    (some(was), some(entry)) = (old_entry, new_entry) else return true
+    if was.position == entry.position { return true }
+    has_spokesperson = entry.given_to is some(to) and after.entries.has(to)
+    not has_spokesperson and after.entries.count_by(it => it.given_to, ticket) == 0
   })
 }
 

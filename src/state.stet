@@ -112,7 +112,7 @@ pub State is saved_state.Stored {
     proved require kept_names
 
     kept_concluded = tx.keeps_rule(
-      "a concluded matter takes no registration or gift",
+      "a concluded matter takes no registration, gift or change of position",
       safeguards.concluded_lists_are_shut(before, after),
     )
     proved require kept_concluded
@@ -281,6 +281,24 @@ pub State is saved_state.Stored {
       safeguards.only_owners_offer(before, after, tx.user_id),
     )
     proved require kept_offers
+
+    kept_positions = tx.keeps_rule(
+      "only a resident changes their own position",
+      safeguards.only_owners_change_position(before, after, tx.user_id),
+    )
+    proved require kept_positions
+
+    kept_speakers = tx.keeps_rule(
+      "a position doesn't change once its minutes are spoken",
+      safeguards.speakers_keep_their_position(before, after),
+    )
+    proved require kept_speakers
+
+    kept_allies = tx.keeps_rule(
+      "a donor and their spokesperson keep the same position",
+      safeguards.gifts_stay_with_allies(before, after),
+    )
+    proved require kept_allies
   }
 
   // This runs after every change too, and a new release runs it on all the rows before it starts.

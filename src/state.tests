@@ -126,15 +126,63 @@ test "an address can't outlive its entry, go missing, or be saved for another re
   expect broken_rule(before, "clerk", db => db.addresses.put(ann, for_bo)) == rule
 }
 
-test "nobody can pass as carried over, or take their place to another position or name" {
+test "nobody can pass as carried over, or take their place to another name" {
   (ticket, forged) = each(
     (4, entry("di", :oppose, first_hearing: 1)),
     (ann, entry("ann", :oppose, first_hearing: 1)),
-    (ann, entry("ann", :neutral)),
+    (ann, entry("ann", :neutral, first_hearing: 1)),
     (ann, Entry { ..entry("ann", :oppose), name: "di" }),
   )
   expect broken_rule(second_hearing(), "clerk", db => db.entries.put(ticket, forged))
     == "nobody's place is forged"
+}
+
+fn turn_neutral(edit db: State, ticket: Int) {
+  _ = db.entries.update(ticket, listed => { listed.position = :neutral })
+}
+
+test "a clerk can only change the position of a card from the desk" {
+  var before = second_hearing()
+  expect broken_rule(before, "ann", db => turn_neutral(edit db, ann)) == ""
+  expect broken_rule(before, "clerk", db => turn_neutral(edit db, ann))
+    == "only a resident changes their own position"
+
+  before.entries.put(ann, Entry { ..entry("ann", :oppose), resident_id: none })
+  expect broken_rule(before, "clerk", db => turn_neutral(edit db, ann)) == ""
+  expect broken_rule(before, "bo", db => turn_neutral(edit db, ann))
+    == "residents only change their own entries"
+}
+
+test "a change of position can't lose a place, clear a missed call or end an offer" {
+  var before = second_hearing()
+  pass_over(edit before, bo)
+  genuine = Entry { ..entry("bo", :neutral, first_hearing: 1), missed_hearing: 2 }
+  expect broken_rule(before, "bo", db => db.entries.put(bo, genuine)) == ""
+  for forged in [
+    Entry { ..genuine, first_hearing: 2 },
+    Entry { ..genuine, missed_hearing: none },
+    Entry { ..genuine, is_spokesperson: false },
+  ] {
+    expect broken_rule(before, "bo", db => db.entries.put(bo, forged)) == "nobody's place is forged"
+  }
+}
+
+test "a position can't be changed during its speech, or afterward" {
+  var before = second_hearing()
+  before.speeches.put(bo, speech(:oppose, ended: each(none, some(Moment.epoch()))))
+  expect broken_rule(before, "bo", db => turn_neutral(edit db, bo))
+    == "a position doesn't change once its minutes are spoken"
+}
+
+test "neither end of a gift can change position, unless the spokesperson has left" {
+  var before = second_hearing()
+  give(edit before, ann, bo)
+  rule = "a donor and their spokesperson keep the same position"
+  expect broken_rule(before, "ann", db => turn_neutral(edit db, ann)) == rule
+  expect broken_rule(before, "bo", db => turn_neutral(edit db, bo)) == rule
+
+  withdraw(edit before, bo)
+  expect broken_rule(before, "ann", db => turn_neutral(edit db, ann)) == ""
 }
 
 test "a resident can't get a second share of minutes by registering with another position" {
@@ -162,10 +210,11 @@ test "two entries on a list can only share a name if each has an account" {
   expect broken == if both_have_accounts { "" } else { rule }
 }
 
-test "on a concluded matter nobody registers or gives, but a gift can still be taken back" {
+test "on a concluded matter nobody registers, gives or changes position, but a gift can come back" {
   var before = second_hearing()
   _ = before.matters.update(1, matter => { matter.stage = :concluded })
-  rule = "a concluded matter takes no registration or gift"
+  rule = "a concluded matter takes no registration, gift or change of position"
+  expect broken_rule(before, "ann", db => turn_neutral(edit db, ann)) == rule
   expect broken_rule(before, "di", db => register(edit db, "di")) == rule
   expect broken_rule(before, "ann", db => give(edit db, ann, bo)) == rule
 
