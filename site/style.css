@@ -131,7 +131,7 @@ progress::-moz-progress-bar { background: var(--side) }
 .position-choice { display: flex; flex-flow: row wrap; gap: .4rem }
 .position-choice label { flex: auto; gap: .4rem; padding: .55rem; border: 1px solid var(--border); border-radius: var(--radius); color: var(--side); font-weight: 600 }
 .position-choice label:has(:checked) { border-color: var(--side); background: color-mix(in srgb, var(--side) 10%, transparent) }
-.strike { width: 30rem; overflow-wrap: anywhere }
+.change-position, .strike { width: 30rem; overflow-wrap: anywhere }
 .strike label > *, .strike input { width: 100% }
 .settings { max-width: 42rem }
 .hint { display: block; margin-top: .25rem; color: var(--muted-foreground) }

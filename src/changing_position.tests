@@ -1,6 +1,6 @@
 // Changing position. Each scene starts at 9:00, and each call in it takes a few milliseconds.
 import calls { Seen }
-import test_tabs
+import test_tabs { BrowserTab, css }
 import server/scenarios { anonymous, kill, start, stored_rows, wait }
 import ../share/positions { Position }
 import ./chamber { Chamber, Resident, refusal, shown }
@@ -218,5 +218,120 @@ test "a donor whose spokesperson has left can change position, and the gift stay
     ann.client.send(Server.registration.withdraw(ann.ticket))
     expect cy.change_to(:oppose) == "" and cy.registration().standing is :stranded
     expect cy.take_back(ann) == "" and chamber.order() == ["Bo", "Cy", "Dee"]
+  })
+}
+
+// ## Through the page
+
+fn pick(tab: BrowserTab, label: Str) { tab.click(css("dialog label", text: label)) }
+
+test "a resident picks a position and confirms, and every screen follows" with test_tabs {
+  play(() => {
+    Four { chamber, dee, .. } = four()
+    chamber.schedule()
+    (own, home) = (chamber.tab(dee.client), anonymous().open_tab("/"))
+    (desk, display) = (chamber.tab(chamber.clerk, "/desk"), chamber.tab(anonymous(), "/display"))
+    roster = chamber.tab(chamber.clerk, "/registrations")
+    expect shown(own, "aside .position, aside dd") == ["Against", "4", "3", "7:10 PM"]
+
+    own.click("Change position")
+    expect shown(own, "dialog .position") == ["Against"]
+    pick(own, "Neutral")
+    own.set_network(each(:ok, :lost_reply(1)))
+    own.click("Confirm")
+    wait(20s)
+    expect not own.is_visible("Confirm")
+    expect shown(own, "aside .position, aside dd") == ["Neutral", "3", "3", "7:07 PM"]
+    for tab in [own, desk, display] {
+      expect shown(tab, ":is(.order, .coming-up) :is(strong, .position)")
+        == ["Ann", "For", "Bo", "Against", "Dee", "Neutral", "Cy", "For"]
+    }
+
+    expect shown(roster, ".roster .position") == ["For", "Against", "For", "Neutral"]
+    expect shown(home, ".turnout b") == ["2", "1", "1"]
+  })
+}
+
+test "nothing changes if someone picks their own position, or doesn't confirm" with test_tabs {
+  play(() => {
+    Four { chamber, ann, dee, .. } = four()
+    at_first = chamber.board()
+    anns = chamber.tab(ann.client)
+    anns.click("Change position")
+    pick(anns, "For")
+    anns.click("Confirm")
+    expect not anns.is_visible("Confirm")
+
+    dees = chamber.tab(dee.client)
+    dees.click("Change position")
+    pick(dees, "Neutral")
+    wait(5s)
+    if each(true, false) { dees.click("Cancel") } else { dees.reload() }
+    expect shown(dees, "aside .position") == ["Against"]
+    dees.click("Change position")
+    expect dees.count(css("dialog input:checked")) == 0
+    expect chamber.board() == at_first
+  })
+}
+
+test "someone who confirms too late is told why, and isn't offered a change again" with test_tabs {
+  play(() => {
+    Four { chamber, ann, .. } = four()
+    tab = chamber.tab(ann.client)
+    tab.click("Change position")
+    pick(tab, "Neutral")
+    is_concluded = each(false, true)
+    if is_concluded {
+      chamber.clerk.send(Server.hearings.conclude(chamber.seen(), 4))
+    } else {
+      chamber.open()
+      chamber.start_next()
+    }
+
+    wait(3s)
+    tab.click("Confirm")
+    expect tab.is_visible(
+      if is_concluded { "This matter has been concluded." } else { being_spoken }
+    )
+    tab.click("Cancel")
+    expect not tab.is_visible("Change position") and shown(tab, "aside .position") == ["For"]
+  })
+}
+
+test "a donor is told to take their minutes back, and can then change" with test_tabs {
+  play(() => {
+    Four { chamber, ann, cy, .. } = four()
+    expect cy.give(ann) == ""
+    tab = chamber.tab(cy.client)
+    tab.click("Change position")
+    pick(tab, "Against")
+    tab.click("Confirm")
+    expect tab.is_visible("You've given your minutes to Ann. Take them back first.")
+    tab.click("Cancel")
+
+    tab.click("Take back my minutes")
+    tab.click("Change position")
+    pick(tab, "Against")
+    tab.click("Confirm")
+    expect shown(tab, "aside .position") == ["Against"]
+  })
+}
+
+test "a clerk's menu offers a change of position only for a card from the desk" with test_tabs {
+  play(() => {
+    chamber = four().chamber
+    _ = chamber.at_desk("Flo", :support)
+    tab = chamber.tab(chamber.clerk, "/registrations")
+    tab.click("Actions for Bo")
+    expect not tab.is_visible("Change position")
+    tab.press("escape")
+
+    tab.click("Actions for Flo")
+    tab.click("Change position")
+    expect shown(tab, "dialog h2, dialog .position") == ["Change Flo's position", "For"]
+    pick(tab, "Neutral")
+    tab.click("Confirm")
+    expect shown(tab, ".roster .position") == ["For", "Against", "For", "Against", "Neutral"]
+    expect chamber.order() == ["Ann", "Bo", "Flo", "Cy", "Dee"]
   })
 }

@@ -71,8 +71,8 @@ pub fn check_unspoken(db: State, ticket: Int) {
   fail calls.invalid("Those minutes have already been used.")
 }
 
-// A gift holds both people to their position, since minutes only go to an ally, and only their donor
-// can take them back. It stops doing so if the spokesperson leaves the list.
+// A gift holds both people to their position, since minutes only go to an ally, and only their
+// donor can take them back. It stops doing so if the spokesperson leaves the list.
 pub fn check_unpooled(db: State, ticket: Int, entry: Entry) {
   if entry.given_to is some(to) and db.entries.get(to) is some(holder) {
     fail calls.invalid("You've given your minutes to {holder.name}. Take them back first.")

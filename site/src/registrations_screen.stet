@@ -11,6 +11,7 @@ import ../../src/registration { Registration }
 import ./labels { PositionLabel }
 import ./layout { Field, Shell }
 import ./matter_page { MatterPage }
+import ./position_dialog { PositionDialog }
 import ./register_form { PositionChoice }
 import ./strike_dialog { StrikeDialog }
 
@@ -55,7 +56,9 @@ data Line { ticket: Int, name: Text, address: Text, position: Text, status: Text
 Line is fields.Fields
 
 view Roster(everyone: List<Registration>) {
-  var striking: Int? = none  // the ticket that the dialog is open for
+  // These are the tickets that each dialog is open for.
+  var changing: Int? = none
+  var striking: Int? = none
 
   live lines = everyone.map(it => Line {
     ticket: it.ticket,
@@ -78,11 +81,14 @@ view Roster(everyone: List<Registration>) {
     <DataTable table={@table} label="Registrations">
       view cell(line, field) {
         if everyone.first_where(it => it.ticket == line.ticket) is some(person) {
-          <Cell person={person} field={field} on.strike={@striking = person.ticket}/>
+          <Cell person={person} field={field} on.change_position={@changing = person.ticket} on.strike={@striking = person.ticket}/>
         }
       }
     </DataTable>
   </div>
+  if everyone.first_where(it => it.ticket == @changing) is some(person) {
+    <PositionDialog title="Change {person.name}'s position" person={person} on.close={@changing = none}/>
+  }
   if everyone.first_where(it => it.ticket == @striking) is some(person) {
     <StrikeDialog duplicate={person} everyone={everyone} on.close={@striking = none}/>
   }
@@ -99,7 +105,7 @@ fn status(person: Registration) -> Str {
   }
 }
 
-view Cell(person: Registration, field: Str, on.strike) {
+view Cell(person: Registration, field: Str, on.change_position, on.strike) {
   match field {
     "name" => {
       <div class="speaker">
@@ -119,12 +125,12 @@ view Cell(person: Registration, field: Str, on.strike) {
       </span>
     }
     else => if person.standing is :waiting | :passed_over | :stranded {
-      <Actions person={person} on.strike={on.strike()}/>
+      <Actions person={person} on.change_position={on.change_position()} on.strike={on.strike()}/>
     }
   }
 }
 
-view Actions(person: Registration, on.strike) {
+view Actions(person: Registration, on.change_position, on.strike) {
   action remove() {
     skip if running
 
@@ -146,6 +152,9 @@ view Actions(person: Registration, on.strike) {
         <menus.MenuItem on.click={Server.registration.check_in(person.ticket)}>
           "They're back"
         </menus.MenuItem>
+      }
+      if person.is_from_desk {
+        <menus.MenuItem on.click={on.change_position()}>"Change position"</menus.MenuItem>
       }
       if person.is_spokesperson or person.may_offer {
         <menus.MenuItem

@@ -4,9 +4,12 @@ import widgets/dialog
 import ../../src/gifts
 import ../../src/registration { Gift, Registration }
 import ./labels { OutlookLabel, PositionLabel }
+import ./position_dialog { PositionDialog }
 import ./turns { Turn }
 
 pub view YourMinutes(mine: Registration, order: List<Turn>, is_concluded: Bool) {
+  var is_changing = false
+
   <div class="row">
     <h2>"Your minutes"</h2>
     <span class="end"><PositionLabel position={mine.position}/></span>
@@ -29,11 +32,17 @@ pub view YourMinutes(mine: Registration, order: List<Turn>, is_concluded: Bool) 
     if mine.gift is none and not is_used(mine) { <Pooling mine={mine} order={order}/> }
   }
   if not is_used(mine) {
+    if not is_concluded { <button on.click={@is_changing = true}>"Change position"</button> }
     if mine.gift is some(gift) {
       <TakeBack ticket={mine.ticket} gift={gift}/>
     } else {
       <Withdraw mine={mine}/>
     }
+  }
+
+  // This stays open if a change becomes too late meanwhile, so that they're told why.
+  if @is_changing {
+    <PositionDialog title="Change your position" person={mine} on.close={@is_changing = false}/>
   }
 }
 
@@ -134,7 +143,7 @@ view TakeBack(ticket: Int, gift: Gift) {
 
 view Withdraw(mine: Registration) {
   live detail = if mine.donors.is_empty() {
-    "You'll lose your place. You can register again, with any position."
+    "You'll lose your place. If you only want to change position, you don't have to leave."
   } else {
     "You'll lose your place, and {locale.list(mine.donors)} will have nobody to speak for them."
   }
