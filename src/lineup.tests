@@ -17,6 +17,7 @@ type Person = Int where 0 <= it < 6
 
 type Step =
   | register_again(Person, Position)
+  | change_position(Person, Position)
   | give(Person, Person)
   | take_back(Person)
   | check_in(Person)
@@ -70,7 +71,7 @@ data Evening {
   ticks_left: Int = 60,
 }
 
-test "the server agrees with a plain model" (steps: [Step; 32]) with scenarios {
+test "the server agrees with a plain model" (steps: [Step; 34]) with scenarios {
   set_time_limit(10m)
   play(() => {
     var evening = Evening { chamber: Chamber() }
@@ -101,6 +102,7 @@ fn Evening.compare(self) {
   board = @chamber.board()
   expect board.order.map(it => (it.ticket, it.minutes, it.is_carried_over))
     == @order().map(card => (card.ticket, 3 * @held_by(card), card.is_carried_over))
+  expect board.order.map(it => it.position) == @order().map(card => card.position)
   expect board.passed_over.map(it => it.ticket)
     == @cards
       .filter(card => card.is_missing and card.holder == card.ticket)
@@ -155,6 +157,7 @@ fn Evening.note(edit self, card: Card, event: Str) {
 fn Evening.take_step(edit self, step: Step) {
   match step {
     :register_again(person, position) => @register_again(person, position)
+    :change_position(person, position) => @change_position(person, position)
     :give(person, to) => @give(person, to)
     :take_back(person) => @take_back(person)
     :check_in(person) => @check_in(person)
@@ -206,6 +209,18 @@ fn Evening.register_again(edit self, person: Person, position: Position) {
   @residents[person].ticket = ticket
   @cards.retain(other => other.person != person)
   @cards.push(Card { person, name: card.name, ticket, position, holder: ticket })
+}
+
+// The card stays where it is in the pile, and only its position is rewritten.
+fn Evening.change_position(edit self, person: Person, position: Position) {
+  card = @card(person)
+  is_pooled = @cards.any(other => {
+    other.person != person and (other.holder == card.ticket or other.ticket == card.holder)
+  })
+
+  is_allowed = position == card.position or not (card.is_used or is_pooled)
+  expect (@residents[person].change_to(position) == "") == is_allowed
+  if is_allowed { @cards[@place_of(person)].position = position }
 }
 
 fn Evening.give(edit self, person: Person, to: Person) {

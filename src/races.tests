@@ -260,3 +260,35 @@ test "a recess that two clerks end as one closes the hearing is on the record on
     expect chamber.rows().size == 1 and chamber.recesses().current is none
   })
 }
+
+test "a gift that races with either person's change of position never crosses sides" {
+  play(() => {
+    chamber = Chamber()
+    (ann, bo) = (chamber.spokesperson("ann", :oppose), chamber.resident("bo", :oppose))
+    [gave, ann_changed, bo_changed] = at_once([
+      bo.client.new_call(Server.gifts.give(bo.ticket, ann.ticket)),
+      ann.client.new_call(Server.registration.change_position(ann.ticket, :support)),
+      bo.client.new_call(Server.registration.change_position(bo.ticket, :neutral)),
+    ]) else panic("each call has an answer")
+
+    expect ann_changed != gave and bo_changed != gave
+    expect chamber.board().order.map(speaker => (speaker.position, speaker.minutes))
+      == if gave { [(Position.oppose, 6)] } else { [(Position.support, 3), (Position.neutral, 3)] }
+  })
+}
+
+test "someone who changes position as they're called either speaks for the old one or waits" {
+  play(() => {
+    chamber = Chamber()
+    (ann, _, _) = chamber.three_residents()
+    chamber.open()
+    [changed, started] = at_once([
+      ann.client.new_call(Server.registration.change_position(ann.ticket, :neutral)),
+      chamber.clerk.new_call(Server.podium.start(Seen.of(ann.ticket))),
+    ]) else panic("each call has an answer")
+
+    expect changed != started
+    expect ann.registration().position == if changed { :neutral } else { :support }
+    expect chamber.order().join(",") == if changed { "Cy,Bo,Ann" } else { "Bo,Cy" }
+  })
+}

@@ -56,6 +56,7 @@ def check_a_crowd():
     hold_a_hearing(matter, order)
     strike_out_duplicates(matter)
     stop_the_clocks(matter)
+    change_positions(matter)
 
 
 def open_a_hearing(matter):
@@ -116,6 +117,19 @@ def stop_the_clocks(matter):
     rows = call("record/show", matter_id=matter)["rows"][CALLED + 1 + STRUCK :]
     print(f"{STOPS} pauses and {STOPS} recesses took {time.monotonic() - began:.3f} s.")
     assert [list(row["event"]) for row in rows] == [["spoke"]] + [["recess"]] * STOPS
+
+
+def change_positions(matter):
+    """Everyone who is left turns neutral, last first, so only their wait can put them in order."""
+    speakers = call("board/show", matter_id=matter)["order"]
+    tickets = sorted(speaker["ticket"] for speaker in speakers)
+    began = time.monotonic()
+    for ticket in reversed(tickets):
+        call("registration/change_position", ticket=ticket, position="neutral")
+    print(f"Changing the position of {len(tickets)} took {time.monotonic() - began:.3f} s.")
+    order = call("board/show", matter_id=matter)["order"]
+    assert [speaker["ticket"] for speaker in order] == tickets
+    assert all(speaker["position"] == "neutral" and speaker["is_carried_over"] for speaker in order)
 
 
 server = subprocess.Popen([os.environ["PROGRAM"]], env=os.environ | ADMIN, stderr=subprocess.DEVNULL)
