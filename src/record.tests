@@ -43,6 +43,16 @@ test "the record lists each hearing's finished speeches, and adds up each positi
   })
 }
 
+test "a position's total adds up its speeches' rounded seconds" {
+  play(() => {
+    chamber = Chamber()
+    _ = (chamber.at_desk("Ann", :support), chamber.at_desk("Bo", :support))
+    chamber.open()
+    for _ in 0..2 { speak(chamber, 40.7s) }
+    expect shown(chamber.tab(anonymous(), "/record"), ".shares strong") == ["1:20", "0:00", "0:00"]
+  })
+}
+
 test "a hearing that's closed the next day isn't recorded as lasting an hour" {
   play(() => {
     chamber = Chamber()
