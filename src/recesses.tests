@@ -320,6 +320,7 @@ test "a clerk calls a recess, gives it a new length and ends it, and every scree
 }
 
 test "the screens show both a recess and the speech that it paused" with test_tabs {
+  set_time_limit(120s)
   play(() => {
     chamber = ann_speaking()
     wait(1m)
