@@ -1,4 +1,5 @@
-// Where a resident picks another position and confirms it, or a clerk does for a card from the desk.
+// Where a resident picks another position and confirms it, or a clerk does for a card from the
+// desk.
 import widgets/dialog
 import ../../src/registration { Registration }
 import ./labels { PositionLabel }

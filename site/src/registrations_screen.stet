@@ -81,13 +81,22 @@ view Roster(everyone: List<Registration>) {
     <DataTable table={@table} label="Registrations">
       view cell(line, field) {
         if everyone.first_where(it => it.ticket == line.ticket) is some(person) {
-          <Cell person={person} field={field} on.change_position={@changing = person.ticket} on.strike={@striking = person.ticket}/>
+          <Cell
+            person={person}
+            field={field}
+            on.change_position={@changing = person.ticket}
+            on.strike={@striking = person.ticket}
+          />
         }
       }
     </DataTable>
   </div>
   if everyone.first_where(it => it.ticket == @changing) is some(person) {
-    <PositionDialog title="Change {person.name}'s position" person={person} on.close={@changing = none}/>
+    <PositionDialog
+      title="Change {person.name}'s position"
+      person={person}
+      on.close={@changing = none}
+    />
   }
   if everyone.first_where(it => it.ticket == @striking) is some(person) {
     <StrikeDialog duplicate={person} everyone={everyone} on.close={@striking = none}/>

@@ -32,7 +32,9 @@ pub view YourMinutes(mine: Registration, order: List<Turn>, is_concluded: Bool) 
     if mine.gift is none and not is_used(mine) { <Pooling mine={mine} order={order}/> }
   }
   if not is_used(mine) {
-    if not is_concluded { <button on.click={@is_changing = true}>"Change position"</button> }
+    if not is_concluded {
+      <button on.click={@is_changing = true}>"Change position"</button>
+    }
     if mine.gift is some(gift) {
       <TakeBack ticket={mine.ticket} gift={gift}/>
     } else {
