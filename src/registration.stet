@@ -8,6 +8,7 @@ import ./account { UserName }
 import ./gifts
 import ./lineup { Standing }
 import ./names
+import ./roles { Role }
 import ./rows { Entry }
 import ./state { State }
 
@@ -114,6 +115,16 @@ export mutation withdraw(user: User, edit db: State, ticket: Int) {
 
 // A place rests on the ticket and the first hearing, so it goes with them to the new position.
 export mutation change_position(user: User, edit db: State, ticket: Int, position: Position) {
+  // A server that refused every change would keep `State.rules` too.
+  claim succeeds == is_fair_change(old db, user, ticket, position)
+  claim if succeeds {
+    old db.entries.row(ticket) is some(was) and db.entries.row(ticket) == Entry { ..was, position }
+  }
+
+  // Nobody else's registration changes, and nor does any hearing or the record.
+  claim db.entries.differs_only_at(old db.entries, ticket)
+  claim identical(db, State { ..old db, entries: db.entries })
+
   entry = access.managed_entry(db, user, ticket)
   if not access.may_change_position(user, entry) {
     fail calls.forbidden("Only that resident can change their position.")
@@ -189,4 +200,21 @@ fn describe(db: State, user: User, ticket: Int) -> Registration {
     may_check_in: access.may_check_in(db, user, ticket, entry),
     may_offer: access.may_offer(user, entry),
   }
+}
+
+spec fn is_fair_change(db: State, user: User, ticket: Int, position: Position) -> Bool {
+  entry = db.entries.row(ticket) else return false
+  is_theirs_to_change = match entry.resident_id {
+    some(id) => id == user.id
+    none => user.role >= Role.clerk.rank()
+  }
+
+  is_in_time = db.speeches.row(entry.given_to else ticket) is none
+    and db.matters.row(entry.matter_id) is some(matter)
+    and matter.stage is not :concluded
+
+  is_pooled = db.entries.count_by(it => it.given_to, ticket) > 0
+    or (entry.given_to is some(to) and db.entries.row(to) is not none)
+
+  is_theirs_to_change and (position == entry.position or (is_in_time and not is_pooled))
 }

@@ -92,6 +92,25 @@ pub fn speakers_keep_their_position(before: State, after: State) -> Bool {
   })
 }
 
+// Whenever anyone's position changes, everyone keeps their ticket, and has been carried over as
+// many times as before.
+pub spec fn positions_change_no_wait(before: State, after: State) -> Bool {
+  every changer: Int {
+    every ticket: Int {
+      if before.entries.row(changer) is some(was)
+          and after.entries.row(changer) is some(entry)
+          and was.position != entry.position {
+        hearings_waited(before, ticket) == hearings_waited(after, ticket)
+      }
+    }
+  }
+}
+
+spec fn hearings_waited(db: State, ticket: Int) -> Int? {
+  entry = try db.entries.row(ticket)
+  (try db.matters.row(entry.matter_id)).hearing - entry.first_hearing
+}
+
 pub fn residents_register_once(before: State, after: State) -> Bool {
   after.entries.all_changes(before.entries, (_, old_entry, new_entry) => {
     (none, some(entry)) = (old_entry, new_entry) else return true
@@ -509,6 +528,21 @@ pub fn gifts_stay_with_allies(before: State, after: State) -> Bool {
     has_spokesperson = entry.given_to is some(to) and after.entries.has(to)
     not has_spokesperson and after.entries.count_by(it => it.given_to, ticket) == 0
   })
+}
+
+// This is the harm that those two rules prevent: minutes that would be spoken for another position
+// than their donor's.
+pub spec fn no_gift_crosses_sides(before: State, after: State) -> Bool {
+  every ticket: Int {
+    is_given_across(before, ticket) or not is_given_across(after, ticket)
+  }
+}
+
+spec fn is_given_across(db: State, ticket: Int) -> Bool {
+  db.entries.row(ticket) is some(donor)
+    and donor.given_to is some(to)
+    and db.entries.row(to) is some(holder)
+    and holder.position != donor.position
 }
 
 // One gift stops a spokesperson from giving their own minutes, so nobody is made one unasked. A

@@ -98,6 +98,9 @@ pub State is saved_state.Stored {
     kept_places =
       tx.keeps_rule("nobody's place is forged", safeguards.places_are_genuine(before, after))
     proved require kept_places
+    if not tx.skips_proof {
+      proved require safeguards.positions_change_no_wait(before, after)
+    }
 
     kept_once = tx.keeps_rule(
       "a resident is on a list only once",
@@ -299,6 +302,11 @@ pub State is saved_state.Stored {
       safeguards.gifts_stay_with_allies(before, after),
     )
     proved require kept_allies
+    if not tx.skips_proof {
+      proved require if safeguards.all_tickets_were_issued(before) {
+        safeguards.no_gift_crosses_sides(before, after)
+      }
+    }
   }
 
   // This runs after every change too, and a new release runs it on all the rows before it starts.
