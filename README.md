@@ -1,6 +1,6 @@
 # Speaking Time
 
-A speakers' list for city hearings. Residents register as for, against or neutral, and may give their minutes to a spokesperson. Anyone can follow the running order live, with estimated times and a mark on those who are unlikely to be reached. A clerk opens each hearing, times the speeches and closes it, which carries everyone unheard into the next. They can pause a speaker's clock for questions, and stop the hearing's for a recess. There's also a display for the chamber's projector, and a public record of speeches, recesses, missed calls and duplicates that were struck out, which anyone can download.
+A speakers' list for city hearings. Residents register as for, against or neutral, can change position without losing their place, and may give their minutes to a spokesperson. Anyone can follow the running order live, with estimated times and a mark on those who are unlikely to be reached. A clerk opens each hearing, times the speeches and closes it, which carries everyone unheard into the next. They can pause a speaker's clock for questions, and stop the hearing's for a recess. There's also a display for the chamber's projector, and a public record of speeches, recesses, missed calls and duplicates that were struck out, which anyone can download.
 
 A clerk can undo a start only while less than 30 seconds have passed, by the server's clock, paused or not. After that the speech stands, and has to be recorded.
 
@@ -23,6 +23,7 @@ No call to the server can break these, and they're also checked at every save. T
 
 **Minutes**
 - Only the resident can give their minutes or take them back, and they only go to a spokesperson with the same position. The one other way that a gift ends is that a clerk strikes its donor out, on the record.
+- Neither a donor nor their spokesperson can change position while both are on the list, so no gift ends up with another position than its donor's.
 - Only the resident can switch on their account's offer to be a spokesperson.
 - No gift takes a spokesperson over the limit on donors, and minutes are never passed on.
 - An account is on a matter's list at most once, and can't return to it after a strike. Minutes never move to or from a speech that has begun. A donor can't also speak, and a speech is allowed exactly its speaker's and its donors' minutes. A start can only be undone in its first 30 seconds, so after that its minutes are used for good.
@@ -37,6 +38,11 @@ No call to the server can break these, and they're also checked at every save. T
 - Once the record has two missed calls for a registration at one hearing, only a clerk can check it in during that hearing.
 - Nobody can pass as carried over. A newcomer's ticket comes after everyone else's, so they can't take over the place or the gifts of someone who left.
 
+**Positions**
+- Only the resident can change the position of an account's registration, and only a clerk that of a card from the desk.
+- A change of position edits nothing else in that registration. Everyone keeps their ticket, and has been carried over as many times as before.
+- Nobody's position changes while their minutes are being spoken, or afterward.
+
 **Clocks,** which go by the server's
 - A speaker's clock starts at nothing. A pause adds just the time since it was last started or resumed, and a resumption adds none. The time charged is never less than nothing, or more than the whole speech.
 - A recess only begins while a hearing is open and has time left, and its start never changes. As it finishes, the hearing's end moves by exactly as long as it lasted. Each hearing starts with no recess.
@@ -50,11 +56,12 @@ No call to the server can break these, and they're also checked at every save. T
 - Nobody is passed over without that going on the record. A missed call or a strike is only saved as it happens, by a clerk, with the true names, position, hearing and time.
 - A recess is saved for the record exactly when it finishes, even by a close, with its true start and end.
 - Recorded speeches, their speakers' names and time paused, finished recesses, missed calls, strikes and closed hearings never change.
-- A concluded matter takes no registration or gift.
+- A concluded matter takes no registration, gift or change of position.
 - A home address is saved as its resident's, and erased when they leave the list.
 
 ### Of particular calls
 - **Gifts.** A gift that the rules allow is always accepted, and goes to the person named. A donor can always take it back until the speech begins.
+- **A change of position** is accepted exactly when it's the caller's to make, and either it's the position already held, or else the minutes are unspoken, the matter isn't concluded, and no gift joins that person to another on the list. It saves the position that was picked, and changes no other registration, no hearing and nothing on the record.
 - **The running order that the server sends** has everyone who is waiting exactly once, and nobody else. It keeps the rules above on who goes first, and has each person's true name, position, minutes and mark for being carried over. No donor is listed among those who missed their call. The rest of that reply is only tested: who's at the podium, the donors' names, the list of those whose spokesperson left, and who has room for a gift.
 - **The rotation** never leaves a position with someone waiting out of three turns in a row. That's proved of the function that orders the list.
 - **The podium** accepts a start or a pass exactly when it's free, the hearing has time left and isn't in recess, and that person is first in the running order. They're whoever has waited longest in the next position round, going For, Against, Neutral.
@@ -75,7 +82,7 @@ These aren't proved, but a save that breaks one is refused: only a clerk can set
 - That other fair requests are accepted, that the rest of the running order goes For, Against, Neutral, and that the record shows what happened. The server is compared with a plain model on generated evenings.
 - That no reply gives away a home address or an email address, even once its owner has taken a gift and spoken. This doesn't cover mail, or how long a reply takes.
 - The countdowns, totals and lists on each screen, and the download, against answers that were worked out by hand.
-- People acting at once. Each of fourteen races is run in every order of arrival, and in a sample of the ways that its calls can overlap.
+- People acting at once. Each of sixteen races is run in every order of arrival, and in a sample of the ways that its calls can overlap.
 - Accounts and roles, screens that are out of date, the reason for each refusal, double clicks, lost replies, restarts, and a hearing with a list of 3,000 on the built server.
 
 ## Reading the code
@@ -85,7 +92,7 @@ These aren't proved, but a save that breaks one is refused: only a clerk can set
 | src/rotation.stet, lineup.stet | The order of turns, and who is waiting for one |
 | src/access.stet | Who may see and do what |
 | src/names.stet | Which names are accepted, and which spellings count as one |
-| src/matters, hearings, registration, gifts, duplicates, podium, board and record.stet | What the page calls. Pauses are in podium.stet, and recesses in hearings.stet |
+| src/matters, hearings, registration, gifts, duplicates, podium, board and record.stet | What the page calls. Pauses are in podium.stet, recesses in hearings.stet, and changes of position in registration.stet |
 | site/src/ | The page, from app.stet. The estimates are in timetable.stet and turns.stet |
 | share/ | The types that both sides use, how a speaker's clock and a hearing's are read, and the limit on undoing a start |
 | src/chamber.tests | The helpers that the tests share |
