@@ -4,7 +4,7 @@ A speakers' list for city hearings. Residents register as for, against or neutra
 
 A clerk can undo a start only while less than 30 seconds have passed, by the server's clock, paused or not. After that the speech stands, and has to be recorded.
 
-[SPEC.md](SPEC.md) is the brief, and [NOTES.md](NOTES.md) has the rules and the open questions.
+[SPEC.md](SPEC.md) is the brief, [NOTES.md](NOTES.md) has the rules and the open questions, and [REVIEWS.md](REVIEWS.md) has what reviewers found.
 
 ## Starting it
 It's written in Stet, and its tests and `stet run --watch` need Node 22.15 or later.
@@ -18,24 +18,31 @@ On the People screen, an admin makes someone a clerk, and clerks invite or disab
 ## What's proved
 `stet prove --thorough` proves all of this, for calls that don't panic. It takes Stet's store and sign-in on trust.
 
+Three limits apply throughout:
+- **A resident is one account, or one card from the desk.** Someone who has two can be heard twice, unless a clerk strikes one out.
+- **A position is whichever one the person picked.** Someone can change theirs to be heard sooner.
+- **A clerk can remove anyone who still holds their minutes,** and that isn't on the record. The rules on places and turns are about those who are on the list.
+
 ### Of every change
-No call to the server can break these, and they're also checked at every save. They're about changes, so they say nothing of rows that another release saved. The exception is tickets: a release won't start if a registration or a gift has one that hasn't been issued.
+No call to the server can break these, and they're also checked at every save. They say nothing of what another release saved, with one exception. Each registration takes a numbered ticket, and a release won't start if a registration or a gift has a ticket that hasn't been issued.
 
 **Minutes**
 - Only the resident can give their minutes or take them back, and they only go to a spokesperson with the same position. The one other way that a gift ends is that a clerk strikes its donor out, on the record.
 - Neither a donor nor their spokesperson can change position while both are on the list, so no gift ends up with another position than its donor's.
 - Only the resident can switch on their account's offer to be a spokesperson.
 - No gift takes a spokesperson over the limit on donors, and minutes are never passed on.
-- An account is on a matter's list at most once, and can't return to it after a strike. Minutes never move to or from a speech that has begun. A donor can't also speak, and a speech is allowed exactly its speaker's and its donors' minutes. A start can only be undone in its first 30 seconds, so after that its minutes are used for good.
+- An account is on a matter's list at most once, and can't return once the record has it as struck out.
+- A donor can't also speak, and a speech is allowed exactly its speaker's and its donors' minutes.
+- Minutes never move to or from a speech that has begun. A start can only be undone in its first 30 seconds, so after that its minutes are used for good.
 - The minutes for each resident don't change once someone has spoken.
-- A card from the desk shares its name with nobody else on its list. Which spellings count as one name is only tested, and two accounts may share a name.
+- A card from the desk shares its name with nobody else on its list. Which spellings count as one name is only tested, and [REVIEWS.md](REVIEWS.md) has some that are missed. Two accounts may share a name.
 
 **Turns**
-- Only someone who is waiting is called, and only while the podium is free. Those waiting are exactly those who hold their minutes, haven't spoken, and haven't missed their call at this hearing.
+- Only someone who is waiting is called, and only while the podium is free. Those waiting are exactly those who hold their minutes, haven't spoken, and either haven't missed their call at this hearing or have been checked in since.
 - No speech has the same position as the one before it, even from an earlier hearing, while another position has someone waiting.
 - Within a position, whoever has been carried over for longest goes first, and then whoever registered first.
 - A clerk can only pass over someone whom those rules allow to be called, while a hearing is open, has time left and isn't in recess.
-- Once the record has two missed calls for a registration at one hearing, only a clerk can check it in during that hearing.
+- Once the record has two missed calls for a registration at one hearing, only a clerk can check it in during that hearing. Someone who withdraws and registers again starts afresh.
 - Nobody can pass as carried over. A newcomer's ticket comes after everyone else's, so they can't take over the place or the gifts of someone who left.
 
 **Positions**
@@ -50,27 +57,29 @@ No call to the server can break these, and they're also checked at every save. T
 
 **Hearings and the record**
 - Only clerks change matters, hearings, recesses and speeches, and a resident only changes their own registration.
-- A matter's hearing number starts at 1, and goes up by one exactly when an open hearing closes. A close needs a free podium, puts that hearing on the record, and drops nobody. Nor does any other change to a matter or a speech.
-- A hearing's time runs from when it's opened, and is never shortened. A speech only starts while it has time left.
+- A matter's hearing number starts at 1, and goes up by one exactly when an open hearing closes. A close needs a free podium, and puts that hearing on the record.
+- Nobody is dropped from the list by a close, or by any other change to a matter or a speech.
+- A hearing's time runs from when it's opened, and its length is never cut, though a clerk can close it early. A speech only starts while it has time left.
 - A speech is saved with its speaker's matter and position, the open hearing, the next turn and the time. After that it can only be paused, resumed, ended or canceled.
 - Nobody is passed over without that going on the record. A missed call or a strike is only saved as it happens, by a clerk, with the true names, position, hearing and time.
 - A recess is saved for the record exactly when it finishes, even by a close, with its true start and end.
 - Recorded speeches, their speakers' names and time paused, finished recesses, missed calls, strikes and closed hearings never change.
 - A concluded matter takes no registration, gift or change of position.
-- A home address is saved as its resident's, and erased when they leave the list.
+- A home address is saved as its resident's, and removed when they leave the list. It can stay in the server's files for a day after that, and in any backup.
 
 ### Of particular calls
-- **Gifts.** A gift that the rules allow is always accepted, and goes to the person named. A donor can always take it back until the speech begins.
-- **A change of position** is accepted exactly when it's the caller's to make, and either it's the position already held, or else the minutes are unspoken, the matter isn't concluded, and no gift joins that person to another on the list. It saves the position that was picked, and changes no other registration, no hearing and nothing on the record.
-- **The running order that the server sends** has everyone who is waiting exactly once, and nobody else. It keeps the rules above on who goes first, and has each person's true name, position, minutes and mark for being carried over. No donor is listed among those who missed their call. The rest of that reply is only tested: who's at the podium, the donors' names, the list of those whose spokesperson left, and who has room for a gift.
-- **The rotation** never leaves a position with someone waiting out of three turns in a row. That's proved of the function that orders the list.
-- **The podium** accepts a start or a pass exactly when it's free, the hearing has time left and isn't in recess, and that person is first in the running order. They're whoever has waited longest in the next position round, going For, Against, Neutral.
+- **Gifts.** A gift that the rules allow is always accepted, and goes to the person named. A donor who can sign in can always take it back until the speech begins.
+- **A change of position** by the right person is accepted exactly when their minutes are unspoken, the matter isn't concluded, and no gift joins them to another person on the list. They can always pick the position that they already hold. A change saves the position that was picked, and changes no other registration, no hearing and nothing on the record.
+- **The running order that the server sends** has everyone who is waiting exactly once, and nobody else. It keeps the rules above on who goes first, and has each person's true name, position, minutes and mark for being carried over. No donor is listed among those who missed their call. The rest of that reply is only tested: who's at the podium, the donors' names, that it lists everyone who missed their call or whose spokesperson left, and who has room for a gift.
+- **The rotation** gives a position that has someone waiting at least one of every three turns. That's proved of the function that orders the list.
+- **The podium** accepts a start or a pass exactly when it's free, the hearing has time left and isn't in recess, and that person is first in the running order. That's whoever has waited longest in the next position round, going For, Against, Neutral.
 - **An undo** is accepted exactly when that speech is under way, and started less than 30 seconds ago.
-- **A pause or a resumption** is accepted exactly when it names the speech under way and its number of pauses, hasn't been done already, and wouldn't restart a clock in a recess. A paused clock reads the same at any later time, and runs on from there once it's resumed.
-- **A recess** can be called exactly when the request names the open hearing and its next recess, none is under way, and there's time left. It can be ended exactly when the request names the one under way, and given a new length if it also has the expected end right. Each length counts from when it's given. Resuming changes no speech or registration, and leaves just the time that was left, unless the server's clock was set back to before the recess. That, and the sentence below on a recess and the marks, are proved for the 5,000 years from 1970.
-- **A strike** is accepted exactly when it names another registration on the same matter, and the duplicate's minutes aren't being spoken and haven't been. It removes that registration and its address, and changes no other.
-- **The record that the server sends** has every missed call and strike that's saved, with its names, position, hearing and time, and every finished recess, with its hearing, start and length. It has each recorded speech of someone on the list, with its start, its time spoken, and the rest as its time paused, each rounded down. The rest of a speech's row, the order, and that it has nothing else are only tested.
-- **Estimates.** The first speaker starts once the hearing has begun or is expected back, and anyone at the podium has had the time that they have left. Each speech lasts its speaker's minutes, with 30 seconds between. Someone is marked unlikely exactly when they wouldn't start before the hearing's end, and borderline exactly when they'd start before it and finish after. Throughout a recess, the first speaker is as far from the hearing's end as when it was called, and the marks depend only on that and the list. The clock and the data that a screen passes in, and how it draws the answer, are only tested.
+- **A pause or a resumption** is accepted exactly when the clerk's screen is up to date on that speech and its pauses, it hasn't been done already, and it wouldn't restart a clock in a recess. A paused clock reads the same at any later time, and runs on from there once it's resumed.
+- **A recess** can be called exactly when the hearing is open, has time left and isn't in recess. While it lasts, it can be ended or given a new length, which counts from then. Each is refused if it was meant for another recess, and a new length is refused from a screen that hasn't shown the last one.
+- **Resuming the hearing** changes no speech or registration. It leaves just the time that was left, unless the server's clock was set back to before the recess.
+- **A strike** is accepted exactly when it names another registration on the same matter, and the duplicate's minutes aren't being spoken and haven't been. It removes that registration and its address, and changes no other. If the duplicate had given its minutes away, the strike goes on the record. It's only tested that other strikes do, which is what keeps those accounts off the list, and that the record names the original whom the clerk picked.
+- **The record that the server sends** has every missed call and strike that's saved, with its names, position, hearing and time, and every finished recess, with its hearing, start and length. It has each recorded speech of someone on the list, with its start, its time spoken, and the rest as its time paused, each rounded down. A speech's name, position, hearing, donors and minutes allowed are only tested there, as are the order of the rows and that there are no others.
+- **Estimates.** The first speaker starts once the hearing has begun or is expected back, and anyone at the podium has had the time that they have left. Each speech lasts its speaker's minutes, with 30 seconds between. Someone is marked unlikely exactly when they wouldn't start before the hearing's end, and borderline exactly when they'd start before it and finish after. However long a recess runs, it changes nobody's mark by itself. That's proved for the 5,000 years from 1970, as is the time left on resuming. The clock and the data that a screen passes in, and how it draws the answer, are only tested.
 - **A saved home address** can only be opened through one function, which refuses all but its resident and the clerks. That no copy of it gets out is only tested.
 
 ## What's checked at run time
