@@ -1,6 +1,7 @@
 import test_tabs { open_tab }
-import server/scenarios { TestClient, anonymous, checkpoint }
+import server/scenarios { TestClient, anonymous, checkpoint, kill, start }
 import ./account { mailed_code, signed_in }
+import ./chamber { refusal }
 import ./main { play }
 import ./people
 import ./reset
@@ -8,10 +9,20 @@ import ./roles { Role }
 
 // Returns someone whom the admin has invited, and their account's id.
 pub fn invited(name: Str, role: Role = :resident) -> (TestClient, Text) {
-  (admin, since) = (signed_in("admin"), checkpoint())
-  admin.send(Server.people.invite(name, "{name}@example.com", role))
-  anonymous().send(Server.reset.set_password(mailed_code(name, since), "a-password"))
+  admin = signed_in("admin")
+  expect can_accept(invite_code(admin, name, role))
   (signed_in(name), id_of(admin, name))
+}
+
+// Invites someone, and returns the code in their link.
+fn invite_code(staff: TestClient, name: Str, role: Role) -> Text {
+  since = checkpoint()
+  staff.send(Server.people.invite(name, "{name}@example.com", role))
+  mailed_code(name, since)
+}
+
+fn can_accept(code: Str) -> Bool {
+  refusal(anonymous(), Server.reset.set_password(code, "a-password")) == ""
 }
 
 fn id_of(staff: TestClient, name: Str) -> Text {
@@ -56,5 +67,34 @@ test "an admin can disable another, even the first, but not themselves" with sce
     ann.send(Server.people.set_disabled(id_of(ann, "admin"), true))
     expect first.send(Server.people.list()) fails e and e.kind is :signed_out
     expect ann.send(Server.people.set_disabled(ann_id, true)) fails e and e.kind is :forbidden
+  })
+}
+
+test "disabling or demoting an admin ends the invitations to be a clerk or an admin"
+    with scenarios, test_tabs {
+  play(() => {
+    (admin, (max, max_id)) = (signed_in("admin"), invited("max", :admin))
+    codes = [
+      invite_code(max, "first", :admin),
+      invite_code(max, "second", :resident),
+      invite_code(max, "third", :resident),
+      invite_code(admin, "fourth", :clerk),
+    ]
+
+    max.send(Server.people.set_role(id_of(max, "third"), :clerk))
+    office = admin.open_tab("/people")
+    office.click(each("Disable max@example.com", "Make max@example.com clerk"))
+    told = office.screen()
+
+    kill()
+    start([])
+    admin.send(Server.people.set_disabled(max_id, false))
+    expect codes.map(code => can_accept(code)) == [false, true, false, false]
+    expect told.contains("3 invitations to be a clerk or an admin ended.")
+
+    again = invite_code(admin, "fourth", :clerk)
+    expect not can_accept(codes[3]) and can_accept(again)
+    expect signed_in("fourth").send(Server.people.list()).map(it => "{it.name} {it.role.name}")[2..]
+      == ["second resident", "fourth clerk"]
   })
 }
