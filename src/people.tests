@@ -98,3 +98,56 @@ test "disabling or demoting an admin ends the invitations to be a clerk or an ad
       == ["second resident", "fourth clerk"]
   })
 }
+
+// ## Generated changes to accounts
+
+type Seat = Int where 0 <= it < 4
+
+type Step = invite(Seat, Role) | accept(Seat) | set_role(Seat, Role) | disable(Seat) | enable(Seat)
+
+// This goes by the People screen before and after, whichever call made the change.
+fn is_ousted(was: Person, after: [Person]) -> Bool {
+  now = after.first_where(it => it.id == was.id) else return false
+  was.role is :admin
+    and not was.is_invited
+    and (now.role is not :admin or (now.is_disabled and not was.is_disabled))
+}
+
+test "staff invitations end exactly when an admin is ousted, and no other ever does" (
+  steps: [Step; 12],
+) with scenarios {
+  set_time_limit(5m)
+  play(() => {
+    (admin, (first, _)) = (signed_in("admin"), invited("seat-0", :admin))
+    var codes: List<Text> = [""]
+    for seat, role in Role.all { codes.push(invite_code(first, "seat-{seat + 1}", role)) }
+
+    for step in steps {
+      before = admin.send(Server.people.list())
+      (:invite(seat, _) | :accept(seat) | :set_role(seat, _) | :disable(seat) | :enable(seat)) =
+        step
+      name: Text = "seat-{seat}"
+      person = before.first_where(it => it.name == name)
+      match (step, person) {
+        (:invite(_, role), none) => codes[seat] = invite_code(admin, name, role)
+        (:accept(_), _) => {
+          expect can_accept(codes[seat]) == (person is not none and codes[seat] != "")
+          codes[seat] = ""
+        }
+        (:set_role(_, role), some(it)) => _ = admin.send(Server.people.set_role(it.id, role))
+        (:disable(_), some(it)) => {
+          _ = admin.send(Server.people.set_disabled(it.id, true))
+          codes[seat] = ""
+        }
+        (:enable(_), some(it)) => _ = admin.send(Server.people.set_disabled(it.id, false))
+        else => {}
+      }
+
+      after = admin.send(Server.people.list())
+      has_ousted = before.any(it => is_ousted(it, after))
+      expect after.filter(it => it.name != name) == before.filter(it => {
+        it.name != name and not (has_ousted and it.is_invited and it.role is not :resident)
+      })
+    }
+  })
+}
