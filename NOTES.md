@@ -14,6 +14,7 @@ Each says what the app does today.
 - **Residents** also register, withdraw, change their position, offer to be a spokesperson, and give or take back their own minutes.
 - **Clerks** also post matters, schedule, open and close hearings, call and end recesses, pause, resume and record speeches, register people at the desk, check them in, stop a spokesperson's new gifts, remove them from a list and strike out duplicates. Nobody else can.
 - **Admins** are clerks who also give out roles.
+- Once an admin is disabled or demoted, no earlier invitation makes a new clerk or admin.
 - Only the resident can switch on their offer to be a spokesperson. A clerk can do so for a card from the desk.
 - Only the resident can change the position of an account's registration. Not even a clerk can. A clerk can do so for a card from the desk.
 - Only clerks and the resident see a home address. Only clerks see email addresses.
@@ -82,6 +83,7 @@ Each says what the app does today.
 - A hearing can't be scheduled in the past. It can be opened early or late, its length runs from when it's opened, and a clerk can extend it, up to 12 hours in all, not counting recesses. It never closes by itself.
 - Estimates assume that each speaker uses all their minutes, with 30 seconds between speakers. Someone who would start after time is up is "unlikely to be reached". Someone who would start in time but finish late is "borderline", and gets their full minutes if they're called.
 - Estimates assume that a paused speaker resumes at once and uses what they have left. In a recess, they assume that the hearing resumes when expected, or now if that's later, with the time that it had left. Every time shown follows that, so a recess alone changes nobody's mark.
+- Disabling or demoting an admin deletes every unaccepted invitation to be a clerk or an admin, whoever sent it, even one that's disabled or has expired. Whoever did it is told how many. Invitations to residents stay. Someone who hasn't accepted isn't an admin yet, and disabling an admin who is already disabled ends nothing.
 - Joining, inviting and the desk refuse a name that has no visible letter or digit, or has a control character, a line break, or a direction embedding, override or isolate. Any script will do. An account that already has such a name keeps it and can still register, though a clerk can disable it.
 - A resident is listed under the name that they joined with, which can't be changed.
 - A matter can be reworded after people have taken sides. Their positions and speeches are then shown under the new title.

@@ -13,7 +13,7 @@ It's written in Stet, and its tests and `stet run --watch` need Node 22.15 or la
 
 Open http://127.0.0.1:8081, sign in with those, and choose **Post a matter**. Residents join with a code that's mailed to them, which `stet run` prints. The server also starts with no settings, but then nobody is in charge.
 
-On the People screen, an admin makes someone a clerk, and clerks invite or disable residents. Any admin can demote or disable another.
+On the People screen, an admin makes someone a clerk, and clerks invite or disable residents. Any admin can demote or disable another, which ends every open invitation to be a clerk or an admin.
 
 ## What's proved
 `stet prove --thorough` proves all of this, for calls that don't panic. It takes Stet's store and sign-in on trust.
@@ -91,7 +91,8 @@ These aren't proved, but a save that breaks one is refused: only a clerk can set
 - That other fair requests are accepted, that the rest of the running order goes For, Against, Neutral, and that the record shows what happened. The server is compared with a plain model on generated evenings.
 - That no reply gives away a home address or an email address, even once its owner has taken a gift and spoken. This doesn't cover mail, or how long a reply takes.
 - The countdowns, totals and lists on each screen, and the download, against answers that were worked out by hand.
-- People acting at once. Each of sixteen races is run in every order of arrival, and in a sample of the ways that its calls can overlap.
+- That disabling or demoting an admin ends the invitations to be a clerk or an admin, and that nothing else ends another person's, on generated changes to accounts.
+- People acting at once. Each of seventeen races is run in every order of arrival, and in a sample of the ways that its calls can overlap.
 - Accounts and roles, screens that are out of date, the reason for each refusal, double clicks, lost replies, restarts, and a hearing with a list of 3,000 on the built server.
 
 ## Reading the code

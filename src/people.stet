@@ -70,28 +70,52 @@ Invitation is backend.Change {
   }
 }
 
-// Removes someone who hasn't accepted, which ends their link and frees their address.
 export mutation withdraw(staff: Staff, edit db: State, edit tx: Tx, id: Text) {
-  members.withdraw_invitation(edit tx, id, members.as_staff(staff), database)
-  db.names.remove(id)
+  end_invitation(staff, edit db, edit tx, id)
 }
 
-export mutation set_role(staff: Staff, edit _db: State, edit tx: Tx, id: Text, role: Role) {
+// If this demotes an admin, it returns how many invitations that ended.
+export mutation set_role(staff: Staff, edit db: State, edit tx: Tx, id: Text, role: Role) -> Int? {
   roles.check_at_least(staff.role, :admin)
+  is_demotion = is_admin(tx, id) and role is not :admin
   members.set_role(edit tx, id, role.rank(), members.as_staff(staff), database)
+  if is_demotion { end_staff_invitations(staff, edit db, edit tx) } else { none }
 }
 
-// For someone who has left. They're signed out and can't sign in, and their rows stay.
+// For someone who has left. They're signed out and can't sign in, and their rows stay. If this
+// disables an admin, it returns how many invitations that ended.
 export mutation set_disabled(
   staff: Staff,
-  edit _db: State,
+  edit db: State,
   edit tx: Tx,
   id: Text,
   is_disabled: Bool,
-) {
-  if is_disabled {
-    members.disable(edit tx, id, members.as_staff(staff), database)
-  } else {
+) -> Int? {
+  if not is_disabled {
     members.enable(edit tx, id, members.as_staff(staff), database)
+    return none
   }
+
+  was_active_admin = is_admin(tx, id) and tx.members.get(id)?.disabled == false
+  members.disable(edit tx, id, members.as_staff(staff), database)
+  if was_active_admin { end_staff_invitations(staff, edit db, edit tx) } else { none }
+}
+
+// Someone who has only been invited to be one isn't an admin yet.
+fn is_admin(tx: Tx, id: Str) -> Bool {
+  tx.members.get(id) is some(member) and member.role >= Role.admin.rank() and not member.invited
+}
+
+// Any of these could be a way back in for an admin who is leaving, since they can raise the role
+// of an invitation that someone else sent.
+fn end_staff_invitations(staff: Staff, edit db: State, edit tx: Tx) -> Int {
+  invitees = tx.members.list().items.filter(it => it.invited and it.role >= Role.clerk.rank())
+  for invitee in invitees { end_invitation(staff, edit db, edit tx, invitee.id) }
+  invitees.size
+}
+
+// Removes someone who hasn't accepted, which ends their link and frees their address.
+fn end_invitation(staff: Staff, edit db: State, edit tx: Tx, id: Str) {
+  members.withdraw_invitation(edit tx, id, members.as_staff(staff), database)
+  db.names.remove(id)
 }

@@ -1,5 +1,5 @@
 import test_tabs { open_tab }
-import server/scenarios { TestClient, anonymous, checkpoint, kill, start }
+import server/scenarios { TestClient, anonymous, checkpoint, kill, start, stored_rows, wait }
 import ./account { mailed_code, signed_in }
 import ./chamber { refusal }
 import ./main { play }
@@ -15,7 +15,7 @@ pub fn invited(name: Str, role: Role = :resident) -> (TestClient, Text) {
 }
 
 // Invites someone, and returns the code in their link.
-fn invite_code(staff: TestClient, name: Str, role: Role) -> Text {
+pub fn invite_code(staff: TestClient, name: Str, role: Role) -> Text {
   since = checkpoint()
   staff.send(Server.people.invite(name, "{name}@example.com", role))
   mailed_code(name, since)
@@ -64,7 +64,7 @@ test "clerks can't give a role, or change their equals or an admin" with scenari
 test "an admin can disable another, even the first, but not themselves" with scenarios {
   play(() => {
     ((ann, ann_id), first) = (invited("ann", :admin), signed_in("admin"))
-    ann.send(Server.people.set_disabled(id_of(ann, "admin"), true))
+    _ = ann.send(Server.people.set_disabled(id_of(ann, "admin"), true))
     expect first.send(Server.people.list()) fails e and e.kind is :signed_out
     expect ann.send(Server.people.set_disabled(ann_id, true)) fails e and e.kind is :forbidden
   })
@@ -81,14 +81,14 @@ test "disabling or demoting an admin ends the invitations to be a clerk or an ad
       invite_code(admin, "fourth", :clerk),
     ]
 
-    max.send(Server.people.set_role(id_of(max, "third"), :clerk))
+    _ = max.send(Server.people.set_role(id_of(max, "third"), :clerk))
     office = admin.open_tab("/people")
     office.click(each("Disable max@example.com", "Make max@example.com clerk"))
     told = office.screen()
 
     kill()
     start([])
-    admin.send(Server.people.set_disabled(max_id, false))
+    _ = admin.send(Server.people.set_disabled(max_id, false))
     expect codes.map(code => can_accept(code)) == [false, true, false, false]
     expect told.contains("3 invitations to be a clerk or an admin ended.")
 
@@ -96,6 +96,35 @@ test "disabling or demoting an admin ends the invitations to be a clerk or an ad
     expect not can_accept(codes[3]) and can_accept(again)
     expect signed_in("fourth").send(Server.people.list()).map(it => "{it.name} {it.role.name}")[2..]
       == ["second resident", "fourth clerk"]
+  })
+}
+
+test "disabling a clerk, a resident or an invitee ends nobody else's invitation" with scenarios {
+  play(() => {
+    admin = signed_in("admin")
+    _ = (invited("ann", :clerk), invited("bo"), invite_code(admin, "cy", :admin))
+    code = invite_code(admin, "di", :admin)
+    for name in ["ann", "bo", "cy"] {
+      expect admin.send(Server.people.set_disabled(id_of(admin, name), true)) is none
+    }
+
+    expect admin.send(Server.people.set_role(id_of(admin, "cy"), :resident)) is none
+    expect can_accept(code)
+  })
+}
+
+test "an invitation that's disabled is ended too, and a lost reply still has the count"
+    with scenarios, test_tabs {
+  play(() => {
+    (admin, _) = (signed_in("admin"), invited("max", :admin))
+    _ = invite_code(admin, "ann", :admin)
+    _ = admin.send(Server.people.set_disabled(id_of(admin, "ann"), true))
+    office = admin.open_tab("/people")
+    office.set_network(:lost_reply(1))
+    office.click("Disable max@example.com")
+    wait(20s)
+    expect office.is_visible("1 invitation to be a clerk or an admin ended.")
+    expect admin.send(Server.people.list()).size == 2 and stored_rows("names").size == 2
   })
 }
 

@@ -2,16 +2,17 @@
 // in every order that its calls could arrive in, and also with the calls overlapping.
 import calls { Seen }
 import tasks
-import server/scenarios { Call }
-import ./account { joined }
+import server/scenarios { Call, anonymous }
+import ./account { joined, signed_in }
 import ./chamber { Chamber, pausing, resuming }
 import ./duplicates
 import ./gifts
 import ./hearings
 import ./main { play }
-import ./people { invited }
+import ./people { invite_code, invited }
 import ./podium
 import ./registration
+import ./reset
 import ../share/positions { Position }
 
 with scenarios
@@ -290,5 +291,21 @@ test "someone who changes position as they're called either speaks for the old o
     expect changed != started
     expect ann.registration().position == if changed { :neutral } else { :support }
     expect chamber.order().join(",") == if changed { "Cy,Bo,Ann" } else { "Bo,Cy" }
+  })
+}
+
+test "an invitation that's accepted as its admin is disabled is either used or ended" {
+  play(() => {
+    (admin, (max, max_id)) = (signed_in("admin"), invited("max", :admin))
+    code = invite_code(max, "ann", :admin)
+    requests = [
+      anonymous().new_call(Server.reset.set_password(code, "a-password")),
+      admin.new_call(Server.people.set_disabled(max_id, true)),
+    ]
+
+    [accepted, disabled] = at_once(requests) else panic("each call has an answer")
+    expect disabled
+    ann = admin.send(Server.people.list()).first_where(it => it.name == "ann")
+    expect ann?.is_invited == if accepted { some(false) } else { none }
   })
 }

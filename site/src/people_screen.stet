@@ -1,4 +1,5 @@
 // The staff's list of accounts. For anyone else the query is refused, and they get the error page.
+import widgets/toasts
 import ../../src/account
 import ../../src/people { Person }
 import ../../src/roles { Role }
@@ -51,7 +52,7 @@ view PersonRow(person: Person, is_admin: Bool) {
       for role in Role.all.filter(it => is_admin and it != person.role) key role {
         <button
           aria-label="Make {person.email} {role.name}"
-          on.click={await Server.people.set_role(person.id, role)}
+          on.click={report(await Server.people.set_role(person.id, role))}
         >
           "Make {role.name}"
         </button>
@@ -59,7 +60,7 @@ view PersonRow(person: Person, is_admin: Bool) {
       verb = if person.is_disabled { "Enable" } else { "Disable" }
       <button
         aria-label="{verb} {person.email}"
-        on.click={await Server.people.set_disabled(person.id, not person.is_disabled)}
+        on.click={report(await Server.people.set_disabled(person.id, not person.is_disabled))}
       >
         {verb}
       </button>
@@ -73,4 +74,13 @@ view PersonRow(person: Person, is_admin: Bool) {
       }
     }
   </li>
+}
+
+// This stays until it's dismissed, since some of those people may need inviting again.
+fn report(invitations_ended: Int?) {
+  count = invitations_ended else return
+  toasts.show(
+    "{count.with_noun("invitation", "invitations")} to be a clerk or an admin ended.",
+    duration: 0s,
+  )
 }
