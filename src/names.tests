@@ -1,5 +1,5 @@
 import server/scenarios { anonymous }
-import ./account { UserName }
+import ./account { UserName, joined_as }
 import ./chamber { Chamber, refusal }
 import ./main { play }
 import ./people
@@ -62,4 +62,59 @@ test "fillers, marks and signs aren't a name alone, but don't spoil one" {
 
   expect not is_legible(filler)
   for letter in ["A", "7", "٧", "र", "한", "ש", "𠮷"] { expect is_legible("{filler}{letter}") }
+}
+
+// ## Which names are the same
+
+fn desk_refusal(chamber: Chamber, name: UserName) -> Text {
+  refusal(
+    chamber.clerk,
+    Server.registration.register_at_desk(chamber.id, name, :oppose, "2 Desk Row"),
+  )
+}
+
+test "someone who was heard on a card in Turkish capitals can't register again" with scenarios {
+  play(() => {
+    (chamber, other) = (Chamber(), Chamber())
+    _ = chamber.at_desk("AYŞE YILMAZ", :support)
+    chamber.open()
+    chamber.hear_next()
+    ayse = joined_as("Ayşe Yılmaz", mailbox: "ayse")
+    expect refusal(ayse, Server.registration.register(chamber.id, :support, "1 Elm Street"))
+      == "Someone with your name has registered at the desk. If that wasn't you, see a clerk."
+    expect refusal(ayse, Server.registration.register(other.id, :support, "1 Elm Street")) == ""
+    expect other.order() == ["Ayşe Yılmaz"] and chamber.rows()[0].name == "AYŞE YILMAZ"
+  })
+}
+
+test "the desk knows a name in other capitals, or with other accents or apostrophes"
+    with scenarios {
+  play(() => {
+    pairs: [(UserName, UserName)] = [
+      ("Ali Demir", "ALİ DEMİR"),
+      ("İpek Kaya", "ipek kaya"),
+      ("José Núñez", "JOSE NUNEZ"),
+      ("Νίκος", "ΝΙΚΟΣ"),
+      ("O'Neil", "OʼNeil"),
+      ("Kaʻiulani", "Ka'iulani"),
+      ("Łukasz Sørensen", "LUKASZ SORENSEN"),
+      ("Đặng Strauß", "DANG STRAUSS"),
+      ("Արևիկ", "ԱՐԵՎԻԿ"),
+    ]
+
+    (chamber, is_reversed) = (Chamber(), each(false, true))
+    for (one, other) in pairs {
+      expect desk_refusal(chamber, if is_reversed { other } else { one }) == ""
+      expect desk_refusal(chamber, if is_reversed { one } else { other })
+        .starts_with("That name is on the list.")
+    }
+  })
+}
+
+test "the desk tells names apart by an initial, a letter or a vowel sign" with scenarios {
+  play(() => {
+    chamber = Chamber()
+    typed: [UserName] = ["Ann Lee", "Ann J. Lee", "李安", "李明", "राम", "रम", "Андрей", "Андреи"]
+    for name in typed { expect desk_refusal(chamber, name) == "" }
+  })
 }
