@@ -118,3 +118,67 @@ test "the desk tells names apart by an initial, a letter or a vowel sign" with s
     for name in typed { expect desk_refusal(chamber, name) == "" }
   })
 }
+
+// The proved rule on cards from the desk is only as good as `key_of`, so these try that on every
+// letter and mark that Unicode has.
+fn characters(is_wanted: fn(Char) -> Bool) -> List<Char> {
+  var found = List<Char>()
+  for code in 0..0x20000 {
+    if Char.of(code) is some(c) and is_wanted(c) { found.push(c) }
+  }
+
+  found
+}
+
+fn has_accents(c: Char) -> Bool {
+  unicode.is_letter(c) and unicode.script(c) is :latin | :greek
+}
+
+test "no letter's case counts, by Unicode's rules or by Turkish ones" {
+  for c in characters(it => unicode.is_upper(it) or unicode.is_lower(it)) {
+    name: Text = "{c}i{c}ı{c}"
+    in_turkish = unicode.upper(name.replace("i", "İ"))
+    for typed in [unicode.upper(name), unicode.lower(name), in_turkish] {
+      expect key_of(typed) == key_of(name)
+    }
+  }
+}
+
+test "no accent on a Latin or Greek letter counts, whether it's typed with it or after it" {
+  // A Greek iota under a letter is no accent, since in capitals it's a letter of its own.
+  accents = characters(it => it is '\u{300}'..='\u{36f}' and it != '\u{345}')
+  for c in characters(has_accents) {
+    var bare = ""
+    for part in unicode.nfd("{c}").chars {
+      if not accents.has(part) { bare.push_char(part) }
+    }
+
+    expect key_of("{c}") == key_of(bare)
+  }
+
+  for accent in accents {
+    expect key_of("A{accent}nn{accent} Ν{accent}ικο{accent}ς") == key_of("Ann Νικος")
+  }
+}
+
+test "which apostrophe is typed never counts" (before: Text, after: Text) {
+  for apostrophe in ['’', 'ʼ', 'ʻ'] {
+    expect key_of("{before}{apostrophe}{after}") == key_of("{before}'{after}")
+  }
+}
+
+test "every other script's marks still count, even after a Latin name" {
+  for mark in characters(it => unicode.mark_category(it) is not none) {
+    if unicode.is_default_ignorable(mark) { continue }
+    for letter in ["र", "ก", "ب", "ש", "и", "か"] {
+      expect key_of("Ann {letter}{mark}") != key_of("Ann {letter}")
+    }
+  }
+}
+
+test "the plain letters of the Latin and Greek alphabets all stay apart" {
+  var keys = Set<Text>()
+  for c in "abcdefghijklmnopqrstuvwxyzαβγδεζηθικλμνξοπρστυφχψω".chars {
+    expect keys.add(key_of("{c}"))
+  }
+}
