@@ -31,6 +31,7 @@ Each says what the app does today.
 
 ### Minutes
 - A resident is on a matter's list at most once, and their minutes are used only once on that matter, however many hearings it takes.
+- A desk card's name is registered only once on a matter, whatever its case or accents. Those who were listed before two spellings counted as one keep their places.
 - Only that resident can give their minutes or take them back. Not even a clerk can.
 - A gift leaves a spokesperson who is on the list only if its donor takes it back, or a clerk strikes the donor out on the public record.
 - Minutes only go to someone with the same position, and neither of the two can change position while that person holds them.
@@ -63,7 +64,7 @@ Each says what the app does today.
 - Registering again clears someone's missed calls, which stay on the record. They go to the back of their position, so if nobody else holds it they can be next again at once, any number of times.
 - Registration stays open during and between hearings, until a clerk concludes the matter.
 - Someone registered at the desk has no account, so they can't give their minutes. They can be a spokesperson.
-- The desk refuses a name that's already on the list, and an account can't register under the name on a card from the desk. Case, spacing and punctuation don't count. A clerk registers a true namesake at the desk, with an initial.
+- The desk refuses a name that's already on the list, and an account can't register under the name on a card from the desk. README.md says which spellings count as one name, and each is shown as it was typed. A clerk registers a true namesake at the desk, with an initial.
 - One account, with a confirmed email address, or one card from the desk counts as one resident, until a clerk strikes it out as a duplicate. The clerk names another registration on the same matter that it repeats, and confirms. That can be done at any stage of the matter, and can't be undone. After a mistaken strike, a clerk can register the person at the desk, where they go to the back and can't give their minutes.
 - A registration that's struck out leaves the list, and its address is erased. Its minutes go to nobody, even if they were given away, and any gifts that it held stay given. That account can't register on the matter again, and its page says why, and to see a clerk.
 - A clerk can only call the person who is next, and only while there's time left. If they aren't there, they're passed over until they're checked in, or the hearing closes. They keep their place, but don't count as waiting meanwhile. They can still give their minutes away, and are then listed only as a donor.

@@ -4,6 +4,8 @@ A speakers' list for city hearings. Residents register as for, against or neutra
 
 A clerk can undo a start only while less than 30 seconds have passed, by the server's clock, paused or not. After that the speech stands, and has to be recorded.
 
+A card from the desk has no account, so only its name stops its resident from being heard twice. Spacing, punctuation, apostrophes and case don't count, so I, İ, ı and i are one letter. Nor do accents on Latin and Greek letters, and a Latin letter such as ł, ø or æ counts as its plain spelling. Other scripts' marks do count. **Spelling can't settle every name.** Müller and Mueller, Bob and Robert, Lee Ann and Ann Lee, or a name in two scripts or with look-alike letters, count as two people, until a clerk strikes one out. Lê and Le, or Ann E. Lee and Anne Lee, count as one, so a clerk registers the second at the desk with an initial.
+
 [SPEC.md](SPEC.md) is the brief, [NOTES.md](NOTES.md) has the rules and the open questions, and [REVIEWS.md](REVIEWS.md) has what reviewers found.
 
 ## Starting it
@@ -35,7 +37,7 @@ No call to the server can break these, and they're also checked at every save. T
 - A donor can't also speak, and a speech is allowed exactly its speaker's and its donors' minutes.
 - Minutes never move to or from a speech that has begun. A start can only be undone in its first 30 seconds, so after that its minutes are used for good.
 - The minutes for each resident don't change once someone has spoken.
-- A card from the desk shares its name with nobody else on its list. Which spellings count as one name is only tested, and [REVIEWS.md](REVIEWS.md) has some that are missed. Two accounts may share a name.
+- No new registration leaves a card from the desk sharing its name with anyone else on its list. Which spellings count as one name is only tested. Two accounts may share a name.
 
 **Turns**
 - Only someone who is waiting is called, and only while the podium is free. Those waiting are exactly those who hold their minutes, haven't spoken, and either haven't missed their call at this hearing or have been checked in since.
@@ -92,6 +94,7 @@ These aren't proved, but a save that breaks one is refused: only a clerk can set
 - That no reply gives away a home address or an email address, even once its owner has taken a gift and spoken. This doesn't cover mail, or how long a reply takes.
 - The countdowns, totals and lists on each screen, and the download, against answers that were worked out by hand.
 - That disabling or demoting an admin ends the invitations to be a clerk or an admin, and that nothing else ends another person's, on generated changes to accounts.
+- That case and accents don't count in a name, and that other scripts' marks do, on each of Unicode's cased letters, accents and marks. Also that two cards which an earlier release told apart can both be heard.
 - People acting at once. Each of seventeen races is run in every order of arrival, and in a sample of the ways that its calls can overlap.
 - Accounts and roles, screens that are out of date, the reason for each refusal, double clicks, lost replies, restarts, and a hearing with a list of 3,000 on the built server.
 

@@ -1,5 +1,6 @@
 // Which names are accepted, and which count as the same.
 import calls
+import text_search
 import unicode
 
 pub fn check_legible(name: Str) {
@@ -34,14 +35,37 @@ fn is_invisible(c: Char) -> Bool {
 }
 
 // A card from the desk has no account, so only its name says whose it is. Names have the same key
-// if they differ only in case, spacing, punctuation or what can't be seen.
+// if they differ only in case, spacing, punctuation, what can't be seen, or the accents on Latin
+// and Greek letters.
 pub fn key_of(name: Str) -> Text {
   var letters = ""
   for c in name.chars {
     if unicode.is_word_char(c) and not unicode.is_default_ignorable(c) { letters.push_char(c) }
   }
 
-  unicode.name_key(letters)
+  folded = unicode.name_key(letters)
+  if folded.is_ascii() { return folded }
+
+  // Armenian's և is ԵՒ in capitals by Unicode's rules, and ԵՎ by Armenia's.
+  plain_letters(folded).replace("եւ", "եվ")
+}
+
+// A mark belongs to the letter before it, and in other scripts it may be a vowel.
+fn plain_letters(folded: Str) -> Text {
+  var plain = "", script = unicode.Script.common
+  for c in unicode.nfd(folded).chars {
+    if c is 'ʼ' | 'ʻ' { continue }  // Unicode calls these two apostrophes letters.
+    if unicode.mark_category(c) is none {
+      script = unicode.script(c)
+    } else if script is :latin | :greek {
+      continue
+    }
+
+    // No normal form takes apart a letter such as ł or ø, or gives ı its dot.
+    if script is :latin { plain.add(text_search.fold("{c}")) } else { plain.push_char(c) }
+  }
+
+  plain
 }
 
 test "a name has one key, however it's typed" {

@@ -123,7 +123,7 @@ test "the desk tells names apart by an initial, a letter or a vowel sign" with s
 // letter and mark that Unicode has.
 fn characters(is_wanted: fn(Char) -> Bool) -> List<Char> {
   var found = List<Char>()
-  for code in 0..0x20000 {
+  for code in 0..=0x10ffff {
     if Char.of(code) is some(c) and is_wanted(c) { found.push(c) }
   }
 
