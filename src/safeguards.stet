@@ -426,6 +426,14 @@ pub fn missed_calls_are_recorded(before: State, after: State) -> Bool {
   })
 }
 
+// A card from the desk is nobody's own, so it always leaves on the record.
+pub fn departures_are_recorded(before: State, after: State, user_id: Str) -> Bool {
+  after.entries.all_changes(before.entries, (ticket, old_entry, new_entry) => {
+    (some(was), none) = (old_entry, new_entry) else return true
+    was.resident_id == user_id or new_incident(before, after, was.matter_id)?.ticket == ticket
+  })
+}
+
 // An incident takes its matter's next number, and says just what happened in this change.
 pub fn incidents_are_genuine(before: State, after: State, is_clerk: Bool, now: Moment) -> Bool {
   after.incidents.all_changes(before.incidents, ((matter_id, number), _, new_row) => {

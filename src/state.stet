@@ -273,6 +273,12 @@ pub State is saved_state.Stored {
     )
     proved require kept_incidents
 
+    kept_departures = tx.keeps_rule(
+      "nobody leaves a list except by withdrawing, or on the record",
+      safeguards.departures_are_recorded(before, after, tx.user_id),
+    )
+    proved require kept_departures
+
     kept_struck = tx.keeps_rule(
       "an account that's struck out stays off that list",
       safeguards.struck_accounts_stay_off(before, after),

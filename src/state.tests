@@ -109,7 +109,7 @@ test "a closed hearing can't be removed" {
 
 test "a resident can't touch someone else's entry or address" {
   before = second_hearing()
-  expect broken_rule(before, each("ann", "clerk"), db => withdraw(edit db, ann)) == ""
+  expect broken_rule(before, "ann", db => withdraw(edit db, ann)) == ""
   rule = "residents only change their own entries"
   expect broken_rule(before, "bo", db => db.entries.remove(ann)) == rule
   expect broken_rule(before, "bo", db => db.entries.put(4, entry("di", :neutral))) == rule
@@ -743,6 +743,15 @@ test "a strike can't be recorded wrongly, or cover the loss of another's gift" {
   })
 
   expect broken == "only their owner gives minutes or takes them back"
+}
+
+test "a clerk can't take anyone else off a list without a trace" {
+  var before = second_hearing()
+  resident_id = each(some("ann"), some("clerk"), none)
+  before.entries.put(ann, Entry { ..entry("ann", :oppose), resident_id })
+  rule = "nobody leaves a list except by withdrawing, or on the record"
+  expect broken_rule(before, "clerk", db => withdraw(edit db, ann))
+    == if resident_id == "clerk" { "" } else { rule }
 }
 
 test "minutes can't move to or from a speech that has begun" {
