@@ -47,7 +47,8 @@ Each says what the app does today.
 
 ### The record
 - A recorded speech and a closed hearing never change.
-- Every missed call, strike and finished recess is on the record, and never changes. So is every recorded speech's paused time.
+- Nobody leaves a list except by withdrawing themselves, or on the public record.
+- Every missed call, strike, removal and finished recess is on the record, and never changes. So is every recorded speech's paused time.
 - A position's total is the sum of its speeches' rounded seconds, so it matches the figures on the page.
 
 ## Other rules that people will notice
@@ -57,6 +58,7 @@ Each says what the app does today.
 - A gift stays given if its spokesperson leaves or doesn't turn up. The donor is told on the page, and gets their own place back when they take it back. Until then they're listed, but don't count as waiting.
 - A spokesperson speaks in their own place, even if a donor's was earlier. Minutes that a speech leaves unused are gone.
 - Withdrawing gives up a place and erases the home address. Earlier gifts don't follow someone who registers again.
+- A clerk's removal of anyone but themselves, account or card, goes on the record, and the clerk is told so before confirming. It's otherwise like a withdrawal, so it's refused for a donor. The resident's page says that a clerk removed them until they register again, at the back, even if the matter is concluded. A resident's own withdrawal isn't on the record, and nor are removals from before the app recorded them.
 - To change position, a resident picks one under "Your minutes" and confirms, as a clerk does on the Registrations screen for a card from the desk. They go among those who hold it as if they'd first registered with it, even ahead of people who are already there. They keep the rest: being carried over, their missed calls and any offer to be a spokesperson.
 - Position can be changed any number of times, before, during and between hearings, and in a recess. It's refused, with its reason, once that person's minutes are being spoken or have been, or while the matter is concluded. A donor whose spokesperson has left the list can change, and their minutes stay given.
 - Picking the position that's already held changes nothing and isn't an error, even when a change would be refused. If two screens pick different positions, the one that arrives last stands.
@@ -78,8 +80,8 @@ Each says what the app does today.
 - If the server's clock is set back, no stretch of speaking, pause or recess counts as less than nothing.
 - The record's time spoken, and each position's total, leave out pauses. A speech that was paused shows for how long in all, including any part in a recess. A recess is a row once it ends, with its start and true length. Each of those is rounded down to whole seconds.
 - The record shows each missed call in its place among that hearing's speeches, even if the person returns or leaves. It counts as no speech or minutes. Calls that were missed before the app recorded them don't appear, or count against checking in.
-- The record lists strikes below the hearings. Each has its time, name and position, whom it repeated, and any spokesperson on the list who lost its minutes.
-- The download has the record's rows in the order that they happened, with a speech or a recess placed by its start. "Event" says what each row is, and the last column, "Seconds stopped", is filled for speeches and recesses. It's 0 for a speech from before the app had pauses. Cells that don't apply are empty, as "Hearing" is for a strike while none is open. It's offered once there's any row.
+- The record lists strikes and removals together, below the hearings. Each has its time, name and position. A strike also says whom it repeated, and any spokesperson on the list who lost its minutes.
+- The download has the record's rows in the order that they happened, with a speech or a recess placed by its start. "Event" says what each row is, such as "Removed by a clerk", and the last column, "Seconds stopped", is filled for speeches and recesses. It's 0 for a speech from before the app had pauses. Cells that don't apply are empty, as "Hearing" is for a strike or a removal while none is open. It's offered once there's any row.
 - A start that's undone uses no minutes and no turn, and isn't on the record.
 - A hearing can't be scheduled in the past. It can be opened early or late, its length runs from when it's opened, and a clerk can extend it, up to 12 hours in all, not counting recesses. It never closes by itself.
 - Estimates assume that each speaker uses all their minutes, with 30 seconds between speakers. Someone who would start after time is up is "unlikely to be reached". Someone who would start in time but finish late is "borderline", and gets their full minutes if they're called.

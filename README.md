@@ -1,6 +1,6 @@
 # Speaking Time
 
-A speakers' list for city hearings. Residents register as for, against or neutral, can change position without losing their place, and may give their minutes to a spokesperson. Anyone can follow the running order live, with estimated times and a mark on those who are unlikely to be reached. A clerk opens each hearing, times the speeches and closes it, which carries everyone unheard into the next. They can pause a speaker's clock for questions, and stop the hearing's for a recess. There's also a display for the chamber's projector, and a public record of speeches, recesses, missed calls and duplicates that were struck out, which anyone can download.
+A speakers' list for city hearings. Residents register as for, against or neutral, can change position without losing their place, and may give their minutes to a spokesperson. Anyone can follow the running order live, with estimated times and a mark on those who are unlikely to be reached. A clerk opens each hearing, times the speeches and closes it, which carries everyone unheard into the next. They can pause a speaker's clock for questions, and stop the hearing's for a recess. There's also a display for the chamber's projector, and a public record of speeches, recesses, missed calls, removals and duplicates that were struck out, which anyone can download.
 
 A clerk can undo a start only while less than 30 seconds have passed, by the server's clock, paused or not. After that the speech stands, and has to be recorded.
 
@@ -23,7 +23,7 @@ On the People screen, an admin makes someone a clerk, and clerks invite or disab
 Three limits apply throughout:
 - **A resident is one account, or one card from the desk.** Someone who has two can be heard twice, unless a clerk strikes one out.
 - **A position is whichever one the person picked.** Someone can change theirs to be heard sooner.
-- **A clerk can remove anyone who still holds their minutes,** and that isn't on the record. The rules on places and turns are about those who are on the list.
+- **A clerk can remove anyone who still holds their minutes,** though only on the record. The rules on places and turns are about those who are on the list.
 
 ### Of every change
 No call to the server can break these, and they're also checked at every save. They say nothing of what another release saved, with one exception. Each registration takes a numbered ticket, and a release won't start if a registration or a gift has a ticket that hasn't been issued.
@@ -63,9 +63,11 @@ No call to the server can break these, and they're also checked at every save. T
 - Nobody is dropped from the list by a close, or by any other change to a matter or a speech.
 - A hearing's time runs from when it's opened, and its length is never cut, though a clerk can close it early. A speech only starts while it has time left.
 - A speech is saved with its speaker's matter and position, the open hearing, the next turn and the time. After that it can only be paused, resumed, ended or canceled.
-- Nobody is passed over without that going on the record. A missed call or a strike is only saved as it happens, by a clerk, with the true names, position, hearing and time.
+- Nobody is passed over without that going on the record. A missed call, a strike or a removal is only saved as it happens, by a clerk, with the true names, position, hearing and time.
+- A registration only leaves a list by its own account's call, or with a strike or a removal on the record. Nobody's own withdrawal is recorded as a removal.
+- A notice is saved for an account exactly when a clerk removes it, and goes exactly when it registers on that matter again. That its page shows the notice is only tested.
 - A recess is saved for the record exactly when it finishes, even by a close, with its true start and end.
-- Recorded speeches, their speakers' names and time paused, finished recesses, missed calls, strikes and closed hearings never change.
+- Recorded speeches, their speakers' names and time paused, finished recesses, missed calls, strikes, removals and closed hearings never change.
 - A concluded matter takes no registration, gift or change of position.
 - A home address is saved as its resident's, and removed when they leave the list. It can stay in the server's files for a day after that, and in any backup.
 
@@ -79,8 +81,8 @@ No call to the server can break these, and they're also checked at every save. T
 - **A pause or a resumption** is accepted exactly when the clerk's screen is up to date on that speech and its pauses, it hasn't been done already, and it wouldn't restart a clock in a recess. A paused clock reads the same at any later time, and runs on from there once it's resumed.
 - **A recess** can be called exactly when the hearing is open, has time left and isn't in recess. While it lasts, it can be ended or given a new length, which counts from then. Each is refused if it was meant for another recess, and a new length is refused from a screen that hasn't shown the last one.
 - **Resuming the hearing** changes no speech or registration. It leaves just the time that was left, unless the server's clock was set back to before the recess.
-- **A strike** is accepted exactly when it names another registration on the same matter, and the duplicate's minutes aren't being spoken and haven't been. It removes that registration and its address, and changes no other. If the duplicate had given its minutes away, the strike goes on the record. It's only tested that other strikes do, which is what keeps those accounts off the list, and that the record names the original whom the clerk picked.
-- **The record that the server sends** has every missed call and strike that's saved, with its names, position, hearing and time, and every finished recess, with its hearing, start and length. It has each recorded speech of someone on the list, with its start, its time spoken, and the rest as its time paused, each rounded down. A speech's name, position, hearing, donors and minutes allowed are only tested there, as are the order of the rows and that there are no others.
+- **A strike** is accepted exactly when it names another registration on the same matter, and the duplicate's minutes aren't being spoken and haven't been. It removes that registration and its address, and changes no other. It's only tested that the record calls it a strike, which is what keeps that account off the list, and names the original whom the clerk picked.
+- **The record that the server sends** has every missed call, strike and removal that's saved, with its names, position, hearing and time, and every finished recess, with its hearing, start and length. It has each recorded speech of someone on the list, with its start, its time spoken, and the rest as its time paused, each rounded down. A speech's name, position, hearing, donors and minutes allowed are only tested there, as are the order of the rows and that there are no others.
 - **Estimates.** The first speaker starts once the hearing has begun or is expected back, and anyone at the podium has had the time that they have left. Each speech lasts its speaker's minutes, with 30 seconds between. Someone is marked unlikely exactly when they wouldn't start before the hearing's end, and borderline exactly when they'd start before it and finish after. However long a recess runs, it changes nobody's mark by itself. That's proved for the 5,000 years from 1970, as is the time left on resuming. The clock and the data that a screen passes in, and how it draws the answer, are only tested.
 - **A saved home address** can only be opened through one function, which refuses all but its resident and the clerks. That no copy of it gets out is only tested.
 
@@ -105,7 +107,7 @@ These aren't proved, but a save that breaks one is refused: only a clerk can set
 | src/rotation.stet, lineup.stet | The order of turns, and who is waiting for one |
 | src/access.stet | Who may see and do what |
 | src/names.stet | Which names are accepted, and which spellings count as one |
-| src/matters, hearings, registration, gifts, duplicates, podium, board and record.stet | What the page calls. Pauses are in podium.stet, recesses in hearings.stet, and changes of position in registration.stet |
+| src/matters, hearings, registration, gifts, duplicates, podium, board and record.stet | What the page calls. Pauses are in podium.stet, recesses in hearings.stet, and removals and changes of position in registration.stet |
 | site/src/ | The page, from app.stet. The estimates are in timetable.stet and turns.stet |
 | share/ | The types that both sides use, how a speaker's clock and a hearing's are read, and the limit on undoing a start |
 | src/chamber.tests | The helpers that the tests share |

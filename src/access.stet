@@ -22,6 +22,13 @@ pub fn was_struck_out(db: State, user: User, matter_id: Int) -> Bool {
   db.incidents.count_by(it => it.struck, (user.id, matter_id)) > 0
 }
 
+// Whether a clerk has removed them from this list since they last registered.
+pub fn was_removed(db: State, user: User, matter_id: Int) -> Bool {
+  db.removal_notices.has((user.id, matter_id))
+}
+
+pub fn is_own(user: User, entry: Entry) -> Bool { entry.resident_id == user.id }
+
 // Returns the entry if it's the user's own, or if they're a clerk.
 pub fn managed_entry(db: State, user: User, ticket: Int) -> Entry {
   entry = db.entries.get(ticket) else fail calls.not_found("That registration has been withdrawn.")

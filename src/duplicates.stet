@@ -24,12 +24,11 @@ export mutation strike_out(_: Staff, edit db: State, edit tx: Tx, ticket: Int, o
     fail calls.invalid("Choose another registration on this matter.")
   }
 
-  matter = access.matter(db, entry.matter_id)
   db.add_incident(entry.matter_id, Incident {
     ticket,
     name: entry.name,
     position: entry.position,
-    hearing: if matter.stage is :in_session(_) { matter.hearing } else { none },
+    hearing: access.matter(db, entry.matter_id).open_hearing(),
     at: tx.now,
     kind: :struck_out(Strike {
       resident_id: entry.resident_id,

@@ -130,6 +130,7 @@ fn as_noted(row: record.Row) -> Noted {
   event: Text = match row.event {
     :spoke(_) => "spoke"
     :not_here => "not here"
+    :removed => "removed"
     :recess(_) => "recess"
     :struck_out(strike) => "repeats {strike.repeated}, from {strike.spokesperson else "nobody"}"
   }

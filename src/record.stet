@@ -19,10 +19,10 @@ pub data Spoken {
 // `spokesperson` is whoever lost the duplicate's minutes.
 pub data Struck { repeated: Text, spokesperson: Text? }
 
-pub type Event = spoke(Spoken) | not_here | struck_out(Struck) | recess(time.Seconds)
+pub type Event = spoke(Spoken) | not_here | struck_out(Struck) | removed | recess(time.Seconds)
 
-// For a speech or a recess, `at` is when it started. `hearing` is none for a strike between
-// hearings, and only a recess has no name or position.
+// For a speech or a recess, `at` is when it started. `hearing` is none for a strike or a removal
+// between hearings, and only a recess has no name or position.
 pub data Row { hearing: Int?, at: Moment, name: Text?, position: Position?, event: Event }
 
 // `closed` is none for the hearing that's in session.
@@ -32,7 +32,7 @@ pub data Held { key number: Int, plan: Plan, closed: Moment? }
 pub data Record { hearings: List<Held>, rows: List<Row> }
 
 export query show(db: State, matter_id: Int) -> Record by anyone {
-  // No missed call or strike is left out.
+  // No missed call, strike or removal is left out.
   claim if succeeds {
     every number: Int {
       if db.incidents.row((matter_id, number)) is some(incident) {
@@ -148,6 +148,7 @@ fn incident_row(incident: Incident) -> Row {
     position: incident.position,
     event: match incident.kind {
       :missed_call => :not_here
+      :removed => :removed
       :struck_out(strike) =>
         :struck_out(Struck { repeated: strike.original_name, spokesperson: strike.spokesperson })
     },
@@ -156,7 +157,7 @@ fn incident_row(incident: Incident) -> Row {
 
 spec fn tells_of(row: Row, incident: Incident) -> Bool {
   is_same_event = match (row.event, incident.kind) {
-    (:not_here, :missed_call) => true
+    (:not_here, :missed_call) | (:removed, :removed) => true
     (:struck_out(shown), :struck_out(strike)) =>
       shown.repeated == strike.original_name and shown.spokesperson == strike.spokesperson
     else => false

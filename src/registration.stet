@@ -1,6 +1,6 @@
 // Getting on a matter's list, changing position there, and getting off it again.
 import calls
-import server/backend { Staff, User }
+import server/backend { Staff, Tx, User }
 import server/private_rows { Private }
 import ../share/positions { Position }
 import ./access
@@ -9,7 +9,7 @@ import ./gifts
 import ./lineup { Standing }
 import ./names
 import ./roles { Role }
-import ./rows { Entry }
+import ./rows { Entry, Incident }
 import ./state { State }
 
 pub type Address = rows.Address
@@ -26,6 +26,7 @@ pub data Registration {
   standing: Standing,
   is_carried_over: Bool,
   is_from_desk: Bool,
+  is_own: Bool,
   is_spokesperson: Bool,
   donors: List<Text>,
   gift: Gift?,
@@ -36,6 +37,10 @@ pub data Registration {
 export query mine(user: User?, db: State, matter_id: Int) -> Registration? by anyone {
   resident = try user
   describe(db, resident, try access.own_ticket(db, resident, matter_id))
+}
+
+export query was_removed(user: User?, db: State, matter_id: Int) -> Bool by anyone {
+  user is some(resident) and access.was_removed(db, resident, matter_id)
 }
 
 // Returns the ids of the matters that the user has registered on.
@@ -77,6 +82,7 @@ export mutation register(
     )
   }
 
+  db.removal_notices.remove((user.id, matter_id))
   add_entry(edit db, matter_id, user.id, name, position, address)
 }
 
@@ -100,13 +106,27 @@ export mutation register_at_desk(
   add_entry(edit db, matter_id, none, name, position, address)
 }
 
-export mutation withdraw(user: User, edit db: State, ticket: Int) {
+// A clerk can also do this to someone else, which goes on the record as a removal.
+export mutation withdraw(user: User, edit db: State, edit tx: Tx, ticket: Int) {
   entry = access.managed_entry(db, user, ticket)
   gifts.check_unspoken(db, entry.voice(ticket))
   if entry.given_to is not none {
     fail calls.invalid(
       "Those minutes have been given away. Their owner has to take them back first."
     )
+  }
+
+  if not access.is_own(user, entry) {
+    db.add_incident(entry.matter_id, Incident {
+      ticket,
+      name: entry.name,
+      position: entry.position,
+      hearing: access.matter(db, entry.matter_id).open_hearing(),
+      at: tx.now,
+      kind: :removed,
+    })
+
+    if entry.resident_id is some(id) { db.removal_notices.put((id, entry.matter_id), ticket) }
   }
 
   db.entries.remove(ticket)
@@ -194,6 +214,7 @@ fn describe(db: State, user: User, ticket: Int) -> Registration {
     standing: lineup.standing(db, matter, ticket, entry),
     is_carried_over: entry.is_carried_over(matter),
     is_from_desk: entry.resident_id is none,
+    is_own: access.is_own(user, entry),
     is_spokesperson: entry.is_spokesperson,
     donors: lineup.donor_names(db, ticket),
     gift: entry.given_to.map(to => Gift { ticket: to, name: db.entries.get(to)?.name }),

@@ -2,6 +2,7 @@
 import test_tabs { BrowserTab, role }
 import server/scenarios { anonymous, kill, start, stored_rows, wait }
 import ./chamber { Chamber, refusal, shown }
+import ./hearings
 import ./main { play }
 import ./registration
 
@@ -54,5 +55,62 @@ test "a clerk's removals are on the record, and the resident is told until they 
     own.click("Leave the list")
     expect own.is_visible("Register") and not is_told(own)
     expect chamber.download() == downloaded
+  })
+}
+
+test "a donor can't be removed, and a spokesperson's removal leaves their gifts given" {
+  play(() => {
+    chamber = Chamber()
+    (ann, _, cy) = chamber.three_residents()
+    expect cy.give(ann) == ""
+    chamber.open()
+    expect refusal(chamber.clerk, Server.registration.withdraw(cy.ticket))
+      == "Those minutes have been given away. Their owner has to take them back first."
+    expect chamber.rows().is_empty()
+
+    chamber.clerk.send(Server.registration.withdraw(ann.ticket))
+    expect chamber.download() == [`1,"Mar 1, 2027, 9:00 AM",Ann,For,,,,Removed by a clerk,`]
+    expect shown(chamber.tab(anonymous(), "/record"), ".hearing strong, .strikes strong") == ["Ann"]
+    own = chamber.tab(cy.client)
+    expect own.is_visible(
+      "Your spokesperson has left the list. Take your minutes back to use them."
+    )
+    own.click("Take back my minutes")
+    expect chamber.order() == ["Cy", "Bo"]
+  })
+}
+
+test "a clerk is told that a removal goes on the record, unless the registration is their own" {
+  play(() => {
+    chamber = Chamber()
+    _ = (chamber.resident("Ann", :support), chamber.at_desk("Flo", :neutral))
+    _ = chamber.clerk.send(Server.registration.register(chamber.id, :oppose, "1 Elm Street"))
+    (tab, name) = (chamber.tab(chamber.clerk, "/registrations"), each("Ann", "Flo", "Admin"))
+    tab.click("Actions for {name}")
+    tab.click("Remove from the list")
+    expect tab.screen().contains("goes on the public record") == (name != "Admin")
+    tab.set_network(:lost_reply(1))
+    tab.click("Remove them")
+    wait(20s)
+    expect chamber.order().size == 2 and chamber.rows().size == if name == "Admin" { 0 } else { 1 }
+    expect not is_told(chamber.tab(chamber.clerk))
+  })
+}
+
+test "a notice of removal is only for that matter, and outlasts its conclusion" {
+  play(() => {
+    (chamber, other) = (Chamber(), Chamber())
+    ann = chamber.resident("Ann", :support)
+    own = chamber.tab(ann.client)
+    chamber.clerk.send(Server.registration.withdraw(ann.ticket))
+    wait(2s)
+    expect is_told(own) and not is_told(other.tab(ann.client))
+
+    _ = ann.client.send(Server.registration.register(other.id, :support, "1 Elm Street"))
+    chamber.clerk.send(Server.hearings.conclude(chamber.seen(), 0))
+    expect refusal(ann.client, Server.registration.register(chamber.id, :support, "1 Elm Street"))
+      == "This matter has been concluded."
+    wait(2s)
+    expect is_told(own) and not own.is_visible("Register")
   })
 }

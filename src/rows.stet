@@ -20,6 +20,10 @@ pub data Matter {
   recesses: Recesses = Recesses {},
 }
 
+pub fn Matter.open_hearing(self) -> Int? {
+  if @stage is :in_session(_) { @hearing } else { none }
+}
+
 pub data ClosedHearing { plan: Plan, closed: Moment }
 
 pub data FinishedRecess { started: Moment, ended: Moment, incidents_before: Int }
@@ -97,8 +101,8 @@ pub SpeechIndexes is store.Indexes<Int, Speech> {
   }
 }
 
-// A missed call or a strike, as the public record keeps it. It has its own copy of each name, since
-// it outlasts the entries. `hearing` is none if it happened between hearings.
+// A missed call, a strike or a clerk's removal, as the public record keeps it. It has its own copy
+// of each name, since it outlasts the entries. `hearing` is none if it happened between hearings.
 pub data Incident {
   ticket: Int,
   name: UserName,
@@ -108,7 +112,7 @@ pub data Incident {
   kind: IncidentKind,
 }
 
-pub type IncidentKind = missed_call | struck_out(Strike)
+pub type IncidentKind = missed_call | struck_out(Strike) | removed
 
 pub data Strike {
   resident_id: Text?,  // The account that was struck out, or none for a card from the desk.
@@ -129,6 +133,7 @@ pub IncidentIndexes is store.Indexes<(Int, Int), Incident> {
         @missed.add((incident.ticket, hearing))
       }
       :struck_out(strike) => if strike.resident_id is some(id) { @struck.add((id, key.0)) }
+      :removed => {}
     }
   }
 }

@@ -435,7 +435,7 @@ pub fn departures_are_recorded(before: State, after: State, user_id: Str) -> Boo
 }
 
 // An incident takes its matter's next number, and says just what happened in this change.
-pub fn incidents_are_genuine(before: State, after: State, is_clerk: Bool, now: Moment) -> Bool {
+pub fn incidents_are_genuine(before: State, after: State, is_clerk: Bool, user_id: Str, now: Moment) -> Bool {
   after.incidents.all_changes(before.incidents, ((matter_id, number), _, new_row) => {
     incident = new_row else return false
     entry = before.entries.get(incident.ticket) else return false
@@ -446,6 +446,7 @@ pub fn incidents_are_genuine(before: State, after: State, is_clerk: Bool, now: M
         and after.entries.get(incident.ticket)?.missed_hearing == matter.hearing
       :struck_out(strike) =>
         not after.entries.has(incident.ticket) and is_true_of(before, after, entry, strike)
+      :removed => not after.entries.has(incident.ticket) and entry.resident_id != user_id
     }
 
     is_clerk
@@ -476,8 +477,35 @@ pub fn struck_accounts_stay_off(before: State, after: State) -> Bool {
   })
 }
 
+pub fn notices_follow_removals(before: State, after: State) -> Bool {
+  has_each = after.entries.all_changes(before.entries, (ticket, old_entry, new_entry) => {
+    match (old_entry, new_entry) {
+      (some(was), none) if was.resident_id is some(id) and is_removal(before, after, ticket, was) =>
+        after.removal_notices.get((id, was.matter_id)) == ticket
+      (none, some(entry)) if entry.resident_id is some(id) =>
+        not after.removal_notices.has((id, entry.matter_id))
+      else => true
+    }
+  })
+
+  has_no_other = after.removal_notices.all_changes(before.removal_notices, (key, _, new_notice) => {
+    ticket = new_notice else return after.entries.count_by(it => it.resident, key) > 0
+    was = before.entries.get(ticket) else return false
+    was.resident_id == key.0 and was.matter_id == key.1 and is_removal(before, after, ticket, was)
+  })
+
+  has_each and has_no_other
+}
+
+fn is_removal(before: State, after: State, ticket: Int, was: Entry) -> Bool {
+  new_incident(before, after, was.matter_id) is some(incident)
+    and incident.ticket == ticket
+    and incident.kind is :removed
+}
+
 fn new_incident(before: State, after: State, matter_id: Int) -> Incident? {
-  after.incidents.get((matter_id, before.incidents.count_under(matter_id) + 1))
+  key = (matter_id, before.incidents.count_under(matter_id) + 1)
+  if before.incidents.has(key) { none } else { after.incidents.get(key) }
 }
 
 // ## Minutes

@@ -21,6 +21,9 @@ pub type State {
   pub recesses: store.Table<(Int, Int, Int), FinishedRecess> = store.Table(),
   // By the matter and a number, which counts that matter's incidents from 1.
   pub incidents: store.Table<(Int, Int), Incident, store.InMemory, IncidentIndexes> = store.Table(),
+  // By the account and the matter, from a clerk's removal until that resident registers again. The
+  // row is the ticket that they lost.
+  pub removal_notices: store.Table<(Text, Int), Int> = store.Table(),
 
   // Each registration takes the next ticket, which is its key in the tables below.
   pub last_ticket: Int = 0,
@@ -62,6 +65,7 @@ pub State is saved_state.Stored {
       closed_hearings: _,
       recesses: _,
       incidents: _,
+      removal_notices: _,
       last_ticket: _,
       entries: _,
       addresses,
@@ -269,7 +273,7 @@ pub State is saved_state.Stored {
 
     kept_incidents = tx.keeps_rule(
       "no incident is forged",
-      safeguards.incidents_are_genuine(before, after, is_clerk, tx.now),
+      safeguards.incidents_are_genuine(before, after, is_clerk, tx.user_id, tx.now),
     )
     proved require kept_incidents
 
@@ -278,6 +282,12 @@ pub State is saved_state.Stored {
       safeguards.departures_are_recorded(before, after, tx.user_id),
     )
     proved require kept_departures
+
+    kept_notices = tx.keeps_rule(
+      "a resident whom a clerk removes has a notice, until they register again",
+      safeguards.notices_follow_removals(before, after),
+    )
+    proved require kept_notices
 
     kept_struck = tx.keeps_rule(
       "an account that's struck out stays off that list",

@@ -754,6 +754,49 @@ test "a clerk can't take anyone else off a list without a trace" {
     == if resident_id == "clerk" { "" } else { rule }
 }
 
+fn remove_ann(edit db: State) {
+  db.incidents.put((1, 1), Incident { ..missed_call(db, ann), kind: :removed })
+  db.removal_notices.put(("ann", 1), ann)
+  withdraw(edit db, ann)
+}
+
+test "only a clerk's removal of someone else is recorded as one, and it can't take a gift" {
+  var before = second_hearing()
+  rule = "no incident is forged"
+  expect broken_rule(before, "clerk", db => remove_ann(edit db)) == ""
+  expect broken_rule(before, "ann", db => remove_ann(edit db)) == rule
+  removal = Incident { ..missed_call(before, ann), kind: :removed }
+  expect broken_rule(before, "clerk", db => db.incidents.put((1, 1), removal)) == rule
+
+  give(edit before, ann, bo)
+  expect broken_rule(before, "clerk", db => remove_ann(edit db))
+    == "only their owner gives minutes or takes them back"
+
+  before.entries.put(ann, Entry { ..entry("ann", :oppose), resident_id: "clerk" })
+  expect broken_rule(before, "clerk", db => remove_ann(edit db)) == rule
+}
+
+test "a notice of removal can't be left out, made up, dropped early or kept too long" {
+  var before = second_hearing()
+  rule = "a resident whom a clerk removes has a notice, until they register again"
+  expect broken_rule(before, "clerk", db => db.removal_notices.put(("ann", 1), ann)) == rule
+  untold = broken_rule(before, "clerk", db => {
+    remove_ann(edit db)
+    db.removal_notices.remove(("ann", 1))
+  })
+
+  expect untold == rule
+  remove_ann(edit before)
+  expect broken_rule(before, "clerk", db => db.removal_notices.remove(("ann", 1))) == rule
+  expect broken_rule(before, "ann", db => register(edit db, "ann")) == rule
+  returned = broken_rule(before, "ann", db => {
+    register(edit db, "ann")
+    db.removal_notices.remove(("ann", 1))
+  })
+
+  expect returned == ""
+}
+
 test "minutes can't move to or from a speech that has begun" {
   var before = after_bo_has_spoken()
   rule = "minutes don't move once a speech has begun"

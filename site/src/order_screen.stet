@@ -22,6 +22,7 @@ view OrderScreen(id: Int) at "/matters/{id}" in Shell {
   live viewer = await Server.account.viewer()
   live mine = await Server.registration.mine(id)
   live was_struck_out = await Server.duplicates.was_struck_out(id)
+  live was_removed = await Server.registration.was_removed(id)
   live stage = @notice.sitting.stage
   live order = turns.of(@shown, @stage, @notice.recesses, clock.now)
 
@@ -39,9 +40,16 @@ view OrderScreen(id: Int) at "/matters/{id}" in Shell {
             "If that's a mistake, see a clerk."
           </p>
         </aside>
-      } else if @stage is not :concluded {
+      } else if @was_removed or @stage is not :concluded {
         <aside class="card stack">
-          <RegisterCard notice={@notice} is_signed_in={@viewer is not none}/>
+          if @was_removed {
+            <p class="standing alert warning">
+              "A clerk removed you from this list. That's on the public record."
+            </p>
+          }
+          if @stage is not :concluded {
+            <RegisterCard notice={@notice} is_signed_in={@viewer is not none}/>
+          }
         </aside>
       }
       <div class="stack">

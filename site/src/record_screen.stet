@@ -1,5 +1,5 @@
-// Every speech, missed call, recess and strike, and how the time has been shared among the
-// positions.
+// Every speech, missed call, recess, strike and removal, and how the time has been shared among
+// the positions.
 import browser
 import fields
 import icons { Icon }
@@ -44,13 +44,15 @@ view RecordScreen(id: Int) at "/matters/{id}/record" in Shell {
       <HearingRecord
         hearing={hearing}
         rows={@heard.rows.filter(
-          it => it.hearing == hearing.number and it.event is not :struck_out(_)
+          it => it.hearing == hearing.number and not is_departure(it)
         )}
       />
     }
-    <Strikes rows={@heard.rows.filter(it => it.event is :struck_out(_))}/>
+    <Strikes rows={@heard.rows.filter(is_departure)}/>
   </MatterPage>
 }
+
+fn is_departure(row: Row) -> Bool { row.event is :struck_out(_) | :removed }
 
 view Share(position: Position, rows: List<Row>) {
   live own = rows.filter(row => row.position == position).filter_map(speech_in)
@@ -171,24 +173,27 @@ view SpeechTable(rows: List<Row>, label: Str) {
   if rows.size > 25 { <data_table.Footer table={@table}/> }
 }
 
-// These have a list of their own, since a strike can come before or between hearings.
+// These have a list of their own, since a strike or a removal can come before or between hearings.
 view Strikes(rows: List<Row>) {
   if rows.is_empty() { return }
 
-  <h2>"Struck out"</h2>
+  <h2>"Struck out or removed"</h2>
   <ul class="list strikes">
     for i, row in rows key i {
-      (:struck_out(strike), some(struck), some(position)) =
-        (row.event, row.name, row.position) else continue
+      (some(struck), some(position)) = (row.name, row.position) else continue
       <li>
         <div class="speaker">
           <strong>{struck}</strong>
           <PositionLabel position={position}/>
-          // Without <bdi>, two names that are written right to left would change places.
-          <small>
-            "A duplicate of " <bdi>{strike.repeated}</bdi> "."
-            if strike.spokesperson is some(name) { " " <bdi>{name}</bdi> " lost its minutes." }
-          </small>
+          if row.event is :struck_out(strike) {
+            // Without <bdi>, two names that are written right to left would change places.
+            <small>
+              "A duplicate of " <bdi>{strike.repeated}</bdi> "."
+              if strike.spokesperson is some(name) { " " <bdi>{name}</bdi> " lost its minutes." }
+            </small>
+          } else {
+            <small>"Removed by a clerk."</small>
+          }
         </div>
         <span class="figure">{locale.date_time(row.at)}</span>
       </li>

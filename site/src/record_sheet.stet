@@ -27,6 +27,7 @@ pub fn text(rows: [Row]) -> Text {
       ]
       :not_here => ["", "", "", "Not here", ""]
       :struck_out(strike) => ["", "", "", "Struck out as a duplicate of {strike.repeated}", ""]
+      :removed => ["", "", "", "Removed by a clerk", ""]
       :recess(length) => ["", "", "", "Recess", "{length.seconds()}"]
     }
 

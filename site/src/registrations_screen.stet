@@ -143,7 +143,11 @@ view Actions(person: Registration, on.change_position, on.strike) {
   action remove() {
     skip if running
 
-    detail = "They'll lose their place, and any donors will have to take their minutes back."
+    var detail = "They'll lose their place, and any donors will have to take their minutes back."
+    if not person.is_own {
+      detail += " The removal goes on the public record, with their name, position and the time."
+    }
+
     if await dialog.confirm(
       "Remove {person.name}?",
       detail: detail,
