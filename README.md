@@ -97,7 +97,7 @@ These aren't proved, but a save that breaks one is refused: only a clerk can set
 - The countdowns, totals and lists on each screen, and the download, against answers that were worked out by hand.
 - That disabling or demoting an admin ends the invitations to be a clerk or an admin, and that nothing else ends another person's, on generated changes to accounts.
 - That case and accents don't count in a name, and that other scripts' marks do, on each of Unicode's cased letters, accents and marks. Also that two cards which an earlier release told apart can both be heard.
-- People acting at once. Each of seventeen races is run in every order of arrival, and in a sample of the ways that its calls can overlap.
+- People acting at once. Each of eighteen races is run in every order of arrival, and in a sample of the ways that its calls can overlap.
 - Accounts and roles, screens that are out of date, the reason for each refusal, double clicks, lost replies, restarts, and a hearing with a list of 3,000 on the built server.
 
 ## Reading the code

@@ -69,7 +69,7 @@ test "only clerks and the resident can tell where they live" with scenarios {
   set_time_limit(5m)
 
   // The order and the record show each differently.
-  fate = each("waits", "speaks", "is struck out")
+  fate = each("waits", "speaks", "is struck out", "is removed")
   two_worlds.run(play, worlds => {
     chamber = Chamber()
     (ann, (bo, _)) = (joined("ann"), invited("bo"))
@@ -82,8 +82,9 @@ test "only clerks and the resident can tell where they live" with scenarios {
 
     offer_first_speaker(chamber, ann)
     give_to_first_speaker(chamber, bo)
-    _ = ann.send(Server.registration.mine(chamber.id))  // A strike erases the address.
+    _ = ann.send(Server.registration.mine(chamber.id))  // Leaving erases the address.
     if fate == "is struck out" { strike_out_first_speaker(chamber) }
+    if fate == "is removed" { remove_first_speaker(chamber) }
     if fate != "waits" { interfere_with_a_speech(chamber, [bo, anonymous()]) }
     for i, outsider in [bo, anonymous()] { accept_invitation(outsider, "guest-{i}") }
   })
@@ -120,6 +121,12 @@ fn give_to_first_speaker(chamber: Chamber, donor: TestClient) {
 fn strike_out_first_speaker(chamber: Chamber) {
   duplicate = chamber.board().order[0].ticket
   chamber.clerk.send(Server.duplicates.strike_out(duplicate, chamber.at_desk("Cy", :oppose)))
+}
+
+// A card from the desk then takes their turn.
+fn remove_first_speaker(chamber: Chamber) {
+  chamber.clerk.send(Server.registration.withdraw(chamber.board().order[0].ticket))
+  _ = chamber.at_desk("Cy", :oppose)
 }
 
 // The outsiders try each call of the podium's and a recess's, and a strike, just when it would work

@@ -17,6 +17,7 @@ type Person = Int where 0 <= it < 6
 
 type Step =
   | register_again(Person, Position)
+  | remove(Person, Position)
   | change_position(Person, Position)
   | give(Person, Person)
   | take_back(Person)
@@ -71,7 +72,7 @@ data Evening {
   ticks_left: Int = 60,
 }
 
-test "the server agrees with a plain model" (steps: [Step; 34]) with scenarios {
+test "the server agrees with a plain model" (steps: [Step; 36]) with scenarios {
   set_time_limit(10m)
   play(() => {
     var evening = Evening { chamber: Chamber() }
@@ -157,7 +158,8 @@ fn Evening.note(edit self, card: Card, event: Str) {
 
 fn Evening.take_step(edit self, step: Step) {
   match step {
-    :register_again(person, position) => @register_again(person, position)
+    :register_again(person, position) => @register_again(person, position, is_removed: false)
+    :remove(person, position) => @register_again(person, position, is_removed: true)
     :change_position(person, position) => @change_position(person, position)
     :give(person, to) => @give(person, to)
     :take_back(person) => @take_back(person)
@@ -199,12 +201,16 @@ fn Evening.place_of(self, person: Int) -> Int {
 
 fn Evening.card(self, person: Int) -> Card { @cards[@place_of(person)] }
 
-fn Evening.register_again(edit self, person: Person, position: Position) {
+// They first leave the list, by withdrawing or because the clerk removes them.
+fn Evening.register_again(edit self, person: Person, position: Position, is_removed: Bool) {
   (card, client) = (@card(person), copy @residents[person].client)
   is_allowed = card.holder == card.ticket and not card.is_used
-  expect (refusal(client, Server.registration.withdraw(card.ticket)) == "") == is_allowed
+  caller = if is_removed { copy @chamber.clerk } else { copy client }
+  expect (refusal(caller, Server.registration.withdraw(card.ticket)) == "") == is_allowed
+  expect client.send(Server.registration.was_removed(@chamber.id)) == (is_allowed and is_removed)
   if not is_allowed { return }
 
+  if is_removed { @note(card, "removed") }
   ticket = client.send(Server.registration.register(@chamber.id, position, "1 Elm Street"))
   client.send(Server.gifts.set_spokesperson(ticket, true))
   @residents[person].ticket = ticket

@@ -18,14 +18,14 @@ import ../share/positions { Position }
 with scenarios
 
 // Returns whether each call was accepted. A refusal has to be an ordinary one, and not a crash.
-fn at_once(requests: [Call]) -> List<Bool> {
+fn at_once(requests: [Call], refused: Int = 400) -> List<Bool> {
   statuses = if each(true, false) {
     in_every_order(requests)
   } else {
     simulate(only: [], () => tasks.map_index(requests.size, i => requests[i].send().status()))
   }
 
-  expect statuses.all(status => status is 200 | 400)
+  expect statuses.all(status => status == 200 or status == refused)
   statuses.map(status => status == 200)
 }
 
@@ -307,5 +307,21 @@ test "an invitation that's accepted as its admin is disabled is either used or e
     expect disabled
     ann = admin.send(Server.people.list()).first_where(it => it.name == "ann")
     expect ann?.is_invited == if accepted { some(false) } else { none }
+  })
+}
+
+test "someone who withdraws as two clerks remove them is on the record only if a clerk was first" {
+  play(() => {
+    (chamber, (deputy, _)) = (Chamber(), invited("deputy", :clerk))
+    ann = chamber.resident("ann", :oppose)
+    call = Server.registration.withdraw(ann.ticket)
+    accepted = at_once(
+      [ann.client.new_call(call), chamber.clerk.new_call(call), deputy.new_call(call)],
+      refused: 404,
+    )
+
+    expect accepted.count(it => it) == 1
+    expect chamber.rows().size == if accepted[0] { 0 } else { 1 }
+    expect ann.client.send(Server.registration.was_removed(chamber.id)) != accepted[0]
   })
 }

@@ -57,6 +57,7 @@ def check_a_crowd():
     strike_out_duplicates(matter)
     stop_the_clocks(matter)
     change_positions(matter)
+    remove_everyone(matter)
 
 
 def open_a_hearing(matter):
@@ -130,6 +131,17 @@ def change_positions(matter):
     order = call("board/show", matter_id=matter)["order"]
     assert [speaker["ticket"] for speaker in order] == tickets
     assert all(speaker["position"] == "neutral" and speaker["is_carried_over"] for speaker in order)
+
+
+def remove_everyone(matter):
+    speakers = call("board/show", matter_id=matter)["order"]
+    began = time.monotonic()
+    for speaker in speakers:
+        call("registration/withdraw", ticket=speaker["ticket"])
+    rows = call("record/show", matter_id=matter)["rows"]
+    print(f"Removing {len(speakers)} took {time.monotonic() - began:.3f} s.")
+    assert [row["name"] for row in rows if row["event"] == "removed"] == [it["name"] for it in speakers]
+    assert call("board/show", matter_id=matter)["order"] == []
 
 
 server = subprocess.Popen([os.environ["PROGRAM"]], env=os.environ | ADMIN, stderr=subprocess.DEVNULL)
