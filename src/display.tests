@@ -1,10 +1,13 @@
 // The room display's layout, in Chromium. Nobody can scroll a projector.
 import test_tabs { BoundingBox, BrowserTab, css }
+import unicode
 import server/scenarios { anonymous, wait }
 import ../share/details { Details }
+import ../share/stages { Plan }
 import ./account { joined_as, signed_in }
-import ./chamber { Chamber, shown }
+import ./chamber { Chamber, shown, tonight }
 import ./gifts
+import ./hearings
 import ./main { play }
 import ./matters
 import ./registration
@@ -51,5 +54,81 @@ test "a spokesperson with a long name keeps their clock on the screen in a reces
 
     expect shown(tab, ".speaker small")
       == ["With minutes from Ann Lee, Bo Diaz, Cy Park, and Dee Shah"]
+  })
+}
+
+// Everything that the display draws is one of these, or inside one.
+const pieces = """
+  h1, .facts > span, .recess, .interval, .caption, .speaker > *, .introduction > p:last-child,
+  .clock > *, progress, .coming-up li > *, .coming-up > .muted
+  """
+
+// These have to be read whole.
+const never_cut =
+  "html, .recess, .clock, .clock > *, .facts > span:not(:last-child), time, .outlook"
+
+fn expect_to_fit(tab: BrowserTab) {
+  wait(2s)
+  for (width, height) in projectors {
+    tab.resize(width, height)
+    expect is_on_screen(tab.bounding_box(css("html")), width, height)
+    expect not tab.overflows_horizontally(css(never_cut))
+    boxes = tab.bounding_boxes(css(pieces))
+    for i, box in boxes {
+      expect is_on_screen(box, width, height)
+      expect boxes[..i].filter(other => other.overlaps(box)) == []
+    }
+
+    // It can still be read from the back row.
+    if tab.count(css(".countdown")) > 0 {
+      expect tab.bounding_box(css(".countdown")).height >= F64(height) / 6.0
+    }
+  }
+}
+
+// Returns `length` characters, which end in the number so that no two names are the same.
+fn filled(pattern: Str, length: Int, number: Int = 0) -> Text {
+  "{unicode.first_graphemes(pattern.repeat(length), length - 2)}{number.zero_pad(2)}"
+}
+
+test "everything fits on a projector at each stage of a hearing, however long the texts are" {
+  set_time_limit(5m)
+  play(() => {
+    (pattern, length, donors) = each(
+      ("Montgomery ", 120, 50),
+      ("W", 120, 1),
+      ("\u{fdfd}", 120, 1),  // This is among the widest characters there are.
+      ("W", 40, 1),
+      ("W", 10, 4),
+    )
+
+    (text, name_length) = (filled(pattern, length), min(length, 100))
+    clerk = signed_in("admin")
+    details = Details { title: text, minutes_each: 15, max_donors: 50 }
+    chamber = Chamber { clerk, id: clerk.send(Server.matters.post(details)) }
+    tab = chamber.tab(anonymous(), "/display")
+    names = List.filled_by(7 + donors, number => filled(pattern, name_length, number))
+    add_spokesperson(chamber, names[0], names[7..])
+    for name in names[1..7] { _ = chamber.at_desk(name, :oppose) }
+
+    // Everyone is then marked as carried over, and all but the first as unlikely to be reached.
+    chamber.open()
+    chamber.close()
+    expect_to_fit(tab)
+    clerk.send(Server.hearings.schedule(chamber.seen(), Plan { ..tonight(), place: text }))
+    expect_to_fit(tab)
+    clerk.send(Server.hearings.open(chamber.seen(), 10))
+    expect_to_fit(tab)
+    chamber.start_next()
+    expect_to_fit(tab)
+    chamber.pause()
+    expect_to_fit(tab)
+    chamber.call_recess(120)
+    expect_to_fit(tab)
+    expect shown(tab, ".recess, .clock .badge")
+      == ["In recess, back about 11:00 AM", "Clock paused"]
+    expect shown(tab, ".countdown")[0].starts_with("{15 * (1 + donors) - 1}:5")
+    chamber.record()
+    expect_to_fit(tab)
   })
 }
