@@ -77,6 +77,7 @@ Each says what the app does today.
 - A request to pause, resume, or call or change a recess is refused, with its reason, if it's already been done or was meant for an earlier speech, pause, recess or hearing. So is a new length from a screen that hasn't shown the last one.
 - Pausing or resuming takes one press, and a double click neither reverses it nor records the speech.
 - The desk, the running order and the room display show "Clock paused" by a frozen countdown. In a recess, they and the list of hearings say "In recess, back about" the expected time, or "In recess, back shortly" once that has come. A speech that the recess paused is shown too, and a matter's heading says when time is expected to be up.
+- At 1024×768, 1280×720 and 1920×1080, everything on the room display fits without scrolling, and the countdown never shrinks. A long title or speaker's name is made smaller, any text that still doesn't fit ends in "…", and donors are counted if their names would take over 80 characters.
 - If the server's clock is set back, no stretch of speaking, pause or recess counts as less than nothing.
 - The record's time spoken, and each position's total, leave out pauses. A speech that was paused shows for how long in all, including any part in a recess. A recess is a row once it ends, with its start and true length. Each of those is rounded down to whole seconds.
 - The record shows each missed call in its place among that hearing's speeches, even if the person returns or leaves. It counts as no speech or minutes. Calls that were missed before the app recorded them don't appear, or count against checking in.

@@ -9,7 +9,7 @@ A card from the desk has no account, so only its name stops its resident from be
 [SPEC.md](SPEC.md) is the brief, [NOTES.md](NOTES.md) has the rules and the open questions, and [REVIEWS.md](REVIEWS.md) has what reviewers found.
 
 ## Starting it
-It's written in Stet, and its tests and `stet run --watch` need Node 22.15 or later.
+It's written in Stet, and its tests and `stet run --watch` need Node 22.15 or later. Some tests need Chromium.
 
     ADMIN_EMAIL=you@example.com ADMIN_PASSWORD=a-long-password stet run --watch
 
@@ -97,6 +97,7 @@ These aren't proved, but a save that breaks one is refused: only a clerk can set
 - The countdowns, totals and lists on each screen, and the download, against answers that were worked out by hand.
 - That disabling or demoting an admin ends the invitations to be a clerk or an admin, and that nothing else ends another person's, on generated changes to accounts.
 - That case and accents don't count in a name, and that other scripts' marks do, on each of Unicode's cased letters, accents and marks. Also that two cards which an earlier release told apart can both be heard.
+- That the room display fits three sizes of projector, with the longest texts and 50 donors. That's measured in Chromium, with the fonts of the machine that runs the test.
 - People acting at once. Each of eighteen races is run in every order of arrival, and in a sample of the ways that its calls can overlap.
 - Accounts and roles, screens that are out of date, the reason for each refusal, double clicks, lost replies, restarts, and a hearing with a list of 3,000 on the built server.
 

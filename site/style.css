@@ -119,12 +119,30 @@ progress::-moz-progress-bar { background: var(--side) }
 .display .clock .badge { font-size: 1.6em }
 .display .countdown { font-size: min(8em, 22vw) }
 .coming-up ol { margin: .4em 0; padding: 0; list-style: none }
-.coming-up li { display: grid; grid-template-columns: 1fr auto; gap: 0 1em; margin: 0; padding: .55em 0; border-top: 1px solid #ffffff26 }
-.coming-up strong { font-size: 1.2em; overflow-wrap: anywhere }
+.coming-up li { display: grid; grid-template-columns: auto minmax(0, 1fr) auto; gap: 0 .6em; align-items: baseline; margin: 0; padding: .4em 0; border-top: 1px solid #ffffff26 }
+.coming-up strong { grid-column: span 2; font-size: 1.2em; overflow-wrap: anywhere }
+.coming-up .outlook { grid-column: span 2 }
 .coming-up time, .coming-up .outlook { justify-self: end }
+
+/* Nobody can scroll a projector, which is at least 62em by 35em here. So whatever people type is cut off after one line or two. */
 @media (min-width: 50rem) {
-  .display { grid-template: auto 1fr / 3fr 2fr }
-  .display-title { grid-column: 1 / -1 }
+  .display { grid-template: auto 1fr / minmax(0, 3fr) minmax(0, 2fr); gap: .8em 2.5em; padding-block: 1.1em }
+  .display .stack, .display .floor { --gap: .4em; gap: .4em }
+  .display-title { grid-column: 1 / -1; min-width: 0 }
+  .display h1, .display .speaker > :is(strong, small) { display: -webkit-box; -webkit-box-orient: vertical; -webkit-line-clamp: 2; overflow: hidden; overflow-wrap: anywhere; line-height: 1.25 }
+  .display .facts > :last-child > span, .coming-up strong { overflow: hidden; text-overflow: ellipsis; white-space: nowrap }
+  .display h1:not(.long) { -webkit-line-clamp: 1 }
+  .display h1.long { font-size: 1.4em }
+  .display .facts { flex-wrap: nowrap; white-space: nowrap }
+  .display .facts > :last-child { min-width: 0 }
+  .display .speaker strong { flex-basis: 100%; font-size: 3em }
+  .display .recess + .floor .speaker strong { font-size: 2.1em }
+  .display .floor .speaker strong.long { font-size: 1.8em }
+  .display .speaker small { flex: 1 1 0 }
+  .display .recess:not(:last-child) { font-size: 1.8em }
+  .display .clock { row-gap: 0 }
+  .display .countdown { white-space: nowrap }
+  .display .countdown small { font-size: .25em }
 }
 
 /* Forms */

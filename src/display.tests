@@ -24,6 +24,12 @@ fn is_on_screen(box: BoundingBox, width: Int, height: Int) -> Bool {
     and box.y + box.height <= F64(height)
 }
 
+fn rezoning() -> Chamber {
+  clerk = signed_in("admin")
+  id = clerk.send(Server.matters.post(Details { title: "Mill Street rezoning" }))
+  Chamber { clerk, id }
+}
+
 fn add_spokesperson(chamber: Chamber, name: UserName, donors: [Text]) {
   spokesperson = chamber.at_desk(name, :support)
   chamber.clerk.send(Server.gifts.set_spokesperson(spokesperson, true))
@@ -35,10 +41,9 @@ fn add_spokesperson(chamber: Chamber, name: UserName, donors: [Text]) {
 }
 
 test "a spokesperson with a long name keeps their clock on the screen in a recess" {
+  set_time_limit(2m)
   play(() => {
-    clerk = signed_in("admin")
-    id = clerk.send(Server.matters.post(Details { title: "Mill Street rezoning" }))
-    chamber = Chamber { clerk, id }
+    chamber = rezoning()
     name: UserName = "Christopher Montgomery, Mill Street Residents' Association"
     add_spokesperson(chamber, name, ["Ann Lee", "Bo Diaz", "Cy Park", "Dee Shah"])
     _ = chamber.at_desk("Flo", :oppose)
@@ -94,15 +99,15 @@ fn filled(pattern: Str, length: Int, number: Int = 0) -> Text {
 test "everything fits on a projector at each stage of a hearing, however long the texts are" {
   set_time_limit(5m)
   play(() => {
-    (pattern, length, donors) = each(
-      ("Montgomery ", 120, 50),
-      ("W", 120, 1),
-      ("\u{fdfd}", 120, 1),  // This is among the widest characters there are.
-      ("W", 40, 1),
-      ("W", 10, 4),
+    // The last two have the longest title and names that aren't shrunk or counted.
+    (pattern, length, name_length, donors) = each(
+      ("Montgomery ", 120, 100, 50),
+      ("\u{fdfd}", 120, 100, 1),  // This is among the widest characters there are.
+      ("W", 120, 24, 3),
+      ("W", 36, 24, 3),
     )
 
-    (text, name_length) = (filled(pattern, length), min(length, 100))
+    text = filled(pattern, length)
     clerk = signed_in("admin")
     details = Details { title: text, minutes_each: 15, max_donors: 50 }
     chamber = Chamber { clerk, id: clerk.send(Server.matters.post(details)) }
@@ -130,5 +135,33 @@ test "everything fits on a projector at each stage of a hearing, however long th
     expect shown(tab, ".countdown")[0].starts_with("{15 * (1 + donors) - 1}:5")
     chamber.record()
     expect_to_fit(tab)
+  })
+}
+
+test "an ordinary title and name are shown in full" {
+  set_time_limit(2m)
+  play(() => {
+    chamber = rezoning()
+    donors = List.filled(4, Text("Alexandra Featherstonehaugh"))
+    add_spokesperson(chamber, "Christopher Montgomery", donors)
+    chamber.open()
+    tab = chamber.tab(anonymous(), "/display")
+    for (width, height) in projectors {
+      tab.resize(width, height)
+      expect not tab.overflows_horizontally(css(".coming-up strong"))
+    }
+
+    chamber.start_next()
+    chamber.call_recess()
+    expect_to_fit(tab)
+    expect shown(tab, "h1, .speaker > *")
+      == ["Mill Street rezoning", "Christopher Montgomery", "With minutes from 4 residents"]
+
+    // Each takes one line, so none of it is cut off below.
+    for (width, height) in projectors {
+      tab.resize(width, height)
+      two_lines = tab.bounding_box(css(".countdown")).height / 2.0
+      expect tab.bounding_boxes(css("h1 a, .speaker strong")).all(box => box.height < two_lines)
+    }
   })
 }

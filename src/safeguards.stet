@@ -435,7 +435,13 @@ pub fn departures_are_recorded(before: State, after: State, user_id: Str) -> Boo
 }
 
 // An incident takes its matter's next number, and says just what happened in this change.
-pub fn incidents_are_genuine(before: State, after: State, is_clerk: Bool, user_id: Str, now: Moment) -> Bool {
+pub fn incidents_are_genuine(
+  before: State,
+  after: State,
+  is_clerk: Bool,
+  user_id: Str,
+  now: Moment,
+) -> Bool {
   after.incidents.all_changes(before.incidents, ((matter_id, number), _, new_row) => {
     incident = new_row else return false
     entry = before.entries.get(incident.ticket) else return false

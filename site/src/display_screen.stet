@@ -20,18 +20,20 @@ view DisplayScreen(id: Int) at "/matters/{id}/display" in Layout {
   <title>{@notice.details.title}</title>
   <main class="display dark">
     <div class="stack display-title">
-      <h1><a href="/matters/{id}">{@notice.details.title}</a></h1>
+      <h1 class.long={@notice.details.title.char_count() > 36}>
+        <a href="/matters/{id}">{@notice.details.title}</a>
+      </h1>
       <HearingFacts notice={@notice}/>
     </div>
     if @recesses.current is some(recess) {
       <div class="stack">
         <InRecess recess={recess}/>
-        if @shown.podium is some(podium) { <NowSpeaking podium={podium}/> }
+        if @shown.podium is some(podium) { <NowSpeaking podium={podium} is_brief/> }
       </div>
     } else if @shown.podium is some(podium) {
-      <NowSpeaking podium={podium}/>
+      <NowSpeaking podium={podium} is_brief/>
     } else if turns.next_to_call(@shown, @stage, @recesses, clock.now) is some(speaker) {
-      <UpNext speaker={speaker}/>
+      <UpNext speaker={speaker} is_brief/>
     } else {
       <p class="interval">{interval_message(@stage, has_speakers: not @order.is_empty())}</p>
     }

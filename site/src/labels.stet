@@ -24,12 +24,18 @@ pub view OutlookLabel(outlook: Outlook) {
   </span>
 }
 
-pub view SpeakerName(speaker: Speaker) {
+// `is_brief` is for the room display, which shrinks a long name, and counts donors if their names
+// would take over two lines.
+pub view SpeakerName(speaker: Speaker, is_brief: Bool = false) {
+  donors = locale.list(speaker.donors)
+
   <div class="speaker">
-    <strong>{speaker.name}</strong>
+    <strong class.long={is_brief and speaker.name.char_count() > 24}>{speaker.name}</strong>
     if speaker.is_carried_over { <span class="badge primary">"Carried over"</span> }
-    if not speaker.donors.is_empty() {
-      <small>"With minutes from {locale.list(speaker.donors)}"</small>
+    if is_brief and donors.char_count() > 80 {
+      <small>"With minutes from {speaker.donors.size.with_noun("resident", "residents")}"</small>
+    } else if not speaker.donors.is_empty() {
+      <small>"With minutes from {donors}"</small>
     }
   </div>
 }
@@ -63,7 +69,9 @@ pub view HearingFacts(notice: Notice) {
       }
       :concluded => <span class="badge">"Concluded"</span>
     }
-    if sitting.stage.plan() is some(plan) { <span><Icon name={icons.map_pin}/>{plan.place}</span> }
+    if sitting.stage.plan() is some(plan) {
+      <span><Icon name={icons.map_pin}/><span>{plan.place}</span></span>
+    }
   </p>
 }
 

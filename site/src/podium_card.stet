@@ -6,12 +6,12 @@ import ./turns
 
 const warning_time = 30s
 
-pub view NowSpeaking(podium: Podium) {
+pub view NowSpeaking(podium: Podium, is_brief: Bool = false) {
   live left = turns.time_left(podium, clock.now)
   live allowed = podium.speaker.minutes * 60
 
   <div class="floor side-{podium.speaker.position.name}">
-    <Introduction caption="Now speaking" speaker={podium.speaker}/>
+    <Introduction caption="Now speaking" speaker={podium.speaker} is_brief={is_brief}/>
     <div class="clock">
       <p
         role="timer"
@@ -30,14 +30,14 @@ pub view NowSpeaking(podium: Podium) {
   </div>
 }
 
-pub view UpNext(speaker: Speaker) {
-  <div class="floor"><Introduction caption="Up next" speaker={speaker}/></div>
+pub view UpNext(speaker: Speaker, is_brief: Bool = false) {
+  <div class="floor"><Introduction caption="Up next" speaker={speaker} is_brief={is_brief}/></div>
 }
 
-view Introduction(caption: Str, speaker: Speaker) {
+view Introduction(caption: Str, speaker: Speaker, is_brief: Bool) {
   <div class="introduction">
     <p class="caption">{caption}</p>
-    <SpeakerName speaker={speaker}/>
+    <SpeakerName speaker={speaker} is_brief={is_brief}/>
     <p>
       <PositionLabel position={speaker.position}/>
       " · {speaker.minutes.with_noun("minute", "minutes")}"

@@ -43,9 +43,7 @@ view RecordScreen(id: Int) at "/matters/{id}/record" in Shell {
     for hearing in @heard.hearings.reversed() {
       <HearingRecord
         hearing={hearing}
-        rows={@heard.rows.filter(
-          it => it.hearing == hearing.number and not is_departure(it)
-        )}
+        rows={@heard.rows.filter(it => it.hearing == hearing.number and not is_departure(it))}
       />
     }
     <Strikes rows={@heard.rows.filter(is_departure)}/>
