@@ -5,7 +5,7 @@ import time
 import server/scenarios { anonymous, move_clock, wait }
 import ./chamber { Chamber, shown, tonight }
 import ./hearings
-import ./main { play }
+import ./main { play, play_with_true_server }
 import ./podium
 
 with scenarios, test_tabs
@@ -76,7 +76,7 @@ test "the countdown runs from a speaker's pooled minutes, and then counts their 
 }
 
 test "the countdown goes by the server's clock when the device's is wrong" {
-  play(() => {
+  play_with_true_server(() => {
     chamber = crowded()
     move_clock(each(10m, -10m))
     chamber.open()
