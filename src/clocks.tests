@@ -1,8 +1,9 @@
 // What a page shows when its device's clock is wrong.
+import test_server { every_time }
 import test_tabs { BrowserTab, open_blank_tab }
 import server/scenarios { anonymous, move_clock, wait }
 import ./chamber { Chamber, shown }
-import ./main { play_with_true_server }
+import ./main { play, play_with_true_server }
 import ./board
 
 with scenarios, test_tabs
@@ -70,5 +71,95 @@ test "the desk's countdown is right within five seconds of its clock changing" {
       expect (countdown(desk) - countdown(display)).abs() <= 1
       expect (countdown(desk) - (180 - elapsed)).abs() <= 1
     }
+  })
+}
+
+const warning = "Times on this page may be wrong, since it hasn't got the server's time."
+
+table Link | delay: Duration {
+  fast     | 0s
+  slow     | 3.1s
+  crawling | 12s
+  broken   | 0s
+}
+
+type Shift = Int where -7_200 <= it <= 7_200
+
+// A page that's reloaded has to learn the time afresh.
+data Upset { seconds: Shift, link: Link, is_reloaded: Bool }
+
+// Lets a second pass on that link.
+fn pass_second(tab: BrowserTab, link: Link) {
+  if link is not :broken { hold_next_reply(tab, link.delay) }
+  wait(1s)
+}
+
+test "whatever its clock does, a page is right to within a reply's delay, or says that it may not be" (
+  upsets: [Upset; 3],
+) {
+  set_time_limit(5m)
+  play_with_true_server(() => {
+    chamber = ann_speaking()
+    (tab, began) = (chamber.tab(anonymous(), "/display"), Clock.monotonic())
+    var slowest = 0s
+    for upset in upsets {
+      if upset.link is :broken {
+        tab.set_network(:lost_request(every_time), only: "board/time", optional: true)
+      } else {
+        hold_next_reply(tab, upset.link.delay)
+      }
+
+      move_clock(1s * upset.seconds)
+      if upset.is_reloaded { tab.reload() }
+      slowest = max(slowest, upset.link.delay)
+      for _ in 0..5 + upset.link.delay.seconds() {
+        pass_second(tab, upset.link)
+        error = 1s * countdown(tab) - (3m - (Clock.monotonic() - began))
+
+        // The countdown is rounded up, and drawn twice a second.
+        expect tab.is_visible(warning) or -slowest - 500ms <= error <= slowest + 1.5s
+      }
+
+      if upset.link is not :broken { expect not tab.is_visible(warning) }
+    }
+  })
+}
+
+test "every screen says so while it can't learn the server's time, and stops once it has" {
+  play_with_true_server(() => {
+    _ = ann_speaking()
+    move_clock(4m)
+    tab = open_blank_tab()
+    tab.set_network(:lost_request(every_time), only: "board/time")
+    tab.visit(each("/", "/matters/1", "/matters/1/display", "/matters/1/record"))
+    wait(40s)
+    expect tab.is_visible(warning)
+    tab.set_network(:ok)
+    wait(5s)
+    expect not tab.is_visible(warning)
+  })
+}
+
+// Some devices' steady clocks stand still while they sleep, so all that a page sees is that both
+// its own date and the server's have jumped.
+test "a device that wakes from sleep catches up within five seconds" {
+  play(() => {
+    tab = ann_speaking().tab(anonymous())
+    wait(10s)
+    move_clock(2m)
+    wait(5s)
+    expect 44 <= countdown(tab) <= 46 and not tab.is_visible(warning)
+  })
+}
+
+test "a page that has learned the time keeps it through an outage, with no warning" {
+  play_with_true_server(() => {
+    _ = ann_speaking()
+    move_clock(4m)
+    tab = anonymous().open_tab("/matters/1/display")
+    wait(1s)
+    tab.set_network(:lost_request(every_time), only: "board/time")
+    wait(99s)
+    expect 79 <= countdown(tab) <= 81 and not tab.is_visible(warning)
   })
 }
