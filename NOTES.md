@@ -93,3 +93,4 @@ Each says what the app does today.
 - A matter can be reworded after people have taken sides. Their positions and speeches are then shown under the new title.
 - Concluding a matter stops registration, gifts and changes of position, and leaves those still waiting unheard. It's refused if their number has changed since the clerk was asked to confirm. Scheduling another hearing reopens the list as it was.
 - Times are shown in the reader's own time zone.
+- A page goes by the server's time, to within how long it waited for the reply. Until a reply comes, the list of hearings and each of a matter's screens say that their times may be wrong. They say so again from when the device's clock changes or it wakes from sleep, until the next reply, which is asked for at once. The warning is held back for a second, so that a fast connection never shows it. An outage alone doesn't bring it back.

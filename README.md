@@ -84,6 +84,7 @@ No call to the server can break these, and they're also checked at every save. T
 - **A strike** is accepted exactly when it names another registration on the same matter, and the duplicate's minutes aren't being spoken and haven't been. It removes that registration and its address, and changes no other. It's only tested that the record calls it a strike, which is what keeps that account off the list, and names the original whom the clerk picked.
 - **The record that the server sends** has every missed call, strike and removal that's saved, with its names, position, hearing and time, and every finished recess, with its hearing, start and length. It has each recorded speech of someone on the list, with its start, its time spoken, and the rest as its time paused, each rounded down. A speech's name, position, hearing, donors and minutes allowed are only tested there, as are the order of the rows and that there are no others.
 - **Estimates.** The first speaker starts once the hearing has begun or is expected back, and anyone at the podium has had the time that they have left. Each speech lasts its speaker's minutes, with 30 seconds between. Someone is marked unlikely exactly when they wouldn't start before the hearing's end, and borderline exactly when they'd start before it and finish after. However long a recess runs, it changes nobody's mark by itself. That's proved for the 5,000 years from 1970, as is the time left on resuming. The clock and the data that a screen passes in, and how it draws the answer, are only tested.
+- **A page's clock** is set by each reply to no earlier than the server's reading, and no later than that plus the wait for it. That's proved of the function that picks the setting. Timing the wait, and keeping time between replies, are only tested.
 - **A saved home address** can only be opened through one function, which refuses all but its resident and the clerks. That no copy of it gets out is only tested.
 
 ## What's checked at run time
@@ -98,6 +99,7 @@ These aren't proved, but a save that breaks one is refused: only a clerk can set
 - That disabling or demoting an admin ends the invitations to be a clerk or an admin, and that nothing else ends another person's, on generated changes to accounts.
 - That case and accents don't count in a name, and that other scripts' marks do, on each of Unicode's cased letters, accents and marks. Also that two cards which an earlier release told apart can both be heard.
 - That the room display fits three sizes of projector, with the longest texts and 50 donors. That's measured in Chromium, with the fonts of the machine that runs the test.
+- That a page keeps the server's time or warns that it may not have it, when its device's clock is wrong or changes, and on slow or broken connections.
 - People acting at once. Each of eighteen races is run in every order of arrival, and in a sample of the ways that its calls can overlap.
 - Accounts and roles, screens that are out of date, the reason for each refusal, double clicks, lost replies, restarts, and a hearing with a list of 3,000 on the built server.
 
@@ -109,7 +111,7 @@ These aren't proved, but a save that breaks one is refused: only a clerk can set
 | src/access.stet | Who may see and do what |
 | src/names.stet | Which names are accepted, and which spellings count as one |
 | src/matters, hearings, registration, gifts, duplicates, podium, board and record.stet | What the page calls. Pauses are in podium.stet, recesses in hearings.stet, and removals and changes of position in registration.stet |
-| site/src/ | The page, from app.stet. The estimates are in timetable.stet and turns.stet |
+| site/src/ | The page, from app.stet. The estimates are in timetable.stet and turns.stet, and the server's time in clock.stet |
 | share/ | The types that both sides use, how a speaker's clock and a hearing's are read, and the limit on undoing a start |
 | src/chamber.tests | The helpers that the tests share |
 

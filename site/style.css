@@ -19,6 +19,10 @@ p.empty { border: 1px dashed var(--border); border-radius: var(--radius) }
 .position { display: inline-flex; align-items: baseline; gap: .4em; color: var(--side); font-weight: 600 }
 .position::before { content: ""; width: .6em; height: .6em; border-radius: 50%; background: var(--side) }
 
+/* Every page begins with this warning, and on a fast connection it's gone before it would show. */
+.clock-warning { animation: held-back 1s }
+@keyframes held-back { from, to { position: absolute; visibility: hidden } }
+
 /* The list of matters */
 .notice { position: relative; --gap: .7rem; overflow-wrap: anywhere }
 .notice > p { max-width: none; margin: 0 }
@@ -112,6 +116,7 @@ progress::-moz-progress-bar { background: var(--side) }
 .display h1 a { color: inherit; text-decoration: none }
 .display .badge, .display .speaker small { font-size: .85em; line-height: 1.5 }
 .display .facts svg { width: 1em; height: 1em }
+.display .clock-warning { padding: 0 .5em; font-size: .85em; line-height: 1.5 }
 .display .floor { display: grid; grid-template-columns: minmax(0, 1fr) }
 .display .introduction strong, .display .recess, .interval { font: 600 3.2em/1.15 var(--font-heading) }
 .display .recess:not(:last-child) { font-size: 2.2em }

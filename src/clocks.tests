@@ -4,7 +4,6 @@ import test_tabs { BrowserTab, open_blank_tab }
 import server/scenarios { anonymous, move_clock, wait }
 import ./chamber { Chamber, shown }
 import ./main { play, play_with_true_server }
-import ./board
 
 with scenarios, test_tabs
 

@@ -1,5 +1,6 @@
 // The room display's layout, in Chromium. Nobody can scroll a projector.
-import test_tabs { BoundingBox, BrowserTab, css }
+import test_server { every_time }
+import test_tabs { BoundingBox, BrowserTab, css, open_blank_tab }
 import unicode
 import server/scenarios { anonymous, wait }
 import ../share/details { Details }
@@ -65,7 +66,7 @@ test "a spokesperson with a long name keeps their clock on the screen in a reces
 // Everything that the display draws is one of these, or inside one.
 const pieces = """
   h1, .facts > span, .recess, .interval, .caption, .speaker > *, .introduction > p:last-child,
-  .clock > *, progress, .coming-up li > *, .coming-up > .muted
+  .clock > *, progress, .alert, .coming-up li > *, .coming-up > .muted
   """
 
 // These have to be read whole.
@@ -111,7 +112,6 @@ test "everything fits on a projector at each stage of a hearing, however long th
     clerk = signed_in("admin")
     details = Details { title: text, minutes_each: 15, max_donors: 50 }
     chamber = Chamber { clerk, id: clerk.send(Server.matters.post(details)) }
-    tab = chamber.tab(anonymous(), "/display")
     names = List.filled_by(7 + donors, number => filled(pattern, name_length, number))
     add_spokesperson(chamber, names[0], names[7..])
     for name in names[1..7] { _ = chamber.at_desk(name, :oppose) }
@@ -119,6 +119,12 @@ test "everything fits on a projector at each stage of a hearing, however long th
     // Everyone is then marked as carried over, and all but the first as unlikely to be reached.
     chamber.open()
     chamber.close()
+
+    // The warning that its times may be wrong needs room too.
+    tab = open_blank_tab()
+    tab.set_network(:lost_request(every_time), only: "board/time")
+    tab.visit("/matters/{chamber.id}/display")
+    expect tab.count(css(".display .alert")) == 1
     expect_to_fit(tab)
     clerk.send(Server.hearings.schedule(chamber.seen(), Plan { ..tonight(), place: text }))
     expect_to_fit(tab)

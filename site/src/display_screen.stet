@@ -2,7 +2,7 @@
 import ../../share/stages { Stage }
 import ../../src/board
 import ../../src/matters
-import ./clock
+import ./clock { ClockWarning }
 import ./labels { HearingFacts, InRecess, OutlookLabel, PositionLabel }
 import ./layout { Layout }
 import ./podium_card { NowSpeaking, UpNext }
@@ -24,6 +24,7 @@ view DisplayScreen(id: Int) at "/matters/{id}/display" in Layout {
         <a href="/matters/{id}">{@notice.details.title}</a>
       </h1>
       <HearingFacts notice={@notice}/>
+      <ClockWarning/>
     </div>
     if @recesses.current is some(recess) {
       <div class="stack">

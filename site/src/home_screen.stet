@@ -3,6 +3,7 @@ import icons { Icon }
 import ../../src/account
 import ../../src/matters { Listing }
 import ../../src/registration
+import ./clock { ClockWarning }
 import ./labels { HearingFacts, InRecess, PositionLabel }
 import ./layout { Shell }
 
@@ -21,6 +22,7 @@ view HomeScreen() at "/" in Shell {
         <a class="button primary" href="/new"><Icon name={icons.plus}/>"Post a matter"</a>
       }
     </header>
+    <ClockWarning/>
     <div class="with-aside">
       <div class="stack">
         if @listings.is_empty() { <p class="empty">"No hearings have been posted yet."</p> }

@@ -1,6 +1,7 @@
 // The heading and the links that all of a matter's screens share.
 import router
 import ../../src/matters { Notice }
+import ./clock { ClockWarning }
 import ./labels { HearingFacts }
 
 // Each name is the last part of that screen's address.
@@ -22,6 +23,7 @@ pub view MatterPage(notice: Notice, is_clerk: Bool, children: view()) {
       if not notice.details.summary.is_blank() { <p>{notice.details.summary}</p> }
       <HearingFacts notice={notice}/>
     </div>
+    <ClockWarning/>
     <nav class="sections" aria-label="This matter">
       <a href="/matters/{notice.id}" aria-current={if @screen == "" { "page" }}>
         "Speakers"
