@@ -3,9 +3,7 @@
 A *matter* is one question before the city, such as a rezoning. It has one speakers' list, and as many *hearings* as it takes.
 
 ## Open questions
-Each says what the app does today.
-
-- **What should a change of position do to a gift of minutes?** The ticket doesn't say, and minutes may only go to the same position, and only their donor may take them back. So the change is refused for a donor until they take their minutes back, and for a spokesperson until all their donors have. One donor can therefore hold a spokesperson to their position, unless they withdraw. The alternative is to hand the gifts back, which needs an exception to the rule on who takes them back.
+None.
 
 ## Rules that always hold
 
@@ -35,6 +33,7 @@ Each says what the app does today.
 - Only that resident can give their minutes or take them back. Not even a clerk can.
 - A gift leaves a spokesperson who is on the list only if its donor takes it back, or a clerk strikes the donor out on the public record.
 - Minutes only go to someone with the same position, and neither of the two can change position while that person holds them.
+- A change of position never hands a gift back. It's refused for a donor until they take their minutes back or their spokesperson leaves, and for a spokesperson until all their donors have taken theirs. So one donor can hold a spokesperson to their position, unless the spokesperson withdraws.
 - Minutes can't be given, taken back, withdrawn or struck out while they're being spoken, or afterward.
 - Once 30 seconds have passed since a speech started, by the server's clock and paused or not, its minutes are used for good.
 - A speech is allowed the speaker's own minutes and their donors', and no more.
