@@ -3,7 +3,9 @@
 A *matter* is one question before the city, such as a rezoning. It has one speakers' list, and as many *hearings* as it takes.
 
 ## Open questions
-None.
+Each says what the app does today.
+
+- **Should an upgrade end the invitations that were open when an earlier release disabled or demoted an admin?** Nothing saved says when that happened, so they stay, and a link lasts a week at most. An admin can delete them on the People screen. The alternative is to end every invitation to be a clerk or an admin at the upgrade.
 
 ## Rules that always hold
 
@@ -57,7 +59,7 @@ None.
 - A gift stays given if its spokesperson leaves or doesn't turn up. The donor is told on the page, and gets their own place back when they take it back. Until then they're listed, but don't count as waiting.
 - A spokesperson speaks in their own place, even if a donor's was earlier. Minutes that a speech leaves unused are gone.
 - Withdrawing gives up a place and erases the home address. Earlier gifts don't follow someone who registers again.
-- A clerk's removal of anyone but themselves, account or card, goes on the record, and the clerk is told so before confirming. It's otherwise like a withdrawal, so it's refused for a donor. The resident's page says that a clerk removed them until they register again, at the back, even if the matter is concluded. A resident's own withdrawal isn't on the record, and nor are removals from before the app recorded them.
+- A clerk's removal of anyone but themselves, account or card, goes on the record, and the clerk is told so before confirming. It's otherwise like a withdrawal, so it's refused for a donor. The resident's page says that a clerk removed them until they register again, even if the matter is concluded. They then go to the back, though like anyone they're refused while a card from the desk has their name. A resident's own withdrawal isn't on the record, and nor are removals from before the app recorded them.
 - To change position, a resident picks one under "Your minutes" and confirms, as a clerk does on the Registrations screen for a card from the desk. They go among those who hold it as if they'd first registered with it, even ahead of people who are already there. They keep the rest: being carried over, their missed calls and any offer to be a spokesperson.
 - Position can be changed any number of times, before, during and between hearings, and in a recess. It's refused, with its reason, once that person's minutes are being spoken or have been, or while the matter is concluded. A donor whose spokesperson has left the list can change, and their minutes stay given.
 - Picking the position that's already held changes nothing and isn't an error, even when a change would be refused. If two screens pick different positions, the one that arrives last stands.

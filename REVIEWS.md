@@ -1,5 +1,7 @@
 # Reviews
 
+Bugs 1 to 3 below have since been fixed. So have three of the points for the owner: a disabled admin's invitations, removals without a trace, and accents and apostrophes in names.
+
 ## 2027-01-08, at f41bf9a
 
 Two bugs, both seen on the built server.
