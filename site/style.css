@@ -21,7 +21,7 @@ p.empty { border: 1px dashed var(--border); border-radius: var(--radius) }
 
 /* Every page begins with this warning, and on a fast connection it's gone before it would show. */
 .clock-warning { animation: held-back 1s }
-@keyframes held-back { from, to { position: absolute; visibility: hidden } }
+@keyframes held-back { from, to { position: absolute; transform: scale(0) } }
 
 /* The list of matters */
 .notice { position: relative; --gap: .7rem; overflow-wrap: anywhere }
