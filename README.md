@@ -81,7 +81,7 @@ No call to the server can break these, and they're also checked at every save. T
 - **A pause or a resumption** is accepted exactly when the clerk's screen is up to date on that speech and its pauses, it hasn't been done already, and it wouldn't restart a clock in a recess. A paused clock reads the same at any later time, and runs on from there once it's resumed.
 - **A recess** can be called exactly when the hearing is open, has time left and isn't in recess. While it lasts, it can be ended or given a new length, which counts from then. Each is refused if it was meant for another recess, and a new length is refused from a screen that hasn't shown the last one.
 - **Resuming the hearing** changes no speech or registration. It leaves just the time that was left, unless the server's clock was set back to before the recess.
-- **A strike** is accepted exactly when it names another registration on the same matter, and the duplicate's minutes aren't being spoken and haven't been. It removes that registration and its address, and changes no other. It's only tested that the record calls it a strike, which is what keeps that account off the list, and names the original whom the clerk picked.
+- **A strike** is accepted exactly when it names another registration on the same matter, and the duplicate's minutes aren't being spoken and haven't been. It removes that registration and its address, and changes no other. It goes on the record, which isn't proved for a clerk who strikes out their own. It's only tested that the record calls it a strike, which is what keeps that account off the list, and names the original whom the clerk picked.
 - **The record that the server sends** has every missed call, strike and removal that's saved, with its names, position, hearing and time, and every finished recess, with its hearing, start and length. It has each recorded speech of someone on the list, with its start, its time spoken, and the rest as its time paused, each rounded down. A speech's name, position, hearing, donors and minutes allowed are only tested there, as are the order of the rows and that there are no others.
 - **Estimates.** The first speaker starts once the hearing has begun or is expected back, and anyone at the podium has had the time that they have left. Each speech lasts its speaker's minutes, with 30 seconds between. Someone is marked unlikely exactly when they wouldn't start before the hearing's end, and borderline exactly when they'd start before it and finish after. However long a recess runs, it changes nobody's mark by itself. That's proved for the 5,000 years from 1970, as is the time left on resuming. The clock and the data that a screen passes in, and how it draws the answer, are only tested.
 - **A page's clock** is set by each reply to no earlier than the server's reading, and no later than that plus the wait for it. That's proved of the function that picks the setting. Timing the wait, and keeping time between replies, are only tested.
@@ -96,7 +96,7 @@ These aren't proved, but a save that breaks one is refused: only a clerk can set
 - That other fair requests are accepted, that the rest of the running order goes For, Against, Neutral, and that the record shows what happened. The server is compared with a plain model on generated evenings.
 - That no reply gives away a home address or an email address, even once its owner has taken a gift and spoken. This doesn't cover mail, or how long a reply takes.
 - The countdowns, totals and lists on each screen, and the download, against answers that were worked out by hand.
-- That disabling or demoting an admin ends the invitations to be a clerk or an admin, and that nothing else ends another person's, on generated changes to accounts.
+- That disabling or demoting an admin ends the invitations to be a clerk or an admin, and that other changes of role or access end nobody else's, on generated changes to accounts.
 - That case and accents don't count in a name, and that other scripts' marks do, on each of Unicode's cased letters, accents and marks. Also that two cards which an earlier release told apart can both be heard.
 - That the room display fits three sizes of projector, with the longest texts and 50 donors. That's measured in Chromium, with the fonts of the machine that runs the test.
 - That a page keeps the server's time or warns that it may not have it, when its device's clock is wrong or changes, and on slow or broken connections.
