@@ -2,10 +2,10 @@
 import calls { Seen }
 import test_tabs { BrowserTab, css }
 import time
-import server/scenarios { anonymous, move_clock, wait }
+import server/scenarios { anonymous, wait }
 import ./chamber { Chamber, shown, tonight }
 import ./hearings
-import ./main { play, play_with_true_server }
+import ./main { play }
 import ./podium
 
 with scenarios, test_tabs
@@ -72,18 +72,6 @@ test "the countdown runs from a speaker's pooled minutes, and then counts their 
     expect shown(tab, ".countdown") == ["5:05 left"]
     wait(314s)
     expect shown(tab, ".countdown.danger") == ["0:10 over"]
-  })
-}
-
-test "the countdown goes by the server's clock when the device's is wrong" {
-  play_with_true_server(() => {
-    chamber = crowded()
-    move_clock(each(10m, -10m))
-    chamber.open()
-    chamber.start_next()
-    tab = chamber.tab(anonymous())
-    wait(20.7s)
-    expect shown(tab, ".countdown") == ["2:40 left"]
   })
 }
 

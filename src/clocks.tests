@@ -3,9 +3,24 @@ import test_server { every_time }
 import test_tabs { BrowserTab, open_blank_tab }
 import server/scenarios { anonymous, move_clock, wait }
 import ./chamber { Chamber, shown }
-import ./main { play, play_with_true_server }
+import ./main { play, play_on }
 
 with scenarios, test_tabs
+
+// In this scene, `move_clock` only moves the browsers' clocks.
+fn play_with_true_server(scene: fn()) { play_on(main_on_true_clock, scene) }
+
+type TrueClock { started: Moment, reading: MonotonicTime }
+
+TrueClock is Clock {
+  fn now(self) -> Moment { @started + (Clock.monotonic() - @reading) }
+
+  forward monotonic, monotonic_micros
+}
+
+fn main_on_true_clock() -> u8 {
+  with Clock = TrueClock { started: Clock.now(), reading: Clock.monotonic() } { main.main() }
+}
 
 // A 12-minute hearing opens at 9:00, and Ann starts at once. Bo, Cy and Dee are waiting.
 fn ann_speaking() -> Chamber {
@@ -36,6 +51,16 @@ fn open_slowly(delay: Duration) -> BrowserTab {
   hold_next_reply(tab, delay)
   tab.visit("/matters/1")
   tab
+}
+
+test "the countdown goes by the server's clock when the device's is wrong" {
+  play_with_true_server(() => {
+    chamber = ann_speaking()
+    move_clock(each(10m, -10m))
+    tab = chamber.tab(anonymous())
+    wait(20.7s)
+    expect shown(tab, ".countdown") == ["2:40 left"]
+  })
 }
 
 test "a visitor whose clock is four minutes out gets the right times on a slow connection" {
