@@ -6,7 +6,7 @@ A clerk can undo a start only while less than 30 seconds have passed, by the ser
 
 A card from the desk has no account, so only its name stops its resident from being heard twice. Spacing, punctuation, apostrophes and case don't count, so I, İ, ı and i are one letter. Nor do accents on Latin and Greek letters, and a Latin letter such as ł, ø or æ counts as its plain spelling. Other scripts' marks do count. **Spelling can't settle every name.** Müller and Mueller, Bob and Robert, Lee Ann and Ann Lee, or a name in two scripts or with look-alike letters, count as two people, until a clerk strikes one out. Lê and Le, or Ann E. Lee and Anne Lee, count as one, so a clerk registers the second at the desk with an initial.
 
-[SPEC.md](SPEC.md) is the brief, [NOTES.md](NOTES.md) has the rules and the open questions, and [REVIEWS.md](REVIEWS.md) has what reviewers found.
+[SPEC.md](SPEC.md) is the brief, and [NOTES.md](NOTES.md) has the rules.
 
 ## Starting it
 It's written in Stet, and its tests and `stet run --watch` need Node 22.15 or later. Some tests need Chromium.
@@ -130,3 +130,6 @@ For a hosting service, run `stet release --verify --target x86_64-linux-gnu` and
 - DATA is the folder that it saves in, which has to be on a disk that lasts. After the first start, set DATA_THERE=1, so that it won't start empty if that disk is missing. Back it up with `out/backup --from FOLDER --to NEW_FOLDER`, and never with cp.
 - ADMIN_EMAIL and ADMIN_PASSWORD add an admin. Use an address that's yours, since its mail can reset the password. If no admin can sign in, a new address adds another.
 - SMTP is the mail relay's HOST:PORT, and SMTP_LOGIN is user:password@HOST if it needs a login. MAIL_FROM is the sender's address, and SITE_URL is where a mail's links lead.
+
+### Upgrading
+Back up the data first, since an earlier release may refuse it once a newer one has saved to it. Afterward, have an admin check the People screen, and delete any invitation that shouldn't stand. An upgrade ends none, so those that were open when an earlier release disabled or demoted an admin still work, for up to a week.
