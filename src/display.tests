@@ -171,3 +171,16 @@ test "an ordinary title and name are shown in full" {
     }
   })
 }
+
+test "the display counts donors whose names take over 80 characters, and the order names them" {
+  play(() => {
+    (chamber, length) = (Chamber(), each(80, 81))
+    donor = "d".repeat(length)
+    add_spokesperson(chamber, "Ann", [donor])
+    chamber.open()
+    expect shown(chamber.tab(anonymous(), "/display"), ".floor :is(.caption, strong, small)")
+      == ["Up next", "Ann", "With minutes from {if length == 80 { donor } else { "1 resident" }}"]
+    expect shown(chamber.tab(anonymous()), ".floor small, .order small")
+      == ["With minutes from {donor}", "With minutes from {donor}"]
+  })
+}

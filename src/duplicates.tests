@@ -79,6 +79,19 @@ test "the gifts that a struck spokesperson held stay given, until they're taken 
   })
 }
 
+test "a clerk who strikes out their own registration is on the record, and stays off the list" {
+  play(() => {
+    chamber = Chamber()
+    registering = Server.registration.register(chamber.id, :neutral, "1 Elm Street")
+    own = chamber.clerk.send(registering)
+    chamber.clerk.send(Server.duplicates.strike_out(own, chamber.at_desk("Flo", :neutral)))
+    expect chamber.rows().map(row => (copy row.name, copy row.event))
+      == [("Admin", :struck_out(Struck { repeated: "Flo", spokesperson: none }))]
+    expect refusal(chamber.clerk, registering)
+      == "Your registration on this matter was struck out as a duplicate. See a clerk."
+  })
+}
+
 // ## Through the page
 
 fn strike_out_robert(tab: BrowserTab) {

@@ -1,7 +1,7 @@
 import test_tabs { role }
 import server/scenarios { anonymous, kill, move_clock, start, wait }
 import ./board { crowded }
-import ./chamber { Chamber, shown }
+import ./chamber { Chamber, refusal, shown }
 import ./main { play }
 import ./registration
 
@@ -138,6 +138,39 @@ test "a missed call alone can be downloaded, and keeps its place if the clock is
     move_clock(-5m)
     chamber.pass_over_next()
     expect chamber.rows().map(row => row.name else "") == ["Ann", "Bo", "Ann"]
+  })
+}
+
+test "removals keep their places among a speech, a recess and a missed call" {
+  play(() => {
+    chamber = Chamber()
+    (ann, bo, cy) = chamber.three_residents()
+    flo = chamber.at_desk("Flo", :neutral)
+    chamber.open()
+    chamber.start_next()
+    chamber.clerk.send(Server.registration.withdraw(flo))
+    chamber.call_recess()
+    expect refusal(chamber.clerk, Server.registration.withdraw(ann.ticket))
+      == "Those minutes are being spoken right now."
+    chamber.clerk.send(Server.registration.withdraw(cy.ticket))
+    chamber.resume_hearing()
+    chamber.record()
+    chamber.pass_over_next()
+    chamber.close()
+    chamber.clerk.send(Server.registration.withdraw(bo.ticket))
+
+    expect chamber.download() == [
+      `1,"Mar 1, 2027, 9:00 AM",Ann,For,,3,0,Spoke,0`,
+      `1,"Mar 1, 2027, 9:00 AM",Flo,Neutral,,,,Removed by a clerk,`,
+      `1,"Mar 1, 2027, 9:00 AM",,,,,,Recess,0`,
+      `1,"Mar 1, 2027, 9:00 AM",Cy,For,,,,Removed by a clerk,`,
+      `1,"Mar 1, 2027, 9:00 AM",Bo,Against,,,,Not here,`,
+      `,"Mar 1, 2027, 9:00 AM",Bo,Against,,,,Removed by a clerk,`,
+    ]
+
+    tab = chamber.tab(anonymous(), "/record")
+    expect shown(tab, ".hearing :is(h2, strong)") == ["Hearing 1", "Ann", "Recess", "Bo"]
+    expect shown(tab, "main > h2, .strikes strong") == ["Struck out or removed", "Flo", "Cy", "Bo"]
   })
 }
 

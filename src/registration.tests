@@ -106,6 +106,25 @@ test "nobody can register on a concluded matter, until it's reopened" {
   })
 }
 
+test "on a concluded matter a repeated name is refused as that, and a gift can only come back" {
+  play(() => {
+    chamber = Chamber()
+    (ann, cy) = (chamber.spokesperson("Ann", :support), chamber.resident("Cy", :support))
+    expect cy.give(ann) == ""
+    chamber.clerk.send(Server.hearings.conclude(chamber.seen(), 2))
+    namesake = Server.registration.register_at_desk(chamber.id, "ANN", :oppose, "2 Desk Row")
+    expect refusal(chamber.clerk, namesake)
+      == "That name is on the list. If this is someone else, add an initial."
+    expect refusal(ann.client, Server.registration.register(chamber.id, :support, "1 Elm Street"))
+      == "You've already registered on this matter."
+
+    concluded = "This matter has been concluded."
+    newcomer = Server.registration.register_at_desk(chamber.id, "Flo", :neutral, "2 Desk Row")
+    expect refusal(chamber.clerk, newcomer) == concluded and cy.change_to(:oppose) == concluded
+    expect cy.take_back(ann) == "" and cy.give(ann) == concluded
+  })
+}
+
 test "after a second missed call only a clerk can check someone in, until the next hearing" {
   play(() => {
     chamber = Chamber()

@@ -2,6 +2,7 @@
 import test_tabs { BrowserTab, role }
 import server/scenarios { anonymous, kill, start, stored_rows, wait }
 import ./chamber { Chamber, refusal, shown }
+import ./duplicates
 import ./hearings
 import ./main { play }
 import ./registration
@@ -112,5 +113,61 @@ test "a notice of removal is only for that matter, and outlasts its conclusion" 
       == "This matter has been concluded."
     wait(2s)
     expect is_told(own) and not own.is_visible("Register")
+  })
+}
+
+test "a card under a removed resident's name keeps them off, and each removal brings the notice" {
+  play(() => {
+    chamber = Chamber()
+    ann = chamber.resident("Ann", :support)
+    chamber.clerk.send(Server.registration.withdraw(ann.ticket))
+    card = chamber.at_desk("ANN", :oppose)
+    own = chamber.tab(ann.client)
+    own.click(role(:radio, "Neutral"))
+    own.type("Home address", "1 Elm Street")
+    own.click("Register")
+    expect own.is_visible(
+      "Someone with your name has registered at the desk. If that wasn't you, see a clerk."
+    )
+    expect is_told(own)
+
+    chamber.clerk.send(Server.registration.withdraw(card))
+    own.click("Register")
+    expect shown(own, "aside .standing") == ["You're on the list."]
+    chamber.clerk.send(Server.registration.withdraw(ann.registration().ticket))
+    wait(2s)
+    expect is_told(own)
+    expect chamber.download() == [
+      `,"Mar 1, 2027, 9:00 AM",Ann,For,,,,Removed by a clerk,`,
+      `,"Mar 1, 2027, 9:00 AM",ANN,Against,,,,Removed by a clerk,`,
+      `,"Mar 1, 2027, 9:00 AM",Ann,Neutral,,,,Removed by a clerk,`,
+    ]
+  })
+}
+
+test "someone who is removed, returns and is struck out is told only of the strike" {
+  play(() => {
+    chamber = Chamber()
+    bo = chamber.resident("Bo", :oppose)
+    chamber.clerk.send(Server.registration.withdraw(bo.ticket))
+    ann = chamber.resident("Ann", :support)
+    again = bo.client.send(Server.registration.register(chamber.id, :support, "1 Elm Street"))
+    chamber.clerk.send(Server.duplicates.strike_out(again, ann.ticket))
+
+    own = chamber.tab(bo.client)
+    expect shown(own, "aside > *") == [
+      "Your registration",
+      "It was struck out as a duplicate, so this account can't register on this matter again. "
+        + "If that's a mistake, see a clerk.",
+    ]
+    expect shown(chamber.tab(anonymous(), "/record"), "main > h2, .strikes .speaker > *") == [
+      "Struck out or removed",
+      "Bo",
+      "Against",
+      "Removed by a clerk.",
+      "Bo",
+      "For",
+      "A duplicate of Ann.",
+    ]
   })
 }
