@@ -7,18 +7,9 @@ import ./chamber { Chamber, shown, tonight }
 import ./hearings
 import ./main { play }
 import ./podium
+import ./scenes { crowded }
 
 with scenarios, test_tabs
-
-// The order is Cy (3 minutes), bo (6, with ann's), Flo, Di and Ed.
-pub fn crowded() -> Chamber {
-  chamber = Chamber()
-  (ann, bo) = (chamber.resident("ann", :oppose), chamber.spokesperson("bo", :oppose))
-  expect ann.give(bo) == ""
-  _ = (chamber.at_desk("Cy", :support), chamber.at_desk("Di", :support))
-  _ = (chamber.at_desk("Ed", :oppose), chamber.at_desk("Flo", :neutral))
-  chamber
-}
 
 test "a visitor sees the order, the estimated times, and who is unlikely to be reached" {
   play(() => {

@@ -1,4 +1,4 @@
-// What the scenes share: a clerk, and a matter that they've posted.
+// What the scenes share: a clerk, and a matter that they've posted. scenes.tests builds on these.
 import calls { ExportCall, Seen }
 import test_tabs { BrowserTab, css }
 import time
@@ -19,10 +19,10 @@ import ./record { Row, Spoken }
 
 pub data Chamber { clerk: TestClient, id: Int }
 
-// Each resident has 3 minutes, and a spokesperson may have 2 donors.
-pub fn Chamber.new() -> Chamber {
+// By default each resident has 3 minutes, and a spokesperson may have 2 donors.
+pub fn Chamber.new(details: Details = Details { title: "Mill Street", max_donors: 2 }) -> Chamber {
   clerk = signed_in("admin")
-  id = clerk.send(Server.matters.post(Details { title: "Mill Street", max_donors: 2 }))
+  id = clerk.send(Server.matters.post(details))
   Chamber { clerk, id }
 }
 
@@ -73,6 +73,11 @@ pub fn Chamber.resume_hearing(self) { @clerk.send(Server.hearings.resume(@recess
 
 pub fn Chamber.board(self) -> Board { anonymous().send(Server.board.show(@id)) }
 pub fn Chamber.order(self) -> List<Text> { @board().order.map(speaker => copy speaker.name) }
+
+// Returns the running order with each speaker's pooled minutes, as in "Ann 6".
+pub fn Chamber.minutes(self) -> List<Text> {
+  @board().order.map(speaker => "{speaker.name} {speaker.minutes}")
+}
 
 pub fn Chamber.rows(self) -> List<Row> { anonymous().send(Server.record.show(@id)).rows }
 

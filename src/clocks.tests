@@ -23,7 +23,7 @@ fn main_on_true_clock() -> u8 {
 }
 
 // A 12-minute hearing opens at 9:00, and Ann starts at once. Bo, Cy and Dee are waiting.
-fn ann_speaking() -> Chamber {
+fn short_hearing() -> Chamber {
   chamber = Chamber()
   _ = (chamber.at_desk("Ann", :support), chamber.at_desk("Bo", :oppose))
   _ = (chamber.at_desk("Cy", :support), chamber.at_desk("Dee", :oppose))
@@ -55,7 +55,7 @@ fn open_slowly(delay: Duration) -> BrowserTab {
 
 test "the countdown goes by the server's clock when the device's is wrong" {
   play_with_true_server(() => {
-    chamber = ann_speaking()
+    chamber = short_hearing()
     move_clock(each(10m, -10m))
     tab = chamber.tab(anonymous())
     wait(20.7s)
@@ -66,7 +66,7 @@ test "the countdown goes by the server's clock when the device's is wrong" {
 test "a visitor whose clock is four minutes out gets the right times on a slow connection" {
   set_time_limit(2m)
   play_with_true_server(() => {
-    _ = ann_speaking()
+    _ = short_hearing()
     move_clock(each(4m, -4m))
     tab = open_slowly(3.1s)
     for _ in 0..80 {
@@ -81,7 +81,7 @@ test "a visitor whose clock is four minutes out gets the right times on a slow c
 
 test "the desk's countdown is right within five seconds of its clock changing" {
   play_with_true_server(() => {
-    (chamber, (error, change)) = (ann_speaking(), each((1h, -1h), (0s, 1h)))
+    (chamber, (error, change)) = (short_hearing(), each((1h, -1h), (0s, 1h)))
     move_clock(error)
     desk = chamber.tab(chamber.clerk, "/desk")
     wait(20s)
@@ -123,7 +123,7 @@ test "whatever its clock does, a page is right to within a reply's delay, or say
 ) {
   set_time_limit(5m)
   play_with_true_server(() => {
-    chamber = ann_speaking()
+    chamber = short_hearing()
     (tab, began) = (chamber.tab(anonymous(), "/display"), Clock.monotonic())
     var slowest = 0s
     for upset in upsets {
@@ -151,7 +151,7 @@ test "whatever its clock does, a page is right to within a reply's delay, or say
 
 test "every screen says so while it can't learn the server's time, and stops once it has" {
   play_with_true_server(() => {
-    _ = ann_speaking()
+    _ = short_hearing()
     move_clock(4m)
     tab = open_blank_tab()
     tab.set_network(:lost_request(every_time), only: "board/time")
@@ -168,7 +168,7 @@ test "every screen says so while it can't learn the server's time, and stops onc
 // its own date and the server's have jumped.
 test "a device that wakes from sleep catches up within five seconds" {
   play(() => {
-    tab = ann_speaking().tab(anonymous())
+    tab = short_hearing().tab(anonymous())
     wait(10s)
     move_clock(2m)
     wait(5s)
@@ -178,7 +178,7 @@ test "a device that wakes from sleep catches up within five seconds" {
 
 test "a page that has learned the time keeps it through an outage, with no warning" {
   play_with_true_server(() => {
-    _ = ann_speaking()
+    _ = short_hearing()
     move_clock(4m)
     tab = anonymous().open_tab("/matters/1/display")
     wait(1s)

@@ -5,30 +5,24 @@ import unicode
 import server/scenarios { anonymous, wait }
 import ../share/details { Details }
 import ../share/stages { Plan }
-import ./account { joined_as, signed_in }
+import ./account { joined_as }
 import ./chamber { Chamber, shown, tonight }
 import ./gifts
 import ./hearings
 import ./main { play }
-import ./matters
 import ./registration
 import ./rows { UserName }
 
 with scenarios, test_tabs
 
 const projectors: List<(Int, Int)> = [(1024, 768), (1280, 720), (1920, 1080)]
+const rezoning = Details { title: "Mill Street rezoning" }
 
 fn is_on_screen(box: BoundingBox, width: Int, height: Int) -> Bool {
   box.x >= 0.0
     and box.y >= 0.0
     and box.x + box.width <= F64(width)
     and box.y + box.height <= F64(height)
-}
-
-fn rezoning() -> Chamber {
-  clerk = signed_in("admin")
-  id = clerk.send(Server.matters.post(Details { title: "Mill Street rezoning" }))
-  Chamber { clerk, id }
 }
 
 fn add_spokesperson(chamber: Chamber, name: UserName, donors: [Text]) {
@@ -44,7 +38,7 @@ fn add_spokesperson(chamber: Chamber, name: UserName, donors: [Text]) {
 test "a spokesperson with a long name keeps their clock on the screen in a recess" {
   set_time_limit(2m)
   play(() => {
-    chamber = rezoning()
+    chamber = Chamber(rezoning)
     name: UserName = "Christopher Montgomery, Mill Street Residents' Association"
     add_spokesperson(chamber, name, ["Ann Lee", "Bo Diaz", "Cy Park", "Dee Shah"])
     _ = chamber.at_desk("Flo", :oppose)
@@ -109,9 +103,7 @@ test "everything fits on a projector at each stage of a hearing, however long th
     )
 
     text = filled(pattern, length)
-    clerk = signed_in("admin")
-    details = Details { title: text, minutes_each: 15, max_donors: 50 }
-    chamber = Chamber { clerk, id: clerk.send(Server.matters.post(details)) }
+    chamber = Chamber(Details { title: text, minutes_each: 15, max_donors: 50 })
     names = List.filled_by(7 + donors, number => filled(pattern, name_length, number))
     add_spokesperson(chamber, names[0], names[7..])
     for name in names[1..7] { _ = chamber.at_desk(name, :oppose) }
@@ -126,9 +118,9 @@ test "everything fits on a projector at each stage of a hearing, however long th
     tab.visit("/matters/{chamber.id}/display")
     expect tab.count(css(".display .alert")) == 1
     expect_to_fit(tab)
-    clerk.send(Server.hearings.schedule(chamber.seen(), Plan { ..tonight(), place: text }))
+    chamber.clerk.send(Server.hearings.schedule(chamber.seen(), Plan { ..tonight(), place: text }))
     expect_to_fit(tab)
-    clerk.send(Server.hearings.open(chamber.seen(), 10))
+    chamber.clerk.send(Server.hearings.open(chamber.seen(), 10))
     expect_to_fit(tab)
     chamber.start_next()
     expect_to_fit(tab)
@@ -147,7 +139,7 @@ test "everything fits on a projector at each stage of a hearing, however long th
 test "an ordinary title and name are shown in full" {
   set_time_limit(2m)
   play(() => {
-    chamber = rezoning()
+    chamber = Chamber(rezoning)
     donors = List.filled(4, Text("Alexandra Featherstonehaugh"))
     add_spokesperson(chamber, "Christopher Montgomery", donors)
     chamber.open()

@@ -19,10 +19,6 @@ fn trio() -> Trio {
   Trio { chamber, ann, bo, robert: chamber.spokesperson("Robert", :oppose) }
 }
 
-fn minutes(chamber: Chamber) -> List<Text> {
-  chamber.board().order.map(speaker => "{speaker.name} {speaker.minutes}")
-}
-
 test "a struck account's gift goes to nobody, and it stays off that list after a restart" {
   play(() => {
     Trio { chamber, ann, bo, robert } = trio()
@@ -30,7 +26,7 @@ test "a struck account's gift goes to nobody, and it stays off that list after a
     expect chamber.strike_out(robert, bo) == ""
     kill()
     start([])
-    expect minutes(chamber) == ["Ann 3", "Bo 3"] and stored_rows("addresses").size == 2
+    expect chamber.minutes() == ["Ann 3", "Bo 3"] and stored_rows("addresses").size == 2
     expect chamber.rows().map(row => (copy row.name, copy row.event))
       == [("Robert", :struck_out(Struck { repeated: "Bo", spokesperson: "Ann" }))]
 
@@ -74,8 +70,8 @@ test "the gifts that a struck spokesperson held stay given, until they're taken 
   play(() => {
     Trio { chamber, ann, bo, robert } = trio()
     expect ann.give(robert) == "" and chamber.strike_out(robert, bo) == ""
-    expect minutes(chamber) == ["Bo 3"] and ann.registration().standing is :stranded
-    expect ann.take_back(robert) == "" and minutes(chamber) == ["Ann 3", "Bo 3"]
+    expect chamber.minutes() == ["Bo 3"] and ann.registration().standing is :stranded
+    expect ann.take_back(robert) == "" and chamber.minutes() == ["Ann 3", "Bo 3"]
   })
 }
 
@@ -105,9 +101,9 @@ fn strike_out_robert(tab: BrowserTab) {
 test "a clerk strikes out a duplicate that has given its minutes away" with test_tabs {
   play(() => {
     Trio { chamber, ann, bo: _, robert } = trio()
-    expect robert.give(ann) == "" and minutes(chamber) == ["Ann 6", "Bo 3"]
+    expect robert.give(ann) == "" and chamber.minutes() == ["Ann 6", "Bo 3"]
     strike_out_robert(chamber.tab(chamber.clerk, "/registrations"))
-    expect minutes(chamber) == ["Ann 3", "Bo 3"]
+    expect chamber.minutes() == ["Ann 3", "Bo 3"]
   })
 }
 
@@ -210,7 +206,7 @@ test "whatever a duplicate has done with its unspoken minutes, a clerk can strik
 
     tab = chamber.tab(chamber.clerk, "/registrations")
     strike_out_robert(tab)
-    expect minutes(chamber) == left
+    expect chamber.minutes() == left
     expect not shown(tab, ".roster strong").has("Robert")
     expect stored_rows("addresses").size == stored_rows("entries").size
   })

@@ -9,10 +9,6 @@ import ./registration
 
 with scenarios
 
-fn minutes(chamber: Chamber) -> List<Text> {
-  chamber.board().order.map(speaker => "{speaker.name} {speaker.minutes}")
-}
-
 test "minutes are pooled up to the limit, and taking them back restores the donor's place" {
   play(() => {
     chamber = Chamber()
@@ -20,11 +16,11 @@ test "minutes are pooled up to the limit, and taking them back restores the dono
     (cy, di) = (chamber.resident("cy", :oppose), chamber.spokesperson("di", :oppose))
     expect ann.give(di) == "" and bo.give(di) == ""
     expect cy.give(di) == "di already has as many donors as are allowed."
-    expect minutes(chamber) == ["cy 3", "di 9"]
+    expect chamber.minutes() == ["cy 3", "di 9"]
 
     expect ann.take_back(di) == ""
     expect ann.take_back(di) == "They don't have your minutes."
-    expect minutes(chamber) == ["ann 3", "cy 3", "di 6"]
+    expect chamber.minutes() == ["ann 3", "cy 3", "di 6"]
   })
 }
 
@@ -76,7 +72,7 @@ test "once the speech begins, its minutes are fixed for good" {
     used = "Those minutes have already been used."
     expect ann.take_back(bo) == used and ann.give(cy) == used and bo.give(cy) == used
     expect refusal(ann.client, Server.registration.withdraw(ann.ticket)) == used
-    expect minutes(chamber) == ["cy 3"]
+    expect chamber.minutes() == ["cy 3"]
   })
 }
 
@@ -87,13 +83,13 @@ test "a gift is carried over, and waits for its donor if the spokesperson leaves
     expect ann.give(bo) == ""
     chamber.open()
     chamber.close()
-    expect minutes(chamber) == ["bo 6"]
+    expect chamber.minutes() == ["bo 6"]
 
     bo.client.send(Server.registration.withdraw(bo.ticket))
     _ = bo.client.send(Server.registration.register(chamber.id, :support, "1 Elm Street"))
-    expect minutes(chamber) == ["bo 3"] and ann.registration().standing is :stranded
+    expect chamber.minutes() == ["bo 3"] and ann.registration().standing is :stranded
     expect ann.take_back(bo) == ""
-    expect minutes(chamber) == ["bo 3", "ann 3"] and ann.registration().is_carried_over
+    expect chamber.minutes() == ["bo 3", "ann 3"] and ann.registration().is_carried_over
   })
 }
 

@@ -1,10 +1,10 @@
 import test_tabs
 import server/scenarios { wait }
 import ./account { joined, sign_in_by_form }
-import ./board { crowded }
 import ./chamber { Chamber, refusal, shown, tonight }
 import ./main { play }
 import ./registration
+import ./scenes { crowded }
 
 with scenarios
 

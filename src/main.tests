@@ -1,4 +1,4 @@
-// Scenes run the real main on a simulated network, disk and clock. items.tests has examples.
+// Scenes run the real main on a simulated network, disk and clock. chamber.tests has their helpers.
 import server/scenarios
 import ./account { joined }  // so that stet eval has it
 

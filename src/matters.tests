@@ -3,9 +3,9 @@ import time
 import server/scenarios { anonymous }
 import ../share/stages { Plan }
 import ./account { join_by_form, joined, signed_in }
-import ./board { crowded }
 import ./chamber { Chamber, shown, tonight }
 import ./main { play }
+import ./scenes { crowded }
 
 with scenarios
 
@@ -86,18 +86,16 @@ test "the first screen puts an open hearing first, and counts donors in the turn
 test "the first screen lists the open, the soonest, the newest without a date, and the concluded"
     with test_tabs {
   play(() => {
-    clerk = signed_in("admin")
-    [a, b, _, d, _, f] = ["A", "B", "C", "D", "E", "F"].map(title => {
-      Chamber { clerk, id: clerk.send(Server.matters.post(Details { title })) }
-    }) else panic("there are six")
+    [a, b, _, d, _, f] = ["A", "B", "C", "D", "E", "F"].map(title => Chamber(Details { title }))
+      else panic("there are six")
 
     for (chamber, year) in [(a, 2098), (b, 2099)] {
       starts = time.parse("{year}-03-01T19:00:00Z") else panic("that's a valid time")
-      clerk.send(Server.hearings.schedule(chamber.seen(), Plan { ..tonight(), starts }))
+      chamber.clerk.send(Server.hearings.schedule(chamber.seen(), Plan { ..tonight(), starts }))
     }
 
     d.open()
-    clerk.send(Server.hearings.conclude(f.seen(), 0))
+    f.clerk.send(Server.hearings.conclude(f.seen(), 0))
     expect shown(open_tab("/"), ".notice h2") == ["D", "A", "B", "E", "C", "F"]
   })
 }

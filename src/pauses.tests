@@ -7,17 +7,9 @@ import ./hearings
 import ./main { play }
 import ./people { invited }
 import ./podium
+import ./scenes { ann_speaking }
 
 with scenarios
-
-// Ann has just started, and Bo and Cy are waiting.
-pub fn ann_speaking() -> Chamber {
-  chamber = Chamber()
-  _ = chamber.three_residents()
-  chamber.open()
-  chamber.start_next()
-  chamber
-}
 
 test "a paused speaker keeps the podium and the minutes, and can be recorded" with test_tabs {
   play(() => {

@@ -1,10 +1,11 @@
 import test_tabs
 import server/scenarios { anonymous, wait }
 import ./account { joined }
-import ./board { crowded }
 import ./chamber { Chamber, refusal, shown }
 import ./main { play }
 import ./registration
+import ./scenes { crowded }
+import ./board
 
 with scenarios
 

@@ -5,12 +5,12 @@ import server/scenarios { anonymous, kill, move_clock, start, wait }
 import ./chamber { Chamber, pausing, refusal, resuming, shown }
 import ./hearings
 import ./main { play }
-import ./pauses { ann_speaking }
 import ./people { invited }
 import ./podium
 import ./registration
 import ./gifts
 import ./duplicates
+import ./scenes { ann_speaking }
 
 with scenarios
 

@@ -1,9 +1,9 @@
 import test_tabs { role }
 import server/scenarios { anonymous, kill, move_clock, start, wait }
-import ./board { crowded }
 import ./chamber { Chamber, refusal, shown }
 import ./main { play }
 import ./registration
+import ./scenes { crowded }
 
 with scenarios, test_tabs
 

@@ -2,11 +2,11 @@ import calls { Seen }
 import test_tabs { open_tab, role }
 import server/scenarios { anonymous, kill, start, stored_rows, wait }
 import ./account { join_by_form, joined }
-import ./board { crowded }
 import ./chamber { Chamber, refusal, shown }
 import ./podium
 import ./hearings
 import ./main { play }
+import ./scenes { crowded }
 
 with scenarios
 

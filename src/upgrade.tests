@@ -8,7 +8,7 @@ import ../share/details { Details }
 import ../share/positions { Position }
 import ./account { signed_in }
 import ./chamber { Chamber, refusal }
-import ./main
+import ./main { play_on }
 import ./registration
 import ./rows { Address, Entry, EntryIndexes, Matter, UserName }
 import ./state
@@ -53,8 +53,7 @@ fn upgraded_server() -> u8 {
 
 test "two cards that were saved before their names counted as one both keep their turn"
     with scenarios {
-  settings: [Str] = ["ADMIN_EMAIL=admin@example.com", "ADMIN_PASSWORD=a-password"]
-  scenarios.run(upgraded_server, settings: settings, () => {
+  play_on(upgraded_server, () => {
     chamber = Chamber { clerk: signed_in("admin"), id: 1 }
     expect chamber.order() == ["José", "Jose"]
     chamber.clerk.send(Server.registration.change_position(1, :neutral))

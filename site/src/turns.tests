@@ -23,7 +23,7 @@ fn opened(minutes: Length) -> Stage {
 }
 
 // Ann started at 9:00, and Bo is next.
-fn ann_speaking(timer: Timer) -> Board {
+fn board_with_timer(timer: Timer) -> Board {
   Board {
     podium: Podium { speaker: speaker(1, :support), started: nine, timer },
     order: [speaker(2, :oppose)],
@@ -39,14 +39,14 @@ fn starts(order: [Turn]) -> List<Duration> {
 
 test "a paused speaker is expected to resume at once, and use what they have left" {
   paused = Timer {}.paused(nine, nine + 1m)
-  expect starts(of(ann_speaking(paused), opened(30), Recesses {}, nine + 2m)) == [4m + 30s]
+  expect starts(of(board_with_timer(paused), opened(30), Recesses {}, nine + 2m)) == [4m + 30s]
   resumed = paused.resumed(nine, nine + 3m)
-  expect starts(of(ann_speaking(resumed), opened(30), Recesses {}, nine + 4m)) == [5m + 30s]
+  expect starts(of(board_with_timer(resumed), opened(30), Recesses {}, nine + 4m)) == [5m + 30s]
 }
 
 test "a speaker who is paused when they've run over has nothing left" {
   paused = Timer {}.paused(nine, nine + 4m)
-  expect starts(of(ann_speaking(paused), opened(30), Recesses {}, nine + 6m)) == [6m + 30s]
+  expect starts(of(board_with_timer(paused), opened(30), Recesses {}, nine + 6m)) == [6m + 30s]
 }
 
 // It was called at 9:01.
@@ -73,6 +73,6 @@ test "in a recess the times follow its expected end, or the present, and the mar
 }
 
 test "a speaker who was stopped by a recess is expected to finish after it" {
-  board = ann_speaking(Timer {}.paused(nine, nine + 1m))
+  board = board_with_timer(Timer {}.paused(nine, nine + 1m))
   expect starts(of(board, opened(30), recess_until(nine + 11m), nine + 1m)) == [13m + 30s]
 }
