@@ -3,7 +3,7 @@ import server/access_test { Customer }
 import server/scenarios { Reply, TestClient, anonymous, as_user, checkpoint }
 import server/two_worlds
 import ./account { UserName, joined, mailed_code, signed_in }
-import ./chamber { Chamber, pausing, resuming }
+import ./chamber { Chamber, pausing, resuming, withdrawing }
 import ./duplicates
 import ./gifts
 import ./main { play }
@@ -125,7 +125,7 @@ fn strike_out_first_speaker(chamber: Chamber) {
 
 // A card from the desk then takes their turn.
 fn remove_first_speaker(chamber: Chamber) {
-  chamber.clerk.send(Server.registration.withdraw(chamber.board().order[0].ticket))
+  chamber.remove(chamber.board().order[0].ticket)
   _ = chamber.at_desk("Cy", :oppose)
 }
 
@@ -189,7 +189,7 @@ fn set_up_users(name: Str) -> Customer {
   spokesperson = chamber.at_desk("A spokesperson", :oppose)
   undecided = user.send(Server.registration.register(chamber.id, :neutral, "{name} cottage"))
   user.send(Server.registration.change_position(undecided, :support))
-  user.send(Server.registration.withdraw(undecided))
+  user.send(withdrawing(undecided))
   ticket = user.send(Server.registration.register(chamber.id, :oppose, "{name} cottage"))
   admin.send(Server.gifts.set_spokesperson(spokesperson, true))
   user.send(Server.gifts.give(ticket, spokesperson))

@@ -167,6 +167,12 @@ pub fn Chamber.strike_out(self, duplicate: Resident, original: Resident) -> Text
   refusal(@clerk, Server.duplicates.strike_out(duplicate.ticket, original.ticket))
 }
 
+// This is the call that a resident makes to withdraw, and that a clerk makes to remove someone.
+pub fn withdrawing(ticket: Int) -> ExportCall<()> { Server.registration.withdraw(ticket) }
+
+pub fn Resident.withdraw(self) { @client.send(withdrawing(@ticket)) }
+pub fn Chamber.remove(self, ticket: Int) { @clerk.send(withdrawing(ticket)) }
+
 pub fn Resident.registration(self) -> Registration {
   @client.send(Server.registration.mine(@matter_id)) else panic("they aren't registered")
 }

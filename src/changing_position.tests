@@ -215,7 +215,7 @@ test "a donor whose spokesperson has left can change position, and the gift stay
   play(() => {
     Four { chamber, ann, cy, .. } = four()
     expect cy.give(ann) == ""
-    ann.client.send(Server.registration.withdraw(ann.ticket))
+    ann.withdraw()
     expect cy.change_to(:oppose) == "" and cy.registration().standing is :stranded
     expect cy.take_back(ann) == "" and chamber.order() == ["Bo", "Cy", "Dee"]
   })

@@ -115,7 +115,7 @@ test "the record shows each strike, and the struck account's page says why" with
     wait(1m)
     chamber.close()
     expect chamber.strike_out(cy, bo) == ""
-    bo.client.send(Server.registration.withdraw(bo.ticket))
+    bo.withdraw()
 
     tab = chamber.tab(anonymous(), "/record")
     expect shown(tab, ".strikes :is(strong, .position, small, .figure)") == [
@@ -194,7 +194,7 @@ test "whatever a duplicate has done with its unspoken minutes, a clerk can strik
       :given_to_original => expect robert.give(bo) == ""
       :stranded => {
         expect robert.give(ann) == ""
-        ann.client.send(Server.registration.withdraw(ann.ticket))
+        ann.withdraw()
         left = ["Bo 3"]
       }
       :pooled => {

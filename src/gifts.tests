@@ -1,7 +1,7 @@
 import calls { Seen }
 import test_tabs { wait }
 import server/scenarios { anonymous }
-import ./chamber { Chamber, refusal, shown }
+import ./chamber { Chamber, refusal, shown, withdrawing }
 import ./hearings
 import ./main { play }
 import ./podium
@@ -51,8 +51,7 @@ test "neither the spokesperson nor a clerk can move a resident's minutes" {
     expect ann.give(bo) == ""
     expect other.send(Server.gifts.take_back(ann.ticket, bo.ticket)) fails e
       and e.kind is :forbidden
-    expect refusal(chamber.clerk, Server.registration.withdraw(ann.ticket))
-      .contains("take them back first")
+    expect refusal(chamber.clerk, withdrawing(ann.ticket)).contains("take them back first")
   })
 }
 
@@ -71,7 +70,7 @@ test "once the speech begins, its minutes are fixed for good" {
     chamber.close()
     used = "Those minutes have already been used."
     expect ann.take_back(bo) == used and ann.give(cy) == used and bo.give(cy) == used
-    expect refusal(ann.client, Server.registration.withdraw(ann.ticket)) == used
+    expect refusal(ann.client, withdrawing(ann.ticket)) == used
     expect chamber.minutes() == ["cy 3"]
   })
 }
@@ -85,7 +84,7 @@ test "a gift is carried over, and waits for its donor if the spokesperson leaves
     chamber.close()
     expect chamber.minutes() == ["bo 6"]
 
-    bo.client.send(Server.registration.withdraw(bo.ticket))
+    bo.withdraw()
     _ = bo.client.send(Server.registration.register(chamber.id, :support, "1 Elm Street"))
     expect chamber.minutes() == ["bo 3"] and ann.registration().standing is :stranded
     expect ann.take_back(bo) == ""
@@ -171,7 +170,7 @@ test "a donor is told when their spokesperson leaves" with test_tabs {
     chamber = Chamber()
     (ann, bo) = (chamber.resident("ann", :oppose), chamber.spokesperson("bo", :oppose))
     expect ann.give(bo) == ""
-    bo.client.send(Server.registration.withdraw(bo.ticket))
+    bo.withdraw()
     tab = chamber.tab(ann.client)
     expect tab.is_visible(
       "Your spokesperson has left the list. Take your minutes back to use them."
@@ -186,7 +185,7 @@ test "a donor whose spokesperson left is still listed among those left unheard" 
     chamber = Chamber()
     (ann, bo) = (chamber.resident("ann", :oppose), chamber.spokesperson("bo", :oppose))
     expect ann.give(bo) == ""
-    bo.client.send(Server.registration.withdraw(bo.ticket))
+    bo.withdraw()
     chamber.clerk.send(Server.hearings.conclude(chamber.seen(), 1))
     expect chamber.tab(anonymous()).is_visible("ann")
   })
@@ -200,14 +199,13 @@ test "whatever becomes of a spokesperson, visitors find their donor in one place
     (zed, bo) = (chamber.resident("zed", :oppose), chamber.spokesperson("bo", :oppose))
     expect zed.give(bo) == ""
     chamber.open()
-    leaving = Server.registration.withdraw(bo.ticket)
     match Fate.all[each(0..Fate.all.size)] {
       :stays => {}
       :misses_call => chamber.clerk.send(Server.podium.pass_over(Seen.of(bo.ticket)))
-      :withdraws => bo.client.send(leaving)
-      :is_removed => chamber.clerk.send(leaving)
+      :withdraws => bo.withdraw()
+      :is_removed => chamber.remove(bo.ticket)
       :changes_sides => {
-        bo.client.send(leaving)
+        bo.withdraw()
         _ = bo.client.send(Server.registration.register(chamber.id, :support, "1 Elm Street"))
       }
     }

@@ -3,7 +3,6 @@ import server/scenarios { wait }
 import ./account { joined, sign_in_by_form }
 import ./chamber { Chamber, refusal, shown, tonight }
 import ./main { play }
-import ./registration
 import ./scenes { crowded }
 
 with scenarios
@@ -162,7 +161,7 @@ test "a matter is only concluded if what the clerk agreed to is still true" with
       :nothing => {}
       :gift_taken_back => expect ann.take_back(bo) == ""
       :card_added => _ = chamber.at_desk("Di", :neutral)
-      :card_removed => chamber.clerk.send(Server.registration.withdraw(cy))
+      :card_removed => chamber.remove(cy)
       :hearing_scheduled => chamber.schedule()
     }
 

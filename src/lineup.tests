@@ -3,7 +3,7 @@
 import calls { Seen }
 import server/scenarios { anonymous, wait }
 import ./board
-import ./chamber { Chamber, Resident, refusal, resuming }
+import ./chamber { Chamber, Resident, refusal, resuming, withdrawing }
 import ./gifts
 import ./main { play }
 import ./podium
@@ -206,7 +206,7 @@ fn Evening.register_again(edit self, person: Person, position: Position, is_remo
   (card, client) = (@card(person), copy @residents[person].client)
   is_allowed = card.holder == card.ticket and not card.is_used
   caller = if is_removed { copy @chamber.clerk } else { copy client }
-  expect (refusal(caller, Server.registration.withdraw(card.ticket)) == "") == is_allowed
+  expect (refusal(caller, withdrawing(card.ticket)) == "") == is_allowed
   expect client.send(Server.registration.was_removed(@chamber.id)) == (is_allowed and is_removed)
   if not is_allowed { return }
 

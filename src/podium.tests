@@ -1,7 +1,7 @@
 import test_tabs
 import server/scenarios { anonymous, wait }
 import ./account { joined }
-import ./chamber { Chamber, refusal, shown }
+import ./chamber { Chamber, refusal, shown, withdrawing }
 import ./main { play }
 import ./registration
 import ./scenes { crowded }
@@ -101,8 +101,7 @@ test "someone who has spoken can't get new minutes by withdrawing, or at the nex
     chamber.hear_next()
     chamber.close()
     for client in [copy ann.client, copy chamber.clerk] {
-      expect refusal(client, Server.registration.withdraw(ann.ticket))
-        == "Those minutes have already been used."
+      expect refusal(client, withdrawing(ann.ticket)) == "Those minutes have already been used."
     }
 
     expect refusal(ann.client, Server.registration.register(chamber.id, :neutral, "1 Elm Street"))

@@ -4,7 +4,7 @@ import calls { Seen }
 import tasks
 import server/scenarios { Call, anonymous }
 import ./account { joined, signed_in }
-import ./chamber { Chamber, pausing, resuming }
+import ./chamber { Chamber, pausing, resuming, withdrawing }
 import ./duplicates
 import ./gifts
 import ./hearings
@@ -132,7 +132,7 @@ test "of two calls to the podium, a pass and a withdrawal, only those that agree
       chamber.clerk.new_call(Server.podium.start(Seen.of(ann.ticket))),
       deputy.new_call(Server.podium.start(Seen.of(ann.ticket))),
       deputy.new_call(Server.podium.pass_over(Seen.of(ann.ticket))),
-      ann.client.new_call(Server.registration.withdraw(ann.ticket)),
+      ann.client.new_call(withdrawing(ann.ticket)),
     ]) else panic("each call has an answer")
 
     expect [started, also_started, withdrew].count(it => it) == 1
@@ -314,7 +314,7 @@ test "someone who withdraws as two clerks remove them is on the record only if a
   play(() => {
     (chamber, (deputy, _)) = (Chamber(), invited("deputy", :clerk))
     ann = chamber.resident("ann", :oppose)
-    call = Server.registration.withdraw(ann.ticket)
+    call = withdrawing(ann.ticket)
     accepted = at_once(
       [ann.client.new_call(call), chamber.clerk.new_call(call), deputy.new_call(call)],
       refused: 404,

@@ -1,6 +1,6 @@
 import test_tabs { role }
 import server/scenarios { anonymous, kill, move_clock, start, wait }
-import ./chamber { Chamber, refusal, shown }
+import ./chamber { Chamber, refusal, shown, withdrawing }
 import ./main { play }
 import ./registration
 import ./scenes { crowded }
@@ -108,7 +108,7 @@ test "a missed call explains two turns running, even after that person has withd
     chamber.pass_over_next()
     wait(1m)
     speak(chamber, 20s)
-    bo.client.send(Server.registration.withdraw(bo.ticket))
+    bo.withdraw()
 
     tab = chamber.tab(anonymous(), "/record")
     expect shown(tab, ".hearing strong") == ["Ann", "Bo", "Cy"]
@@ -148,16 +148,16 @@ test "removals keep their places among a speech, a recess and a missed call" {
     flo = chamber.at_desk("Flo", :neutral)
     chamber.open()
     chamber.start_next()
-    chamber.clerk.send(Server.registration.withdraw(flo))
+    chamber.remove(flo)
     chamber.call_recess()
-    expect refusal(chamber.clerk, Server.registration.withdraw(ann.ticket))
+    expect refusal(chamber.clerk, withdrawing(ann.ticket))
       == "Those minutes are being spoken right now."
-    chamber.clerk.send(Server.registration.withdraw(cy.ticket))
+    chamber.remove(cy.ticket)
     chamber.resume_hearing()
     chamber.record()
     chamber.pass_over_next()
     chamber.close()
-    chamber.clerk.send(Server.registration.withdraw(bo.ticket))
+    chamber.remove(bo.ticket)
 
     expect chamber.download() == [
       `1,"Mar 1, 2027, 9:00 AM",Ann,For,,3,0,Spoke,0`,

@@ -2,7 +2,7 @@ import calls { Seen }
 import test_tabs { open_tab, role }
 import server/scenarios { anonymous, kill, start, stored_rows, wait }
 import ./account { join_by_form, joined }
-import ./chamber { Chamber, refusal, shown }
+import ./chamber { Chamber, refusal, shown, withdrawing }
 import ./podium
 import ./hearings
 import ./main { play }
@@ -74,11 +74,10 @@ test "withdrawing erases the address and gives up the place" {
   play(() => {
     chamber = Chamber()
     (ann, _) = (chamber.resident("ann", :oppose), chamber.at_desk("bo", :oppose))
-    withdrawing = Server.registration.withdraw(ann.ticket)
-    ann.client.send(withdrawing)
+    ann.withdraw()
     expect stored_rows("addresses").size == 1
     _ = ann.client.send(Server.registration.register(chamber.id, :oppose, "1 Elm Street"))
-    expect refusal(ann.client, withdrawing) == "That registration has been withdrawn."
+    expect refusal(ann.client, withdrawing(ann.ticket)) == "That registration has been withdrawn."
     expect chamber.order() == ["bo", "ann"]
   })
 }
@@ -87,7 +86,7 @@ test "only the resident or a clerk can take them off the list" {
   play(() => {
     chamber = Chamber()
     (ann, bo) = (chamber.resident("ann", :oppose), chamber.resident("bo", :support))
-    removing = Server.registration.withdraw(ann.ticket)
+    removing = withdrawing(ann.ticket)
     expect refusal(bo.client, removing) == "That isn't your registration."
     expect anonymous().send(removing) fails e and e.kind is :signed_out
     chamber.clerk.send(removing)

@@ -1,7 +1,7 @@
 // A clerk takes someone else off a list.
 import test_tabs { BrowserTab, role }
 import server/scenarios { anonymous, kill, start, stored_rows, wait }
-import ./chamber { Chamber, refusal, shown }
+import ./chamber { Chamber, refusal, shown, withdrawing }
 import ./duplicates
 import ./hearings
 import ./main { play }
@@ -18,10 +18,10 @@ test "a clerk's removals are on the record, and the resident is told until they 
     chamber = Chamber()
     (ann, bo, _) = chamber.three_residents()
     flo = chamber.at_desk("Flo", :neutral)
-    bo.client.send(Server.registration.withdraw(bo.ticket))
-    chamber.clerk.send(Server.registration.withdraw(ann.ticket))
+    bo.withdraw()
+    chamber.remove(ann.ticket)
     wait(1m)
-    chamber.clerk.send(Server.registration.withdraw(flo))
+    chamber.remove(flo)
     downloaded: List<Text> = [
       `,"Mar 1, 2027, 9:00 AM",Ann,For,,,,Removed by a clerk,`,
       `,"Mar 1, 2027, 9:01 AM",Flo,Neutral,,,,Removed by a clerk,`,
@@ -65,11 +65,11 @@ test "a donor can't be removed, and a spokesperson's removal leaves their gifts 
     (ann, _, cy) = chamber.three_residents()
     expect cy.give(ann) == ""
     chamber.open()
-    expect refusal(chamber.clerk, Server.registration.withdraw(cy.ticket))
+    expect refusal(chamber.clerk, withdrawing(cy.ticket))
       == "Those minutes have been given away. Their owner has to take them back first."
     expect chamber.rows().is_empty()
 
-    chamber.clerk.send(Server.registration.withdraw(ann.ticket))
+    chamber.remove(ann.ticket)
     expect chamber.download() == [`1,"Mar 1, 2027, 9:00 AM",Ann,For,,,,Removed by a clerk,`]
     expect shown(chamber.tab(anonymous(), "/record"), ".hearing strong, .strikes strong") == ["Ann"]
     own = chamber.tab(cy.client)
@@ -103,7 +103,7 @@ test "a notice of removal is only for that matter, and outlasts its conclusion" 
     (chamber, other) = (Chamber(), Chamber())
     ann = chamber.resident("Ann", :support)
     own = chamber.tab(ann.client)
-    chamber.clerk.send(Server.registration.withdraw(ann.ticket))
+    chamber.remove(ann.ticket)
     wait(2s)
     expect is_told(own) and not is_told(other.tab(ann.client))
 
@@ -120,7 +120,7 @@ test "a card under a removed resident's name keeps them off, and each removal br
   play(() => {
     chamber = Chamber()
     ann = chamber.resident("Ann", :support)
-    chamber.clerk.send(Server.registration.withdraw(ann.ticket))
+    chamber.remove(ann.ticket)
     card = chamber.at_desk("ANN", :oppose)
     own = chamber.tab(ann.client)
     own.click(role(:radio, "Neutral"))
@@ -131,10 +131,10 @@ test "a card under a removed resident's name keeps them off, and each removal br
     )
     expect is_told(own)
 
-    chamber.clerk.send(Server.registration.withdraw(card))
+    chamber.remove(card)
     own.click("Register")
     expect shown(own, "aside .standing") == ["You're on the list."]
-    chamber.clerk.send(Server.registration.withdraw(ann.registration().ticket))
+    chamber.remove(ann.registration().ticket)
     wait(2s)
     expect is_told(own)
     expect chamber.download() == [
@@ -149,7 +149,7 @@ test "someone who is removed, returns and is struck out is told only of the stri
   play(() => {
     chamber = Chamber()
     bo = chamber.resident("Bo", :oppose)
-    chamber.clerk.send(Server.registration.withdraw(bo.ticket))
+    chamber.remove(bo.ticket)
     ann = chamber.resident("Ann", :support)
     again = bo.client.send(Server.registration.register(chamber.id, :support, "1 Elm Street"))
     chamber.clerk.send(Server.duplicates.strike_out(again, ann.ticket))
