@@ -1,23 +1,31 @@
-// The conditions behind `State.rules`. Each compares the data before a change with the data after.
+// The rules that `State.rules` puts every change through, in a file for each subject. A file names
+// its rules at the top, and then gives their conditions in that order. Each compares the data
+// before a change with the data after. The tests beside it break them, in the same order.
+//
+// `guard_rule` and `keeps_rule` both refuse to save a change that breaks the rule. The `proved
+// require` after a `keeps_rule` also has `stet prove` show that no mutation can break it.
+//
+// A few proofs are of a `spec fn`, which says what harm the rules prevent, and never runs. They sit
+// behind `if not tx.skips_proof`, which excuses the tests that break rules on purpose, as
+// `keeps_rule` does by itself. package.stet forbids the server to skip a proof.
+part safeguards/authority
+
+import server/saved_state { Tx }
 import ../share/stages { Recess, Recesses }
 import ../share/timers { Timer }
 import ./lineup
 import ./names
+import ./roles { Role }
 import ./rows { Entry, FinishedRecess, Incident, Speech, Strike }
 import ./state { State }
+
+fn is_by_clerk(tx: Tx) -> Bool { tx.role >= Role.clerk.rank() }
 
 pub fn proceedings_are_untouched(before: State, after: State) -> Bool {
   after.matters.all_changes(before.matters, (_, _, _) => false)
     and after.closed_hearings.all_changes(before.closed_hearings, (_, _, _) => false)
     and after.recesses.all_changes(before.recesses, (_, _, _) => false)
     and after.speeches.all_changes(before.speeches, (_, _, _) => false)
-}
-
-pub fn record_is_final(before: State, after: State) -> Bool {
-  after.closed_hearings.all_old_rows(before.closed_hearings, _ => false)
-    and after.recesses.all_old_rows(before.recesses, _ => false)
-    and after.incidents.all_old_rows(before.incidents, _ => false)
-    and after.speeches.all_old_rows(before.speeches, speech => speech.ended is none)
 }
 
 // ## Hearings
@@ -54,15 +62,6 @@ pub fn sessions_run_from_opening(before: State, after: State, now: Moment) -> Bo
 }
 
 // ## The list
-
-pub fn only_own_entries_change(before: State, after: State, user_id: Str) -> Bool {
-  after.entries.all_old_rows(before.entries, entry => entry.resident_id == user_id)
-    and after.entries.all_new_values(
-      before.entries,
-      entry => entry.resident_id,
-      id => id == user_id,
-    )
-}
 
 // A new entry is for the current hearing. Nothing that decides its place is ever edited, and nor is
 // its name, which the record shows. A change of position edits nothing else.

@@ -55,12 +55,12 @@ pub State is saved_state.Stored {
   keeps_jobs = true
   staff_role = Role.clerk.rank()  // The lowest rank for an export that takes `Staff`.
 
-  // This runs after every change, and if a rule is broken, nothing is saved. `proved require` also
-  // has `stet prove` show that no mutation can break that rule.
+  // This runs after every change, and if a rule is broken, nothing is saved. Each subject's rules
+  // are in a file in safeguards/.
   fn rules(before: State, after: State, edit tx: saved_state.Tx) {
     // A new table won't compile until it's listed here, which is the time to give it a rule.
     State {
-      names,
+      names: _,
       matters: _,
       closed_hearings: _,
       recesses: _,
@@ -68,36 +68,16 @@ pub State is saved_state.Stored {
       removal_notices: _,
       last_ticket: _,
       entries: _,
-      addresses,
+      addresses: _,
       speeches: _,
     } = after
 
+    safeguards.enforce_authority(before, after, edit tx)
+
     is_clerk = tx.role >= Role.clerk.rank()
-
-    only_own_name = names.all_changes(before.names, (member_id, _, _) => member_id == tx.user_id)
-    tx.guard_rule("only a clerk can set someone else's name", only_own_name or is_clerk)
-
-    only_own_address = addresses.all_old_rows(before.addresses, row => row.owner == tx.user_id)
-    tx.guard_rule("only a clerk can erase someone else's address", only_own_address or is_clerk)
 
     are_legible = safeguards.new_names_are_legible(before, after)
     tx.guard_rule("no new name is blank or disguised", are_legible)
-
-    kept_clerks = tx.keeps_rule(
-      "only a clerk runs a hearing",
-      is_clerk or safeguards.proceedings_are_untouched(before, after),
-    )
-    proved require kept_clerks
-
-    kept_record =
-      tx.keeps_rule("the record never changes", safeguards.record_is_final(before, after))
-    proved require kept_record
-
-    kept_owners = tx.keeps_rule(
-      "residents only change their own entries",
-      is_clerk or safeguards.only_own_entries_change(before, after, tx.user_id),
-    )
-    proved require kept_owners
 
     kept_places =
       tx.keeps_rule("nobody's place is forged", safeguards.places_are_genuine(before, after))

@@ -1,10 +1,11 @@
-// These tests break each rule in `State.rules` on purpose. The mutations never do, so nothing else
-// would notice if a rule were weakened or removed.
+// What the tests in safeguards/ share. They break each rule on purpose. The mutations never do, so
+// nothing else would notice if a rule were weakened or removed.
+import server/private_rows { Private }
+import server/saved_state
 import ../share/details { Details, DonorLimit }
 import ../share/positions { Position }
-import ../share/stages { Plan, Recess, Recesses, Stage }
-import ../share/timers { Timer }
-import ./rows { Strike }
+import ../share/stages { Plan, Stage }
+import ./rows { Address, ClosedHearing, Matter, UserName }
 
 const plan = Plan { starts: Moment.epoch(), place: "City Hall", minutes: 30 }
 
@@ -54,7 +55,7 @@ fn withdraw(edit db: State, ticket: Int) {
   db.addresses.remove(ticket)
 }
 
-// Returns the rule that stops `user_id` from making this edit, or "" if none does.
+// Returns the first rule that stops `user_id` from making this edit, or "" if none does.
 fn broken_rule(before: State, user_id: Str, make_edit: fn(edit State)) -> Text {
   role = if user_id == "clerk" { Role.clerk } else { Role.resident }
   var after = copy before, tx = saved_state.fake_tx(user_id, Moment.epoch(), role.rank())
@@ -62,12 +63,6 @@ fn broken_rule(before: State, user_id: Str, make_edit: fn(edit State)) -> Text {
   saved_state.run_rules(before, after, edit tx)
   broken = tx.broken_rule else return ""
   "{broken.text()}"
-}
-
-test "only a clerk can set someone else's name" {
-  expect broken_rule(State {}, each("ann", "clerk"), db => db.names.put("ann", "Ann")) == ""
-  expect broken_rule(State {}, "bo", db => db.names.put("ann", "Ann"))
-    == "only a clerk can set someone else's name"
 }
 
 test "a disguised name can't be saved, but an account that has one can still register" {
@@ -91,30 +86,6 @@ test "a disguised name can't be saved, but an account that has one can still reg
   })
 
   expect broken == if resident_id is none { rule } else { "" }
-}
-
-test "only a clerk can post a matter" {
-  matter = Matter { details: Details { title: "Mill Street" } }
-  expect broken_rule(State {}, "clerk", db => db.matters.put(1, matter)) == ""
-  expect broken_rule(State {}, "ann", db => db.matters.put(1, matter))
-    == "only a clerk runs a hearing"
-}
-
-test "a closed hearing can't be removed" {
-  var before = State {}
-  before.closed_hearings.put((1, 1), ClosedHearing { plan, closed: plan.ends() })
-  expect broken_rule(before, "clerk", db => db.closed_hearings.remove((1, 1)))
-    == "the record never changes"
-}
-
-test "a resident can't touch someone else's entry or address" {
-  before = second_hearing()
-  expect broken_rule(before, "ann", db => withdraw(edit db, ann)) == ""
-  rule = "residents only change their own entries"
-  expect broken_rule(before, "bo", db => db.entries.remove(ann)) == rule
-  expect broken_rule(before, "bo", db => db.entries.put(4, entry("di", :neutral))) == rule
-  expect broken_rule(before, "bo", db => db.addresses.remove(ann))
-    == "only a clerk can erase someone else's address"
 }
 
 test "an address can't outlive its entry, go missing, or be saved for another reader" {
@@ -324,13 +295,6 @@ test "nobody is dropped as a hearing is scheduled or opened, or as a matter is c
   })
 
   expect broken == "running a hearing drops nobody"
-}
-
-test "a recorded speech can't be removed, and a resident can't start one" {
-  expect broken_rule(after_bo_has_spoken(), "clerk", db => db.speeches.remove(bo))
-    == "the record never changes"
-  expect broken_rule(second_hearing(), "bo", db => db.speeches.put(bo, speech(:oppose)))
-    == "only a clerk runs a hearing"
 }
 
 test "nobody speaks before someone of their position who was carried over" {
