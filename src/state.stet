@@ -73,43 +73,12 @@ pub State is saved_state.Stored {
     } = after
 
     safeguards.enforce_authority(before, after, edit tx)
+    safeguards.enforce_list(before, after, edit tx)
 
     is_clerk = tx.role >= Role.clerk.rank()
 
-    are_legible = safeguards.new_names_are_legible(before, after)
-    tx.guard_rule("no new name is blank or disguised", are_legible)
-
-    kept_places =
-      tx.keeps_rule("nobody's place is forged", safeguards.places_are_genuine(before, after))
-    proved require kept_places
     if not tx.skips_proof {
       proved require safeguards.positions_change_no_wait(before, after)
-    }
-
-    kept_once = tx.keeps_rule(
-      "a resident is on a list only once",
-      safeguards.residents_register_once(before, after),
-    )
-    proved require kept_once
-
-    kept_names = tx.keeps_rule(
-      "a card from the desk shares its name with nobody on its list",
-      safeguards.desk_names_are_unique(before, after),
-    )
-    proved require kept_names
-
-    kept_concluded = tx.keeps_rule(
-      "a concluded matter takes no registration, gift or change of position",
-      safeguards.concluded_lists_are_shut(before, after),
-    )
-    proved require kept_concluded
-
-    kept_tickets = tx.keeps_rule("tickets count up", safeguards.tickets_count_up(before, after))
-    proved require kept_tickets
-    if not tx.skips_proof {
-      proved require if safeguards.all_tickets_were_issued(before) {
-        safeguards.newcomers_go_last(before, after)
-      }
     }
 
     kept_list = tx.keeps_rule(
@@ -123,12 +92,6 @@ pub State is saved_state.Stored {
       safeguards.proceedings_drop_nobody(before, after),
     )
     proved require kept_everyone
-
-    kept_addresses = tx.keeps_rule(
-      "an address is kept for its entry's resident, and only while they're listed",
-      safeguards.addresses_follow_entries(before, after),
-    )
-    proved require kept_addresses
 
     kept_numbers = tx.keeps_rule(
       "a hearing's number only goes up at its close",
