@@ -10,6 +10,7 @@
 // `keeps_rule` does by itself. package.stet forbids the server to skip a proof.
 part safeguards/authority
 part safeguards/list
+part safeguards/hearings
 
 import server/saved_state { Tx }
 import ../share/stages { Recess, Recesses }
@@ -27,39 +28,6 @@ pub fn proceedings_are_untouched(before: State, after: State) -> Bool {
     and after.closed_hearings.all_changes(before.closed_hearings, (_, _, _) => false)
     and after.recesses.all_changes(before.recesses, (_, _, _) => false)
     and after.speeches.all_changes(before.speeches, (_, _, _) => false)
-}
-
-// ## Hearings
-
-// Being carried over rests on a matter's hearing number. It starts at 1, and goes up by one exactly
-// when a session ends, which needs a free podium and puts that hearing on the record.
-pub fn hearings_count_up(before: State, after: State) -> Bool {
-  after.matters.all_changes(before.matters, (id, old_matter, new_matter) => {
-    matter = new_matter else return false
-    was = old_matter else return matter.hearing == 1
-    if was.stage is :in_session(plan) and matter.stage is not :in_session(_) {
-      matter.hearing == was.hearing + 1
-        and after.speeches.count_by(it => it.podium, id) == 0
-        and after.closed_hearings.get((id, was.hearing))?.plan == plan
-    } else {
-      matter.hearing == was.hearing
-    }
-  })
-}
-
-pub fn only_closes_are_recorded(before: State, after: State) -> Bool {
-  after.closed_hearings.all_changes(before.closed_hearings, ((id, number), _, _) => {
-    before.matters.get(id)?.hearing == number and after.matters.get(id)?.hearing != number
-  })
-}
-
-// The rule that a speech starts in time relies on this one.
-pub fn sessions_run_from_opening(before: State, after: State, now: Moment) -> Bool {
-  after.matters.all_changes(before.matters, (_, old_matter, new_matter) => {
-    some(:in_session(plan)) = new_matter?.stage else return true
-    some(:in_session(was)) = old_matter?.stage else return plan.starts == now
-    plan.starts == was.starts and plan.minutes >= was.minutes
-  })
 }
 
 pub fn only_owners_change_position(before: State, after: State, user_id: Str) -> Bool {
@@ -93,18 +61,6 @@ pub spec fn positions_change_no_wait(before: State, after: State) -> Bool {
 spec fn hearings_waited(db: State, ticket: Int) -> Int? {
   entry = try db.entries.row(ticket)
   (try db.matters.row(entry.matter_id)).hearing - entry.first_hearing
-}
-
-pub fn closing_keeps_the_list(before: State, after: State) -> Bool {
-  after.entries.all_old_rows(before.entries, entry => {
-    after.matters.get(entry.matter_id)?.hearing == before.matters.get(entry.matter_id)?.hearing
-  })
-}
-
-// Carrying people over would be no use if the next hearing's opening could clear the list.
-pub fn proceedings_drop_nobody(before: State, after: State) -> Bool {
-  after.entries.all_changes(before.entries, (_, _, new_entry) => new_entry is not none)
-    or proceedings_are_untouched(before, after)
 }
 
 // ## Turns

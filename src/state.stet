@@ -74,42 +74,13 @@ pub State is saved_state.Stored {
 
     safeguards.enforce_authority(before, after, edit tx)
     safeguards.enforce_list(before, after, edit tx)
+    safeguards.enforce_hearings(before, after, edit tx)
 
     is_clerk = tx.role >= Role.clerk.rank()
 
     if not tx.skips_proof {
       proved require safeguards.positions_change_no_wait(before, after)
     }
-
-    kept_list = tx.keeps_rule(
-      "closing a hearing drops nobody",
-      safeguards.closing_keeps_the_list(before, after),
-    )
-    proved require kept_list
-
-    kept_everyone = tx.keeps_rule(
-      "running a hearing drops nobody",
-      safeguards.proceedings_drop_nobody(before, after),
-    )
-    proved require kept_everyone
-
-    kept_numbers = tx.keeps_rule(
-      "a hearing's number only goes up at its close",
-      safeguards.hearings_count_up(before, after),
-    )
-    proved require kept_numbers
-
-    kept_closes = tx.keeps_rule(
-      "a hearing is only recorded as it closes",
-      safeguards.only_closes_are_recorded(before, after),
-    )
-    proved require kept_closes
-
-    kept_sessions = tx.keeps_rule(
-      "a hearing runs from its opening, and is never shortened",
-      safeguards.sessions_run_from_opening(before, after, tx.now),
-    )
-    proved require kept_sessions
 
     kept_time = tx.keeps_rule(
       "a recess neither adds to a hearing's time nor takes from it",
