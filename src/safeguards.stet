@@ -11,6 +11,7 @@
 part safeguards/authority
 part safeguards/list
 part safeguards/hearings
+part safeguards/gifts
 
 import server/saved_state { Tx }
 import ../share/stages { Recess, Recesses }
@@ -353,34 +354,7 @@ fn new_incident(before: State, after: State, matter_id: Int) -> Incident? {
   if before.incidents.has(key) { none } else { after.incidents.get(key) }
 }
 
-// ## Minutes
-// An entry's minutes belong to one ticket at a time, and a ticket has at most one speech. So if
-// they can't move to or from a speech that has begun, they're used only once.
-
-// The one exception is a donor who is struck out on the record.
-pub fn only_owners_move_minutes(before: State, after: State, user_id: Str) -> Bool {
-  after.entries.all_changes(before.entries, (ticket, old_entry, new_entry) => {
-    if old_entry?.given_to == new_entry?.given_to or old_entry?.resident_id == user_id {
-      return true
-    }
-
-    (some(was), none) = (old_entry, new_entry) else return false
-    incident = new_incident(before, after, was.matter_id) else return false
-    incident.ticket == ticket and incident.kind is :struck_out(_)
-  })
-}
-
-pub fn spoken_minutes_stay(before: State, after: State) -> Bool {
-  after.entries.all_changes(before.entries, (ticket, old_entry, new_entry) => {
-    was = old_entry else return true
-    holder = was.given_to else ticket
-    entry = new_entry else return not before.speeches.has(holder)
-    new_holder = entry.given_to else ticket
-    new_holder == holder or not (before.speeches.has(holder) or after.speeches.has(new_holder))
-  })
-}
-
-// The rule above lets minutes move again if their speech is removed, and this one limits that.
+// `spoken_minutes_stay` lets minutes move again if their speech is removed, and this limits that.
 pub fn only_false_starts_are_undone(before: State, after: State, now: Moment) -> Bool {
   after.speeches.all_changes(before.speeches, (_, old_speech, new_speech) => {
     (some(was), none) = (old_speech, new_speech) else return true
@@ -388,20 +362,7 @@ pub fn only_false_starts_are_undone(before: State, after: State, now: Moment) ->
   })
 }
 
-pub fn gifts_go_to_allies(before: State, after: State) -> Bool {
-  after.entries.all_changes(before.entries, (_, old_entry, new_entry) => {
-    donor = new_entry else return true
-    to = donor.given_to else return true
-    if old_entry?.given_to == to { return true }
-    after.entries.get(to) is some(receiver)
-      and receiver.is_spokesperson
-      and receiver.given_to is none
-      and receiver.matter_id == donor.matter_id
-      and receiver.position == donor.position
-  })
-}
-
-// The rule above only tests a gift as it's made.
+// `gifts_go_to_allies` only tests a gift as it's made.
 pub fn gifts_stay_with_allies(before: State, after: State) -> Bool {
   after.entries.all_changes(before.entries, (ticket, old_entry, new_entry) => {
     (some(was), some(entry)) = (old_entry, new_entry) else return true
@@ -424,35 +385,6 @@ spec fn is_given_across(db: State, ticket: Int) -> Bool {
     and donor.given_to is some(to)
     and db.entries.row(to) is some(holder)
     and holder.position != donor.position
-}
-
-// One gift stops a spokesperson from giving their own minutes, so nobody is made one unasked. A
-// card from the desk can't give its minutes anyway.
-pub fn only_owners_offer(before: State, after: State, user_id: Str) -> Bool {
-  after.entries.all_changes(before.entries, (_, old_entry, new_entry) => {
-    entry = new_entry else return true
-    is_new_offer = entry.is_spokesperson and old_entry?.is_spokesperson != true
-    not is_new_offer or entry.resident_id is none or entry.resident_id == user_id
-  })
-}
-
-// Only a new gift is tested, since lowering the limit undoes none.
-pub fn donors_are_limited(before: State, after: State) -> Bool {
-  after.entries.all_changes(before.entries, (_, old_entry, new_entry) => {
-    donor = new_entry else return true
-    to = donor.given_to else return true
-    if old_entry?.given_to == to { return true }
-    after.matters.get(donor.matter_id) is some(matter)
-      and after.entries.count_by(it => it.given_to, to) <= matter.details.max_donors
-  })
-}
-
-// A chain could also form by a gift to a donor, which `gifts_go_to_allies` rules out.
-pub fn minutes_are_not_passed_on(before: State, after: State) -> Bool {
-  after.entries.all_changes(before.entries, (ticket, old_entry, new_entry) => {
-    to = new_entry?.given_to else return true
-    old_entry?.given_to == to or after.entries.count_by(it => it.given_to, ticket) == 0
-  })
 }
 
 pub fn speeches_get_their_minutes(before: State, after: State) -> Bool {

@@ -75,6 +75,7 @@ pub State is saved_state.Stored {
     safeguards.enforce_authority(before, after, edit tx)
     safeguards.enforce_list(before, after, edit tx)
     safeguards.enforce_hearings(before, after, edit tx)
+    safeguards.enforce_gifts(before, after, edit tx)
 
     is_clerk = tx.role >= Role.clerk.rank()
 
@@ -100,39 +101,11 @@ pub State is saved_state.Stored {
     )
     proved require kept_hours
 
-    kept_donors = tx.keeps_rule(
-      "only their owner gives minutes or takes them back",
-      safeguards.only_owners_move_minutes(before, after, tx.user_id),
-    )
-    proved require kept_donors
-
-    kept_spoken = tx.keeps_rule(
-      "minutes don't move once a speech has begun",
-      safeguards.spoken_minutes_stay(before, after),
-    )
-    proved require kept_spoken
-
     kept_used = tx.keeps_rule(
       "a speech that has run 30 seconds is never undone",
       safeguards.only_false_starts_are_undone(before, after, tx.now),
     )
     proved require kept_used
-
-    kept_gifts = tx.keeps_rule(
-      "minutes go to a spokesperson of the same position",
-      safeguards.gifts_go_to_allies(before, after),
-    )
-    proved require kept_gifts
-
-    kept_limit = tx.keeps_rule(
-      "no gift takes a spokesperson over the limit on donors",
-      safeguards.donors_are_limited(before, after),
-    )
-    proved require kept_limit
-
-    kept_holders =
-      tx.keeps_rule("minutes aren't passed on", safeguards.minutes_are_not_passed_on(before, after))
-    proved require kept_holders
 
     kept_pools = tx.keeps_rule(
       "a speech gets just the minutes that its speaker holds",
@@ -208,12 +181,6 @@ pub State is saved_state.Stored {
       safeguards.struck_accounts_stay_off(before, after),
     )
     proved require kept_struck
-
-    kept_offers = tx.keeps_rule(
-      "only a resident makes themselves a spokesperson",
-      safeguards.only_owners_offer(before, after, tx.user_id),
-    )
-    proved require kept_offers
 
     kept_positions = tx.keeps_rule(
       "only a resident changes their own position",
