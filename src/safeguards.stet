@@ -12,6 +12,7 @@ part safeguards/authority
 part safeguards/list
 part safeguards/hearings
 part safeguards/gifts
+part safeguards/positions
 
 import server/saved_state { Tx }
 import ../share/stages { Recess, Recesses }
@@ -29,39 +30,6 @@ pub fn proceedings_are_untouched(before: State, after: State) -> Bool {
     and after.closed_hearings.all_changes(before.closed_hearings, (_, _, _) => false)
     and after.recesses.all_changes(before.recesses, (_, _, _) => false)
     and after.speeches.all_changes(before.speeches, (_, _, _) => false)
-}
-
-pub fn only_owners_change_position(before: State, after: State, user_id: Str) -> Bool {
-  after.entries.all_changes(before.entries, (_, old_entry, new_entry) => {
-    (some(was), some(entry)) = (old_entry, new_entry) else return true
-    was.position == entry.position or was.resident_id is none or was.resident_id == user_id
-  })
-}
-
-pub fn speakers_keep_their_position(before: State, after: State) -> Bool {
-  after.entries.all_changes(before.entries, (ticket, old_entry, new_entry) => {
-    (some(was), some(entry)) = (old_entry, new_entry) else return true
-    was.position == entry.position or not after.speeches.has(entry.given_to else ticket)
-  })
-}
-
-// Whenever anyone's position changes, everyone keeps their ticket, and has been carried over as
-// many times as before.
-pub spec fn positions_change_no_wait(before: State, after: State) -> Bool {
-  every changer: Int {
-    every ticket: Int {
-      if before.entries.row(changer) is some(was)
-          and after.entries.row(changer) is some(entry)
-          and was.position != entry.position {
-        hearings_waited(before, ticket) == hearings_waited(after, ticket)
-      }
-    }
-  }
-}
-
-spec fn hearings_waited(db: State, ticket: Int) -> Int? {
-  entry = try db.entries.row(ticket)
-  (try db.matters.row(entry.matter_id)).hearing - entry.first_hearing
 }
 
 // ## Turns
@@ -360,31 +328,6 @@ pub fn only_false_starts_are_undone(before: State, after: State, now: Moment) ->
     (some(was), none) = (old_speech, new_speech) else return true
     now - was.started < 30s
   })
-}
-
-// `gifts_go_to_allies` only tests a gift as it's made.
-pub fn gifts_stay_with_allies(before: State, after: State) -> Bool {
-  after.entries.all_changes(before.entries, (ticket, old_entry, new_entry) => {
-    (some(was), some(entry)) = (old_entry, new_entry) else return true
-    if was.position == entry.position { return true }
-    has_spokesperson = entry.given_to is some(to) and after.entries.has(to)
-    not has_spokesperson and after.entries.count_by(it => it.given_to, ticket) == 0
-  })
-}
-
-// This is the harm that those two rules prevent: minutes that would be spoken for another position
-// than their donor's.
-pub spec fn no_gift_crosses_sides(before: State, after: State) -> Bool {
-  every ticket: Int {
-    is_given_across(before, ticket) or not is_given_across(after, ticket)
-  }
-}
-
-spec fn is_given_across(db: State, ticket: Int) -> Bool {
-  db.entries.row(ticket) is some(donor)
-    and donor.given_to is some(to)
-    and db.entries.row(to) is some(holder)
-    and holder.position != donor.position
 }
 
 pub fn speeches_get_their_minutes(before: State, after: State) -> Bool {

@@ -76,12 +76,9 @@ pub State is saved_state.Stored {
     safeguards.enforce_list(before, after, edit tx)
     safeguards.enforce_hearings(before, after, edit tx)
     safeguards.enforce_gifts(before, after, edit tx)
+    safeguards.enforce_positions(before, after, edit tx)
 
     is_clerk = tx.role >= Role.clerk.rank()
-
-    if not tx.skips_proof {
-      proved require safeguards.positions_change_no_wait(before, after)
-    }
 
     kept_time = tx.keeps_rule(
       "a recess neither adds to a hearing's time nor takes from it",
@@ -181,29 +178,6 @@ pub State is saved_state.Stored {
       safeguards.struck_accounts_stay_off(before, after),
     )
     proved require kept_struck
-
-    kept_positions = tx.keeps_rule(
-      "only a resident changes their own position",
-      safeguards.only_owners_change_position(before, after, tx.user_id),
-    )
-    proved require kept_positions
-
-    kept_speakers = tx.keeps_rule(
-      "a position doesn't change once its minutes are spoken",
-      safeguards.speakers_keep_their_position(before, after),
-    )
-    proved require kept_speakers
-
-    kept_allies = tx.keeps_rule(
-      "a donor and their spokesperson keep the same position",
-      safeguards.gifts_stay_with_allies(before, after),
-    )
-    proved require kept_allies
-    if not tx.skips_proof {
-      proved require if safeguards.all_tickets_were_issued(before) {
-        safeguards.no_gift_crosses_sides(before, after)
-      }
-    }
   }
 
   // This runs after every change too, and a new release runs it on all the rows before it starts.
