@@ -77,6 +77,7 @@ pub State is saved_state.Stored {
     safeguards.enforce_hearings(before, after, edit tx)
     safeguards.enforce_gifts(before, after, edit tx)
     safeguards.enforce_positions(before, after, edit tx)
+    safeguards.enforce_speeches(before, after, edit tx)
 
     is_clerk = tx.role >= Role.clerk.rank()
 
@@ -91,41 +92,6 @@ pub State is saved_state.Stored {
       safeguards.recesses_are_recorded(before, after, tx.now),
     )
     proved require kept_recesses
-
-    kept_hours = tx.keeps_rule(
-      "a speech only starts while a hearing has time left",
-      safeguards.speeches_start_in_time(before, after, tx.now),
-    )
-    proved require kept_hours
-
-    kept_used = tx.keeps_rule(
-      "a speech that has run 30 seconds is never undone",
-      safeguards.only_false_starts_are_undone(before, after, tx.now),
-    )
-    proved require kept_used
-
-    kept_pools = tx.keeps_rule(
-      "a speech gets just the minutes that its speaker holds",
-      safeguards.speeches_get_their_minutes(before, after),
-    )
-    proved require kept_pools
-
-    kept_equal =
-      tx.keeps_rule("everyone gets the same minutes", safeguards.minutes_stay_equal(before, after))
-    proved require kept_equal
-
-    kept_speeches =
-      tx.keeps_rule("no speech is forged", safeguards.speeches_are_genuine(before, after, tx.now))
-    proved require kept_speeches
-
-    kept_timers = tx.keeps_rule(
-      "a speaker is charged for just the time that their clock ran",
-      safeguards.speakers_are_charged_exactly(before, after, tx.now),
-    )
-    proved require kept_timers
-    if not tx.skips_proof {
-      proved require safeguards.speeches_add_up(before, after)
-    }
 
     kept_silence = tx.keeps_rule(
       "no speaker's clock runs in a recess",
