@@ -78,26 +78,9 @@ pub State is saved_state.Stored {
     safeguards.enforce_gifts(before, after, edit tx)
     safeguards.enforce_positions(before, after, edit tx)
     safeguards.enforce_speeches(before, after, edit tx)
+    safeguards.enforce_recesses(before, after, edit tx)
 
     is_clerk = tx.role >= Role.clerk.rank()
-
-    kept_time = tx.keeps_rule(
-      "a recess neither adds to a hearing's time nor takes from it",
-      safeguards.recesses_just_stop_the_clock(before, after, tx.now),
-    )
-    proved require kept_time
-
-    kept_recesses = tx.keeps_rule(
-      "every finished recess is on the record, and no other",
-      safeguards.recesses_are_recorded(before, after, tx.now),
-    )
-    proved require kept_recesses
-
-    kept_silence = tx.keeps_rule(
-      "no speaker's clock runs in a recess",
-      safeguards.recesses_are_silent(before, after),
-    )
-    proved require kept_silence
 
     kept_turns =
       tx.keeps_rule("nobody speaks out of turn", safeguards.turns_are_fair(before, after))
