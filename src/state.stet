@@ -79,24 +79,9 @@ pub State is saved_state.Stored {
     safeguards.enforce_positions(before, after, edit tx)
     safeguards.enforce_speeches(before, after, edit tx)
     safeguards.enforce_recesses(before, after, edit tx)
+    safeguards.enforce_turns(before, after, edit tx)
 
     is_clerk = tx.role >= Role.clerk.rank()
-
-    kept_turns =
-      tx.keeps_rule("nobody speaks out of turn", safeguards.turns_are_fair(before, after))
-    proved require kept_turns
-
-    kept_calls = tx.keeps_rule(
-      "nobody is passed over without being called",
-      safeguards.only_the_called_are_passed_over(before, after, is_clerk, tx.now),
-    )
-    proved require kept_calls
-
-    kept_returns = tx.keeps_rule(
-      "after a second missed call, only a clerk checks someone in",
-      is_clerk or safeguards.only_first_absences_end(before, after),
-    )
-    proved require kept_returns
 
     kept_missed = tx.keeps_rule(
       "every missed call is on the record",
