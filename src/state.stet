@@ -80,38 +80,7 @@ pub State is saved_state.Stored {
     safeguards.enforce_speeches(before, after, edit tx)
     safeguards.enforce_recesses(before, after, edit tx)
     safeguards.enforce_turns(before, after, edit tx)
-
-    is_clerk = tx.role >= Role.clerk.rank()
-
-    kept_missed = tx.keeps_rule(
-      "every missed call is on the record",
-      safeguards.missed_calls_are_recorded(before, after),
-    )
-    proved require kept_missed
-
-    kept_incidents = tx.keeps_rule(
-      "no incident is forged",
-      safeguards.incidents_are_genuine(before, after, is_clerk, tx.user_id, tx.now),
-    )
-    proved require kept_incidents
-
-    kept_departures = tx.keeps_rule(
-      "nobody leaves a list except by withdrawing, or on the record",
-      safeguards.departures_are_recorded(before, after, tx.user_id),
-    )
-    proved require kept_departures
-
-    kept_notices = tx.keeps_rule(
-      "a resident whom a clerk removes has a notice, until they register again",
-      safeguards.notices_follow_removals(before, after),
-    )
-    proved require kept_notices
-
-    kept_struck = tx.keeps_rule(
-      "an account that's struck out stays off that list",
-      safeguards.struck_accounts_stay_off(before, after),
-    )
-    proved require kept_struck
+    safeguards.enforce_incidents(before, after, edit tx)
   }
 
   // This runs after every change too, and a new release runs it on all the rows before it starts.
