@@ -4,10 +4,7 @@
 //
 // `guard_rule` and `keeps_rule` both refuse to save a change that breaks the rule. With the
 // `proved require` after a `keeps_rule`, `stet prove` also shows that no mutation can break it.
-//
-// A few proofs are of a `spec fn`, which says what harm the rules prevent, and never runs. They sit
-// behind `if not tx.skips_proof`, which excuses the tests that break rules on purpose, as
-// `keeps_rule` does by itself. package.stet forbids the server to skip a proof.
+// A `spec fn` says what harm the rules prevent, and `State.rules` has that proved too.
 part safeguards/authority
 part safeguards/list
 part safeguards/hearings

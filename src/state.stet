@@ -81,6 +81,22 @@ pub State is saved_state.Stored {
     safeguards.enforce_recesses(before, after, edit tx)
     safeguards.enforce_turns(before, after, edit tx)
     safeguards.enforce_incidents(before, after, edit tx)
+
+    // These four never run. They prove that the rules above prevent the harm that they're meant to.
+    // The `if` excuses the tests that break rules on purpose, as `keeps_rule` does by itself, and
+    // package.stet forbids the server to skip a proof. Keep at least one `proved require` here,
+    // since the subjects' own only pass on to each mutation through a function that has one.
+    if not tx.skips_proof {
+      proved require safeguards.positions_change_no_wait(before, after)
+      proved require safeguards.speeches_add_up(before, after)
+      proved require if safeguards.all_tickets_were_issued(before) {
+        safeguards.newcomers_go_last(before, after)
+      }
+
+      proved require if safeguards.all_tickets_were_issued(before) {
+        safeguards.no_gift_crosses_sides(before, after)
+      }
+    }
   }
 
   // This runs after every change too, and a new release runs it on all the rows before it starts.

@@ -27,10 +27,6 @@ pub fn enforce_list(before: State, after: State, edit tx: Tx) {
   kept_tickets = tx.keeps_rule("tickets count up", tickets_count_up(before, after))
   proved require kept_tickets
 
-  if not tx.skips_proof {
-    proved require if all_tickets_were_issued(before) { newcomers_go_last(before, after) }
-  }
-
   kept_addresses = tx.keeps_rule(
     "an address is kept for its entry's resident, and only while they're listed",
     addresses_follow_entries(before, after),
@@ -100,7 +96,7 @@ fn tickets_count_up(before: State, after: State) -> Bool {
 
 // This is the harm that tickets prevent. A newcomer goes behind everyone on the list, and doesn't
 // inherit the gifts that were made to someone who left.
-spec fn newcomers_go_last(before: State, after: State) -> Bool {
+pub spec fn newcomers_go_last(before: State, after: State) -> Bool {
   every newcomer: Int {
     every ticket: Int {
       if before.entries.row(newcomer) is none

@@ -19,14 +19,6 @@ pub fn enforce_positions(before: State, after: State, edit tx: Tx) {
     gifts_stay_with_allies(before, after),
   )
   proved require kept_allies_together
-
-  if not tx.skips_proof {
-    proved require if all_tickets_were_issued(before) { no_gift_crosses_sides(before, after) }
-  }
-
-  if not tx.skips_proof {
-    proved require positions_change_no_wait(before, after)
-  }
 }
 
 fn only_owners_change_position(before: State, after: State, user_id: Str) -> Bool {
@@ -55,7 +47,7 @@ fn gifts_stay_with_allies(before: State, after: State) -> Bool {
 
 // This is the harm that those two rules prevent: minutes that would be spoken for another position
 // than their donor's.
-spec fn no_gift_crosses_sides(before: State, after: State) -> Bool {
+pub spec fn no_gift_crosses_sides(before: State, after: State) -> Bool {
   every ticket: Int {
     is_given_across(before, ticket) or not is_given_across(after, ticket)
   }
@@ -70,7 +62,7 @@ spec fn is_given_across(db: State, ticket: Int) -> Bool {
 
 // Whenever anyone's position changes, everyone keeps their ticket, and has been carried over as
 // many times as before.
-spec fn positions_change_no_wait(before: State, after: State) -> Bool {
+pub spec fn positions_change_no_wait(before: State, after: State) -> Bool {
   every changer: Int {
     every ticket: Int {
       if before.entries.row(changer) is some(was)

@@ -33,10 +33,6 @@ pub fn enforce_speeches(before: State, after: State, edit tx: Tx) {
     speakers_are_charged_exactly(before, after, tx.now),
   )
   proved require kept_exact_charges
-
-  if not tx.skips_proof {
-    proved require speeches_add_up(before, after)
-  }
 }
 
 fn speeches_start_in_time(before: State, after: State, now: Moment) -> Bool {
@@ -116,7 +112,7 @@ fn speakers_are_charged_exactly(before: State, after: State, now: Moment) -> Boo
 
 // This is the harm that the rule above prevents: a charge for more than the whole speech, or for
 // less than nothing.
-spec fn speeches_add_up(before: State, after: State) -> Bool {
+pub spec fn speeches_add_up(before: State, after: State) -> Bool {
   every ticket: Int {
     if after.speeches.row(ticket) is some(speech) {
       speech.adds_up() or (before.speeches.row(ticket) is some(was) and not was.adds_up())
