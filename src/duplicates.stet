@@ -3,7 +3,7 @@ import calls
 import server/backend { Staff, Tx, User }
 import ./access
 import ./gifts
-import ./rows { Incident, Strike }
+import ./incidents
 import ./state { State }
 
 // Its minutes go to nobody, and any gifts that it held stay given.
@@ -24,22 +24,8 @@ export mutation strike_out(_: Staff, edit db: State, edit tx: Tx, ticket: Int, o
     fail calls.invalid("Choose another registration on this matter.")
   }
 
-  db.add_incident(entry.matter_id, Incident {
-    ticket,
-    name: entry.name,
-    position: entry.position,
-    hearing: access.matter(db, entry.matter_id).open_hearing(),
-    at: tx.now,
-    kind: :struck_out(Strike {
-      resident_id: entry.resident_id,
-      original,
-      original_name: repeated.name,
-      spokesperson: if entry.given_to is some(to) { db.entries.get(to)?.name } else { none },
-    }),
-  })
-
-  db.entries.remove(ticket)
-  db.addresses.remove(ticket)
+  incidents.add_strike(edit db, ticket, entry, original, repeated, tx.now)
+  db.erase_entry(ticket)
 }
 
 export query was_struck_out(user: User?, db: State, matter_id: Int) -> Bool by anyone {

@@ -5,9 +5,10 @@ import ../share/false_starts
 import ../share/timers { Timer }
 import ./access
 import ./hearings
+import ./incidents
 import ./lineup
 import ./rotation
-import ./rows { Entry, Incident, Matter, Speech }
+import ./rows { Entry, Matter, Speech }
 import ./state { State }
 
 export mutation start(_: Staff, edit db: State, edit tx: Tx, called: Seen<Int>) {
@@ -35,14 +36,7 @@ export mutation pass_over(_: Staff, edit db: State, edit tx: Tx, called: Seen<In
   ticket = called.value
   (matter, entry) = call(db, ticket, tx.now)
   db.entries.put(ticket, Entry { ..entry, missed_hearing: matter.hearing })
-  db.add_incident(entry.matter_id, Incident {
-    ticket,
-    name: entry.name,
-    position: entry.position,
-    hearing: matter.hearing,
-    at: tx.now,
-    kind: :missed_call,
-  })
+  incidents.add_missed_call(edit db, ticket, entry, tx.now)
 }
 
 // `pauses` is how many the clerk's screen knew of, so a press that's late can't undo a newer one.

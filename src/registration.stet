@@ -6,10 +6,11 @@ import ../share/positions { Position }
 import ./access
 import ./account { UserName }
 import ./gifts
+import ./incidents
 import ./lineup { Standing }
 import ./names
 import ./roles { Role }
-import ./rows { Entry, Incident }
+import ./rows { Entry }
 import ./state { State }
 
 pub type Address = rows.Address
@@ -116,21 +117,8 @@ export mutation withdraw(user: User, edit db: State, edit tx: Tx, ticket: Int) {
     )
   }
 
-  if not access.is_own(user, entry) {
-    db.add_incident(entry.matter_id, Incident {
-      ticket,
-      name: entry.name,
-      position: entry.position,
-      hearing: access.matter(db, entry.matter_id).open_hearing(),
-      at: tx.now,
-      kind: :removed,
-    })
-
-    if entry.resident_id is some(id) { db.removal_notices.put((id, entry.matter_id), ticket) }
-  }
-
-  db.entries.remove(ticket)
-  db.addresses.remove(ticket)
+  if not access.is_own(user, entry) { incidents.add_removal(edit db, ticket, entry, tx.now) }
+  db.erase_entry(ticket)
 }
 
 // A place rests on the ticket and the first hearing, so it goes with them to the new position.

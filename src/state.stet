@@ -34,8 +34,10 @@ pub type State {
 
 pub State is store.Tables
 
-pub fn State.add_incident(edit self, matter_id: Int, take incident: Incident) {
-  @incidents.insert((matter_id, @incidents.count_under(matter_id) + 1), incident)
+// A home address is only kept while its resident is on the list.
+pub fn State.erase_entry(edit self, ticket: Int) {
+  @entries.remove(ticket)
+  @addresses.remove(ticket)
 }
 
 pub const database = saved_state.Database<State>.new()
