@@ -80,23 +80,29 @@ fn held(db: State, matter_id: Int) -> List<Held> {
   hearings
 }
 
-// Each recess or speech follows the incidents that there were when it began, and a speech also
-// follows the recesses.
+// How far a matter had got once a row began, counting that row. Rows are sorted by these fields in
+// turn, and not by their times, which can tie or be set back. An incident needs only the first, so
+// it comes before every recess and speech that counts it, and a recess likewise needs no turn.
+data Progress { incidents: Int, hearing: Int = 0, recesses: Int = 0, turn: Int = 0 }
+
+Progress is Ordered
+
 fn in_order(db: State, matter_id: Int) -> List<Row> {
   var placed = db.incidents.all()
     .under(matter_id)
     .to_list()
-    .map((((_, number), incident)) => { ((number, 0, 0, 0), incident_row(incident)) })
+    .map((((_, number), incident)) => { (Progress { incidents: number }, incident_row(incident)) })
 
   placed += db.recesses.all().under(matter_id).to_list().map((((_, hearing, number), recess)) => {
-    ((recess.incidents_before, hearing, number, 0), recess_row(hearing, recess))
+    progress = Progress { incidents: recess.incidents_before, hearing, recesses: number }
+    (progress, recess_row(hearing, recess))
   })
 
   placed += placed_speeches(db, matter_id)
-  placed.sorted_by(((place, _)) => place).map(((_, row)) => copy row)
+  placed.sorted_by(((progress, _)) => progress).map(((_, row)) => copy row)
 }
 
-fn placed_speeches(db: State, matter_id: Int) -> List<((Int, Int, Int, Int), Row)> {
+fn placed_speeches(db: State, matter_id: Int) -> List<(Progress, Row)> {
   claim every ticket: Int {
     if db.entries.row(ticket)?.matter_id == matter_id
         and db.speeches.row(ticket) is some(speech)
@@ -116,7 +122,14 @@ fn placed_speeches(db: State, matter_id: Int) -> List<((Int, Int, Int, Int), Row
       event: :spoke(spoken(speech, try speech.ended, lineup.donor_names(db, ticket))),
     }
 
-    some(((speech.incidents_before, speech.hearing, speech.recesses_before, speech.turn), row))
+    progress = Progress {
+      incidents: speech.incidents_before,
+      hearing: speech.hearing,
+      recesses: speech.recesses_before,
+      turn: speech.turn,
+    }
+
+    some((progress, row))
   })
 }
 
