@@ -29,10 +29,14 @@ pub fn was_removed(db: State, user: User, matter_id: Int) -> Bool {
 
 pub fn is_own(user: User, entry: Entry) -> Bool { entry.resident_id == user.id }
 
+fn listed_entry(db: State, ticket: Int) -> Entry {
+  db.entries.get(ticket) else fail calls.not_found("That registration has been withdrawn.")
+}
+
 // Returns the entry if it's the user's own, or if they're a clerk.
 pub fn managed_entry(db: State, user: User, ticket: Int) -> Entry {
-  entry = db.entries.get(ticket) else fail calls.not_found("That registration has been withdrawn.")
-  if entry.resident_id != user.id and not is_clerk(user) {
+  entry = listed_entry(db, ticket)
+  if not is_own(user, entry) and not is_clerk(user) {
     fail calls.forbidden("That isn't your registration.")
   }
 
@@ -41,8 +45,8 @@ pub fn managed_entry(db: State, user: User, ticket: Int) -> Entry {
 
 // Returns the entry only if it's the user's own. Being a clerk doesn't help.
 pub fn own_entry(db: State, user: User, ticket: Int) -> Entry {
-  entry = db.entries.get(ticket) else fail calls.not_found("That registration has been withdrawn.")
-  if entry.resident_id != user.id {
+  entry = listed_entry(db, ticket)
+  if not is_own(user, entry) {
     fail calls.forbidden(
       "Only the resident whose minutes they are can give them or take them back."
     )
@@ -59,14 +63,10 @@ pub fn may_check_in(db: State, user: User, ticket: Int, entry: Entry) -> Bool {
     or db.incidents.count_by(it => it.missed, (ticket, current.hearing)) < 2
 }
 
-// Given an entry that the user manages, says whether they can make it a spokesperson.
-pub fn may_offer(user: User, entry: Entry) -> Bool {
-  entry.resident_id is none or entry.resident_id == user.id
-}
-
-// Given an entry that the user manages, says whether they can change its position.
-pub fn may_change_position(user: User, entry: Entry) -> Bool {
-  entry.resident_id is none or entry.resident_id == user.id
+// Given an entry that the user manages, says whether they can change its position or make it a
+// spokesperson. Those are the resident's own choices, which a clerk only makes for a card.
+pub fn may_choose_for(user: User, entry: Entry) -> Bool {
+  entry.resident_id is none or is_own(user, entry)
 }
 
 // Returns none unless the row is the user's own, or they're a clerk.

@@ -3,6 +3,7 @@
 import calls
 import server/backend { User }
 import ./access
+import ./hearings
 import ./lineup
 import ./rows { Entry }
 import ./state { State }
@@ -11,7 +12,7 @@ import ./state { State }
 export mutation set_spokesperson(user: User, edit db: State, ticket: Int, is_spokesperson: Bool) {
   entry = access.managed_entry(db, user, ticket)
   check_unspoken(db, entry.voice(ticket))
-  if is_spokesperson and not access.may_offer(user, entry) {
+  if is_spokesperson and not access.may_choose_for(user, entry) {
     fail calls.forbidden("Only that resident can offer to be a spokesperson.")
   }
 
@@ -87,7 +88,7 @@ pub fn check_unpooled(db: State, ticket: Int, entry: Entry) {
 
 fn check_can_receive(db: State, ticket: Int, donor: Entry) {
   matter = access.matter(db, donor.matter_id)
-  if matter.stage is :concluded { fail calls.invalid("This matter has been concluded.") }
+  hearings.check_not_concluded(matter)
 
   receiver = db.entries.get(ticket) else fail calls.invalid("That person has left the list.")
   if receiver.matter_id != donor.matter_id or receiver.position != donor.position {

@@ -2,7 +2,6 @@ import calls { Seen }
 import test_tabs { wait }
 import server/scenarios { anonymous }
 import ./chamber { Chamber, refusal, shown, withdrawing }
-import ./hearings
 import ./main { play }
 import ./podium
 import ./registration

@@ -157,6 +157,10 @@ export mutation resume(_: Staff, edit db: State, now: Now, which: RecessId) {
   db.matters.put(which.matter_id, Matter { ..matter, recesses })
 }
 
+pub fn check_not_concluded(matter: Matter) {
+  if matter.stage is :concluded { fail calls.invalid("This matter has been concluded.") }
+}
+
 pub fn check_not_in_recess(matter: Matter) {
   if matter.recesses.current is not none {
     fail calls.invalid("The hearing is in recess. Resume it first.")

@@ -6,6 +6,7 @@ import ../share/positions { Position }
 import ./access
 import ./account { UserName }
 import ./gifts
+import ./hearings
 import ./incidents
 import ./lineup { Standing }
 import ./names
@@ -134,16 +135,13 @@ export mutation change_position(user: User, edit db: State, ticket: Int, positio
   claim identical(db, State { ..old db, entries: db.entries })
 
   entry = access.managed_entry(db, user, ticket)
-  if not access.may_change_position(user, entry) {
+  if not access.may_choose_for(user, entry) {
     fail calls.forbidden("Only that resident can change their position.")
   }
 
   if position == entry.position { return }
   gifts.check_unspoken(db, entry.voice(ticket))
-  if access.matter(db, entry.matter_id).stage is :concluded {
-    fail calls.invalid("This matter has been concluded.")
-  }
-
+  hearings.check_not_concluded(access.matter(db, entry.matter_id))
   gifts.check_unpooled(db, ticket, entry)
   db.entries.put(ticket, Entry { ..entry, position })
 }
@@ -174,7 +172,7 @@ fn add_entry(
   address: Address,
 ) -> Int {
   matter = access.matter(db, matter_id)
-  if matter.stage is :concluded { fail calls.invalid("This matter has been concluded.") }
+  hearings.check_not_concluded(matter)
 
   db.last_ticket += 1
   ticket = db.last_ticket
@@ -207,7 +205,7 @@ fn describe(db: State, user: User, ticket: Int) -> Registration {
     donors: lineup.donor_names(db, ticket),
     gift: entry.given_to.map(to => Gift { ticket: to, name: db.entries.get(to)?.name }),
     may_check_in: access.may_check_in(db, user, ticket, entry),
-    may_offer: access.may_offer(user, entry),
+    may_offer: access.may_choose_for(user, entry),
   }
 }
 
