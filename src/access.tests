@@ -2,7 +2,7 @@ import calls { Seen }
 import server/access_test { Customer }
 import server/scenarios { Reply, TestClient, anonymous, as_user, checkpoint }
 import server/two_worlds
-import ./account { UserName, joined, mailed_code, signed_in }
+import ./account { joined, mailed_code, signed_in }
 import ./chamber { Chamber, pausing, resuming, withdrawing }
 import ./duplicates
 import ./gifts
@@ -11,6 +11,7 @@ import ./people { invited }
 import ./podium
 import ./registration
 import ./reset
+import ./rows { UserName }
 import ./hearings
 
 // This fails if a user can see or change what's another's, or use what's only for staff. It finds

@@ -6,10 +6,8 @@ import ./access
 import ./account_mail
 import ./names
 import ./roles { Role }
-import ./rows
+import ./rows { UserName }
 import ./state { database, State }
-
-pub type UserName = rows.UserName
 
 pub fn name_of(db: State, user_id: Str) -> Text { db.names.get(user_id) else "" }
 

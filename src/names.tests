@@ -1,9 +1,10 @@
 import server/scenarios { anonymous }
-import ./account { UserName, joined_as }
+import ./account { joined_as }
 import ./chamber { Chamber, refusal }
 import ./main { play }
 import ./people
 import ./registration
+import ./rows { UserName }
 
 // Returns what's said to someone who gives this name on joining, in an invitation and at the desk.
 fn answers(name: UserName) -> List<Text> {

@@ -4,17 +4,14 @@ import server/backend { Staff, Tx, User }
 import server/private_rows { Private }
 import ../share/positions { Position }
 import ./access
-import ./account { UserName }
 import ./gifts
 import ./hearings
 import ./incidents
 import ./lineup { Standing }
 import ./names
 import ./roles { Role }
-import ./rows { Entry }
+import ./rows { Address, Entry, UserName }
 import ./state { State }
-
-pub type Address = rows.Address
 
 // Whom someone has given their minutes to. There's no name once that person has left the list.
 pub data Gift { ticket: Int, name: Text? }
