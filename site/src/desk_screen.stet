@@ -15,59 +15,56 @@ import ./layout { Shell }
 import ./matter_page { MatterPage }
 import ./order_table { OrderTable }
 import ./podium_card { NowSpeaking, UpNext }
-import ./turns
+import ./room { Room }
 
 view DeskScreen(id: Int) at "/matters/{id}/desk" in Shell {
   live everyone = await Server.registration.everyone(id)
   live notice = await Server.matters.one(id)
   live shown = await Server.board.show(id)
-  live stage = @notice.sitting.stage
-  live recesses = @notice.recesses
-  live order = turns.of(@shown, @stage, @recesses, clock.now)
+  live room = Room(@notice, @shown, clock.now)
 
   <MatterPage notice={@notice} is_clerk>
     <div class="with-aside">
-      if @recesses.current is not none or @shown.podium is not none {
-        <div class="stack">
-          if @recesses.current is some(recess) {
-            <div class="card"><InRecess recess={recess}/></div>
-          }
-          if @shown.podium is some(current) {
-            <SpeechControls
-              current={current}
-              is_in_recess={@recesses.current is not none}
-              key={current.speaker.ticket}
-            />
-          }
-        </div>
-      } else if turns.next_to_call(@shown, @stage, @recesses, clock.now) is some(speaker) {
-        <CallControls speaker={speaker}/>
-      } else if @stage is :in_session(_) and not @order.is_empty() {
-        <p class="alert warning">
-          "Time is up. Extend the hearing, or close it to carry the rest over."
-        </p>
-      }
+      <FloorControls room={@room}/>
       <aside class="card stack">
         <HearingControls
           sitting={@notice.sitting}
-          recesses={@recesses}
+          recesses={@notice.recesses}
           unheard={@everyone.count(it => it.standing is not :heard)}
-          is_podium_busy={@shown.podium is not none}
+          is_podium_busy={@room.floor is :speaking(_)}
         />
         if not @shown.passed_over.is_empty() { <Latecomers speakers={@shown.passed_over}/> }
       </aside>
-      if @order.is_empty() {
+      if @room.order.is_empty() {
         <p class="empty">"Nobody is waiting to speak."</p>
       } else {
         <div class="stack">
-          if turns.remainder(@stage, @recesses, clock.now) is some(rest) {
-            <Forecast order={@order} deadline={rest.ends}/>
-          }
-          <OrderTable order={@order}/>
+          <Forecast room={@room}/>
+          <OrderTable order={@room.order}/>
         </div>
       }
     </div>
   </MatterPage>
+}
+
+view FloorControls(room: Room) {
+  if room.recess is none and room.floor is :empty { return }
+
+  <div class="stack">
+    if room.recess is some(recess) { <div class="card"><InRecess recess={recess}/></div> }
+    match room.floor {
+      :speaking(current) => <SpeechControls
+        current={current}
+        is_in_recess={room.recess is not none}
+        key={current.speaker.ticket}
+      />
+      :up_next(speaker) => <CallControls speaker={speaker}/>
+      :time_is_up => <p class="alert warning">
+        "Time is up. Extend the hearing, or close it to carry the rest over."
+      </p>
+      :empty => {}
+    }
+  </div>
 }
 
 // If the order changes under the clerk's hand, their next press is stopped once, so that they

@@ -6,6 +6,7 @@ import ./clock { ClockWarning }
 import ./labels { HearingFacts, InRecess, OutlookLabel, PositionLabel }
 import ./layout { Layout }
 import ./podium_card { NowSpeaking, UpNext }
+import ./room { Room }
 import ./turns { Turn }
 
 const turns_shown = 5
@@ -13,9 +14,7 @@ const turns_shown = 5
 view DisplayScreen(id: Int) at "/matters/{id}/display" in Layout {
   live notice = await Server.matters.one(id)
   live shown = await Server.board.show(id)
-  live stage = @notice.sitting.stage
-  live recesses = @notice.recesses
-  live order = turns.of(@shown, @stage, @recesses, clock.now)
+  live room = Room(@notice, @shown, clock.now)
 
   <title>{@notice.details.title}</title>
   <main class="display dark">
@@ -26,28 +25,26 @@ view DisplayScreen(id: Int) at "/matters/{id}/display" in Layout {
       <HearingFacts notice={@notice}/>
       <ClockWarning/>
     </div>
-    if @recesses.current is some(recess) {
-      <div class="stack">
-        <InRecess recess={recess}/>
-        if @shown.podium is some(podium) { <NowSpeaking podium={podium} is_brief/> }
-      </div>
-    } else if @shown.podium is some(podium) {
-      <NowSpeaking podium={podium} is_brief/>
-    } else if turns.next_to_call(@shown, @stage, @recesses, clock.now) is some(speaker) {
-      <UpNext speaker={speaker} is_brief/>
-    } else {
-      <p class="interval">{interval_message(@stage, has_speakers: not @order.is_empty())}</p>
+    <div class="stack">
+      if @room.recess is some(recess) { <InRecess recess={recess}/> }
+      match @room.floor {
+        :speaking(podium) => <NowSpeaking podium={podium} is_brief/>
+        :up_next(speaker) => <UpNext speaker={speaker} is_brief/>
+        :time_is_up => <p class="interval">"Time is up."</p>
+        :empty => if @room.recess is none { <p class="interval">{why_empty(@room.stage)}</p> }
+      }
+    </div>
+    if not @room.order.is_empty() and @room.stage is not :concluded {
+      <ComingUp order={@room.order}/>
     }
-    if not @order.is_empty() and @stage is not :concluded { <ComingUp order={@order}/> }
   </main>
 }
 
-table interval_message(stage: Stage, has_speakers: Bool) -> Str {
-  :unscheduled   | _     => "The next hearing will be announced."
-  :scheduled(_)  | _     => "The hearing hasn't opened yet."
-  :in_session(_) | true  => "Time is up."
-  :in_session(_) | false => "Nobody is waiting to speak."
-  :concluded     | _     => "This matter has been concluded."
+table why_empty(stage: Stage) -> Str {
+  :unscheduled   => "The next hearing will be announced."
+  :scheduled(_)  => "The hearing hasn't opened yet."
+  :in_session(_) => "Nobody is waiting to speak."
+  :concluded     => "This matter has been concluded."
 }
 
 view ComingUp(order: List<Turn>) {

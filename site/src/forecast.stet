@@ -1,9 +1,14 @@
 // How much of the list the hearing is expected to get through, in figures and as a bar.
 import locale
+import ./room { Room }
 import ./timetable { Outlook }
 import ./turns { Turn }
 
-pub view Forecast(order: List<Turn>, deadline: Moment) {
+pub view Forecast(room: Room) {
+  order = room.order
+  deadline = room.deadline else return
+  if order.is_empty() { return }
+
   <div class="card stack forecast">
     <dl class="figures">
       <div><dt>"Waiting"</dt><dd>{order.size}</dd></div>

@@ -1,7 +1,6 @@
 // A matter's main screen, which shows anyone who will speak and when.
-import ../../share/stages { Recesses, Stage }
 import ../../src/account
-import ../../src/board { Board, Speaker }
+import ../../src/board { Speaker }
 import ../../src/duplicates
 import ../../src/matters
 import ../../src/registration
@@ -13,7 +12,7 @@ import ./matter_page { MatterPage }
 import ./order_table { OrderTable }
 import ./podium_card { NowSpeaking, UpNext }
 import ./register_form { RegisterCard }
-import ./turns { Turn }
+import ./room { Room }
 import ./your_minutes { YourMinutes }
 
 view OrderScreen(id: Int) at "/matters/{id}" in Shell {
@@ -23,14 +22,13 @@ view OrderScreen(id: Int) at "/matters/{id}" in Shell {
   live mine = await Server.registration.mine(id)
   live was_struck_out = await Server.duplicates.was_struck_out(id)
   live was_removed = await Server.registration.was_removed(id)
-  live stage = @notice.sitting.stage
-  live order = turns.of(@shown, @stage, @notice.recesses, clock.now)
+  live room = Room(@notice, @shown, clock.now)
 
   <MatterPage notice={@notice} is_clerk={@viewer?.is_clerk == true}>
     <div class="with-aside">
       if @mine is some(mine) {
         <aside class="card stack">
-          <YourMinutes mine={mine} order={@order} is_concluded={@stage is :concluded}/>
+          <YourMinutes mine={mine} order={@room.order} is_concluded={@room.stage is :concluded}/>
         </aside>
       } else if @was_struck_out {
         <aside class="card stack">
@@ -40,48 +38,40 @@ view OrderScreen(id: Int) at "/matters/{id}" in Shell {
             "If that's a mistake, see a clerk."
           </p>
         </aside>
-      } else if @was_removed or @stage is not :concluded {
+      } else if @was_removed or @room.stage is not :concluded {
         <aside class="card stack">
           if @was_removed {
             <p class="standing alert warning">
               "A clerk removed you from this list. That's on the public record."
             </p>
           }
-          if @stage is not :concluded {
+          if @room.stage is not :concluded {
             <RegisterCard notice={@notice} is_signed_in={@viewer is not none}/>
           }
         </aside>
       }
       <div class="stack">
-        <Proceedings
-          shown={@shown}
-          stage={@stage}
-          recesses={@notice.recesses}
-          order={@order}
-          own_ticket={@mine?.ticket}
-        />
+        <Proceedings room={@room} own_ticket={@mine?.ticket}/>
+        <OutOfLine heading="Missed their call" speakers={@shown.passed_over}>
+          "They get their place back when they return, or at the next hearing."
+        </OutOfLine>
+        <OutOfLine heading="Their spokesperson left" speakers={@shown.stranded}>
+          "They haven't been heard, and keep their place if they take their minutes back."
+        </OutOfLine>
       </div>
     </div>
   </MatterPage>
 }
 
-view Proceedings(
-  shown: Board,
-  stage: Stage,
-  recesses: Recesses,
-  order: List<Turn>,
-  own_ticket: Int?,
-) {
-  if recesses.current is some(recess) { <div class="card"><InRecess recess={recess}/></div> }
-  if shown.podium is some(podium) {
-    <div class="card"><NowSpeaking podium={podium}/></div>
-  } else if turns.next_to_call(shown, stage, recesses, clock.now) is some(speaker) {
-    <div class="card"><UpNext speaker={speaker}/></div>
+view Proceedings(room: Room, own_ticket: Int?) {
+  if room.recess is some(recess) { <div class="card"><InRecess recess={recess}/></div> }
+  match room.floor {
+    :speaking(podium) => <div class="card"><NowSpeaking podium={podium}/></div>
+    :up_next(speaker) => <div class="card"><UpNext speaker={speaker}/></div>
+    :time_is_up | :empty => {}
   }
-  if turns.remainder(stage, recesses, clock.now) is some(rest) and not order.is_empty() {
-    <Forecast order={order} deadline={rest.ends}/>
-  }
-  if stage is :concluded {
+  <Forecast room={room}/>
+  if room.stage is :concluded {
     <h2>"Left unheard"</h2>
   } else {
     <hgroup>
@@ -89,17 +79,11 @@ view Proceedings(
       <p>"Positions take turns. Anyone who isn't reached is carried over to the next hearing."</p>
     </hgroup>
   }
-  if order.is_empty() {
+  if room.order.is_empty() {
     <p class="empty">"Nobody is waiting to speak."</p>
   } else {
-    <OrderTable order={order} own_ticket={own_ticket}/>
+    <OrderTable order={room.order} own_ticket={own_ticket}/>
   }
-  <OutOfLine heading="Missed their call" speakers={shown.passed_over}>
-    "They get their place back when they return, or at the next hearing."
-  </OutOfLine>
-  <OutOfLine heading="Their spokesperson left" speakers={shown.stranded}>
-    "They haven't been heard, and keep their place if they take their minutes back."
-  </OutOfLine>
 }
 
 // Lists people who are unheard, but aren't in the running order.

@@ -72,16 +72,6 @@ pub fn remainder(stage: Stage, recesses: Recesses, now: Moment) -> Remainder? {
   Remainder { starts: resumes, ends: resumes + recesses.time_left(plan, now) }
 }
 
-// Returns none unless a hearing is open, has time left and isn't in recess.
-pub fn next_to_call(board: Board, stage: Stage, recesses: Recesses, now: Moment) -> Speaker? {
-  :in_session(plan) = stage else return none
-  if recesses.current is none and recesses.time_left(plan, now) > 0s {
-    board.order.first()
-  } else {
-    none
-  }
-}
-
 // This is negative once the speaker has run over.
 pub fn time_left(podium: Podium, now: Moment) -> Duration {
   1m * podium.speaker.minutes - podium.timer.time_spoken(podium.started, now)
