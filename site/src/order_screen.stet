@@ -11,9 +11,8 @@ import ./layout { Shell }
 import ./matter_page { MatterPage }
 import ./order_table { OrderTable }
 import ./podium_card { NowSpeaking, UpNext }
-import ./register_form { RegisterCard }
 import ./room { Room }
-import ./your_minutes { YourMinutes }
+import ./your_registration { YourRegistration }
 
 view OrderScreen(id: Int) at "/matters/{id}" in Shell {
   live notice = await Server.matters.one(id)
@@ -26,30 +25,14 @@ view OrderScreen(id: Int) at "/matters/{id}" in Shell {
 
   <MatterPage notice={@notice} is_clerk={@viewer?.is_clerk == true}>
     <div class="with-aside">
-      if @mine is some(mine) {
-        <aside class="card stack">
-          <YourMinutes mine={mine} order={@room.order} is_concluded={@room.stage is :concluded}/>
-        </aside>
-      } else if @was_struck_out {
-        <aside class="card stack">
-          <h2>"Your registration"</h2>
-          <p class="standing alert warning">
-            "It was struck out as a duplicate, so this account can't register on this matter again. "
-            "If that's a mistake, see a clerk."
-          </p>
-        </aside>
-      } else if @was_removed or @room.stage is not :concluded {
-        <aside class="card stack">
-          if @was_removed {
-            <p class="standing alert warning">
-              "A clerk removed you from this list. That's on the public record."
-            </p>
-          }
-          if @room.stage is not :concluded {
-            <RegisterCard notice={@notice} is_signed_in={@viewer is not none}/>
-          }
-        </aside>
-      }
+      <YourRegistration
+        notice={@notice}
+        order={@room.order}
+        is_signed_in={@viewer is not none}
+        mine={@mine}
+        was_struck_out={@was_struck_out}
+        was_removed={@was_removed}
+      />
       <div class="stack">
         <Proceedings room={@room} own_ticket={@mine?.ticket}/>
         <OutOfLine heading="Missed their call" speakers={@shown.passed_over}>
