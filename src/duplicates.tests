@@ -118,7 +118,7 @@ test "the record shows each strike, and the struck account's page says why" with
     bo.withdraw()
 
     tab = chamber.tab(anonymous(), "/record")
-    expect shown(tab, ".strikes :is(strong, .position, small, .figure)") == [
+    expect shown(tab, ".departures :is(strong, .position, small, .figure)") == [
       "Robert",
       "Against",
       "A duplicate of Bo. Ann lost its minutes.",

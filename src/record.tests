@@ -170,7 +170,8 @@ test "removals keep their places among a speech, a recess and a missed call" {
 
     tab = chamber.tab(anonymous(), "/record")
     expect shown(tab, ".hearing :is(h2, strong)") == ["Hearing 1", "Ann", "Recess", "Bo"]
-    expect shown(tab, "main > h2, .strikes strong") == ["Struck out or removed", "Flo", "Cy", "Bo"]
+    expect shown(tab, "main > h2, .departures strong")
+      == ["Struck out or removed", "Flo", "Cy", "Bo"]
   })
 }
 

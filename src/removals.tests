@@ -28,7 +28,7 @@ test "a clerk's removals are on the record, and the resident is told until they 
     ]
 
     record = chamber.tab(anonymous(), "/record")
-    expect shown(record, ".strikes li > div > *, .strikes .figure") == [
+    expect shown(record, ".departures li > div > *, .departures .figure") == [
       "Ann",
       "For",
       "Removed by a clerk.",
@@ -71,7 +71,8 @@ test "a donor can't be removed, and a spokesperson's removal leaves their gifts 
 
     chamber.remove(ann.ticket)
     expect chamber.download() == [`1,"Mar 1, 2027, 9:00 AM",Ann,For,,,,Removed by a clerk,`]
-    expect shown(chamber.tab(anonymous(), "/record"), ".hearing strong, .strikes strong") == ["Ann"]
+    expect shown(chamber.tab(anonymous(), "/record"), ".hearing strong, .departures strong")
+      == ["Ann"]
     own = chamber.tab(cy.client)
     expect own.is_visible(
       "Your spokesperson has left the list. Take your minutes back to use them."
@@ -160,7 +161,7 @@ test "someone who is removed, returns and is struck out is told only of the stri
       "It was struck out as a duplicate, so this account can't register on this matter again. "
         + "If that's a mistake, see a clerk.",
     ]
-    expect shown(chamber.tab(anonymous(), "/record"), "main > h2, .strikes .speaker > *") == [
+    expect shown(chamber.tab(anonymous(), "/record"), "main > h2, .departures .speaker > *") == [
       "Struck out or removed",
       "Bo",
       "Against",

@@ -5,8 +5,8 @@ import widgets/dialog
 import ../../share/stages { Plan, Recesses }
 import ../../src/hearings { RecessId, Sitting }
 import ./clock
+import ./labels { minutes_and_seconds }
 import ./layout { Field }
-import ./podium_card { minutes_and_seconds }
 
 pub view HearingControls(sitting: Sitting, recesses: Recesses, unheard: Int, is_podium_busy: Bool) {
   match sitting.stage {

@@ -93,3 +93,7 @@ pub fn time_as_of(moment: Moment, today: Moment) -> Text {
     locale.date_time(moment)
   }
 }
+
+pub fn minutes_and_seconds(length: Duration) -> Text {
+  "{length.seconds() / 60}:{(length.seconds() % 60).zero_pad(2)}"
+}

@@ -1,7 +1,7 @@
 // Who has the floor, and how long they have left.
 import ../../src/board { Podium, Speaker }
 import ./clock
-import ./labels { PositionLabel, SpeakerName }
+import ./labels { PositionLabel, SpeakerName, minutes_and_seconds }
 import ./turns
 
 const warning_time = 30s
@@ -43,8 +43,4 @@ view Introduction(caption: Str, speaker: Speaker, is_brief: Bool) {
       " · {speaker.minutes.with_noun("minute", "minutes")}"
     </p>
   </div>
-}
-
-pub fn minutes_and_seconds(length: Duration) -> Text {
-  "{length.seconds() / 60}:{(length.seconds() % 60).zero_pad(2)}"
 }

@@ -9,23 +9,22 @@ import ../../share/positions { Position }
 import ../../src/account
 import ../../src/matters
 import ../../src/record { Event, Held, Row, Spoken }
-import ./labels { PositionLabel, time_as_of }
+import ./labels { PositionLabel, minutes_and_seconds, time_as_of }
 import ./layout { Shell }
 import ./matter_page { MatterPage }
-import ./podium_card { minutes_and_seconds }
 import ./record_sheet
 
 view RecordScreen(id: Int) at "/matters/{id}/record" in Shell {
   live viewer = await Server.account.viewer()
   live notice = await Server.matters.one(id)
-  live heard = await Server.record.show(id)
+  live history = await Server.record.show(id)
 
   fn download() {
-    Files.download(File([record_sheet.text(@heard.rows)], "matter-{id}-record.csv"))
+    Files.download(File([record_sheet.text(@history.rows)], "matter-{id}-record.csv"))
   }
 
   <MatterPage notice={@notice} is_clerk={@viewer?.is_clerk == true}>
-    if @heard.rows.is_empty() {
+    if @history.rows.is_empty() {
       <p class="empty">"Speeches will be listed here as they end."</p>
     } else {
       <div class="card stack">
@@ -36,17 +35,17 @@ view RecordScreen(id: Int) at "/matters/{id}/record" in Shell {
           </button>
         </div>
         <div class="shares">
-          for position in Position.all { <Share position={position} rows={@heard.rows}/> }
+          for position in Position.all { <Share position={position} rows={@history.rows}/> }
         </div>
       </div>
     }
-    for hearing in @heard.hearings.reversed() {
+    for hearing in @history.hearings.reversed() {
       <HearingRecord
         hearing={hearing}
-        rows={@heard.rows.filter(it => it.hearing == hearing.number and not is_departure(it))}
+        rows={@history.rows.filter(it => it.hearing == hearing.number and not is_departure(it))}
       />
     }
-    <Strikes rows={@heard.rows.filter(is_departure)}/>
+    <Departures rows={@history.rows.filter(is_departure)}/>
   </MatterPage>
 }
 
@@ -92,7 +91,7 @@ view HearingRecord(hearing: Held, rows: List<Row>) {
     if rows.is_empty() {
       <p class="empty">"No speeches have been recorded."</p>
     } else {
-      <SpeechTable rows={rows} label="Speeches at hearing {hearing.number}"/>
+      <HearingTable rows={rows} label="Speeches at hearing {hearing.number}"/>
     }
   </div>
 }
@@ -138,7 +137,8 @@ fn time_stopped(event: Event) -> Text {
   }
 }
 
-view SpeechTable(rows: List<Row>, label: Str) {
+// Lists a hearing's speeches, recesses and missed calls.
+view HearingTable(rows: List<Row>, label: Str) {
   live lines = List.filled_by(rows.size, i => line_of(i, rows[i]))
 
   // The widths line up one hearing's columns with the next one's.
@@ -171,23 +171,23 @@ view SpeechTable(rows: List<Row>, label: Str) {
   if rows.size > 25 { <data_table.Footer table={@table}/> }
 }
 
-// These have a list of their own, since a strike or a removal can come before or between hearings.
-view Strikes(rows: List<Row>) {
+// Strikes and removals have a list of their own, since they can come before or between hearings.
+view Departures(rows: List<Row>) {
   if rows.is_empty() { return }
 
   <h2>"Struck out or removed"</h2>
-  <ul class="list strikes">
+  <ul class="list departures">
     for i, row in rows key i {
-      (some(struck), some(position)) = (row.name, row.position) else continue
+      (some(name), some(position)) = (row.name, row.position) else continue
       <li>
         <div class="speaker">
-          <strong>{struck}</strong>
+          <strong>{name}</strong>
           <PositionLabel position={position}/>
           if row.event is :struck_out(strike) {
             // Without <bdi>, two names that are written right to left would change places.
             <small>
               "A duplicate of " <bdi>{strike.repeated}</bdi> "."
-              if strike.spokesperson is some(name) { " " <bdi>{name}</bdi> " lost its minutes." }
+              if strike.spokesperson is some(holder) { " " <bdi>{holder}</bdi> " lost its minutes." }
             </small>
           } else {
             <small>"Removed by a clerk."</small>
