@@ -1,15 +1,22 @@
 // A screen for the projector in the chamber, which can be read from the back row.
+import locale
 import ../../share/stages { Stage }
-import ../../src/board
+import ../../src/board { Speaker }
 import ../../src/matters
 import ./clock { ClockWarning }
-import ./labels { HearingFacts, InRecess, OutlookLabel, PositionLabel }
+import ./labels { HearingFacts, InRecess, OutlookLabel, PositionLabel, SpeakerNotes }
 import ./layout { Layout }
 import ./podium_card { NowSpeaking, UpNext }
 import ./room { Room }
 import ./turns { Turn }
 
 const turns_shown = 5
+
+// These count characters. A longer title or name is drawn smaller, by style.css, and donors whose
+// names would take more, which is about two lines, are counted instead.
+const longest_full_size_title = 36
+const longest_full_size_name = 24
+const longest_donor_list = 80
 
 view DisplayScreen(id: Int) at "/matters/{id}/display" in Layout {
   live notice = await Server.matters.one(id)
@@ -19,7 +26,7 @@ view DisplayScreen(id: Int) at "/matters/{id}/display" in Layout {
   <title>{@notice.details.title}</title>
   <main class="display dark">
     <div class="stack display-title">
-      <h1 class.long={@notice.details.title.char_count() > 36}>
+      <h1 class.long={@notice.details.title.char_count() > longest_full_size_title}>
         <a href="/matters/{id}">{@notice.details.title}</a>
       </h1>
       <HearingFacts notice={@notice}/>
@@ -28,8 +35,8 @@ view DisplayScreen(id: Int) at "/matters/{id}/display" in Layout {
     <div class="stack">
       if @room.recess is some(recess) { <InRecess recess={recess}/> }
       match @room.floor {
-        :speaking(podium) => <NowSpeaking podium={podium} is_brief/>
-        :up_next(speaker) => <UpNext speaker={speaker} is_brief/>
+        :speaking(podium) => <NowSpeaking podium={podium} name={FittedName}/>
+        :up_next(speaker) => <UpNext speaker={speaker} name={FittedName}/>
         :time_is_up => <p class="interval">"Time is up."</p>
         :empty => if @room.recess is none { <p class="interval">{why_empty(@room.stage)}</p> }
       }
@@ -38,6 +45,19 @@ view DisplayScreen(id: Int) at "/matters/{id}/display" in Layout {
       <ComingUp order={@room.order}/>
     }
   </main>
+}
+
+view FittedName(speaker: Speaker) {
+  <div class="speaker">
+    <strong class.long={speaker.name.char_count() > longest_full_size_name}>{speaker.name}</strong>
+    <SpeakerNotes speaker={speaker} donors={named_or_counted(speaker.donors)}/>
+  </div>
+}
+
+fn named_or_counted(donors: [Text]) -> Text {
+  names = locale.list(donors)
+  if names.char_count() <= longest_donor_list { return names }
+  donors.size.with_noun("resident", "residents")
 }
 
 table why_empty(stage: Stage) -> Str {

@@ -24,20 +24,17 @@ pub view OutlookLabel(outlook: Outlook) {
   </span>
 }
 
-// `is_brief` is for the room display, which shrinks a long name, and counts donors if their names
-// would take over two lines.
-pub view SpeakerName(speaker: Speaker, is_brief: Bool = false) {
-  donors = locale.list(speaker.donors)
-
+pub view SpeakerName(speaker: Speaker) {
   <div class="speaker">
-    <strong class.long={is_brief and speaker.name.char_count() > 24}>{speaker.name}</strong>
-    if speaker.is_carried_over { <span class="badge primary">"Carried over"</span> }
-    if is_brief and donors.char_count() > 80 {
-      <small>"With minutes from {speaker.donors.size.with_noun("resident", "residents")}"</small>
-    } else if not speaker.donors.is_empty() {
-      <small>"With minutes from {donors}"</small>
-    }
+    <strong>{speaker.name}</strong>
+    <SpeakerNotes speaker={speaker} donors={locale.list(speaker.donors)}/>
   </div>
+}
+
+// What follows a speaker's name. `donors` is how to refer to those who gave them minutes.
+pub view SpeakerNotes(speaker: Speaker, donors: Str) {
+  if speaker.is_carried_over { <span class="badge primary">"Carried over"</span> }
+  if not speaker.donors.is_empty() { <small>"With minutes from {donors}"</small> }
 }
 
 // Says which hearing is open or next, and when and where that is.

@@ -6,12 +6,15 @@ import ./turns
 
 const warning_time = 30s
 
-pub view NowSpeaking(podium: Podium, is_brief: Bool = false) {
+// The room display draws the name in its own way.
+pub view NowSpeaking(podium: Podium, name: view(Speaker) = SpeakerName) {
   live left = turns.time_left(podium, clock.now)
   live allowed = podium.speaker.minutes * 60
 
   <div class="floor side-{podium.speaker.position.name}">
-    <Introduction caption="Now speaking" speaker={podium.speaker} is_brief={is_brief}/>
+    <Introduction caption="Now speaking" speaker={podium.speaker}>
+      name(podium.speaker)
+    </Introduction>
     <div class="clock">
       <p
         role="timer"
@@ -30,14 +33,16 @@ pub view NowSpeaking(podium: Podium, is_brief: Bool = false) {
   </div>
 }
 
-pub view UpNext(speaker: Speaker, is_brief: Bool = false) {
-  <div class="floor"><Introduction caption="Up next" speaker={speaker} is_brief={is_brief}/></div>
+pub view UpNext(speaker: Speaker, name: view(Speaker) = SpeakerName) {
+  <div class="floor">
+    <Introduction caption="Up next" speaker={speaker}>name(speaker)</Introduction>
+  </div>
 }
 
-view Introduction(caption: Str, speaker: Speaker, is_brief: Bool) {
+view Introduction(caption: Str, speaker: Speaker, children: view()) {
   <div class="introduction">
     <p class="caption">{caption}</p>
-    <SpeakerName speaker={speaker} is_brief={is_brief}/>
+    children()
     <p>
       <PositionLabel position={speaker.position}/>
       " · {speaker.minutes.with_noun("minute", "minutes")}"
