@@ -7,6 +7,7 @@ import ./turns { Turn }
 pub view Forecast(room: Room) {
   order = room.order
   deadline = room.deadline else return
+
   if order.is_empty() { return }
 
   <div class="card stack forecast">

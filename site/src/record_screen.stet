@@ -187,7 +187,9 @@ view Departures(rows: List<Row>) {
             // Without <bdi>, two names that are written right to left would change places.
             <small>
               "A duplicate of " <bdi>{strike.repeated}</bdi> "."
-              if strike.spokesperson is some(holder) { " " <bdi>{holder}</bdi> " lost its minutes." }
+              if strike.spokesperson is some(holder) {
+                " " <bdi>{holder}</bdi> " lost its minutes."
+              }
             </small>
           } else {
             <small>"Removed by a clerk."</small>

@@ -15,6 +15,7 @@ pub view YourRegistration(
   was_removed: Bool,
 ) {
   is_concluded = notice.sitting.stage is :concluded
+
   if is_concluded and mine is none and not was_struck_out and not was_removed { return }
 
   <aside class="card stack">
@@ -24,7 +25,9 @@ pub view YourRegistration(
       <StrikeNotice/>
     } else {
       if was_removed { <RemovalNotice/> }
-      if not is_concluded { <RegisterCard notice={notice} is_signed_in={is_signed_in}/> }
+      if not is_concluded {
+        <RegisterCard notice={notice} is_signed_in={is_signed_in}/>
+      }
     }
   </aside>
 }
