@@ -82,6 +82,8 @@ progress::-moz-progress-bar { background: var(--side) }
 .introduction strong { font: 600 1.75em/1.15 var(--font-heading) }
 .caption { color: var(--muted-foreground); font-size: .8em; font-weight: 600; letter-spacing: .07em; text-transform: uppercase }
 .recess { margin: 0; font: 600 1.75em/1.15 var(--font-heading) }
+/* These keep a paragraph's margin, which their stack would take away. */
+:not(:last-child) > .interval, .time-is-up { margin-bottom: .85em }
 .notice .recess { font: inherit; font-weight: 600 }
 .podium-buttons button { min-width: 8em; min-height: 2.9rem; padding-inline: 1.1rem }
 /* There's always room for "Clock paused", so that no button moves when it appears. */
@@ -107,20 +109,19 @@ progress::-moz-progress-bar { background: var(--side) }
 .shares strong { font-size: 1.9rem; line-height: 1.1; font-variant-numeric: tabular-nums }
 .hearing { margin-top: 2rem }
 
-/* The room display, whose text grows with the screen. */
+/* The room display, whose text grows with the screen. This part holds at every width, and the two below only add to it. */
 .display {
-  display: grid; gap: 1.5em 3em; align-items: center; min-height: 100dvh; padding: 1.6em 2.2em;
+  display: grid; align-items: center; min-height: 100dvh;
   background: #0e1a2c; color: var(--foreground); font-size: max(1rem, min(1.6vw, 2.8vh));
 }
-.display h1 { font-size: 1.9em; line-height: 1.15 }
 .display h1 a { color: inherit; text-decoration: none }
-.display .badge, .display .speaker small { font-size: .85em; line-height: 1.5 }
+.display .badge { font-size: .85em; line-height: 1.5 }
+.display .speaker small { font-size: .85em }
 .display .facts svg { width: 1em; height: 1em }
 .display .clock-warning { padding: 0 .5em; font-size: .85em; line-height: 1.5 }
 .display .floor { display: grid; grid-template-columns: minmax(0, 1fr) }
-.display .introduction strong, .display .recess, .interval { font: 600 3.2em/1.15 var(--font-heading) }
-.display .recess:not(:last-child) { font-size: 2.2em }
-.display .clock { display: flex; flex-wrap: wrap; align-items: baseline; gap: .5em 1em }
+.display .recess:last-child, .interval { font: 600 3.2em/1.15 var(--font-heading) }
+.display .clock { display: flex; flex-wrap: wrap; align-items: baseline }
 .display .clock .badge { font-size: 1.6em }
 .display .countdown { font-size: min(8em, 22vw) }
 .coming-up ol { margin: .4em 0; padding: 0; list-style: none }
@@ -129,25 +130,40 @@ progress::-moz-progress-bar { background: var(--side) }
 .coming-up .outlook { grid-column: span 2 }
 .coming-up time, .coming-up .outlook { justify-self: end }
 
-/* Nobody can scroll a projector, which is at least 62em by 35em here. So whatever people type is cut off after one line or two. */
-@media (min-width: 50rem) {
-  .display { grid-template: auto 1fr / minmax(0, 3fr) minmax(0, 2fr); gap: .8em 2.5em; padding-block: 1.1em }
+/* On a phone, the display is one column, which scrolls. */
+@media (width < 50rem) {
+  .display { gap: 1.5em 3em; padding: 1.6em 2.2em }
+  .display h1 { font-size: 1.9em; line-height: 1.15 }
+  .display .speaker strong { font-size: 3.2em }
+  .display .speaker small { line-height: 1.5 }
+  .display .recess:not(:last-child) { font-size: 2.2em }
+  .display .clock { gap: .5em 1em }
+}
+
+/* Nobody can scroll a projector, which is at least 62em by 35em here. display_screen.stet says which texts are `long`. */
+@media (width >= 50rem) {
+  .display { grid-template: auto 1fr / minmax(0, 3fr) minmax(0, 2fr); gap: .8em 2.5em; padding: 1.1em 2.2em }
   .display .stack, .display .floor { --gap: .4em; gap: .4em }
   .display-title { grid-column: 1 / -1; min-width: 0 }
-  .display h1, .display .speaker > :is(strong, small) { display: -webkit-box; -webkit-box-orient: vertical; -webkit-line-clamp: 2; overflow: hidden; overflow-wrap: anywhere; line-height: 1.25 }
-  .display .facts > :last-child > span, .coming-up strong { overflow: hidden; text-overflow: ellipsis; white-space: nowrap }
-  .display h1:not(.long) { -webkit-line-clamp: 1 }
-  .display h1.long { font-size: 1.4em }
+  .display h1:not(.long) { font-size: 1.9em; -webkit-line-clamp: 1 }
+  .display h1.long { font-size: 1.4em; -webkit-line-clamp: 2 }
   .display .facts { flex-wrap: nowrap; white-space: nowrap }
   .display .facts > :last-child { min-width: 0 }
-  .display .speaker strong { flex-basis: 100%; font-size: 3em }
-  .display .recess + .floor .speaker strong { font-size: 2.1em }
-  .display .floor .speaker strong.long { font-size: 1.8em }
-  .display .speaker small { flex: 1 1 0 }
-  .display .recess:not(:last-child) { font-size: 1.8em }
-  .display .clock { row-gap: 0 }
+  .display .speaker strong { flex-basis: 100%; -webkit-line-clamp: 2 }
+  .display .speaker strong:not(.long) { font-size: 3em }
+  .display .speaker strong.long { font-size: 1.8em }
+  .display .speaker small { flex: 1 1 0; -webkit-line-clamp: 2 }
+  .display .clock { gap: 0 1em }
   .display .countdown { white-space: nowrap }
   .display .countdown small { font-size: .25em }
+
+  /* A recess and the speech that it paused share the room. */
+  .display .recess:not(:last-child) { font-size: 1.8em }
+  .display .recess + .floor .speaker strong:not(.long) { font-size: 2.1em }
+
+  /* Whatever people type is cut off, after the lines that it's given above, or else after one. */
+  .display h1, .display .speaker > :is(strong, small) { display: -webkit-box; -webkit-box-orient: vertical; overflow: hidden; overflow-wrap: anywhere; line-height: 1.25 }
+  .display .facts > :last-child > span, .coming-up strong { overflow: hidden; text-overflow: ellipsis; white-space: nowrap }
 }
 
 /* Forms */

@@ -59,7 +59,7 @@ view FloorControls(room: Room) {
         key={current.speaker.ticket}
       />
       :up_next(speaker) => <CallControls speaker={speaker}/>
-      :time_is_up => <p class="alert warning">
+      :time_is_up => <p class="alert warning time-is-up">
         "Time is up. Extend the hearing, or close it to carry the rest over."
       </p>
       :empty => {}
