@@ -83,7 +83,7 @@ A *matter* is one question before the city, such as a rezoning. It has one speak
 
 ### Times on the screens
 - Estimates assume that each speaker uses all their minutes, with 30 seconds between speakers. Someone who would start after time is up is "unlikely to be reached". Someone who would start in time but finish late is "borderline", and gets their full minutes if they're called.
-- They also assume that a paused speaker resumes at once, and that a recess ends when expected, or now if that's later.
+- They also assume that a paused speaker resumes at once and uses what they have left, and that a recess ends when expected, or now if that's later. Every time that's shown follows that.
 - Times are in the reader's own zone, and go by the server's clock, to within how long the page waited for its reply. Until a reply comes, the list of hearings and each of a matter's screens say that their times may be wrong. They say so again from when the device's clock changes or it wakes from sleep, until the next reply, which is asked for at once. The warning is held back for a second, and an outage alone doesn't bring it back.
 - At 1024×768, 1280×720 and 1920×1080, everything on the room display fits without scrolling, and the countdown never shrinks. A long title or speaker's name is made smaller, any text that still doesn't fit ends in "…", and donors are counted if their names would take over 80 characters.
 

@@ -1,125 +1,90 @@
 # Speaking Time
 
-A speakers' list for city hearings. Residents register as for, against or neutral, can change position without losing their place, and may give their minutes to a spokesperson. Anyone can follow the running order live, with estimated times and a mark on those who are unlikely to be reached. A clerk opens each hearing, times the speeches and closes it, which carries everyone unheard into the next. They can pause a speaker's clock for questions, and stop the hearing's for a recess. There's also a display for the chamber's projector, and a public record of speeches, recesses, missed calls, removals and duplicates that were struck out, which anyone can download.
+Speaking Time keeps the speakers' list for a city's hearings, when more residents want to speak than an evening can hold. Residents register on a *matter* as for, against or neutral, and may give their minutes to a spokesperson. The three positions take turns. A clerk opens each hearing, times the speeches and closes it, which carries everyone unheard into the next.
 
-A clerk can undo a start only while less than 30 seconds have passed, by the server's clock, paused or not. After that the speech stands, and has to be recorded.
+Anyone can follow the running order live, with estimated times and a mark on those who are unlikely to be reached. There's also a display for the chamber's projector, and a public record to download. [SPEC.md](SPEC.md) is the brief, and [NOTES.md](NOTES.md) has the rules.
 
-A card from the desk has no account, so only its name stops its resident from being heard twice. Spacing, punctuation, apostrophes and case don't count, so I, İ, ı and i are one letter. Nor do accents on Latin and Greek letters, and a Latin letter such as ł, ø or æ counts as its plain spelling. Other scripts' marks do count. **Spelling can't settle every name.** Müller and Mueller, Bob and Robert, Lee Ann and Ann Lee, or a name in two scripts or with look-alike letters, count as two people, until a clerk strikes one out. Lê and Le, or Ann E. Lee and Anne Lee, count as one, so a clerk registers the second at the desk with an initial.
+## Running a hearing
+The app is written in Stet. Start it from this folder, and it saves its data in data/.
 
-[SPEC.md](SPEC.md) is the brief, and [NOTES.md](NOTES.md) has the rules.
+    ADMIN_EMAIL=you@example.com ADMIN_PASSWORD=a-long-password stet run
 
-## Starting it
-It's written in Stet, and its tests and `stet run --watch` need Node 22.15 or later. Some tests need Chromium.
+1. Open http://127.0.0.1:8080, choose **Sign in or join**, and sign in with that address and password.
+2. Choose **Post a matter**, give it the title Mill Street, and press **Post**.
+3. Under **Registrations**, add Ann (For), Bo (For) and Cy (Against), each with any home address. Each gets a *card*, which is a registration for someone with no account.
+4. Under **Clerk's desk**, enter any time tomorrow and a place, and press **Schedule**. The order is Ann, Cy, Bo, since positions take turns.
+5. Set the length to 6 minutes, and press **Open the hearing**. Everyone has three minutes, so Bo is marked "Unlikely to be reached".
+6. Press **Start their time** for Ann, and **End and record** when she's done. Do the same for Cy.
+7. Press **Close the hearing**. It says that 1 person will be carried over, so press **Close it**.
 
-    ADMIN_EMAIL=you@example.com ADMIN_PASSWORD=a-long-password stet run --watch
+**Speakers** now shows Bo as "Carried over" to hearing 2, and **Record** lists Ann's and Cy's speeches.
 
-Open http://127.0.0.1:8081, sign in with those, and choose **Post a matter**. Residents join with a code that's mailed to them, which `stet run` prints. The server also starts with no settings, but then nobody is in charge.
+Residents can also join and register by themselves, with a code that's mailed to them, which `stet run` prints. On the People screen, clerks invite or disable residents, and admins make clerks and can demote or disable each other.
 
-On the People screen, an admin makes someone a clerk, and clerks invite or disable residents. Any admin can demote or disable another, which ends every open invitation to be a clerk or an admin.
+## The limit on spelling
+A card has no account, so only its name stops its resident from being heard twice. Spacing, punctuation, apostrophes and case don't count, so I, İ, ı and i are one letter. Nor do accents on Latin and Greek letters, and a Latin letter such as ł, ø or æ counts as its plain spelling. Other scripts' marks do count.
+
+**Spelling can't settle every name.** Müller and Mueller, Bob and Robert, Lee Ann and Ann Lee, or a name in two scripts or with look-alike letters, count as two people, until a clerk strikes one out. Lê and Le, or Ann E. Lee and Anne Lee, count as one, so a clerk adds an initial to the second one's card, as for a true namesake.
 
 ## What's proved
-`stet prove --thorough` proves all of this, for calls that don't panic. It takes Stet's store and sign-in on trust.
-
-Three limits apply throughout:
-- **A resident is one account, or one card from the desk.** Someone who has two can be heard twice, unless a clerk strikes one out.
+`stet prove --thorough` proves what follows, for calls that don't panic. It takes Stet's store and sign-in on trust, and three more limits apply throughout:
+- **A resident is one account, or one card.** Someone who has two can be heard twice, unless a clerk strikes one out. Two accounts may share a name.
 - **A position is whichever one the person picked.** Someone can change theirs to be heard sooner.
 - **A clerk can remove anyone who still holds their minutes,** though only on the record. The rules on places and turns are about those who are on the list.
 
-### Of every change
-No call to the server can break these, and they're also checked at every save. They say nothing of what another release saved, with one exception. Each registration takes a numbered ticket, and a release won't start if a registration or a gift has a ticket that hasn't been issued.
+### No call to the server can break these
+The rules behind them are also checked at every save. They say nothing of what another release saved, except that a release won't start if a registration or a gift has a ticket number that hasn't been issued.
 
-**Minutes**
-- Only the resident can give their minutes or take them back, and they only go to a spokesperson with the same position. The one other way that a gift ends is that a clerk strikes its donor out, on the record.
-- Neither a donor nor their spokesperson can change position while both are on the list, so no gift ends up with another position than its donor's.
-- Only the resident can switch on their account's offer to be a spokesperson.
-- No gift takes a spokesperson over the limit on donors, and minutes are never passed on.
-- An account is on a matter's list at most once, and can't return once the record has it as struck out.
-- A donor can't also speak, and a speech is allowed exactly its speaker's and its donors' minutes.
-- Minutes never move to or from a speech that has begun. A start can only be undone in its first 30 seconds, so after that its minutes are used for good.
-- The minutes for each resident don't change once someone has spoken.
-- No new registration leaves a card from the desk sharing its name with anyone else on its list. Which spellings count as one name is only tested. Two accounts may share a name.
+- **Roles.** Only clerks change matters, hearings, recesses and speeches, and a resident changes only their own registration. Only the resident can change their account's position, or switch on its offer to be a spokesperson.
+- **The list.** An account is on a list at most once, and can't return once the record has it as struck out. No new registration leaves a card sharing its name. Nobody can pass as carried over, or take over the place or the gifts of someone who left. A concluded matter takes no registration, gift or change of position.
+- **Turns.** Only someone who is waiting is called or passed over, while the podium is free and the hearing is open, has time left and isn't in recess. No position gets two turns running while another has someone waiting, even across hearings. Within a position, whoever has been carried over for longest goes first, and then whoever registered first. After a registration's second missed call at a hearing, only a clerk can check it in there.
+- **Gifts.** Only the resident can give their minutes or take them back, though a gift also ends if a clerk strikes its donor out. Minutes go only to a spokesperson with the same position who is under the limit on donors, and are never passed on.
+- **Minutes.** A donor can't also speak, and a speech is allowed exactly its speaker's and its donors' minutes. They never move to or from a speech that has begun, and a start can only be undone in its first 30 seconds. The minutes for each resident are fixed once someone has spoken.
+- **Positions.** A change of position costs nobody their wait. It can't happen once that person's minutes are being spoken, or while a gift joins them to someone on the list.
+- **Clocks.** By the server's clock, a speaker is charged for just the time that their own clock ran, and it never runs in a recess. A hearing runs from its opening, its length is never cut, and a recess moves its end by exactly as long as it lasted.
+- **Closing.** A close needs a free podium, goes on the record, moves the matter on by exactly one hearing, and drops nobody.
+- **The record.** Every finished recess and missed call goes on the record, and nobody leaves a list except by their own call or on the record. Those rows and the speeches are saved as they happen, with their true details, and never change once they're recorded. A notice is saved for a resident whom a clerk removes, until they register again.
+- **Addresses.** A home address is removed when its resident leaves the list, though it can stay in the server's files for a day, and in any backup. Only one function can open it, which refuses all but its resident and the clerks.
 
-**Turns**
-- Only someone who is waiting is called, and only while the podium is free. Those waiting are exactly those who hold their minutes, haven't spoken, and either haven't missed their call at this hearing or have been checked in since.
-- No speech has the same position as the one before it, even from an earlier hearing, while another position has someone waiting.
-- Within a position, whoever has been carried over for longest goes first, and then whoever registered first.
-- A clerk can only pass over someone whom those rules allow to be called, while a hearing is open, has time left and isn't in recess.
-- Once the record has two missed calls for a registration at one hearing, only a clerk can check it in during that hearing. Someone who withdraws and registers again starts afresh.
-- Nobody can pass as carried over. A newcomer's ticket comes after everyone else's, so they can't take over the place or the gifts of someone who left.
-
-**Positions**
-- Only the resident can change the position of an account's registration, and only a clerk that of a card from the desk.
-- A change of position edits nothing else in that registration. Everyone keeps their ticket, and has been carried over as many times as before.
-- Nobody's position changes while their minutes are being spoken, or afterward.
-
-**Clocks,** which go by the server's
-- A speaker's clock starts at nothing. A pause adds just the time since it was last started or resumed, and a resumption adds none. The time charged is never less than nothing, or more than the whole speech.
-- A recess only begins while a hearing is open and has time left, and its start never changes. As it finishes, the hearing's end moves by exactly as long as it lasted. Each hearing starts with no recess.
-- In a recess nobody is started or passed over, and no speaker's clock runs.
-
-**Hearings and the record**
-- Only clerks change matters, hearings, recesses and speeches, and a resident only changes their own registration.
-- A matter's hearing number starts at 1, and goes up by one exactly when an open hearing closes. A close needs a free podium, and puts that hearing on the record.
-- Nobody is dropped from the list by a close, or by any other change to a matter or a speech.
-- A hearing's time runs from when it's opened, and its length is never cut, though a clerk can close it early. A speech only starts while it has time left.
-- A speech is saved with its speaker's matter and position, the open hearing, the next turn and the time. After that it can only be paused, resumed, ended or canceled.
-- Nobody is passed over without that going on the record. A missed call, a strike or a removal is only saved as it happens, by a clerk, with the true names, position, hearing and time.
-- A registration only leaves a list by its own account's call, or with a strike or a removal on the record. Nobody's own withdrawal is recorded as a removal.
-- A notice is saved for an account exactly when a clerk removes it, and goes exactly when it registers on that matter again. That its page shows the notice is only tested.
-- A recess is saved for the record exactly when it finishes, even by a close, with its true start and end.
-- Recorded speeches, their speakers' names and time paused, finished recesses, missed calls, strikes, removals and closed hearings never change.
-- A concluded matter takes no registration, gift or change of position.
-- A home address is saved as its resident's, and removed when they leave the list. It can stay in the server's files for a day after that, and in any backup.
-
-### Of particular calls
-- **Gifts.** A gift that the rules allow is always accepted, and goes to the person named. A donor who can sign in can always take it back until the speech begins.
-- **A change of position** by the right person is accepted exactly when their minutes are unspoken, the matter isn't concluded, and no gift joins them to another person on the list. They can always pick the position that they already hold. A change saves the position that was picked, and changes no other registration, no hearing and nothing on the record.
-- **The running order that the server sends** has everyone who is waiting exactly once, and nobody else. It keeps the rules above on who goes first, and has each person's true name, position, minutes and mark for being carried over. No donor is listed among those who missed their call. The rest of that reply is only tested: who's at the podium, the donors' names, that it lists everyone who missed their call or whose spokesperson left, and who has room for a gift.
-- **The rotation** gives a position that has someone waiting at least one of every three turns. That's proved of the function that orders the list.
-- **The podium** accepts a start or a pass exactly when it's free, the hearing has time left and isn't in recess, and that person is first in the running order. That's whoever has waited longest in the next position round, going For, Against, Neutral.
-- **An undo** is accepted exactly when that speech is under way, and started less than 30 seconds ago.
-- **A pause or a resumption** is accepted exactly when the clerk's screen is up to date on that speech and its pauses, it hasn't been done already, and it wouldn't restart a clock in a recess. A paused clock reads the same at any later time, and runs on from there once it's resumed.
-- **A recess** can be called exactly when the hearing is open, has time left and isn't in recess. While it lasts, it can be ended or given a new length, which counts from then. Each is refused if it was meant for another recess, and a new length is refused from a screen that hasn't shown the last one.
-- **Resuming the hearing** changes no speech or registration. It leaves just the time that was left, unless the server's clock was set back to before the recess.
-- **A strike** is accepted exactly when it names another registration on the same matter, and the duplicate's minutes aren't being spoken and haven't been. It removes that registration and its address, and changes no other. It goes on the record, which isn't proved for a clerk who strikes out their own. It's only tested that the record calls it a strike, which is what keeps that account off the list, and names the original whom the clerk picked.
-- **The record that the server sends** has every missed call, strike and removal that's saved, with its names, position, hearing and time, and every finished recess, with its hearing, start and length. It has each recorded speech of someone on the list, with its start, its time spoken, and the rest as its time paused, each rounded down. A speech's name, position, hearing, donors and minutes allowed are only tested there, as are the order of the rows and that there are no others.
-- **Estimates.** The first speaker starts once the hearing has begun or is expected back, and anyone at the podium has had the time that they have left. Each speech lasts its speaker's minutes, with 30 seconds between. Someone is marked unlikely exactly when they wouldn't start before the hearing's end, and borderline exactly when they'd start before it and finish after. However long a recess runs, it changes nobody's mark by itself. That's proved for the 5,000 years from 1970, as is the time left on resuming. The clock and the data that a screen passes in, and how it draws the answer, are only tested.
-- **A page's clock** is set by each reply to no earlier than the server's reading, and no later than that plus the wait for it. That's proved of the function that picks the setting. Timing the wait, and keeping time between replies, are only tested.
-- **A saved home address** can only be opened through one function, which refuses all but its resident and the clerks. That no copy of it gets out is only tested.
-
-## What's checked at run time
-These aren't proved, but a save that breaks one is refused: only a clerk can set someone else's name, or erase someone else's address, and no new account or card from the desk has a blank or disguised name. Which names count as that is only tested.
+### Fair requests are accepted, and replies are right
+- Giving minutes, taking them back, changing position, striking out, starting, passing over, undoing a start, pausing, resuming, and calling, changing or ending a recess are each accepted exactly when their rules allow. A gift goes to the person named, and a change saves the position that was picked.
+- The running order that the server sends has everyone who is waiting exactly once, and nobody else, with their true names, positions, minutes and marks for being carried over. It keeps the rules on turns, and the podium calls whoever is first in it. The function that orders it gives a position with someone waiting at least one turn in three.
+- The record that the server sends has every saved missed call, strike, removal and finished recess. It has each recorded speech of someone on the list, with its start, its time spoken and its time paused.
+- The function that makes the estimates gives each speaker their minutes, with 30 seconds between, and marks them by the hearing's end. A recess by itself changes nobody's mark, and the hearing resumes with the time that it had left. Those two are proved for the 5,000 years from 1970.
+- The function that sets a page's clock picks a time no earlier than the server's reading, and no later than that plus the wait for it.
 
 ## What's only tested
-`stet test --thorough --scripts` covers the rest:
-- That each rule for changes refuses a bad one, by breaking it on purpose.
-- That other fair requests are accepted, that the rest of the running order goes For, Against, Neutral, and that the record shows what happened. The server is compared with a plain model on generated evenings.
-- That no reply gives away a home address or an email address, even once its owner has taken a gift and spoken. This doesn't cover mail, or how long a reply takes.
-- The countdowns, totals and lists on each screen, and the download, against answers that were worked out by hand.
-- That disabling or demoting an admin ends the invitations to be a clerk or an admin, and that other changes of role or access end nobody else's, on generated changes to accounts.
-- That case and accents don't count in a name, and that other scripts' marks do, on each of Unicode's cased letters, accents and marks. Also that two cards which an earlier release told apart can both be heard.
-- That the room display fits three sizes of projector, with the longest texts and 50 donors. That's measured in Chromium, with the fonts of the machine that runs the test.
-- That a page keeps the server's time or warns that it may not have it, when its device's clock is wrong or changes, and on slow or broken connections.
-- People acting at once. Each of eighteen races is run in every order of arrival, and in a sample of the ways that its calls can overlap.
-- Accounts and roles, screens that are out of date, the reason for each refusal, double clicks, lost replies, restarts, and a hearing with a list of 3,000 on the built server.
+Three rules aren't proved, but are checked at every save: only a clerk can set someone else's name, only a clerk can erase someone else's address, and no new account or card has a blank or disguised name.
+
+`stet test --thorough --scripts` covers the rest. It needs Node 22.15 or later, and Chromium.
+- Each rule for changes is broken on purpose, to show that it refuses a bad one.
+- The server is compared with a plain model on generated evenings. That covers the other fair requests, and that the order goes For, Against, Neutral after its first speaker.
+- The rest of the running order is only tested: who's at the podium, the donors' names, who has room for a gift, and the lists of those who missed their call or whose spokesperson left.
+- So is the rest of the record that's sent: the order of its rows, that it has no others, and each speech's name, position, hearing, donors and minutes allowed.
+- It's only tested that a strike is recorded as a strike, which is what keeps that account off the list, and names the original whom the clerk picked. So is that it's recorded at all when a clerk strikes out their own registration.
+- Everything that a screen shows is only tested, against answers that were worked out by hand. That includes the example above, the download, the notices, what the estimates are given, and keeping the server's time on a wrong clock or a slow connection.
+- The room display is measured on three sizes of projector, with the longest texts, in the fonts of the machine that runs the test.
+- Which spellings count as one name is tried on each of Unicode's cased letters, accents and marks. Which names count as blank or disguised is only tested too.
+- Tests check that no reply gives away a home address or an email address. They don't cover mail, or how long a reply takes.
+- Eighteen races are each run in every order of arrival, and in a sample of the ways that their calls can overlap.
+- Other tests cover accounts, roles and invitations, screens that are out of date, the reason for each refusal, double clicks, lost replies, restarts, an earlier release's data, and a list of 3,000 on the built server.
 
 ## Reading the code
+`stet run --watch` serves the app at http://127.0.0.1:8081, and rebuilds it as you edit.
+
 | Where | What |
 |-|-|
-| src/rows.stet, state.stet, safeguards.stet | What's saved, and the rules that every change has to pass |
+| src/rows.stet, state.stet | What's saved |
+| src/safeguards.stet, safeguards/ | The rules that every change has to pass, by subject |
+| src/access.stet, names.stet | Who may see and do what, and which names are accepted or count as one |
 | src/rotation.stet, lineup.stet | The order of turns, and who is waiting for one |
-| src/access.stet | Who may see and do what |
-| src/names.stet | Which names are accepted, and which spellings count as one |
 | src/matters, hearings, registration, gifts, duplicates, podium, board and record.stet | What the page calls. Pauses are in podium.stet, recesses in hearings.stet, and removals and changes of position in registration.stet |
-| site/src/ | The page, from app.stet. The estimates are in timetable.stet and turns.stet, and the server's time in clock.stet |
-| share/ | The types that both sides use, how a speaker's clock and a hearing's are read, and the limit on undoing a start |
-| src/chamber.tests | The helpers that the tests share |
+| src/incidents.stet | How a missed call, a strike or a removal gets on the record |
+| site/src/ | The page, from app.stet. The state of the room is in room.stet, the estimates in timetable.stet and turns.stet, and the server's time in clock.stet |
+| share/ | The types and the clocks that both sides use |
+| src/chamber.tests, scenes.tests | The helpers and the starting points that the tests share |
 
-The page uses Stet's look, data table, dialogs, menus, combobox, toasts and icons. It leaves out these parts:
-- Tabs, since each of a matter's screens has its own address, so they're links.
-- The combobox for choosing a spokesperson, since only a few people offer, and a donor should see all their places at once.
-- Sortable lists, since nobody may reorder the speakers.
-- Shortcuts, since recording a speech can't be undone, and a stray key shouldn't do it.
+The page uses Stet's look, data table, dialogs, menus, combobox, toasts and icons. It has no tabs, since each of a matter's screens has its own address, and no sortable lists, since nobody may reorder the speakers. It has no shortcuts, since a stray key shouldn't record a speech for good. A spokesperson isn't chosen from a combobox, since a donor should see all their places at once.
 
 ## Putting it online
 Stet's pages are experimental, and `stet doc KNOWN.pages` lists their known bugs.
